@@ -1,0 +1,2 @@
+# The old module needs nothing beyond Python's standard library.
+# files: legacy/dedupe.py
