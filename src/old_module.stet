@@ -18,6 +18,7 @@ pub port OldModule {
 
   // Scores one listing against each of the others.
   Normalized.scores(self, listing: Size, others: [Size]) readonly -> List<F64>
+    guarded claim result.size == others.size
 
   // The old search, which the tests hold the new one to.
   compare_every_pair(descriptions: [Text], threshold: F64) readonly -> List<Match>
