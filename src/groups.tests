@@ -1,0 +1,47 @@
+fn pair(first: Size, second: Size, score: F64) -> Match { Match { first, second, score } }
+
+test "a chain of matches is one group, and a listing with no match is its own" {
+  expect form_groups(5, [pair(0, 4, 0.7), pair(2, 4, 0.9)], []) == [[0, 2, 4], [1], [3]]
+  expect form_groups(0, [], []) == []
+}
+
+test "a mark overrules even a perfect score, whichever way round it is" {
+  mark = each(Mark { first: 0, second: 1 }, Mark { first: 1, second: 0 })
+  expect form_groups(2, [pair(0, 1, 1.0)], [mark]) == [[0], [1]]
+}
+
+test "a listing between two that are different joins the better match, or else the earlier" {
+  marks = [Mark { first: 0, second: 2 }]
+  expect form_groups(3, [pair(0, 1, 0.7), pair(1, 2, 0.8)], marks) == [[0], [1, 2]]
+  expect form_groups(3, [pair(0, 1, 0.8), pair(1, 2, 0.8)], marks) == [[0, 1], [2]]
+}
+
+const size = 7
+
+type Position = Int where 0 <= it < size
+type Tenths = Int where 7 <= it <= 10
+
+// Takes the matches from best to worst, and undoes each join that breaks a mark.
+fn plain_groups(matches: [Match], marks: [Mark]) -> List<List<Size>> {
+  var groups: List<List<Size>> = List.filled_by(size, listing => [listing])
+  for tenths in reverse 7..=10 {
+    for next in matches.filter(other => other.score == F64(tenths) / 10.0) {
+      touched = groups.filter(group => group.has(next.first) or group.has(next.second))
+      joined = touched.flatten().sorted()
+      if marks.any(mark => joined.has(mark.first) and joined.has(mark.second)) { continue }
+      groups.retain(group => not touched.has(group))
+      groups.push(joined)
+    }
+  }
+
+  groups.sorted()
+}
+
+test "the groups are those of a plain model" (
+  links: List<(Position, Position, Tenths)>,
+  different: List<(Position, Position)>,
+) {
+  matches = links.map(((a, b, tenths)) => pair(a, b, F64(tenths) / 10.0))
+  marks = different.filter(((a, b)) => a != b).map(((a, b)) => Mark { first: a, second: b })
+  expect form_groups(size, matches, marks) == plain_groups(matches, marks)
+}
