@@ -1,18 +1,20 @@
-// duplicates CATALOG [--threshold SCORE]
+// duplicates CATALOG [--threshold SCORE] [--pairs]
 //
-// Prints a catalog's near-duplicate listings as CSV, and a summary on standard error.
+// Prints a catalog's groups of near-duplicate listings as CSV, and a summary on standard error.
 import cli
 import io
 import ./catalog { Catalog }
+import ./groups { form_groups }
 import ./report
 import ./search
 import ./similarity { Threshold }
 
-// Finds the near-duplicate listings in a CSV file that has the columns id and description.
+// Groups the near-duplicate listings in a CSV file that has the columns id and description.
 data Options {
   catalog: cli.File,
   // two listings match if they share more than this part of their words
   threshold: Threshold = 0.6,
+  pairs: Bool,  // print the matching pairs in place of the groups
 }
 
 Options is cli.Cli { catalog as "CATALOG", threshold as "-t --threshold SCORE" }
@@ -46,11 +48,18 @@ fn run(options: Options) {
     }
   }
 
-  io.write_stdout(report.pairs_csv(listings, found.matches)) catch e {
+  groups = form_groups(listings.size, found.matches, [])
+  output = if options.pairs {
+    report.pairs_csv(listings, found.matches)
+  } else {
+    report.groups_csv(listings, found.words, groups)
+  }
+
+  io.write_stdout(output) catch e {
     fail Failure { cause: :output_lost, message: "the output is incomplete: {e}" }
   }
 
-  io.print_error(report.search_summary(found))
+  io.print_error(report.summary(found, groups))
 }
 
 fn main() -> u8 {

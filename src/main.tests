@@ -17,15 +17,50 @@ fn refusal(exit_code: u8, message: Str) -> CommandResult {
   CommandResult { exit_code, stderr: "duplicates: {message}\n" }
 }
 
-test "the matching pairs and the comparisons saved are reported" with scenarios {
-  with_tool(() => {
-    expect run_command("mugs.csv") == CommandResult {
-      stdout: "first,second,score\nA1,B1,0.7500\n",
-      stderr: "Listings: 4\nComparisons: 1 of 6\nComparisons saved: 5 (83.33%)\nMatching pairs: 1\n",
-    }
+const header = "group,size,survivor,id,description\n"
 
-    expect run_command("mugs.csv --threshold 0.5").stdout
+test "the groups, their survivors and the comparisons saved are reported" with scenarios {
+  rows = """
+    1,2,B1,A1,Red tea mug
+    1,2,B1,B1,"Mug, tea (RED), large"
+    2,1,A2,A2,Steel kettle
+    3,1,B2,B2,Large blue tea mug
+    """
+  summary = """
+    Listings: 4
+    Comparisons: 1 of 6
+    Comparisons saved: 5 (83.33%)
+    Matching pairs: 1
+    Groups: 3 (1 with duplicates)
+    """
+  with_tool(() => {
+    expect run_command("mugs.csv")
+      == CommandResult { stdout: "{header}{rows}\n", stderr: "{summary}\n" }
+  })
+}
+
+test "the matching pairs can be printed" with scenarios {
+  with_tool(() => {
+    expect run_command("mugs.csv --pairs").stdout == "first,second,score\nA1,B1,0.7500\n"
+    expect run_command("mugs.csv --pairs --threshold 0.5").stdout
       == "first,second,score\nA1,B1,0.7500\nB1,B2,0.6000\n"
+  })
+}
+
+test "a catalog may be empty, and so may its descriptions" with scenarios {
+  with_tool(() => {
+    write_file("empty.csv", "id,description\n")
+    empty = run_command("empty.csv")
+    expect empty.exit_code == 0 and empty.stdout == header
+    write_file("blank.csv", "id,description\nA1,\nA2,\n")
+    expect run_command("blank.csv -t 0").stdout == "{header}1,1,A1,A1,\n2,1,A2,A2,\n"
+  })
+}
+
+test "a supplier's description can't run as a formula" with scenarios {
+  with_tool(() => {
+    write_file("formula.csv", "id,description\nA1,=A2*2\n")
+    expect run_command("formula.csv").stdout == header + `"1","1","A1","A1","'=A2*2"` + "\n"
   })
 }
 

@@ -2,8 +2,24 @@
 // spreadsheet, so the CSV is written in a way that keeps a cell from running as a formula.
 import csv
 import ./catalog { Listing }
-import ./old_module { Match }
+import ./old_module { Match, Words }
 import ./search { Search }
+import ./survivor
+
+// Writes a row for each listing, a group at a time.
+pub fn groups_csv(listings: [Listing], words: [Words], groups: [List<Size>]) -> Text {
+  var sheet = csv.Writer.for_people(',', line_ending: :lf)
+  sheet.write_row(["group", "size", "survivor", "id", "description"])
+  for at, group in groups {
+    survivor_id = listings[survivor.suggest(group, words)].id
+    for member in group {
+      listing = listings[member]
+      sheet.write_row(["{at + 1}", "{group.size}", survivor_id, listing.id, listing.description])
+    }
+  }
+
+  sheet.take_text()
+}
 
 pub fn pairs_csv(listings: [Listing], matches: [Match]) -> Text {
   var sheet = csv.Writer.for_people(',', line_ending: :lf)
@@ -15,14 +31,16 @@ pub fn pairs_csv(listings: [Listing], matches: [Match]) -> Text {
   sheet.take_text()
 }
 
-pub fn search_summary(found: Search) -> Text {
+pub fn summary(found: Search, groups: [List<Size>]) -> Text {
   all_pairs = found.words.size * (found.words.size - 1) / 2
   saved = all_pairs - found.comparisons
+  with_duplicates = groups.count(group => group.size > 1)
   """
     Listings: {found.words.size.with_commas()}
     Comparisons: {found.comparisons.with_commas()} of {all_pairs.with_commas()}
     Comparisons saved: {saved.with_commas()}{percentage(saved, all_pairs)}
     Matching pairs: {found.matches.size.with_commas()}
+    Groups: {groups.size.with_commas()} ({with_duplicates.with_commas()} with duplicates)
     """
 }
 
