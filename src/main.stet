@@ -1,10 +1,11 @@
-// duplicates CATALOG [--threshold SCORE] [--pairs]
+// duplicates CATALOG [--different FILE] [--threshold SCORE] [--pairs]
 //
 // Prints a catalog's groups of near-duplicate listings as CSV, and a summary on standard error.
 import cli
 import io
 import ./catalog { Catalog }
 import ./groups { form_groups }
+import ./partition { Mark }
 import ./report
 import ./search
 import ./similarity { Threshold }
@@ -12,12 +13,15 @@ import ./similarity { Threshold }
 // Groups the near-duplicate listings in a CSV file that has the columns id and description.
 data Options {
   catalog: cli.File,
+  different: cli.File?,  // pairs of ids to keep apart, in CSV with the columns first and second
   // two listings match if they share more than this part of their words
   threshold: Threshold = 0.6,
   pairs: Bool,  // print the matching pairs in place of the groups
 }
 
-Options is cli.Cli { catalog as "CATALOG", threshold as "-t --threshold SCORE" }
+Options is cli.Cli {
+  catalog as "CATALOG", different as "-d --different FILE", threshold as "-t --threshold SCORE"
+}
 
 table Cause      | exit_code: u8 {
   bad_input      | 1
@@ -37,8 +41,15 @@ fn read_catalog(file: cli.File) -> Catalog {
   Catalog.parse(text) catch e { fail Failure { cause: :bad_input, message: "{file}: {e}" } }
 }
 
+fn read_marks(file: cli.File, known: Catalog) -> List<Mark> {
+  text = read_text(file)
+  known.parse_marks(text) catch e { fail Failure { cause: :bad_input, message: "{file}: {e}" } }
+}
+
 fn run(options: Options) {
-  listings = read_catalog(options.catalog).listings
+  known = read_catalog(options.catalog)
+  marks = if options.different is some(file) { read_marks(file, known) } else { List<Mark>() }
+  listings = known.listings
   descriptions = listings.map(listing => listing.description)
   found = search.find_matches(descriptions, options.threshold) catch e {
     pair: LogLine = "{listings[e.first].id} and {listings[e.second].id}"
@@ -48,7 +59,7 @@ fn run(options: Options) {
     }
   }
 
-  groups = form_groups(listings.size, found.matches, [])
+  groups = form_groups(listings.size, found.matches, marks)
   output = if options.pairs {
     report.pairs_csv(listings, found.matches)
   } else {

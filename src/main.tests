@@ -31,11 +31,34 @@ test "the groups, their survivors and the comparisons saved are reported" with s
     Comparisons: 1 of 6
     Comparisons saved: 5 (83.33%)
     Matching pairs: 1
+    Matching pairs kept apart by marks: 0
     Groups: 3 (1 with duplicates)
     """
   with_tool(() => {
     expect run_command("mugs.csv")
       == CommandResult { stdout: "{header}{rows}\n", stderr: "{summary}\n" }
+  })
+}
+
+test "listings marked as different don't share a group, even through a third" with scenarios {
+  with_tool(() => {
+    unmarked = run_command("mugs.csv -t 0.5")
+    expect unmarked.stdout.lines().count(row => row.starts_with("1,3,B1,")) == 3
+
+    write_file("marks.csv", "first,second\nB2,A1\n")
+    marked = run_command("mugs.csv -t 0.5 --different marks.csv")
+    expect marked.stdout == run_command("mugs.csv").stdout
+    expect marked.stderr.contains("Matching pairs: 2\nMatching pairs kept apart by marks: 1\n")
+  })
+}
+
+test "marks that can't be used stop the run" with scenarios {
+  with_tool(() => {
+    expect run_command("mugs.csv -d marks.csv")
+      == refusal(2, "\"marks.csv\": no such file or folder")
+    write_file("marks.csv", "first,second\nA1,B7\n")
+    expect run_command("mugs.csv -d marks.csv")
+      == refusal(1, "marks.csv: no listing in the catalog has the id B7")
   })
 }
 

@@ -40,8 +40,19 @@ pub fn summary(found: Search, groups: [List<Size>]) -> Text {
     Comparisons: {found.comparisons.with_commas()} of {all_pairs.with_commas()}
     Comparisons saved: {saved.with_commas()}{percentage(saved, all_pairs)}
     Matching pairs: {found.matches.size.with_commas()}
+    Matching pairs kept apart by marks: {count_split(found, groups).with_commas()}
     Groups: {groups.size.with_commas()} ({with_duplicates.with_commas()} with duplicates)
     """
+}
+
+// Counts the matches whose listings are in different groups.
+fn count_split(found: Search, groups: [List<Size>]) -> Size {
+  var group_of = List.filled(found.words.size, 0)
+  for at, group in groups {
+    for member in group { group_of[member] = at }
+  }
+
+  found.matches.count(pair => group_of[pair.first] != group_of[pair.second])
 }
 
 type Percent = Decimal(2)
