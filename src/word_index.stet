@@ -1,14 +1,15 @@
 // Finds the listings that a description could match, without looking at the others.
 //
-// Words are in order of rarity, so two descriptions share nothing that comes before their rarest
-// shared word. That bounds their score by how many words each has left from there on. A common
-// word has few after it, so it can't begin a match, and is never indexed or looked up.
+// A match nearly always takes two shared words or more, so consider the rarest two. Words are in
+// order of rarity, so at most one shared word comes before either of those. That bounds the score
+// by how many words each description has left from there on. A common word has few after it, so it
+// can't be one of the two, and is never indexed or looked up.
 part proofs/word_index
 
 import ./similarity { Threshold, are_similar, is_ascending, is_enough, shared }
 
-// A use of a word in a listing of `size` words. `words_left` counts it and the commoner ones.
-data Posting { listing: Size, size: Size, words_left: Size }
+// A use of a word in a listing of `size` words.
+data Posting { listing: Size, size: Size, reach: Size }
 
 pub type WordIndex {
   pub readonly threshold: Threshold,
@@ -29,10 +30,13 @@ pub fn WordIndex.new(threshold: Threshold) -> WordIndex {
   WordIndex { threshold, listings: [], postings: Map() }
 }
 
-// Whether a word could be the rarest that a match shares. The best case is a description that has
-// just the words from there on.
-fn can_begin_match(words_left: Size, size: Size, threshold: Threshold) -> Bool {
-  is_enough(words_left, size, words_left, threshold)
+// The most words that a description can share with another, if the one at this position is among
+// the rarest two of them.
+fn reach_from(at: Size, size: Size) -> Size { min(size - at + 1, size) }
+
+// The best case is a description that has the shared words and no others.
+fn is_worth_indexing(reach: Size, size: Size, threshold: Threshold) -> Bool {
+  is_enough(reach, size, reach, threshold)
 }
 
 pub fn WordIndex.add(edit self, words: [Size]) {
@@ -53,9 +57,9 @@ pub fn WordIndex.add(edit self, words: [Size]) {
 
     invariant every done in 0..at { is_posted(@postings, listing, words, done, @threshold) }
 
-    words_left = words.size - at
-    if can_begin_match(words_left, words.size, @threshold) {
-      @postings.get_or_insert(word, []).push(Posting { listing, size: words.size, words_left })
+    reach = reach_from(at, words.size)
+    if is_worth_indexing(reach, words.size, @threshold) {
+      @postings.get_or_insert(word, []).push(Posting { listing, size: words.size, reach })
     }
   }
 
@@ -72,22 +76,22 @@ pub fn WordIndex.candidates(self, words: [Size]) -> List<Size> {
     if are_similar(its_words, words, @threshold) { result.has(listing) }
   }
 
-  var found = List<Size>()
+  var met = Set<Size>(), found = List<Size>()
   for at, word in words {
-    invariant every done in 0..at { is_looked_up(self, words, done, found) }
+    invariant every done in 0..at { is_looked_up(self, words, done, met, found) }
 
-    words_left = words.size - at
-    if not can_begin_match(words_left, words.size, @threshold) { continue }
+    reach = reach_from(at, words.size)
+    if not is_worth_indexing(reach, words.size, @threshold) { continue }
     uses = @postings.get(word) else continue
     for seen, posting in uses {
-      invariant every done in 0..at { is_looked_up(self, words, done, found) }
-      invariant every earlier in uses[..seen] {
-        if is_promising(earlier, words_left, words.size, @threshold) { found.has(earlier.listing) }
-      }
+      invariant every done in 0..at { is_looked_up(self, words, done, met, found) }
+      invariant every earlier in uses[..seen] { is_noted(self, words, at, earlier, met, found) }
 
       // This also rules out a pair whose lengths are too far apart.
-      most_shared = min(words_left, posting.words_left)
-      if is_enough(most_shared, posting.size, words.size, @threshold) {
+      if not is_enough(min(reach, posting.reach), posting.size, words.size, @threshold) { continue }
+
+      was_met = not met.add(posting.listing)
+      if was_met or is_enough(1, posting.size, words.size, @threshold) {
         found.push(posting.listing)
       }
     }
@@ -96,7 +100,7 @@ pub fn WordIndex.candidates(self, words: [Size]) -> List<Size> {
   prove every listing, its_words in @listings {
     if are_similar(its_words, words, @threshold) { found.has(listing) }
   } by {
-    lookups_find_match(self, words, found, listing)
+    lookups_find_match(self, words, met, found, listing)
   }
 
   found.sort()

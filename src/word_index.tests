@@ -12,6 +12,11 @@ test "a listing that shares only common words is skipped" {
   expect index_of(0.5, [[1, 2, 8, 9]]).candidates([3, 4, 8, 9]) == []
 }
 
+test "one shared rare word makes a candidate only if one word could make a match" {
+  expect index_of(0.5, [[1, 2, 3, 4]]).candidates([1, 5, 6, 7]) == []
+  expect index_of(0.4, [[1], [1, 2]]).candidates([1, 5]) == [0]
+}
+
 test "a listing that's too long or too short is skipped, though it shares the rarest word" {
   expect index_of(0.5, [[1], [1, 2], [1, 2, 3, 4, 5], [1, 2, 3, 4, 5, 6]]).candidates([1, 2, 3])
     == [1, 2]
