@@ -3,6 +3,7 @@
 // Prints a catalog's groups of near-duplicate listings as CSV, and a summary on standard error.
 import cli
 import io
+import system
 import ./catalog { Catalog }
 import ./groups { form_groups }
 import ./partition { Mark }
@@ -30,7 +31,7 @@ table Cause      | exit_code: u8 {
   scorer_changed | 4
 }
 
-type Failure { cause: Cause, message: LogLine }
+type Failure { cause: Cause, message: Text }
 
 fn read_text(file: cli.File) -> Text {
   io.read_text(file.path()) catch e { fail Failure { cause: :unreadable, message: "{e}" } }
@@ -52,7 +53,7 @@ fn run(options: Options) {
   listings = known.listings
   descriptions = listings.map(listing => listing.description)
   found = search.find_matches(descriptions, options.threshold) catch e {
-    pair: LogLine = "{listings[e.first].id} and {listings[e.second].id}"
+    pair = "{listings[e.first].id} and {listings[e.second].id}"
     fail Failure {
       cause: :scorer_changed,
       message: "the Python score of {pair} isn't their share of words, so matches could be lost",
@@ -76,7 +77,7 @@ fn run(options: Options) {
 fn main() -> u8 {
   options = cli.read<Options>("duplicates") catch e { return cli.report(e) }
   run(options) catch e {
-    return io.report(e.cause.exit_code, "duplicates: {e.message}")
+    return io.report(e.cause.exit_code, "duplicates: {system.unquoted_line(e.message)}")
   }
 
   0

@@ -1,5 +1,6 @@
 // These tests run the real main, with the real Python, on a simulated machine.
 import server/scenarios { CommandResult, run_command, start_command, write_file }
+import ./old_module { Normalized }
 
 const mugs = """
   id,description
@@ -100,6 +101,18 @@ test "a catalog that can't be used is refused" with scenarios {
     expect run_command("missing.csv") == refusal(2, "\"missing.csv\": no such file or folder")
     write_file("bad.csv", "id,description\nA1,mug\nA1,pot\n")
     expect run_command("bad.csv") == refusal(1, "bad.csv: more than one listing has the id A1")
+    write_file("bad.csv", "id,description\nA1,mug\n,pot\n")
+    expect run_command("bad.csv") == refusal(1, "bad.csv: id: can't be blank, on line 3")
+  })
+}
+
+test "nothing is printed if the Python scores in another way" with scenarios {
+  with_tool(() => {
+    Normalized.scores.answer_next([0.9])
+    expect run_command("mugs.csv") == refusal(
+      4,
+      "the Python score of A1 and B1 isn't their share of words, so matches could be lost",
+    )
   })
 }
 
