@@ -12,3 +12,12 @@
 4. Listings share a group only if a chain of matches links them.
 5. Two listings that match are in different groups only if one of our marks stands between those groups.
 6. A group's suggested survivor is one of its own listings.
+
+## Other rules
+- Matches are joined from the best score to the worst, and in catalog order if scores tie. So a listing that matches both sides of a mark goes with the one that it's more like.
+- Ids are compared exactly, including case and spaces. A blank or repeated id is refused, and so is a listing that's marked as different from itself.
+- A mark works in both directions, and may be repeated. Marks don't change what `--pairs` prints.
+- A description with no words matches nothing, not even another like it.
+- The normalizer drops "and", "for", "of", "the" and "with", and counts a repeated word once. It splits only at spaces and punctuation, so it doesn't find the words in Chinese or Japanese.
+- Groups are numbered in the order of their first listings, and their rows are in catalog order.
+- A cell that a spreadsheet would run as a formula is printed with a ' before it, even if it's an id. The output is UTF-8 with no byte-order mark.

@@ -1,0 +1,2 @@
+first,second
+A2,C1
