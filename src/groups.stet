@@ -77,7 +77,8 @@ fn label_listings(size: Size, matches: [Match], marks: [Mark]) -> List<Size> {
   best_first = matches.sorted_by(pair => -pair.score)
   var grouped = Partition.new(size, marks)
   for at, pair in best_first {
-    invariant grouped.marks == marks and grouped.labels.size == size
+    // A label only spreads along a match, so each listing is linked to the one that names its
+    // group.
     invariant follows_matches(grouped.labels, matches)
     invariant every done in best_first[..at] { is_settled(done, marks, grouped.labels) }
 

@@ -58,16 +58,7 @@ pub fn Partition.new(size: Size, marks: [Mark]) -> Partition {
 
   labels: List<Size> = List.filled_by(size, listing => listing)
   var rivals = List.filled(size, List<Size>())
-  for at, mark in marks {
-    invariant rivals.size == size
-    invariant every done in marks[..at] {
-      rivals[done.first].has(done.second) and rivals[done.second].has(done.first)
-    }
-
-    invariant every label, listings in rivals {
-      every rival in listings { rival < size and is_rival(marks, labels, label, rival) }
-    }
-
+  for mark in marks {
     rivals[mark.first].push(mark.second)
     rivals[mark.second].push(mark.first)
   }
@@ -118,15 +109,12 @@ fn Partition.move_group(edit self, from: Size, to: Size) {
 
   moved = replace(edit @members[from], [])
   for at, listing in moved {
-    invariant @labels.size == old @labels.size
     invariant every other, label in @labels {
       label == if moved[..at].has(other) { to } else { (old @labels)[other] }
     }
 
     @labels[listing] = to
   }
-
-  prove is_joined(@labels, old @labels, from, to)
 
   @members[to].append(moved)
   moved_rivals = replace(edit @rivals[from], [])

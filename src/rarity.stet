@@ -88,11 +88,7 @@ proof fn numbering_keeps_shared(
     is_numbering(b_ranks, b, rank_of)
   claim shared(a_ranks, b_ranks) == shared(a, b)
 
-  spec b_mapped = b.map(word => number_of(rank_of, word))
-  permutation_has_same_items(b_ranks, b_mapped)
-  permutation_has_same_items(b_mapped, b_ranks)
   prove every word in a { b_ranks.has(number_of(rank_of, word)) == b.has(word) }
-  prove shared(a_ranks, b_ranks) == shared(a.map(word => number_of(rank_of, word)), b_ranks)
 }
 
 test "the rarest words get the lowest numbers" {

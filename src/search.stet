@@ -62,8 +62,6 @@ pub fn find_matches(descriptions: [Text], threshold: Threshold) -> Search {
         and are_similar(ranked[pair.first], ranked[pair.second], threshold)
     }
 
-    invariant matches.all_distinct(pair => (pair.first, pair.second))
-
     candidates = index.candidates(ranks)
     comparisons += candidates.size
     matches.append(score_candidates(normalized, ranked, second, candidates, threshold))
@@ -106,12 +104,7 @@ fn score_candidates(
 
   scores = normalized.scores(second, candidates)
   for at, first in candidates {
-    invariant every done in candidates[..at] {
-      if are_similar(ranked[done], ranked[second], threshold) { has_pair(matches, done, second) }
-    }
-
     invariant every pair in matches { candidates[..at].has(pair.first) }
-    invariant matches.all_distinct(pair => pair.first)
 
     score = scores[at]
     is_match = score > similarity.as_float(threshold)

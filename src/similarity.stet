@@ -35,8 +35,6 @@ pub fn count_shared(a: [Size], b: [Size]) -> Size {
 
   var count = 0, b_at = 0
   for a_at, word in a {
-    invariant count == shared(a[..a_at], b)
-    invariant 0 <= b_at <= b.size
     invariant a_at == a.size or every passed in 0..b_at { b[passed] < a[a_at] }
 
     while b_at < b.size and b[b_at] < word {

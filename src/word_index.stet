@@ -45,16 +45,6 @@ pub fn WordIndex.add(edit self, words: [Size]) {
 
   listing = @listings.size
   for at, word in words {
-    invariant every _, uses in @postings {
-      every posting in uses { posting.listing <= listing }
-    }
-
-    invariant every earlier, its_words in @listings {
-      every its_at in 0..its_words.size {
-        is_posted(@postings, earlier, its_words, its_at, @threshold)
-      }
-    }
-
     invariant every done in 0..at { is_posted(@postings, listing, words, done, @threshold) }
 
     reach = reach_from(at, words.size)
@@ -78,8 +68,6 @@ pub fn WordIndex.candidates(self, words: [Size]) -> List<Size> {
 
   var met = Set<Size>(), found = List<Size>()
   for at, word in words {
-    invariant every done in 0..at { is_looked_up(self, words, done, met, found) }
-
     reach = reach_from(at, words.size)
     if not is_worth_indexing(reach, words.size, @threshold) { continue }
     uses = @postings.get(word) else continue

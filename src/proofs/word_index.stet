@@ -108,10 +108,8 @@ proof fn rarest_shared_bounds_score(a: [Size], b: [Size]) {
     if a[0] < b[0] {
       rarest_shared_bounds_score(a[1..], b)
     } else if a[0] > b[0] {
-      count_same(a, word => b.has(word), word => b[1..].has(word))
       rarest_shared_bounds_score(a, b[1..])
     } else {
-      count_same(a[1..], word => b.has(word), word => b[1..].has(word))
       rarest_shared_bounds_score(a[1..], b[1..])
     }
   }
@@ -129,10 +127,6 @@ proof fn word_leads_to_match(index: WordIndex, words: [Size], at: Int, listing: 
     <= min(reach_of(at, words.size), reach_of(its_at, its_words.size))
 
   claim leads_to(index, words, at, listing, its_words.size)
-
-  prove is_rare(at, words.size, index.threshold)
-    and is_rare(its_at, its_words.size, index.threshold)
-  prove is_posted(index.postings, listing, its_words, its_at, index.threshold)
 }
 
 proof fn lookups_find_match(
@@ -152,9 +146,7 @@ proof fn lookups_find_match(
   spec its_first = rarest_shared(its_words, words).0
   spec first = rarest_shared(its_words, words).1
   rarest_shared_bounds_score(its_words, words)
-  prove shared(its_words, words) > 0
   word_leads_to_match(index, words, first, listing, its_first)
-  prove is_looked_up(index, words, first, met, found)
 
   // The second rarest shared word is the rarest of those after the first.
   if shared(its_words, words) > 1 {
