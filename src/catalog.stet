@@ -46,19 +46,25 @@ pub fn Catalog.parse_marks(self, text: Str) -> List<Mark> {
     every mark in result { mark.first < @listings.size and mark.second < @listings.size }
   }
 
+  // No mark is dropped, and each is on the two listings that staff named.
+  claim if succeeds {
+    if csv.decode<MarkRow>(text, ',') returns rows { are_marks_of(result, rows, @listings) }
+  }
+
   @find_marks(csv.decode<MarkRow>(text, ','))
 }
 
-fn Catalog.find_marks(self, rows: [MarkRow]) -> List<Mark> {
-  // No mark is dropped, and each is on the two listings that staff named.
-  claim if succeeds {
-    result.size == rows.size and every at, mark in result {
-      mark.first < @listings.size
-        and @listings[mark.first].id == rows[at].first
-        and mark.second < @listings.size
-        and @listings[mark.second].id == rows[at].second
-    }
+spec fn are_marks_of(marks: [Mark], rows: [MarkRow], listings: [Listing]) -> Bool {
+  marks.size == rows.size and every at, mark in marks {
+    mark.first < listings.size
+      and listings[mark.first].id == rows[at].first
+      and mark.second < listings.size
+      and listings[mark.second].id == rows[at].second
   }
+}
+
+fn Catalog.find_marks(self, rows: [MarkRow]) -> List<Mark> {
+  claim if succeeds { are_marks_of(result, rows, @listings) }
 
   rows.map(row => {
     if row.first == row.second { fail Problem.marked_against_itself(row.first) }
