@@ -3,7 +3,7 @@
 import csv
 import ./catalog { Listing }
 import ./old_module { Match, Words }
-import ./search { Search }
+import ./plain/search { Search }
 import ./survivor
 
 // Writes a row for each listing, a group at a time.

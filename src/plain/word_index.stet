@@ -6,7 +6,7 @@
 // can't be one of the two, and is never indexed or looked up.
 part proofs/word_index
 
-import ./similarity { Threshold, are_similar, is_ascending, is_enough, shared }
+import ../similarity { Threshold, are_similar, is_ascending, is_enough, shared }
 
 // A use of a word in a listing of `size` words.
 data Posting { listing: Size, size: Size, reach: Size }

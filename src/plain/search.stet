@@ -1,7 +1,7 @@
 // The new search. Python normalizes and scores as before, but only the index's candidates.
-import ./old_module { Match, Normalized, Words }
+import ../old_module { Match, Normalized, Words }
 import ./rarity
-import ./similarity { Threshold, are_similar, is_ascending, shared }
+import ../similarity { Threshold, are_similar, is_ascending, shared }
 import ./word_index { WordIndex }
 
 pub data Search {

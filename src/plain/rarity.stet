@@ -1,6 +1,6 @@
 // Numbers the catalog's words from the rarest to the commonest.
-import ./old_module { Words }
-import ./similarity { is_ascending, shared }
+import ../old_module { Words }
+import ../similarity { is_ascending, shared }
 
 // Returns each listing's words as their numbers, with its rarest word first.
 pub fn rank_words(listings: [Words]) -> List<List<Size>> {
