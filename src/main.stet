@@ -8,7 +8,7 @@ import ./catalog { Catalog }
 import ./groups { form_groups }
 import ./partition { Mark }
 import ./report
-import ./plain/search
+import ./search
 import ./similarity { Threshold }
 
 // Groups the near-duplicate listings in a CSV file that has the columns id and description.

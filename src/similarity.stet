@@ -26,6 +26,11 @@ pub fn is_enough(shared_words: Size, a_size: Size, b_size: Size, threshold: Thre
   shared_words * units_in_one > threshold.units * (a_size + b_size - shared_words)
 }
 
+// The most words that a description can have which its match lacks. It's -1 if it can't match.
+pub fn spare_words(size: Size, threshold: Threshold) -> Int {
+  size - threshold.units * size / units_in_one - 1
+}
+
 // Returns the float that Python would read from the threshold's digits.
 pub fn as_float(threshold: Threshold) -> F64 { F64(threshold.units) / F64(units_in_one) }
 

@@ -1,0 +1,81 @@
+import random
+import ./plain/word_index { WordIndex }
+
+fn plain_candidates(listings: [List<u32>], threshold: Threshold) -> List<(Size, Size)> {
+  var index = WordIndex.new(threshold), pairs = List<(Size, Size)>()
+  for second, ranks in listings {
+    words: List<Size> = ranks.map(rank => Size(rank))
+    for first in index.candidates(words) { pairs.push((first, second)) }
+    index.add(words)
+  }
+
+  pairs.sorted()
+}
+
+fn fast_candidates(
+  listings: [List<u32>],
+  threshold: Threshold,
+  scope: Scope,
+  max_in_task: Size = Size.largest(),
+) -> List<(Size, Size)> {
+  vocabulary_size = (listings.flatten().max() else 0) + 1
+  words = RankedWords { listings: Rows.of(listings), vocabulary_size }
+  pairs = find_candidates(words, threshold, scope, max_in_task).flatten()
+  pairs.map(pair => (Size(pair.first), Size(pair.second))).sorted()
+}
+
+fn expect_same_as_plain(listings: [List<u32>], threshold: Threshold) {
+  expect fast_candidates(listings, threshold, Scope { from: 0, to: listings.size })
+    == plain_candidates(listings, threshold)
+}
+
+fn words_in(bits: u16) -> List<u32> {
+  List.filled_by(16, word => u32(word)).filter(word => ((bits >> word) & 1) == 1)
+}
+
+test "the candidates are the plain index's" (sets: List<u16>, threshold: Threshold) {
+  expect_same_as_plain(sets.map(bits => words_in(bits)), threshold)
+}
+
+test "they agree on every set of seven words" {
+  expect_same_as_plain(
+    List.filled_by(128, bits => words_in(u16(bits))),
+    each(0, 0.1, 0.2, 0.25, 0.3333, 0.3334, 0.4, 0.5, 0.5999, 0.6, 0.75, 0.8, 0.9999),
+  )
+}
+
+// Makes products of up to `max_words` words, each listed a few times with words left out.
+fn edited_listings(products: Size, max_words: Size, vocabulary_size: Size) -> List<List<u32>> {
+  var rng = random.new(products), listings = List<List<u32>>()
+  for _ in 0..products {
+    var words = List.filled_by(1 + rng.below(max_words), _ => u32(rng.below(vocabulary_size)))
+    words.sort()
+    words.dedup()
+    for _ in 0..=rng.below(6) { listings.push(words.filter(_ => rng.below(8) > 0)) }
+  }
+
+  rng.shuffle(edit listings)
+  listings
+}
+
+test "they agree on long descriptions" {
+  expect_same_as_plain(edited_listings(20, 200, 2000), each(0.1, 0.6, 0.9))
+}
+
+test "they agree on a catalog that takes several tasks" {
+  expect_same_as_plain(edited_listings(5000, 18, 20_000), 0.6)
+}
+
+test "a scope has just the pairs that end in it" (sets: List<u16>, a: u8, b: u8) {
+  listings = sets.map(bits => words_in(bits))
+  to = a % (listings.size + 1)
+  from = b % (to + 1)
+  expect fast_candidates(listings, 0.3, Scope { from, to })
+    == plain_candidates(listings, 0.3).filter(((_, second)) => from <= second < to)
+}
+
+test "a task gives up when it holds too many pairs" {
+  listings = List.filled(5, words_in(0b111))
+  expect fast_candidates(listings, 0.6, Scope { from: 0, to: 5 }, 10).size == 10
+  expect fast_candidates(listings, 0.6, Scope { from: 0, to: 5 }, 9) fails Crowded {}
+}

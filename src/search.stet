@@ -1,0 +1,59 @@
+// The new search. Python normalizes and scores as before, but only the candidates.
+import ./candidates { Crowded, Pair, RankedWords, Scope, find_candidates }
+import ./old_module { Match, Normalized }
+import ./plain/rarity
+import ./plain/search as plain_search { Search }
+import ./rows { Rows }
+import ./similarity { Threshold }
+
+// A low threshold can leave far more candidates than matches. Past this many in one task, they're
+// found and scored for a part of the catalog at a time, to save memory.
+const max_candidates_in_task = 1 << 20
+
+pub fn find_matches(
+  descriptions: [Text],
+  threshold: Threshold,
+  max_in_task: Size = max_candidates_in_task,
+) -> Search {
+  normalized = Normalized.of(descriptions)
+  words = normalized.words()
+  ranked = rarity.rank_words(words)
+  listings = Rows.of(ranked.map(ranks => ranks.map(rank => u32(rank))))
+  vocabulary_size = (listings.items.max() else 0) + 1
+  var matches = List<Match>(), comparisons = 0
+  for_each_wave(RankedWords { listings, vocabulary_size }, threshold, max_in_task, found => {
+    pairs = found.flatten().sorted_by(pair => (pair.second, pair.first))
+    comparisons += pairs.size
+    for run in pairs.chunks_by(pair => pair.second) {
+      firsts: List<Size> = run.map(pair => Size(pair.first))
+      matches.append(
+        plain_search.score_candidates(normalized, ranked, run[0].second, firsts, threshold)
+      )
+    }
+  })
+
+  matches.sort_by(pair => (pair.first, pair.second))
+  Search { words, matches, comparisons }
+}
+
+// Passes on all the candidates, in as few waves as fit in memory. Usually there's just one.
+fn for_each_wave<E>(
+  words: RankedWords,
+  threshold: Threshold,
+  max_in_task: Size,
+  handle: fn(take List<List<Pair>>) fails E,
+) {
+  count = words.listings.count()
+  var from: Size = 0, width = count
+  while from < count {
+    scope = Scope { from, to: min(from + width, count) }
+    limit = if scope.to - from > 1 { max_in_task } else { Size.largest() }
+    found = find_candidates(words, threshold, scope, limit) catch Crowded {} {
+      width = (scope.to - from) / 2
+      continue
+    }
+
+    handle(found)
+    (from, width) = (scope.to, width + width / 2 + 1)
+  }
+}
