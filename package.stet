@@ -5,3 +5,4 @@ limits src/main.stet
   may read args
 
 foreign src/old_module sandboxed
+foreign src/worker sandboxed per call

@@ -7,6 +7,7 @@ import system
 import ./catalog { Catalog }
 import ./groups { form_groups }
 import ./partition { Mark }
+import ./python
 import ./report
 import ./search
 import ./similarity { Threshold }
@@ -52,7 +53,10 @@ fn run(options: Options) {
   marks = if options.different is some(file) { read_marks(file, known) } else { List<Mark>() }
   listings = known.listings
   descriptions = listings.map(listing => listing.description)
-  found = search.find_matches(descriptions, options.threshold) catch e {
+  found = python.with_workers(
+    0,
+    () => search.find_matches(descriptions, options.threshold),
+  ) catch e {
     pair = "{listings[e.first].id} and {listings[e.second].id}"
     fail Failure {
       cause: :scorer_changed,

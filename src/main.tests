@@ -1,6 +1,6 @@
 // These tests run the real main, with the real Python, on a simulated machine.
 import server/scenarios { CommandResult, run_command, start_command, write_file }
-import ./old_module { Normalized }
+import ./python { Python }
 
 const mugs = """
   id,description
@@ -108,7 +108,7 @@ test "a catalog that can't be used is refused" with scenarios {
 
 test "nothing is printed if the Python scores in another way" with scenarios {
   with_tool(() => {
-    Normalized.scores.answer_next([0.9])
+    Python.score.answer_next(:ok([0.9]))
     expect run_command("mugs.csv") == refusal(
       4,
       "the Python score of A1 and B1 isn't their share of words, so matches could be lost",

@@ -4,6 +4,7 @@ import ./old_module { Match, Normalized }
 import ./plain/rarity
 import ./plain/search as plain_search { Search }
 import ./rows { Rows }
+import ./scoring { score_candidates }
 import ./similarity { Threshold }
 
 // A low threshold can leave far more candidates than matches. Past this many in one task, they're
@@ -15,21 +16,22 @@ pub fn find_matches(
   threshold: Threshold,
   max_in_task: Size = max_candidates_in_task,
 ) -> Search {
-  normalized = Normalized.of(descriptions)
-  words = normalized.words()
+  words = Normalized.of(descriptions).words()
   ranked = rarity.rank_words(words)
   listings = Rows.of(ranked.map(ranks => ranks.map(rank => u32(rank))))
   vocabulary_size = (listings.items.max() else 0) + 1
+  var uses = Map<Text, Int>()
+  for listing in words {
+    for word in listing { uses.increment(word) }
+  }
+
+  var spellings = Rows<u8> {}
+  for entry in uses.entry_list().sorted_by(entry => entry.value) { spellings.add(entry.key) }
+
   var matches = List<Match>(), comparisons = 0
   for_each_wave(RankedWords { listings, vocabulary_size }, threshold, max_in_task, found => {
-    pairs = found.flatten().sorted_by(pair => (pair.second, pair.first))
-    comparisons += pairs.size
-    for run in pairs.chunks_by(pair => pair.second) {
-      firsts: List<Size> = run.map(pair => Size(pair.first))
-      matches.append(
-        plain_search.score_candidates(normalized, ranked, run[0].second, firsts, threshold)
-      )
-    }
+    comparisons += found.sum(pairs => pairs.size)
+    matches.append(score_candidates(listings, spellings, found, threshold))
   })
 
   matches.sort_by(pair => (pair.first, pair.second))

@@ -1,4 +1,5 @@
 // These tests call the real Python, and hold the search to the plain one.
+import ./python
 
 // With so few words, descriptions often overlap, and are often equally rare.
 type Word = red | blue | tea | mug | pot | lid | large | the
@@ -9,6 +10,6 @@ test "the search finds what the plain one does, in any number of waves" (
   max_in_task: u8,
 ) {
   descriptions = listings.map(words => words.map(word => word.name).join(" "))
-  expect find_matches(descriptions, threshold, max_in_task)
+  expect python.with_workers(0, () => find_matches(descriptions, threshold, max_in_task))
     == plain_search.find_matches(descriptions, threshold)
 }

@@ -73,7 +73,7 @@ pub fn find_matches(descriptions: [Text], threshold: Threshold) -> Search {
 }
 
 // Has Python score a listing against its candidates, and returns those above the threshold.
-pub fn score_candidates(
+fn score_candidates(
   normalized: Normalized,
   ranked: [List<Size>],
   second: Size,

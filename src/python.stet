@@ -1,0 +1,83 @@
+// Calls the old module in several Python processes at once, since one can only use one core.
+import cores
+import tasks
+import ./worker { Job, Reply, Worker }
+
+pub port Python {
+  // Returns the score of each pair of word sets.
+  score(take pairs: List<u8>) within forever -> List<F64>
+}
+
+// Runs `body`, whose tasks can call Python. `eager` processes start at once, and others as they're
+// needed, up to one for each core.
+pub fn with_workers<R: Owned, E>(eager: Size, body: fn() -> R fails E) -> R {
+  tasks.cancel_when(body, () => tasks.each_index(cores.count(), number => {
+    if number < eager or posted.wait_until(() => Board.unanswered() > number) { serve() }
+  }))
+}
+
+// How many calls to make at once, so that a process never waits for its next job to be written.
+pub fn calls_at_once() -> Int { 2 * cores.count() }
+
+pub type Workers {}
+
+pub Workers is Python {
+  fn score(self, take pairs: List<u8>) -> Python.score {
+    if ask(:score(pairs)) is :scores(scores) { :ok(scores) } else { :malformed }
+  }
+}
+
+default Board = JobBoard {}
+default Python = Workers {}
+
+const posted = tasks.Notify.new()
+const answered = tasks.Notify.new()
+
+type Ticket = Int
+
+shared port Board = JobBoard { post, next, answer, collect, unanswered }
+
+type JobBoard {
+  waiting: Deque<(Ticket, Job)> = Deque(),
+  replies: Map<Ticket, Reply> = Map(),
+  posted_count: Int = 0,
+  answered_count: Int = 0,
+}
+
+fn JobBoard.post(edit self, take job: Job) -> Ticket {
+  @posted_count += 1
+  @waiting.push_back((@posted_count, job))
+  posted.wake_all()
+  @posted_count
+}
+
+fn JobBoard.next(edit self) -> (Ticket, Job)? { @waiting.pop_front() }
+
+fn JobBoard.answer(edit self, ticket: Ticket, take reply: Reply) {
+  @answered_count += 1
+  @replies[ticket] = reply
+  answered.wake_all()
+}
+
+fn JobBoard.collect(edit self, ticket: Ticket) -> Reply? { @replies.swap_remove(ticket) }
+
+fn JobBoard.unanswered(self) -> Int { @posted_count - @answered_count }
+
+// Returns none if the task is canceled.
+fn ask(take job: Job) -> Reply? {
+  ticket = Board.post(job)
+  if answered.wait_for_item(() => Board.collect(ticket)) is :ok(reply) { reply } else { none }
+}
+
+// Feeds jobs to one process, until the task is canceled.
+fn serve() {
+  var in_hand: Ticket? = none
+  _ = Worker.serve(reply => {
+    if in_hand is some(ticket) { Board.answer(ticket, reply) }
+    :ok((ticket, job)) = posted.wait_for_item(() => Board.next()) else return none
+    in_hand = ticket
+    job
+  })
+
+  if not tasks.is_canceled() { panic("a Python process only stops when it's told to") }
+}
