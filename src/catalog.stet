@@ -1,75 +1,159 @@
 // Reads the catalog and the staff's marks. From here on, a listing is named by its position.
+//
+// The listings stay in the file's text, which is scanned on all cores. Anything irregular goes to
+// plain/catalog, which has the last word on what's valid and on how to describe a mistake.
 import csv
+import parallel
+import csv/split
+import ./cells { Irregular, cell_at, scan_row, value_of }
+import ./hash_index { HashIndex, hash_bytes }
 import ./partition { Mark }
+import ./plain/catalog as plain { Listing, MarkRow, Problem }
 
-type Id = Text where not it.is_blank(), "can't be blank"
+// Where a listing's two cells start in the text.
+data Row { id: Size, description: Size }
 
-pub data Listing { id: Id, description: Text }
+pub type Catalog { text: Text, rows: List<Row> }
 
-Listing is csv.Csv
+// Finds a listing by its id. Each shard has the ids whose hashes leave one remainder.
+pub type Ids { shards: List<HashIndex> }
 
-data MarkRow { first: Id, second: Id }
+// These only divide the work between cores.
+const bytes_in_part = 1 << 20
+const shard_count = 4
 
-MarkRow is csv.Csv
-
-pub type Catalog { pub readonly listings: List<Listing>, position_of: Map<Text, Size> }
-  // An id names exactly one listing.
-  claim every at, listing in @listings { @position_of.get(listing.id) == at }
-  claim every id, at in @position_of { at < @listings.size and @listings[at].id == id }
-
-pub type Problem = repeated_id(Text) | unknown_id(Text) | marked_against_itself(Text)
-
-Problem is Shown {
-  fn text(self) -> LogLine {
-    match self {
-      :repeated_id(id) => "more than one listing has the id {id}"
-      :unknown_id(id) => "no listing in the catalog has the id {id}"
-      :marked_against_itself(id) => "{id} is marked as different from itself"
-    }
-  }
-}
-
-pub fn Catalog.parse(text: Str) -> Catalog {
-  var catalog = Catalog { listings: [], position_of: Map() }
-  for listing in csv.decode<Listing>(text, ',') { catalog.add(listing) }
-  catalog
-}
-
-fn Catalog.add(edit self, listing: Listing) {
-  if @position_of.has(listing.id) { fail Problem.repeated_id(listing.id) }
-  @position_of[listing.id] = @listings.size
-  @listings.push(listing)
-}
-
-pub fn Catalog.parse_marks(self, text: Str) -> List<Mark> {
-  claim if succeeds {
-    every mark in result { mark.first < @listings.size and mark.second < @listings.size }
+pub fn parse(take text: Text, part_size: Size = bytes_in_part) -> (Catalog, Ids) {
+  (rows, ids) = scan(text, part_size) catch Irregular {} {
+    return of_listings(plain.Catalog.parse(text).listings)
   }
 
-  // No mark is dropped, and each is on the two listings that staff named.
-  claim if succeeds {
-    if csv.decode<MarkRow>(text, ',') returns rows { are_marks_of(result, rows, @listings) }
-  }
-
-  @find_marks(csv.decode<MarkRow>(text, ','))
+  (Catalog { text, rows }, ids)
 }
 
-spec fn are_marks_of(marks: [Mark], rows: [MarkRow], listings: [Listing]) -> Bool {
-  marks.size == rows.size and every at, mark in marks {
-    mark.first < listings.size
-      and listings[mark.first].id == rows[at].first
-      and mark.second < listings.size
-      and listings[mark.second].id == rows[at].second
-  }
+// The ids have to be different.
+pub fn of_listings(listings: [Listing]) -> (Catalog, Ids) {
+  var sheet = csv.Writer.for_programs(',')
+  sheet.write_row(["id", "description"])
+  for listing in listings { sheet.write_row([listing.id, listing.description]) }
+  text = sheet.take_text()
+  (rows, ids) = scan(text, bytes_in_part) catch Irregular {} { panic("written CSV is regular") }
+  (Catalog { text, rows }, ids)
 }
 
-fn Catalog.find_marks(self, rows: [MarkRow]) -> List<Mark> {
-  claim if succeeds { are_marks_of(result, rows, @listings) }
+pub fn Catalog.count(self) -> Size { @rows.size }
 
-  rows.map(row => {
+// These two are cells, whose quotes are still doubled. `cells.value_of` undoes that.
+pub inline fn Catalog.id(self, listing: Size) -> [u8] { cell_at(@text, @rows[listing].id) }
+
+pub inline fn Catalog.description(self, listing: Size) -> [u8] {
+  cell_at(@text, @rows[listing].description)
+}
+
+pub fn Catalog.listing(self, at: Size) -> Listing {
+  Listing { id: value_of(@id(at)), description: value_of(@description(at)) }
+}
+
+pub fn Catalog.parse_marks(self, ids: Ids, text: Str) -> List<Mark> {
+  csv.decode<MarkRow>(text, ',').map(row => {
     if row.first == row.second { fail Problem.marked_against_itself(row.first) }
-    Mark { first: @position(row.first), second: @position(row.second) }
+    Mark { first: @position(ids, row.first), second: @position(ids, row.second) }
   })
 }
 
-fn Catalog.position(self, id: Str) -> Size { @position_of.get(id) else fail Problem.unknown_id(id) }
+fn Catalog.position(self, ids: Ids, id: Str) -> Size {
+  cell = id.replace("\"", "\"\"")
+  hash = hash_bytes(cell)
+  found = ids.shards[hash % shard_count].find(hash, listing => @id(listing) == cell.bytes)
+  found else fail Problem.unknown_id(id)
+}
+
+// How many columns there are, and which two matter.
+data Columns { count: Size, id: Size, description: Size }
+
+// The rows in one part of the text, and the hashes of their ids.
+data Part { rows: List<Row> = [], hashes: List<u32> = [] }
+
+fn scan(text: Str, part_size: Size) -> (List<Row>, Ids) {
+  var start: Size = text.size - text.trim_prefix("\u{feff}").size
+  columns = scan_header(text, edit start)
+  ends = split.split_offsets(text.bytes[start..], part_size).map(end => start + end)
+  bounds = [start] + ends + [text.size]
+  parts = parallel.filled_by(bounds.size - 1, part => {
+    scan_part(text.bytes[..bounds[part + 1]], bounds[part], columns)
+  })
+
+  var rows = List<Row>(), hashes = List<u32>()
+  rows.reserve_exact(parts.sum(part => part.rows.size))
+  hashes.reserve_exact(parts.sum(part => part.rows.size))
+  for part in take parts {
+    rows.extend(part.rows)
+    hashes.extend(part.hashes)
+  }
+
+  shards = parallel.filled_by(shard_count, shard => index_ids(text, rows, hashes, shard))
+  (rows, Ids { shards })
+}
+
+fn scan_header(text: [u8], edit at: Size) -> Columns {
+  var names = List<Text>()
+  count = scan_row(text, edit at, (_, _, cell) => names.push(value_of(cell)))
+  named = names.filter(name => not name.is_empty())
+  if Set.of(named).size < named.size { fail Irregular {} }
+
+  id = names.find("id") else fail Irregular {}
+  description = names.find("description") else fail Irregular {}
+  Columns { count, id, description }
+}
+
+fn scan_part(text: [u8], start: Size, columns: Columns) -> Part {
+  var part = Part {}, at = start
+  while at < text.size {
+    row_start = at
+    var row = Row { id: 0, description: 0 }, hash: u32 = 0, has_id = false
+    count = scan_row(text, edit at, (column, cell_start, cell) => {
+      if column == columns.description { row.description = cell_start }
+      if column == columns.id {
+        (row.id, hash, has_id) = (cell_start, hash_bytes(cell), not is_blank(cell))
+      }
+    })
+
+    if count == columns.count and has_id {
+      part.rows.push(row)
+      part.hashes.push(hash)
+    } else if not is_blank_row(text[row_start..at], count, columns) {
+      fail Irregular {}
+    }
+  }
+
+  part
+}
+
+inline fn is_blank(cell: [u8]) -> Bool {
+  if cell.first() is some('!'..='~') { false } else { value_of(cell).is_blank() }
+}
+
+// It may be an empty line, or have the commas that a spreadsheet saves.
+fn is_blank_row(row: [u8], count: Size, columns: Columns) -> Bool {
+  (count == 1 or count == columns.count) and row.all(byte => byte is ',' | '\r' | '\n')
+}
+
+fn index_ids(text: [u8], rows: [Row], hashes: [u32], shard: Size) -> HashIndex {
+  var listings = List.filled(hashes.count(hash => hash % shard_count == shard) + 1, u32(0))
+  var count = 0
+  for listing, hash in hashes {
+    listings[count] = u32(listing)
+    count += Int(hash % shard_count == shard)
+  }
+
+  var index = HashIndex.new(count)
+  for at, listing in listings[..count] {
+    if listings.get(at + 8) is some(later) { index.prefetch(hashes[later]) }
+    earliest = index.find_or_add(hashes[listing], listing, other => {
+      cell_at(text, rows[other].id) == cell_at(text, rows[listing].id)
+    })
+
+    if earliest != listing { fail Irregular {} }
+  }
+
+  index
+}

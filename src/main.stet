@@ -4,7 +4,7 @@
 import cli
 import io
 import system
-import ./catalog { Catalog }
+import ./catalog { Catalog, Ids }
 import ./groups { form_groups }
 import ./partition { Mark }
 import ./python
@@ -38,20 +38,22 @@ fn read_text(file: cli.File) -> Text {
   io.read_text(file.path()) catch e { fail Failure { cause: :unreadable, message: "{e}" } }
 }
 
-fn read_catalog(file: cli.File) -> Catalog {
+fn read_catalog(file: cli.File) -> (Catalog, Ids) {
   text = read_text(file)
-  Catalog.parse(text) catch e { fail Failure { cause: :bad_input, message: "{file}: {e}" } }
+  catalog.parse(text) catch e { fail Failure { cause: :bad_input, message: "{file}: {e}" } }
 }
 
-fn read_marks(file: cli.File, known: Catalog) -> List<Mark> {
+fn read_marks(file: cli.File, known: Catalog, ids: Ids) -> List<Mark> {
   text = read_text(file)
-  known.parse_marks(text) catch e { fail Failure { cause: :bad_input, message: "{file}: {e}" } }
+  known.parse_marks(ids, text) catch e {
+    fail Failure { cause: :bad_input, message: "{file}: {e}" }
+  }
 }
 
 fn run(options: Options) {
-  known = read_catalog(options.catalog)
-  marks = if options.different is some(file) { read_marks(file, known) } else { List<Mark>() }
-  listings = known.listings
+  (known, ids) = read_catalog(options.catalog)
+  marks = if options.different is some(file) { read_marks(file, known, ids) } else { List<Mark>() }
+  listings = List.filled_by(known.count(), at => known.listing(at))
   descriptions = listings.map(listing => listing.description)
   found = python.with_workers(
     0,

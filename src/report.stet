@@ -1,7 +1,7 @@
 // Writes what was found. Descriptions come from suppliers and staff open the result in a
 // spreadsheet, so the CSV is written in a way that keeps a cell from running as a formula.
 import csv
-import ./catalog { Listing }
+import ./plain/catalog { Listing }
 import ./old_module { Match, Words }
 import ./plain/search { Search }
 import ./survivor

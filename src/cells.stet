@@ -1,0 +1,55 @@
+// Finds the cells of CSV in place, without copying them.
+
+const special = ascii_set(",\"\r\n")
+
+// Returns the offset just past the cell that begins at `start`, or none if its quote isn't closed.
+inline fn cell_end(text: [u8], start: Size) -> Size? {
+  if text.get(start) != '"' { return start + text[start..].find_in_or_end(special) }
+
+  var end = start
+  while text.get(end) == '"' { end += (try text[end + 1..].find('"')) + 2 }
+  end
+}
+
+// Returns the cell that `scan_row` found at `start`. Any quotes inside it are still doubled, so two
+// cells are equal just if their values are.
+pub inline fn cell_at(text: [u8], start: Size) -> [u8] {
+  end = cell_end(text, start) else panic("the cell has been scanned")
+  without_quotes(text[start..end])
+}
+
+inline fn without_quotes(cell: [u8]) -> [u8] {
+  if cell.first() == '"' { cell[1..cell.size - 1] } else { cell }
+}
+
+// Returns the value of a cell, or of a part of one that doesn't cut a character or a doubled quote.
+pub fn value_of(cell: [u8]) -> Text {
+  (cell.utf8() else panic("a cell is text")).replace("\"\"", "\"")
+}
+
+// The row isn't valid CSV. The csv module can say why.
+pub data Irregular {}
+
+// Passes each cell of the row at `at` to `visit`, with its column and its start, and moves `at` to
+// the next row. Returns the number of cells.
+pub inline fn scan_row(text: [u8], edit at: Size, visit: fn(Size, Size, [u8])) -> Size {
+  var count: Size = 0
+  loop {
+    end = cell_end(text, at) else fail Irregular {}
+    visit(count, at, without_quotes(text[at..end]))
+    count += 1
+    at = end
+    if at == text.size { return count }
+
+    at += 1
+    match text[end] {
+      ',' => {}
+      '\n' => return count
+      '\r' if text.get(at) == '\n' => {
+        at += 1
+        return count
+      }
+      else => fail Irregular {}
+    }
+  }
+}

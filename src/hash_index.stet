@@ -1,0 +1,88 @@
+// A hash table of numbers, which stand for keys that the caller keeps. Unlike a Map, it needs no
+// allocation for a key, and no copy of one that's part of a larger text.
+import hint
+
+// `number` is one more than the caller's, or 0 if the slot is free.
+data Slot { hash: u32 = 0, number: u32 = 0 }
+
+pub type HashIndex { slots: List<Slot>, count: Size = 0 }
+
+// It grows if it's given more than `expected` keys.
+pub fn HashIndex.new(expected: Size) -> HashIndex {
+  HashIndex { slots: List.filled(2 * expected + 2, Slot {}) }
+}
+
+// Returns the number with this hash that `is_key` accepts.
+pub inline fn HashIndex.find(self, hash: u32, is_key: fn(u32) -> Bool) -> u32? {
+  number = @slots[@probe(hash, is_key)].number
+  if number == 0 { none } else { number - 1 }
+}
+
+// Does the same, but if there's none, adds `fresh` and returns that.
+pub inline fn HashIndex.find_or_add(
+  edit self,
+  hash: u32,
+  fresh: u32,
+  is_key: fn(u32) -> Bool,
+) -> u32 {
+  at = @probe(hash, is_key)
+  if @slots[at].number != 0 { return @slots[at].number - 1 }
+
+  @slots[at] = Slot { hash, number: fresh + 1 }
+  @count += 1
+  if 2 * @count >= @slots.size { @grow() }
+  fresh
+}
+
+pub inline fn HashIndex.prefetch(self, hash: u32) { @slots.prefetch(@home(hash)) }
+
+inline fn HashIndex.home(self, hash: u32) -> Size {
+  Size((u64(hash) << 32).mul_high(u64(@slots.size)))
+}
+
+// Returns the key's slot, or else the free one where it belongs.
+inline fn HashIndex.probe(self, hash: u32, is_key: fn(u32) -> Bool) -> Size {
+  var at = @home(hash)
+  loop {
+    slot = @slots[at]
+    if slot.number == 0 or slot.hash == hash and is_key(slot.number - 1) { return at }
+    at = if at + 1 == @slots.size { 0 } else { at + 1 }
+  }
+}
+
+fn HashIndex.grow(edit self) {
+  hint.no_inline()
+  for slot in replace(edit @slots, List.filled(2 * @slots.size, Slot {})) {
+    if slot.number != 0 { @slots[@probe(slot.hash, _ => false)] = slot }
+  }
+}
+
+// Stirs a number into a hash's state, so that each bit of either affects all of the result.
+pub inline fn mix(state: u64, number: u64) -> u64 {
+  factor: u64 = 0x9e37_79b9_7f4a_7c15
+  ((state ^ number) *% factor) ^ (state ^ number).mul_high(factor)
+}
+
+pub inline fn hash_number(number: u64) -> u32 { u32.wrap(mix(0, number)) }
+
+pub inline fn hash_bytes(bytes: [u8]) -> u32 {
+  var state = mix(0, u64(bytes.size)), at: Size = 0
+  while at + 8 < bytes.size {
+    state = mix(state, bytes.load_le64(at))
+    at += 8
+  }
+
+  u32.wrap(mix(state, bytes[at..].load_le64_padded()))
+}
+
+test "keys are numbered as a Map would, even if their hashes collide" (keys: List<u8>) {
+  var index = HashIndex.new(0), known = List<u8>()
+  for key in keys {
+    hash = hash_number(key / 4)
+    expected = known.find(key)
+    expect index.find(hash, at => known[at] == key).map(at => Int(at)) == expected
+    expect index.find_or_add(hash, u32(known.size), at => known[at] == key)
+      == (expected else known.size)
+    known.push_unique(key)
+  }
+}
