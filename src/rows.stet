@@ -42,6 +42,12 @@ pub fn Rows.add<T: Copy + Plain>(edit self, row: [T]) {
   @end_row()
 }
 
+pub fn Rows.append<T: Copy + Plain>(edit self, take more: Rows<T>) {
+  offset = @items.size
+  for start in more.starts[1..] { @starts.push(offset + start) }
+  @items.append(more.items)
+}
+
 // Makes a row of the items that have been pushed since the last one.
 pub fn Rows.end_row<T>(edit self) { @starts.push(@items.size) }
 
