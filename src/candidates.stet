@@ -5,14 +5,12 @@
 // word together, and looks up their later words in a small table, so it only meets the pairs that
 // share two. So that one word can be enough, every listing is taken to end with `no_word`.
 import parallel
+import ./rarity { RankedWords }
 import ./rows { Rows }
 import ./similarity { Threshold, is_enough, spare_words }
 
 // Listings are named by their positions in the catalog, and `first` is the earlier one.
 pub data Pair { first: u32, second: u32 }
-
-// Each listing's words, as their places in the order of rarity, with its rarest word first.
-pub data RankedWords { listings: Rows<u32>, vocabulary_size: Size }
 
 // The pairs whose second listing is from `from` up to `to`.
 pub data Scope { from: Size, to: Size }
@@ -37,7 +35,7 @@ pub fn find_candidates(
     post(words, threshold, scope.to * part / index_parts, scope.to * (part + 1) / index_parts)
   })
 
-  bounds = divide_words(index, words.vocabulary_size)
+  bounds = divide_words(index, words.spellings.count())
   parallel.filled_by(bounds.size - 1, task => {
     var finder = Finder { threshold, from: scope.from, max_found: max_in_task }
     for word in bounds[task + 1]..bounds[task] {
@@ -56,7 +54,7 @@ fn last_second(size: Size, threshold: Threshold) -> Size { spare_words(size, thr
 
 // Lists for each word the listings in which it could be the rarest that's shared with a match.
 fn post(words: RankedWords, threshold: Threshold, from: Size, to: Size) -> Rows<u32> {
-  Rows.gather(words.vocabulary_size, u32(0), add => {
+  Rows.gather(words.spellings.count(), u32(0), add => {
     for listing in from..to {
       ranks = words.listings.row(listing)
       for word in ranks[..last_second(ranks.size, threshold)] { add(word, u32(listing)) }

@@ -54,11 +54,7 @@ fn run(options: Options) {
   (known, ids) = read_catalog(options.catalog)
   marks = if options.different is some(file) { read_marks(file, known, ids) } else { List<Mark>() }
   listings = List.filled_by(known.count(), at => known.listing(at))
-  descriptions = listings.map(listing => listing.description)
-  found = python.with_workers(
-    0,
-    () => search.find_matches(descriptions, options.threshold),
-  ) catch e {
+  found = python.with_workers(0, () => search.find_matches(known, options.threshold)) catch e {
     pair = "{listings[e.first].id} and {listings[e.second].id}"
     fail Failure {
       cause: :scorer_changed,
@@ -70,7 +66,7 @@ fn run(options: Options) {
   output = if options.pairs {
     report.pairs_csv(listings, found.matches)
   } else {
-    report.groups_csv(listings, found.words, groups)
+    report.groups_csv(listings, found.words.listings, groups)
   }
 
   io.write_stdout(output) catch e {

@@ -1,10 +1,17 @@
 // Calls the old module in several Python processes at once, since one can only use one core.
 import cores
 import tasks
-import ./worker { Job, Reply, Worker }
+import ./worker { Job, Reply, Words, Worker }
 
 pub port Python {
-  // Returns the score of each pair of word sets.
+  // Returns the words of each text.
+  normalize(take texts: List<Text>) within forever -> List<Words>
+
+  // Takes pieces with a space between them, and returns the positions of all but those that are
+  // ASCII and normalize to themselves, even after a number. It's much quicker than `normalize`.
+  find_changed(take pieces: Text) within forever -> List<u32>
+
+  // Returns the score of each pair of word sets, which are written as scoring.stet says.
   score(take pairs: List<u8>) within forever -> List<F64>
 }
 
@@ -22,6 +29,14 @@ pub fn calls_at_once() -> Int { 2 * cores.count() }
 pub type Workers {}
 
 pub Workers is Python {
+  fn normalize(self, take texts: List<Text>) -> Python.normalize {
+    if ask(:normalize(texts)) is :words(words) { :ok(words) } else { :malformed }
+  }
+
+  fn find_changed(self, take pieces: Text) -> Python.find_changed {
+    if ask(:find_changed(pieces)) is :changed(changed) { :ok(changed) } else { :malformed }
+  }
+
   fn score(self, take pairs: List<u8>) -> Python.score {
     if ask(:score(pairs)) is :scores(scores) { :ok(scores) } else { :malformed }
   }

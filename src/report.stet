@@ -2,12 +2,13 @@
 // spreadsheet, so the CSV is written in a way that keeps a cell from running as a formula.
 import csv
 import ./plain/catalog { Listing }
-import ./old_module { Match, Words }
-import ./plain/search { Search }
+import ./old_module { Match }
+import ./rows { Rows }
+import ./search { Search }
 import ./survivor
 
 // Writes a row for each listing, a group at a time.
-pub fn groups_csv(listings: [Listing], words: [Words], groups: [List<Size>]) -> Text {
+pub fn groups_csv(listings: [Listing], words: Rows<u32>, groups: [List<Size>]) -> Text {
   var sheet = csv.Writer.for_people(',', line_ending: :lf)
   sheet.write_row(["group", "size", "survivor", "id", "description"])
   for at, group in groups {
@@ -32,11 +33,11 @@ pub fn pairs_csv(listings: [Listing], matches: [Match]) -> Text {
 }
 
 pub fn summary(found: Search, groups: [List<Size>]) -> Text {
-  all_pairs = found.words.size * (found.words.size - 1) / 2
+  all_pairs = found.words.listings.count() * (found.words.listings.count() - 1) / 2
   saved = all_pairs - found.comparisons
   with_duplicates = groups.count(group => group.size > 1)
   """
-    Listings: {found.words.size.with_commas()}
+    Listings: {found.words.listings.count().with_commas()}
     Comparisons: {found.comparisons.with_commas()} of {all_pairs.with_commas()}
     Comparisons saved: {saved.with_commas()}{percentage(saved, all_pairs)}
     Matching pairs: {found.matches.size.with_commas()}
@@ -47,7 +48,7 @@ pub fn summary(found: Search, groups: [List<Size>]) -> Text {
 
 // Counts the matches whose listings are in different groups.
 fn count_split(found: Search, groups: [List<Size>]) -> Size {
-  var group_of = List.filled(found.words.size, 0)
+  var group_of = List.filled(found.words.listings.count(), 0)
   for at, group in groups {
     for member in group { group_of[member] = at }
   }

@@ -1,9 +1,9 @@
 // The new search. Python normalizes and scores as before, but only the candidates.
-import ./candidates { Crowded, Pair, RankedWords, Scope, find_candidates }
-import ./old_module { Match, Normalized }
-import ./plain/rarity
-import ./plain/search as plain_search { Search }
-import ./rows { Rows }
+import ./candidates { Crowded, Pair, Scope, find_candidates }
+import ./catalog { Catalog }
+import ./normalizing
+import ./old_module { Match }
+import ./rarity { RankedWords }
 import ./scoring { score_candidates }
 import ./similarity { Threshold }
 
@@ -11,27 +11,23 @@ import ./similarity { Threshold }
 // found and scored for a part of the catalog at a time, to save memory.
 const max_candidates_in_task = 1 << 20
 
+pub data Search {
+  words: RankedWords,    // What the normalizer made of each description.
+  matches: List<Match>,  // In the old search's order.
+  comparisons: Size,     // How many pairs were scored.
+}
+
+// Call this inside `python.with_workers`.
 pub fn find_matches(
-  descriptions: [Text],
+  catalog: Catalog,
   threshold: Threshold,
   max_in_task: Size = max_candidates_in_task,
 ) -> Search {
-  words = Normalized.of(descriptions).words()
-  ranked = rarity.rank_words(words)
-  listings = Rows.of(ranked.map(ranks => ranks.map(rank => u32(rank))))
-  vocabulary_size = (listings.items.max() else 0) + 1
-  var uses = Map<Text, Int>()
-  for listing in words {
-    for word in listing { uses.increment(word) }
-  }
-
-  var spellings = Rows<u8> {}
-  for entry in uses.entry_list().sorted_by(entry => entry.value) { spellings.add(entry.key) }
-
+  words = normalizing.normalize(catalog)
   var matches = List<Match>(), comparisons = 0
-  for_each_wave(RankedWords { listings, vocabulary_size }, threshold, max_in_task, found => {
+  for_each_wave(words, threshold, max_in_task, found => {
     comparisons += found.sum(pairs => pairs.size)
-    matches.append(score_candidates(listings, spellings, found, threshold))
+    matches.append(score_candidates(words.listings, words.spellings, found, threshold))
   })
 
   matches.sort_by(pair => (pair.first, pair.second))

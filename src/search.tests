@@ -1,5 +1,7 @@
 // These tests call the real Python, and hold the search to the plain one.
+import ./plain/search as plain
 import ./python
+import ./samples { catalog_of }
 
 // With so few words, descriptions often overlap, and are often equally rare.
 type Word = red | blue | tea | mug | pot | lid | large | the
@@ -10,6 +12,13 @@ test "the search finds what the plain one does, in any number of waves" (
   max_in_task: u8,
 ) {
   descriptions = listings.map(words => words.map(word => word.name).join(" "))
-  expect python.with_workers(0, () => find_matches(descriptions, threshold, max_in_task))
-    == plain_search.find_matches(descriptions, threshold)
+  expect_same_as_plain(descriptions, threshold, max_in_task)
+}
+
+fn expect_same_as_plain(descriptions: [Text], threshold: Threshold, max_in_task: Size) {
+  catalog = catalog_of(descriptions)
+  found = python.with_workers(0, () => find_matches(catalog, threshold, max_in_task))
+  expected = plain.find_matches(descriptions, threshold)
+  expect found.matches == expected.matches and found.comparisons == expected.comparisons
+  for listing, words in expected.words { expect found.words.words_of(listing) == words }
 }

@@ -1,17 +1,17 @@
 // Suggests which listing of a group to keep.
-import ./old_module { Words }
+import ./rows { Rows }
 
 // Returns the member whose description says the most. Of several that tie, it's the first.
-pub fn suggest(group: [Size], words: [Words]) -> Size {
+pub fn suggest(group: [Size], words: Rows<u32>) -> Size {
   require not group.is_empty()
   claim group.has(result)
-  claim every member in group { words[member].size <= words[result].size }
+  claim every member in group { words.size_of(member) <= words.size_of(result) }
 
-  group.max_by(member => words[member].size) else panic("a group has a member")
+  group.max_by(member => words.size_of(member)) else panic("a group has a member")
 }
 
 test "the fullest description in the group survives, or the first of the fullest" {
-  words: List<Words> = [["mug"], ["a", "b", "c"], ["mug", "red"], ["blue", "mug"], []]
+  words = Rows.of<u32>([[5], [0, 1, 2], [3, 5], [4, 5], []])
   expect suggest([0, 2, 3], words) == 2
   expect suggest([4], words) == 4
 }

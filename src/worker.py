@@ -13,8 +13,19 @@ def serve(exchange):
     reply = Reply.ready
     while (job := exchange(reply)) is not None:
         match job:
+            case Job.normalize(texts):
+                reply = Reply.words([list(dedupe.normalize(text)) for text in texts])
+            case Job.find_changed(pieces):
+                reply = Reply.changed(find_changed(pieces.split(" ")))
             case Job.score(pairs):
                 reply = Reply.scores(score(pairs))
+
+
+def find_changed(pieces):
+    # One call tries them all. Each follows a number, so that a unit doesn't come back as itself.
+    simple = filter(str.isalnum, filter(str.isascii, pieces))
+    unchanged = dedupe.normalize("0 " + " 0 ".join(simple))
+    return [at for at, piece in enumerate(pieces) if piece not in unchanged]
 
 
 def score(pairs):

@@ -2,10 +2,12 @@
 // port.
 import glue
 
-pub type Job =
-  | score(List<u8>)  // Pairs of word sets, as scoring.stet writes them.
+// The words of one text, in no order.
+pub type Words = List<Text>
 
-pub type Reply = ready | scores(List<F64>)
+// The port in python.stet says what these mean.
+pub type Job = normalize(List<Text>) | find_changed(Text) | score(List<u8>)
+pub type Reply = ready | words(List<Words>) | changed(List<u32>) | scores(List<F64>)
 
 pub port Worker {
   // Starts a process, which trades each reply for its next job until there's none.

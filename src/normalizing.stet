@@ -1,0 +1,179 @@
+// Has Python normalize the descriptions. A catalog has millions of words but few different ones, so
+// Python is given each different piece of a description once.
+//
+// That gives the same words as long as the normalizer ignores ASCII case, and reads what's between
+// two spaces by itself, unless it follows a number. Anyone can edit the Python, so that's checked
+// on a sample, and if it doesn't hold, every description is normalized whole.
+import cores
+import parallel
+import tasks
+import unicode
+import ./catalog { Catalog }
+import ./cells { value_of }
+import ./dictionary { Dictionary }
+import ./pieces { Edges, Pieces, end_of_listing }
+import ./python { Python }
+import ./rarity { Passage, RankedWords, rank_words }
+import ./rows { Rows }
+import ./worker { Words }
+
+const sample_size = 256
+
+// These only divide the work.
+const texts_in_job = 2048
+const max_passages = 8
+
+pub fn normalize(catalog: Catalog) -> RankedWords {
+  count = catalog.count()
+  passage_count = min(min(cores.count(), max_passages), count / texts_in_job + 1)
+  bounds: List<Size> = List.filled_by(passage_count + 1, at => count * at / passage_count)
+  if count <= sample_size { return normalize_whole(catalog, bounds) }
+
+  sample: List<Size> = List.filled_by(sample_size, at => count * at / sample_size)
+  (ranked, expected) = tasks.all(
+    () => normalize_by_pieces(catalog, bounds),
+    () => ask_for_words(sample.map(listing => value_of(catalog.description(listing)))),
+  )
+
+  is_same = sample_size.all_below(at => ranked.words_of(sample[at]) == expected[at].sorted())
+  if is_same { ranked } else { normalize_whole(catalog, bounds) }
+}
+
+fn ask_for_words(take texts: List<Text>) -> List<Words> {
+  count = texts.size
+  :ok(words) = Python.normalize(texts) else panic("Python answers")
+  if words.size != count { panic("Python normalizes each text") }
+  words
+}
+
+// `bounds` divides the listings into passages. Here, each word is a piece.
+fn normalize_whole(catalog: Catalog, bounds: [Size]) -> RankedWords {
+  cuts = tasks.map_index(bounds.size - 1, passage => {
+    var cut = Pieces { dictionary: pieces.new_dictionary() }
+    for from in bounds[passage]..bounds[passage + 1] by texts_in_job {
+      count = min(texts_in_job, bounds[passage + 1] - from)
+      for words in ask_for_words(
+        List.filled_by(count, at => value_of(catalog.description(from + at)))
+      ) {
+        for word in words { cut.numbers.push(cut.dictionary.number(word)) }
+        cut.numbers.push(end_of_listing)
+      }
+    }
+
+    cut
+  })
+
+  var lexicon = Lexicon.new(cuts.size)
+  lexicon.add_pieces(cuts)
+  lexicon.rank(cuts)
+}
+
+fn normalize_by_pieces(catalog: Catalog, bounds: [Size]) -> RankedWords {
+  var cuts =
+    parallel.filled_by(bounds.size - 1, at => pieces.cut(catalog, bounds[at], bounds[at + 1]))
+  var lexicon = Lexicon.new(cuts.size)
+  lexicon.add_pieces(cuts)
+  lexicon.learn(lexicon.find_changed())
+
+  cuts.parallel_each((at, edit cut) => {
+    cut.join_runs(lexicon.numbers_in[at].map(piece => lexicon.edges(piece)))
+  })
+
+  first_run = lexicon.dictionary.count()
+  lexicon.add_pieces(cuts)
+  lexicon.learn(List.filled_by(lexicon.dictionary.count() - first_run, at => u32(first_run + at)))
+  lexicon.rank(cuts)
+}
+
+// The pieces and words of the whole catalog, which share one numbering. Most pieces are their own
+// word, and the others have a row in `words`.
+type Lexicon {
+  dictionary: Dictionary,
+  numbers_in: List<List<u32>>,  // For each passage, what its own numbers are here.
+  row_of: List<u32?> = [],
+  words: Rows<u32> = Rows {},
+  edges_of_row: List<Edges> = [],
+}
+
+fn Lexicon.new(passage_count: Size) -> Lexicon {
+  Lexicon {
+    dictionary: pieces.new_dictionary(),
+    numbers_in: List.filled(passage_count, List<u32>()),
+  }
+}
+
+// Adds the pieces that the passages have gained since the last call.
+fn Lexicon.add_pieces(edit self, cuts: [Pieces]) {
+  for at, cut in cuts {
+    for piece in @numbers_in[at].size..cut.dictionary.count() {
+      @numbers_in[at].push(@dictionary.number_from(cut.dictionary, piece))
+    }
+  }
+
+  @row_of.grow_to(@dictionary.count(), none)
+}
+
+// Returns the pieces that aren't simply their own word, wherever they stand.
+fn Lexicon.find_changed(self) -> List<u32> {
+  first = Int(end_of_listing) + 1
+  jobs = (@dictionary.count() - first).ceil_div(texts_in_job)
+  tasks
+    .map_index(jobs, max_tasks: python.calls_at_once(), job => {
+      from = first + job * texts_in_job
+      var joined = List<u8>()
+      for piece in from..min(from + texts_in_job, @dictionary.count()) {
+        if piece > from { joined.push(' ') }
+        joined.extend(@dictionary.spellings.row(piece))
+      }
+
+      text = joined.into_text() else panic("a piece is text")
+      :ok(changed) = Python.find_changed(text) else panic("Python answers")
+      changed.map(at => u32(from + at))
+    })
+    .flatten()
+}
+
+// Asks Python for the words of these pieces.
+fn Lexicon.learn(edit self, asked: [u32]) {
+  jobs = asked.chunks(texts_in_job / 4).list()
+  answers = tasks.map(jobs, max_tasks: python.calls_at_once(), job => {
+    ask_for_words(job.map(piece => value_of(@dictionary.spellings.row(piece))))
+  })
+
+  for job, answer in answers {
+    for at, words in answer {
+      @row_of[jobs[job][at]] = u32(@words.count())
+      for word in words { @words.items.push(@dictionary.number(word)) }
+      @words.end_row()
+      @edges_of_row.push(Edges {
+        may_follow_number: true,
+        may_end_in_number: words.any(word => not ends_in_letter(word)),
+        has_words: not words.is_empty(),
+      })
+    }
+  }
+}
+
+fn ends_in_letter(word: Str) -> Bool {
+  var rest = word
+  rest.next_back() is some(last) and unicode.is_letter(last)
+}
+
+fn Lexicon.edges(self, piece: u32) -> Edges {
+  if @row_of[piece] is some(row) { return @edges_of_row[row] }
+  Edges { may_end_in_number: @dictionary.spellings.row(piece).last() is some('0'..='9') }
+}
+
+fn Lexicon.rank(self, take cuts: List<Pieces>) -> RankedWords {
+  var passages = parallel.map(@numbers_in, numbers => {
+    var words = Rows<u32> {}
+    for piece in numbers {
+      if @row_of[piece] is some(row) { words.add(@words.row(row)) } else { words.add([piece]) }
+    }
+
+    Passage { pieces: [], words }
+  })
+
+  for at, cut in take cuts { passages[at].pieces = cut.numbers }
+  rank_words(passages, @dictionary.spellings)
+}
