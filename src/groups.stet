@@ -1,6 +1,6 @@
 // Forms the groups from the matches and the staff's marks.
-import ./old_module { Match }
 import ./partition { Mark, Partition, has_mark_between }
+import ./similarity { Match }
 
 pub spec fn are_together(groups: [List<Size>], a: Size, b: Size) -> Bool {
   any group in groups { group.has(a) and group.has(b) }

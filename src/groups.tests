@@ -1,4 +1,6 @@
-fn pair(first: Size, second: Size, score: F64) -> Match { Match { first, second, score } }
+fn pair(first: Size, second: Size, score: F64) -> Match {
+  Match { first: u32(first), second: u32(second), score }
+}
 
 test "a chain of matches is one group, and a listing with no match is its own" {
   expect form_groups(5, [pair(0, 4, 0.7), pair(2, 4, 0.9)], []) == [[0, 2, 4], [1], [3]]

@@ -5,7 +5,7 @@ import cli
 import io
 import system
 import ./catalog { Catalog, Ids }
-import ./groups { form_groups }
+import ./grouping { group_listings }
 import ./partition { Mark }
 import ./python
 import ./report
@@ -62,7 +62,7 @@ fn run(options: Options) {
     }
   }
 
-  groups = form_groups(listings.size, found.matches, marks)
+  groups = group_listings(listings.size, found.matches, marks)
   output = if options.pairs {
     report.pairs_csv(listings, found.matches)
   } else {

@@ -1,6 +1,6 @@
 // These tests call the real Python, and hold the pieces' words to those of whole descriptions.
 import random
-import ./old_module { Normalized }
+import ./plain/old_module { Normalized }
 import ./samples { catalog_of }
 
 fn RankedWords.all_words(self) -> List<List<Text>> {

@@ -2,10 +2,9 @@
 // can: it builds each set of words once for a batch, and isn't asked about the same two sets twice.
 import tasks
 import ./candidates { Pair }
-import ./old_module { Match }
 import ./python { Python }
 import ./rows { Rows }
-import ./similarity { Threshold }
+import ./similarity { Match, Threshold }
 
 // Python's score for this pair isn't the one that the bounds rest on, so matches could be lost.
 pub data ScorerChanged { first: Size, second: Size }

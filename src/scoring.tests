@@ -46,7 +46,9 @@ test "many batches at once each get their own scores" {
       in_both = ((first + 1) & (second + 1)).count_ones()
       score = F64(in_both) / F64(((first + 1) | (second + 1)).count_ones())
       pairs.push(pair(u32(first), u32(second)))
-      if score > 0.5 { expected.push(Match { first, second, score }) }
+      if score > 0.5 {
+        expected.push(Match { first: u32(first), second: u32(second), score })
+      }
     }
   }
 

@@ -2,10 +2,9 @@
 import ./candidates { Crowded, Pair, Scope, find_candidates }
 import ./catalog { Catalog }
 import ./normalizing
-import ./old_module { Match }
 import ./rarity { RankedWords }
 import ./scoring { score_candidates }
-import ./similarity { Threshold }
+import ./similarity { Match, Threshold }
 
 // A low threshold can leave far more candidates than matches. Past this many in one task, they're
 // found and scored for a part of the catalog at a time, to save memory.
@@ -13,7 +12,7 @@ const max_candidates_in_task = 1 << 20
 
 pub data Search {
   words: RankedWords,    // What the normalizer made of each description.
-  matches: List<Match>,  // In the old search's order.
+  matches: List<Match>,  // In no useful order.
   comparisons: Size,     // How many pairs were scored.
 }
 
@@ -30,7 +29,6 @@ pub fn find_matches(
     matches.append(score_candidates(words.listings, words.spellings, found, threshold))
   })
 
-  matches.sort_by(pair => (pair.first, pair.second))
   Search { words, matches, comparisons }
 }
 

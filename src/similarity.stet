@@ -4,6 +4,9 @@
 // Nothing scores above 1, so a threshold of 1 could only be a mistake.
 pub type Threshold = Decimal(4) where 0 <= it < 1, "must be at least 0 and less than 1"
 
+// Listings are named by their positions in the catalog, and `first` is the earlier one.
+pub data Match { first: u32, second: u32, score: F64 }
+
 const units_in_one = 10_000
 
 // The number of words that are in both of two descriptions, neither of which repeats a word.

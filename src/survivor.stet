@@ -2,7 +2,7 @@
 import ./rows { Rows }
 
 // Returns the member whose description says the most. Of several that tie, it's the first.
-pub fn suggest(group: [Size], words: Rows<u32>) -> Size {
+pub fn suggest(group: [u32], words: Rows<u32>) -> u32 {
   require not group.is_empty()
   claim group.has(result)
   claim every member in group { words.size_of(member) <= words.size_of(result) }

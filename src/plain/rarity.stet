@@ -1,5 +1,5 @@
 // Numbers the catalog's words from the rarest to the commonest.
-import ../old_module { Words }
+import ./old_module { Words }
 import ../similarity { is_ascending, shared }
 
 // Returns each listing's words as their numbers, with its rarest word first.

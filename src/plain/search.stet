@@ -1,7 +1,7 @@
 // The new search. Python normalizes and scores as before, but only the index's candidates.
-import ../old_module { Match, Normalized, Words }
+import ./old_module { Normalized, Words }
 import ./rarity
-import ../similarity { Threshold, are_similar, is_ascending, shared }
+import ../similarity { Match, Threshold, are_similar, is_ascending, shared }
 import ./word_index { WordIndex }
 
 pub data Search {
@@ -112,7 +112,9 @@ fn score_candidates(
       fail ScorerChanged { first, second }
     }
 
-    if is_match { matches.push(Match { first, second, score }) }
+    if is_match {
+      matches.push(Match { first: u32(first), second: u32(second), score })
+    }
   }
 
   matches

@@ -1,6 +1,6 @@
 // These tests call the real Python, for the new search and for the old one.
 import random
-import ../old_module { OldModule }
+import ./old_module { OldModule }
 
 fn expect_same_as_old_search(descriptions: [Text], threshold: Threshold) {
   as_python_reads_it = threshold.text().to_float() else panic("a threshold is a number")

@@ -1,10 +1,9 @@
-// Calls the old Python module, legacy/dedupe.py. old_module.py answers the port.
+// Calls the old Python module, legacy/dedupe.py, for the plain search and the tests. old_module.py
+// answers the port.
+import ../similarity { Match }
 
 // The words of one description, in ascending order, so that none is repeated.
 pub type Words = List<Text> where every at in 1..it.size { it[at - 1] < it[at] }
-
-// Listings are named by their positions in the catalog, and `first` is the earlier one.
-pub data Match { first: Size, second: Size, score: F64 }
 
 // A catalog's normalized descriptions. They stay in Python, so that only positions have to cross
 // for each comparison.
