@@ -49,6 +49,15 @@ pub inline fn Catalog.description(self, listing: Size) -> [u8] {
   cell_at(@text, @rows[listing].description)
 }
 
+// Starts loading the listings that come a little after `at`, for a caller that reads them in turn.
+pub inline fn Catalog.prefetch_in(self, listings: [u32], at: Size) {
+  if listings.get(at + 32) is some(far) { @rows.prefetch(far) }
+  if listings.get(at + 16) is some(near) {
+    Row { id, description } = @rows[near]
+    for start in [id, description, description + 64] { @text.bytes.prefetch(start) }
+  }
+}
+
 pub fn Catalog.listing(self, at: Size) -> Listing {
   Listing { id: value_of(@id(at)), description: value_of(@description(at)) }
 }

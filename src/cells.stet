@@ -27,6 +27,16 @@ pub fn value_of(cell: [u8]) -> Text {
   (cell.utf8() else panic("a cell is text")).replace("\"\"", "\"")
 }
 
+// Does the same into a text whose memory can be used again.
+pub inline fn set_value(edit text: Text, cell: [u8]) {
+  if cell.has('"') {
+    text = value_of(cell)
+  } else {
+    text.clear()
+    text.add(cell.utf8() else panic("a cell is text"))
+  }
+}
+
 // The row isn't valid CSV. The csv module can say why.
 pub data Irregular {}
 

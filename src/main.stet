@@ -9,7 +9,7 @@ import ./grouping { group_listings }
 import ./partition { Mark }
 import ./python
 import ./report
-import ./search
+import ./search { Search }
 import ./similarity { Threshold }
 
 // Groups the near-duplicate listings in a CSV file that has the columns id and description.
@@ -50,30 +50,43 @@ fn read_marks(file: cli.File, known: Catalog, ids: Ids) -> List<Mark> {
   }
 }
 
-fn run(options: Options) {
+// Returns the catalog and its marks.
+fn read_input(options: Options) -> (Catalog, List<Mark>) {
   (known, ids) = read_catalog(options.catalog)
   marks = if options.different is some(file) { read_marks(file, known, ids) } else { List<Mark>() }
-  listings = List.filled_by(known.count(), at => known.listing(at))
-  found = python.with_workers(0, () => search.find_matches(known, options.threshold)) catch e {
-    pair = "{listings[e.first].id} and {listings[e.second].id}"
+  (known, marks)
+}
+
+fn find_matches(known: Catalog, threshold: Threshold) -> Search {
+  search.find_matches(known, threshold) catch e {
+    pair = "{known.listing(e.first).id} and {known.listing(e.second).id}"
     fail Failure {
       cause: :scorer_changed,
       message: "the Python score of {pair} isn't their share of words, so matches could be lost",
     }
   }
+}
 
-  groups = group_listings(listings.size, found.matches, marks)
-  output = if options.pairs {
-    report.pairs_csv(listings, found.matches)
-  } else {
-    report.groups_csv(listings, found.words.listings, groups)
-  }
+fn run(options: Options) {
+  (known, marks, found) = python.with_workers(0, () => {
+    (known, marks) = read_input(options)
+    found = find_matches(known, options.threshold)
+    (known, marks, found)
+  })
 
-  io.write_stdout(output) catch e {
+  groups = group_listings(known.count(), found.matches, marks)
+  summary = report.summary(found, groups)
+  {
+    if options.pairs {
+      report.print_pairs(known, found.matches)
+    } else {
+      report.print_groups(known, found.words.listings, groups)
+    }
+  } catch e {
     fail Failure { cause: :output_lost, message: "the output is incomplete: {e}" }
   }
 
-  io.print_error(report.summary(found, groups))
+  io.print_error(summary)
 }
 
 fn main() -> u8 {

@@ -1,60 +1,113 @@
 // Writes what was found. Descriptions come from suppliers and staff open the result in a
 // spreadsheet, so the CSV is written in a way that keeps a cell from running as a formula.
+import cores
 import csv
-import ./plain/catalog { Listing }
+import io
+import parallel
+import ./catalog { Catalog }
+import ./cells { set_value, value_of }
 import ./rows { Rows }
 import ./search { Search }
 import ./similarity { Match }
 import ./survivor
 
-// Writes a row for each listing, a group at a time.
-pub fn groups_csv(listings: [Listing], words: Rows<u32>, groups: Rows<u32>) -> Text {
-  var sheet = csv.Writer.for_people(',', line_ending: :lf)
-  sheet.write_row(["group", "size", "survivor", "id", "description"])
-  for at in 0..groups.count() {
-    group = groups.row(at)
-    survivor_id = listings[survivor.suggest(group, words)].id
-    for member in group {
-      listing = listings[member]
-      sheet.write_row(["{at + 1}", "{group.size}", survivor_id, listing.id, listing.description])
-    }
-  }
+// The rows are written on all cores, this many at a time, and printed in order as they're ready.
+const rows_in_page = 2048
 
-  sheet.take_text()
+// Prints a row for each listing, a group at a time.
+pub fn print_groups(catalog: Catalog, words: Rows<u32>, groups: Rows<u32>) {
+  survivors = parallel.filled_by(groups.count(), at => survivor.suggest(groups.row(at), words))
+  io.write_stdout("group,size,survivor,id,description\n")
+  print_pages(groups.items.size, (from, to) => groups_page(catalog, groups, survivors, from, to))
 }
 
-pub fn pairs_csv(listings: [Listing], matches: [Match]) -> Text {
-  var sheet = csv.Writer.for_people(',', line_ending: :lf)
-  sheet.write_row(["first", "second", "score"])
-  for pair in matches.sorted_by(pair => (pair.first, pair.second)) {
-    sheet.write_row([listings[pair.first].id, listings[pair.second].id, pair.score.to_fixed(4)])
+pub fn print_pairs(catalog: Catalog, take matches: List<Match>) {
+  var in_order = matches
+  parallel.sort_by(edit in_order, pair => (pair.first, pair.second))
+  io.write_stdout("first,second,score\n")
+  print_pages(in_order.size, (from, to) => pairs_page(catalog, in_order[from..to]))
+}
+
+inline fn print_pages(row_count: Size, page: pure fn(Size, Size) -> List<u8>) {
+  starts: List<Size> = List.filled_by(row_count.ceil_div(rows_in_page), at => at * rows_in_page)
+  _ = cores.fold(
+    starts,
+    :in_order,
+    0,
+    from => page(from, min(from + rows_in_page, row_count)),
+    (edit _, take bytes) => io.write_stdout(bytes),
+  )
+}
+
+fn new_sheet() -> csv.Writer { csv.Writer.for_people(',', line_ending: :lf) }
+
+fn pairs_page(catalog: Catalog, matches: [Match]) -> List<u8> {
+  var sheet = new_sheet()
+  for pair in matches {
+    (first, second) = (catalog.id(pair.first), catalog.id(pair.second))
+    sheet.write_row([value_of(first), value_of(second), pair.score.to_fixed(4)])
   }
 
-  sheet.take_text()
+  sheet.take_text().into_bytes()
+}
+
+// Writes the rows of the listings in `groups.items[from..to]`.
+fn groups_page(
+  catalog: Catalog,
+  groups: Rows<u32>,
+  survivors: [u32],
+  from: Size,
+  to: Size,
+) -> List<u8> {
+  var sheet = new_sheet(), cells = List<Text>.filled(5, "")
+  var group = groups.starts.partition_point(start => start <= from) - 1, at = from
+  while at < to {
+    set_number(edit cells[0], group + 1)
+    set_number(edit cells[1], groups.size_of(group))
+    set_value(edit cells[2], catalog.id(survivors[group]))
+    end = min(groups.starts[group + 1], to)
+    for row in at..end {
+      catalog.prefetch_in(groups.items, row)
+      set_value(edit cells[3], catalog.id(groups.items[row]))
+      set_value(edit cells[4], catalog.description(groups.items[row]))
+      sheet.write_row(cells)
+    }
+
+    (group, at) = (group + 1, end)
+  }
+
+  sheet.take_text().into_bytes()
+}
+
+fn set_number(edit text: Text, number: Int) {
+  text.clear()
+  text.add_int(number)
 }
 
 pub fn summary(found: Search, groups: Rows<u32>) -> Text {
-  all_pairs = found.words.listings.count() * (found.words.listings.count() - 1) / 2
+  count = found.words.listings.count()
+  all_pairs = count * (count - 1) / 2
   saved = all_pairs - found.comparisons
-  with_duplicates = groups.lists().count(group => group.size > 1)
+  var with_duplicates = 0
+  for at in 0..groups.count() { with_duplicates += Int(groups.size_of(at) > 1) }
   """
-    Listings: {found.words.listings.count().with_commas()}
+    Listings: {count.with_commas()}
     Comparisons: {found.comparisons.with_commas()} of {all_pairs.with_commas()}
     Comparisons saved: {saved.with_commas()}{percentage(saved, all_pairs)}
     Matching pairs: {found.matches.size.with_commas()}
-    Matching pairs kept apart by marks: {count_split(found, groups).with_commas()}
+    Matching pairs kept apart by marks: {count_split(found.matches, groups).with_commas()}
     Groups: {groups.count().with_commas()} ({with_duplicates.with_commas()} with duplicates)
     """
 }
 
 // Counts the matches whose listings are in different groups.
-fn count_split(found: Search, groups: Rows<u32>) -> Size {
-  var group_of = List.filled(found.words.listings.count(), 0)
-  for at, group in groups.lists() {
-    for member in group { group_of[member] = at }
+fn count_split(matches: [Match], groups: Rows<u32>) -> Size {
+  var group_of = List.filled(groups.items.size, u32(0))
+  for at in 0..groups.count() {
+    for member in groups.row(at) { group_of[member] = u32(at) }
   }
 
-  found.matches.count(pair => group_of[pair.first] != group_of[pair.second])
+  matches.count(pair => group_of[pair.first] != group_of[pair.second])
 }
 
 type Percent = Decimal(2)
