@@ -34,6 +34,12 @@ pub inline fn HashIndex.find_or_add(
   fresh
 }
 
+// Does the same for an index whose keys are all u32s. Each has its own hash, so none has to be
+// kept.
+pub inline fn HashIndex.find_or_add_u32(edit self, key: u32, fresh: u32) -> u32 {
+  @find_or_add(key *% 0x9e37_79b1, fresh, _ => true)
+}
+
 pub inline fn HashIndex.prefetch(self, hash: u32) { @slots.prefetch(@home(hash)) }
 
 inline fn HashIndex.home(self, hash: u32) -> Size {

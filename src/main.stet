@@ -68,7 +68,7 @@ fn find_matches(known: Catalog, threshold: Threshold) -> Search {
 }
 
 fn run(options: Options) {
-  (known, marks, found) = python.with_workers(0, () => {
+  (known, marks, found) = python.with_workers(4, () => {
     (known, marks) = read_input(options)
     found = find_matches(known, options.threshold)
     (known, marks, found)

@@ -11,8 +11,8 @@ pub port Python {
   // ASCII and normalize to themselves, even after a number. It's much quicker than `normalize`.
   find_changed(take pieces: Text) within forever -> List<u32>
 
-  // Returns the score of each pair of word sets, which are written as scoring.stet says.
-  score(take pairs: List<u8>) within forever -> List<F64>
+  // Returns the score of each pair of word sets in a message that batch.stet has written.
+  score(take batch: List<u8>) within forever -> List<F64>
 }
 
 // Runs `body`, whose tasks can call Python. `eager` processes start at once, and others as they're
@@ -37,8 +37,8 @@ pub Workers is Python {
     if ask(:find_changed(pieces)) is :changed(changed) { :ok(changed) } else { :malformed }
   }
 
-  fn score(self, take pairs: List<u8>) -> Python.score {
-    if ask(:score(pairs)) is :scores(scores) { :ok(scores) } else { :malformed }
+  fn score(self, take batch: List<u8>) -> Python.score {
+    if ask(:score(batch)) is :scores(scores) { :ok(scores) } else { :malformed }
   }
 }
 

@@ -17,8 +17,8 @@ def serve(exchange):
                 reply = Reply.words([list(dedupe.normalize(text)) for text in texts])
             case Job.find_changed(pieces):
                 reply = Reply.changed(find_changed(pieces.split(" ")))
-            case Job.score(pairs):
-                reply = Reply.scores(score(pairs))
+            case Job.score(batch):
+                reply = Reply.scores(score(batch))
 
 
 def find_changed(pieces):
@@ -28,6 +28,7 @@ def find_changed(pieces):
     return [at for at, piece in enumerate(pieces) if piece not in unchanged]
 
 
-def score(pairs):
-    word_sets = iter(marshal.loads(pairs))
-    return [dedupe.score(first, second) for first, second in zip(word_sets, word_sets)]
+def score(batch):
+    _, firsts, seconds = marshal.loads(batch)
+    score_pair = dedupe.score
+    return [score_pair(first, second) for first, second in zip(firsts, seconds)]
