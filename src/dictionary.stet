@@ -9,16 +9,19 @@ data Key { low: u64, high: u64 }
 
 const key_size = 16
 
-// How many bytes have to follow the start of a text that's given to `number_in`.
+// How many bytes have to follow the start of each part that's given to `number_parts`.
 pub const padding = key_size
 
 pub type Dictionary {
   pub readonly spellings: Rows<u8> = Rows {},
   keys: List<Key> = [],
-  index: HashIndex = HashIndex.new(64),
+  index: HashIndex,
 }
 
-pub fn Dictionary.new() -> Dictionary { Dictionary {} }
+// It grows if it's given more than `expected` texts.
+pub fn Dictionary.new(expected: Size = 0) -> Dictionary {
+  Dictionary { index: HashIndex.new(expected) }
+}
 
 pub fn Dictionary.count(self) -> Size { @keys.size }
 
@@ -26,25 +29,52 @@ pub fn Dictionary.number(edit self, text: [u8]) -> u32 {
   var padded = [u8(0); key_size]
   start = text.first_items(key_size)
   padded[..start.size].copy_from(start)
-  @number_with_key(text, key_at(padded, 0, text.size))
+  key = key_at(padded, 0, text.size)
+  @find_or_add(text, key, hash_of(text, key))
 }
 
-// Numbers a part of a larger text, which is quicker.
-pub inline fn Dictionary.number_in(edit self, padded: [u8], start: Size, end: Size) -> u32 {
-  @number_with_key(padded[start..end], key_at(padded, start, end - start))
+// Numbers the parts of a text, which is quicker than one at a time, since their slots can be loaded
+// together. Part `at` is from `starts[at]` up to the byte before `starts[at + 1]`.
+pub inline fn Dictionary.number_parts(
+  edit self,
+  padded: [u8],
+  starts: [Size],
+  edit numbers: List<u32>,
+) {
+  lookups = List.filled_by(starts.size - 1, at => {
+    part = padded[starts[at]..starts[at + 1] - 1]
+    key = key_at(padded, starts[at], part.size)
+    hash = hash_of(part, key)
+    @index.prefetch(hash)
+    (key, hash)
+  })
+
+  for at, (key, hash) in lookups {
+    numbers.push(@find_or_add(padded[starts[at]..starts[at + 1] - 1], key, hash))
+  }
 }
 
-// Numbers a text that's in another dictionary.
-pub fn Dictionary.number_from(edit self, other: Dictionary, at: Size) -> u32 {
-  @number_with_key(other.spellings.row(at), other.keys[at])
+// Numbers the texts of another dictionary that `numbers` doesn't cover yet.
+pub fn Dictionary.number_rest(edit self, other: Dictionary, edit numbers: List<u32>) {
+  first = numbers.size
+  hashes = List.filled_by(
+    other.count() - first,
+    at => hash_of(other.spellings.row(first + at), other.keys[first + at]),
+  )
+  for at, hash in hashes {
+    if hashes.get(at + 16) is some(later) { @index.prefetch(later) }
+    numbers.push(@find_or_add(other.spellings.row(first + at), other.keys[first + at], hash))
+  }
 }
 
-inline fn Dictionary.number_with_key(edit self, text: [u8], key: Key) -> u32 {
-  is_short = text.size < key_size
-  hash = if is_short { u32.wrap(mix(mix(0, key.high), key.low)) } else { hash_bytes(text) }
+inline fn hash_of(text: [u8], key: Key) -> u32 {
+  if text.size < key_size { u32.wrap(mix(mix(0, key.high), key.low)) } else { hash_bytes(text) }
+}
+
+inline fn Dictionary.find_or_add(edit self, text: [u8], key: Key, hash: u32) -> u32 {
   fresh = u32(@keys.size)
   number = @index.find_or_add(hash, fresh, known => {
-    @keys[known] == key and (is_short or @spellings.row(known) == text)
+    @keys[known] == key and (text.size < key_size or @spellings.row(known) == text)
   })
 
   if number == fresh { @add(text, key) }
@@ -82,7 +112,9 @@ test "texts get the same number just if they're equal" (tails: List<(u8, List<Bo
     known.push_unique(text)
     expect known.find(text) == Int(dictionary.number(text))
     padded = concat(["x", text, "y".repeat(padding)])
-    expect known.find(text) == Int(dictionary.number_in(padded, 1, 1 + text.size))
+    var numbers = List<u32>()
+    dictionary.number_parts(padded, [1, text.size + 2], edit numbers)
+    expect known.find(text) == Int(numbers[0])
   }
 
   expect dictionary.spellings.lists() == known

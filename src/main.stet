@@ -2,6 +2,7 @@
 //
 // Prints a catalog's groups of near-duplicate listings as CSV, and a summary on standard error.
 import cli
+import cores
 import io
 import system
 import ./catalog { Catalog, Ids }
@@ -90,6 +91,7 @@ fn run(options: Options) {
 }
 
 fn main() -> u8 {
+  cores.use_huge_pages()
   options = cli.read<Options>("duplicates") catch e { return cli.report(e) }
   run(options) catch e {
     return io.report(e.cause.exit_code, "duplicates: {system.unquoted_line(e.message)}")

@@ -63,16 +63,13 @@ fn normalize_whole(catalog: Catalog, bounds: [Size]) -> RankedWords {
     cut
   })
 
-  var lexicon = Lexicon.new(cuts.size)
-  lexicon.add_pieces(cuts)
-  lexicon.rank(cuts)
+  Lexicon.of(cuts).rank(cuts)
 }
 
 fn normalize_by_pieces(catalog: Catalog, bounds: [Size]) -> RankedWords {
   var cuts =
     parallel.filled_by(bounds.size - 1, at => pieces.cut(catalog, bounds[at], bounds[at + 1]))
-  var lexicon = Lexicon.new(cuts.size)
-  lexicon.add_pieces(cuts)
+  var lexicon = Lexicon.of(cuts)
   lexicon.learn(lexicon.find_changed())
 
   cuts.parallel_each((at, edit cut) => {
@@ -95,19 +92,20 @@ type Lexicon {
   edges_of_row: List<Edges> = [],
 }
 
-fn Lexicon.new(passage_count: Size) -> Lexicon {
-  Lexicon {
-    dictionary: pieces.new_dictionary(),
-    numbers_in: List.filled(passage_count, List<u32>()),
+fn Lexicon.of(cuts: [Pieces]) -> Lexicon {
+  var lexicon = Lexicon {
+    dictionary: pieces.new_dictionary(cuts.sum(cut => cut.dictionary.count())),
+    numbers_in: List.filled(cuts.size, List<u32>()),
   }
+
+  lexicon.add_pieces(cuts)
+  lexicon
 }
 
 // Adds the pieces that the passages have gained since the last call.
 fn Lexicon.add_pieces(edit self, cuts: [Pieces]) {
   for at, cut in cuts {
-    for piece in @numbers_in[at].size..cut.dictionary.count() {
-      @numbers_in[at].push(@dictionary.number_from(cut.dictionary, piece))
-    }
+    @dictionary.number_rest(cut.dictionary, edit @numbers_in[at])
   }
 
   @row_of.grow_to(@dictionary.count(), none)

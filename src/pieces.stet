@@ -12,23 +12,23 @@ pub const empty_piece: u32 = 1
 // This is the spelling of `end_of_listing`. It's never part of UTF-8.
 const end_marker: u8 = 0xff
 
-pub fn new_dictionary() -> Dictionary {
-  var dictionary = Dictionary.new()
+pub fn new_dictionary(expected: Size = 0) -> Dictionary {
+  var dictionary = Dictionary.new(expected)
   _ = dictionary.number([end_marker])
   _ = dictionary.number([])
   dictionary
 }
 
 // This much text at a time stays in the processor's nearest cache.
-const block_size = 8192
+const block_size = 2048
 
 // Cuts the listings from `from` up to `to`. The pieces' ASCII letters are in lower case, and their
 // quotes are still doubled.
 pub fn cut(catalog: Catalog, from: Size, to: Size) -> Pieces {
-  var pieces = Pieces { dictionary: new_dictionary() }, block = List<u8>()
+  var pieces = Pieces { dictionary: new_dictionary(min(to - from, 1 << 17)) }, block = List<u8>()
   for listing in from..to {
     block.extend(catalog.description(listing))
-    block.extend([' ', end_marker, ' '])
+    for byte in [' ', end_marker, ' '] { block.push(byte) }
     if block.size >= block_size or listing == to - 1 {
       block.grow_to(block.size.round_up(64) + padding, 0)
       pieces.add_block(edit block)
@@ -43,17 +43,18 @@ pub fn cut(catalog: Catalog, from: Size, to: Size) -> Pieces {
 simd fn Pieces.add_block(edit self, edit block: [u8]) {
   for edit byte in block { byte = byte.lower_ascii() }
 
-  var start: Size = 0
+  var starts: List<Size> = [0]
+  starts.reserve(block.size / 4)
   for at in 0..block.size - padding by 64 {
     bytes = block[at..at + 64]
     var spaces = masks.bitmask_x64(lane => bytes[lane] == ' ')
     while spaces != 0 {
-      end = at + masks.first_set_bit(spaces)
-      @numbers.push(@dictionary.number_in(block, start, end))
-      start = end + 1
+      starts.push(at + masks.first_set_bit(spaces) + 1)
       spaces = masks.clear_first_set_bit(spaces)
     }
   }
+
+  @dictionary.number_parts(block, starts, edit @numbers)
 }
 
 // What a piece can do to its neighbors. The normalizer joins a number to the unit after it, even
