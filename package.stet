@@ -5,4 +5,5 @@ limits src/main.stet
   may read args
 
 foreign src/plain/old_module sandboxed
-foreign src/worker sandboxed per call
+foreign src/worker sandboxed
+foreign src/extra_worker sandboxed per call

@@ -1,6 +1,7 @@
 // Calls the old module in several Python processes at once, since one can only use one core.
 import cores
 import tasks
+import ./extra_worker { ExtraWorker }
 import ./worker { Job, Reply, Words, Worker }
 
 pub port Python {
@@ -19,7 +20,7 @@ pub port Python {
 // needed, up to one for each core.
 pub fn with_workers<R: Owned, E>(eager: Size, body: fn() -> R fails E) -> R {
   tasks.cancel_when(body, () => tasks.each_index(cores.count(), number => {
-    if number < eager or posted.wait_until(() => Board.unanswered() > number) { serve() }
+    if number < eager or posted.wait_until(() => Board.unanswered() > number) { serve(number) }
   }))
 }
 
@@ -85,14 +86,20 @@ fn ask(take job: Job) -> Reply? {
 }
 
 // Feeds jobs to one process, until the task is canceled.
-fn serve() {
+fn serve(number: Size) {
   var in_hand: Ticket? = none
-  _ = Worker.serve(reply => {
-    if in_hand is some(ticket) { Board.answer(ticket, reply) }
-    :ok((ticket, job)) = posted.wait_for_item(() => Board.next()) else return none
-    in_hand = ticket
-    job
-  })
+  if number == 0 {
+    _ = Worker.serve(reply => exchange(edit in_hand, reply))
+  } else {
+    _ = ExtraWorker.serve(reply => exchange(edit in_hand, reply))
+  }
 
   if not tasks.is_canceled() { panic("a Python process only stops when it's told to") }
+}
+
+fn exchange(edit in_hand: Ticket?, take reply: Reply) -> Job? {
+  if in_hand is some(ticket) { Board.answer(ticket, reply) }
+  :ok((ticket, job)) = posted.wait_for_item(() => Board.next()) else return none
+  in_hand = ticket
+  job
 }

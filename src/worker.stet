@@ -10,6 +10,6 @@ pub type Job = normalize(List<Text>) | find_changed(Text) | score(List<u8>)
 pub type Reply = ready | words(List<Words>) | changed(List<u32>) | scores(List<F64>)
 
 pub port Worker {
-  // Starts a process, which trades each reply for its next job until there's none.
+  // Trades each reply for the next job, until there's none.
   serve(exchange: fn(Reply) -> Job? fails glue.Stopped) readonly within forever
 }

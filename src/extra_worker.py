@@ -1,0 +1,3 @@
+"""The Python side of extra_worker.stet."""
+
+from jobs import serve

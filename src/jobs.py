@@ -1,0 +1,34 @@
+"""What each Python process does. It only passes jobs on to the old module."""
+
+import gc
+import marshal
+
+import dedupe
+from stet import Job, Reply
+
+
+def serve(exchange):
+    # The jobs make millions of sets and no cycles, so looking for cycles would only take time.
+    gc.disable()
+    reply = Reply.ready
+    while (job := exchange(reply)) is not None:
+        match job:
+            case Job.normalize(texts):
+                reply = Reply.words([list(dedupe.normalize(text)) for text in texts])
+            case Job.find_changed(pieces):
+                reply = Reply.changed(find_changed(pieces.split(" ")))
+            case Job.score(batch):
+                reply = Reply.scores(score(batch))
+
+
+def find_changed(pieces):
+    # One call tries them all. Each follows a number, so that a unit doesn't come back as itself.
+    simple = filter(str.isalnum, filter(str.isascii, pieces))
+    unchanged = dedupe.normalize("0 " + " 0 ".join(simple))
+    return [at for at, piece in enumerate(pieces) if piece not in unchanged]
+
+
+def score(batch):
+    _, firsts, seconds = marshal.loads(batch)
+    score_pair = dedupe.score
+    return [score_pair(first, second) for first, second in zip(firsts, seconds)]
