@@ -118,7 +118,42 @@ fn Finder.pair_members(edit self, ranks: [u32]) {
   if @members.size < 2 { return }
 
   use_count = @members.sum(member => last_second(member.size, @threshold) - member.at)
-  slot_bits = use_count.bit_width() + 1
+  if @members.size <= 3 or use_count > 8 * @members.size * @members.size {
+    @pair_by_merging(ranks)
+  } else {
+    @pair_by_table(ranks, use_count)
+  }
+}
+
+// This suits a few members, or very long ones, whose pairs of words are too many to look up.
+fn Finder.pair_by_merging(edit self, ranks: [u32]) {
+  for number, member in @members {
+    if member.listing < @from { continue }
+    for other in @members[..number] {
+      if not share_rarer_word(ranks, other, member)
+          and is_enough(second_reach(ranks, other, member), other.size, member.size, @threshold) {
+        @found.push(Pair { first: other.listing, second: member.listing })
+      }
+    }
+
+    if @found.size > @max_found { fail Crowded {} }
+  }
+}
+
+// The most words that two members can share, given where their next shared word is.
+fn second_reach(ranks: [u32], a: Member, b: Member) -> Size {
+  var a_at = a.at + 1, b_at = b.at + 1
+  while a_at < a.size and b_at < b.size and ranks[a.start + a_at] != ranks[b.start + b_at] {
+    is_a_rarer = ranks[a.start + a_at] < ranks[b.start + b_at]
+    a_at += Int(is_a_rarer)
+    b_at += Int(not is_a_rarer)
+  }
+
+  min(a.size - a_at, b.size - b_at) + 1
+}
+
+fn Finder.pair_by_table(edit self, ranks: [u32], use_count: Size) {
+  slot_bits = use_count.bit_width() + 2
   @slots.clear()
   @slots.grow_to(1 << slot_bits, 0)
   @last_met.clear()

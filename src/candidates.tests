@@ -79,3 +79,7 @@ test "a task gives up when it holds too many pairs" {
   expect fast_candidates(listings, 0.6, Scope { from: 0, to: 5 }, 10).size == 10
   expect fast_candidates(listings, 0.6, Scope { from: 0, to: 5 }, 9) fails Crowded {}
 }
+
+test "they agree on a few very long descriptions, which are merged and not looked up" {
+  expect_same_as_plain(edited_listings(3, 3000, 5000), each(0.2, 0.6, 0.8))
+}

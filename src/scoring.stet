@@ -11,7 +11,7 @@ import ./similarity { Match, Threshold }
 pub data ScorerChanged { first: Size, second: Size }
 
 // A batch of about this size stays in the processor's cache.
-const pairs_in_batch = 2048
+const pairs_in_batch = 4096
 
 // Returns the candidates that score above the threshold, in no useful order. `listings` has each
 // listing's words, as positions in `spellings`.
