@@ -25,6 +25,8 @@ pub fn Dictionary.new(expected: Size = 0) -> Dictionary {
 
 pub fn Dictionary.count(self) -> Size { @keys.size }
 
+pub fn Dictionary.into_spellings(take self) -> Rows<u8> { @spellings }
+
 pub fn Dictionary.number(edit self, text: [u8]) -> u32 {
   var padded = [u8(0); key_size]
   start = text.first_items(key_size)

@@ -11,8 +11,8 @@ import ./similarity { Match }
 const part_count = 16
 
 // Returns the groups of the listings from 0 up to `size`. Groups and members are in catalog order.
-// The matches can be in any order.
-pub fn group_listings(size: Size, matches: [Match], marks: [Mark]) -> Rows<u32> {
+// The matches can be in any batches and any order.
+pub fn group_listings(size: Size, matches: [List<Match>], marks: [Mark]) -> Rows<u32> {
   var firsts = link(size, matches)
   contested = marks.filter(mark => firsts[mark.first] == firsts[mark.second])
   if not contested.is_empty() { divide(edit firsts, matches, contested) }
@@ -30,11 +30,13 @@ pub fn group_listings(size: Size, matches: [Match], marks: [Mark]) -> Rows<u32> 
 }
 
 // Returns for each listing the first one that a chain of matches links it to.
-fn link(size: Size, matches: [Match]) -> List<u32> {
+fn link(size: Size, matches: [List<Match>]) -> List<u32> {
   var parents = List.filled_by(size, listing => u32(listing))
-  for pair in matches {
-    (a, b) = (root(edit parents, pair.first), root(edit parents, pair.second))
-    parents[max(a, b)] = min(a, b)
+  for batch in matches {
+    for pair in batch {
+      (a, b) = (root(edit parents, pair.first), root(edit parents, pair.second))
+      parents[max(a, b)] = min(a, b)
+    }
   }
 
   // A parent is earlier than its child, so it already has its root.
@@ -53,7 +55,7 @@ inline fn root(edit parents: [u32], listing: u32) -> u32 {
 }
 
 // Divides each linked set that has a mark inside it, and gives its listings their groups' firsts.
-fn divide(edit firsts: [u32], matches: [Match], marks: [Mark]) {
+fn divide(edit firsts: [u32], matches: [List<Match>], marks: [Mark]) {
   // Each such set goes to one part. Until then a listing is in `part_count`, which is no part.
   var part_of = List.filled(firsts.size, u8(part_count))
   for mark in marks {
@@ -69,9 +71,11 @@ fn divide(edit firsts: [u32], matches: [Match], marks: [Mark]) {
     }
   }
 
-  for pair in matches {
-    if edit parts.get(part_of[pair.first]) is some(part) {
-      part.matches.push(Match { ..pair, first: place[pair.first], second: place[pair.second] })
+  for batch in matches {
+    for pair in batch {
+      if edit parts.get(part_of[pair.first]) is some(part) {
+        part.matches.push(Match { ..pair, first: place[pair.first], second: place[pair.second] })
+      }
     }
   }
 

@@ -2,7 +2,7 @@ import random
 
 fn expect_same_as_plain(size: Size, matches: [Match], marks: [Mark]) {
   in_order = matches.sorted_by(pair => (pair.first, pair.second))
-  expect group_listings(size, matches, marks).lists()
+  expect group_listings(size, matches.chunks(3).map(batch => copy batch), marks).lists()
     == form_groups(size, in_order, marks).map(group => group.map(listing => u32(listing)))
 }
 

@@ -68,8 +68,17 @@ fn find_matches(known: Catalog, threshold: Threshold) -> Search {
   }
 }
 
+// Starting a Python process takes about as long as it takes over this much of a catalog.
+const bytes_for_worker = 1 << 19
+
+// These start while the catalog is read. If it can't be read, that step says why.
+fn workers_to_start(file: cli.File) -> Size {
+  stat = io.stat(file.path()) catch _ { none }
+  (stat?.size else 0) / bytes_for_worker
+}
+
 fn run(options: Options) {
-  (known, marks, found) = python.with_workers(4, () => {
+  (known, marks, found) = python.with_workers(workers_to_start(options.catalog), () => {
     (known, marks) = read_input(options)
     found = find_matches(known, options.threshold)
     (known, marks, found)

@@ -162,7 +162,7 @@ fn Lexicon.edges(self, piece: u32) -> Edges {
   Edges { may_end_in_number: @dictionary.spellings.row(piece).last() is some('0'..='9') }
 }
 
-fn Lexicon.rank(self, take cuts: List<Pieces>) -> RankedWords {
+fn Lexicon.rank(take self, take cuts: List<Pieces>) -> RankedWords {
   var passages = parallel.map(@numbers_in, numbers => {
     var words = Rows<u32> {}
     for piece in numbers {
@@ -173,5 +173,8 @@ fn Lexicon.rank(self, take cuts: List<Pieces>) -> RankedWords {
   })
 
   for at, cut in take cuts { passages[at].pieces = cut.numbers }
-  rank_words(passages, @dictionary.spellings)
+  rank_words(passages, @into_spellings())
 }
+
+// This frees the rest before the words are counted, which is when the most memory is in use.
+fn Lexicon.into_spellings(take self) -> Rows<u8> { @dictionary.into_spellings() }

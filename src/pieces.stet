@@ -26,6 +26,7 @@ const block_size = 2048
 // quotes are still doubled.
 pub fn cut(catalog: Catalog, from: Size, to: Size) -> Pieces {
   var pieces = Pieces { dictionary: new_dictionary(min(to - from, 1 << 17)) }, block = List<u8>()
+  pieces.numbers.reserve(16 * (to - from))  // It's a guess, to save copying them as they grow.
   for listing in from..to {
     block.extend(catalog.description(listing))
     for byte in [' ', end_marker, ' '] { block.push(byte) }

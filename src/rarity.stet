@@ -32,9 +32,9 @@ pub fn rank_words(take passages: List<Passage>, spellings: Rows<u8>) -> RankedWo
     rank_each(edit part.listings, rank_of)
   })
 
-  var listings = Rows<u32> {}
-  for part in take counted { listings.append(part.listings) }
-  RankedWords { listings, spellings: ranked }
+  var parts = List<Rows<u32>>()
+  for part in take counted { parts.push(part.listings) }
+  RankedWords { listings: Rows.join(parts), spellings: ranked }
 }
 
 // How many of a passage's listings have a word. `first` and `last` count them from 1.
@@ -45,6 +45,7 @@ data Counted { listings: Rows<u32> = Rows {}, tallies: List<Tally> = [] }
 // Turns the pieces into their words where they lie, leaving out any that a listing repeats.
 fn count_words(take pieces: List<u32>, words: Rows<u32>, vocabulary_size: Size) -> Counted {
   var items = pieces, starts: List<Size> = [0], tallies = List.filled(vocabulary_size, Tally {})
+  starts.reserve_exact(items.count(piece => piece == end_of_listing))
   var read_at: Size = 0, write_at: Size = 0
   while read_at < items.size {
     piece = items[read_at]

@@ -21,8 +21,9 @@ pub fn print_groups(catalog: Catalog, words: Rows<u32>, groups: Rows<u32>) {
   print_pages(groups.items.size, (from, to) => groups_page(catalog, groups, survivors, from, to))
 }
 
-pub fn print_pairs(catalog: Catalog, take matches: List<Match>) {
-  var in_order = matches
+pub fn print_pairs(catalog: Catalog, take matches: List<List<Match>>) {
+  var in_order = List<Match>()
+  for batch in take matches { in_order.append(batch) }
   parallel.sort_by(edit in_order, pair => (pair.first, pair.second))
   io.write_stdout("first,second,score\n")
   print_pages(in_order.size, (from, to) => pairs_page(catalog, in_order[from..to]))
@@ -94,20 +95,22 @@ pub fn summary(found: Search, groups: Rows<u32>) -> Text {
     Listings: {count.with_commas()}
     Comparisons: {found.comparisons.with_commas()} of {all_pairs.with_commas()}
     Comparisons saved: {saved.with_commas()}{percentage(saved, all_pairs)}
-    Matching pairs: {found.matches.size.with_commas()}
+    Matching pairs: {found.matches.sum(batch => batch.size).with_commas()}
     Matching pairs kept apart by marks: {count_split(found.matches, groups).with_commas()}
     Groups: {groups.count().with_commas()} ({with_duplicates.with_commas()} with duplicates)
     """
 }
 
 // Counts the matches whose listings are in different groups.
-fn count_split(matches: [Match], groups: Rows<u32>) -> Size {
+fn count_split(matches: [List<Match>], groups: Rows<u32>) -> Size {
   var group_of = List.filled(groups.items.size, u32(0))
   for at in 0..groups.count() {
     for member in groups.row(at) { group_of[member] = u32(at) }
   }
 
-  matches.count(pair => group_of[pair.first] != group_of[pair.second])
+  parallel
+    .map(matches, batch => batch.count(pair => group_of[pair.first] != group_of[pair.second]))
+    .sum()
 }
 
 type Percent = Decimal(2)

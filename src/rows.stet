@@ -9,6 +9,20 @@ pub fn Rows.of<T: Copy + Plain>(lists: [List<T>]) -> Rows<T> {
   rows
 }
 
+// Returns the rows of all the parts, in order.
+pub fn Rows.join<T: Copy + Plain>(take parts: List<Rows<T>>) -> Rows<T> {
+  var rows = Rows<T> {}
+  rows.items.reserve_exact(parts.sum(part => part.items.size))
+  rows.starts.reserve_exact(parts.sum(part => part.count()))
+  for part in take parts {
+    offset = rows.items.size
+    for start in part.starts[1..] { rows.starts.push(offset + start) }
+    rows.items.extend(part.items)
+  }
+
+  rows
+}
+
 // Deals out items to `count` rows, keeping their order. `visit` is called twice, and has to pass
 // the same rows and items to its argument each time.
 pub inline fn Rows.gather<T: Copy + Plain>(
@@ -42,12 +56,6 @@ pub fn Rows.add<T: Copy + Plain>(edit self, row: [T]) {
   @end_row()
 }
 
-pub fn Rows.append<T: Copy + Plain>(edit self, take more: Rows<T>) {
-  offset = @items.size
-  for start in more.starts[1..] { @starts.push(offset + start) }
-  @items.append(more.items)
-}
-
 // Makes a row of the items that have been pushed since the last one.
 pub fn Rows.end_row<T>(edit self) { @starts.push(@items.size) }
 
@@ -57,6 +65,10 @@ pub fn Rows.lists<T: Copy + Plain>(self) -> List<List<T>> {
 
 test "rows hold the lists that they were made of" (lists: List<List<u8>>) {
   expect Rows.of(lists).lists() == lists
+}
+
+test "joining keeps the rows" (parts: List<List<List<u8>>>) {
+  expect Rows.join(parts.map(lists => Rows.of(lists))).lists() == parts.flatten()
 }
 
 test "gathering keeps each row's items in order" (items: List<u8>) {

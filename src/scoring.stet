@@ -1,5 +1,6 @@
 // Has Python score the candidates. That takes most of a run's time, so they go in batches, to
 // several processes at once.
+import parallel
 import tasks
 import ./batch { Batch, Overlap }
 import ./candidates { Pair }
@@ -13,57 +14,81 @@ pub data ScorerChanged { first: Size, second: Size }
 // A batch of about this size stays in the processor's cache.
 const pairs_in_batch = 4096
 
-// Returns the candidates that score above the threshold, in no useful order. `listings` has each
-// listing's words, as positions in `spellings`.
+// This only divides the work between cores.
+const part_count = 4
+
+// Returns the candidates that score above the threshold, as a list from each batch. `listings` has
+// each listing's words, as positions in `spellings`.
 pub fn score_candidates(
   listings: Rows<u32>,
   spellings: Rows<u8>,
   take candidates: List<List<Pair>>,
   threshold: Threshold,
-) -> List<Match> {
-  clusters = cluster(listings.count(), candidates)
-  var batches = List<[Pair]>()
-  for at in 0..clusters.count() {
-    batches.append(clusters.row(at).chunks(4 * pairs_in_batch).list())
-  }
-
-  verdicts = tasks.map(batches, max_tasks: python.calls_at_once(), pairs => {
-    score_batch(listings, spellings, pairs, threshold)
-  })
+) -> List<List<Match>> {
+  verdicts = score_batches(listings, spellings, cluster(listings.count(), candidates), threshold)
 
   // The earliest is reported, so that the message doesn't depend on the batches.
   if verdicts.filter_map(verdict => verdict.unexpected).min() is some((second, first)) {
     fail ScorerChanged { first, second }
   }
 
-  var matches = List<Match>()
-  for verdict in take verdicts { matches.append(verdict.matches) }
+  var matches = List<List<Match>>()
+  for verdict in take verdicts { matches.push(verdict.matches) }
   matches
 }
 
-// Deals out the pairs to batches, so that those of one product mostly stay together.
-fn cluster(listing_count: Size, take candidates: List<List<Pair>>) -> Rows<Pair> {
+// Deals out the pairs to rows of about a batch, so that those of one product mostly stay together.
+// Each part has some of the pairs of every row.
+fn cluster(listing_count: Size, take candidates: List<List<Pair>>) -> List<Rows<Pair>> {
   // A listing follows its earliest candidate, and whichever listing that one follows.
   var leaders = List.filled_by(listing_count, listing => u32(listing))
   for pairs in candidates {
     for pair in pairs { leaders[pair.second] = min(leaders[pair.second], pair.first) }
   }
 
-  batch_count = candidates.sum(pairs => pairs.size) / pairs_in_batch + 1
-  var batch_of = leaders
+  row_count = candidates.sum(pairs => pairs.size) / pairs_in_batch + 1
+  var row_of = leaders, next_row: u32 = 0
   for listing in 0..listing_count {
-    leader = batch_of[listing]
-    batch_of[listing] = if leader == listing {
-      u32(listing % batch_count)
-    } else {
-      batch_of[leader]
+    leader = row_of[listing]
+    row_of[listing] = if leader == listing { next_row } else { row_of[leader] }
+    next_row = if next_row + 1 == row_count { 0 } else { next_row + 1 }
+  }
+
+  parallel.filled_by(
+    part_count,
+    part => Rows.gather(row_count, Pair { first: 0, second: 0 }, add => {
+      for at in part..candidates.size by part_count {
+        for pair in candidates[at] { add(row_of[pair.second], pair) }
+      }
+    }),
+  )
+}
+
+fn score_batches(
+  listings: Rows<u32>,
+  spellings: Rows<u8>,
+  take parts: List<Rows<Pair>>,
+  threshold: Threshold,
+) -> List<Verdict> {
+  // A row is a batch, unless so many listings are alike that it's far too large.
+  var batches = List<List<[Pair]>>()
+  for row in 0..parts[0].count() {
+    var room = 0
+    for part in parts {
+      for pairs in part.row(row).chunks(2 * pairs_in_batch) {
+        if pairs.size > room {
+          batches.push([])
+          room = 2 * pairs_in_batch
+        }
+
+        batches[batches.size - 1].push(pairs)
+        room -= pairs.size
+      }
     }
   }
 
-  Rows.gather(batch_count, Pair { first: 0, second: 0 }, add => {
-    for pairs in candidates {
-      for pair in pairs { add(batch_of[pair.second], pair) }
-    }
+  tasks.map(batches, max_tasks: python.calls_at_once(), slices => {
+    score_batch(listings, spellings, slices.flat_map(pairs => copy pairs), threshold)
   })
 }
 
@@ -94,6 +119,7 @@ fn score_batch(
     }
   }
 
+  verdict.matches.shrink_to_fit()
   verdict
 }
 

@@ -6,7 +6,7 @@ const listings = Rows.of<u32>([[0, 1, 2, 3], [0, 1, 2, 4], [3, 4], [3, 4]])
 fn pair(first: u32, second: u32) -> Pair { Pair { first, second } }
 
 fn matches_among(take candidates: List<List<Pair>>) -> List<Match> {
-  python.with_workers(0, () => score_candidates(listings, spellings, candidates, 0.3))
+  python.with_workers(0, () => score_candidates(listings, spellings, candidates, 0.3)).flatten()
 }
 
 test "the candidates above the threshold are matches" {
@@ -53,5 +53,5 @@ test "many batches at once each get their own scores" {
   }
 
   found = python.with_workers(2, () => score_candidates(Rows.of(sets), words, [pairs], 0.5))
-  expect found.sorted_by(pair => (pair.first, pair.second)) == expected
+  expect found.flatten().sorted_by(pair => (pair.first, pair.second)) == expected
 }

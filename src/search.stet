@@ -11,9 +11,9 @@ import ./similarity { Match, Threshold }
 const max_candidates_in_task = 1 << 20
 
 pub data Search {
-  words: RankedWords,    // What the normalizer made of each description.
-  matches: List<Match>,  // In no useful order.
-  comparisons: Size,     // How many pairs were scored.
+  words: RankedWords,          // What the normalizer made of each description.
+  matches: List<List<Match>>,  // In batches, and in no useful order.
+  comparisons: Size,           // How many pairs were scored.
 }
 
 // Call this inside `python.with_workers`.
@@ -23,7 +23,7 @@ pub fn find_matches(
   max_in_task: Size = max_candidates_in_task,
 ) -> Search {
   words = normalizing.normalize(catalog)
-  var matches = List<Match>(), comparisons = 0
+  var matches = List<List<Match>>(), comparisons = 0
   for_each_wave(words, threshold, max_in_task, found => {
     comparisons += found.sum(pairs => pairs.size)
     matches.append(score_candidates(words.listings, words.spellings, found, threshold))
