@@ -13,6 +13,20 @@ const part_count = 16
 // Returns the groups of the listings from 0 up to `size`. Groups and members are in catalog order.
 // The matches can be in any batches and any order.
 pub fn group_listings(size: Size, matches: [List<Match>], marks: [Mark]) -> Rows<u32> {
+  require every batch in matches {
+    every pair in batch { pair.first < size and pair.second < size }
+  }
+
+  require every mark in marks { mark.first < size and mark.second < size }
+
+  // Every listing is in exactly one group, once, and the groups hold nothing else.
+  tested claim result.items.sorted() == List.filled_by(size, listing => u32(listing))
+
+  // Two listings that are marked as different never share a group.
+  tested claim every mark in marks {
+    not result.lists().any(group => group.has(u32(mark.first)) and group.has(u32(mark.second)))
+  }
+
   var firsts = link(size, matches)
   contested = marks.filter(mark => firsts[mark.first] == firsts[mark.second])
   if not contested.is_empty() { divide(edit firsts, matches, contested) }

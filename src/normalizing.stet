@@ -52,9 +52,8 @@ fn normalize_whole(catalog: Catalog, bounds: [Size]) -> RankedWords {
     var cut = Pieces { dictionary: pieces.new_dictionary() }
     for from in bounds[passage]..bounds[passage + 1] by texts_in_job {
       count = min(texts_in_job, bounds[passage + 1] - from)
-      for words in ask_for_words(
-        List.filled_by(count, at => value_of(catalog.description(from + at)))
-      ) {
+      texts = List.filled_by(count, at => value_of(catalog.description(from + at)))
+      for words in ask_for_words(texts) {
         for word in words { cut.numbers.push(cut.dictionary.number(word)) }
         cut.numbers.push(end_of_listing)
       }
@@ -115,20 +114,24 @@ fn Lexicon.add_pieces(edit self, cuts: [Pieces]) {
 fn Lexicon.find_changed(self) -> List<u32> {
   first = Int(end_of_listing) + 1
   jobs = (@dictionary.count() - first).ceil_div(texts_in_job)
-  tasks
-    .map_index(jobs, max_tasks: python.calls_at_once(), job => {
-      from = first + job * texts_in_job
-      var joined = List<u8>()
-      for piece in from..min(from + texts_in_job, @dictionary.count()) {
-        if piece > from { joined.push(' ') }
-        joined.extend(@dictionary.spellings.row(piece))
-      }
+  changed = tasks.map_index(jobs, max_tasks: python.calls_at_once(), job => {
+    from = first + job * texts_in_job
+    @find_changed_among(from, min(from + texts_in_job, @dictionary.count()))
+  })
 
-      text = joined.into_text() else panic("a piece is text")
-      :ok(changed) = Python.find_changed(text) else panic("Python answers")
-      changed.map(at => u32(from + at))
-    })
-    .flatten()
+  changed.flatten()
+}
+
+fn Lexicon.find_changed_among(self, from: Size, to: Size) -> List<u32> {
+  var joined = List<u8>()
+  for piece in from..to {
+    if piece > from { joined.push(' ') }
+    joined.extend(@dictionary.spellings.row(piece))
+  }
+
+  text = joined.into_text() else panic("a piece is text")
+  :ok(changed) = Python.find_changed(text) else panic("Python answers")
+  changed.map(at => u32(from + at))
 }
 
 // Asks Python for the words of these pieces.

@@ -4,7 +4,7 @@ import ./catalog { Catalog }
 import ./normalizing
 import ./rarity { RankedWords }
 import ./scoring { score_candidates }
-import ./similarity { Match, Threshold }
+import ./similarity { Match, Threshold, are_similar }
 
 // A low threshold can leave far more candidates than matches. Past this many in one task, they're
 // found and scored for a part of the catalog at a time, to save memory.
@@ -22,6 +22,9 @@ pub fn find_matches(
   threshold: Threshold,
   max_in_task: Size = max_candidates_in_task,
 ) -> Search {
+  // The matches are just the pairs above the threshold, each once.
+  tested claim if succeeds { has_just_similar_pairs(result, threshold) }
+
   words = normalizing.normalize(catalog)
   var matches = List<List<Match>>(), comparisons = 0
   for_each_wave(words, threshold, max_in_task, found => {
@@ -30,6 +33,18 @@ pub fn find_matches(
   })
 
   Search { words, matches, comparisons }
+}
+
+spec fn has_just_similar_pairs(found: Search, threshold: Threshold) -> Bool {
+  listings = found.words.listings.lists()
+  pairs = found.matches.flatten().map(pair => (Int(pair.first), Int(pair.second)))
+  expected = range_list(0, listings.size).flat_map(first => {
+    range_list(first + 1, listings.size)
+      .filter(second => are_similar(listings[first], listings[second], threshold))
+      .map(second => (first, second))
+  })
+
+  pairs.sorted() == expected
 }
 
 // Passes on all the candidates, in as few waves as fit in memory. Usually there's just one.

@@ -1,4 +1,5 @@
 // These tests call the real Python, and hold the search to the plain one.
+import random
 import ./plain/search as plain
 import ./python
 import ./samples { catalog_of }
@@ -22,4 +23,19 @@ fn expect_same_as_plain(descriptions: [Text], threshold: Threshold, max_in_task:
   expect found.matches.flatten().sorted_by(pair => (pair.first, pair.second)) == expected.matches
   expect found.comparisons == expected.comparisons
   for listing, words in expected.words { expect found.words.words_of(listing) == words }
+}
+
+test "they agree on a catalog that's large enough to be normalized by pieces" {
+  var rng = random.new(each(1, 2)), descriptions = List<Text>()
+  for _ in 0..70 {
+    words =
+      List.filled_by(1 + rng.below(18), _ => "{["w", "É", "", "a-"][rng.below(4)]}{rng.below(60)}")
+    for _ in 0..4 {
+      text = words.filter(_ => rng.below(8) > 0).join([" ", ", ", " ml "][rng.below(3)])
+      descriptions.push(if rng.below(3) == 0 { text.upper_ascii() } else { text })
+    }
+  }
+
+  rng.shuffle(edit descriptions)
+  expect_same_as_plain(descriptions, each(0.3, 0.6), max_candidates_in_task)
 }
