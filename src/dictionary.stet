@@ -1,5 +1,4 @@
 // Numbers texts in the order in which they're first seen.
-import hint
 import ./hash_index { HashIndex, hash_bytes, mix }
 import ./rows { Rows }
 
@@ -84,7 +83,6 @@ inline fn Dictionary.find_or_add(edit self, text: [u8], key: Key, hash: u32) -> 
 }
 
 fn Dictionary.add(edit self, text: [u8], key: Key) {
-  hint.no_inline()
   @keys.push(key)
   @spellings.add(text)
 }

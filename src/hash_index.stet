@@ -1,6 +1,5 @@
 // A hash table of numbers, which stand for keys that the caller keeps. Unlike a Map, it needs no
 // allocation for a key, and no copy of one that's part of a larger text.
-import hint
 
 // `number` is one more than the caller's, or 0 if the slot is free.
 data Slot { hash: u32 = 0, number: u32 = 0 }
@@ -57,7 +56,6 @@ inline fn HashIndex.probe(self, hash: u32, is_key: fn(u32) -> Bool) -> Size {
 }
 
 fn HashIndex.grow(edit self) {
-  hint.no_inline()
   for slot in replace(edit @slots, List.filled(2 * @slots.size, Slot {})) {
     if slot.number != 0 { @slots[@probe(slot.hash, _ => false)] = slot }
   }
