@@ -18,8 +18,11 @@ fn plain_rows(listings: [Listing], groups: [List<u32>]) -> List<List<u8>> {
 // Puts each text in a description and in an id, in groups of one to three, and writes two pages.
 fn expect_same_as_plain(texts: [Text], page_break: Size) {
   var listings = List<Listing>(), groups = List<List<u32>>()
-  for text in Set.of(texts) {
-    listings.push(Listing { id: "id{listings.size}", description: text })
+  distinct = Set.of(texts)
+  for text in distinct {
+    var id = "id{listings.size}"
+    while distinct.has(id) { id.add("x") }
+    listings.push(Listing { id, description: text })
     if not text.is_blank() { listings.push(Listing { id: text, description: "mug" }) }
   }
 
@@ -44,7 +47,7 @@ test "pages have the rows that the plain version writes" (texts: List<Text>, pag
 
 test "so do pages with cells that need quotes, or that a spreadsheet would misread" {
   expect_same_as_plain(
-    ["12\"", "\"\"", "a,b", "a\r\nb", "=1", "a,-b", "ID7", "mug ", "", "é"],
+    ["12\"", "\"\"", "a,b", "a\r\nb", "=1", "a,-b", "ID7", "id2", "mug ", "", "é"],
     each(0..20),
   )
 }
