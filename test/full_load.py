@@ -1,0 +1,50 @@
+#!/usr/bin/env python3
+"""Runs the built program, $PROGRAM, on the load that it's tuned for. It starts in an empty folder."""
+
+import hashlib
+import os
+import pathlib
+import subprocess
+import sys
+import unittest
+
+sys.dont_write_bytecode = True
+sys.path.insert(0, str(pathlib.Path(__file__).resolve().parent.parent / "bench"))
+
+from make_load import write_load
+
+# These are from the program as it was before it was tuned, when it ran the code in src/plain.
+GROUPS_SHA256 = "d13ab82de5fb438762a6c0750dc85dfcbef37cd66fa942a4a2c3102802a5655e"
+PAIRS_SHA256 = "9d5462487d84ab3127fda637db234e3bdb81a980ab02e26918422ccc1b4c968a"
+SUMMARY = """\
+Listings: 500,000
+Comparisons: 1,503,785 of 124,999,750,000
+Comparisons saved: 124,998,246,215 (99.99%)
+Matching pairs: 644,147
+Matching pairs kept apart by marks: 21,183
+Groups: 191,384 (87,790 with duplicates)
+"""
+
+
+class FullLoad(unittest.TestCase):
+    @classmethod
+    def setUpClass(cls):
+        write_load(500_000)
+
+    def check(self, options, cores, expected_sha256):
+        command = [os.environ["PROGRAM"], "catalog.csv", "--different", "different.csv", *options]
+        done = subprocess.run(command, capture_output=True, check=True, env={**os.environ, "STET_CORES": cores})
+        self.assertEqual(done.stderr.decode(), SUMMARY)
+        self.assertEqual(hashlib.sha256(done.stdout).hexdigest(), expected_sha256)
+
+    def test_the_groups_are_the_same_on_any_number_of_cores(self):
+        for cores in ["1", "3", "8"]:
+            with self.subTest(cores=cores):
+                self.check([], cores, GROUPS_SHA256)
+
+    def test_the_pairs_are_the_same(self):
+        self.check(["--pairs"], "4", PAIRS_SHA256)
+
+
+if __name__ == "__main__":
+    unittest.main()
