@@ -4,6 +4,7 @@ import parallel
 import tasks
 import ./batch { Batch, Overlap }
 import ./candidates { Pair }
+import ./memory
 import ./python { Python }
 import ./rows { Rows }
 import ./similarity { Match, Threshold }
@@ -25,7 +26,9 @@ pub fn score_candidates(
   take candidates: List<List<Pair>>,
   threshold: Threshold,
 ) -> List<List<Match>> {
-  verdicts = score_batches(listings, spellings, cluster(listings.count(), candidates), threshold)
+  parts = cluster(listings.count(), candidates)
+  memory.release_freed()
+  verdicts = score_batches(listings, spellings, parts, threshold)
 
   // The earliest is reported, so that the message doesn't depend on the batches.
   if verdicts.filter_map(verdict => verdict.unexpected).min() is some((second, first)) {

@@ -1,6 +1,7 @@
 // The new search. Python normalizes and scores as before, but only the candidates.
 import ./candidates { Crowded, Pair, Scope, find_candidates }
 import ./catalog { Catalog }
+import ./memory
 import ./normalizing
 import ./rarity { RankedWords }
 import ./scoring { score_candidates }
@@ -26,6 +27,7 @@ pub fn find_matches(
   tested claim if succeeds { has_just_similar_pairs(result, threshold) }
 
   words = normalizing.normalize(catalog)
+  memory.release_freed()
   var matches = List<List<Match>>(), comparisons = 0
   for_each_wave(words, threshold, max_in_task, found => {
     comparisons += found.sum(pairs => pairs.size)
