@@ -4,6 +4,7 @@ import gc
 import marshal
 
 import dedupe
+from definitions import code_behind
 from stet import Job, Reply
 
 
@@ -19,6 +20,9 @@ def serve(exchange):
                 reply = Reply.changed(find_changed(pieces.split(" ")))
             case Job.score(batch):
                 reply = Reply.scores(score(batch))
+            case Job.code_behind(function):
+                with open(dedupe.__file__, encoding="utf-8") as file:
+                    reply = Reply.code(code_behind(function, file.read()))
 
 
 def find_changed(pieces):

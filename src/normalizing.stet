@@ -2,8 +2,9 @@
 // Python is given each different piece of a description once.
 //
 // That gives the same words as long as the normalizer ignores ASCII case, and reads what's between
-// two spaces by itself, unless it follows a number. Anyone can edit the Python, so that's checked
-// on a sample, and if it doesn't hold, every description is normalized whole.
+// two spaces by itself, unless it follows a number. Anyone can edit the Python, so every
+// description is normalized whole if the normalizer's code has changed, or if a sample comes out
+// differently.
 import cores
 import parallel
 import tasks
@@ -11,6 +12,7 @@ import unicode
 import ./catalog { Catalog }
 import ./cells { value_of }
 import ./dictionary { Dictionary }
+import ./known_code { is_normalizer_known }
 import ./pieces { Edges, Pieces, end_of_listing }
 import ./python { Python }
 import ./rarity { Passage, RankedWords, rank_words }
@@ -27,7 +29,7 @@ pub fn normalize(catalog: Catalog) -> RankedWords {
   count = catalog.count()
   passage_count = min(min(cores.count(), max_passages), count / texts_in_job + 1)
   bounds: List<Size> = List.filled_by(passage_count + 1, at => count * at / passage_count)
-  if count <= sample_size { return normalize_whole(catalog, bounds) }
+  if count <= sample_size or not is_normalizer_known() { return normalize_whole(catalog, bounds) }
 
   sample: List<Size> = List.filled_by(sample_size, at => count * at / sample_size)
   (ranked, expected) = tasks.all(

@@ -88,3 +88,10 @@ test "if the pieces' words aren't those of the sample, every description is norm
   Python.find_changed.answer_next(:ok([]))
   expect python.with_workers(0, () => normalize(catalog_of(mugs))).all_words() == whole_words(mugs)
 }
+
+test "an edited normalizer is given no pieces" {
+  Python.code_behind.answer_next(:ok("def normalize(description): ..."))
+  expect python.with_workers(0, () => normalize(catalog_of(mugs))).all_words() == whole_words(mugs)
+  expect Python.find_changed never called
+  expect Python.normalize.calls.flat_map(call => call.args.texts) == mugs
+}

@@ -14,6 +14,9 @@ pub port Python {
 
   // Returns the score of each pair of word sets in a message that batch.stet has written.
   score(take batch: List<u8>) within forever -> List<F64>
+
+  // Returns the source of one of the old module's functions, and of all that it uses there.
+  code_behind(take function: Text) within forever -> Text
 }
 
 // Runs `body`, whose tasks can call Python. `eager` processes start at once, and others as they're
@@ -40,6 +43,10 @@ pub Workers is Python {
 
   fn score(self, take batch: List<u8>) -> Python.score {
     if ask(:score(batch)) is :scores(scores) { :ok(scores) } else { :malformed }
+  }
+
+  fn code_behind(self, take function: Text) -> Python.code_behind {
+    if ask(:code_behind(function)) is :code(code) { :ok(code) } else { :malformed }
   }
 }
 

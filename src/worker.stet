@@ -6,8 +6,8 @@ import glue
 pub type Words = List<Text>
 
 // The port in python.stet says what these mean.
-pub type Job = normalize(List<Text>) | find_changed(Text) | score(List<u8>)
-pub type Reply = ready | words(List<Words>) | changed(List<u32>) | scores(List<F64>)
+pub type Job = normalize(List<Text>) | find_changed(Text) | score(List<u8>) | code_behind(Text)
+pub type Reply = ready | words(List<Words>) | changed(List<u32>) | scores(List<F64>) | code(Text)
 
 pub port Worker {
   // Trades each reply for the next job, until there's none.

@@ -1,0 +1,19 @@
+// Notices an edit to the old module. The program's shortcuts only suit the Python that they were
+// written for, and no sample of its answers can show that it hasn't changed.
+import codec
+import sha256
+import ./python { Python }
+
+// Only update this once you know that normalizing.stet gives the edited normalizer's words.
+const known_normalizer = "9e383461c248c1f02ee40806903b841da88b9f5076dae16ac82bb39027937e31"
+
+pub fn is_normalizer_known() -> Bool { fingerprint("normalize") == known_normalizer }
+
+fn fingerprint(function: Str) -> Text {
+  :ok(code) = Python.code_behind(function) else panic("Python answers")
+  codec.hex(sha256.sha256(code))
+}
+
+test "the old module is the one that the shortcuts were written for" {
+  expect python.with_workers(0, () => fingerprint("normalize")) == known_normalizer
+}

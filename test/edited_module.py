@@ -1,0 +1,73 @@
+#!/usr/bin/env python3
+"""Edits the old module in a copy of the built program, $PROGRAM. It starts in an empty folder."""
+
+import csv
+import os
+import pathlib
+import shutil
+import subprocess
+import unittest
+
+PROGRAM = pathlib.Path(os.environ["PROGRAM"])
+SOURCE = (pathlib.Path(__file__).resolve().parent.parent / "legacy" / "dedupe.py").read_text("utf-8")
+
+
+def setUpModule():
+    shutil.copy(PROGRAM, PROGRAM.name)
+    shutil.copytree(f"{PROGRAM}.foreign", f"{PROGRAM.name}.foreign", symlinks=True)
+
+
+def edited(old, new):
+    assert SOURCE.count(old) == 1, old
+    return SOURCE.replace(old, new)
+
+
+def old_pairs(source, descriptions):
+    module = {}
+    exec(source, module)
+    return [f"{first},{second},{score:.4f}" for first, second, score in module["find_duplicates"](descriptions, 0.6)]
+
+
+def run(source, descriptions):
+    for file in pathlib.Path(f"{PROGRAM.name}.foreign").glob("*/project/dedupe.py"):
+        file.write_text(source, "utf-8")
+        shutil.rmtree(file.parent / "__pycache__", ignore_errors=True)
+    with open("catalog.csv", "w", newline="", encoding="utf-8") as file:
+        csv.writer(file).writerows([["id", "description"], *enumerate(descriptions)])
+    return subprocess.run([f"./{PROGRAM.name}", "catalog.csv", "--pairs"], capture_output=True, text=True)
+
+
+def hidden_in_catalog(a, b):
+    """Puts two descriptions where the normalizer's sample doesn't look."""
+    descriptions = [f"word{at}" for at in range(512)]
+    descriptions[1], descriptions[3] = a, b
+    return descriptions
+
+
+class EditedNormalizer(unittest.TestCase):
+    def check(self, source, a, b):
+        descriptions = hidden_in_catalog(a, b)
+        self.assertEqual(old_pairs(source, descriptions), ["1,3,1.0000"])
+        done = run(source, descriptions)
+        self.assertEqual((done.returncode, done.stdout), (0, "first,second,score\n1,3,1.0000\n"))
+        self.assertIn("Comparisons: 1 of 130,816\n", done.stderr)
+
+    def test_a_rule_that_looks_across_a_space_loses_no_match(self):
+        self.check(edited("text.split()", 'text.replace("t shirt", "tshirt").split()'), "navy t shirt", "navy tshirt")
+
+    def test_nor_does_one_in_a_constant(self):
+        self.check(edited(r'r"(?<=\d) +', r'r"(?<=t) (?=shirt)|(?<=\d) +'), "navy t shirt", "navy tshirt")
+
+    def test_nor_does_a_helper_that_minds_case(self):
+        self.check(edited("in _APOSTROPHES:", 'in _APOSTROPHES + "X":'), "navy Xshirt", "navy shirt")
+
+    def test_nor_does_a_decorator(self):
+        decorator = '@lambda plain: lambda text: plain(text.replace("t shirt", "tshirt"))\n'
+        self.check(edited("def normalize", decorator + "def normalize"), "navy t shirt", "navy tshirt")
+
+    def test_nor_does_a_later_statement(self):
+        self.check(SOURCE + 'if True:\n    _APOSTROPHES += "X"\n', "navy Xshirt", "navy shirt")
+
+
+if __name__ == "__main__":
+    unittest.main()
