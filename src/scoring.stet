@@ -40,6 +40,17 @@ pub fn score_candidates(
   matches
 }
 
+// Fails unless Python gives every pair in the catalog the score that the bounds rest on.
+pub fn check_every_pair(listings: Rows<u32>, spellings: Rows<u8>, threshold: Threshold) {
+  var pairs = List<Pair>()
+  for second in 0..listings.count() {
+    for first in 0..second { pairs.push(Pair { first: u32(first), second: u32(second) }) }
+    if pairs.size >= pairs_in_batch * python.calls_at_once() or second == listings.count() - 1 {
+      _ = score_candidates(listings, spellings, [pairs.take()], threshold)
+    }
+  }
+}
+
 // Deals out the pairs to rows of about a batch, so that those of one product mostly stay together.
 // Each part has some of the pairs of every row.
 fn cluster(listing_count: Size, take candidates: List<List<Pair>>) -> List<Rows<Pair>> {
@@ -130,6 +141,6 @@ fn score_batch(
 // scores is held to that way, and its verdict to exact arithmetic.
 fn is_expected(score: F64, is_match: Bool, overlap: Overlap, threshold: Threshold) -> Bool {
   Overlap { a_size, b_size, in_both } = overlap
-  score == F64(in_both) / F64(a_size + b_size - in_both)
-    and is_match == similarity.is_enough(in_both, a_size, b_size, threshold)
+  share = if in_both == 0 { 0.0 } else { F64(in_both) / F64(a_size + b_size - in_both) }
+  score == share and is_match == similarity.is_enough(in_both, a_size, b_size, threshold)
 }

@@ -55,3 +55,12 @@ test "many batches at once each get their own scores" {
   found = python.with_workers(2, () => score_candidates(Rows.of(sets), words, [pairs], 0.5))
   expect found.flatten().sorted_by(pair => (pair.first, pair.second)) == expected
 }
+
+test "checking every pair finds a wrong score among those that share nothing" {
+  Python.score.answer_next(:ok([0.0, 0.0, 0.1]))
+  apart = Rows.of<u32>([[0], [1], []])
+  expect python.with_workers(0, () => check_every_pair(apart, spellings, 0.3)) fails ScorerChanged {
+    first: 1,
+    second: 2,
+  }
+}

@@ -1,10 +1,12 @@
 // The new search. Python normalizes and scores as before, but only the candidates.
+import io
 import ./candidates { Crowded, Pair, Scope, find_candidates }
 import ./catalog { Catalog }
+import ./known_code { is_scorer_known }
 import ./memory
 import ./normalizing
 import ./rarity { RankedWords }
-import ./scoring { score_candidates }
+import ./scoring { check_every_pair, score_candidates }
 import ./similarity { Match, Threshold, are_similar }
 
 // A low threshold can leave far more candidates than matches. Past this many in one task, they're
@@ -33,6 +35,13 @@ pub fn find_matches(
     comparisons += found.sum(pairs => pairs.size)
     matches.append(score_candidates(words.listings, words.spellings, found, threshold))
   })
+
+  // An edited scorer might match a pair that the bounds have skipped.
+  if not is_scorer_known() {
+    io.print_error("duplicates: the Python scorer has been edited, so every pair has to be scored")
+    check_every_pair(words.listings, words.spellings, threshold)
+    comparisons = catalog.count() * (catalog.count() - 1) / 2
+  }
 
   Search { words, matches, comparisons }
 }

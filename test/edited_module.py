@@ -45,12 +45,12 @@ def hidden_in_catalog(a, b):
 
 
 class EditedNormalizer(unittest.TestCase):
-    def check(self, source, a, b):
+    def check(self, source, a, b, comparisons="1"):
         descriptions = hidden_in_catalog(a, b)
         self.assertEqual(old_pairs(source, descriptions), ["1,3,1.0000"])
         done = run(source, descriptions)
         self.assertEqual((done.returncode, done.stdout), (0, "first,second,score\n1,3,1.0000\n"))
-        self.assertIn("Comparisons: 1 of 130,816\n", done.stderr)
+        self.assertIn(f"Comparisons: {comparisons} of 130,816\n", done.stderr)
 
     def test_a_rule_that_looks_across_a_space_loses_no_match(self):
         self.check(edited("text.split()", 'text.replace("t shirt", "tshirt").split()'), "navy t shirt", "navy tshirt")
@@ -66,7 +66,30 @@ class EditedNormalizer(unittest.TestCase):
         self.check(edited("def normalize", decorator + "def normalize"), "navy t shirt", "navy tshirt")
 
     def test_nor_does_a_later_statement(self):
-        self.check(SOURCE + 'if True:\n    _APOSTROPHES += "X"\n', "navy Xshirt", "navy shirt")
+        # Such a statement could change the scorer too.
+        self.check(SOURCE + '_APOSTROPHES += "X"\n', "navy Xshirt", "navy shirt", comparisons="130,816")
+
+
+class EditedScorer(unittest.TestCase):
+    notice = "duplicates: the Python scorer has been edited, so every pair has to be scored\n"
+
+    def test_a_match_that_the_bounds_skip_stops_the_run(self):
+        line = "    shared = len(first & second)\n"
+        source = edited(line, '    if "sofa" in first and "couch" in second:\n        return 1.0\n' + line)
+        for first, second in [(0, 1), (1, 3), (0, 511), (510, 511)]:
+            descriptions = [f"word{at}" for at in range(512)]
+            descriptions[first], descriptions[second] = "sofa", "couch"
+            self.assertEqual(old_pairs(source, descriptions), [f"{first},{second},1.0000"])
+            done = run(source, descriptions)
+            refusal = f"the Python score of {first} and {second} isn't their share of words, so matches could be lost"
+            self.assertEqual((done.returncode, done.stdout), (4, ""))
+            self.assertEqual(done.stderr, f"{self.notice}duplicates: {refusal}\n")
+
+    def test_an_edit_that_keeps_the_scores_only_costs_time(self):
+        source = edited("len(first & second)", "len(second & first)")
+        done = run(source, hidden_in_catalog("red mug", "Mug (red)")[:-2] + ["", "the"])
+        self.assertEqual((done.returncode, done.stdout), (0, "first,second,score\n1,3,1.0000\n"))
+        self.assertIn(f"{self.notice}Listings: 512\nComparisons: 130,816 of 130,816\n", done.stderr)
 
 
 if __name__ == "__main__":
