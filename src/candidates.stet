@@ -6,7 +6,7 @@
 // share two. So that one word can be enough, every listing is taken to end with `no_word`.
 import parallel
 import ./rarity { RankedWords }
-import ./rows { Rows }
+import ./rows { Dealer, Rows }
 import ./similarity { Threshold, is_enough, spare_words }
 
 // Listings are named by their positions in the catalog, and `first` is the earlier one.
@@ -54,12 +54,23 @@ fn last_second(size: Size, threshold: Threshold) -> Size { spare_words(size, thr
 
 // Lists for each word the listings in which it could be the rarest that's shared with a match.
 fn post(words: RankedWords, threshold: Threshold, from: Size, to: Size) -> Rows<u32> {
-  Rows.gather(words.spellings.count(), u32(0), add => {
-    for listing in from..to {
-      ranks = words.listings.row(listing)
-      for word in ranks[..last_second(ranks.size, threshold)] { add(word, u32(listing)) }
+  var sizes = List<Size>.filled(words.spellings.count(), 0)
+  for listing in from..to {
+    for word in rare_words(words.listings.row(listing), threshold) { sizes[word] += 1 }
+  }
+
+  var index = Dealer.new(sizes, u32(0))
+  for listing in from..to {
+    for word in rare_words(words.listings.row(listing), threshold) {
+      index.deal(word, u32(listing))
     }
-  })
+  }
+
+  index.finish()
+}
+
+inline fn rare_words(ranks: [u32], threshold: Threshold) -> [u32] {
+  ranks[..last_second(ranks.size, threshold)]
 }
 
 // Returns the bounds of each task's words. They descend, so that the slowest tasks start first.

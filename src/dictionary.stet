@@ -12,7 +12,7 @@ const key_size = 16
 pub const padding = key_size
 
 pub type Dictionary {
-  pub readonly spellings: Rows<u8> = Rows {},
+  pub readonly spellings: Rows<u8> = Rows.new(),
   keys: List<Key> = [],
   index: HashIndex,
 }

@@ -4,7 +4,7 @@
 import parallel
 import ./groups { form_groups }
 import ./partition { Mark }
-import ./rows { Rows }
+import ./rows { Dealer, Rows }
 import ./similarity { Match }
 
 // This only divides the work between cores.
@@ -38,9 +38,11 @@ pub fn group_listings(size: Size, matches: [List<Match>], marks: [Mark]) -> Rows
     count += u32(Int(is_first))
   }
 
-  Rows.gather(count, u32(0), add => {
-    for listing, group in group_of { add(group, u32(listing)) }
-  })
+  var sizes = List<Size>.filled(count, 0)
+  for group in group_of { sizes[group] += 1 }
+  var dealer = Dealer.new(sizes, u32(0))
+  for listing, group in group_of { dealer.deal(group, u32(listing)) }
+  dealer.finish()
 }
 
 // Returns for each listing the first one that a chain of matches links it to.

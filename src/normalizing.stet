@@ -89,7 +89,7 @@ type Lexicon {
   dictionary: Dictionary,
   numbers_in: List<List<u32>>,  // For each passage, what its own numbers are here.
   row_of: List<u32?> = [],
-  words: Rows<u32> = Rows {},
+  words: Rows<u32> = Rows.new(),
   edges_of_row: List<Edges> = [],
 }
 
@@ -146,8 +146,8 @@ fn Lexicon.learn(edit self, asked: [u32]) {
   for job, answer in answers {
     for at, words in answer {
       @row_of[jobs[job][at]] = u32(@words.count())
-      for word in words { @words.items.push(@dictionary.number(word)) }
-      @words.end_row()
+      numbers = words.map(word => @dictionary.number(word))
+      @words.add(numbers)
       @edges_of_row.push(Edges {
         may_follow_number: true,
         may_end_in_number: words.any(word => not ends_in_letter(word)),
@@ -169,7 +169,7 @@ fn Lexicon.edges(self, piece: u32) -> Edges {
 
 fn Lexicon.rank(take self, take cuts: List<Pieces>) -> RankedWords {
   var passages = parallel.map(@numbers_in, numbers => {
-    var words = Rows<u32> {}
+    var words = Rows.new<u32>()
     for piece in numbers {
       if @row_of[piece] is some(row) { words.add(@words.row(row)) } else { words.add([piece]) }
     }

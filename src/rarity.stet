@@ -21,7 +21,7 @@ pub fn rank_words(take passages: List<Passage>, spellings: Rows<u8>) -> RankedWo
     counted[at] = count_words(passages[at].pieces.take(), passages[at].words, spellings.count())
   })
 
-  var rank_of = List.filled(spellings.count(), u32(0)), ranked = Rows<u8> {}
+  var rank_of = List.filled(spellings.count(), u32(0)), ranked = Rows.new<u8>()
   for rank, word in rarest_first(counted, spellings) {
     rank_of[word] = u32(rank)
     ranked.add(spellings.row(word))
@@ -29,7 +29,7 @@ pub fn rank_words(take passages: List<Passage>, spellings: Rows<u8>) -> RankedWo
 
   counted.parallel_each((_, edit part) => {
     part.tallies = []
-    rank_each(edit part.listings, rank_of)
+    part.listings = rank_each(replace(edit part.listings, Rows.new()), rank_of)
   })
 
   var parts = List<Rows<u32>>()
@@ -40,7 +40,7 @@ pub fn rank_words(take passages: List<Passage>, spellings: Rows<u8>) -> RankedWo
 // How many of a passage's listings have a word. `first` and `last` count them from 1.
 data Tally { count: u32 = 0, first: u32 = 0, last: u32 = 0 }
 
-data Counted { listings: Rows<u32> = Rows {}, tallies: List<Tally> = [] }
+data Counted { listings: Rows<u32> = Rows.new(), tallies: List<Tally> = [] }
 
 // Turns the pieces into their words where they lie, leaving out any that a listing repeats.
 fn count_words(take pieces: List<u32>, words: Rows<u32>, vocabulary_size: Size) -> Counted {
@@ -72,8 +72,8 @@ fn count_words(take pieces: List<u32>, words: Rows<u32>, vocabulary_size: Size) 
     }
   }
 
-  items.truncate(write_at)
-  Counted { listings: Rows { items, starts }, tallies }
+  items.truncate(starts[starts.size - 1])
+  Counted { listings: Rows.from_parts(items, starts), tallies }
 }
 
 // Moves the items from `at` on by at least `needed` places, and returns where they now start.
@@ -125,19 +125,21 @@ fn rarest_first(counted: [Counted], spellings: Rows<u8>) -> List<u32> {
 
 const lanes = 16
 
-simd fn rank_each(edit listings: Rows<u32>, rank_of: [u32]) {
-  for edit word in listings.items { word = rank_of[word] }
+simd fn rank_each(take listings: Rows<u32>, rank_of: [u32]) -> Rows<u32> {
+  (words, starts) = listings.into_parts()
+  var items = words
+  for edit word in items { word = rank_of[word] }
 
   var sorted = [u32(0); lanes]
-  for listing in 0..listings.count() {
-    (start, end) = (listings.starts[listing], listings.starts[listing + 1])
-    if end - start > lanes or start + lanes > listings.items.size {
-      listings.items[start..end].sort()
+  for listing in 0..starts.size - 1 {
+    (start, end) = (starts[listing], starts[listing + 1])
+    if end - start > lanes or start + lanes > items.size {
+      items[start..end].sort()
       continue
     }
 
     // A word's place is the number of words that are rarer. Counting those takes no branches.
-    edit window = listings.items[start..start + lanes]
+    edit window = items[start..start + lanes]
     var ranks = [u32(0); lanes], places = [u32(0); lanes]
     for lane in 0..lanes { ranks[lane] = window[lane] }
     for word in window[..end - start] {
@@ -149,4 +151,6 @@ simd fn rank_each(edit listings: Rows<u32>, rank_of: [u32]) {
     for lane in 0..lanes { sorted[lane] = places[lane] }
     for lane in 0..end - start { window[sorted[lane]] = ranks[lane] }
   }
+
+  Rows.from_parts(items, starts)
 }

@@ -10,7 +10,7 @@ fn words_of(piece: u32) -> List<Text> {
 }
 
 test "words are ranked as the plain version does" (passages: List<List<List<u8>>>) {
-  var dictionary = Dictionary.new(), words = Rows<u32> {}
+  var dictionary = Dictionary.new(), words = Rows.new<u32>()
   for piece in 0..=256 {
     words.add(Set.of(words_of(u32(piece))).keys().map(word => dictionary.number(word)))
   }

@@ -6,7 +6,7 @@ import ./batch { Batch, Overlap }
 import ./candidates { Pair }
 import ./memory
 import ./python { Python }
-import ./rows { Rows }
+import ./rows { Dealer, Rows }
 import ./similarity { Match, Threshold }
 
 // Python's score for this pair isn't the one that the bounds rest on, so matches could be lost.
@@ -68,14 +68,19 @@ fn cluster(listing_count: Size, take candidates: List<List<Pair>>) -> List<Rows<
     next_row = if next_row + 1 == row_count { 0 } else { next_row + 1 }
   }
 
-  parallel.filled_by(
-    part_count,
-    part => Rows.gather(row_count, Pair { first: 0, second: 0 }, add => {
-      for at in part..candidates.size by part_count {
-        for pair in candidates[at] { add(row_of[pair.second], pair) }
-      }
-    }),
-  )
+  parallel.filled_by(part_count, part => {
+    var sizes = List<Size>.filled(row_count, 0)
+    for at in part..candidates.size by part_count {
+      for pair in candidates[at] { sizes[row_of[pair.second]] += 1 }
+    }
+
+    var dealer = Dealer.new(sizes, Pair { first: 0, second: 0 })
+    for at in part..candidates.size by part_count {
+      for pair in candidates[at] { dealer.deal(row_of[pair.second], pair) }
+    }
+
+    dealer.finish()
+  })
 }
 
 fn score_batches(
