@@ -1,10 +1,16 @@
 // Forms the same groups as groups.stet, faster. The order of the joins only matters where a chain
 // of matches links the two sides of a mark. So this links every match, and then has groups.stet
 // divide just those sets of listings.
+part proofs/grouping
+
 import parallel
-import ./groups { form_groups }
+import ./group_rules {
+  are_together, has_each_once, is_closed, joins_only_by_chains, keeps_marks_apart,
+  splits_only_at_marks,
+}
+import ./groups { follows_matches, is_settled, label_listings }
 import ./partition { Mark }
-import ./rows { Dealer, Rows }
+import ./rows { Dealer, Rows, count_by_pieces, items_are_rows }
 import ./similarity { Match }
 
 // This only divides the work between cores.
@@ -18,51 +24,160 @@ pub fn group_listings(size: Size, matches: [List<Match>], marks: [Mark]) -> Rows
   }
 
   require every mark in marks { mark.first < size and mark.second < size }
+  claim has_each_once(result, size)
+  claim keeps_marks_apart(result, marks)
+  claim splits_only_at_marks(result, matches, marks)
+  claim joins_only_by_chains(result, size, matches)
 
-  // Every listing is in exactly one group, once, and the groups hold nothing else.
-  tested claim result.items.sorted() == List.filled_by(size, listing => u32(listing))
+  collect(label(size, matches, marks))
+}
 
-  // Two listings that are marked as different never share a group.
-  tested claim every mark in marks {
-    not result.lists().any(group => group.has(u32(mark.first)) and group.has(u32(mark.second)))
-  }
+// Labels each listing with a member of its group, which is the same for the whole group.
+fn label(size: Size, matches: [List<Match>], marks: [Mark]) -> List<u32> {
+  proved require are_within(matches, size), are_marks_within(marks, size)
+  claim result.size == size and follows_chains(result, matches)
+  claim separates(result, marks)
+  claim settles(result, matches, marks)
 
-  var firsts = link(size, matches)
+  firsts = link(size, matches)
   contested = marks.filter(mark => firsts[mark.first] == firsts[mark.second])
-  if not contested.is_empty() { divide(edit firsts, matches, contested) }
+  if contested.is_empty() { return firsts }
 
-  var group_of = firsts, count: u32 = 0
-  for listing in 0..size {
-    is_first = group_of[listing] == listing
-    group_of[listing] = if is_first { count } else { group_of[group_of[listing]] }
-    count += u32(Int(is_first))
+  labels = divide(firsts, matches, contested)
+  prove every mark in marks { not agree(labels, mark.first, mark.second) } by {
+    labels_stay_in_sets(labels, firsts, matches, mark.first, mark.second)
   }
 
-  var sizes = List<Size>.filled(count, 0)
-  for group in group_of { sizes[group] += 1 }
+  labels
+}
+
+// Makes a group of the listings that have the same label.
+fn collect(take labels: List<u32>) -> Rows<u32> {
+  claim has_each_once(result, labels.size)
+  claim every a in 0..labels.size {
+    every b in 0..labels.size { are_together(result, a, b) == (labels[a] == labels[b]) }
+  }
+
+  (group_of, sizes) = number_groups(labels)
+  spec count = sizes.size
   var dealer = Dealer.new(sizes, u32(0))
-  for listing, group in group_of { dealer.deal(group, u32(listing)) }
-  dealer.finish()
+  for listing, group in group_of {
+    invariant dealer.dealt().size == count
+    invariant every other in 0..group_of.size {
+      dealer.dealt().sum(row => row.count(member => member == other)) == Int(other < listing)
+    }
+
+    invariant every number, row in dealer.dealt() {
+      every member in row { member < listing and group_of[member] == number }
+    }
+
+    invariant every done in 0..listing {
+      any member in dealer.dealt()[group_of[done]] { member == done }
+    }
+
+    dealer.deal(group, u32(listing))
+  }
+
+  collected = dealer.finish()
+  proof items_are_rows(collected)
+  prove every listing in 0..labels.size {
+    collected.items.count(member => member == listing) == 1
+  } by {
+    count_by_pieces(collected.all(), member => member == listing)
+  }
+
+  collected
+}
+
+// Returns each listing's group and each group's size. Groups are in the order of their first
+// listings.
+fn number_groups(labels: [u32]) -> (List<u32>, List<Size>) {
+  claim result.0.size == labels.size and every group in result.0 { group < result.1.size }
+  claim every group in 0..result.1.size {
+    any number in result.0 { number == group }
+  }
+
+  claim every a in 0..labels.size {
+    every b in 0..labels.size { (result.0[a] == result.0[b]) == (labels[a] == labels[b]) }
+  }
+
+  // A label's entry is one more than its group, or 0 until it's met.
+  var entries = List.filled(labels.size, u32(0)), group_of = List<u32>(), sizes = List<Size>()
+  group_of.reserve_exact(labels.size)
+  for listing, its_label in labels {
+    invariant group_of.size == listing and entries.size == labels.size
+    invariant every entry in entries { entry <= sizes.size }
+    invariant every done in 0..listing {
+      labels[done] < entries.size and group_of[done] + 1 == entries[labels[done]]
+    }
+
+    invariant every a in 0..entries.size {
+      every b in 0..entries.size { a == b or entries[a] == 0 or entries[a] != entries[b] }
+    }
+
+    invariant every group in 0..sizes.size {
+      any number in group_of { number == group }
+    }
+
+    if entries[its_label] == 0 {
+      sizes.push(0)
+      entries[its_label] = u32(sizes.size)
+    }
+
+    group = entries[its_label] - 1
+    group_of.push(group)
+    sizes[group] += 1
+  }
+
+  (group_of, sizes)
 }
 
 // Returns for each listing the first one that a chain of matches links it to.
 fn link(size: Size, matches: [List<Match>]) -> List<u32> {
+  proved require are_within(matches, size)
+  claim result.size == size and follows_chains(result, matches)
+  claim every batch in matches { joins(result, batch) }
+
   var parents = List.filled_by(size, listing => u32(listing))
-  for batch in matches {
-    for pair in batch {
-      (a, b) = (root(edit parents, pair.first), root(edit parents, pair.second))
+  spec var roots = parents
+  for number, batch in matches {
+    invariant parents.size == size and is_forest(parents, roots) and follows_chains(roots, matches)
+    invariant every done in 0..number { joins(roots, matches[done]) }
+
+    for at, pair in batch {
+      invariant parents.size == size
+        and is_forest(parents, roots)
+        and follows_chains(roots, matches)
+      invariant every done in 0..number { joins(roots, matches[done]) }
+      invariant joins(roots, batch[..at])
+
+      a = root(edit parents, pair.first, proof_only(roots))
+      b = root(edit parents, pair.second, proof_only(roots))
       parents[max(a, b)] = min(a, b)
+      spec roots = relabeled(roots, max(a, b), min(a, b))
     }
   }
 
   // A parent is earlier than its child, so it already has its root.
-  for listing in 0..size { parents[listing] = parents[parents[listing]] }
+  for listing in 0..size {
+    invariant is_forest(parents, roots)
+      and every done in 0..listing { parents[done] == roots[done] }
+
+    parents[listing] = parents[parents[listing]]
+  }
+
+  prove parents == roots
   parents
 }
 
-inline fn root(edit parents: [u32], listing: u32) -> u32 {
+inline fn root(edit parents: [u32], listing: u32, roots: ProofOnly<List<u32>>) -> u32 {
+  proved require is_forest(parents, roots), listing < parents.size
+  claim is_forest(parents, roots) and result == roots[listing]
+
   var at = listing
   while parents[at] != at {
+    invariant is_forest(parents, roots) and at < roots.size and roots[at] == roots[listing]
+
     parents[at] = parents[parents[at]]
     at = parents[at]
   }
@@ -70,58 +185,132 @@ inline fn root(edit parents: [u32], listing: u32) -> u32 {
   at
 }
 
-// Divides each linked set that has a mark inside it, and gives its listings their groups' firsts.
-fn divide(edit firsts: [u32], matches: [List<Match>], marks: [Mark]) {
-  // Each such set goes to one part. Until then a listing is in `part_count`, which is no part.
-  var part_of = List.filled(firsts.size, u8(part_count))
-  for mark in marks {
-    part_of[firsts[mark.first]] = u8(firsts[mark.first] % part_count)
-  }
+// Divides each linked set that has a mark inside it, and returns every listing's label.
+fn divide(firsts: [u32], matches: [List<Match>], marks: [Mark]) -> List<u32> {
+  proved require are_within(matches, firsts.size), are_marks_within(marks, firsts.size)
+  proved require follows_chains(firsts, matches), every batch in matches { joins(firsts, batch) }
+  proved require every mark in marks { firsts[mark.first] == firsts[mark.second] }
+  claim result.size == firsts.size and follows_chains(result, matches)
+  claim separates(result, marks)
+  claim settles(result, matches, marks)
 
-  var parts = List.filled(part_count, Part {}), place = List.filled(firsts.size, u32(0))
-  for listing, first in firsts {
-    part_of[listing] = part_of[first]
-    if edit parts.get(part_of[listing]) is some(part) {
-      place[listing] = u32(part.listings.size)
-      part.listings.push(u32(listing))
-    }
-  }
+  layout = Layout.of(choose_parts(firsts, marks))
+  matches_in = deal_matches(layout, matches)
+  all_matches: ProofOnly<List<List<Match>>> = proof_only(matches)
+  labels_in = parallel.filled_by(part_count, part => {
+    label_part(layout, part, matches_in[part], marks, all_matches)
+  })
 
-  for batch in matches {
-    for pair in batch {
-      if edit parts.get(part_of[pair.first]) is some(part) {
-        part.matches.push(Match { ..pair, first: place[pair.first], second: place[pair.second] })
-      }
-    }
-  }
+  labels = List.filled_by(firsts.size, listing => {
+    part = layout.part_of[listing]
+    if part < part_count { labels_in[part][layout.place[listing]] } else { firsts[listing] }
+  })
 
-  for mark in marks {
-    parts[part_of[mark.first]].marks.push(Mark {
-      first: place[mark.first],
-      second: place[mark.second],
-    })
-  }
-
-  for at, its_firsts in parallel.map(parts, part => part.firsts()) {
-    for member, first in its_firsts { firsts[parts[at].listings[member]] = first }
-  }
+  proof parts_are_combined(layout, firsts, matches, marks, labels_in, labels)
+  labels
 }
 
-// Some listings, with their matches and marks, which name them by their positions in `listings`.
-data Part { listings: List<u32> = [], matches: List<Match> = [], marks: List<Mark> = [] }
-
-// Returns the first of each listing's group.
-fn Part.firsts(self) -> List<u32> {
-  size = @listings.size
-  in_order = @matches.sorted_by(pair => (pair.first, pair.second))
-  is_inside = in_order.all(pair => pair.first < size and pair.second < size)
-    and @marks.all(mark => mark.first < size and mark.second < size)
-  if not is_inside { panic("a part has both listings of its matches and marks") }
-
-  var firsts = List.filled(size, u32(0))
-  for group in form_groups(size, in_order, @marks) {
-    for member in group { firsts[member] = @listings[group[0]] }
+// Gives each linked set that has a mark to one part. The rest are in `part_count`, which is no
+// part.
+fn choose_parts(firsts: [u32], marks: [Mark]) -> List<u8> {
+  claim result.size == firsts.size
+  claim every mark in marks { mark.first < result.size and result[mark.first] < part_count }
+  claim every a in 0..firsts.size {
+    every b in 0..firsts.size { firsts[a] != firsts[b] or result[a] == result[b] }
   }
 
-  firsts
+  var part_of_set = List.filled(firsts.size, u8(part_count))
+  for at, mark in marks {
+    invariant every done in marks[..at] {
+      done.first < firsts.size
+        and firsts[done.first] < part_of_set.size
+        and part_of_set[firsts[done.first]] < part_count
+    }
+
+    part_of_set[firsts[mark.first]] = u8(firsts[mark.first] % part_count)
+  }
+
+  firsts.map(first => part_of_set[first])
+}
+
+// Each listing's part, and its place among that part's members.
+type Layout { part_of: List<u8>, place: List<u32>, members: List<List<u32>> }
+  claim @place.size == @part_of.size and are_placed(@part_of, @place, @members)
+
+fn Layout.of(take part_of: List<u8>) -> Layout {
+  claim result.part_of == part_of
+
+  var members = List.filled(part_count, List<u32>()), place = List<u32>()
+  place.reserve_exact(part_of.size)
+  for listing, part in part_of {
+    invariant place.size == listing and are_placed(part_of, place, members)
+
+    if part < part_count {
+      place.push(u32(members[part].size))
+      members[part].push(u32(listing))
+    } else {
+      place.push(0)
+    }
+  }
+
+  Layout { part_of, place, members }
+}
+
+// Returns each part's matches.
+fn deal_matches(layout: Layout, matches: [List<Match>]) -> List<List<Match>> {
+  claim result.size == part_count
+  claim every part in 0..part_count { identical(result[part], layout.matches_in(part, matches)) }
+
+  var dealt = List.filled(part_count, List<Match>())
+  for number, batch in matches {
+    invariant dealt.size == part_count
+    invariant every part in 0..part_count {
+      identical(dealt[part], layout.matches_in(part, matches[..number]))
+    }
+
+    for at, pair in batch {
+      invariant dealt.size == part_count
+      invariant every part in 0..part_count {
+        identical(
+          dealt[part],
+          layout.matches_in(part, matches[..number])
+            + batch[..at].filter(done => layout.is_in(part, done.first)),
+        )
+      }
+
+      if edit dealt.get(layout.part_of[pair.first]) is some(its_matches) { its_matches.push(pair) }
+    }
+  }
+
+  dealt
+}
+
+// Returns the label of each of a part's members.
+fn label_part(
+  layout: Layout,
+  part: Size,
+  its_matches: [Match],
+  marks: [Mark],
+  matches: ProofOnly<List<List<Match>>>,
+) -> List<u32> {
+  proved require part < part_count, layout.cuts_nothing(matches, marks)
+  proved require identical(its_matches, layout.matches_in(part, matches))
+  claim layout.separates(part, result, marks)
+  claim layout.settles(part, result, matches, marks)
+  claim layout.follows_chains(part, result, matches)
+
+  (members, place) = (layout.members[part], layout.place)
+  placed_matches =
+    its_matches.map(pair => Match { ..pair, first: place[pair.first], second: place[pair.second] })
+  prove layout.has_matches(part, placed_matches, matches)
+  in_order = placed_matches.sorted_by(pair => (pair.first, pair.second))
+  prove layout.has_matches(part, in_order, matches)
+  placed_marks = marks
+    .filter(mark => layout.part_of[mark.first] == part)
+    .map(mark => Mark { first: place[mark.first], second: place[mark.second] })
+  prove layout.has_marks(part, placed_marks, marks)
+  places = label_listings(members.size, in_order, placed_marks)
+  labels = places.map(at => members[at])
+  proof part_is_labeled(layout, part, matches, marks, in_order, placed_marks, places, labels)
+  labels
 }

@@ -1,4 +1,5 @@
 import random
+import ./groups { form_groups }
 
 fn expect_same_as_plain(size: Size, matches: [Match], marks: [Mark]) {
   in_order = matches.sorted_by(pair => (pair.first, pair.second))

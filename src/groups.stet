@@ -7,7 +7,7 @@ pub spec fn are_together(groups: [List<Size>], a: Size, b: Size) -> Bool {
 }
 
 // Whether no match leads from one of these listings to one that isn't among them.
-spec fn is_closed(listings: [Size], matches: [Match]) -> Bool {
+pub spec fn is_closed(listings: [Size], matches: [Match]) -> Bool {
   every pair in matches { listings.has(pair.first) == listings.has(pair.second) }
 }
 
@@ -50,14 +50,14 @@ pub fn form_groups(size: Size, matches: [Match], marks: [Mark]) -> List<List<Siz
   gather(label_listings(size, matches, marks))
 }
 
-spec fn is_settled(pair: Match, marks: [Mark], labels: [Size]) -> Bool {
+pub spec fn is_settled(pair: Match, marks: [Mark], labels: [Size]) -> Bool {
   pair.first < labels.size
     and pair.second < labels.size
     and (labels[pair.first] == labels[pair.second]
       or has_mark_between(marks, labels, labels[pair.first], labels[pair.second]))
 }
 
-spec fn follows_matches(labels: [Size], matches: [Match]) -> Bool {
+pub spec fn follows_matches(labels: [Size], matches: [Match]) -> Bool {
   every listings: List<Size> {
     if is_closed(listings, matches) {
       every listing, label in labels { listings.has(listing) == listings.has(label) }
@@ -66,7 +66,7 @@ spec fn follows_matches(labels: [Size], matches: [Match]) -> Bool {
 }
 
 // Gives each listing a label, which is the same for all the listings in a group.
-fn label_listings(size: Size, matches: [Match], marks: [Mark]) -> List<Size> {
+pub fn label_listings(size: Size, matches: [Match], marks: [Mark]) -> List<Size> {
   proved require every pair in matches { pair.first < size and pair.second < size }
   proved require every mark in marks { mark.first < size and mark.second < size }
   claim result.size == size and follows_matches(result, matches)

@@ -20,6 +20,21 @@ pub spec fn Rows.all<T>(self) -> List<List<T>> {
   range_list(0, @starts.size - 1).map(at => @items[@starts[at]..@starts[at + 1]])
 }
 
+pub proof fn items_are_rows<T>(rows: Rows<T>) {
+  claim identical(rows.all().flat_map(row => row), rows.items)
+
+  prove every count in 0..rows.starts.size {
+    identical(rows.all()[..count].flat_map(row => row), rows.items[..rows.starts[count]])
+  }
+}
+
+pub proof fn count_by_pieces<T: Exact>(pieces: [List<T>], is_counted: fn(T) -> Bool) {
+  claim pieces.flat_map(piece => piece).count(is_counted)
+    == pieces.sum(piece => piece.count(is_counted))
+
+  if pieces.size > 0 { count_by_pieces(pieces[..pieces.size - 1], is_counted) }
+}
+
 pub fn Rows.new<T>() -> Rows<T> { Rows { items: [], starts: [0] } }
 
 pub fn Rows.of<T: Copy + Plain>(lists: [List<T>]) -> Rows<T> {

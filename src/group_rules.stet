@@ -1,0 +1,56 @@
+// The rules that the groups keep, for the claims of the code that forms and prints them.
+import ./partition { Mark }
+import ./rows { Rows }
+import ./similarity { Match }
+
+// Every listing is in exactly one group, once. The groups hold nothing else, and none is empty.
+pub spec fn has_each_once(groups: Rows<u32>, size: Int) -> Bool {
+  (every listing in 0..size { groups.items.count(member => member == listing) == 1 })
+    and (every member in groups.items { member < size })
+    and (every group in groups.all() { group.size > 0 })
+}
+
+pub spec fn are_together(groups: Rows<u32>, a: Int, b: Int) -> Bool {
+  any group in groups.all() {
+    (any member in group { member == a }) and (any member in group { member == b })
+  }
+}
+
+// Two listings that are marked as different never share a group.
+pub spec fn keeps_marks_apart(groups: Rows<u32>, marks: [Mark]) -> Bool {
+  every mark in marks { not are_together(groups, mark.first, mark.second) }
+}
+
+// Only a mark between their two groups keeps the listings of a match apart.
+pub spec fn splits_only_at_marks(groups: Rows<u32>, matches: [List<Match>], marks: [Mark]) -> Bool {
+  every batch in matches {
+    every pair in batch {
+      are_together(groups, pair.first, pair.second) or any mark in marks {
+        are_together(groups, mark.first, pair.first)
+            and are_together(groups, mark.second, pair.second)
+          or are_together(groups, mark.first, pair.second)
+            and are_together(groups, mark.second, pair.first)
+      }
+    }
+  }
+}
+
+// Whether no match leads from one of these listings to one that isn't among them.
+pub spec fn is_closed(listings: [Size], matches: [List<Match>]) -> Bool {
+  every batch in matches {
+    every pair in batch { listings.has(pair.first) == listings.has(pair.second) }
+  }
+}
+
+// Only a chain of matches puts listings together: no group reaches out of a set that no match does.
+pub spec fn joins_only_by_chains(groups: Rows<u32>, size: Size, matches: [List<Match>]) -> Bool {
+  every listings: List<Size> {
+    if is_closed(listings, matches) {
+      every a in 0..size {
+        every b in 0..size {
+          if are_together(groups, a, b) { listings.has(a) == listings.has(b) }
+        }
+      }
+    }
+  }
+}

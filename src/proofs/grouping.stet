@@ -1,0 +1,307 @@
+// Why linking every match, and then dividing the sets that have a mark, keeps the groups' rules.
+part of grouping
+
+spec fn are_within(matches: [List<Match>], size: Int) -> Bool {
+  every batch in matches {
+    every pair in batch { pair.first < size and pair.second < size }
+  }
+}
+
+spec fn are_marks_within(marks: [Mark], size: Int) -> Bool {
+  every mark in marks { mark.first < size and mark.second < size }
+}
+
+spec fn agree(labels: [u32], a: Int, b: Int) -> Bool {
+  0 <= a < labels.size and 0 <= b < labels.size and labels[a] == labels[b]
+}
+
+spec fn joins(labels: [u32], matches: [Match]) -> Bool {
+  every pair in matches { agree(labels, pair.first, pair.second) }
+}
+
+// These three say of labels what group_rules.stet says of groups.
+spec fn separates(labels: [u32], marks: [Mark]) -> Bool {
+  every mark in marks { not agree(labels, mark.first, mark.second) }
+}
+
+spec fn settles(labels: [u32], matches: [List<Match>], marks: [Mark]) -> Bool {
+  every batch in matches {
+    every pair in batch {
+      agree(labels, pair.first, pair.second) or any mark in marks {
+        agree(labels, mark.first, pair.first) and agree(labels, mark.second, pair.second)
+          or agree(labels, mark.first, pair.second) and agree(labels, mark.second, pair.first)
+      }
+    }
+  }
+}
+
+spec fn follows_chains(labels: [u32], matches: [List<Match>]) -> Bool {
+  every listings: List<Size> {
+    if is_closed(listings, matches) {
+      every listing, its_label in labels { listings.has(listing) == listings.has(its_label) }
+    }
+  }
+}
+
+// Following the parents from each listing ends at its entry in `roots`.
+spec fn is_forest(parents: [u32], roots: [u32]) -> Bool {
+  roots.size == parents.size and every listing, parent in parents {
+    roots[listing] <= parent <= listing
+      and roots[parent] == roots[listing]
+      and roots[roots[listing]] == roots[listing]
+      and (parent != listing or roots[listing] == listing)
+  }
+}
+
+spec fn relabeled(labels: [u32], from: u32, to: u32) -> List<u32> {
+  labels.map(its_label => if its_label == from { to } else { its_label })
+}
+
+// The listings that pass a test, as a list that the rule about chains can be given.
+spec fn those_where(size: Size, is_inside: fn(Int) -> Bool) -> List<Size> {
+  claim result.size <= size
+  claim every listing: Size {
+    result.has(listing) == (listing < size and is_inside(listing))
+  }
+
+  if size == 0 { return [] }
+  earlier = those_where(size - 1, is_inside)
+  if is_inside(size - 1) { earlier + [Size(size - 1)] } else { earlier }
+}
+
+// Labels that follow chains never unite two linked sets.
+proof fn labels_stay_in_sets(
+  labels: [u32],
+  firsts: [u32],
+  matches: [List<Match>],
+  a: Size,
+  b: Size,
+) {
+  require follows_chains(labels, matches), every batch in matches { joins(firsts, batch) }
+  require labels.size == firsts.size <= 1 << 48, agree(labels, a, b)
+  claim agree(firsts, a, b)
+
+  spec linked = those_where(firsts.size, listing => agree(firsts, a, listing))
+  prove is_closed(linked, matches)
+  prove linked.has(a) and linked.has(labels[a])
+  prove linked.has(b)
+}
+
+spec fn are_placed(part_of: [u8], place: [u32], members: [List<u32>]) -> Bool {
+  members.size == part_count
+    and place.size <= part_of.size
+    and (every listing, at in place {
+      part_of[listing] >= part_count
+        or at < members[part_of[listing]].size and members[part_of[listing]][at] == listing
+    })
+    and every part, listings in members {
+      every at, listing in listings {
+        listing < place.size and part_of[listing] == part and place[listing] == at
+      }
+    }
+}
+
+spec fn Layout.is_in(self, part: Int, listing: Int) -> Bool {
+  0 <= listing < @part_of.size and @part_of[listing] == part
+}
+
+spec fn Layout.at(self, listing: Int) -> Int {
+  if 0 <= listing < @place.size { @place[listing] } else { 0 }
+}
+
+spec fn Layout.matches_in(self, part: Int, matches: [List<Match>]) -> List<Match> {
+  matches.flat_map(batch => batch.filter(pair => @is_in(part, pair.first)))
+}
+
+// No match or mark leads from one part to another.
+spec fn Layout.cuts_nothing(self, matches: [List<Match>], marks: [Mark]) -> Bool {
+  (every batch in matches {
+    every pair in batch { @keeps_together(pair.first, pair.second) }
+  }) and every mark in marks { @keeps_together(mark.first, mark.second) }
+}
+
+spec fn Layout.keeps_together(self, a: Size, b: Size) -> Bool {
+  a < @part_of.size and b < @part_of.size and @part_of[a] == @part_of[b]
+}
+
+// `placed` has just the part's matches, with places for listings.
+spec fn Layout.has_matches(self, part: Int, placed: [Match], matches: [List<Match>]) -> Bool {
+  (every batch in matches {
+    every pair in batch {
+      not @is_in(part, pair.first) or any other in placed {
+        other.first == @at(pair.first) and other.second == @at(pair.second)
+      }
+    }
+  })
+    and every other in placed {
+      any batch in matches {
+        any pair in batch {
+          @is_in(part, pair.first)
+            and other.first == @at(pair.first)
+            and other.second == @at(pair.second)
+        }
+      }
+    }
+}
+
+spec fn Layout.has_marks(self, part: Int, placed: [Mark], marks: [Mark]) -> Bool {
+  (every mark in marks {
+    not @is_in(part, mark.first) or any other in placed {
+      other.first == @at(mark.first) and other.second == @at(mark.second)
+    }
+  })
+    and every other in placed {
+      any mark in marks {
+        @is_in(part, mark.first)
+          and other.first == @at(mark.first)
+          and other.second == @at(mark.second)
+      }
+    }
+}
+
+// These four are about the labels of one part, which are in the order of its members.
+spec fn Layout.agree(self, labels: [u32], a: Int, b: Int) -> Bool { agree(labels, @at(a), @at(b)) }
+
+spec fn Layout.separates(self, part: Int, labels: [u32], marks: [Mark]) -> Bool {
+  every mark in marks {
+    not (@is_in(part, mark.first) and @agree(labels, mark.first, mark.second))
+  }
+}
+
+spec fn Layout.settles(
+  self,
+  part: Int,
+  labels: [u32],
+  matches: [List<Match>],
+  marks: [Mark],
+) -> Bool {
+  every batch in matches {
+    every pair in batch {
+      not @is_in(part, pair.first) or @agree(labels, pair.first, pair.second) or any mark in marks {
+        @is_in(part, mark.first)
+          and (@agree(labels, mark.first, pair.first) and @agree(labels, mark.second, pair.second)
+            or @agree(labels, mark.first, pair.second) and @agree(labels, mark.second, pair.first))
+      }
+    }
+  }
+}
+
+spec fn Layout.follows_chains(self, part: Int, labels: [u32], matches: [List<Match>]) -> Bool {
+  0 <= part < @members.size and labels.size == @members[part].size and every listings: List<Size> {
+    if is_closed(listings, matches) {
+      every at, its_label in labels { listings.has(@members[part][at]) == listings.has(its_label) }
+    }
+  }
+}
+
+// What groups.stet proves of the places holds of the listings that are in them.
+proof fn part_is_labeled(
+  layout: Layout,
+  part: Size,
+  matches: [List<Match>],
+  marks: [Mark],
+  placed_matches: [Match],
+  placed_marks: [Mark],
+  places: [Size],
+  labels: [u32],
+) {
+  require part < part_count, layout.cuts_nothing(matches, marks)
+  require layout.has_matches(part, placed_matches, matches),
+    layout.has_marks(part, placed_marks, marks)
+
+  spec members = layout.members[part]
+
+  require places.size == members.size, labels.size == members.size
+  require every at, place in places { place < members.size and labels[at] == members[place] }
+  require follows_matches(places, placed_matches)
+  require every mark in placed_marks {
+    mark.first < places.size
+      and mark.second < places.size
+      and places[mark.first] != places[mark.second]
+  }
+
+  require every pair in placed_matches { is_settled(pair, placed_marks, places) }
+
+  claim layout.separates(part, labels, marks)
+  claim layout.settles(part, labels, matches, marks)
+  claim layout.follows_chains(part, labels, matches)
+
+  prove every listings: List<Size> {
+    if is_closed(listings, matches) {
+      every at, its_label in labels { listings.has(members[at]) == listings.has(its_label) }
+    }
+  } by {
+    prove every pair in placed_matches {
+      pair.first < members.size
+        and pair.second < members.size
+        and listings.has(members[pair.first]) == listings.has(members[pair.second])
+    }
+
+    places_stay_inside(listings, members, placed_matches, places)
+  }
+}
+
+proof fn places_stay_inside(listings: [Size], members: [u32], matches: [Match], places: [Size]) {
+  require places.size == members.size <= 1 << 48, every place in places { place < members.size }
+  require follows_matches(places, matches)
+  require every pair in matches {
+    pair.first < members.size
+      and pair.second < members.size
+      and listings.has(members[pair.first]) == listings.has(members[pair.second])
+  }
+
+  claim every at, place in places { listings.has(members[at]) == listings.has(members[place]) }
+
+  spec inside =
+    those_where(members.size, at => 0 <= at < members.size and listings.has(members[at]))
+  prove groups.is_closed(inside, matches)
+  prove every at, place in places { inside.has(at) == inside.has(place) }
+}
+
+proof fn parts_are_combined(
+  layout: Layout,
+  firsts: [u32],
+  matches: [List<Match>],
+  marks: [Mark],
+  labels_in: [List<u32>],
+  labels: [u32],
+) {
+  require labels.size == firsts.size,
+    layout.part_of.size == firsts.size,
+    labels_in.size == part_count
+  require layout.cuts_nothing(matches, marks)
+  require every mark in marks { layout.part_of[mark.first] < part_count }
+  require follows_chains(firsts, matches), every batch in matches { joins(firsts, batch) }
+  require every part, its_labels in labels_in { layout.follows_chains(part, its_labels, matches) }
+  require every part, its_labels in labels_in { layout.separates(part, its_labels, marks) }
+  require every part, its_labels in labels_in { layout.settles(part, its_labels, matches, marks) }
+  require every listing, part in layout.part_of {
+    labels[listing]
+      == if part < part_count { labels_in[part][layout.place[listing]] } else { firsts[listing] }
+  }
+
+  claim separates(labels, marks)
+  claim settles(labels, matches, marks)
+  claim follows_chains(labels, matches)
+
+  prove every mark in marks { not agree(labels, mark.first, mark.second) } by {
+    spec part = layout.part_of[mark.first]
+    prove layout.separates(part, labels_in[part], marks)
+  }
+
+  prove every listings: List<Size> {
+    if is_closed(listings, matches) {
+      every listing, its_label in labels { listings.has(listing) == listings.has(its_label) }
+    }
+  } by {
+    prove every listing, its_label in labels {
+      listings.has(listing) == listings.has(its_label)
+    } by {
+      spec part = layout.part_of[listing]
+      if part < part_count {
+        prove layout.follows_chains(part, labels_in[part], matches)
+        prove layout.members[part][layout.place[listing]] == listing
+      }
+    }
+  }
+}
