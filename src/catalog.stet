@@ -2,18 +2,27 @@
 //
 // The listings stay in the file's text, which is scanned on all cores. Anything irregular goes to
 // plain/catalog, which has the last word on what's valid and on how to describe a mistake.
+part proofs/catalog
+
 import csv
 import parallel
 import csv/split
-import ./cells { Irregular, cell_at, scan_row, value_of }
+import ./cells { Irregular, cell_at, cell_of, scan_row, value_of }
 import ./hash_index { HashIndex, hash_bytes }
 import ./partition { Mark }
 import ./plain/catalog as plain { Listing, MarkRow, Problem }
+import ./similarity { ascends }
 
 // Where a listing's two cells start in the text.
 data Row { id: Size, description: Size }
 
 pub type Catalog { text: Text, rows: List<Row> }
+  // An id names one listing.
+  claim have_different_ids(@text, @rows)
+
+spec fn have_different_ids(text: [u8], rows: [Row]) -> Bool {
+  rows.all_distinct(row => cell_of(text, row.id))
+}
 
 // Finds a listing by its id. Each shard has the ids whose hashes leave one remainder.
 pub type Ids { shards: List<HashIndex> }
@@ -62,7 +71,21 @@ pub fn Catalog.listing(self, at: Size) -> Listing {
   Listing { id: value_of(@id(at)), description: value_of(@description(at)) }
 }
 
+pub spec fn Catalog.has_id(self, listing: Int, id: Str) -> Bool {
+  0 <= listing < @rows.size and cell_of(@text, @rows[listing].id) == id.bytes.replace("\"", "\"\"")
+}
+
+// Whether each row has its mark, on the two listings that it names.
+pub spec fn Catalog.are_marks_of(self, marks: [Mark], rows: [MarkRow]) -> Bool {
+  marks.size == rows.size and every at, mark in marks {
+    @has_id(mark.first, rows[at].first) and @has_id(mark.second, rows[at].second)
+  }
+}
+
 pub fn Catalog.parse_marks(self, ids: Ids, text: Str) -> List<Mark> {
+  // No mark is dropped.
+  claim if succeeds { @are_marks_of(result, csv.decode<MarkRow>(text, ',')) }
+
   csv.decode<MarkRow>(text, ',').map(row => {
     if row.first == row.second { fail Problem.marked_against_itself(row.first) }
     Mark { first: @position(ids, row.first), second: @position(ids, row.second) }
@@ -70,6 +93,8 @@ pub fn Catalog.parse_marks(self, ids: Ids, text: Str) -> List<Mark> {
 }
 
 fn Catalog.position(self, ids: Ids, id: Str) -> Size {
+  claim if succeeds { @has_id(result, id) }
+
   cell = id.replace("\"", "\"\"")
   hash = hash_bytes(cell)
   found = ids.shards[hash % shard_count].find(hash, listing => @id(listing) == cell.bytes)
@@ -83,24 +108,36 @@ data Columns { count: Size, id: Size, description: Size }
 data Part { rows: List<Row> = [], hashes: List<u32> = [] }
 
 fn scan(text: Str, part_size: Size) -> (List<Row>, Ids) {
+  claim if succeeds { have_different_ids(text, result.0) }
+
   var start: Size = text.size - text.trim_prefix("\u{feff}").size
   columns = scan_header(text, edit start)
   ends = split.split_offsets(text.bytes[start..], part_size).map(end => start + end)
   bounds = [start] + ends + [text.size]
+  Part { rows, hashes } = take scan_parts(text, bounds, columns)
+  ids = Ids.of(text, rows, hashes)
+  (rows, ids)
+}
+
+fn scan_parts(text: [u8], bounds: [Int], columns: Columns) -> Part {
+  claim if succeeds { are_hashes(result.hashes, text, result.rows) }
+
   parts = parallel.filled_by(bounds.size - 1, part => {
-    scan_part(text.bytes[..bounds[part + 1]], bounds[part], columns)
+    scan_part(text, bounds[part], bounds[part + 1], columns)
   })
 
+  prove every part in parts { are_hashes(part.hashes, text, part.rows) }
   var rows = List<Row>(), hashes = List<u32>()
   rows.reserve_exact(parts.sum(part => part.rows.size))
   hashes.reserve_exact(parts.sum(part => part.rows.size))
   for part in take parts {
+    invariant are_hashes(hashes, text, rows)
+
     rows.extend(part.rows)
     hashes.extend(part.hashes)
   }
 
-  shards = parallel.filled_by(shard_count, shard => index_ids(text, rows, hashes, shard))
-  (rows, Ids { shards })
+  Part { rows, hashes }
 }
 
 fn scan_header(text: [u8], edit at: Size) -> Columns {
@@ -114,12 +151,18 @@ fn scan_header(text: [u8], edit at: Size) -> Columns {
   Columns { count, id, description }
 }
 
-fn scan_part(text: [u8], start: Size, columns: Columns) -> Part {
+fn scan_part(text: [u8], start: Size, end: Size, columns: Columns) -> Part {
+  claim if succeeds { are_hashes(result.hashes, text, result.rows) }
+
   var part = Part {}, at = start
-  while at < text.size {
+  while at < end {
+    invariant are_hashes(part.hashes, text, part.rows)
+
     row_start = at
     var row = Row { id: 0, description: 0 }, hash: u32 = 0, has_id = false
     count = scan_row(text, edit at, (column, cell_start, cell) => {
+      invariant if has_id { hash == hash_bytes(cell_of(text, row.id)) }
+
       if column == columns.description { row.description = cell_start }
       if column == columns.id {
         (row.id, hash, has_id) = (cell_start, hash_bytes(cell), not is_blank(cell))
@@ -134,6 +177,7 @@ fn scan_part(text: [u8], start: Size, columns: Columns) -> Part {
     }
   }
 
+  if at != end { fail Irregular {} }
   part
 }
 
@@ -146,23 +190,71 @@ fn is_blank_row(row: [u8], count: Size, columns: Columns) -> Bool {
   (count == 1 or count == columns.count) and row.all(byte => byte is ',' | '\r' | '\n')
 }
 
-fn index_ids(text: [u8], rows: [Row], hashes: [u32], shard: Size) -> HashIndex {
-  var listings = List.filled(hashes.count(hash => hash % shard_count == shard) + 1, u32(0))
-  var count = 0
-  for listing, hash in hashes {
-    listings[count] = u32(listing)
-    count += Int(hash % shard_count == shard)
-  }
+// Fails if an id is repeated.
+fn Ids.of(text: [u8], rows: [Row], hashes: [u32]) -> Ids {
+  proved require are_hashes(hashes, text, rows)
+  claim if succeeds { have_different_ids(text, rows) }
 
-  var index = HashIndex.new(count)
-  for at, listing in listings[..count] {
+  shards = parallel.filled_by(shard_count, shard => index_ids(text, rows, hashes, shard))
+  prove every shard, index in shards { is_shard(index, text, rows, hashes, shard) }
+  proof shards_cover_ids(shards, text, rows, hashes)
+  Ids { shards }
+}
+
+fn index_ids(text: [u8], rows: [Row], hashes: [u32], shard: Size) -> HashIndex {
+  proved require hashes.size == rows.size
+  claim if succeeds { is_shard(result, text, rows, hashes, shard) }
+
+  listings = listings_in(shard, hashes)
+  var index = HashIndex.new(listings.size)
+  for at, listing in listings {
+    invariant index.is_below(if at == 0 { 0 } else { listings[at - 1] + 1 })
+    invariant every done in 0..at { index.has(hashes[listings[done]], listings[done]) }
+    invariant every later in 0..at {
+      every earlier in 0..later {
+        not is_same_id(text, rows, hashes, listings[earlier], listings[later])
+      }
+    }
+
     if listings.get(at + 8) is some(later) { index.prefetch(hashes[later]) }
+    prove index.is_below(listing)
     earliest = index.find_or_add(hashes[listing], listing, other => {
-      cell_at(text, rows[other].id) == cell_at(text, rows[listing].id)
+      ids_differ(text, rows, other, listing) != true
     })
 
     if earliest != listing { fail Irregular {} }
   }
 
   index
+}
+
+// It's never none. Being optional lets a proof use its answer, though it could panic.
+inline fn ids_differ(text: [u8], rows: [Row], a: Size, b: Size) -> Bool? {
+  claim result == (cell_of(text, rows[a].id) != cell_of(text, rows[b].id))
+
+  cell_at(text, rows[a].id) != cell_at(text, rows[b].id)
+}
+
+fn listings_in(shard: Size, hashes: [u32]) -> List<u32> {
+  claim ascends(result) and every listing in result { listing < hashes.size }
+  claim every listing, hash in hashes {
+    hash % shard_count != shard or any found in result { found == listing }
+  }
+
+  var listings = List.filled(hashes.count(hash => hash % shard_count == shard) + 1, u32(0))
+  var count: Size = 0
+  for listing, hash in hashes {
+    invariant count <= listings.size
+      and ascends(listings[..count])
+      and every at in 0..count { listings[at] < listing }
+    invariant every done in 0..listing {
+      hashes[done] % shard_count != shard or any at in 0..count { listings[at] == done }
+    }
+
+    listings[count] = u32(listing)
+    count += Int(hash % shard_count == shard)
+  }
+
+  listings.truncate(count)
+  listings
 }

@@ -2,18 +2,60 @@
 
 const special = ascii_set(",\"\r\n")
 
+// The cell that begins at `start`, for claims. It's empty if there's none.
+pub spec fn cell_of(text: [u8], start: Int) -> [u8] {
+  opaque
+
+  claim result.size <= text.size
+
+  if start < 0 or start >= text.size { return [] }
+  if text[start] != '"' {
+    return text[
+      start..start + (text[start..].find_where(byte => special.has(byte)) else (text.size - start))
+    ]
+  }
+
+  if quotes_end(text, start) is some(end) { text[start + 1..end - 1] } else { [] }
+}
+
+// Where the quoted parts that follow each other from `at` end.
+spec fn quotes_end(text: [u8], at: Int) -> Int? {
+  require 0 <= at <= text.size
+  decreases text.size - at
+  claim if result is some(end) {
+    at <= end <= text.size and (at == text.size or text[at] != '"' or at + 2 <= end)
+  }
+
+  if at == text.size or text[at] != '"' { return at }
+  inside = text[at + 1..].find_where(byte => byte == '"') else return none
+  quotes_end(text, at + inside + 2)
+}
+
 // Returns the offset just past the cell that begins at `start`, or none if its quote isn't closed.
 inline fn cell_end(text: [u8], start: Size) -> Size? {
+  claim if result is some(end) {
+    start <= end <= text.size and without_quotes(text[start..end]) == cell_of(text, start)
+  } by {
+    unfold cell_of(text, start)
+  }
+
   if text.get(start) != '"' { return start + text[start..].find_in_or_end(special) }
 
   var end = start
-  while text.get(end) == '"' { end += (try text[end + 1..].find('"')) + 2 }
+  while text.get(end) == '"' {
+    invariant start <= end <= text.size and quotes_end(text, end) == quotes_end(text, start)
+
+    end += (try text[end + 1..].find('"')) + 2
+  }
+
   end
 }
 
 // Returns the cell that `scan_row` found at `start`. Any quotes inside it are still doubled, so two
 // cells are equal just if their values are.
 pub inline fn cell_at(text: [u8], start: Size) -> [u8] {
+  claim result == cell_of(text, start)
+
   end = cell_end(text, start) else panic("the cell has been scanned")
   without_quotes(text[start..end])
 }

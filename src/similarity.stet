@@ -23,6 +23,13 @@ pub spec fn is_ascending(words: [Size]) -> Bool {
   }
 }
 
+// The same, for the narrower numbers that the fast code uses.
+pub spec fn ascends(numbers: [u32]) -> Bool {
+  every later in 0..numbers.size {
+    every earlier in 0..later { numbers[earlier] < numbers[later] }
+  }
+}
+
 // Whether descriptions of these sizes would score above the threshold if they shared this many
 // words.
 pub fn is_enough(shared_words: Size, a_size: Size, b_size: Size, threshold: Threshold) -> Bool {
