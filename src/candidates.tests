@@ -29,17 +29,17 @@ fn expect_same_as_plain(listings: [List<u32>], threshold: Threshold) {
     == plain_candidates(listings, threshold)
 }
 
-fn words_in(bits: u16) -> List<u32> {
+fn words_of(bits: u16) -> List<u32> {
   List.filled_by(16, word => u32(word)).filter(word => ((bits >> word) & 1) == 1)
 }
 
 test "the candidates are the plain index's" (sets: List<u16>, threshold: Threshold) {
-  expect_same_as_plain(sets.map(bits => words_in(bits)), threshold)
+  expect_same_as_plain(sets.map(bits => words_of(bits)), threshold)
 }
 
 test "they agree on every set of seven words" {
   expect_same_as_plain(
-    List.filled_by(128, bits => words_in(u16(bits))),
+    List.filled_by(128, bits => words_of(u16(bits))),
     each(0, 0.1, 0.2, 0.25, 0.3333, 0.3334, 0.4, 0.5, 0.5999, 0.6, 0.75, 0.8, 0.9999),
   )
 }
@@ -67,7 +67,7 @@ test "they agree on a catalog that takes several tasks" {
 }
 
 test "a scope has just the pairs that end in it" (sets: List<u16>, a: u8, b: u8) {
-  listings = sets.map(bits => words_in(bits))
+  listings = sets.map(bits => words_of(bits))
   to = a % (listings.size + 1)
   from = b % (to + 1)
   expect fast_candidates(listings, 0.3, Scope { from, to })
@@ -75,7 +75,7 @@ test "a scope has just the pairs that end in it" (sets: List<u16>, a: u8, b: u8)
 }
 
 test "a task gives up when it holds too many pairs" {
-  listings = List.filled(5, words_in(0b111))
+  listings = List.filled(5, words_of(0b111))
   expect fast_candidates(listings, 0.6, Scope { from: 0, to: 5 }, 10).size == 10
   expect fast_candidates(listings, 0.6, Scope { from: 0, to: 5 }, 9) fails Crowded {}
 }

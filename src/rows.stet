@@ -13,6 +13,14 @@ pub spec fn are_starts(starts: [Size], total: Int) -> Bool {
     }
 }
 
+// Returns the bounds of `count` nearly equal parts.
+pub fn even_bounds(total: Size, count: Size) -> List<Size> {
+  require count > 0
+  claim result.size == count + 1 and are_starts(result, total)
+
+  List.filled_by(count + 1, at => total * at / count)
+}
+
 // The rows, as claims see them.
 pub spec fn Rows.all<T>(self) -> List<List<T>> {
   claim result.size == @starts.size - 1
