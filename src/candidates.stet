@@ -10,7 +10,6 @@ import parallel
 import ./overlap {
   merge_starts, merge_steps, next_shared, next_shared_skips_none, shared_from, shared_is_bounded,
 }
-import ./rarity { RankedWords }
 import ./rows { Dealer, Rows, are_starts, even_bounds }
 import ./search_rules { are_ranked, is_match, words_ascend, words_in }
 import ./similarity { Threshold, are_similar, ascends, is_enough, shared, spare_words }
@@ -52,21 +51,21 @@ pub spec fn is_fair_count(
 
 // Returns the candidates in no useful order, as a list from each task.
 pub fn find_candidates(
-  words: RankedWords,
+  listings: Rows<u32>,
+  word_count: Size,
   threshold: Threshold,
   scope: Scope,
   max_in_task: Size,
 ) -> List<List<Pair>> {
-  proved require are_ranked(words.listings)
+  proved require are_ranked(listings)
 
   // The bounds skip no match, and no pair is found twice.
   claim if succeeds {
     every pair: Pair {
-      is_fair_count(times_in(result, pair), scope.has(pair), words.listings, pair, threshold)
+      is_fair_count(times_in(result, pair), scope.has(pair), listings, pair, threshold)
     }
   }
 
-  (listings, word_count) = (words.listings, words.spellings.count())
   index = Index.of(listings, word_count, threshold, scope.to)
   bounds = divide_words(index.parts, word_count)
   found = parallel.filled_by(bounds.size - 1, task => {

@@ -18,9 +18,8 @@ fn fast_candidates(
   scope: Scope,
   max_in_task: Size = Size.largest(),
 ) -> List<(Size, Size)> {
-  spellings = Rows.of(List.filled((listings.flatten().max() else 0) + 1, List<u8>()))
-  words = RankedWords { listings: Rows.of(listings), spellings }
-  pairs = find_candidates(words, threshold, scope, max_in_task).flatten()
+  word_count = (listings.flatten().max() else 0) + 1
+  pairs = find_candidates(Rows.of(listings), word_count, threshold, scope, max_in_task).flatten()
   pairs.map(pair => (Size(pair.first), Size(pair.second))).sorted()
 }
 

@@ -16,7 +16,7 @@ import ./known_code { is_normalizer_known }
 import ./pieces { Edges, Pieces, end_of_listing }
 import ./python { Python }
 import ./rarity { Passage, RankedWords, rank_words }
-import ./rows { Rows }
+import ./rows { Rows, even_bounds }
 import ./worker { Words }
 
 const sample_size = 256
@@ -26,9 +26,17 @@ const texts_in_job = 2048
 const max_passages = 8
 
 pub fn normalize(catalog: Catalog) -> RankedWords {
+  claim result.listings.count() == catalog.count()
+
+  words = find_words(catalog)
+  if words.listings.count() != catalog.count() { panic("each listing has one set of words") }
+  words
+}
+
+fn find_words(catalog: Catalog) -> RankedWords {
   count = catalog.count()
   passage_count = min(min(cores.count(), max_passages), count / texts_in_job + 1)
-  bounds: List<Size> = List.filled_by(passage_count + 1, at => count * at / passage_count)
+  bounds = even_bounds(count, passage_count)
   if count <= sample_size or not is_normalizer_known() { return normalize_whole(catalog, bounds) }
 
   sample: List<Size> = List.filled_by(sample_size, at => count * at / sample_size)

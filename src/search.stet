@@ -70,7 +70,13 @@ fn for_each_wave<E>(
   while from < count {
     scope = Scope { from, to: min(from + width, count) }
     limit = if scope.to - from > 1 { max_in_task } else { Size.largest() }
-    found = find_candidates(words, threshold, scope, limit) catch Crowded {} {
+    found = find_candidates(
+      words.listings,
+      words.spellings.count(),
+      threshold,
+      scope,
+      limit,
+    ) catch Crowded {} {
       width = (scope.to - from) / 2
       continue
     }
