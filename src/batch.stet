@@ -1,12 +1,22 @@
 // Writes some pairs for Python to score, and spares it whatever work it can. Each word and each set
 // of words is built once, and it isn't asked about the same two sets twice.
-import masks
+part proofs/batch
+
 import ./candidates { Pair }
-import ./hash_index { HashIndex, hash_number }
+import ./hash_index { HashIndex, hash_number, hash_u32 }
+import ./overlap { merge_starts, merge_steps, shared_from, shared_is_bounded }
 import ./rows { Rows }
+import ./search_rules { are_ranked, words_ascend, words_in }
+import ./similarity { ascends, shared }
 
 // The sizes of two sets of words, and how many are in both.
 pub data Overlap { a_size: Size, b_size: Size, in_both: Size }
+
+pub spec fn Overlap.is_of(self, a: [u32], b: [u32]) -> Bool {
+  opaque
+
+  @a_size == a.size and @b_size == b.size and @in_both == shared(a, b)
+}
 
 pub data Batch {
   message: List<u8>,
@@ -16,6 +26,17 @@ pub data Batch {
 
 // `listings` has each listing's words in ascending order, as positions in `spellings`.
 pub fn Batch.of(listings: Rows<u32>, spellings: Rows<u8>, pairs: [Pair]) -> Batch {
+  proved require are_ranked(listings)
+
+  // Sharing sets and questions gives no pair another's overlap.
+  claim result.question_of.size == pairs.size and every at, question in result.question_of {
+    question < result.overlaps.size
+      and result.overlaps[question].is_of(
+        words_in(listings, pairs[at].first),
+        words_in(listings, pairs[at].second),
+      )
+  }
+
   (members, member_pairs) = find_members(listings, pairs)
   (sets, set_of) = find_sets(listings, members)
   (questions, question_of) = find_questions(sets, set_of, member_pairs)
@@ -28,18 +49,31 @@ pub fn Batch.of(listings: Rows<u32>, spellings: Rows<u8>, pairs: [Pair]) -> Batc
 
 // Returns the listings that are in the pairs, and the pairs as positions among those.
 fn find_members(listings: Rows<u32>, pairs: [Pair]) -> (List<u32>, List<Pair>) {
+  claim are_pairs_of(result.1, result.0, pairs)
+
   var index = HashIndex.new(2 * pairs.size), members = List<u32>()
-  member_pairs = pairs.map(pair => Pair {
-    first: number_member(edit index, edit members, pair.first),
-    second: number_member(edit index, edit members, pair.second),
-  })
+  var member_pairs = List<Pair>()
+  member_pairs.reserve(pairs.size)
+  for at, pair in pairs {
+    invariant index.is_below(members.size) and are_pairs_of(member_pairs, members, pairs[..at])
+
+    first = number_member(edit index, edit members, pair.first)
+    second = number_member(edit index, edit members, pair.second)
+    member_pairs.push(Pair { first, second })
+  }
 
   for listing in members { listings.starts.prefetch(listing) }
   (members, member_pairs)
 }
 
 inline fn number_member(edit index: HashIndex, edit members: List<u32>, listing: u32) -> u32 {
-  member = index.find_or_add_u32(listing, u32(members.size))
+  proved require index.is_below(members.size)
+  claim index.is_below(members.size)
+    and (old members).is_prefix_of(members)
+    and members.get(result) == listing
+
+  member =
+    index.find_or_add(hash_u32(listing), u32(members.size), known => members[known] == listing)
   if member == members.size { members.push(listing) }
   member
 }
@@ -51,14 +85,23 @@ const lanes = 16
 data WordSet { head: [u32; lanes], start: Size, size: Size, is_repeated: Bool = false }
 
 inline fn WordSet.words(self, listings: Rows<u32>) -> [u32] {
+  claim result == @all(listings)
+
   listings.items[@start..@start + @size]
 }
 
 // Returns the members' different sets of words, and which of them each member has.
 simd fn find_sets(listings: Rows<u32>, members: [u32]) -> (List<WordSet>, List<u32>) {
+  proved require are_ranked(listings)
+  claim every set in result.0 { set.is_valid(listings) }
+  claim are_sets_of(result.1, result.0, members, listings)
+
   var index = HashIndex.new(2 * members.size), sets = List<WordSet>(), set_of = List<u32>()
   sets.reserve(members.size)
   for at, listing in members {
+    invariant index.is_below(sets.size) and every set in sets { set.is_valid(listings) }
+    invariant are_sets_of(set_of, sets, members[..at], listings)
+
     if members.get(at + 12) is some(later) {
       listings.items.prefetch(listings.starts[later])
       listings.items.prefetch(listings.starts[later + 1] - 1)
@@ -83,7 +126,12 @@ simd fn find_sets(listings: Rows<u32>, members: [u32]) -> (List<WordSet>, List<u
 }
 
 inline fn set_at(listings: Rows<u32>, listing: Size) -> WordSet {
+  proved require are_ranked(listings)
+  claim result.is_valid(listings) and result.all(listings) == words_in(listings, listing)
+
+  proof words_ascend(listings, listing)
   (start, size) = (listings.starts[listing], listings.size_of(listing))
+  prove words_at(listings, start, size) == words_in(listings, listing)
   used = min(size, lanes)
   var head = [u32(0); lanes]
   if listings.items.slice(start, start + lanes) is some(window) {
@@ -99,8 +147,15 @@ inline fn set_at(listings: Rows<u32>, listing: Size) -> WordSet {
 
 // Returns the different pairs of sets, and which of them each pair of members has.
 fn find_questions(sets: [WordSet], set_of: [u32], member_pairs: [Pair]) -> (List<Pair>, List<u32>) {
-  var index = HashIndex.new(member_pairs.size / 4), questions = List<Pair>()
-  question_of = member_pairs.map(pair => {
+  claim are_questions_of(result.1, result.0, set_of, member_pairs)
+
+  var index = HashIndex.new(member_pairs.size / 4)
+  var questions = List<Pair>()
+  var question_of = List<u32>()
+  question_of.reserve(member_pairs.size)
+  for at, pair in member_pairs {
+    invariant are_questions_of(question_of, questions, set_of, member_pairs[..at])
+
     question = Pair { first: set_of[pair.first], second: set_of[pair.second] }
     var number = u32(questions.size)
     if sets[question.first].is_repeated | sets[question.second].is_repeated {
@@ -109,18 +164,29 @@ fn find_questions(sets: [WordSet], set_of: [u32], member_pairs: [Pair]) -> (List
     }
 
     if number == questions.size { questions.push(question) }
-    number
-  })
+    question_of.push(number)
+  }
 
   (questions, question_of)
 }
 
 simd fn count_overlaps(listings: Rows<u32>, sets: [WordSet], questions: [Pair]) -> List<Overlap> {
+  proved require every set in sets { set.is_valid(listings) }
+  claim are_overlaps_of(result, questions, sets, listings)
+
   var overlaps = List<Overlap>()
   overlaps.reserve(questions.size)
-  for question in questions {
+  for at, question in questions {
+    invariant are_overlaps_of(overlaps, questions[..at], sets, listings)
+
     (a, b) = (sets[question.first], sets[question.second])
+    proof {
+      unfold is_head_of(a.head, a.all(listings), a.size)
+      unfold is_head_of(b.head, b.all(listings), b.size)
+    }
+
     in_both = if max(a.size, b.size) <= lanes {
+      prove a.head[..a.size] == a.all(listings) and b.head[..b.size] == b.all(listings)
       count_in_heads(a, b)
     } else {
       count_by_merging(a.words(listings), b.words(listings))
@@ -133,25 +199,54 @@ simd fn count_overlaps(listings: Rows<u32>, sets: [WordSet], questions: [Pair]) 
 }
 
 inline fn count_in_heads(a: WordSet, b: WordSet) -> Size {
+  proved require a.size <= lanes, b.size <= lanes
+  claim result == shared(a.head[..a.size], b.head[..b.size])
+
+  spec b_words = b.head[..b.size]
   var found = [u32(0); lanes]
-  for word in b.head[..b.size] {
+  for at, word in b.head[..b.size] {
+    invariant every lane in 0..lanes { found[lane] == Int(b_words[..at].has(a.head[lane])) }
+
+    spec before = found
     for lane in 0..lanes {
+      invariant every other in 0..lanes {
+        found[other] == if other < lane and a.head[other] == word { 1 } else { before[other] }
+      }
+
       found[lane] |= if a.head[lane] == word { 1 } else { 0 }
     }
   }
 
-  (Int(masks.bitmask_x16(lane => found[lane] != 0)) & ((1 << a.size) - 1)).count_ones()
+  var count: u32 = 0
+  used = u32(a.size)
+  for lane in 0..lanes {
+    invariant count <= lane and count == shared(a.head[..min(lane, a.size)], b_words)
+
+    count += if u32(lane) < used { found[lane] & 1 } else { 0 }
+  }
+
+  count
 }
 
 fn count_by_merging(a: [u32], b: [u32]) -> Size {
+  proved require ascends(a), ascends(b)
+  claim result == shared(a, b)
+
+  proof merge_starts(a, b)
   var count: Size = 0, a_at: Size = 0, b_at: Size = 0
   while a_at < a.size and b_at < b.size {
+    invariant a_at <= a.size
+      and b_at <= b.size
+      and count + shared_from(a, b, a_at, b_at) == shared(a, b)
+
+    proof merge_steps(a, b, a_at, b_at)
     (a_word, b_word) = (a[a_at], b[b_at])
     count += Int(a_word == b_word)
     a_at += Int(a_word <= b_word)
     b_at += Int(b_word <= a_word)
   }
 
+  proof shared_is_bounded(a, b, a_at, b_at)
   count
 }
 

@@ -77,7 +77,7 @@ pub inline fn HashIndex.find_or_add(
 // Does the same for an index whose keys are all u32s. Each has its own hash, so none has to be
 // kept.
 pub inline fn HashIndex.find_or_add_u32(edit self, key: u32, fresh: u32) -> u32 {
-  @find_or_add(key *% 0x9e37_79b1, fresh, _ => true)
+  @find_or_add(hash_u32(key), fresh, _ => true)
 }
 
 pub inline fn HashIndex.prefetch(self, hash: u32) { @slots.prefetch(home(hash, @slots.size)) }
@@ -124,6 +124,8 @@ pub inline fn mix(state: u64, number: u64) -> u64 {
   factor: u64 = 0x9e37_79b9_7f4a_7c15
   ((state ^ number) *% factor) ^ (state ^ number).mul_high(factor)
 }
+
+pub inline fn hash_u32(key: u32) -> u32 { key *% 0x9e37_79b1 }
 
 pub inline fn hash_number(number: u64) -> u32 { u32.wrap(mix(0, number)) }
 

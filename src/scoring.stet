@@ -7,6 +7,7 @@ import ./candidates { Pair }
 import ./memory
 import ./python { Python }
 import ./rows { Dealer, Rows }
+import ./search_rules { are_ranked }
 import ./similarity { Match, Threshold }
 
 // Python's score for this pair isn't the one that the bounds rest on, so matches could be lost.
@@ -26,6 +27,8 @@ pub fn score_candidates(
   take candidates: List<List<Pair>>,
   threshold: Threshold,
 ) -> List<List<Match>> {
+  proved require are_ranked(listings)
+
   parts = cluster(listings.count(), candidates)
   memory.release_freed()
   verdicts = score_batches(listings, spellings, parts, threshold)
@@ -42,6 +45,8 @@ pub fn score_candidates(
 
 // Fails unless Python gives every pair in the catalog the score that the bounds rest on.
 pub fn check_every_pair(listings: Rows<u32>, spellings: Rows<u8>, threshold: Threshold) {
+  proved require are_ranked(listings)
+
   var pairs = List<Pair>()
   for second in 0..listings.count() {
     for first in 0..second { pairs.push(Pair { first: u32(first), second: u32(second) }) }
@@ -89,6 +94,8 @@ fn score_batches(
   take parts: List<Rows<Pair>>,
   threshold: Threshold,
 ) -> List<Verdict> {
+  proved require are_ranked(listings)
+
   // A row is a batch, unless so many listings are alike that it's far too large.
   var batches = List<List<[Pair]>>()
   for row in 0..parts[0].count() {
@@ -120,6 +127,8 @@ fn score_batch(
   pairs: [Pair],
   threshold: Threshold,
 ) -> Verdict {
+  proved require are_ranked(listings)
+
   Batch { message, question_of, overlaps } = take Batch.of(listings, spellings, pairs)
   :ok(scores) = Python.score(message) else panic("Python answers")
   if scores.size != overlaps.size { panic("Python scores each pair") }
