@@ -1,13 +1,15 @@
 // Has Python score the candidates. That takes most of a run's time, so they go in batches, to
 // several processes at once.
+part proofs/scoring
+
 import parallel
 import tasks
 import ./batch { Batch, Overlap }
-import ./candidates { Pair }
+import ./candidates { Pair, times_in }
 import ./memory
 import ./python { Python }
 import ./rows { Dealer, Rows }
-import ./search_rules { are_ranked }
+import ./search_rules { are_ranked, is_match }
 import ./similarity { Match, Threshold }
 
 // Python's score for this pair isn't the one that the bounds rest on, so matches could be lost.
@@ -19,6 +21,14 @@ const pairs_in_batch = 4096
 // This only divides the work between cores.
 const part_count = 4
 
+spec fn times_among(matches: [Match], pair: Pair) -> Int {
+  matches.count(found => found.first == pair.first and found.second == pair.second)
+}
+
+pub spec fn times_matched(batches: [List<Match>], pair: Pair) -> Int {
+  batches.sum(matches => times_among(matches, pair))
+}
+
 // Returns the candidates that score above the threshold, as a list from each batch. `listings` has
 // each listing's words, as positions in `spellings`.
 pub fn score_candidates(
@@ -28,6 +38,16 @@ pub fn score_candidates(
   threshold: Threshold,
 ) -> List<List<Match>> {
   proved require are_ranked(listings)
+  claim if succeeds {
+    every pair: Pair {
+      times_matched(result, pair)
+        == if is_match(listings, pair.first, pair.second, threshold) {
+          times_in(candidates, pair)
+        } else {
+          0
+        }
+    }
+  }
 
   parts = cluster(listings.count(), candidates)
   memory.release_freed()
@@ -39,7 +59,15 @@ pub fn score_candidates(
   }
 
   var matches = List<List<Match>>()
-  for verdict in take verdicts { matches.push(verdict.matches) }
+  spec all = verdicts
+  for at, verdict in take verdicts {
+    invariant every pair: Pair {
+      times_matched(matches, pair) == times_in_verdicts(all[..at], pair)
+    }
+
+    matches.push(verdict.matches)
+  }
+
   matches
 }
 
@@ -59,13 +87,32 @@ pub fn check_every_pair(listings: Rows<u32>, spellings: Rows<u8>, threshold: Thr
 // Deals out the pairs to rows of about a batch, so that those of one product mostly stay together.
 // Each part has some of the pairs of every row.
 fn cluster(listing_count: Size, take candidates: List<List<Pair>>) -> List<Rows<Pair>> {
+  claim every pair: Pair { times_in_parts(result, pair) == times_in(candidates, pair) }
+  claim result.size > 0 and every part in result { part.count() == result[0].count() }
+
+  row_count = candidates.sum(pairs => pairs.size) / pairs_in_batch + 1
+  row_of = choose_rows(listing_count, candidates, row_count)
+  parts = parallel.filled_by(part_count, part => deal_part(candidates, part, row_of, row_count))
+  prove every pair: Pair { times_in_parts(parts, pair) == times_in(candidates, pair) } by {
+    prove every at, part in parts {
+      times_in(part.all(), pair) == times_in_share(candidates, at, pair)
+    }
+
+    parts_add_up(parts, candidates, pair)
+    shares_add_up(candidates, pair)
+  }
+
+  parts
+}
+
+// Returns the row for the pairs that end in each listing. That only matters for speed.
+fn choose_rows(listing_count: Size, candidates: [List<Pair>], row_count: Size) -> List<u32> {
   // A listing follows its earliest candidate, and whichever listing that one follows.
   var leaders = List.filled_by(listing_count, listing => u32(listing))
   for pairs in candidates {
     for pair in pairs { leaders[pair.second] = min(leaders[pair.second], pair.first) }
   }
 
-  row_count = candidates.sum(pairs => pairs.size) / pairs_in_batch + 1
   var row_of = leaders, next_row: u32 = 0
   for listing in 0..listing_count {
     leader = row_of[listing]
@@ -73,19 +120,48 @@ fn cluster(listing_count: Size, take candidates: List<List<Pair>>) -> List<Rows<
     next_row = if next_row + 1 == row_count { 0 } else { next_row + 1 }
   }
 
-  parallel.filled_by(part_count, part => {
-    var sizes = List<Size>.filled(row_count, 0)
-    for at in part..candidates.size by part_count {
-      for pair in candidates[at] { sizes[row_of[pair.second]] += 1 }
+  row_of
+}
+
+fn deal_part(candidates: [List<Pair>], part: Size, row_of: [u32], row_count: Size) -> Rows<Pair> {
+  claim result.count() == row_count
+  claim every pair: Pair {
+    times_in(result.all(), pair) == times_in_share(candidates, part, pair)
+  }
+
+  var sizes = List<Size>.filled(row_count, 0)
+  for at in part..candidates.size by part_count {
+    for pair in candidates[at] { sizes[row_of[pair.second]] += 1 }
+  }
+
+  var dealer = Dealer.new(sizes, Pair { first: 0, second: 0 })
+  for at, pairs in candidates {
+    invariant dealer.dealt().size == row_count
+    invariant every pair: Pair {
+      times_in(dealer.dealt(), pair) == times_in_share(candidates[..at], part, pair)
     }
 
-    var dealer = Dealer.new(sizes, Pair { first: 0, second: 0 })
-    for at in part..candidates.size by part_count {
-      for pair in candidates[at] { dealer.deal(row_of[pair.second], pair) }
+    if at % part_count == part { deal_pairs(edit dealer, pairs, row_of) }
+  }
+
+  dealer.finish()
+}
+
+fn deal_pairs(edit dealer: Dealer<Pair>, pairs: [Pair], row_of: [u32]) {
+  spec before = (old dealer).dealt()
+  claim dealer.dealt().size == before.size
+  claim every pair: Pair {
+    times_in(dealer.dealt(), pair) == times_in(before, pair) + pairs.count_of(pair)
+  }
+
+  for at, next in pairs {
+    invariant dealer.dealt().size == before.size
+    invariant every pair: Pair {
+      times_in(dealer.dealt(), pair) == times_in(before, pair) + pairs[..at].count_of(pair)
     }
 
-    dealer.finish()
-  })
+    dealer.deal(row_of[next.second], next)
+  }
 }
 
 fn score_batches(
@@ -95,27 +171,98 @@ fn score_batches(
   threshold: Threshold,
 ) -> List<Verdict> {
   proved require are_ranked(listings)
+  proved require parts.size > 0, every part in parts { part.count() == parts[0].count() }
+  claim every pair: Pair {
+    times_in_verdicts(result, pair)
+      == if is_match(listings, pair.first, pair.second, threshold) {
+        times_in_parts(parts, pair)
+      } else {
+        0
+      }
+  }
 
-  // A row is a batch, unless so many listings are alike that it's far too large.
+  batches = cut_batches(parts, parts[0].count())
+  verdicts = tasks.map(batches, max_tasks: python.calls_at_once(), slices => {
+    score_batch(listings, spellings, joined(slices), threshold)
+  })
+
+  prove every pair: Pair {
+    times_in_verdicts(verdicts, pair)
+      == if is_match(listings, pair.first, pair.second, threshold) {
+        times_in_batches(batches, pair)
+      } else {
+        0
+      }
+  } by {
+    verdicts_add_up(verdicts, batches, pair, is_match(listings, pair.first, pair.second, threshold))
+  }
+
+  verdicts
+}
+
+// A row is a batch, unless so many listings are alike that it's far too large.
+fn cut_batches(parts: [Rows<Pair>], row_count: Size) -> List<List<[Pair]>> {
+  proved require every part in parts { part.count() == row_count }
+  claim every pair: Pair {
+    times_in_batches(result, pair) == times_in_parts(parts, pair)
+  }
+
   var batches = List<List<[Pair]>>()
-  for row in 0..parts[0].count() {
+  for row in 0..row_count {
+    invariant every pair: Pair {
+      times_in_batches(batches, pair) == times_before_row(parts, row, pair)
+    }
+
     var room = 0
-    for part in parts {
-      for pairs in part.row(row).chunks(2 * pairs_in_batch) {
-        if pairs.size > room {
+    for at, part in parts {
+      invariant every pair: Pair {
+        times_in_batches(batches, pair)
+          == times_before_row(parts, row, pair) + times_in_row(parts[..at], row, pair)
+      }
+
+      spec before = batches
+      pairs = part.row(row)
+      var from: Size = 0
+      while from < pairs.size {
+        invariant from <= pairs.size and every pair: Pair {
+          times_in_batches(batches, pair)
+            == times_in_batches(before, pair) + pairs[..from].count_of(pair)
+        }
+
+        slice = pairs[from..min(from + 2 * pairs_in_batch, pairs.size)]
+        prove pairs[..from + slice.size] == pairs[..from] + slice
+        if slice.size > room {
           batches.push([])
           room = 2 * pairs_in_batch
         }
 
-        batches[batches.size - 1].push(pairs)
-        room -= pairs.size
+        batches[batches.size - 1].push(slice)
+        room -= slice.size
+        from += slice.size
       }
+    }
+
+    prove every pair: Pair {
+      times_in_batches(batches, pair) == times_before_row(parts, row + 1, pair)
+    } by {
+      rows_add_up(parts, row, pair)
     }
   }
 
-  tasks.map(batches, max_tasks: python.calls_at_once(), slices => {
-    score_batch(listings, spellings, slices.flat_map(pairs => copy pairs), threshold)
-  })
+  batches
+}
+
+fn joined(slices: [[Pair]]) -> List<Pair> {
+  claim every pair: Pair { result.count_of(pair) == times_in(slices, pair) }
+
+  var pairs = List<Pair>()
+  for at, slice in slices {
+    invariant every pair: Pair { pairs.count_of(pair) == times_in(slices[..at], pair) }
+
+    pairs.extend(slice)
+  }
+
+  pairs
 }
 
 // `unexpected` is the earliest pair whose score was wrong, with its second listing first.
@@ -128,6 +275,14 @@ fn score_batch(
   threshold: Threshold,
 ) -> Verdict {
   proved require are_ranked(listings)
+  claim every pair: Pair {
+    times_among(result.matches, pair)
+      == if is_match(listings, pair.first, pair.second, threshold) {
+        pairs.count_of(pair)
+      } else {
+        0
+      }
+  }
 
   Batch { message, question_of, overlaps } = take Batch.of(listings, spellings, pairs)
   :ok(scores) = Python.score(message) else panic("Python answers")
@@ -135,14 +290,24 @@ fn score_batch(
 
   var verdict = Verdict {}
   for at, pair in pairs {
-    score = scores[question_of[at]]
-    is_match = score > similarity.as_float(threshold)
-    if not is_expected(score, is_match, overlaps[question_of[at]], threshold) {
+    invariant every other: Pair {
+      times_among(verdict.matches, other)
+        == if is_match(listings, other.first, other.second, threshold) {
+          pairs[..at].count_of(other)
+        } else {
+          0
+        }
+    }
+
+    (score, overlap) = (scores[question_of[at]], overlaps[question_of[at]])
+    is_above = similarity.is_enough(overlap.in_both, overlap.a_size, overlap.b_size, threshold)
+    prove is_above == is_match(listings, pair.first, pair.second, threshold)
+    if not is_expected(score, is_above, overlap, threshold) {
       order = (pair.second, pair.first)
       verdict.unexpected = min(verdict.unexpected else order, order)
     }
 
-    if is_match {
+    if is_above {
       verdict.matches.push(Match { first: pair.first, second: pair.second, score })
     }
   }
@@ -152,9 +317,9 @@ fn score_batch(
 }
 
 // The bounds are only safe for one way of scoring, and anyone can edit the Python. So each of its
-// scores is held to that way, and its verdict to exact arithmetic.
-fn is_expected(score: F64, is_match: Bool, overlap: Overlap, threshold: Threshold) -> Bool {
+// scores is held to that way, and the old search's verdict on it to exact arithmetic.
+fn is_expected(score: F64, is_above: Bool, overlap: Overlap, threshold: Threshold) -> Bool {
   Overlap { a_size, b_size, in_both } = overlap
   share = if in_both == 0 { 0.0 } else { F64(in_both) / F64(a_size + b_size - in_both) }
-  score == share and is_match == similarity.is_enough(in_both, a_size, b_size, threshold)
+  score == share and is_above == (score > similarity.as_float(threshold))
 }

@@ -5,8 +5,9 @@ import ./catalog { Catalog }
 import ./known_code { is_scorer_known }
 import ./memory
 import ./normalizing
-import ./rarity { RankedWords }
-import ./scoring { check_every_pair, score_candidates }
+import ./rarity { RankedWords, ranks_match_as_words_do }
+import ./scoring { check_every_pair, score_candidates, times_matched }
+import ./search_rules { is_match }
 import ./similarity { Match, Threshold, are_similar }
 
 // A low threshold can leave far more candidates than matches. Past this many in one task, they're
@@ -19,55 +20,68 @@ pub data Search {
   comparisons: Size,           // How many pairs were scored.
 }
 
+// Whether there are words for each of `size` listings, and the matches are just the pairs above the
+// threshold, each once.
+pub spec fn Search.is_exact(self, size: Int, threshold: Threshold) -> Bool {
+  @words.listings.count() == size and every pair: Pair {
+    times_matched(@matches, pair) == Int(
+      pair.first < pair.second < size
+        and are_similar(@words.spelled(pair.first), @words.spelled(pair.second), threshold)
+    )
+  }
+}
+
 // Call this inside `python.with_workers`.
 pub fn find_matches(
   catalog: Catalog,
   threshold: Threshold,
   max_in_task: Size = max_candidates_in_task,
 ) -> Search {
-  // The matches are just the pairs above the threshold, each once.
-  tested claim if succeeds { has_just_similar_pairs(result, threshold) }
+  claim if succeeds { result.is_exact(catalog.count(), threshold) }
+
+  // The words are those that were found for this catalog.
+  claim if succeeds {
+    any normalizing.normalize(given) returned words {
+      identical(given, catalog) and identical(words, result.words)
+    }
+  }
 
   words = normalizing.normalize(catalog)
   memory.release_freed()
-  var matches = List<List<Match>>(), comparisons = 0
-  for_each_wave(words, threshold, max_in_task, found => {
-    comparisons += found.sum(pairs => pairs.size)
-    matches.append(score_candidates(words.listings, words.spellings, found, threshold))
-  })
-
-  // An edited scorer might match a pair that the bounds have skipped.
-  if not is_scorer_known() {
-    io.print_error("duplicates: the Python scorer has been edited, so every pair has to be scored")
-    check_every_pair(words.listings, words.spellings, threshold)
-    comparisons = catalog.count() * (catalog.count() - 1) / 2
+  (matches, candidate_count) = score_in_waves(words, threshold, max_in_task)
+  prove every pair: Pair {
+    is_match(words.listings, pair.first, pair.second, threshold)
+      == are_similar(words.spelled(pair.first), words.spelled(pair.second), threshold)
+  } by {
+    ranks_match_as_words_do(words, pair.first, pair.second, threshold)
   }
 
-  Search { words, matches, comparisons }
+  if is_scorer_known() {
+    return Search { words, matches, comparisons: candidate_count }
+  }
+
+  // An edited scorer might match a pair that the bounds have skipped.
+  io.print_error("duplicates: the Python scorer has been edited, so every pair has to be scored")
+  check_every_pair(words.listings, words.spellings, threshold)
+  Search { words, matches, comparisons: catalog.count() * (catalog.count() - 1) / 2 }
 }
 
-spec fn has_just_similar_pairs(found: Search, threshold: Threshold) -> Bool {
-  listings = found.words.listings.lists()
-  pairs = found.matches.flatten().map(pair => (Int(pair.first), Int(pair.second)))
-  expected = range_list(0, listings.size).flat_map(first => {
-    range_list(first + 1, listings.size)
-      .filter(second => are_similar(listings[first], listings[second], threshold))
-      .map(second => (first, second))
-  })
-
-  pairs.sorted() == expected
-}
-
-// Passes on all the candidates, in as few waves as fit in memory. Usually there's just one.
-fn for_each_wave<E>(
+// Finds and scores the candidates, in as few waves as fit in memory. Usually there's just one.
+// Returns the matches, and the number of candidates.
+fn score_in_waves(
   words: RankedWords,
   threshold: Threshold,
   max_in_task: Size,
-  handle: fn(take List<List<Pair>>) fails E,
-) {
+) -> (List<List<Match>>, Size) {
+  claim if succeeds {
+    has_matches_before(result.0, words, threshold, words.listings.count())
+  }
+
   count = words.listings.count()
-  var from: Size = 0, width = count
+  var matches = List<List<Match>>(), comparisons: Size = 0, from: Size = 0, width = count
   while from < count {
+    invariant from <= count and width >= 0 and has_matches_before(matches, words, threshold, from)
+
     scope = Scope { from, to: min(from + width, count) }
     limit = if scope.to - from > 1 { max_in_task } else { Size.largest() }
     found = find_candidates(
@@ -81,7 +95,24 @@ fn for_each_wave<E>(
       continue
     }
 
-    handle(found)
+    comparisons += found.sum(pairs => pairs.size)
+    matches.append(score_candidates(words.listings, words.spellings, found, threshold))
     (from, width) = (scope.to, width + width / 2 + 1)
+  }
+
+  (matches, comparisons)
+}
+
+spec fn has_matches_before(
+  matches: [List<Match>],
+  words: RankedWords,
+  threshold: Threshold,
+  end: Int,
+) -> Bool {
+  every pair: Pair {
+    times_matched(matches, pair) == Int(
+      pair.first < pair.second < end
+        and is_match(words.listings, pair.first, pair.second, threshold)
+    )
   }
 }
