@@ -7,7 +7,7 @@ part proofs/catalog
 import csv
 import parallel
 import csv/split
-import ./cells { Irregular, cell_at, cell_of, scan_row, value_of }
+import ./cells { Irregular, cell_at, cell_of, scan_row, unescaped, value_of }
 import ./hash_index { HashIndex, hash_bytes }
 import ./partition { Mark }
 import ./plain/catalog as plain { Listing, MarkRow, Problem }
@@ -56,6 +56,15 @@ pub inline fn Catalog.id(self, listing: Size) -> [u8] { cell_at(@text, @rows[lis
 
 pub inline fn Catalog.description(self, listing: Size) -> [u8] {
   cell_at(@text, @rows[listing].description)
+}
+
+// A listing's id and description, for claims.
+pub spec fn Catalog.id_value(self, listing: Size) -> [u8] {
+  if listing < @rows.size { unescaped(cell_of(@text, @rows[listing].id)) } else { [] }
+}
+
+pub spec fn Catalog.description_value(self, listing: Size) -> [u8] {
+  if listing < @rows.size { unescaped(cell_of(@text, @rows[listing].description)) } else { [] }
 }
 
 // Starts loading the listings that come a little after `at`, for a caller that reads them in turn.

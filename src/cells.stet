@@ -64,13 +64,19 @@ inline fn without_quotes(cell: [u8]) -> [u8] {
   if cell.first() == '"' { cell[1..cell.size - 1] } else { cell }
 }
 
+pub spec fn unescaped(cell: [u8]) -> [u8] { cell.replace("\"\"", "\"") }
+
 // Returns the value of a cell, or of a part of one that doesn't cut a character or a doubled quote.
 pub fn value_of(cell: [u8]) -> Text {
+  claim result.bytes == unescaped(cell)
+
   (cell.utf8() else panic("a cell is text")).replace("\"\"", "\"")
 }
 
 // Does the same into a text whose memory can be used again.
 pub inline fn set_value(edit text: Text, cell: [u8]) {
+  claim text.bytes == unescaped(cell)
+
   if cell.has('"') {
     text = value_of(cell)
   } else {

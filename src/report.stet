@@ -1,55 +1,229 @@
-// Writes what was found. Descriptions come from suppliers and staff open the result in a
-// spreadsheet, so the CSV is written in a way that keeps a cell from running as a formula.
-import cores
-import csv
+// Writes what was found.
+part proofs/report
+
 import io
 import parallel
 import ./catalog { Catalog }
 import ./cells { set_value, value_of }
-import ./rows { Rows }
+import ./rows { Rows, are_starts, even_bounds }
 import ./search { Search }
+import ./search_rules { words_in }
+import ./sheet { Row, Sheet, is_csv_of, row_of, texts_join }
 import ./similarity { Match }
 import ./survivor
 
-// The rows are written on all cores, this many at a time, and printed in order as they're ready.
-const rows_in_page = 2048
+// The rows are written a page at a time on all cores, and printed a few pages at a time.
+const rows_in_page = 1024
+const pages_at_once = 32
 
-// Prints a row for each listing, a group at a time.
-pub fn print_groups(catalog: Catalog, words: Rows<u32>, groups: Rows<u32>) {
-  survivors = parallel.filled_by(groups.count(), at => survivor.suggest(groups.row(at), words))
-  io.write_stdout("group,size,survivor,id,description\n")
-  print_pages(groups.items.size, (from, to) => groups_page(catalog, groups, survivors, from, to))
+// Whether the output is a header and then a row for each member of each group, and nothing else.
+pub spec fn shows_groups(
+  output: [u8],
+  catalog: Catalog,
+  words: Rows<u32>,
+  groups: Rows<u32>,
+) -> Bool {
+  opaque
+
+  any survivors: List<u32> {
+    are_survivors(survivors, groups, words)
+      and is_csv_of(
+        output,
+        [row_of(groups_header)] + group_rows(catalog, groups, survivors, groups.count()),
+      )
+  }
 }
 
-pub fn print_pairs(catalog: Catalog, take matches: List<List<Match>>) {
-  var in_order = List<Match>()
-  for batch in take matches { in_order.append(batch) }
-  parallel.sort_by(edit in_order, pair => (pair.first, pair.second))
-  io.write_stdout("first,second,score\n")
-  print_pages(in_order.size, (from, to) => pairs_page(catalog, in_order[from..to]))
+// Each group's survivor is one of its members, and none has more words.
+spec fn are_survivors(survivors: [u32], groups: Rows<u32>, words: Rows<u32>) -> Bool {
+  survivors.size == groups.count() and every at, group in groups.all() {
+    group.has(survivors[at]) and every member in group {
+      words_in(words, member).size <= words_in(words, survivors[at]).size
+    }
+  }
 }
 
-inline fn print_pages(row_count: Size, page: pure fn(Size, Size) -> List<u8>) {
-  starts: List<Size> = List.filled_by(row_count.ceil_div(rows_in_page), at => at * rows_in_page)
-  _ = cores.fold(
-    starts,
-    :in_order,
-    0,
-    from => page(from, min(from + rows_in_page, row_count)),
-    (edit _, take bytes) => io.write_stdout(bytes),
+// The rows of the first `count` groups.
+spec fn group_rows(catalog: Catalog, groups: Rows<u32>, survivors: [u32], count: Int) -> List<Row> {
+  opaque
+
+  range_list(0, count).flat_map(
+    group => words_in(groups, group)
+      .map(member => member_row(catalog, groups, survivors, group, member))
   )
 }
 
-fn new_sheet() -> csv.Writer { csv.Writer.for_people(',', line_ending: :lf) }
+spec fn member_row(
+  catalog: Catalog,
+  groups: Rows<u32>,
+  survivors: [u32],
+  group: Int,
+  member: u32,
+) -> Row {
+  opaque
 
-fn pairs_page(catalog: Catalog, matches: [Match]) -> List<u8> {
-  var sheet = new_sheet()
-  for pair in matches {
-    (first, second) = (catalog.id(pair.first), catalog.id(pair.second))
-    sheet.write_row([value_of(first), value_of(second), pair.score.to_fixed(4)])
+  Row {
+    cells: [
+      signed_decimal(group + 1),
+      signed_decimal(words_in(groups, group).size),
+      catalog.id_value(survivors.get(group) else 0),
+      catalog.id_value(member),
+      catalog.description_value(member),
+    ],
+  }
+}
+
+// Whether the output is a header and then a row for each match, and nothing else.
+pub spec fn shows_pairs(output: [u8], catalog: Catalog, matches: [List<Match>]) -> Bool {
+  opaque
+
+  any in_order: List<Match> {
+    is_permutation(in_order, matches.flat_map(batch => batch))
+      and is_csv_of(output, [row_of(pairs_header)] + pair_rows(catalog, in_order))
+  }
+}
+
+spec fn pair_rows(catalog: Catalog, matches: [Match]) -> List<Row> {
+  matches.map(pair => pair_row(catalog, pair))
+}
+
+spec fn pair_row(catalog: Catalog, pair: Match) -> Row {
+  opaque
+
+  Row {
+    cells: [
+      catalog.id_value(pair.first),
+      catalog.id_value(pair.second),
+      pair.score.to_fixed(4).bytes,
+    ],
+  }
+}
+
+const groups_header: List<Text> = ["group", "size", "survivor", "id", "description"]
+const pairs_header: List<Text> = ["first", "second", "score"]
+
+pub fn print_groups(catalog: Catalog, words: Rows<u32>, groups: Rows<u32>) {
+  claim if succeeds {
+    io.printed() is some(output) and shows_groups(output, catalog, words, groups)
   }
 
-  sheet.take_text().into_bytes()
+  survivors = choose_survivors(groups, words)
+  print_table(groups_header, catalog, :groups(groups, survivors))
+}
+
+fn choose_survivors(groups: Rows<u32>, words: Rows<u32>) -> List<u32> {
+  claim are_survivors(result, groups, words)
+
+  parallel.filled_by(groups.count(), at => survivor.suggest(groups.row(at), words))
+}
+
+pub fn print_pairs(catalog: Catalog, take matches: List<List<Match>>) {
+  claim if succeeds {
+    io.printed() is some(output) and shows_pairs(output, catalog, matches)
+  }
+
+  in_order = sort_matches(matches)
+  print_table(pairs_header, catalog, :pairs(in_order))
+}
+
+fn sort_matches(take matches: List<List<Match>>) -> List<Match> {
+  claim is_permutation(result, matches.flat_map(batch => batch))
+
+  var in_order = List<Match>()
+  for batch in take matches { in_order.append(batch) }
+  parallel.sort_by(edit in_order, pair => (pair.first, pair.second))
+  in_order
+}
+
+type Body = groups(read Rows<u32>, survivors: [u32]) | pairs([Match])
+
+spec fn Body.rows(self, catalog: Catalog) -> List<Row> {
+  opaque
+
+  match self {
+    :groups(groups, survivors) => group_rows(catalog, groups, survivors, groups.count())
+    :pairs(matches) => pair_rows(catalog, matches)
+  }
+}
+
+fn Body.row_count(self) -> Size {
+  match self {
+    :groups(groups, _) => groups.items.size
+    :pairs(matches) => matches.size
+  }
+}
+
+fn Body.page(self, catalog: Catalog, from: Size, to: Size) -> List<u8> {
+  claim from <= to <= @rows(catalog).size and is_csv_of(result, @rows(catalog)[from..to])
+
+  match self {
+    :groups(groups, survivors) => groups_page(catalog, groups, survivors, from, to)
+    :pairs(matches) => pairs_page(catalog, matches, from, to)
+  }
+}
+
+fn print_table(header: [Text], catalog: Catalog, body: Body) {
+  spec rows = body.rows(catalog)
+
+  proved require header.size > 0
+  claim if succeeds { has_printed([row_of(header)] + rows) }
+
+  row_count = body.row_count()
+  prove row_count == rows.size by {
+    if body is :groups(groups, survivors) {
+      rows_follow_items(catalog, groups, survivors, groups.count())
+    }
+  }
+
+  var sheet = Sheet.new()
+  sheet.write_row(header)
+  io.write_stdout(sheet.into_bytes())
+  var from: Size = 0
+  while from < row_count {
+    invariant from <= row_count and has_printed([row_of(header)] + rows[..from])
+
+    count = min(rows_in_page * pages_at_once, row_count - from)
+    bounds = even_bounds(count, count.ceil_div(rows_in_page))
+    pages = parallel.filled_by(
+      bounds.size - 1,
+      at => body.page(catalog, from + bounds[at], from + bounds[at + 1]),
+    )
+    prove every at, bytes in pages {
+      is_csv_of(bytes, rows[from + bounds[at]..from + bounds[at + 1]])
+    }
+
+    for at, bytes in pages {
+      invariant has_printed([row_of(header)] + rows[..from + bounds[at]])
+
+      proof page_is_added(
+        io.printed() else [],
+        row_of(header),
+        rows,
+        from + bounds[at],
+        from + bounds[at + 1],
+        bytes,
+      )
+      io.write_stdout(bytes)
+    }
+
+    from += count
+  }
+}
+
+fn pairs_page(catalog: Catalog, matches: [Match], from: Size, to: Size) -> List<u8> {
+  claim from <= to <= matches.size and is_csv_of(result, pair_rows(catalog, matches)[from..to])
+
+  var sheet = Sheet.new()
+  for at, pair in matches[from..to] {
+    invariant sheet.rows == pair_rows(catalog, matches)[from..from + at]
+
+    (first, second) = (catalog.id(pair.first), catalog.id(pair.second))
+    cells = [value_of(first), value_of(second), pair.score.to_fixed(4)]
+    prove row_of(cells) == pair_row(catalog, pair)
+    sheet.write_row(cells)
+  }
+
+  sheet.into_bytes()
 }
 
 // Writes the rows of the listings in `groups.items[from..to]`.
@@ -60,27 +234,49 @@ fn groups_page(
   from: Size,
   to: Size,
 ) -> List<u8> {
-  var sheet = new_sheet(), cells = List<Text>.filled(5, "")
+  require from <= to <= groups.items.size
+
+  spec all_rows = group_rows(catalog, groups, survivors, groups.count())
+  claim to <= all_rows.size and is_csv_of(result, all_rows[from..to])
+
+  proof rows_follow_items(catalog, groups, survivors, groups.count())
+  var sheet = Sheet.new(), cells = List<Text>.filled(5, "")
   var group = groups.starts.partition_point(start => start <= from) - 1, at = from
   while at < to {
+    invariant from <= at <= to and cells.size == 5 and sheet.rows == all_rows[from..at]
+    invariant at == to
+      or 0 <= group < groups.count() and groups.starts[group] <= at <= groups.starts[group + 1]
+
     set_number(edit cells[0], group + 1)
     set_number(edit cells[1], groups.size_of(group))
     set_value(edit cells[2], catalog.id(survivors[group]))
+    prove words_in(groups, group).size == groups.size_of(group)
+    spec group_cells = cells
     end = min(groups.starts[group + 1], to)
     for row in at..end {
+      invariant cells.size == 5 and every column in 0..3 { cells[column] == group_cells[column] }
+      invariant sheet.rows == all_rows[from..row]
+
       catalog.prefetch_in(groups.items, row)
       set_value(edit cells[3], catalog.id(groups.items[row]))
       set_value(edit cells[4], catalog.description(groups.items[row]))
+      prove row_of(cells) == member_row(catalog, groups, survivors, group, groups.items[row]) by {
+        unfold member_row(catalog, groups, survivors, group, groups.items[row])
+      }
+
+      prove row_of(cells) == all_rows[row]
       sheet.write_row(cells)
     }
 
     (group, at) = (group + 1, end)
   }
 
-  sheet.take_text().into_bytes()
+  sheet.into_bytes()
 }
 
 fn set_number(edit text: Text, number: Int) {
+  claim text.bytes == signed_decimal(number)
+
   text.clear()
   text.add_int(number)
 }

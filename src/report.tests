@@ -1,3 +1,4 @@
+import csv
 import ./catalog as catalogs
 import ./plain/catalog as plain { Listing }
 
