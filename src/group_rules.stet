@@ -3,6 +3,15 @@ import ./partition { Mark }
 import ./rows { Rows }
 import ./similarity { Match }
 
+pub spec fn all_hold(groups: Rows<u32>, size: Size, matches: [List<Match>], marks: [Mark]) -> Bool {
+  opaque
+
+  has_each_once(groups, size)
+    and keeps_marks_apart(groups, marks)
+    and splits_only_at_marks(groups, matches, marks)
+    and joins_only_by_chains(groups, size, matches)
+}
+
 // Every listing is in exactly one group, once. The groups hold nothing else, and none is empty.
 pub spec fn has_each_once(groups: Rows<u32>, size: Int) -> Bool {
   (every listing in 0..size { groups.items.count(member => member == listing) == 1 })

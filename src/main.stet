@@ -3,13 +3,17 @@
 // Prints a catalog's groups of near-duplicate listings as CSV, and a summary on standard error.
 import cli
 import cores
+import csv
 import io
 import system
 import ./catalog { Catalog, Ids }
+import ./group_rules
 import ./grouping { group_listings }
 import ./partition { Mark }
+import ./plain/catalog as plain { MarkRow }
 import ./python
 import ./report
+import ./rows { Rows }
 import ./search { Search }
 import ./similarity { Threshold }
 
@@ -51,8 +55,36 @@ fn read_marks(file: cli.File, known: Catalog, ids: Ids) -> List<Mark> {
   }
 }
 
+// Whether this is the catalog that was named, with a mark for each row of the marks' file.
+spec fn is_input(options: Options, known: Catalog, marks: [Mark]) -> Bool {
+  is_catalog_in(options.catalog, known)
+    and if options.different is some(file) {
+      are_marks_in(file, known, marks)
+    } else {
+      marks.is_empty()
+    }
+}
+
+spec fn is_catalog_in(file: cli.File, known: Catalog) -> Bool {
+  any io.read_text(path, _) returned text {
+    path == file.path() and any catalog.parse(given, _) returned parsed {
+      given == text and identical(parsed.0, known)
+    }
+  }
+}
+
+spec fn are_marks_in(file: cli.File, known: Catalog, marks: [Mark]) -> Bool {
+  any io.read_text(path, _) returned text {
+    path == file.path() and any csv.decode<MarkRow>(given, _) returned rows {
+      given == text and known.are_marks_of(marks, rows)
+    }
+  }
+}
+
 // Returns the catalog and its marks.
 fn read_input(options: Options) -> (Catalog, List<Mark>) {
+  claim if succeeds { is_input(options, result.0, result.1) }
+
   (known, ids) = read_catalog(options.catalog)
   marks = if options.different is some(file) { read_marks(file, known, ids) } else { List<Mark>() }
   (known, marks)
@@ -77,7 +109,29 @@ fn workers_to_start(file: cli.File) -> Size {
   (stat?.size else 0) / bytes_for_worker
 }
 
+// Whether all that's been printed is the groups, or the pairs, that the rules allow for this input.
+spec fn has_printed_answer(options: Options, known: Catalog, marks: [Mark]) -> Bool {
+  io.printed() is some(output) and any search.find_matches(searched, _, _) returned found {
+    identical(searched, known)
+      and found.is_exact(known.count(), options.threshold)
+      and if options.pairs {
+        report.shows_pairs(output, known, found.matches)
+      } else {
+        any groups: Rows<u32> {
+          group_rules.all_hold(groups, known.count(), found.matches, marks)
+            and report.shows_groups(output, known, found.words.listings, groups)
+        }
+      }
+  }
+}
+
 fn run(options: Options) {
+  claim if succeeds {
+    any read_input(_) returned input {
+      is_input(options, input.0, input.1) and has_printed_answer(options, input.0, input.1)
+    }
+  }
+
   (known, marks, found) = python.with_workers(workers_to_start(options.catalog), () => {
     (known, marks) = read_input(options)
     found = find_matches(known, options.threshold)
@@ -100,6 +154,11 @@ fn run(options: Options) {
 }
 
 fn main() -> u8 {
+  // It runs once, prints nothing else but its help, and doesn't hide a failure.
+  claim run.calls.size <= 1
+  claim never uses Stdout except [run, cli.read, cli.report]
+  claim if result == 0 { run returned _ or cli.report called }
+
   cores.use_huge_pages()
   options = cli.read<Options>("duplicates") catch e { return cli.report(e) }
   run(options) catch e {
