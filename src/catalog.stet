@@ -7,7 +7,9 @@ part proofs/catalog
 import csv
 import parallel
 import csv/split
-import ./cells { Irregular, cell_at, cell_of, scan_row, unescaped, value_of }
+import ./cells {
+  Irregular, cell_at, cell_of, scan_row, unescaped, value_decides_cell, value_of, value_reads_back,
+}
 import ./hash_index { HashIndex, hash_bytes }
 import ./partition { Mark }
 import ./plain/catalog as plain { Listing, MarkRow, Problem }
@@ -80,8 +82,17 @@ pub fn Catalog.listing(self, at: Size) -> Listing {
   Listing { id: value_of(@id(at)), description: value_of(@description(at)) }
 }
 
-pub spec fn Catalog.has_id(self, listing: Int, id: Str) -> Bool {
-  0 <= listing < @rows.size and cell_of(@text, @rows[listing].id) == id.bytes.replace("\"", "\"\"")
+pub spec fn Catalog.has_id(self, listing: Size, id: Str) -> Bool {
+  listing < @rows.size and @id_value(listing) == id.bytes
+}
+
+// No two listings have the same id, however they were quoted.
+pub proof fn id_names_one_listing(catalog: Catalog, a: Size, b: Size) {
+  require a < b < catalog.count()
+  claim catalog.id_value(a) != catalog.id_value(b)
+
+  value_decides_cell(catalog.text, catalog.rows[a].id)
+  value_decides_cell(catalog.text, catalog.rows[b].id)
 }
 
 // Whether each row has its mark, on the two listings that it names.
@@ -104,6 +115,7 @@ pub fn Catalog.parse_marks(self, ids: Ids, text: Str) -> List<Mark> {
 fn Catalog.position(self, ids: Ids, id: Str) -> Size {
   claim if succeeds { @has_id(result, id) }
 
+  proof value_reads_back(id)
   cell = id.replace("\"", "\"\"")
   hash = hash_bytes(cell)
   found = ids.shards[hash % shard_count].find(hash, listing => @id(listing) == cell.bytes)

@@ -1,4 +1,5 @@
 // Finds the cells of CSV in place, without copying them.
+part proofs/cells
 
 const special = ascii_set(",\"\r\n")
 
@@ -63,6 +64,8 @@ pub inline fn cell_at(text: [u8], start: Size) -> [u8] {
 inline fn without_quotes(cell: [u8]) -> [u8] {
   if cell.first() == '"' { cell[1..cell.size - 1] } else { cell }
 }
+
+pub spec fn escaped(value: [u8]) -> [u8] { value.replace("\"", "\"\"") }
 
 pub spec fn unescaped(cell: [u8]) -> [u8] { cell.replace("\"\"", "\"") }
 
