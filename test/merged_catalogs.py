@@ -54,7 +54,43 @@ def find_pairs(*options):
     return [(int(row["first"]), int(row["second"]), float(row["score"])) for row in rows]
 
 
+def model_groups(count, pairs, marks):
+    """Takes the pairs from best to worst, and skips each join that would break a mark."""
+    group_of = [{listing} for listing in range(count)]
+    for first, second, _ in sorted(pairs, key=lambda pair: -pair[2]):
+        joined = group_of[first] | group_of[second]
+        if not any(a in joined and b in joined for a, b in marks):
+            for listing in joined:
+                group_of[listing] = joined
+    return sorted({tuple(sorted(group)) for group in group_of})
+
+
 class MergedCatalogs(unittest.TestCase):
+    def test_the_whole_report_is_that_of_a_model_on_the_old_search(self):
+        count = 1500
+        descriptions = make_descriptions(count)
+        ids = [[f"A{at}", f'{at}"', f"{at},b", f'"{at}""'][at % 4] for at in range(count)]
+        pairs = dedupe.find_duplicates(descriptions, 0.5)
+        rng = random.Random(count)
+        marks = [rng.sample(group, 2) for group in model_groups(count, pairs, []) for _ in range(len(group) // 3)]
+        write_csv("catalog.csv", ["id", "description"], zip(ids, descriptions))
+        write_csv("marks.csv", ["first", "second"], [(ids[a], ids[b]) for a, b in marks])
+        rows, summary = run("--different", "marks.csv", "--threshold", "0.5")
+
+        groups, expected = model_groups(count, pairs, marks), []
+        for number, group in enumerate(groups, 1):
+            survivor = max(group, key=lambda listing: len(dedupe.normalize(descriptions[listing])))
+            expected += [[str(number), str(len(group)), ids[survivor], ids[at], descriptions[at]] for at in group]
+        for row, expected_row in zip(rows, expected, strict=True):
+            self.assertEqual(list(row.values()), expected_row)
+
+        split = sum(not any(a in group and b in group for group in groups) for a, b, _ in pairs)
+        with_duplicates = sum(len(group) > 1 for group in groups)
+        self.assertGreater(split, 100)
+        self.assertEqual(summary["Matching pairs"], f"{len(pairs):,}")
+        self.assertEqual(summary["Matching pairs kept apart by marks"], f"{split:,}")
+        self.assertEqual(summary["Groups"], f"{len(groups):,} ({with_duplicates:,} with duplicates)")
+
     def test_the_pairs_are_the_old_modules(self):
         descriptions = make_descriptions(2000)
         write_csv("catalog.csv", ["id", "description"], enumerate(descriptions))
