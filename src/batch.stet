@@ -4,7 +4,7 @@ part proofs/batch
 
 import ./candidates { Pair }
 import ./hash_index { HashIndex, hash_number, hash_u32 }
-import ./overlap { merge_starts, merge_steps, shared_from, shared_is_bounded }
+import ./overlap { merge_steps, shared_from }
 import ./rows { Rows }
 import ./search_rules { are_ranked, words_ascend, words_in }
 import ./similarity { ascends, shared }
@@ -54,9 +54,7 @@ fn find_members(listings: Rows<u32>, pairs: [Pair]) -> (List<u32>, List<Pair>) {
   var index = HashIndex.new(2 * pairs.size), members = List<u32>()
   var member_pairs = List<Pair>()
   member_pairs.reserve(pairs.size)
-  for at, pair in pairs {
-    invariant index.is_below(members.size) and are_pairs_of(member_pairs, members, pairs[..at])
-
+  for pair in pairs {
     first = number_member(edit index, edit members, pair.first)
     second = number_member(edit index, edit members, pair.second)
     member_pairs.push(Pair { first, second })
@@ -99,7 +97,6 @@ simd fn find_sets(listings: Rows<u32>, members: [u32]) -> (List<WordSet>, List<u
   var index = HashIndex.new(2 * members.size), sets = List<WordSet>(), set_of = List<u32>()
   sets.reserve(members.size)
   for at, listing in members {
-    invariant index.is_below(sets.size) and every set in sets { set.is_valid(listings) }
     invariant are_sets_of(set_of, sets, members[..at], listings)
 
     if members.get(at + 12) is some(later) {
@@ -131,7 +128,6 @@ inline fn set_at(listings: Rows<u32>, listing: Size) -> WordSet {
 
   proof words_ascend(listings, listing)
   (start, size) = (listings.starts[listing], listings.size_of(listing))
-  prove words_at(listings, start, size) == words_in(listings, listing)
   used = min(size, lanes)
   var head = [u32(0); lanes]
   if listings.items.slice(start, start + lanes) is some(window) {
@@ -153,9 +149,7 @@ fn find_questions(sets: [WordSet], set_of: [u32], member_pairs: [Pair]) -> (List
   var questions = List<Pair>()
   var question_of = List<u32>()
   question_of.reserve(member_pairs.size)
-  for at, pair in member_pairs {
-    invariant are_questions_of(question_of, questions, set_of, member_pairs[..at])
-
+  for pair in member_pairs {
     question = Pair { first: set_of[pair.first], second: set_of[pair.second] }
     var number = u32(questions.size)
     if sets[question.first].is_repeated | sets[question.second].is_repeated {
@@ -176,17 +170,10 @@ simd fn count_overlaps(listings: Rows<u32>, sets: [WordSet], questions: [Pair]) 
 
   var overlaps = List<Overlap>()
   overlaps.reserve(questions.size)
-  for at, question in questions {
-    invariant are_overlaps_of(overlaps, questions[..at], sets, listings)
-
+  for question in questions {
     (a, b) = (sets[question.first], sets[question.second])
-    proof {
-      unfold is_head_of(a.head, a.all(listings), a.size)
-      unfold is_head_of(b.head, b.all(listings), b.size)
-    }
 
     in_both = if max(a.size, b.size) <= lanes {
-      prove a.head[..a.size] == a.all(listings) and b.head[..b.size] == b.all(listings)
       count_in_heads(a, b)
     } else {
       count_by_merging(a.words(listings), b.words(listings))
@@ -207,12 +194,7 @@ inline fn count_in_heads(a: WordSet, b: WordSet) -> Size {
   for at, word in b.head[..b.size] {
     invariant every lane in 0..lanes { found[lane] == Int(b_words[..at].has(a.head[lane])) }
 
-    spec before = found
     for lane in 0..lanes {
-      invariant every other in 0..lanes {
-        found[other] == if other < lane and a.head[other] == word { 1 } else { before[other] }
-      }
-
       found[lane] |= if a.head[lane] == word { 1 } else { 0 }
     }
   }
@@ -232,7 +214,6 @@ fn count_by_merging(a: [u32], b: [u32]) -> Size {
   proved require ascends(a), ascends(b)
   claim result == shared(a, b)
 
-  proof merge_starts(a, b)
   var count: Size = 0, a_at: Size = 0, b_at: Size = 0
   while a_at < a.size and b_at < b.size {
     invariant a_at <= a.size
@@ -246,7 +227,6 @@ fn count_by_merging(a: [u32], b: [u32]) -> Size {
     b_at += Int(b_word <= a_word)
   }
 
-  proof shared_is_bounded(a, b, a_at, b_at)
   count
 }
 

@@ -8,11 +8,11 @@ part proofs/candidates
 
 import parallel
 import ./overlap {
-  merge_starts, merge_steps, next_shared, next_shared_skips_none, shared_from, shared_is_bounded,
+  merge_steps, next_shared, next_shared_skips_none, shared_from, shared_is_bounded,
 }
 import ./rows { Dealer, Rows, are_starts, even_bounds }
-import ./search_rules { are_ranked, is_match, words_ascend, words_in }
-import ./similarity { Threshold, are_similar, ascends, is_enough, shared, spare_words }
+import ./search_rules { are_ranked, is_match, words_in }
+import ./similarity { Threshold, ascends, is_enough, shared, spare_words }
 import ./use_table { Use, UseTable }
 
 // Listings are named by their positions in the catalog, and `first` is the earlier one.
@@ -72,10 +72,6 @@ pub fn find_candidates(
     search_words(listings, index, threshold, scope, bounds[task + 1], bounds[task], max_in_task)
   })
 
-  prove every task, pairs in found {
-    has_words_pairs(pairs, listings, threshold, scope, bounds[task + 1], bounds[task])
-  }
-
   prove every pair: Pair {
     is_fair_count(times_in(found, pair), scope.has(pair), listings, pair, threshold)
   } by {
@@ -107,9 +103,6 @@ fn search_words(
   var scratch = Scratch {}
   var found = List<Pair>()
   for word in low..high {
-    invariant round.threshold == threshold and round.from == scope.from
-    invariant has_words_pairs(found, listings, threshold, scope, low, word)
-
     round.word = word
     gather(edit round.members, listings, index, word)
     spec before = found
@@ -144,10 +137,6 @@ fn Index.of(listings: Rows<u32>, word_count: Size, threshold: Threshold, to: Siz
     index_parts,
     at => post(listings, word_count, threshold, bounds[at], bounds[at + 1]),
   )
-  prove every at, part in parts { is_in_order(part, word_count, bounds[at], bounds[at + 1]) }
-  prove every at, part in parts {
-    has_rare_words(part, listings, threshold, bounds[at], bounds[at + 1])
-  }
 
   Index { parts, bounds, word_count }
 }
@@ -183,11 +172,7 @@ inline fn post_listing(edit dealer: Dealer<u32>, listing: u32, words: [u32]) {
   proved require ascends(words)
   claim is_added(dealer.dealt(), (old dealer).dealt(), listing, words)
 
-  for at, word in words {
-    invariant is_added(dealer.dealt(), (old dealer).dealt(), listing, words[..at])
-
-    dealer.deal(word, listing)
-  }
+  for word in words { dealer.deal(word, listing) }
 }
 
 inline fn rare_words(listings: Rows<u32>, listing: Size, threshold: Threshold) -> [u32] {
@@ -198,8 +183,6 @@ inline fn rare_words(listings: Rows<u32>, listing: Size, threshold: Threshold) -
   }
 
   ranks = listings.row(listing)
-  proof words_ascend(listings, listing)
-  prove ranks == words_in(listings, listing)
   ranks[..last_second(ranks.size, threshold)]
 }
 
@@ -210,7 +193,6 @@ fn divide_words(parts: [Rows<u32>], word_count: Size) -> List<Size> {
   var bounds: List<Size> = [word_count], postings = 0
   for word in reverse 0..word_count {
     invariant descend_from(bounds, word_count) and bounds[bounds.size - 1] >= word
-    invariant word > 0 or bounds[bounds.size - 1] == 0
 
     postings += parts.sum(part => part.size_of(word))
     if postings >= postings_in_task or word == 0 {
@@ -248,21 +230,16 @@ fn gather(edit members: List<Member>, listings: Rows<u32>, index: Index, word: S
 
   members.clear()
   for number, part in index.parts {
-    invariant are_members(members, listings, word)
     invariant every member in members { member.listing < index.bounds[number] }
     invariant every done in 0..number { has_row(members, index.parts[done], word) }
 
     posted = part.row(word)
-    prove ascends(posted) and every listing in posted {
-      index.bounds[number] <= listing < index.bounds[number + 1]
-    } by {
-      unfold is_in_order(part, index.word_count, index.bounds[number], index.bounds[number + 1])
-    }
+    prove ascends(posted)
+      and every listing in posted { index.bounds[number] <= listing < index.bounds[number + 1] }
 
     prove posted == words_in(part, word)
     ahead = part.items[part.starts[word]..]
     for at, listing in posted {
-      invariant are_members(members, listings, word)
       invariant every member in members {
         member.listing < index.bounds[number + 1]
           and (at == posted.size or member.listing < posted[at])
@@ -288,7 +265,6 @@ inline fn Member.of(listings: Rows<u32>, listing: u32, word: Size) -> Member {
   claim result.listing == listing and result.is_for(listings, word)
 
   ranks = listings.row(listing)
-  prove ranks == words_in(listings, listing)
   at = ranks.find(u32(word)) else panic("a listing has the words that it's posted under")
   Member { listing, start: listings.starts[listing], size: ranks.size, at }
 }
@@ -315,8 +291,6 @@ fn Round.pair_by_merging(self, listings: Rows<u32>, edit found: List<Pair>) {
   claim if succeeds { @has_paired(found, old found, listings, @members.size) }
 
   for number, member in @members {
-    invariant @has_paired(found, old found, listings, number)
-
     if member.listing < @from { continue }
     spec before = found
     for earlier in 0..number {
@@ -351,7 +325,6 @@ fn second_reach(listings: Rows<u32>, a: Member, b: Member, word: ProofOnly<Size>
   proof owner_is_first(listings, a, b, word)
   var a_at = a.at + 1, b_at = b.at + 1
   while a_at < a.size and b_at < b.size {
-    invariant 0 <= a_at <= a.size and 0 <= b_at <= b.size
     invariant in_both(listings, a.listing, b.listing)
       == 1 + shared_from(a_words, b_words, a_at, b_at)
 
@@ -403,10 +376,10 @@ fn Round.pair_by_table(
   last_met.clear()
   last_met.grow_to(@members.size, 0)
   for number in 0..@members.size {
+    // The members so far have been paired with each other, and the table has their later words.
     invariant @has_paired(found, old found, listings, number)
-    invariant last_met.size == @members.size and every met in last_met { met == 0 or met < number }
-    invariant @has_only_uses(table.uses, listings, number, 0)
       and @has_all_uses(table.uses, listings, number)
+    invariant last_met.size == @members.size and every met in last_met { met == 0 or met < number }
 
     @look_up_member(listings, u32(number), edit table, edit last_met, edit found)
     if found.size > @max_found { fail Crowded {} }
@@ -438,13 +411,10 @@ inline fn Round.look_up_member(
   claim @has_all_uses(table.uses, listings, number + 1)
 
   member = @members[number]
-  proof members_are_placed(self, listings, number, number)
   proof second_is_looked_up(self, listings, number)
   end = max(last_second(member.size, @threshold), member.at) + 1
   for at in member.at + 1..end {
     invariant @has_met(found, old found, listings, number, met => last_met.get(met) == number)
-    invariant every met in last_met { met <= number }
-    invariant @has_only_uses(table.uses, listings, number, at)
     invariant @has_all_uses(table.uses, listings, number)
     invariant @has_uses_of(table.uses, listings, number, at)
     invariant if member.listing >= @from {
@@ -463,7 +433,6 @@ inline fn Round.look_up_member(
       proof matches_are_met(self, listings, table.uses, met_before, last_met, use, at)
     }
 
-    proof use_is_added(self, listings, table.uses, use, at)
     table.add(use)
   }
 }
@@ -528,12 +497,6 @@ inline fn share_rarer_word(
 
   spec a_words = words_in(listings, a.listing)
   spec b_words = words_in(listings, b.listing)
-  proof {
-    words_ascend(listings, a.listing)
-    words_ascend(listings, b.listing)
-  }
-
-  prove a.has_word(listings, word) and b.has_word(listings, word)
 
   // Both have the word in hand, so this ends there at the latest.
   var a_at: Size = 0, b_at: Size = 0

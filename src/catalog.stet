@@ -7,9 +7,7 @@ part proofs/catalog
 import csv
 import parallel
 import csv/split
-import ./cells {
-  Irregular, cell_at, cell_of, scan_row, unescaped, value_decides_cell, value_of, value_reads_back,
-}
+import ./cells { Irregular, cell_at, cell_of, scan_row, unescaped, value_decides_cell, value_of }
 import ./hash_index { HashIndex, hash_bytes }
 import ./partition { Mark }
 import ./plain/catalog as plain { Listing, MarkRow, Problem }
@@ -92,7 +90,6 @@ pub proof fn id_names_one_listing(catalog: Catalog, a: Size, b: Size) {
   claim catalog.id_value(a) != catalog.id_value(b)
 
   value_decides_cell(catalog.text, catalog.rows[a].id)
-  value_decides_cell(catalog.text, catalog.rows[b].id)
 }
 
 // Whether each row has its mark, on the two listings that it names.
@@ -115,7 +112,6 @@ pub fn Catalog.parse_marks(self, ids: Ids, text: Str) -> List<Mark> {
 fn Catalog.position(self, ids: Ids, id: Str) -> Size {
   claim if succeeds { @has_id(result, id) }
 
-  proof value_reads_back(id)
   cell = id.replace("\"", "\"\"")
   hash = hash_bytes(cell)
   found = ids.shards[hash % shard_count].find(hash, listing => @id(listing) == cell.bytes)
@@ -152,8 +148,6 @@ fn scan_parts(text: [u8], bounds: [Int], columns: Columns) -> Part {
   rows.reserve_exact(parts.sum(part => part.rows.size))
   hashes.reserve_exact(parts.sum(part => part.rows.size))
   for part in take parts {
-    invariant are_hashes(hashes, text, rows)
-
     rows.extend(part.rows)
     hashes.extend(part.hashes)
   }
@@ -177,8 +171,6 @@ fn scan_part(text: [u8], start: Size, end: Size, columns: Columns) -> Part {
 
   var part = Part {}, at = start
   while at < end {
-    invariant are_hashes(part.hashes, text, part.rows)
-
     row_start = at
     var row = Row { id: 0, description: 0 }, hash: u32 = 0, has_id = false
     count = scan_row(text, edit at, (column, cell_start, cell) => {
@@ -217,7 +209,6 @@ fn Ids.of(text: [u8], rows: [Row], hashes: [u32]) -> Ids {
   claim if succeeds { have_different_ids(text, rows) }
 
   shards = parallel.filled_by(shard_count, shard => index_ids(text, rows, hashes, shard))
-  prove every shard, index in shards { is_shard(index, text, rows, hashes, shard) }
   proof shards_cover_ids(shards, text, rows, hashes)
   Ids { shards }
 }
@@ -238,7 +229,6 @@ fn index_ids(text: [u8], rows: [Row], hashes: [u32], shard: Size) -> HashIndex {
     }
 
     if listings.get(at + 8) is some(later) { index.prefetch(hashes[later]) }
-    prove index.is_below(listing)
     earliest = index.find_or_add(hashes[listing], listing, other => {
       ids_differ(text, rows, other, listing) != true
     })
@@ -268,9 +258,6 @@ fn listings_in(shard: Size, hashes: [u32]) -> List<u32> {
     invariant count <= listings.size
       and ascends(listings[..count])
       and every at in 0..count { listings[at] < listing }
-    invariant every done in 0..listing {
-      hashes[done] % shard_count != shard or any at in 0..count { listings[at] == done }
-    }
 
     listings[count] = u32(listing)
     count += Int(hash % shard_count == shard)

@@ -36,8 +36,6 @@ spec fn quotes_end(text: [u8], at: Int) -> Int? {
 inline fn cell_end(text: [u8], start: Size) -> Size? {
   claim if result is some(end) {
     start <= end <= text.size and without_quotes(text[start..end]) == cell_of(text, start)
-  } by {
-    unfold cell_of(text, start)
   }
 
   if text.get(start) != '"' { return start + text[start..].find_in_or_end(special) }

@@ -51,7 +51,6 @@ pub fn Dictionary.number(edit self, text: [u8]) -> u32 {
   start = text.first_items(key_size)
   padded[..start.size].copy_from(start)
   key = key_at(padded, 0, text.size)
-  prove is_key_of(key, text) by { unfold is_key_of(key, text) }
   @find_or_add(text, key, hash_of(text, key))
 }
 
@@ -142,8 +141,6 @@ inline fn key_at(padded: [u8], start: Size, text_size: Size) -> Key {
 
   size = min(text_size, key_size)
   (low, high) = (padded.load_le64(start), padded.load_le64(start + 8))
-  prove every at in 0..8 { byte_of(low, at) == padded[start + at] } by { cases at }
-  prove every at in 0..8 { byte_of(high, at) == padded[start + 8 + at] } by { cases at }
   masked(low, high, size)
 }
 
@@ -157,11 +154,9 @@ inline fn masked(low: u64, high: u64, size: Size) -> Key {
 
   claim every at in 0..7 {
     byte_of(result.high, at) == if 8 + at < size { byte_of(high, at) } else { 0 }
-  } by {
-    cases size
   }
 
-  claim byte_of(result.high, 7) == size by { cases size }
+  claim byte_of(result.high, 7) == size
 
   Key { low: low & key_masks[size].low, high: (high & key_masks[size].high) | (u64(size) << 56) }
 }

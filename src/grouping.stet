@@ -115,10 +115,6 @@ fn number_groups(labels: [u32]) -> (List<u32>, List<Size>) {
       every b in 0..entries.size { a == b or entries[a] == 0 or entries[a] != entries[b] }
     }
 
-    invariant every group in 0..sizes.size {
-      any number in group_of { number == group }
-    }
-
     if entries[its_label] == 0 {
       sizes.push(0)
       entries[its_label] = u32(sizes.size)
@@ -148,7 +144,6 @@ fn link(size: Size, matches: [List<Match>]) -> List<u32> {
       invariant parents.size == size
         and is_forest(parents, roots)
         and follows_chains(roots, matches)
-      invariant every done in 0..number { joins(roots, matches[done]) }
       invariant joins(roots, batch[..at])
 
       a = root(edit parents, pair.first, proof_only(roots))
@@ -166,7 +161,6 @@ fn link(size: Size, matches: [List<Match>]) -> List<u32> {
     parents[listing] = parents[parents[listing]]
   }
 
-  prove parents == roots
   parents
 }
 
@@ -176,8 +170,6 @@ inline fn root(edit parents: [u32], listing: u32, roots: ProofOnly<List<u32>>) -
 
   var at = listing
   while parents[at] != at {
-    invariant is_forest(parents, roots) and at < roots.size and roots[at] == roots[listing]
-
     parents[at] = parents[parents[at]]
     at = parents[at]
   }
@@ -220,13 +212,7 @@ fn choose_parts(firsts: [u32], marks: [Mark]) -> List<u8> {
   }
 
   var part_of_set = List.filled(firsts.size, u8(part_count))
-  for at, mark in marks {
-    invariant every done in marks[..at] {
-      done.first < firsts.size
-        and firsts[done.first] < part_of_set.size
-        and part_of_set[firsts[done.first]] < part_count
-    }
-
+  for mark in marks {
     part_of_set[firsts[mark.first]] = u8(firsts[mark.first] % part_count)
   }
 
@@ -263,13 +249,11 @@ fn deal_matches(layout: Layout, matches: [List<Match>]) -> List<List<Match>> {
 
   var dealt = List.filled(part_count, List<Match>())
   for number, batch in matches {
-    invariant dealt.size == part_count
     invariant every part in 0..part_count {
       identical(dealt[part], layout.matches_in(part, matches[..number]))
     }
 
     for at, pair in batch {
-      invariant dealt.size == part_count
       invariant every part in 0..part_count {
         identical(
           dealt[part],
@@ -304,11 +288,9 @@ fn label_part(
     its_matches.map(pair => Match { ..pair, first: place[pair.first], second: place[pair.second] })
   prove layout.has_matches(part, placed_matches, matches)
   in_order = placed_matches.sorted_by(pair => (pair.first, pair.second))
-  prove layout.has_matches(part, in_order, matches)
   placed_marks = marks
     .filter(mark => layout.part_of[mark.first] == part)
     .map(mark => Mark { first: place[mark.first], second: place[mark.second] })
-  prove layout.has_marks(part, placed_marks, marks)
   places = label_listings(members.size, in_order, placed_marks)
   labels = places.map(at => members[at])
   proof part_is_labeled(layout, part, matches, marks, in_order, placed_marks, places, labels)

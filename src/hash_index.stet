@@ -108,11 +108,7 @@ fn grown(slots: [Slot]) -> List<Slot> {
   claim every slot in result { slot.number == 0 or slots.has(slot) }
 
   var larger = List.filled(2 * slots.size, Slot {})
-  for at, slot in slots {
-    invariant is_searchable(larger)
-    invariant every done in slots[..at] { done.number == 0 or larger.has(done) }
-    invariant every moved in larger { moved.number == 0 or slots.has(moved) }
-
+  for slot in slots {
     if slot.number != 0 { larger[probe(larger, slot.hash, _ => false)] = slot }
   }
 

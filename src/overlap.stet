@@ -8,8 +8,6 @@ pub spec fn shared_from(a: [u32], b: [u32], a_at: Int, b_at: Int) -> Int {
   if 0 <= a_at <= a.size and 0 <= b_at <= b.size { shared(a[a_at..], b[b_at..]) } else { 0 }
 }
 
-pub proof fn merge_starts(a: [u32], b: [u32]) { claim shared_from(a, b, 0, 0) == shared(a, b) }
-
 pub proof fn merge_steps(a: [u32], b: [u32], a_at: Int, b_at: Int) {
   require ascends(a), ascends(b), 0 <= a_at < a.size, 0 <= b_at < b.size
   claim shared_from(a, b, a_at, b_at)
@@ -23,10 +21,6 @@ pub proof fn merge_steps(a: [u32], b: [u32], a_at: Int, b_at: Int) {
 
   prove shared(a[a_at..], b[b_at..])
     == Int(b[b_at..].has(a[a_at])) + shared(a[a_at + 1..], b[b_at..])
-
-  if a[a_at] >= b[b_at] {
-    prove shared(a[a_at + 1..], b[b_at..]) == shared(a[a_at + 1..], b[b_at + 1..])
-  }
 }
 
 // Two lists share no more words than either has left.
@@ -68,10 +62,7 @@ pub proof fn next_shared_skips_none(a: [u32], b: [u32], a_at: Int, b_at: Int) {
   spec next = next_shared(a, b, a_at, b_at)
   claim shared_from(a, b, a_at, b_at) == shared_from(a, b, next.0, next.1)
 
-  if a_at == a.size or b_at == b.size {
-    shared_is_bounded(a, b, a_at, b_at)
-    shared_is_bounded(a, b, a.size, b.size)
-  } else if a[a_at] != b[b_at] {
+  if a_at < a.size and b_at < b.size and a[a_at] != b[b_at] {
     merge_steps(a, b, a_at, b_at)
     next_shared_skips_none(a, b, a_at + Int(a[a_at] < b[b_at]), b_at + Int(b[b_at] < a[a_at]))
   }

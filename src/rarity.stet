@@ -4,7 +4,7 @@ part proofs/rarity
 import parallel
 import ./pieces { end_of_listing }
 import ./rows { Rows, are_starts }
-import ./search_rules { are_ranked, is_match, words_ascend, words_in }
+import ./search_rules { are_ranked, is_match, words_in }
 import ./similarity { Threshold, are_similar, ascends, shared }
 
 // Some descriptions in a row, each as the numbers of its pieces and then `end_of_listing`. A
@@ -37,9 +37,6 @@ pub proof fn ranks_match_as_words_do(
 
   spec a = words_in(words.listings, first)
   spec b = words_in(words.listings, second)
-  words_ascend(words.listings, first)
-  unfold are_spelled(words.listings, words.spellings)
-  prove every word in a + b { word < words.spellings.all().size }
   spelling_keeps_shared(a, b, words.spellings)
 }
 
@@ -77,11 +74,7 @@ fn count_passages(take passages: List<Passage>, word_count: Size) -> List<Counte
   spec given = passages
   var counted = List.filled(passages.size, Counted {})
   parallel.each_index(passages.size, at => {
-    invariant counted.size == given.size and passages.size == given.size
     invariant every later in at..given.size { identical(passages[later], given[later]) }
-    invariant every done in 0..at {
-      is_count_of(counted[done], given[done].pieces, given[done].words)
-    }
 
     counted[at] = count_words(passages[at].pieces.take(), passages[at].words, word_count)
   })
@@ -128,10 +121,6 @@ fn rank_parts(take counted: List<Counted>, rank_of: [u32]) -> List<Rows<u32>> {
   }
 
   parts.parallel_each((at, edit part) => {
-    invariant parts.size == given.size
-    invariant every later in at..given.size { identical(parts[later], given[later].listings) }
-    invariant every done in 0..at { is_ranked_part(parts[done], given[done].listings, rank_of) }
-
     part = rank_each(replace(edit part, Rows.new()), rank_of)
   })
 
@@ -168,7 +157,6 @@ fn count_words(take pieces: List<u32>, words: Rows<u32>, vocabulary_size: Size) 
     spec ended = ended_listings(given[..done], words)
     spec open = open_listing(given[..done], words)
     piece = items[read_at]
-    prove piece == given[done]
     proof piece_is_read(given, words, done)
     read_at += 1
     spec done += 1
@@ -179,13 +167,10 @@ fn count_words(take pieces: List<u32>, words: Rows<u32>, vocabulary_size: Size) 
     }
 
     its_words = words.row(piece)
-    prove its_words == words_in(words, piece)
-    spec written = items[..write_at]
     if write_at + its_words.size > read_at {
       read_at = make_room(edit items, read_at, its_words.size)
     }
 
-    prove items[..write_at] == written
     listing = u32(starts.size)
     for at, word in its_words {
       invariant write_at + its_words.size - at <= read_at <= items.size
@@ -204,24 +189,14 @@ fn count_words(take pieces: List<u32>, words: Rows<u32>, vocabulary_size: Size) 
         open + its_words[..at],
         word,
       )
-      prove open + its_words[..at + 1] == open + its_words[..at] + [word]
       if is_new {
         items[write_at] = word
         write_at += 1
-        prove items[..write_at] == before + [word]
       }
     }
   }
 
-  prove given[..done] == given
   spec written = items[..write_at]
-  proof unfold is_counting(
-    written,
-    starts,
-    tallies,
-    ended_listings(given, words),
-    open_listing(given, words),
-  )
   items.truncate(starts[starts.size - 1])
   prove items == written[..starts[starts.size - 1]]
   listings = Rows.from_parts(items, starts)
@@ -302,10 +277,6 @@ simd fn rank_each(take listings: Rows<u32>, rank_of: [u32]) -> Rows<u32> {
   (words, starts) = listings.into_parts()
   var items = words
   for at in 0..items.size {
-    invariant items.size == given.items.size
-      and every later in at..items.size { items[later] == given.items[later] }
-    invariant every done in 0..at { is_rank_of(items[done], given.items[done], rank_of) }
-
     items[at] = rank_of[items[at]]
     if items[at] == unranked { panic("a word that a listing has is ranked") }
   }
@@ -318,10 +289,7 @@ simd fn rank_each(take listings: Rows<u32>, rank_of: [u32]) -> Rows<u32> {
       is_sorting(row_of(items, starts, done), row_of(unsorted, starts, done))
     }
 
-    spec before = items
     sort_row(edit items, starts[listing], starts[listing + 1])
-    prove row_of(before, starts, listing) == row_of(unsorted, starts, listing)
-    prove every done in 0..listing { row_of(items, starts, done) == row_of(before, starts, done) }
   }
 
   ranked = Rows.from_parts(items, starts)
@@ -338,8 +306,6 @@ inline fn sort_row(edit items: [u32], start: Size, end: Size) {
     items[start..end].sort()
   } else {
     sort_in_lanes(edit items[start..start + lanes], end - start)
-    prove items[start..start + lanes][..end - start] == items[start..end]
-    prove (old items)[start..start + lanes][..end - start] == (old items)[start..end]
   }
 }
 
@@ -352,7 +318,6 @@ inline fn sort_in_lanes(edit window: [u32], size: Size) {
   spec words = window[..size]
   var ranks = [u32(0); lanes], places = [u32(0); lanes]
   for lane in 0..lanes { ranks[lane] = window[lane] }
-  prove ranks[..] == window
   for at, word in window[..size] {
     invariant every lane in 0..lanes { places[lane] == count_below(words[..at], ranks[lane]) }
 
@@ -366,16 +331,12 @@ inline fn sort_in_lanes(edit window: [u32], size: Size) {
     }
   }
 
-  prove every lane in 0..size { places[lane] == count_below(words, words[lane]) }
   proof places_sort(words, places[..size])
   for lane in 0..size {
-    invariant every other in size..lanes { window[other] == (old window)[other] }
     invariant if is_set(words) {
       every done in 0..lane { window[places[done]] == words.sorted()[places[done]] }
     }
 
     window[places[lane]] = ranks[lane]
   }
-
-  prove if is_set(words) { window[..size] == words.sorted() }
 }

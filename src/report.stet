@@ -5,7 +5,7 @@ import io
 import parallel
 import ./catalog { Catalog }
 import ./cells { set_value, value_of }
-import ./rows { Rows, are_starts, even_bounds }
+import ./rows { Rows, even_bounds }
 import ./search { Search }
 import ./search_rules { words_in }
 import ./sheet { Row, Sheet, is_csv_of, row_of, texts_join }
@@ -188,9 +188,6 @@ fn print_table(header: [Text], catalog: Catalog, body: Body) {
       bounds.size - 1,
       at => body.page(catalog, from + bounds[at], from + bounds[at + 1]),
     )
-    prove every at, bytes in pages {
-      is_csv_of(bytes, rows[from + bounds[at]..from + bounds[at + 1]])
-    }
 
     for at, bytes in pages {
       invariant has_printed([row_of(header)] + rows[..from + bounds[at]])
@@ -255,16 +252,12 @@ fn groups_page(
     end = min(groups.starts[group + 1], to)
     for row in at..end {
       invariant cells.size == 5 and every column in 0..3 { cells[column] == group_cells[column] }
-      invariant sheet.rows == all_rows[from..row]
 
       catalog.prefetch_in(groups.items, row)
       set_value(edit cells[3], catalog.id(groups.items[row]))
       set_value(edit cells[4], catalog.description(groups.items[row]))
-      prove row_of(cells) == member_row(catalog, groups, survivors, group, groups.items[row]) by {
-        unfold member_row(catalog, groups, survivors, group, groups.items[row])
-      }
+      prove row_of(cells) == member_row(catalog, groups, survivors, group, groups.items[row])
 
-      prove row_of(cells) == all_rows[row]
       sheet.write_row(cells)
     }
 

@@ -66,11 +66,7 @@ pub fn Rows.join<T: Copy + Plain>(take parts: List<Rows<T>>) -> Rows<T> {
   var rows = Rows.new<T>()
   rows.items.reserve_exact(parts.sum(part => part.items.size))
   rows.starts.reserve_exact(parts.sum(part => part.count()))
-  for at, part in take parts {
-    invariant identical(rows.all(), (old parts)[..at].flat_map(done => done.all()))
-
-    rows.extend(part)
-  }
+  for part in take parts { rows.extend(part) }
 
   rows
 }
@@ -79,19 +75,7 @@ fn Rows.extend<T: Copy + Plain>(edit self, other: Rows<T>) {
   claim identical(@all(), (old self).all() + other.all())
 
   offset = @items.size
-  for at in 1..other.starts.size {
-    invariant @starts.size == old @starts.size + at - 1
-    invariant every i, start in @starts {
-      start
-        == if i < old @starts.size {
-          (old @starts)[i]
-        } else {
-          offset + other.starts[i - old @starts.size + 1]
-        }
-    }
-
-    @starts.push(offset + other.starts[at])
-  }
+  for at in 1..other.starts.size { @starts.push(offset + other.starts[at]) }
 
   @items.extend(other.items)
 }
@@ -134,9 +118,7 @@ pub fn Dealer.new<T: Copy + Plain>(take sizes: List<Size>, blank: T) -> Dealer<T
 
   var starts: List<Size> = [0], total: Size = 0
   starts.reserve_exact(sizes.size)
-  for at, size in take sizes {
-    invariant starts.size == at + 1 and are_starts(starts, total)
-
+  for size in take sizes {
     total += size
     starts.push(total)
   }

@@ -98,7 +98,6 @@ fn cluster(listing_count: Size, take candidates: List<List<Pair>>) -> List<Rows<
       times_in(part.all(), pair) == times_in_share(candidates, at, pair)
     }
 
-    parts_add_up(parts, candidates, pair)
     shares_add_up(candidates, pair)
   }
 
@@ -136,7 +135,6 @@ fn deal_part(candidates: [List<Pair>], part: Size, row_of: [u32], row_count: Siz
 
   var dealer = Dealer.new(sizes, Pair { first: 0, second: 0 })
   for at, pairs in candidates {
-    invariant dealer.dealt().size == row_count
     invariant every pair: Pair {
       times_in(dealer.dealt(), pair) == times_in_share(candidates[..at], part, pair)
     }
@@ -154,14 +152,7 @@ fn deal_pairs(edit dealer: Dealer<Pair>, pairs: [Pair], row_of: [u32]) {
     times_in(dealer.dealt(), pair) == times_in(before, pair) + pairs.count_of(pair)
   }
 
-  for at, next in pairs {
-    invariant dealer.dealt().size == before.size
-    invariant every pair: Pair {
-      times_in(dealer.dealt(), pair) == times_in(before, pair) + pairs[..at].count_of(pair)
-    }
-
-    dealer.deal(row_of[next.second], next)
-  }
+  for next in pairs { dealer.deal(row_of[next.second], next) }
 }
 
 fn score_batches(
@@ -256,11 +247,7 @@ fn joined(slices: [[Pair]]) -> List<Pair> {
   claim every pair: Pair { result.count_of(pair) == times_in(slices, pair) }
 
   var pairs = List<Pair>()
-  for at, slice in slices {
-    invariant every pair: Pair { pairs.count_of(pair) == times_in(slices[..at], pair) }
-
-    pairs.extend(slice)
-  }
+  for slice in slices { pairs.extend(slice) }
 
   pairs
 }

@@ -80,8 +80,6 @@ fn score_in_waves(
   count = words.listings.count()
   var matches = List<List<Match>>(), comparisons: Size = 0, from: Size = 0, width = count
   while from < count {
-    invariant from <= count and width >= 0 and has_matches_before(matches, words, threshold, from)
-
     scope = Scope { from, to: min(from + width, count) }
     limit = if scope.to - from > 1 { max_in_task } else { Size.largest() }
     found = find_candidates(

@@ -34,7 +34,6 @@ pub proof fn texts_join(a: [u8], a_rows: [Row], b: [u8], b_rows: [Row]) {
   decreases b_rows.size
   claim is_csv_of(a + b, a_rows + b_rows)
 
-  unfold is_csv_of(b, b_rows)
   if b_rows.last() is some(last) {
     spec earlier = b_rows[..b_rows.size - 1]
     prove every cut in 0..b.size {
@@ -43,8 +42,6 @@ pub proof fn texts_join(a: [u8], a_rows: [Row], b: [u8], b_rows: [Row]) {
       }
     } by {
       texts_join(a, a_rows, b[..cut], earlier)
-      line_is_added(a + b[..cut], a_rows + earlier, b[cut..], last)
-      prove a + b[..cut] + b[cut..] == a + b and a_rows + earlier + [last] == a_rows + b_rows
     }
   }
 }
@@ -52,10 +49,6 @@ pub proof fn texts_join(a: [u8], a_rows: [Row], b: [u8], b_rows: [Row]) {
 proof fn line_is_added(text: [u8], rows: [Row], line: [u8], row: Row) {
   require is_csv_of(text, rows), is_line_of(line, row), line.size > 0
   claim is_csv_of(text + line, rows + [row])
-
-  unfold is_csv_of(text + line, rows + [row])
-  prove (text + line)[text.size..] == line and (text + line)[..text.size] == text
-  prove (rows + [row])[..rows.size] == rows
 }
 
 pub type Sheet { writer: csv.Writer, pub readonly rows: ProofOnly<List<Row>> }
@@ -77,8 +70,6 @@ pub fn Sheet.write_row(edit self, cells: [Text]) {
   spec before = @writer.pending_text()
   @writer.write_row(cells)
   spec line = @writer.pending_text()[before.size..]
-  prove @writer.pending_text() == before + line
-  prove csv.appends_row(line, [], cells, new_writer())
   proof line_is_added(before, @rows, line, row_of(cells))
   @rows = proof_only(@rows + [row_of(cells)])
 }

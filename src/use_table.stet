@@ -60,7 +60,6 @@ pub fn UseTable.reset(edit self, use_count: Size) {
 pub inline fn UseTable.add(edit self, use: Use) {
   claim @uses == old @uses + [use]
 
-  proof unfold are_chained(@uses, @previous, @slots, @slot_bits)
   slot = slot_of(use.word, @slot_bits)
   @uses.push(use)
   @previous.push(@slots[slot])
@@ -76,7 +75,6 @@ pub spec fn UseTable.is_link(self, link: Size, word: u32) -> Bool {
 pub inline fn UseTable.first_link(self, word: u32) -> Size {
   claim @is_link(result, word) and every at in result..@uses.size { @uses[at].word != word }
 
-  proof unfold are_chained(@uses, @previous, @slots, @slot_bits)
   @slots[slot_of(word, @slot_bits)]
 }
 
@@ -84,6 +82,5 @@ pub inline fn UseTable.next_link(self, link: Size, word: ProofOnly<u32>) -> Size
   proved require link > 0, @is_link(link, word)
   claim @is_link(result, word) and every at in result..link - 1 { @uses[at].word != word }
 
-  proof unfold are_chained(@uses, @previous, @slots, @slot_bits)
   @previous[link - 1]
 }

@@ -46,14 +46,6 @@ spec fn is_rare(listings: Rows<u32>, listing: Int, word: u32, threshold: Thresho
   words[..rare_count(words.size, threshold)].has(word)
 }
 
-proof fn match_shares_enough(count: Int, a_size: Int, b_size: Int, threshold: Threshold) {
-  require 0 <= count <= min(a_size, b_size),
-    count * 10_000 > threshold.units * (a_size + b_size - count)
-  claim count > 0 and count > a_size - rare_count(a_size, threshold)
-
-  prove count * 10_000 > threshold.units * a_size
-}
-
 // The heart of the bounds: a match shares too many words for its two rarest to come late.
 proof fn match_meets_early(listings: Rows<u32>, first: Int, second: Int, threshold: Threshold) {
   require are_ranked(listings), is_match(listings, first, second, threshold)
@@ -67,18 +59,9 @@ proof fn match_meets_early(listings: Rows<u32>, first: Int, second: Int, thresho
   claim word_at(listings, first, next.0) == word_at(listings, second, next.1)
   claim in_both(listings, first, second) <= min(a.size - next.0, b.size - next.1) + 1
 
-  words_ascend(listings, first)
-  words_ascend(listings, second)
-  prove are_similar(a, b, threshold)
-  prove in_both(listings, first, second) == shared(a, b)
-  prove next == next_shared(a, b, rarest.0 + 1, rarest.1 + 1)
-  merge_starts(a, b)
+  // Nothing is shared before the rarest, or between it and the next.
   next_shared_skips_none(a, b, 0, 0)
-  shared_is_bounded(a, b, rarest.0, rarest.1)
-  match_shares_enough(shared(a, b), a.size, b.size, threshold)
-  match_shares_enough(shared(a, b), b.size, a.size, threshold)
   merge_steps(a, b, rarest.0, rarest.1)
-  next_shared_skips_none(a, b, rarest.0 + 1, rarest.1 + 1)
   shared_is_bounded(a, b, next.0, next.1)
 }
 
@@ -154,7 +137,6 @@ proof fn rare_word_is_posted(
   claim word < index.word_count and index.has(word, listing)
 
   spec at = (index.bounds.find_where(bound => bound > listing) else 0) - 1
-  prove 0 <= at < index.parts.size and index.bounds[at] <= listing < index.bounds[at + 1]
   unfold has_rare_words(
     index.parts[at],
     listings,
@@ -162,8 +144,6 @@ proof fn rare_word_is_posted(
     index.bounds[at],
     index.bounds[at + 1],
   )
-  unfold is_in_order(index.parts[at], index.word_count, index.bounds[at], index.bounds[at + 1])
-  prove words_in(index.parts[at], word).has(listing)
 }
 
 proof fn match_is_posted(
@@ -185,7 +165,6 @@ proof fn match_is_posted(
   spec b = words_in(listings, pair.second)
   spec rarest = next_shared(a, b, 0, 0)
   match_meets_early(listings, pair.first, pair.second, threshold)
-  prove word == a[rarest.0] and word == b[rarest.1]
   rare_word_is_posted(index, listings, threshold, to, pair.first, a[rarest.0])
   rare_word_is_posted(index, listings, threshold, to, pair.second, b[rarest.1])
 }
@@ -249,8 +228,6 @@ proof fn tasks_add_up(
       bounds[count],
       bounds[count - 1],
     )
-    prove times_in(found[..count], pair)
-      == times_in(found[..count - 1], pair) + found[count - 1].count_of(pair)
   }
 }
 
@@ -364,7 +341,6 @@ proof fn word_is_done(
 
   claim has_words_pairs(found, listings, threshold, scope, low, round.word + 1)
 
-  unfold has_words_pairs(before, listings, threshold, scope, low, round.word)
   prove every pair: Pair {
     is_fair_count(
       found.count_of(pair),
@@ -374,15 +350,11 @@ proof fn word_is_done(
       threshold,
     )
   } by {
-    prove if round.owns(listings, pair) { pair.first < pair.second < scope.to }
     if scope.has(pair)
         and is_match(listings, pair.first, pair.second, threshold)
         and owner(listings, pair.first, pair.second) == round.word {
       match_is_posted(index, listings, threshold, scope.to, pair)
-      prove any member in round.members { member.listing == pair.first }
       prove any member in round.members { member.listing == pair.second }
-      prove round.place(pair.first) >= 0 and round.place(pair.second) >= 0
-      prove round.owns(listings, pair)
     }
   }
 }
@@ -402,13 +374,6 @@ proof fn owner_is_first(listings: Rows<u32>, a: Member, b: Member, word: Int) {
   claim in_both(listings, a.listing, b.listing)
     == 1 + shared_from(a_words, b_words, a.at + 1, b.at + 1)
 
-  words_ascend(listings, a.listing)
-  words_ascend(listings, b.listing)
-  prove a.has_word(listings, word) and b.has_word(listings, word)
-  unfold owner(listings, a.listing, b.listing)
-  prove next_shared(a_words, b_words, 0, 0).0 == a.at
-    and next_shared(a_words, b_words, 0, 0).1 == b.at
-  merge_starts(a_words, b_words)
   next_shared_skips_none(a_words, b_words, 0, 0)
   merge_steps(a_words, b_words, a.at, b.at)
 }
@@ -462,15 +427,6 @@ spec fn Round.has_all_uses(self, uses: [Use], listings: Rows<u32>, count: Int) -
   }
 }
 
-proof fn use_is_added(round: Round, listings: Rows<u32>, uses: [Use], use: Use, at: Int) {
-  require round.is_use_at(listings, use, at), round.has_only_uses(uses, listings, use.member, at)
-  require round.has_all_uses(uses, listings, use.member),
-    round.has_uses_of(uses, listings, use.member, at)
-  claim round.has_only_uses(uses + [use], listings, use.member, at + 1)
-  claim round.has_all_uses(uses + [use], listings, use.member)
-  claim round.has_uses_of(uses + [use], listings, use.member, at + 1)
-}
-
 // A member has met each match whose second shared word it has before position `end`.
 spec fn Round.has_met_matches(
   self,
@@ -506,15 +462,6 @@ spec fn Round.reach_far_enough(
   }
 }
 
-proof fn later_word_is_larger(listings: Rows<u32>, listing: Int, earlier: Int, later: Int) {
-  require are_ranked(listings)
-  claim if 0 <= earlier < later <= words_in(listings, listing).size {
-    word_at(listings, listing, earlier) < word_at(listings, listing, later)
-  }
-
-  words_ascend(listings, listing)
-}
-
 proof fn uses_reach_far_enough(
   round: Round,
   listings: Rows<u32>,
@@ -531,12 +478,6 @@ proof fn uses_reach_far_enough(
   claim round.reach_far_enough(uses, last_met, listings, use)
 
   spec second = round.members[use.member].listing
-  unfold round.has_only_uses(uses, listings, use.member, at)
-  unfold round.has_met_matches(last_met, listings, use.member, at)
-  prove every earlier in uses { earlier.word != use.word or earlier.member < use.member } by {
-    members_are_placed(round, listings, earlier.member, use.member)
-    later_word_is_larger(listings, second, round.position_of(earlier), at)
-  }
 
   prove every earlier in uses {
     if earlier.word == use.word
@@ -547,15 +488,7 @@ proof fn uses_reach_far_enough(
     }
   } by {
     spec first = round.members[earlier.member].listing
-    members_are_placed(round, listings, earlier.member, use.member)
     match_meets_early(listings, first, second, round.threshold)
-    later_word_is_larger(listings, second, at, second_shared(listings, first, second).1)
-    later_word_is_larger(
-      listings,
-      first,
-      second_shared(listings, first, second).0,
-      round.position_of(earlier),
-    )
   }
 }
 
@@ -585,7 +518,6 @@ proof fn matches_are_met(
   claim round.has_met_matches(last_met, listings, use.member, at + 1)
 
   spec member = round.members[use.member]
-  unfold round.has_met_matches(before, listings, use.member, at)
   prove every earlier, met in last_met {
     if round.wants(listings, earlier, use.member)
         and second_shared(listings, round.members[earlier].listing, member.listing).1 == at {
@@ -593,15 +525,7 @@ proof fn matches_are_met(
     }
   } by {
     spec other = round.members[earlier]
-    owner_is_first(listings, other, member, round.word)
     match_meets_early(listings, other.listing, member.listing, round.threshold)
-    unfold round.has_uses_of(
-      uses,
-      listings,
-      earlier,
-      max(rare_count(other.size, round.threshold), other.at) + 1,
-    )
-    prove any its_use in uses { its_use.member == earlier and its_use.word == use.word }
   }
 }
 
@@ -617,7 +541,6 @@ proof fn second_is_looked_up(round: Round, listings: Rows<u32>, number: Size) {
         <= rare_count(member.size, round.threshold)
     }
   } by {
-    owner_is_first(listings, other, member, round.word)
     match_meets_early(listings, other.listing, member.listing, round.threshold)
   }
 }

@@ -8,7 +8,6 @@ proof fn quote_is_doubled(before: [u8], rest: [u8]) {
   claim unescaped(before + ['"', '"'] + rest) == before + ['"'] + unescaped(rest)
 
   prove appears_at(before + ['"'] + rest, "\"", before.size)
-  prove (before + ['"'] + rest).find_bytes("\"") == before.size
   prove appears_at(before + ['"', '"'] + rest, "\"\"", before.size)
   prove (before + ['"', '"'] + rest).find_bytes("\"\"") == before.size
 }
@@ -19,12 +18,7 @@ pub proof fn value_reads_back(value: [u8]) {
 
   if value.find_where(byte => byte == '"') is some(at) {
     spec rest = value[at + 1..]
-    prove value == value[..at] + ['"'] + rest
     value_reads_back(rest)
-    quote_is_doubled(value[..at], rest)
-    quote_is_doubled(value[..at], escaped(rest))
-  } else {
-    quote_is_doubled(value, [])
   }
 }
 
@@ -35,22 +29,16 @@ proof fn quotes_are_paired(text: [u8], at: Int, end: Int) {
 
   spec next = at + (text[at + 1..].find_where(byte => byte == '"') else 0) + 2
   spec inside = text[at + 1..next - 1]
-  prove quotes_end(text, next) == end and not inside.has('"')
   if next < text.size and text[next] == '"' {
     spec rest = text[next + 1..end - 1]
-    prove text[at + 1..end - 1] == inside + ['"', '"'] + rest
     quotes_are_paired(text, next, end)
-    quote_is_doubled(inside, rest)
     quote_is_doubled(inside, unescaped(rest))
-  } else {
-    quote_is_doubled(inside, [])
   }
 }
 
 pub proof fn value_decides_cell(text: [u8], start: Int) {
   claim escaped(unescaped(cell_of(text, start))) == cell_of(text, start)
 
-  unfold cell_of(text, start)
   if 0 <= start < text.size and text[start] == '"' and quotes_end(text, start) is some(end) {
     quotes_are_paired(text, start, end)
   } else {

@@ -30,31 +30,8 @@ spec fn hash_for(text: [u8], key: Key) -> u32 {
   if text.size < key_size { u32.wrap(mix(mix(0, key.high), key.low)) } else { hash_bytes(text) }
 }
 
-proof fn bytes_decide_word(a: u64, b: u64) {
-  require every at in 0..8 { byte_of(a, at) == byte_of(b, at) }
-  claim a == b by bits
-}
-
 proof fn keys_tell_texts_apart(a_key: Key, a: [u8], b_key: Key, b: [u8]) {
   require is_key_of(a_key, a), is_key_of(b_key, b)
   claim if a == b { a_key == b_key }
   claim if a_key == b_key and b.size < key_size { a == b }
-
-  unfold is_key_of(a_key, a)
-  unfold is_key_of(b_key, b)
-  if a == b {
-    bytes_decide_word(a_key.low, b_key.low)
-    bytes_decide_word(a_key.high, b_key.high)
-  }
-
-  if a_key == b_key and b.size < key_size {
-    prove a.size == b.size
-    prove every at in 0..a.size { a[at] == b[at] } by {
-      if at < 8 {
-        prove byte_of(a_key.low, at) == a[at]
-      } else {
-        prove byte_of(a_key.high, at - 8) == a[at]
-      }
-    }
-  }
 }

@@ -231,12 +231,6 @@ proof fn part_is_labeled(
       every at, its_label in labels { listings.has(members[at]) == listings.has(its_label) }
     }
   } by {
-    prove every pair in placed_matches {
-      pair.first < members.size
-        and pair.second < members.size
-        and listings.has(members[pair.first]) == listings.has(members[pair.second])
-    }
-
     places_stay_inside(listings, members, placed_matches, places)
   }
 }
@@ -283,25 +277,4 @@ proof fn parts_are_combined(
   claim separates(labels, marks)
   claim settles(labels, matches, marks)
   claim follows_chains(labels, matches)
-
-  prove every mark in marks { not agree(labels, mark.first, mark.second) } by {
-    spec part = layout.part_of[mark.first]
-    prove layout.separates(part, labels_in[part], marks)
-  }
-
-  prove every listings: List<Size> {
-    if is_closed(listings, matches) {
-      every listing, its_label in labels { listings.has(listing) == listings.has(its_label) }
-    }
-  } by {
-    prove every listing, its_label in labels {
-      listings.has(listing) == listings.has(its_label)
-    } by {
-      spec part = layout.part_of[listing]
-      if part < part_count {
-        prove layout.follows_chains(part, labels_in[part], matches)
-        prove layout.members[part][layout.place[listing]] == listing
-      }
-    }
-  }
 }

@@ -25,14 +25,6 @@ proof fn spelling_keeps_shared(a: [u32], b: [u32], spellings: Rows<u8>) {
   prove every word in a {
     word < spellings.all().size and spelling(word, spellings) == spellings.all()[word]
   }
-
-  prove every word in b {
-    word < spellings.all().size and spelling(word, spellings) == spellings.all()[word]
-  }
-
-  prove every word in a {
-    spell(b, spellings).has(spelling(word, spellings)) == b.has(word)
-  }
 }
 
 spec fn have_same_items<T: Exact>(a: [T], b: [T]) -> Bool {
@@ -131,12 +123,6 @@ proof fn listing_ends(
 ) {
   require is_counting(written, starts, tallies, ended, open), written.size <= 1 << 48
   claim is_counting(written, starts + [Size(written.size)], tallies, ended + [open], [])
-
-  unfold is_counting(written, starts, tallies, ended, open)
-  prove cut_at(written, starts + [Size(written.size)])
-    == cut_at(written, starts) + [written[starts[starts.size - 1]..]]
-  prove are_sets_of(cut_at(written, starts + [Size(written.size)]), ended + [open])
-  prove is_set_of(written[written.size..], [])
 }
 
 spec fn is_tallied(tallies: [Tally], before: [Tally], word: u32, listing: Int) -> Bool {
@@ -159,18 +145,6 @@ proof fn word_is_counted(
 
   spec after = if before[word].last == starts.size { written } else { written + [word] }
   claim is_counting(after, starts, tallies, ended, open + [word])
-
-  unfold is_counting(written, starts, before, ended, open)
-  spec start = starts[starts.size - 1]
-  prove cut_at(after, starts) == cut_at(written, starts)
-  prove (before[word].last == starts.size) == open.has(word)
-  set_gains_word(written[start..], open, word)
-  prove (written + [word])[start..] == written[start..] + [word]
-}
-
-proof fn set_gains_word(set: [u32], words: [u32], word: u32) {
-  require is_set_of(set, words)
-  claim is_set_of(if words.has(word) { set } else { set + [word] }, words + [word])
 }
 
 spec fn is_count_of(counted: Counted, pieces: [u32], words: Rows<u32>) -> Bool {
@@ -187,11 +161,6 @@ proof fn counts_are_joined(counted: [Counted], passages: [Passage]) {
   if counted.size > 0 {
     spec last = counted.size - 1
     counts_are_joined(counted[..last], passages[..last])
-    unfold is_count_of(counted[last], passages[last].pieces, passages[last].words)
-    prove counted.flat_map(part => part.listings.all())
-      == counted[..last].flat_map(part => part.listings.all()) + counted[last].listings.all()
-    prove listings_in(passages)
-      == listings_in(passages[..last]) + ended_listings(passages[last].pieces, passages[last].words)
   }
 }
 
@@ -243,19 +212,9 @@ spec fn is_sorting(sorted: [u32], words: [u32]) -> Bool {
 
 spec fn count_below(words: [u32], limit: u32) -> Int { words.count(word => word < limit) }
 
-proof fn sorted_set_ascends(words: [u32]) {
-  require is_set(words)
-  claim words.sorted().size == words.size
-    and ascends(words.sorted())
-    and have_same_items(words.sorted(), words)
-}
-
 proof fn place_is_count_below(sorted: [u32], at: Int) {
   require ascends(sorted), 0 <= at < sorted.size
   claim count_below(sorted, sorted[at]) == at
-
-  prove count_below(sorted[..at], sorted[at]) == at
-  prove count_below(sorted[at..], sorted[at]) == 0
 }
 
 proof fn places_sort(words: [u32], places: [u32]) {
@@ -272,18 +231,9 @@ proof fn places_sort(words: [u32], places: [u32]) {
     }
   }
 
-  prove every place in places { place < words.size }
-
   if is_set(words) {
-    sorted_set_ascends(words)
     prove every at, word in words.sorted() { count_below(words, word) == at } by {
       place_is_count_below(words.sorted(), at)
-    }
-
-    prove every at in 0..words.size {
-      any place in places { place == at }
-    } by {
-      prove words.has(words.sorted()[at])
     }
   }
 }
@@ -293,12 +243,6 @@ proof fn set_is_ranked(ranks: [u32], unsorted: [u32], set: [u32], rank_of: [u32]
   require unsorted.size == set.size,
     every at, rank in unsorted { is_rank_of(rank, set[at], rank_of) }
   claim is_ranked_set(ranks, set, rank_of)
-
-  sorted_set_ascends(unsorted)
-  prove ranks == unsorted.sorted()
-  prove every at, word in set {
-    ranks.has(unsorted[at]) and is_rank_of(unsorted[at], word, rank_of)
-  }
 }
 
 spec fn is_one_to_one(rank_of: [u32]) -> Bool {
@@ -319,7 +263,6 @@ proof fn part_is_ranked(ranked: Rows<u32>, sets: Rows<u32>, unsorted: [u32], ran
   prove every row, ranks in ranked.all() {
     if is_set(sets.all()[row]) { is_ranked_set(ranks, sets.all()[row], rank_of) }
   } by {
-    prove ranks == row_of(ranked.items, sets.starts, row)
     set_is_ranked(ranks, row_of(unsorted, sets.starts, row), sets.all()[row], rank_of)
   }
 }
@@ -336,11 +279,6 @@ proof fn ranks_are_joined(parts: [Rows<u32>], counted: [Counted], rank_of: [u32]
   if parts.size > 0 {
     spec last = parts.size - 1
     ranks_are_joined(parts[..last], counted[..last], rank_of)
-    unfold is_ranked_part(parts[last], counted[last].listings, rank_of)
-    prove counted.flat_map(part => part.listings.all())
-      == counted[..last].flat_map(part => part.listings.all()) + counted[last].listings.all()
-    prove parts.flat_map(part => part.all())
-      == parts[..last].flat_map(part => part.all()) + parts[last].all()
   }
 }
 
@@ -358,15 +296,8 @@ proof fn listing_is_kept(
   claim have_same_items(spell(ranks, ranking.spellings), spell(words, spellings))
 
   unfold is_set_of(set, words)
-  unfold is_ranked_set(ranks, set, ranking.rank_of)
   prove every rank in ranks {
     any word in words {
-      spelling(rank, ranking.spellings) == spelling(word, spellings)
-    }
-  }
-
-  prove every word in words {
-    any rank in ranks {
       spelling(rank, ranking.spellings) == spelling(word, spellings)
     }
   }
@@ -386,15 +317,8 @@ proof fn listings_are_kept(
   claim every listing, words in given {
     have_same_items(spell(words_in(listings, listing), ranking.spellings), spell(words, spellings))
   } by {
-    prove words_in(listings, listing) == listings.all()[listing]
     listing_is_kept(words, sets[listing], words_in(listings, listing), spellings, ranking)
   }
 
   prove ranking.spellings.all().all_distinct(text => text)
-  prove every listing, ranks in listings.all() {
-    ascends(ranks)
-      and every rank in ranks { rank < unranked and rank < ranking.spellings.all().size }
-  } by {
-    listing_is_kept(given[listing], sets[listing], ranks, spellings, ranking)
-  }
 }

@@ -12,7 +12,6 @@ proof fn page_is_added(output: [u8], header: Row, rows: [Row], from: Int, to: In
   claim is_csv_of(output + page, [header] + rows[..to])
 
   texts_join(output, [header] + rows[..from], page, rows[from..to])
-  prove [header] + rows[..from] + rows[from..to] == [header] + rows[..to]
 }
 
 // The row at each position is that of the listing at the same position in `groups.items`.
@@ -32,8 +31,5 @@ proof fn rows_follow_items(catalog: Catalog, groups: Rows<u32>, survivors: [u32]
     rows_follow_items(catalog, groups, survivors, count - 1)
     spec members = words_in(groups, count - 1)
     prove members == groups.items[groups.starts[count - 1]..groups.starts[count]]
-    prove rows
-      == group_rows(catalog, groups, survivors, count - 1)
-        + members.map(member => member_row(catalog, groups, survivors, count - 1, member))
   }
 }

@@ -29,35 +29,10 @@ spec fn times_in_shares(candidates: [List<Pair>], count: Int, pair: Pair) -> Int
   }
 }
 
-proof fn one_share_gains(candidates: [List<Pair>], count: Int, pair: Pair) {
-  require count >= 0
-  decreases count
-  claim times_in_shares(candidates, count, pair)
-    == if candidates.last() is some(last) {
-      times_in_shares(candidates[..candidates.size - 1], count, pair)
-        + if (candidates.size - 1) % part_count < count { last.count_of(pair) } else { 0 }
-    } else {
-      0
-    }
-
-  if count > 0 { one_share_gains(candidates, count - 1, pair) }
-}
-
 proof fn shares_add_up(candidates: [List<Pair>], pair: Pair) {
   claim times_in_shares(candidates, part_count, pair) == times_in(candidates, pair)
 
-  one_share_gains(candidates, part_count, pair)
   if candidates.size > 0 { shares_add_up(candidates[..candidates.size - 1], pair) }
-}
-
-proof fn parts_add_up(parts: [Rows<Pair>], candidates: [List<Pair>], pair: Pair) {
-  require every at, part in parts {
-    times_in(part.all(), pair) == times_in_share(candidates, at, pair)
-  }
-
-  claim times_in_parts(parts, pair) == times_in_shares(candidates, parts.size, pair)
-
-  if parts.size > 0 { parts_add_up(parts[..parts.size - 1], candidates, pair) }
 }
 
 spec fn times_before_row(parts: [Rows<Pair>], row: Int, pair: Pair) -> Int {
@@ -73,11 +48,7 @@ proof fn rows_add_up(parts: [Rows<Pair>], row: Size, pair: Pair) {
   claim times_before_row(parts, row + 1, pair)
     == times_before_row(parts, row, pair) + times_in_row(parts, row, pair)
 
-  if parts.last() is some(last) {
-    rows_add_up(parts[..parts.size - 1], row, pair)
-    prove times_in(last.all()[..row + 1], pair)
-      == times_in(last.all()[..row], pair) + last.all()[row].count_of(pair)
-  }
+  if parts.last() is some(last) { rows_add_up(parts[..parts.size - 1], row, pair) }
 }
 
 proof fn verdicts_add_up(verdicts: [Verdict], batches: [List<[Pair]>], pair: Pair, is_kept: Bool) {
