@@ -103,6 +103,11 @@ fn search_words(
   var scratch = Scratch {}
   var found = List<Pair>()
   for word in low..high {
+    if index.size_of(word) < 2 {
+      proof lone_word_is_done(found, index, listings, threshold, scope, low, word)
+      continue
+    }
+
     round.word = word
     gather(edit round.members, listings, index, word)
     spec before = found
@@ -139,6 +144,12 @@ fn Index.of(listings: Rows<u32>, word_count: Size, threshold: Threshold, to: Siz
   )
 
   Index { parts, bounds, word_count }
+}
+
+inline fn Index.size_of(self, word: Size) -> Int {
+  claim result == posting_count(@parts, word)
+
+  @parts.sum(part => part.size_of(word))
 }
 
 fn post(

@@ -359,6 +359,45 @@ proof fn word_is_done(
   }
 }
 
+spec fn posting_count(parts: [Rows<u32>], word: Int) -> Int {
+  parts.sum(part => words_in(part, word).size)
+}
+
+proof fn postings_are_counted(parts: [Rows<u32>], word: Int, a: u32, b: u32) {
+  require a != b
+  claim posting_count(parts, word)
+    >= Int(any part in parts { words_in(part, word).has(a) })
+      + Int(any part in parts { words_in(part, word).has(b) })
+
+  if parts.size > 0 { postings_are_counted(parts[..parts.size - 1], word, a, b) }
+}
+
+// No match belongs to a word that has fewer than two listings.
+proof fn lone_word_is_done(
+  found: [Pair],
+  index: Index,
+  listings: Rows<u32>,
+  threshold: Threshold,
+  scope: Scope,
+  low: Int,
+  word: Int,
+) {
+  require are_ranked(listings),
+    index.covers(listings, threshold, scope.to),
+    posting_count(index.parts, word) < 2
+  require has_words_pairs(found, listings, threshold, scope, low, word)
+  claim has_words_pairs(found, listings, threshold, scope, low, word + 1)
+
+  prove every pair: Pair {
+    if scope.has(pair) and is_match(listings, pair.first, pair.second, threshold) {
+      owner(listings, pair.first, pair.second) != word
+    }
+  } by {
+    match_is_posted(index, listings, threshold, scope.to, pair)
+    postings_are_counted(index.parts, word, pair.first, pair.second)
+  }
+}
+
 proof fn owner_is_first(listings: Rows<u32>, a: Member, b: Member, word: Int) {
   require are_ranked(listings), a.is_for(listings, word), b.is_for(listings, word)
   require owner(listings, a.listing, b.listing) == word
