@@ -4,8 +4,9 @@
 - **Does a score that equals the threshold match?** The spec says "above the threshold", so it doesn't, in the old search or the new one.
 - **Which listing should survive?** The spec doesn't say. It's the one whose description has the most words, and the earliest in the catalog if several tie.
 - **What if a mark names a listing that isn't in the catalog?** The run is refused, since skipping a mistyped id could merge two listings that staff meant to keep apart. So the marks have to be pruned when listings are deleted.
-- **Does Python have to score every candidate?** The spec says that the command keeps the scorer, so it does, on the listings' real words, though it may be asked just once about the same two sets. Scoring in Stet would about halve the time, but an edit to the Python scorer would then go unnoticed.
-- **Does Python have to normalize each description whole?** We take it that it doesn't, as long as the words are the same. It's given each different piece once, which is several times faster. README.md says which edits to the normalizer that could miss.
+- **Does Python have to score every candidate?** The spec says that the command keeps the scorer, so it does, on the listings' real words, though it may be asked just once about the same two sets. Scoring in Stet would about halve the time, but the Python scorer would then only run once it had been edited.
+- **Does Python have to normalize each description whole?** We take it that it doesn't, as long as the words are the same. It's given each different piece once, which is several times faster. That's only done while the normalizer's code is unchanged.
+- **What should happen once the scorer has been edited?** The bounds may no longer hold, so every pair is scored, with a warning. A harmless edit still gives the right answer, but a large catalog takes as long as in the old search, until the fingerprint is updated. Refusing to run would be the other choice.
 
 ## Rules that must always hold
 1. The new search finds exactly the pairs that the old one does: none is lost, and none is added.

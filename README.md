@@ -26,7 +26,7 @@ The rows go to standard output, and the summary to standard error. Staff marked 
 - `--threshold SCORE` is 0.6 by default. It's at least 0 and less than 1, with up to four places. A pair's score is the number of words in both descriptions, divided by the number in either, and the pair matches if that's above the threshold.
 - `--pairs` prints the matching pairs and their scores in place of the groups.
 
-It exits with 1 for a mistake in a file, 2 for a wrong option or a file that can't be read as text, 3 if output was lost, and 4 if the Python scorer has changed (see below).
+It exits with 1 for a mistake in a file, 2 for a wrong option or a file that can't be read as text, 3 if output was lost, and 4 if the Python scorer gives a pair some other score (see below).
 
 ## Speed
 It uses every core, with a Python process on each. `STET_CORES` sets how many. These figures are for made-up catalogs on four cores, and the memory includes Python's.
@@ -43,21 +43,31 @@ Over half of the time goes to Python's scorer. It slows down if the threshold is
 
 bench/make_load.py writes such a catalog, and bench/measure.py measures a run. src/main.counts guides the optimizer. After a large change, take it again with `stet build --profile -- tmp/main catalog.csv --different different.csv`.
 
-## What's proved
-For the program as it runs, just this is proved: a survivor is a member of its group, and no member has more words.
+## Editing the old module
+The shortcuts only suit the Python that they were written for. So the program compares the source of `normalize` and of `score`, each with all that it uses in legacy/dedupe.py, with the fingerprints in src/known_code.stet. Even a new comment inside one of them counts as an edit.
+- **If the normalizer was edited,** every description is normalized whole, and 500,000 listings take about 5 s. Otherwise a catalog of more than 256 listings is cut at its spaces, and Python normalizes each different piece once, keeping a number together with a unit that may follow it. That relies on the normalizer ignoring ASCII case, and having no other rule that looks across a space.
+- **If the scorer was edited,** the program says so, and has Python score every pair, which is as slow as the old search. It exits with 4 if any score isn't the one that's described above, since a new way of scoring needs new bounds.
 
-The other rules are proved of a plain, slower version, in src/plain and src/groups.stet. **That the program gives the same answers as that version is only tested.** The program does use the plain version to read an irregular catalog, and to divide the listings that matches link across a mark.
-- Given the words that the normalizer returns, the rare-word and length bounds never skip a pair that scores above the threshold. A search that finishes returns exactly those pairs, each once.
-- Two listings that are marked as different never share a group, even through a third. Each row that's read from the marks becomes a mark on the two listings that it names.
-- Every listing is in exactly one group.
+After an edit, a test fails and shows the new fingerprint. Only copy that in once you know that the shortcut still holds. A fingerprint doesn't cover other files that the module imports.
+
+## What's proved
+These are proved of the code that the program runs. They hold for every run that finishes without an error, and the claim on `run` in src/main.stet carries them from the files that it read to the bytes that it printed.
+- Given the words that were found for each listing, the matches are exactly the pairs that score above the threshold, each once. `--pairs` prints one row for each, and no others.
+- Every listing that was read is printed in exactly one group, with its id and description, and its group's size.
+- No two listings have the same id, and each row that's read from the marks becomes a mark on the two listings that it names. Those two are never printed in one group, even through a third.
 - Listings share a group only if a chain of matches links them, and a match is split only if a mark stands between its two groups.
+- A survivor is a member of its group, and no member has more words.
+
+It's also proved that two words get the same number just if they're spelled alike, and that ranking them by rarity keeps each listing's words and changes no score.
+
+**Where the proofs stop.** They don't show that the scan finds every row of the catalog and its right columns, or that the words found for a listing are those that Python gives its whole description. They say nothing about the Python, or about whether valid input is accepted and a run finishes. Those are only tested. The proofs take the claims of Stet's own libraries as given, such as that a row which `csv` writes reads back as its cells.
 
 ## What's checked on every run
-The bounds only hold for the score that's described above. So each score that Python returns is worked out again, and the run stops if the two differ, or fall on different sides of the threshold. Pairs that are skipped aren't checked, so a new way of scoring needs new bounds.
-
-A catalog of more than 256 listings isn't normalized a description at a time. The descriptions are cut at their spaces, and Python normalizes each different piece once, keeping a number together with a unit that may follow it. That relies on the normalizer ignoring ASCII case, and having no other rule that looks across a space. So 256 descriptions are also normalized whole, and if any comes out differently, they all are. A new rule that changes none of those 256 would go unnoticed, so if you add such a rule to the normalizer, change src/normalizing.stet too.
+- Each score that Python returns is worked out again, and the run stops if the two differ, or fall on different sides of the threshold. That's also what makes the printed scores right.
+- If the catalog is normalized by pieces, 256 descriptions are also normalized whole, and if any comes out differently, they all are.
+- The proofs rest on a few checks that would stop the run with a panic: there's one set of words for each listing, each word gets one rank, and lists that were sized in advance are filled exactly.
 
 ## What's only tested
-The program's reading, normalizing, search and grouping are each compared with the plain version, on generated input. Three rules are also stated on the program's own code, as claims that the tests check: the matches are just the pairs above the threshold, marked listings never share a group, and every listing is in exactly one group. A script checks that the output for 500,000 listings is the same as the plain version's was.
+The program's reading, normalizing, search and grouping are each compared on generated input with a plain, slower version, in src/plain and src/groups.stet, which has proofs of its own. The program also uses that version to read an irregular catalog, and to divide the listings that matches link across a mark. A script checks that the output for 500,000 listings is the same as the plain version's was.
 
-Nothing is proved about the Python. That the old search finds the same pairs, with the same scores, is tested by running both, on generated catalogs of up to 2,000 listings. Also only tested are that the best matches are joined first, how ties are broken, the counts in the summary, reading and writing CSV, and the command that connects these parts.
+That the old search finds the same pairs, with the same scores, is tested by running both, on generated catalogs of up to 2,000 listings, and with several edits to the old module. The whole report is compared with a model that's built on the old search. Also only tested are that the best matches are joined first, how ties are broken, the order of the rows, the counts in the summary, the options and the exit codes.
