@@ -257,9 +257,6 @@ fn gather(edit members: List<Member>, listings: Rows<u32>, index: Index, word: S
       }
 
       invariant every done in 0..number { has_row(members, index.parts[done], word) }
-      invariant every done in 0..at {
-        any member in members { member.listing == posted[done] }
-      }
 
       prefetch_listings(listings, ahead, at)
       members.push(Member.of(listings, listing, word))
@@ -435,7 +432,6 @@ inline fn Round.look_up_member(
     }
 
     word = if at < member.size { member.word(listings, at, proof_only(@word)) } else { no_word }
-    prove word == word_at(listings, member.listing, at)
     use = Use { word, member: number, reach: member.size - at + 1 }
     if member.listing >= @from {
       spec met_before = last_met

@@ -18,9 +18,6 @@ pub proof fn merge_steps(a: [u32], b: [u32], a_at: Int, b_at: Int) {
     } else {
       1 + shared_from(a, b, a_at + 1, b_at + 1)
     }
-
-  prove shared(a[a_at..], b[b_at..])
-    == Int(b[b_at..].has(a[a_at])) + shared(a[a_at + 1..], b[b_at..])
 }
 
 // Two lists share no more words than either has left.

@@ -74,8 +74,6 @@ fn count_passages(take passages: List<Passage>, word_count: Size) -> List<Counte
   spec given = passages
   var counted = List.filled(passages.size, Counted {})
   parallel.each_index(passages.size, at => {
-    invariant every later in at..given.size { identical(passages[later], given[later]) }
-
     counted[at] = count_words(passages[at].pieces.take(), passages[at].words, word_count)
   })
 
@@ -198,7 +196,6 @@ fn count_words(take pieces: List<u32>, words: Rows<u32>, vocabulary_size: Size) 
 
   spec written = items[..write_at]
   items.truncate(starts[starts.size - 1])
-  prove items == written[..starts[starts.size - 1]]
   listings = Rows.from_parts(items, starts)
   prove listings.all() == cut_at(written, listings.starts)
   Counted { listings, tallies }
@@ -321,12 +318,7 @@ inline fn sort_in_lanes(edit window: [u32], size: Size) {
   for at, word in window[..size] {
     invariant every lane in 0..lanes { places[lane] == count_below(words[..at], ranks[lane]) }
 
-    spec before = places
     for lane in 0..lanes {
-      invariant every other in 0..lanes {
-        places[other] == before[other] + Int(other < lane and word < ranks[other])
-      }
-
       places[lane] += if word < ranks[lane] { 1 } else { 0 }
     }
   }

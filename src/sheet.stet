@@ -46,11 +46,6 @@ pub proof fn texts_join(a: [u8], a_rows: [Row], b: [u8], b_rows: [Row]) {
   }
 }
 
-proof fn line_is_added(text: [u8], rows: [Row], line: [u8], row: Row) {
-  require is_csv_of(text, rows), is_line_of(line, row), line.size > 0
-  claim is_csv_of(text + line, rows + [row])
-}
-
 pub type Sheet { writer: csv.Writer, pub readonly rows: ProofOnly<List<Row>> }
   claim @writer.escapes_formulas()
     and @writer.separator_byte() == ','
@@ -67,10 +62,7 @@ pub fn Sheet.write_row(edit self, cells: [Text]) {
   proved require cells.size > 0
   claim @rows == old @rows + [row_of(cells)]
 
-  spec before = @writer.pending_text()
   @writer.write_row(cells)
-  spec line = @writer.pending_text()[before.size..]
-  proof line_is_added(before, @rows, line, row_of(cells))
   @rows = proof_only(@rows + [row_of(cells)])
 }
 

@@ -354,7 +354,6 @@ proof fn word_is_done(
         and is_match(listings, pair.first, pair.second, threshold)
         and owner(listings, pair.first, pair.second) == round.word {
       match_is_posted(index, listings, threshold, scope.to, pair)
-      prove any member in round.members { member.listing == pair.second }
     }
   }
 }
