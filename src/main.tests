@@ -63,6 +63,16 @@ test "marks that can't be used stop the run" with scenarios {
   })
 }
 
+test "a second file of marks is refused, and can't replace the first" with scenarios {
+  with_tool(() => {
+    write_file("colors.csv", "first,second\nA1,B1\n")
+    write_file("sizes.csv", "first,second\nB1,B2\n")
+    again = each("-d ", "--different ", "--different=")
+    expect run_command("mugs.csv -d colors.csv {again}sizes.csv")
+      == refusal(2, "--different was given twice (see --help)")
+  })
+}
+
 test "the matching pairs can be printed" with scenarios {
   with_tool(() => {
     expect run_command("mugs.csv --pairs").stdout == "first,second,score\nA1,B1,0.7500\n"
