@@ -160,7 +160,9 @@ fn main() -> u8 {
   claim if result == 0 { run returned _ or cli.report called }
 
   cores.use_huge_pages()
-  options = cli.read<Options>("duplicates") catch e { return cli.report(e) }
+
+  // Otherwise a second --different would silently drop the first one's marks.
+  options = cli.read<Options>("duplicates", reject_repeats: true) catch e { return cli.report(e) }
   run(options) catch e {
     return io.report(e.cause.exit_code, "duplicates: {system.unquoted_line(e.message)}")
   }
