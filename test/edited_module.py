@@ -69,6 +69,19 @@ class EditedNormalizer(unittest.TestCase):
         # Such a statement could change the scorer too.
         self.check(SOURCE + '_APOSTROPHES += "X"\n', "navy Xshirt", "navy shirt", comparisons="130,816")
 
+    def test_nor_does_a_rule_that_a_decorator_installs(self):
+        rule = """
+def before_normalizing(rule):
+    global normalize
+    plain = normalize
+    normalize = lambda text: plain(rule(text))
+
+@before_normalizing
+def join_t_shirt(text):
+    return text.replace("t shirt", "tshirt")
+"""
+        self.check(SOURCE + rule, "navy t shirt", "navy tshirt", comparisons="130,816")
+
 
 class EditedScorer(unittest.TestCase):
     notice = "duplicates: the Python scorer has been edited, so every pair has to be scored\n"
