@@ -2,10 +2,12 @@
 """Edits the old module in a copy of the built program, $PROGRAM. It starts in an empty folder."""
 
 import csv
+import itertools
 import os
 import pathlib
 import shutil
 import subprocess
+import sys
 import unittest
 
 PROGRAM = pathlib.Path(os.environ["PROGRAM"])
@@ -22,16 +24,32 @@ def edited(old, new):
     return SOURCE.replace(old, new)
 
 
-def old_pairs(source, descriptions):
-    module = {}
-    exec(source, module)
-    return [f"{first},{second},{score:.4f}" for first, second, score in module["find_duplicates"](descriptions, 0.6)]
+def install(source, helper=None):
+    """Replaces the old module. `helper` is the source of house_rules.py, which it may import."""
+    folders = list(pathlib.Path(f"{PROGRAM.name}.foreign").glob("*/project"))
+    for folder in folders:
+        (folder / "dedupe.py").write_text(source, "utf-8")
+        (folder / "house_rules.py").unlink(missing_ok=True)
+        if helper:
+            (folder / "house_rules.py").write_text(helper, "utf-8")
+        shutil.rmtree(folder / "__pycache__", ignore_errors=True)
+    return folders[0]
 
 
-def run(source, descriptions):
-    for file in pathlib.Path(f"{PROGRAM.name}.foreign").glob("*/project/dedupe.py"):
-        file.write_text(source, "utf-8")
-        shutil.rmtree(file.parent / "__pycache__", ignore_errors=True)
+OLD_SEARCH = """
+import dedupe, sys
+for first, second, score in dedupe.find_duplicates(sys.argv[1:], 0.6):
+    print(f"{first},{second},{score:.4f}")
+"""
+
+
+def old_pairs(source, descriptions, helper=None):
+    command = [sys.executable, "-B", "-c", OLD_SEARCH, *descriptions]
+    return subprocess.check_output(command, cwd=install(source, helper), text=True).split()
+
+
+def run(source, descriptions, helper=None):
+    install(source, helper)
     with open("catalog.csv", "w", newline="", encoding="utf-8") as file:
         csv.writer(file).writerows([["id", "description"], *enumerate(descriptions)])
     return subprocess.run([f"./{PROGRAM.name}", "catalog.csv", "--pairs"], capture_output=True, text=True)
@@ -103,6 +121,60 @@ class EditedScorer(unittest.TestCase):
         done = run(source, hidden_in_catalog("red mug", "Mug (red)")[:-2] + ["", "the"])
         self.assertEqual((done.returncode, done.stdout), (0, "first,second,score\n1,3,1.0000\n"))
         self.assertIn(f"{self.notice}Listings: 512\nComparisons: 130,816 of 130,816\n", done.stderr)
+
+
+class AnyEdit(unittest.TestCase):
+    """However a change comes about, the program prints the old search's pairs, or stops with 4."""
+
+    # Each is the body of a function that makes the old search match two descriptions.
+    changes = [
+        (
+            'global normalize; plain = normalize; normalize = lambda text: plain(text.replace("t shirt", "tshirt"))',
+            ("navy t shirt", "navy tshirt"),
+        ),
+        ('global _APOSTROPHES; _APOSTROPHES += "X"', ("navy Xshirt", "navy shirt")),
+        (
+            'global score; plain = score; score = lambda a, b: 1.0 if {"sofa", "couch"} == a | b else plain(a, b)',
+            ("sofa", "couch"),
+        ),
+    ]
+
+    # The ways in which loading the module can call that function, with any file that they import.
+    triggers = [
+        ("change()", None),
+        ("DONE = change()", None),
+        ("DONE: bool = change()", None),
+        ("DONE = frozenset({change()})", None),
+        ("DONE = [step() for step in [change]]", None),
+        ("DONE = [*map(change, [1])]", None),
+        ('DONE = f"{change()}"', None),
+        ("@change\ndef unused(): pass", None),
+        ("@functools.cache\n@change\ndef unused(): pass", None),
+        ("def unused(done=change()): pass", None),
+        ("def unused(*, done=change()): pass", None),
+        ("class Unused:\n    change()", None),
+        ("if True:\n    change()", None),
+        ("import house_rules", "import dedupe\ndedupe.change()"),
+        ("from house_rules import DONE", "import dedupe\nDONE = dedupe.change()"),
+    ]
+
+    def check(self, source, pair, helper=None):
+        descriptions = hidden_in_catalog(*pair)
+        self.assertEqual(old_pairs(source, descriptions, helper), ["1,3,1.0000"])
+        done = run(source, descriptions, helper)
+        expected = (4, "") if "sofa" in pair else (0, "first,second,score\n1,3,1.0000\n")
+        self.assertEqual((done.returncode, done.stdout), expected)
+
+    def test_code_that_runs_as_the_module_is_loaded(self):
+        for (body, pair), (trigger, helper) in itertools.product(self.changes, self.triggers):
+            with self.subTest(trigger=trigger, pair=pair):
+                self.check(f"{SOURCE}def change(_=None):\n    {body}\n    return change\n{trigger}\n", pair, helper)
+
+    def test_a_name_that_is_bound_inside_another_definition(self):
+        binding = "(_APOSTROPHES := _APOSTROPHES + 'X')"
+        for definition in [f"UNUSED = {binding}", f"def unused(default={binding}): pass"]:
+            with self.subTest(definition=definition):
+                self.check(f"{SOURCE}{definition}\n", ("navy Xshirt", "navy shirt"))
 
 
 if __name__ == "__main__":
