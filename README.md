@@ -44,11 +44,11 @@ Over half of the time goes to Python's scorer. It slows down if the threshold is
 bench/make_load.py writes such a catalog, and bench/measure.py measures a run. src/main.counts guides the optimizer. After a large change, take it again with `stet build --profile -- tmp/main catalog.csv --different different.csv`.
 
 ## Editing the old module
-The shortcuts only suit the Python that they were written for. So the program compares the source of `normalize` and of `score`, each with all that it uses in legacy/dedupe.py, with the fingerprints in src/known_code.stet. Even a new comment inside one of them counts as an edit.
+The shortcuts only suit the Python that they were written for. So the program compares the source of `normalize` and of `score`, each with all that it uses in legacy/dedupe.py, with the fingerprints in src/known_code.stet. Even a new comment inside one of them counts as an edit. New code that runs as the module is loaded, such as a decorator, counts as an edit to both, and so does a new or changed file that's added to requirements.txt.
 - **If the normalizer was edited,** every description is normalized whole, and 500,000 listings take about 5 s. Otherwise a catalog of more than 256 listings is cut at its spaces, and Python normalizes each different piece once, keeping a number together with a unit that may follow it. That relies on the normalizer ignoring ASCII case, and having no other rule that looks across a space.
 - **If the scorer was edited,** the program says so, and has Python score every pair, which is as slow as the old search. It exits with 4 if any score isn't the one that's described above, since a new way of scoring needs new bounds.
 
-After an edit, a test fails and shows the new fingerprint. Only copy that in once you know that the shortcut still holds. A fingerprint doesn't cover other files that the module imports.
+After an edit, a test fails and shows the new fingerprint. Only copy that in once you know that the shortcut still holds. A fingerprint doesn't cover Python itself or installed packages. The program never calls `find_duplicates`, so a rule that's added there has no effect on it.
 
 ## What's proved
 These are proved of the code that the program runs. They hold for every run that finishes without an error, and the claim on `run` in src/main.stet carries them from the files that it read to the bytes that it printed.

@@ -2,9 +2,10 @@
 
 import gc
 import marshal
+import os
 
 import dedupe
-from definitions import code_behind
+from definitions import code_behind, other_files
 from stet import Job, Reply
 
 
@@ -21,8 +22,15 @@ def serve(exchange):
             case Job.score(batch):
                 reply = Reply.scores(score(batch))
             case Job.code_behind(function):
-                with open(dedupe.__file__, encoding="utf-8") as file:
-                    reply = Reply.code(code_behind(function, file.read()))
+                reply = Reply.code(all_behind(function))
+
+
+def all_behind(function):
+    with open(dedupe.__file__, encoding="utf-8") as file:
+        code = code_behind(function, file.read())
+
+    # This folder has the files that requirements.txt lists. The old module could import or read any.
+    return code + other_files(os.path.dirname(dedupe.__file__), known={"dedupe.py", "definitions.py", "jobs.py"})
 
 
 def find_changed(pieces):

@@ -15,7 +15,7 @@ pub port Python {
   // Returns the score of each pair of word sets in a message that batch.stet has written.
   score(take batch: List<u8>) within forever -> List<F64>
 
-  // Returns the source of one of the old module's functions, and of all that it uses there.
+  // Returns the source of one of the old module's functions, and of all that could affect it.
   code_behind(take function: Text) within forever -> Text
 }
 

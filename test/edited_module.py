@@ -10,6 +10,11 @@ import subprocess
 import sys
 import unittest
 
+sys.dont_write_bytecode = True
+sys.path.insert(0, str(pathlib.Path(__file__).resolve().parent.parent / "src"))
+
+from definitions import other_files
+
 PROGRAM = pathlib.Path(os.environ["PROGRAM"])
 SOURCE = (pathlib.Path(__file__).resolve().parent.parent / "legacy" / "dedupe.py").read_text("utf-8")
 
@@ -79,12 +84,13 @@ class EditedNormalizer(unittest.TestCase):
     def test_nor_does_a_helper_that_minds_case(self):
         self.check(edited("in _APOSTROPHES:", 'in _APOSTROPHES + "X":'), "navy Xshirt", "navy shirt")
 
+    # These three run code as the module is loaded, which could change the scorer too.
     def test_nor_does_a_decorator(self):
         decorator = '@lambda plain: lambda text: plain(text.replace("t shirt", "tshirt"))\n'
-        self.check(edited("def normalize", decorator + "def normalize"), "navy t shirt", "navy tshirt")
+        source = edited("def normalize", decorator + "def normalize")
+        self.check(source, "navy t shirt", "navy tshirt", comparisons="130,816")
 
     def test_nor_does_a_later_statement(self):
-        # Such a statement could change the scorer too.
         self.check(SOURCE + '_APOSTROPHES += "X"\n', "navy Xshirt", "navy shirt", comparisons="130,816")
 
     def test_nor_does_a_rule_that_a_decorator_installs(self):
@@ -175,6 +181,14 @@ class AnyEdit(unittest.TestCase):
         for definition in [f"UNUSED = {binding}", f"def unused(default={binding}): pass"]:
             with self.subTest(definition=definition):
                 self.check(f"{SOURCE}{definition}\n", ("navy Xshirt", "navy shirt"))
+
+    def test_a_file_that_the_module_could_read_counts_by_its_contents(self):
+        rules = pathlib.Path("project/rules/synonyms.txt")
+        rules.parent.mkdir(parents=True)
+        rules.write_text("sofa couch")
+        before = other_files("project", known=set())
+        rules.write_text("sofa bench")
+        self.assertNotEqual(other_files("project", known=set()), before)
 
 
 if __name__ == "__main__":
