@@ -29,11 +29,11 @@ def edited(old, new):
     return SOURCE.replace(old, new)
 
 
-def install(source, helper=None):
+def install(source, helper=None, encoding="utf-8"):
     """Replaces the old module. `helper` is the source of house_rules.py, which it may import."""
     folders = list(pathlib.Path(f"{PROGRAM.name}.foreign").glob("*/project"))
     for folder in folders:
-        (folder / "dedupe.py").write_text(source, "utf-8")
+        (folder / "dedupe.py").write_text(source, encoding)
         (folder / "house_rules.py").unlink(missing_ok=True)
         if helper:
             (folder / "house_rules.py").write_text(helper, "utf-8")
@@ -53,8 +53,8 @@ def old_pairs(source, descriptions, helper=None):
     return subprocess.check_output(command, cwd=install(source, helper), text=True).split()
 
 
-def run(source, descriptions, helper=None):
-    install(source, helper)
+def run(source, descriptions, helper=None, encoding="utf-8"):
+    install(source, helper, encoding)
     with open("catalog.csv", "w", newline="", encoding="utf-8") as file:
         csv.writer(file).writerows([["id", "description"], *enumerate(descriptions)])
     return subprocess.run([f"./{PROGRAM.name}", "catalog.csv", "--pairs"], capture_output=True, text=True)
@@ -127,6 +127,19 @@ class EditedScorer(unittest.TestCase):
         done = run(source, hidden_in_catalog("red mug", "Mug (red)")[:-2] + ["", "the"])
         self.assertEqual((done.returncode, done.stdout), (0, "first,second,score\n1,3,1.0000\n"))
         self.assertIn(f"{self.notice}Listings: 512\nComparisons: 130,816 of 130,816\n", done.stderr)
+
+
+class SavedAgain(unittest.TestCase):
+    def test_another_encoding_or_line_ending_is_not_an_edit(self):
+        for source, encoding in [
+            (SOURCE, "utf-8-sig"),
+            (SOURCE.replace("\n", "\r\n"), "utf-8-sig"),
+            (f"# coding: cp1252\n{SOURCE}", "cp1252"),
+        ]:
+            with self.subTest(encoding=encoding):
+                done = run(source, hidden_in_catalog("red mug", "Mug (red)"), encoding=encoding)
+                self.assertEqual((done.returncode, done.stdout), (0, "first,second,score\n1,3,1.0000\n"))
+                self.assertIn("Comparisons: 1 of 130,816\n", done.stderr)
 
 
 class AnyEdit(unittest.TestCase):
