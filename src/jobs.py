@@ -3,6 +3,7 @@
 import gc
 import marshal
 import os
+import tokenize
 
 import dedupe
 from definitions import code_behind, other_files
@@ -26,7 +27,7 @@ def serve(exchange):
 
 
 def all_behind(function):
-    with open(dedupe.__file__, encoding="utf-8") as file:
+    with tokenize.open(dedupe.__file__) as file:
         code = code_behind(function, file.read())
 
     # This folder has the files that requirements.txt lists. The old module could import or read any.
