@@ -7,6 +7,9 @@
 - **Does Python have to score every candidate?** The spec says that the command keeps the scorer, so it does, on the listings' real words, though it may be asked just once about the same two sets. Scoring in Stet would about halve the time, but the Python scorer would then only run once it had been edited.
 - **Does Python have to normalize each description whole?** We take it that it doesn't, as long as the words are the same. It's given each different piece once, which is several times faster. That's only done while the normalizer's code is unchanged.
 - **What should happen once the scorer has been edited?** The bounds may no longer hold, so every pair is scored, with a warning. A harmless edit still gives the right answer, but a large catalog takes as long as in the old search, until the fingerprint is updated. Refusing to run would be the other choice.
+- **Can tens of thousands of listings have the same description?** A placeholder such as "No description available" would do it. They all match, and every matching pair is kept, so 30,000 take 42 s and 7.4 GB, and twice as many would need four times that. For now, blank such descriptions first. The other choice is to search each different set of words once, which means reworking the search, the grouping and their proofs.
+- **Should the normalizer read more kinds of numbers?** The spec says to keep it, so ".5 oz" is the same as "5 oz", "1½" is the same as "11/2", and "1,5 L" is "1" and "5l". That can put different sizes in one group, as it did in the old search.
+- **Will catalogs be merged by joining their files?** A second header row is read as a listing whose id is "id", and the rows after it by the first header's columns. The other choice is to refuse it.
 
 ## Rules that must always hold
 1. The new search finds exactly the pairs that the old one does: none is lost, and none is added.
@@ -23,4 +26,5 @@
 - A description with no words matches nothing, not even another like it.
 - The normalizer drops "and", "for", "of", "the" and "with", and counts a repeated word once. It splits only at spaces and punctuation, so it doesn't find the words in Chinese or Japanese.
 - Groups are numbered in the order of their first listings, and their rows are in catalog order.
-- A cell that a spreadsheet would run as a formula is printed with a ' before it, even if it's an id. The output is UTF-8 with no byte-order mark.
+- `--pairs` prints scores to four places, and rounds a half up.
+- A cell that a spreadsheet would run as a formula is printed with a ' before it, even if it's an id. So is such a line inside a cell, as in a list whose lines begin with "- ". The output is UTF-8 with no byte-order mark.

@@ -39,7 +39,7 @@ It uses every core, with a Python process on each. `STET_CORES` sets how many. T
 | 500,000 | 1.3 s, or 3.8 s on one core | 175 MB |
 | 1,000,000 | 2.9 s | 310 MB |
 
-Over half of the time goes to Python's scorer. It slows down if the threshold is low, if no words are rare, or if thousands of listings all match each other. Very long descriptions take a lot of memory: 800 that have 1,350 words each take 530 MB.
+Over half of the time goes to Python's scorer. It slows down if the threshold is low, or if no words are rare. Listings that all match each other take time and memory by the square of their number: 20,000 with the same description take 19 s and 3.4 GB, and more if a mark divides them. Very long descriptions take a lot of memory: 800 that have 1,350 words each take 530 MB.
 
 bench/make_load.py writes such a catalog, and bench/measure.py measures a run. src/main.counts guides the optimizer. After a large change, take it again with `stet build --profile -- tmp/main catalog.csv --different different.csv`.
 
@@ -53,14 +53,12 @@ After an edit, a test fails and shows the new fingerprint. Only copy that in onc
 ## What's proved
 These are proved of the code that the program runs. They hold for every run that finishes without an error, and the claim on `run` in src/main.stet carries them from the files that it read to the bytes that it printed.
 - Given the words that were found for each listing, the matches are exactly the pairs that score above the threshold, each once. `--pairs` prints one row for each, and no others.
-- Every listing that was read is printed in exactly one group, with its id and description, and its group's size.
+- Every listing that was read is printed in exactly one group, with its id and description, and its group's size. Text that a spreadsheet would run as a formula gets a ' before it.
 - No two listings have the same id, and each row that's read from the marks becomes a mark on the two listings that it names. Those two are never printed in one group, even through a third.
 - Listings share a group only if a chain of matches links them, and a match is split only if a mark stands between its two groups.
 - A survivor is a member of its group, and no member has more words.
 
-It's also proved that two words get the same number just if they're spelled alike, and that ranking them by rarity keeps each listing's words and changes no score.
-
-**Where the proofs stop.** They don't show that the scan finds every row of the catalog and its right columns, or that the words found for a listing are those that Python gives its whole description. They say nothing about the Python, or about whether valid input is accepted and a run finishes. Those are only tested. The proofs take the claims of Stet's own libraries as given, such as that a row which `csv` writes reads back as its cells.
+**Where the proofs stop.** They don't show that the scan finds every row of the catalog and its right columns, or that the words found for a listing are those that Python gives its whole description. They say nothing about the Python, about noticing that it was edited, or about whether valid input is accepted and a run finishes. Those are only tested. The proofs take the claims of Stet's own libraries as given, such as that a row which `csv` writes reads back as its cells.
 
 ## What's checked on every run
 - Each score that Python returns is worked out again, and the run stops if the two differ, or fall on different sides of the threshold. That's also what makes the printed scores right.
