@@ -1,14 +1,7 @@
 # Notes
 
 ## Open questions
-- **Does a score that equals the threshold match?** The spec says "above the threshold", so it doesn't, in the old search or the new one.
-- **Which listing should survive?** The spec doesn't say. It's the one whose description has the most words, and the earliest in the catalog if several tie.
-- **What if a mark names a listing that isn't in the catalog?** The run is refused, since skipping a mistyped id could merge two listings that staff meant to keep apart. So the marks have to be pruned when listings are deleted.
-- **Does Python have to score every candidate?** The spec says that the command keeps the scorer, so it does, on the listings' real words, though it may be asked just once about the same two sets. Scoring in Stet would about halve the time, but the Python scorer would then only run once it had been edited.
-- **Does Python have to normalize each description whole?** We take it that it doesn't, as long as the words are the same. It's given each different piece once, which is several times faster. That's only done while the normalizer's code is unchanged.
-- **What should happen once the scorer has been edited?** The bounds may no longer hold, so every pair is scored, with a warning. A harmless edit still gives the right answer, but a large catalog takes as long as in the old search, until the fingerprint is updated. Refusing to run would be the other choice.
 - **Can tens of thousands of listings have the same description?** A placeholder such as "No description available" would do it. They all match, and every matching pair is kept, so 30,000 take 42 s and 7.4 GB, and twice as many would need four times that. For now, blank such descriptions first. The other choice is to search each different set of words once, which means reworking the search, the grouping and their proofs.
-- **Should the normalizer read more kinds of numbers?** The spec says to keep it, so ".5 oz" is the same as "5 oz", "1½" is the same as "11/2", and "1,5 L" is "1" and "5l". That can put different sizes in one group, as it did in the old search.
 - **Will catalogs be merged by joining their files?** A second header row is read as a listing whose id is "id", and the rows after it by the first header's columns. The other choice is to refuse it.
 
 ## Rules that must always hold
@@ -20,6 +13,12 @@
 6. A group's suggested survivor is one of its own listings.
 
 ## Other rules
+- A score that equals the threshold doesn't match.
+- The survivor has the most words, and is the earliest if several tie.
+- A mark with an unknown id refuses the run.
+- Python scores every candidate, and may be asked just once about the same two sets of words. It may normalize by pieces, as long as the words are the same.
+- An edited scorer gives a warning, and has every pair scored. It isn't refused for being edited.
+- The normalizer stays as it is, even where it misreads a number.
 - Matches are joined from the best score to the worst, and in catalog order if scores tie. So a listing that matches both sides of a mark goes with the one that it's more like.
 - Ids are compared exactly, including case and spaces. A blank or repeated id is refused, and so is a listing that's marked as different from itself.
 - A mark works in both directions, and may be repeated. Marks don't change what `--pairs` prints.

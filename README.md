@@ -26,6 +26,8 @@ The rows go to standard output, and the summary to standard error. Staff marked 
 - `--threshold SCORE` is 0.6 by default. It's at least 0 and less than 1, with up to four places. A pair's score is the number of words in both descriptions, divided by the number in either, and the pair matches if that's above the threshold.
 - `--pairs` prints the matching pairs and their scores in place of the groups.
 
+The old normalizer misreads some numbers, which can put different sizes in one group. It reads ".5 oz" as "5 oz", "1½" as "11/2", and "1,5 L" as "1" and "5l".
+
 It exits with 1 for a mistake in a file, 2 for a wrong option or a file that can't be read as text, 3 if output was lost, and 4 if the Python scorer gives a pair some other score (see below).
 
 ## Speed
