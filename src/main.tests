@@ -116,6 +116,48 @@ test "a catalog that can't be used is refused" with scenarios {
   })
 }
 
+test "catalogs that were joined end to end are refused" with scenarios {
+  (text, line) = each(
+    (
+      "id,description,price\nA1,Steel kettle 1.5 L,20\nA2,Oak cutting board,9\n"
+        + "id,price,description\nB1,19.99,Steel kettle 1.5L\nB2,19.99,Red tea mug\n",
+      4,
+    ),
+    (
+      "id,description\r\nA1,Steel kettle 1.5 L\r\n\u{feff}id,description\r\nB1,Steel kettle 1.5L\r\n",
+      3,
+    ),
+    ("id,description\nA1,Oak cutting board\n\"description\",\"id\"\nOak cutting board,B1\n", 3),
+  )
+
+  with_tool(() => {
+    write_file("joined.csv", text)
+    expect run_command("joined.csv{each("", " --pairs")}")
+      == refusal(1, "joined.csv: there's a second header on line {line}")
+  })
+}
+
+test "a row with just one of the header's names is a listing" with scenarios {
+  catalog = """
+    id,description
+    id,Lanyard card holder
+    A2,description
+    A3,"Card holder, lanyard"
+    description,Name badge
+    """
+  rows = """
+    1,2,id,id,Lanyard card holder
+    1,2,id,A3,"Card holder, lanyard"
+    2,1,A2,A2,description
+    3,1,description,description,Name badge
+    """
+  with_tool(() => {
+    write_file("badges.csv", catalog)
+    done = run_command("badges.csv")
+    expect done.exit_code == 0 and done.stdout == "{header}{rows}\n"
+  })
+}
+
 test "nothing is printed if the Python scores in another way" with scenarios {
   with_tool(() => {
     Python.score.answer_next(:ok([0.9]))
