@@ -77,3 +77,53 @@ test "what a spreadsheet saves needs no help from the plain reader" {
   text = "\u{feff}description,price,id\r\n\"Mug, 12\"\"\nred\",4,A1\r\n,,\r\n\r\n,5,A2"
   expect scan(text, each(1, 7, 99)).0.size == 2
 }
+
+fn written_row(cells: [Text]) -> Text {
+  written = cells.map(cell => {
+    if cell.has('\n') or Sim.below(3) == 0 { "\"{cell}\"" } else { cell }
+  })
+
+  written.join(",") + sim.one_of(["\n", "\r\n", "\n\n"])
+}
+
+// Returns a supplier's header, which has the two names in any of its columns.
+fn any_header() -> List<Text> {
+  var names = List.filled_by(Sim.below(3), at => sim.one_of(["", "x{at}", "two\nlines{at}"]))
+  for name in ["id", "description"] { names.insert(Sim.below(names.size + 1), name) }
+  names
+}
+
+// Returns a listing's cells. They may have one of the two names, and anything close to the other.
+fn any_listing(header: [Text], number: Size) -> List<Text> {
+  near = [sim.one_of(["id", "description"]), "ID", "id ", "Description", "id\ndescription", ""]
+  header.map(name => if name == "id" { "A{number}" } else { sim.one_of(near) })
+}
+
+test "a file is read whole, and refused at the header of any that follows it" (part_size: u8) {
+  header = any_header()
+  listings = List.filled_by(Sim.below(9), number => any_listing(header, number))
+  first_file = sim.one_of(["", "\u{feff}", "\n"])
+    + written_row(header)
+    + listings.map(cells => written_row(cells)).join("")
+  expect parse(first_file, Int(part_size) + 1).0.count() == listings.size
+
+  var joined = copy first_file
+  for _ in 0..=Sim.below(2) {
+    its_header = if Sim.below(2) == 0 { header.reversed() } else { any_header() }
+    joined.add(sim.one_of(["", "\u{feff}"]) + written_row(its_header))
+    for _ in 0..Sim.below(3) {
+      joined.add(written_row(any_listing(its_header, joined.size)))
+    }
+  }
+
+  trace(joined)
+  expect fast_reading(joined, "first,second\n", Int(part_size) + 1)
+    == "there's a second header on line {first_file.count("\n") + 1}"
+}
+
+test "a byte-order mark is ignored at a row's start, and nowhere else" {
+  top = each("", "\n") + "x,id,description\n"
+  expect fast_reading("{top}\"\u{feff}id\",A1,description\n", "first,second\n", 99)
+    == "there's a second header on line {top.count("\n") + 1}"
+  expect parse("{top},\u{feff}id,description\n,\u{feff}description,id\n").0.count() == 2
+}

@@ -45,6 +45,14 @@ class FullLoad(unittest.TestCase):
     def test_the_pairs_are_the_same(self):
         self.check(["--pairs"], "4", PAIRS_SHA256)
 
+    def test_a_second_header_is_found_anywhere(self):
+        lines = pathlib.Path("catalog.csv").read_bytes().splitlines(keepends=True)
+        for at in [1, len(lines) // 2, len(lines)]:
+            pathlib.Path("joined.csv").write_bytes(b"".join([*lines[:at], lines[0], *lines[at:]]))
+            done = subprocess.run([os.environ["PROGRAM"], "joined.csv"], capture_output=True, text=True)
+            self.assertEqual((done.returncode, len(done.stdout)), (1, 0))
+            self.assertEqual(done.stderr, f"duplicates: joined.csv: there's a second header on line {at + 1}\n")
+
 
 if __name__ == "__main__":
     unittest.main()
