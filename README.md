@@ -21,7 +21,7 @@ Finds the near-duplicate listings in a catalog, groups them, and suggests one of
 
 The rows go to standard output, and the summary to standard error. Staff marked the red and blue mugs as different, so they stay apart, though both match B2.
 
-- The catalog is CSV in UTF-8, with the columns `id` and `description`. Other columns are ignored.
+- The catalog is CSV in UTF-8, with the columns `id` and `description`. Other columns are ignored. A second header, as in files that were joined end to end, is refused.
 - `--different FILE` reads the pairs that staff have marked, from CSV with the columns `first` and `second`. They have to be in one file, since an option that's given twice is refused.
 - `--threshold SCORE` is 0.6 by default. It's at least 0 and less than 1, with up to four places. A pair's score is the number of words in both descriptions, divided by the number in either, and the pair matches if that's above the threshold.
 - `--pairs` prints the matching pairs and their scores in place of the groups.

@@ -39,11 +39,13 @@ pub fn parse(take text: Text, part_size: Size = bytes_in_part) -> (Catalog, Ids)
   (Catalog { text, rows }, ids)
 }
 
-// The ids have to be different.
+// The ids have to be different, and no listing may be a header.
 pub fn of_listings(listings: [Listing]) -> (Catalog, Ids) {
   var sheet = csv.Writer.for_programs(',')
-  sheet.write_row(["id", "description"])
-  for listing in listings { sheet.write_row([listing.id, listing.description]) }
+
+  // The first column is left empty, since a byte-order mark there could make a listing a header.
+  sheet.write_row(["", "id", "description"])
+  for listing in listings { sheet.write_row(["", listing.id, listing.description]) }
   text = sheet.take_text()
   (rows, ids) = scan(text, bytes_in_part) catch Irregular {} { panic("written CSV is regular") }
   (Catalog { text, rows }, ids)
@@ -173,6 +175,7 @@ fn scan_part(text: [u8], start: Size, end: Size, columns: Columns) -> Part {
   while at < end {
     row_start = at
     var row = Row { id: 0, description: 0 }, hash: u32 = 0, has_id = false
+    var names_id = false, names_description = false
     count = scan_row(text, edit at, (column, cell_start, cell) => {
       invariant if has_id { hash == hash_bytes(cell_of(text, row.id)) }
 
@@ -180,8 +183,13 @@ fn scan_part(text: [u8], start: Size, end: Size, columns: Columns) -> Part {
       if column == columns.id {
         (row.id, hash, has_id) = (cell_start, hash_bytes(cell), not is_blank(cell))
       }
+
+      name = if column == 0 { cell.strip_prefix("\u{feff}") else cell } else { cell }
+      if name == "id" { names_id = true }
+      if name == "description" { names_description = true }
     })
 
+    if names_id and names_description { fail Irregular {} }  // It's a second header.
     if count == columns.count and has_id {
       part.rows.push(row)
       part.hashes.push(hash)

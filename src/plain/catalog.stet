@@ -17,11 +17,16 @@ pub type Catalog { pub readonly listings: List<Listing>, position_of: Map<Text, 
   claim every at, listing in @listings { @position_of.get(listing.id) == at }
   claim every id, at in @position_of { at < @listings.size and @listings[at].id == id }
 
-pub type Problem = repeated_id(Text) | unknown_id(Text) | marked_against_itself(Text)
+pub type Problem =
+  | second_header(line: Size)
+  | repeated_id(Text)
+  | unknown_id(Text)
+  | marked_against_itself(Text)
 
 Problem is Shown {
   fn text(self) -> LogLine {
     match self {
+      :second_header(line) => "there's a second header on line {line}"
       :repeated_id(id) => "more than one listing has the id {id}"
       :unknown_id(id) => "no listing in the catalog has the id {id}"
       :marked_against_itself(id) => "{id} is marked as different from itself"
@@ -30,9 +35,32 @@ Problem is Shown {
 }
 
 pub fn Catalog.parse(text: Str) -> Catalog {
+  // This comes first, since a header needn't be a valid listing.
+  if find_second_header(text) is some(line) { fail Problem.second_header(line) }
+
   var catalog = Catalog { listings: [], position_of: Map() }
   for listing in csv.decode<Listing>(text, ',') { catalog.add(listing) }
   catalog
+}
+
+// Returns its line. The search stops at a row that isn't valid CSV, which `decode` reports.
+fn find_second_header(text: Str) -> Size? {
+  // The reader would refuse a quote that follows a byte-order mark.
+  readable = text.replace("\n\u{feff}\"", "\n\"")
+  var rows = csv.reader(readable, ','), is_later = false
+  while rows.next() catch _ { false } {
+    if is_later and has_name(rows.row, "id") and has_name(rows.row, "description") {
+      return rows.line
+    }
+
+    is_later = true
+  }
+
+  none
+}
+
+fn has_name(row: [Text], name: Str) -> Bool {
+  row.has(name) or row.first()?.strip_prefix("\u{feff}") == name
 }
 
 fn Catalog.add(edit self, listing: Listing) {
