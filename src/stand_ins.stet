@@ -1,0 +1,105 @@
+// Lets one listing stand in for later ones that have the same words, so that they needn't be paired
+// with each other, or with all that they match.
+//
+// That changes no group. Such listings have the best score, so they're joined before any others,
+// and in catalog order: each goes to the first of their groups that no mark keeps it out of. The
+// first listing of each of those groups stands in for the rest. Every other match of the group ties
+// with one of that listing's, which comes earlier and decides whether the two groups are joined.
+import parallel
+import ./hash_index { HashIndex, mix }
+import ./partition { Mark }
+import ./rows { Rows }
+import ./search_rules { words_in }
+
+// `of` has each listing's stand-in. Most stand for themselves, and the others are repeats.
+pub type StandIns { pub readonly of: List<u32> }
+  claim every stand_in in @of { stand_in < @of.size and @of[stand_in] == stand_in }
+
+pub spec fn StandIns.is_own(self, listing: Int) -> Bool {
+  0 <= listing < @of.size and @of[listing] == listing
+}
+
+// Whether each repeat has some words, and they're just those of its stand-in.
+pub spec fn StandIns.have_words_of(self, listings: Rows<u32>) -> Bool {
+  @of.size == listings.count() and have_same_words(@of, listings)
+}
+
+spec fn have_same_words(stand_ins: [u32], listings: Rows<u32>) -> Bool {
+  every listing, stand_in in stand_ins {
+    stand_in == listing
+      or words_in(listings, listing).size > 0
+        and words_in(listings, stand_in) == words_in(listings, listing)
+  }
+}
+
+// Whether no two listings that are marked as different have the same stand-in.
+pub spec fn StandIns.keep_apart(self, marks: [Mark]) -> Bool {
+  every mark in marks {
+    mark.first < @of.size and mark.second < @of.size and @of[mark.first] != @of[mark.second]
+  }
+}
+
+// Has every listing stand for itself.
+pub fn StandIns.own(count: Size) -> StandIns {
+  claim result.of.size == count and every listing in 0..count { result.is_own(listing) }
+
+  StandIns { of: List.filled_by(count, listing => u32(listing)) }
+}
+
+// `listings` has each listing's words in ascending order.
+pub fn StandIns.choose(listings: Rows<u32>, marks: [Mark]) -> StandIns {
+  require every mark in marks {
+    mark.first < listings.count() and mark.second < listings.count()
+  }
+
+  claim result.have_words_of(listings) and result.keep_apart(marks)
+
+  var of = find_firsts(listings)
+  divide_at_marks(edit of, marks)
+  StandIns { of }
+}
+
+// Returns for each listing the first one that has the same words. One with no words matches
+// nothing, so it's its own first.
+fn find_firsts(listings: Rows<u32>) -> List<u32> {
+  hashes = parallel.filled_by(listings.count(), listing => hash_words(listings.row(listing)))
+  var index = HashIndex.new(hashes.size), firsts = List<u32>()
+  firsts.reserve_exact(hashes.size)
+  for listing, hash in hashes {
+    if hashes.get(listing + 16) is some(later) { index.prefetch(later) }
+    firsts.push(
+      if listings.size_of(listing) == 0 {
+        u32(listing)
+      } else {
+        index.find_or_add(hash, u32(listing), other => listings.row(other) == listings.row(listing))
+      }
+    )
+  }
+
+  firsts
+}
+
+inline fn hash_words(words: [u32]) -> u32 {
+  var state: u64 = 1
+  for word in words { state = mix(state, word) }
+  u32.wrap(state)
+}
+
+// Takes each listing's first, and gives another stand-in to those that a mark keeps from it.
+fn divide_at_marks(edit stand_ins: [u32], marks: [Mark]) {
+  var earlier_rivals = Map<Size, List<Size>>()
+  for mark in marks {
+    if stand_ins[mark.first] == stand_ins[mark.second] {
+      earlier_rivals.get_or_insert(max(mark.first, mark.second), [])
+        .push(min(mark.first, mark.second))
+    }
+  }
+
+  var choices_for = Map<u32, List<u32>>()  // By a first, the stand-ins that have its words.
+  for listing in earlier_rivals.keys().sorted() {
+    barred = Set.of(earlier_rivals[listing].map(rival => stand_ins[rival]))
+    edit choices = choices_for.get_or_insert(stand_ins[listing], [stand_ins[listing]])
+    stand_ins[listing] = choices.first_where(choice => not barred.has(choice)) else u32(listing)
+    if stand_ins[listing] == listing { choices.push(u32(listing)) }
+  }
+}

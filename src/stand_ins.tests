@@ -1,0 +1,42 @@
+import ./groups { form_groups }
+import ./similarity { Match }
+
+const size = 9
+
+type Position = Int where 0 <= it < size
+
+fn marks_on(pairs: [(Position, Position)]) -> List<Mark> {
+  pairs.filter(((a, b)) => a != b).map(((a, b)) => Mark { first: a, second: b })
+}
+
+test "the first listing with some words stands in for the rest" {
+  listings = Rows.of<u32>([[1, 2], [], [1], [1, 2], [], [1], [1, 2]])
+  expect StandIns.choose(listings, []).of == [0, 1, 2, 0, 4, 2, 0]
+}
+
+test "a marked listing takes the first stand-in that it may" {
+  listings = Rows.of<u32>(List.filled(6, [7]))
+  marks = marks_on([(4, 0), (0, 1), (2, 3), (3, 4), (5, 1)])
+  expect StandIns.choose(listings, marks).of == [0, 1, 0, 1, 4, 0]
+}
+
+test "the stand-ins are the first listings of the groups that the perfect matches form" (
+  has_other_words: [Bool; size],
+  different: List<(Position, Position)>,
+) {
+  var matches = List<Match>()
+  for first in 0..size {
+    for second in first + 1..size {
+      if has_other_words[first] == has_other_words[second] {
+        matches.push(Match { first: u32(first), second: u32(second), score: 1.0 })
+      }
+    }
+  }
+
+  marks = marks_on(different)
+  listings = Rows.of<u32>(has_other_words.map(is_other => if is_other { [3] } else { [3, 5] }))
+  stand_ins = StandIns.choose(listings, marks)
+  for group in form_groups(size, matches, marks) {
+    for member in group { expect stand_ins.of[member] == group[0] }
+  }
+}
