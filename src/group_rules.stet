@@ -1,9 +1,9 @@
 // The rules that the groups keep, for the claims of the code that forms and prints them.
+import ./matches { Matches }
 import ./partition { Mark }
 import ./rows { Rows }
-import ./similarity { Match }
 
-pub spec fn all_hold(groups: Rows<u32>, size: Size, matches: [List<Match>], marks: [Mark]) -> Bool {
+pub spec fn all_hold(groups: Rows<u32>, size: Size, matches: Matches, marks: [Mark]) -> Bool {
   opaque
 
   has_each_once(groups, size)
@@ -31,30 +31,30 @@ pub spec fn keeps_marks_apart(groups: Rows<u32>, marks: [Mark]) -> Bool {
 }
 
 // Only a mark between their two groups keeps the listings of a match apart.
-pub spec fn splits_only_at_marks(groups: Rows<u32>, matches: [List<Match>], marks: [Mark]) -> Bool {
-  every batch in matches {
-    every pair in batch {
-      are_together(groups, pair.first, pair.second) or any mark in marks {
-        are_together(groups, mark.first, pair.first)
-            and are_together(groups, mark.second, pair.second)
-          or are_together(groups, mark.first, pair.second)
-            and are_together(groups, mark.second, pair.first)
+pub spec fn splits_only_at_marks(groups: Rows<u32>, matches: Matches, marks: [Mark]) -> Bool {
+  every a: Size {
+    every b: Size {
+      not matches.has(a, b) or are_together(groups, a, b) or any mark in marks {
+        are_together(groups, mark.first, a) and are_together(groups, mark.second, b)
+          or are_together(groups, mark.first, b) and are_together(groups, mark.second, a)
       }
     }
   }
 }
 
 // Whether no match leads from one of these listings to one that isn't among them.
-pub spec fn is_closed(listings: [Size], matches: [List<Match>]) -> Bool {
-  every batch in matches {
-    every pair in batch { listings.has(pair.first) == listings.has(pair.second) }
+pub spec fn has_whole_chains(listings: [Size], matches: Matches) -> Bool {
+  every a: Size {
+    every b: Size {
+      if matches.has(a, b) { listings.has(a) == listings.has(b) }
+    }
   }
 }
 
 // Only a chain of matches puts listings together: no group reaches out of a set that no match does.
-pub spec fn joins_only_by_chains(groups: Rows<u32>, size: Size, matches: [List<Match>]) -> Bool {
+pub spec fn joins_only_by_chains(groups: Rows<u32>, size: Size, matches: Matches) -> Bool {
   every listings: List<Size> {
-    if is_closed(listings, matches) {
+    if has_whole_chains(listings, matches) {
       every a in 0..size {
         every b in 0..size {
           if are_together(groups, a, b) { listings.has(a) == listings.has(b) }

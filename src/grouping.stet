@@ -5,10 +5,11 @@ part proofs/grouping
 
 import parallel
 import ./group_rules {
-  are_together, has_each_once, is_closed, joins_only_by_chains, keeps_marks_apart,
+  are_together, has_each_once, has_whole_chains, joins_only_by_chains, keeps_marks_apart,
   splits_only_at_marks,
 }
 import ./groups { follows_matches, is_settled, label_listings }
+import ./matches { Matches }
 import ./partition { Mark }
 import ./rows { Dealer, Rows, count_by_pieces, items_are_rows }
 import ./similarity { Match }
@@ -16,20 +17,26 @@ import ./similarity { Match }
 // This only divides the work between cores.
 const part_count = 16
 
-// Returns the groups of the listings from 0 up to `size`. Groups and members are in catalog order.
-// The matches can be in any batches and any order.
-pub fn group_listings(size: Size, matches: [List<Match>], marks: [Mark]) -> Rows<u32> {
-  require every batch in matches {
-    every pair in batch { pair.first < size and pair.second < size }
+// Returns the groups of all the listings. Groups and members are in catalog order.
+pub fn group_listings(matches: Matches, marks: [Mark]) -> Rows<u32> {
+  require every batch in matches.listed {
+    every pair in batch {
+      pair.first < matches.listing_count() and pair.second < matches.listing_count()
+    }
   }
 
-  require every mark in marks { mark.first < size and mark.second < size }
-  claim has_each_once(result, size)
+  proved require matches.stand_ins.keep_apart(marks)
+  claim has_each_once(result, matches.listing_count())
   claim keeps_marks_apart(result, marks)
   claim splits_only_at_marks(result, matches, marks)
-  claim joins_only_by_chains(result, size, matches)
+  claim joins_only_by_chains(result, matches.listing_count(), matches)
 
-  collect(label(size, matches, marks))
+  // A repeat hands its marks to its stand-in, and goes wherever that does.
+  stand_in_of = matches.stand_ins.of
+  handed =
+    marks.map(mark => Mark { first: stand_in_of[mark.first], second: stand_in_of[mark.second] })
+  labels = label(matches.listing_count(), matches.listed, handed)
+  collect(stand_in_of.map(stand_in => labels[stand_in]))
 }
 
 // Labels each listing with a member of its group, which is the same for the whole group.

@@ -1,9 +1,11 @@
 import random
 import ./groups { form_groups }
+import ./stand_ins { StandIns }
 
 fn expect_same_as_plain(size: Size, matches: [Match], marks: [Mark]) {
   in_order = matches.sorted_by(pair => (pair.first, pair.second))
-  expect group_listings(size, matches.chunks(3).map(batch => copy batch), marks).lists()
+  listed = matches.chunks(3).map(batch => copy batch)
+  expect group_listings(Matches { stand_ins: StandIns.own(size), listed }, marks).lists()
     == form_groups(size, in_order, marks).map(group => group.map(listing => u32(listing)))
 }
 
@@ -42,3 +44,45 @@ test "they agree when there are many sets, with marks inside some and across oth
 }
 
 test "no listings make no groups" { expect_same_as_plain(0, [], []) }
+
+// Returns every match of these sets of words, each of which is a number's bits.
+fn all_matches(sets: [u8]) -> List<Match> {
+  var matches = List<Match>()
+  for first, a in sets {
+    for second, b in sets {
+      if first < second and 3 * (a & b).count_ones() > (a | b).count_ones() {
+        score = F64((a & b).count_ones()) / F64((a | b).count_ones())
+        matches.push(Match { first: u32(first), second: u32(second), score })
+      }
+    }
+  }
+
+  matches
+}
+
+test "the stand-ins' matches give the same groups and counts as all the matches" (seed: u64) {
+  var rng = random.new(seed), marks = List<Mark>()
+  kinds = List.filled_by(1 + rng.below(6), _ => u8(rng.below(16)))
+  sets = List.filled_by(24, _ => kinds[rng.below(kinds.size)])
+  for _ in 0..rng.below(40) {
+    (first, second) = (rng.below(sets.size), rng.below(sets.size))
+    if first != second { marks.push(Mark { first, second }) }
+  }
+
+  words =
+    sets.map(bits => List.filled_by(4, bit => u32(bit)).filter(bit => ((bits >> bit) & 1) == 1))
+  stand_ins = StandIns.choose(Rows.of(words), marks)
+  all = all_matches(sets)
+  listed = all.filter(pair => [pair.first, pair.second].all(at => stand_ins.of[at] == at))
+  matches = Matches { stand_ins, listed: [listed] }
+
+  expected = form_groups(sets.size, all, marks)
+  expect group_listings(matches, marks).lists() == expected.map(group => group.map(at => u32(at)))
+
+  group_of = List.filled_by(
+    sets.size,
+    at => u32(expected.find_where(group => group.has(at)) else panic("it has a group")),
+  )
+  expect matches.count(group_of)
+    == (all.size, all.count(pair => group_of[pair.first] != group_of[pair.second]))
+}

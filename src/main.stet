@@ -115,7 +115,7 @@ spec fn has_printed_answer(options: Options, known: Catalog, marks: [Mark]) -> B
     identical(searched, known)
       and found.is_exact(known.count(), options.threshold)
       and if options.pairs {
-        report.shows_pairs(output, known, found.matches)
+        report.shows_pairs(output, known, found.matches.listed)
       } else {
         any groups: Rows<u32> {
           group_rules.all_hold(groups, known.count(), found.matches, marks)
@@ -138,11 +138,11 @@ fn run(options: Options) {
     (known, marks, found)
   })
 
-  groups = group_listings(known.count(), found.matches, marks)
+  groups = group_listings(found.matches, marks)
   summary = report.summary(found, groups)
   {
     if options.pairs {
-      report.print_pairs(known, found.matches)
+      report.print_pairs(known, found.matches.listed)
     } else {
       report.print_groups(known, found.words.listings, groups)
     }

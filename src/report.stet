@@ -278,28 +278,27 @@ pub fn summary(found: Search, groups: Rows<u32>) -> Text {
   count = found.words.listings.count()
   all_pairs = count * (count - 1) / 2
   saved = all_pairs - found.comparisons
+  (matching, split) = found.matches.count(group_numbers(groups))
   var with_duplicates = 0
   for at in 0..groups.count() { with_duplicates += Int(groups.size_of(at) > 1) }
   """
     Listings: {count.with_commas()}
     Comparisons: {found.comparisons.with_commas()} of {all_pairs.with_commas()}
     Comparisons saved: {saved.with_commas()}{percentage(saved, all_pairs)}
-    Matching pairs: {found.matches.sum(batch => batch.size).with_commas()}
-    Matching pairs kept apart by marks: {count_split(found.matches, groups).with_commas()}
+    Matching pairs: {matching.with_commas()}
+    Matching pairs kept apart by marks: {split.with_commas()}
     Groups: {groups.count().with_commas()} ({with_duplicates.with_commas()} with duplicates)
     """
 }
 
-// Counts the matches whose listings are in different groups.
-fn count_split(matches: [List<Match>], groups: Rows<u32>) -> Size {
+// Returns each listing's group.
+fn group_numbers(groups: Rows<u32>) -> List<u32> {
   var group_of = List.filled(groups.items.size, u32(0))
   for at in 0..groups.count() {
     for member in groups.row(at) { group_of[member] = u32(at) }
   }
 
-  parallel
-    .map(matches, batch => batch.count(pair => group_of[pair.first] != group_of[pair.second]))
-    .sum()
+  group_of
 }
 
 type Percent = Decimal(2)

@@ -3,28 +3,30 @@ import io
 import ./candidates { Crowded, Pair, Scope, find_candidates }
 import ./catalog { Catalog }
 import ./known_code { is_scorer_known }
+import ./matches { Matches }
 import ./memory
 import ./normalizing
 import ./rarity { RankedWords, ranks_match_as_words_do }
 import ./scoring { check_every_pair, score_candidates, times_matched }
 import ./search_rules { is_match }
 import ./similarity { Match, Threshold, are_similar }
+import ./stand_ins { StandIns }
 
 // A low threshold can leave far more candidates than matches. Past this many in one task, they're
 // found and scored for a part of the catalog at a time, to save memory.
 const max_candidates_in_task = 1 << 20
 
 pub data Search {
-  words: RankedWords,          // What the normalizer made of each description.
-  matches: List<List<Match>>,  // In batches, and in no useful order.
-  comparisons: Size,           // How many pairs were scored.
+  words: RankedWords,  // What the normalizer made of each description.
+  matches: Matches,
+  comparisons: Size,  // How many pairs were scored.
 }
 
 // Whether there are words for each of `size` listings, and the matches are just the pairs above the
 // threshold, each once.
 pub spec fn Search.is_exact(self, size: Int, threshold: Threshold) -> Bool {
   @words.listings.count() == size and every pair: Pair {
-    times_matched(@matches, pair) == Int(
+    times_matched(@matches.listed, pair) == Int(
       pair.first < pair.second < size
         and are_similar(@words.spelled(pair.first), @words.spelled(pair.second), threshold)
     )
@@ -48,7 +50,8 @@ pub fn find_matches(
 
   words = normalizing.normalize(catalog)
   memory.release_freed()
-  (matches, candidate_count) = score_in_waves(words, threshold, max_in_task)
+  (listed, candidate_count) = score_in_waves(words, threshold, max_in_task)
+  matches = Matches { stand_ins: StandIns.own(catalog.count()), listed }
   prove every pair: Pair {
     is_match(words.listings, pair.first, pair.second, threshold)
       == are_similar(words.spelled(pair.first), words.spelled(pair.second), threshold)

@@ -20,7 +20,8 @@ fn expect_same_as_plain(descriptions: [Text], threshold: Threshold, max_in_task:
   catalog = catalog_of(descriptions)
   found = python.with_workers(0, () => find_matches(catalog, threshold, max_in_task))
   expected = plain.find_matches(descriptions, threshold)
-  expect found.matches.flatten().sorted_by(pair => (pair.first, pair.second)) == expected.matches
+  expect found.matches.listed.flatten().sorted_by(pair => (pair.first, pair.second))
+    == expected.matches
   expect found.comparisons == expected.comparisons
   for listing, words in expected.words { expect found.words.words_of(listing) == words }
 }

@@ -35,6 +35,12 @@ spec fn settles(labels: [u32], matches: [List<Match>], marks: [Mark]) -> Bool {
   }
 }
 
+spec fn is_closed(listings: [Size], matches: [List<Match>]) -> Bool {
+  every batch in matches {
+    every pair in batch { listings.has(pair.first) == listings.has(pair.second) }
+  }
+}
+
 spec fn follows_chains(labels: [u32], matches: [List<Match>]) -> Bool {
   every listings: List<Size> {
     if is_closed(listings, matches) {

@@ -1,0 +1,49 @@
+// Which listings match. Only the matches between stand-ins are listed, and the others follow.
+import parallel
+import ./similarity { Match }
+import ./stand_ins { StandIns }
+
+pub data Matches {
+  stand_ins: StandIns,
+  listed: List<List<Match>>,  // In batches, and in no useful order.
+}
+
+pub fn Matches.listing_count(self) -> Size { @stand_ins.of.size }
+
+// Whether two listings match: they have the same stand-in, or their stand-ins are listed.
+pub spec fn Matches.has(self, a: Int, b: Int) -> Bool {
+  of = @stand_ins.of
+  a != b
+    and 0 <= a < of.size
+    and 0 <= b < of.size
+    and (of[a] == of[b] or is_listed(@listed, of[a], of[b]) or is_listed(@listed, of[b], of[a]))
+}
+
+pub spec fn is_listed(listed: [List<Match>], first: Int, second: Int) -> Bool {
+  any batch in listed {
+    any pair in batch { pair.first == first and pair.second == second }
+  }
+}
+
+// Returns how many pairs of listings match, and how many of those are in different groups. A repeat
+// has to be in its stand-in's group.
+pub fn Matches.count(self, group_of: [u32]) -> (Int, Int) {
+  var stands_for = List.filled(@listing_count(), u32(0)), with_same_stand_in = 0
+  for stand_in in @stand_ins.of {
+    with_same_stand_in += stands_for[stand_in]
+    stands_for[stand_in] += 1
+  }
+
+  counts = parallel.map(@listed, batch => {
+    var all = 0, split = 0
+    for pair in batch {
+      pairs = Int(stands_for[pair.first]) * stands_for[pair.second]
+      all += pairs
+      if group_of[pair.first] != group_of[pair.second] { split += pairs }
+    }
+
+    (all, split)
+  })
+
+  (with_same_stand_in + counts.sum(count => count.0), counts.sum(count => count.1))
+}
