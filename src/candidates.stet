@@ -13,13 +13,14 @@ import ./overlap {
 import ./rows { Dealer, Rows, are_starts, even_bounds }
 import ./search_rules { are_ranked, is_match, words_in }
 import ./similarity { Threshold, ascends, is_enough, shared, spare_words }
+import ./stand_ins { StandIns }
 import ./use_table { Use, UseTable }
 
 // Listings are named by their positions in the catalog, and `first` is the earlier one.
 pub data Pair { first: u32, second: u32 }
 
-// The pairs whose second listing is from `from` up to `to`.
-pub data Scope { from: Size, to: Size }
+// The pairs of stand-ins whose second listing is from `from` up to `to`.
+pub data Scope { from: Size, to: Size, stand_ins: read StandIns }
 
 // One task found more pairs than it was allowed to hold.
 pub data Crowded {}
@@ -31,7 +32,10 @@ const postings_in_task = 32_768
 const no_word = u32.max_value()
 
 pub spec fn Scope.has(self, pair: Pair) -> Bool {
-  pair.first < pair.second and @from <= pair.second < @to
+  pair.first < pair.second
+    and @from <= pair.second < @to
+    and @stand_ins.is_own(pair.first)
+    and @stand_ins.is_own(pair.second)
 }
 
 pub spec fn times_in(batches: [List<Pair>], pair: Pair) -> Int {
@@ -109,7 +113,7 @@ fn search_words(
     }
 
     round.word = word
-    gather(edit round.members, listings, index, word)
+    gather(edit round.members, listings, scope.stand_ins, index, word)
     spec before = found
     round.pair_members(listings, edit scratch, edit found)
     proof word_is_done(found, before, round, index, listings, scope, low)
@@ -233,16 +237,23 @@ data Scratch {
   last_met: List<u32> = [],  // For each member, the last later one that was found to share a word.
 }
 
-// Makes the listings that are posted under a word the members, in catalog order.
-fn gather(edit members: List<Member>, listings: Rows<u32>, index: Index, word: Size) {
+// Makes the stand-ins that are posted under a word the members, in catalog order.
+fn gather(
+  edit members: List<Member>,
+  listings: Rows<u32>,
+  stand_ins: StandIns,
+  index: Index,
+  word: Size,
+) {
   claim are_members(members, listings, word)
   claim every member in members { member.listing < index.bounds[index.parts.size] }
-  claim every part in index.parts { has_row(members, part, word) }
+  claim every member in members { stand_ins.is_own(member.listing) }
+  claim every part in index.parts { has_row(members, stand_ins, part, word) }
 
   members.clear()
   for number, part in index.parts {
     invariant every member in members { member.listing < index.bounds[number] }
-    invariant every done in 0..number { has_row(members, index.parts[done], word) }
+    invariant every done in 0..number { has_row(members, stand_ins, index.parts[done], word) }
 
     posted = part.row(word)
     prove ascends(posted)
@@ -256,10 +267,10 @@ fn gather(edit members: List<Member>, listings: Rows<u32>, index: Index, word: S
           and (at == posted.size or member.listing < posted[at])
       }
 
-      invariant every done in 0..number { has_row(members, index.parts[done], word) }
+      invariant every done in 0..number { has_row(members, stand_ins, index.parts[done], word) }
 
       prefetch_listings(listings, ahead, at)
-      members.push(Member.of(listings, listing, word))
+      if not stand_ins.is_repeat(listing) { members.push(Member.of(listings, listing, word)) }
     }
   }
 }

@@ -15,16 +15,19 @@ fn plain_candidates(listings: [List<u32>], threshold: Threshold) -> List<(Size, 
 fn fast_candidates(
   listings: [List<u32>],
   threshold: Threshold,
-  scope: Scope,
+  from: Size,
+  to: Size,
   max_in_task: Size = Size.largest(),
 ) -> List<(Size, Size)> {
   word_count = (listings.flatten().max() else 0) + 1
+  stand_ins = StandIns.own(listings.size)
+  scope = Scope { from, to, stand_ins }
   pairs = find_candidates(Rows.of(listings), word_count, threshold, scope, max_in_task).flatten()
   pairs.map(pair => (Size(pair.first), Size(pair.second))).sorted()
 }
 
 fn expect_same_as_plain(listings: [List<u32>], threshold: Threshold) {
-  expect fast_candidates(listings, threshold, Scope { from: 0, to: listings.size })
+  expect fast_candidates(listings, threshold, 0, listings.size)
     == plain_candidates(listings, threshold)
 }
 
@@ -69,14 +72,14 @@ test "a scope has just the pairs that end in it" (sets: List<u16>, a: u8, b: u8)
   listings = sets.map(bits => words_of(bits))
   to = a % (listings.size + 1)
   from = b % (to + 1)
-  expect fast_candidates(listings, 0.3, Scope { from, to })
+  expect fast_candidates(listings, 0.3, from, to)
     == plain_candidates(listings, 0.3).filter(((_, second)) => from <= second < to)
 }
 
 test "a task gives up when it holds too many pairs" {
   listings = List.filled(5, words_of(0b111))
-  expect fast_candidates(listings, 0.6, Scope { from: 0, to: 5 }, 10).size == 10
-  expect fast_candidates(listings, 0.6, Scope { from: 0, to: 5 }, 9) fails Crowded {}
+  expect fast_candidates(listings, 0.6, 0, 5, 10).size == 10
+  expect fast_candidates(listings, 0.6, 0, 5, 9) fails Crowded {}
 }
 
 test "they agree on a few very long descriptions, which are merged and not looked up" {

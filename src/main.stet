@@ -90,8 +90,8 @@ fn read_input(options: Options) -> (Catalog, List<Mark>) {
   (known, marks)
 }
 
-fn find_matches(known: Catalog, threshold: Threshold) -> Search {
-  search.find_matches(known, threshold) catch e {
+fn find_matches(known: Catalog, marks: [Mark], options: Options) -> Search {
+  search.find_matches(known, marks, options.threshold, lists_all: options.pairs) catch e {
     pair = "{known.listing(e.first).id} and {known.listing(e.second).id}"
     fail Failure {
       cause: :scorer_changed,
@@ -111,11 +111,12 @@ fn workers_to_start(file: cli.File) -> Size {
 
 // Whether all that's been printed is the groups, or the pairs, that the rules allow for this input.
 spec fn has_printed_answer(options: Options, known: Catalog, marks: [Mark]) -> Bool {
-  io.printed() is some(output) and any search.find_matches(searched, _, _) returned found {
+  io.printed() is some(output) and any search.find_matches(searched, _, _, _, _) returned found {
     identical(searched, known)
       and found.is_exact(known.count(), options.threshold)
       and if options.pairs {
-        report.shows_pairs(output, known, found.matches.listed)
+        found.matches.stand_ins.are_all_own()
+          and report.shows_pairs(output, known, found.matches.listed)
       } else {
         any groups: Rows<u32> {
           group_rules.all_hold(groups, known.count(), found.matches, marks)
@@ -134,7 +135,7 @@ fn run(options: Options) {
 
   (known, marks, found) = python.with_workers(workers_to_start(options.catalog), () => {
     (known, marks) = read_input(options)
-    found = find_matches(known, options.threshold)
+    found = find_matches(known, marks, options)
     (known, marks, found)
   })
 

@@ -262,6 +262,17 @@ test "nothing is printed if the Python scores in another way" with scenarios {
   })
 }
 
+test "Python's score counts even for listings that have the same words" with scenarios {
+  with_tool(() => {
+    write_file("same.csv", "id,description\nA1,Red mug\nB1,mug (red)\n")
+    Python.score.answer_next(:ok([0.9]))
+    expect run_command("same.csv") == refusal(
+      4,
+      "the Python score of A1 and B1 isn't their share of words, so matches could be lost",
+    )
+  })
+}
+
 test "lost output is reported" with scenarios {
   with_tool(() => {
     process = start_command("mugs.csv")

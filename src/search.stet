@@ -6,6 +6,7 @@ import ./known_code { is_scorer_known }
 import ./matches { Matches }
 import ./memory
 import ./normalizing
+import ./partition { Mark }
 import ./rarity { RankedWords, ranks_match_as_words_do }
 import ./scoring { check_every_pair, score_candidates, times_matched }
 import ./search_rules { is_match }
@@ -23,23 +24,45 @@ pub data Search {
 }
 
 // Whether there are words for each of `size` listings, and the matches are just the pairs above the
-// threshold, each once.
+// threshold. Those between stand-ins are listed, each once.
 pub spec fn Search.is_exact(self, size: Int, threshold: Threshold) -> Bool {
-  @words.listings.count() == size and every pair: Pair {
-    times_matched(@matches.listed, pair) == Int(
-      pair.first < pair.second < size
-        and are_similar(@words.spelled(pair.first), @words.spelled(pair.second), threshold)
-    )
-  }
+  @words.listings.count() == size
+    and @matches.listing_count() == size
+    and (every a: Size {
+      every b: Size {
+        @matches.has(a, b)
+          == (a != b
+            and a < size
+            and b < size
+            and are_similar(@words.spelled(a), @words.spelled(b), threshold))
+      }
+    })
+    and every pair: Pair {
+      times_matched(@matches.listed, pair) == Int(
+        pair.first < pair.second
+          and @matches.stand_ins.is_own(pair.first)
+          and @matches.stand_ins.is_own(pair.second)
+          and are_similar(@words.spelled(pair.first), @words.spelled(pair.second), threshold)
+      )
+    }
 }
 
-// Call this inside `python.with_workers`.
+// Call this inside `python.with_workers`. Unless it `lists_all` the matches, listings that have the
+// same words share stand-ins, as far as the marks allow.
 pub fn find_matches(
   catalog: Catalog,
+  marks: [Mark],
   threshold: Threshold,
+  lists_all: Bool,
   max_in_task: Size = max_candidates_in_task,
 ) -> Search {
+  require every mark in marks {
+    mark.first < catalog.count() and mark.second < catalog.count()
+  }
+
   claim if succeeds { result.is_exact(catalog.count(), threshold) }
+  claim if succeeds { result.matches.stand_ins.keep_apart(marks) }
+  claim if succeeds and lists_all { result.matches.stand_ins.are_all_own() }
 
   // The words are those that were found for this catalog.
   claim if succeeds {
@@ -50,17 +73,20 @@ pub fn find_matches(
 
   words = normalizing.normalize(catalog)
   memory.release_freed()
-  (listed, candidate_count) = score_in_waves(words, threshold, max_in_task)
-  matches = Matches { stand_ins: StandIns.own(catalog.count()), listed }
-  prove every pair: Pair {
-    is_match(words.listings, pair.first, pair.second, threshold)
-      == are_similar(words.spelled(pair.first), words.spelled(pair.second), threshold)
-  } by {
-    ranks_match_as_words_do(words, pair.first, pair.second, threshold)
+  is_edited = not is_scorer_known()
+  stand_ins = if lists_all or is_edited {
+    StandIns.own(catalog.count())
+  } else {
+    StandIns.choose(words.listings, marks)
   }
 
-  if is_scorer_known() {
-    return Search { words, matches, comparisons: candidate_count }
+  // Python has its say on each repeat, too. It can only agree that it matches, or stop the search.
+  repeats = stand_ins.repeats()
+  _ = score_candidates(words.listings, words.spellings, [repeats], threshold)
+  (listed, candidate_count) = score_in_waves(words, stand_ins, threshold, max_in_task)
+  matches = Matches { stand_ins, listed }
+  if not is_edited {
+    return Search { words, matches, comparisons: repeats.size + candidate_count }
   }
 
   // An edited scorer might match a pair that the bounds have skipped.
@@ -73,17 +99,18 @@ pub fn find_matches(
 // Returns the matches, and the number of candidates.
 fn score_in_waves(
   words: RankedWords,
+  stand_ins: StandIns,
   threshold: Threshold,
   max_in_task: Size,
 ) -> (List<List<Match>>, Size) {
   claim if succeeds {
-    has_matches_before(result.0, words, threshold, words.listings.count())
+    has_matches_before(result.0, words, stand_ins, threshold, words.listings.count())
   }
 
   count = words.listings.count()
   var matches = List<List<Match>>(), comparisons: Size = 0, from: Size = 0, width = count
   while from < count {
-    scope = Scope { from, to: min(from + width, count) }
+    scope = Scope { from, to: min(from + width, count), stand_ins }
     limit = if scope.to - from > 1 { max_in_task } else { Size.largest() }
     found = find_candidates(
       words.listings,
@@ -107,12 +134,15 @@ fn score_in_waves(
 spec fn has_matches_before(
   matches: [List<Match>],
   words: RankedWords,
+  stand_ins: StandIns,
   threshold: Threshold,
   end: Int,
 ) -> Bool {
   every pair: Pair {
     times_matched(matches, pair) == Int(
       pair.first < pair.second < end
+        and stand_ins.is_own(pair.first)
+        and stand_ins.is_own(pair.second)
         and is_match(words.listings, pair.first, pair.second, threshold)
     )
   }

@@ -18,12 +18,26 @@ test "the search finds what the plain one does, in any number of waves" (
 
 fn expect_same_as_plain(descriptions: [Text], threshold: Threshold, max_in_task: Size) {
   catalog = catalog_of(descriptions)
-  found = python.with_workers(0, () => find_matches(catalog, threshold, max_in_task))
+  found = python.with_workers(
+    0,
+    () => find_matches(catalog, [], threshold, lists_all: true, max_in_task: max_in_task),
+  )
   expected = plain.find_matches(descriptions, threshold)
   expect found.matches.listed.flatten().sorted_by(pair => (pair.first, pair.second))
     == expected.matches
   expect found.comparisons == expected.comparisons
   for listing, words in expected.words { expect found.words.words_of(listing) == words }
+
+  // With stand-ins, it finds just the matches between those.
+  marks = List.filled_by(descriptions.size / 2, at => Mark { first: at, second: 2 * at + 1 })
+  Matches { stand_ins, listed } = python.with_workers(
+    0,
+    () => find_matches(catalog, marks, threshold, lists_all: false, max_in_task: max_in_task),
+  ).matches
+  expect listed.flatten().sorted_by(pair => (pair.first, pair.second))
+    == expected.matches.filter(pair => {
+      not stand_ins.is_repeat(pair.first) and not stand_ins.is_repeat(pair.second)
+    })
 }
 
 test "they agree on a catalog that's large enough to be normalized by pieces" {

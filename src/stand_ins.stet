@@ -6,6 +6,7 @@
 // first listing of each of those groups stands in for the rest. Every other match of the group ties
 // with one of that listing's, which comes earlier and decides whether the two groups are joined.
 import parallel
+import ./candidates { Pair }
 import ./hash_index { HashIndex, mix }
 import ./partition { Mark }
 import ./rows { Rows }
@@ -17,6 +18,10 @@ pub type StandIns { pub readonly of: List<u32> }
 
 pub spec fn StandIns.is_own(self, listing: Int) -> Bool {
   0 <= listing < @of.size and @of[listing] == listing
+}
+
+pub spec fn StandIns.are_all_own(self) -> Bool {
+  every listing, stand_in in @of { stand_in == listing }
 }
 
 // Whether each repeat has some words, and they're just those of its stand-in.
@@ -41,7 +46,7 @@ pub spec fn StandIns.keep_apart(self, marks: [Mark]) -> Bool {
 
 // Has every listing stand for itself.
 pub fn StandIns.own(count: Size) -> StandIns {
-  claim result.of.size == count and every listing in 0..count { result.is_own(listing) }
+  claim result.of.size == count and result.are_all_own()
 
   StandIns { of: List.filled_by(count, listing => u32(listing)) }
 }
@@ -57,6 +62,22 @@ pub fn StandIns.choose(listings: Rows<u32>, marks: [Mark]) -> StandIns {
   var of = find_firsts(listings)
   divide_at_marks(edit of, marks)
   StandIns { of }
+}
+
+pub inline fn StandIns.is_repeat(self, listing: Size) -> Bool {
+  claim result == not @is_own(listing)
+
+  @of[listing] != listing
+}
+
+// Pairs each repeat with its stand-in.
+pub fn StandIns.repeats(self) -> List<Pair> {
+  var pairs = List<Pair>()
+  for listing, stand_in in @of {
+    if stand_in != listing { pairs.push(Pair { first: stand_in, second: u32(listing) }) }
+  }
+
+  pairs
 }
 
 // Returns for each listing the first one that has the same words. One with no words matches

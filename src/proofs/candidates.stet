@@ -250,9 +250,9 @@ spec fn are_members(members: [Member], listings: Rows<u32>, word: Int) -> Bool {
   }
 }
 
-spec fn has_row(members: [Member], part: Rows<u32>, word: Int) -> Bool {
+spec fn has_row(members: [Member], stand_ins: StandIns, part: Rows<u32>, word: Int) -> Bool {
   every listing in words_in(part, word) {
-    any member in members { member.listing == listing }
+    not stand_ins.is_own(listing) or any member in members { member.listing == listing }
   }
 }
 
@@ -334,8 +334,11 @@ proof fn word_is_done(
 
   require round.is_valid(listings), round.from == scope.from, low <= round.word
   require index.covers(listings, threshold, scope.to)
-  require every member in round.members { member.listing < scope.to }
-  require every part in index.parts { has_row(round.members, part, round.word) }
+  require every member in round.members {
+    member.listing < scope.to and scope.stand_ins.is_own(member.listing)
+  }
+
+  require every part in index.parts { has_row(round.members, scope.stand_ins, part, round.word) }
   require has_words_pairs(before, listings, threshold, scope, low, round.word)
   require round.has_paired(found, before, listings, round.members.size)
 
