@@ -32,8 +32,8 @@ pub spec fn keeps_marks_apart(groups: Rows<u32>, marks: [Mark]) -> Bool {
 
 // Only a mark between their two groups keeps the listings of a match apart.
 pub spec fn splits_only_at_marks(groups: Rows<u32>, matches: Matches, marks: [Mark]) -> Bool {
-  every a: Size {
-    every b: Size {
+  every a in 0..matches.listing_count() {
+    every b in 0..matches.listing_count() {
       not matches.has(a, b) or are_together(groups, a, b) or any mark in marks {
         are_together(groups, mark.first, a) and are_together(groups, mark.second, b)
           or are_together(groups, mark.first, b) and are_together(groups, mark.second, a)
@@ -44,8 +44,8 @@ pub spec fn splits_only_at_marks(groups: Rows<u32>, matches: Matches, marks: [Ma
 
 // Whether no match leads from one of these listings to one that isn't among them.
 pub spec fn has_whole_chains(listings: [Size], matches: Matches) -> Bool {
-  every a: Size {
-    every b: Size {
+  every a in 0..matches.listing_count() {
+    every b in 0..matches.listing_count() {
       if matches.has(a, b) { listings.has(a) == listings.has(b) }
     }
   }

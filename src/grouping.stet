@@ -19,12 +19,6 @@ const part_count = 16
 
 // Returns the groups of all the listings. Groups and members are in catalog order.
 pub fn group_listings(matches: Matches, marks: [Mark]) -> Rows<u32> {
-  require every batch in matches.listed {
-    every pair in batch {
-      pair.first < matches.listing_count() and pair.second < matches.listing_count()
-    }
-  }
-
   proved require matches.stand_ins.keep_apart(marks)
   claim has_each_once(result, matches.listing_count())
   claim keeps_marks_apart(result, marks)
@@ -36,7 +30,9 @@ pub fn group_listings(matches: Matches, marks: [Mark]) -> Rows<u32> {
   handed =
     marks.map(mark => Mark { first: stand_in_of[mark.first], second: stand_in_of[mark.second] })
   labels = label(matches.listing_count(), matches.listed, handed)
-  collect(stand_in_of.map(stand_in => labels[stand_in]))
+  followed = stand_in_of.map(stand_in => labels[stand_in])
+  proof repeats_stay_in_chains(matches, labels, followed)
+  collect(followed)
 }
 
 // Labels each listing with a member of its group, which is the same for the whole group.

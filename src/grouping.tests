@@ -5,7 +5,7 @@ import ./stand_ins { StandIns }
 fn expect_same_as_plain(size: Size, matches: [Match], marks: [Mark]) {
   in_order = matches.sorted_by(pair => (pair.first, pair.second))
   listed = matches.chunks(3).map(batch => copy batch)
-  expect group_listings(Matches { stand_ins: StandIns.own(size), listed }, marks).lists()
+  expect group_listings(Matches.of(StandIns.own(size), listed), marks).lists()
     == form_groups(size, in_order, marks).map(group => group.map(listing => u32(listing)))
 }
 
@@ -74,7 +74,7 @@ test "the stand-ins' matches give the same groups and counts as all the matches"
   stand_ins = StandIns.choose(Rows.of(words), marks)
   all = all_matches(sets)
   listed = all.filter(pair => [pair.first, pair.second].all(at => stand_ins.of[at] == at))
-  matches = Matches { stand_ins, listed: [listed] }
+  matches = Matches.of(stand_ins, [listed])
 
   expected = form_groups(sets.size, all, marks)
   expect group_listings(matches, marks).lists() == expected.map(group => group.map(at => u32(at)))

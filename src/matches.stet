@@ -3,9 +3,24 @@ import parallel
 import ./similarity { Match }
 import ./stand_ins { StandIns }
 
-pub data Matches {
-  stand_ins: StandIns,
-  listed: List<List<Match>>,  // In batches, and in no useful order.
+pub type Matches {
+  pub readonly stand_ins: StandIns,
+  pub readonly listed: List<List<Match>>,  // In batches, and in no useful order.
+}
+  claim are_between_stand_ins(@listed, @stand_ins)
+
+spec fn are_between_stand_ins(listed: [List<Match>], stand_ins: StandIns) -> Bool {
+  every batch in listed {
+    every pair in batch {
+      stand_ins.is_own(pair.first) and stand_ins.is_own(pair.second)
+    }
+  }
+}
+
+pub fn Matches.of(take stand_ins: StandIns, take listed: List<List<Match>>) -> Matches {
+  proved require are_between_stand_ins(listed, stand_ins)
+
+  Matches { stand_ins, listed }
 }
 
 pub fn Matches.listing_count(self) -> Size { @stand_ins.of.size }

@@ -1,16 +1,19 @@
 // The new search. Python normalizes and scores as before, but only the candidates.
+part proofs/search
+
 import io
 import ./candidates { Crowded, Pair, Scope, find_candidates }
 import ./catalog { Catalog }
 import ./known_code { is_scorer_known }
-import ./matches { Matches }
+import ./matches { Matches, is_listed }
 import ./memory
 import ./normalizing
+import ./overlap { merge_steps, shared_from }
 import ./partition { Mark }
 import ./rarity { RankedWords, ranks_match_as_words_do }
 import ./scoring { check_every_pair, score_candidates, times_matched }
-import ./search_rules { is_match }
-import ./similarity { Match, Threshold, are_similar }
+import ./search_rules { is_match, words_ascend, words_in }
+import ./similarity { Match, Threshold, are_similar, ascends, shared }
 import ./stand_ins { StandIns }
 
 // A low threshold can leave far more candidates than matches. Past this many in one task, they're
@@ -23,26 +26,31 @@ pub data Search {
   comparisons: Size,  // How many pairs were scored.
 }
 
-// Whether there are words for each of `size` listings, and the matches are just the pairs above the
-// threshold. Those between stand-ins are listed, each once.
+// Whether there are words for each of `size` listings, and the matches are exact.
 pub spec fn Search.is_exact(self, size: Int, threshold: Threshold) -> Bool {
   @words.listings.count() == size
     and @matches.listing_count() == size
-    and (every a: Size {
-      every b: Size {
-        @matches.has(a, b)
-          == (a != b
-            and a < size
-            and b < size
-            and are_similar(@words.spelled(a), @words.spelled(b), threshold))
+    and are_exact(@matches, @words, threshold)
+}
+
+// The matches are just the pairs above the threshold, and those between stand-ins are listed, each
+// once.
+spec fn are_exact(matches: Matches, words: RankedWords, threshold: Threshold) -> Bool {
+  opaque
+
+  (every a in 0..matches.listing_count() {
+    every b in 0..matches.listing_count() {
+      if a != b {
+        matches.has(a, b) == are_similar(words.spelled(a), words.spelled(b), threshold)
       }
-    })
+    }
+  })
     and every pair: Pair {
-      times_matched(@matches.listed, pair) == Int(
+      times_matched(matches.listed, pair) == Int(
         pair.first < pair.second
-          and @matches.stand_ins.is_own(pair.first)
-          and @matches.stand_ins.is_own(pair.second)
-          and are_similar(@words.spelled(pair.first), @words.spelled(pair.second), threshold)
+          and matches.stand_ins.is_own(pair.first)
+          and matches.stand_ins.is_own(pair.second)
+          and are_similar(words.spelled(pair.first), words.spelled(pair.second), threshold)
       )
     }
 }
@@ -84,7 +92,9 @@ pub fn find_matches(
   repeats = stand_ins.repeats()
   _ = score_candidates(words.listings, words.spellings, [repeats], threshold)
   (listed, candidate_count) = score_in_waves(words, stand_ins, threshold, max_in_task)
-  matches = Matches { stand_ins, listed }
+  proof only_stand_ins_are_listed(listed, words, stand_ins, threshold)
+  matches = Matches.of(stand_ins, listed)
+  proof search_is_exact(matches, words, threshold)
   if not is_edited {
     return Search { words, matches, comparisons: repeats.size + candidate_count }
   }

@@ -14,7 +14,11 @@ import ./search_rules { words_in }
 
 // `of` has each listing's stand-in. Most stand for themselves, and the others are repeats.
 pub type StandIns { pub readonly of: List<u32> }
-  claim every stand_in in @of { stand_in < @of.size and @of[stand_in] == stand_in }
+  claim are_stand_ins(@of)
+
+spec fn are_stand_ins(of: [u32]) -> Bool {
+  every listing, stand_in in of { stand_in <= listing and of[stand_in] == stand_in }
+}
 
 pub spec fn StandIns.is_own(self, listing: Int) -> Bool {
   0 <= listing < @of.size and @of[listing] == listing
@@ -83,18 +87,24 @@ pub fn StandIns.repeats(self) -> List<Pair> {
 // Returns for each listing the first one that has the same words. One with no words matches
 // nothing, so it's its own first.
 fn find_firsts(listings: Rows<u32>) -> List<u32> {
+  claim result.size == listings.count()
+    and are_stand_ins(result)
+    and have_same_words(result, listings)
+
   hashes = parallel.filled_by(listings.count(), listing => hash_words(listings.row(listing)))
   var index = HashIndex.new(hashes.size), firsts = List<u32>()
   firsts.reserve_exact(hashes.size)
   for listing, hash in hashes {
+    invariant firsts.size == listing and index.is_below(listing)
+    invariant are_stand_ins(firsts) and have_same_words(firsts, listings)
+
     if hashes.get(listing + 16) is some(later) { index.prefetch(later) }
-    firsts.push(
-      if listings.size_of(listing) == 0 {
-        u32(listing)
-      } else {
-        index.find_or_add(hash, u32(listing), other => listings.row(other) == listings.row(listing))
-      }
-    )
+    firsts.push(u32(listing))
+    if listings.size_of(listing) == 0 { continue }
+
+    same =
+      index.find_or_add(hash, u32(listing), other => listings.row(other) == listings.row(listing))
+    firsts[listing] = firsts[same]
   }
 
   firsts
@@ -108,19 +118,77 @@ inline fn hash_words(words: [u32]) -> u32 {
 
 // Takes each listing's first, and gives another stand-in to those that a mark keeps from it.
 fn divide_at_marks(edit stand_ins: [u32], marks: [Mark]) {
-  var earlier_rivals = Map<Size, List<Size>>()
-  for mark in marks {
-    if stand_ins[mark.first] == stand_ins[mark.second] {
-      earlier_rivals.get_or_insert(max(mark.first, mark.second), [])
-        .push(min(mark.first, mark.second))
-    }
+  spec firsts = old stand_ins
+  proved require are_stand_ins(stand_ins)
+  proved require every mark in marks {
+    mark.first < stand_ins.size and mark.second < stand_ins.size
+  }
+
+  claim are_stand_ins(stand_ins) and divides(stand_ins, firsts)
+  claim every mark in marks { stand_ins[mark.first] != stand_ins[mark.second] }
+
+  rivals_of = find_earlier_rivals(stand_ins, marks)
+  marked = rivals_of.keys().sorted()
+  prove every later in 0..marked.size {
+    every earlier in 0..later { marked[earlier] < marked[later] }
   }
 
   var choices_for = Map<u32, List<u32>>()  // By a first, the stand-ins that have its words.
-  for listing in earlier_rivals.keys().sorted() {
-    barred = Set.of(earlier_rivals[listing].map(rival => stand_ins[rival]))
+  for at, listing in marked {
+    invariant are_stand_ins(stand_ins) and divides(stand_ins, firsts)
+    invariant every later, stand_in in stand_ins {
+      at > 0 and later <= marked[at - 1] or stand_in == firsts[later]
+    }
+
+    invariant every first, choices in choices_for {
+      every choice in choices {
+        at > 0
+          and choice <= marked[at - 1]
+          and stand_ins[choice] == choice
+          and firsts[choice] == first
+      }
+    }
+
+    invariant every done in 0..at {
+      every rival in rivals_of[marked[done]] { stand_ins[rival] != stand_ins[marked[done]] }
+    }
+
+    barred = Set.of(rivals_of[listing].map(rival => stand_ins[rival]))
     edit choices = choices_for.get_or_insert(stand_ins[listing], [stand_ins[listing]])
     stand_ins[listing] = choices.first_where(choice => not barred.has(choice)) else u32(listing)
     if stand_ins[listing] == listing { choices.push(u32(listing)) }
+  }
+}
+
+// Returns for each listing the earlier ones that it's marked as different from, if they have its
+// first.
+fn find_earlier_rivals(firsts: [u32], marks: [Mark]) -> Map<Size, List<Size>> {
+  proved require every mark in marks { mark.first < firsts.size and mark.second < firsts.size }
+  claim every listing, rivals in result {
+    listing < firsts.size
+      and rivals.size > 0
+      and every rival in rivals { rival < listing and firsts[rival] == firsts[listing] }
+  }
+
+  claim every mark in marks {
+    firsts[mark.first] != firsts[mark.second]
+      or result.get(max(mark.first, mark.second)) is some(rivals)
+        and rivals.has(min(mark.first, mark.second))
+  }
+
+  var rivals_of = Map<Size, List<Size>>()
+  for Mark { first, second } in marks {
+    if firsts[first] == firsts[second] {
+      rivals_of.get_or_insert(max(first, second), []).push(min(first, second))
+    }
+  }
+
+  rivals_of
+}
+
+// Whether each listing's stand-in has the same first as it does.
+spec fn divides(stand_ins: [u32], firsts: [u32]) -> Bool {
+  stand_ins.size == firsts.size and every listing, stand_in in stand_ins {
+    stand_in < firsts.size and firsts[stand_in] == firsts[listing]
   }
 }

@@ -284,3 +284,21 @@ proof fn parts_are_combined(
   claim settles(labels, matches, marks)
   claim follows_chains(labels, matches)
 }
+
+// A repeat matches its stand-in, so taking that one's label keeps it within its chain of matches.
+proof fn repeats_stay_in_chains(matches: Matches, labels: [u32], followed: [u32]) {
+  spec of = matches.stand_ins.of
+
+  require labels.size == of.size, followed.size == of.size, are_within(matches.listed, of.size)
+  require follows_chains(labels, matches.listed)
+  require every listing, stand_in in of { followed[listing] == labels[stand_in] }
+
+  claim every listings: List<Size> {
+    if has_whole_chains(listings, matches) {
+      every listing, its_label in followed { listings.has(listing) == listings.has(its_label) }
+    }
+  } by {
+    prove every listing, stand_in in of { listings.has(listing) == listings.has(stand_in) }
+    prove is_closed(listings, matches.listed)
+  }
+}
