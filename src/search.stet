@@ -12,8 +12,8 @@ import ./overlap { merge_steps, shared_from }
 import ./partition { Mark }
 import ./rarity { RankedWords, ranks_match_as_words_do }
 import ./scoring { check_every_pair, score_candidates, times_matched }
-import ./search_rules { is_match, words_ascend, words_in }
-import ./similarity { Match, Threshold, are_similar, ascends, shared }
+import ./search_rules { is_match, words_in }
+import ./similarity { Match, Threshold, are_similar, ascends }
 import ./stand_ins { StandIns }
 
 // A low threshold can leave far more candidates than matches. Past this many in one task, they're

@@ -297,8 +297,5 @@ proof fn repeats_stay_in_chains(matches: Matches, labels: [u32], followed: [u32]
     if has_whole_chains(listings, matches) {
       every listing, its_label in followed { listings.has(listing) == listings.has(its_label) }
     }
-  } by {
-    prove every listing, stand_in in of { listings.has(listing) == listings.has(stand_in) }
-    prove is_closed(listings, matches.listed)
   }
 }

@@ -37,7 +37,6 @@ proof fn shared_is_mutual(a: [u32], b: [u32], a_at: Int, b_at: Int) {
 
   if a_at < a.size and b_at < b.size {
     merge_steps(a, b, a_at, b_at)
-    merge_steps(b, a, b_at, a_at)
     shared_is_mutual(a, b, a_at + Int(a[a_at] <= b[b_at]), b_at + Int(b[b_at] <= a[a_at]))
   }
 }
@@ -62,19 +61,8 @@ proof fn stand_ins_match_alike(
 
   spec for_a = matches.stand_ins.of[a]
   spec for_b = matches.stand_ins.of[b]
-  spec a_words = words_in(listings, a)
-  spec b_words = words_in(listings, b)
-  prove words_in(listings, for_a) == a_words and words_in(listings, for_b) == b_words
-  if for_a == for_b {
-    prove a_words.size > 0 and shared(a_words, b_words) == a_words.size
-    prove are_similar(a_words, b_words, threshold)
-  } else {
-    words_ascend(listings, a)
-    words_ascend(listings, b)
-    shared_is_mutual(a_words, b_words, 0, 0)
-    prove shared(a_words, b_words) == shared(b_words, a_words)
-    prove is_match(listings, for_a, for_b, threshold) == is_match(listings, a, b, threshold)
-    prove is_match(listings, for_b, for_a, threshold) == is_match(listings, a, b, threshold)
+  if for_a != for_b {
+    shared_is_mutual(words_in(listings, a), words_in(listings, b), 0, 0)
     listed_is_counted(matches.listed, Pair { first: for_a, second: for_b })
     listed_is_counted(matches.listed, Pair { first: for_b, second: for_a })
   }
@@ -100,12 +88,5 @@ proof fn search_is_exact(matches: Matches, words: RankedWords, threshold: Thresh
   } by {
     stand_ins_match_alike(matches, words, threshold, a, b)
     ranks_match_as_words_do(words, a, b, threshold)
-  }
-
-  prove every pair: Pair {
-    is_match(words.listings, pair.first, pair.second, threshold)
-      == are_similar(words.spelled(pair.first), words.spelled(pair.second), threshold)
-  } by {
-    ranks_match_as_words_do(words, pair.first, pair.second, threshold)
   }
 }
