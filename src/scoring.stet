@@ -52,11 +52,7 @@ pub fn score_candidates(
   parts = cluster(listings.count(), candidates)
   memory.release_freed()
   verdicts = score_batches(listings, spellings, parts, threshold)
-
-  // The earliest is reported, so that the message doesn't depend on the batches.
-  if verdicts.filter_map(verdict => verdict.unexpected).min() is some((second, first)) {
-    fail ScorerChanged { first, second }
-  }
+  check_verdicts(verdicts)
 
   var matches = List<List<Match>>()
   spec all = verdicts
@@ -69,6 +65,24 @@ pub fn score_candidates(
   }
 
   matches
+}
+
+// The earliest wrong score is reported, so that the message doesn't depend on the batches.
+fn check_verdicts(verdicts: [Verdict]) {
+  if verdicts.filter_map(verdict => verdict.unexpected).min() is some((second, first)) {
+    fail ScorerChanged { first, second }
+  }
+}
+
+// Fails unless Python gives these pairs the scores that the bounds rest on.
+pub fn check_pairs(listings: Rows<u32>, spellings: Rows<u8>, pairs: [Pair], threshold: Threshold) {
+  proved require are_ranked(listings)
+
+  check_verdicts(
+    tasks.map(pairs.chunks(pairs_in_batch).list(), max_tasks: python.calls_at_once(), batch => {
+      score_batch(listings, spellings, batch, threshold)
+    })
+  )
 }
 
 // Fails unless Python gives every pair in the catalog the score that the bounds rest on.

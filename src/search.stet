@@ -11,7 +11,7 @@ import ./normalizing
 import ./overlap { merge_steps, shared_from }
 import ./partition { Mark }
 import ./rarity { RankedWords, ranks_match_as_words_do }
-import ./scoring { check_every_pair, score_candidates, times_matched }
+import ./scoring { check_every_pair, check_pairs, score_candidates, times_matched }
 import ./search_rules { is_match, words_in }
 import ./similarity { Match, Threshold, are_similar, ascends }
 import ./stand_ins { StandIns }
@@ -90,7 +90,7 @@ pub fn find_matches(
 
   // Python has its say on each repeat, too. It can only agree that it matches, or stop the search.
   repeats = stand_ins.repeats()
-  _ = score_candidates(words.listings, words.spellings, [repeats], threshold)
+  check_pairs(words.listings, words.spellings, repeats, threshold)
   (listed, candidate_count) = score_in_waves(words, stand_ins, threshold, max_in_task)
   proof only_stand_ins_are_listed(listed, words, stand_ins, threshold)
   matches = Matches.of(stand_ins, listed)
