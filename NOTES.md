@@ -1,7 +1,7 @@
 # Notes
 
 ## Open questions
-- **Can tens of thousands of listings have the same description?** A placeholder such as "No description available" would do it. They all match, and every matching pair is kept, so 30,000 take 42 s and 7.4 GB, and twice as many would need four times that. For now, blank such descriptions first. The other choice is to search each different set of words once, which means reworking the search, the grouping and their proofs.
+None.
 
 ## Rules that must always hold
 1. The new search finds exactly the pairs that the old one does: none is lost, and none is added.
@@ -11,6 +11,7 @@
 5. Two listings that match are in different groups only if one of our marks stands between those groups.
 6. A group's suggested survivor is one of its own listings.
 7. No catalog with a second header gives an answer, whatever its size.
+8. The groups, survivors and matching pairs are those that scoring every pair would give, however many listings have the same words.
 
 ## Other rules
 - A score that equals the threshold doesn't match.
@@ -23,6 +24,7 @@
 - Ids are compared exactly, including case and spaces. A blank or repeated id is refused, and so is a listing that's marked as different from itself.
 - A second header is a later row that has one cell that's exactly `id` and another that's exactly `description`, in any columns. A byte-order mark at the row's start is ignored, even inside the first cell's quotes. A row with only one of the two is a listing. The message names the file and the line of the first such row.
 - A mark works in both directions, and may be repeated. Marks don't change what `--pairs` prints.
+- When groups are printed, listings that have the same set of words cost time and memory in proportion to their number, even if other listings match them and up to 1,000 marks name them.
 - A description with no words matches nothing, not even another like it.
 - The normalizer drops "and", "for", "of", "the" and "with", and counts a repeated word once. It splits only at spaces and punctuation, so it doesn't find the words in Chinese or Japanese.
 - Groups are numbered in the order of their first listings, and their rows are in catalog order.

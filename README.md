@@ -21,6 +21,8 @@ Finds the near-duplicate listings in a catalog, groups them, and suggests one of
 
 The rows go to standard output, and the summary to standard error. Staff marked the red and blue mugs as different, so they stay apart, though both match B2.
 
+"Comparisons" counts the pairs of listings that were given a score, and "saved" counts all the other pairs. When groups are printed, a listing that has the same words as an earlier one is compared with just that one, which stands in for it from then on. Marks can make several stand-ins for the same words, and each is searched. With `--pairs` every listing is searched, so there may be more comparisons. The two counts of matching pairs always include every pair, whether it was compared or not.
+
 - The catalog is CSV in UTF-8, with the columns `id` and `description`. Other columns are ignored. A second header, as in files that were joined end to end, is refused.
 - `--different FILE` reads the pairs that staff have marked, from CSV with the columns `first` and `second`. They have to be in one file, since an option that's given twice is refused.
 - `--threshold SCORE` is 0.6 by default. It's at least 0 and less than 1, with up to four places. A pair's score is the number of words in both descriptions, divided by the number in either, and the pair matches if that's above the threshold.
@@ -40,27 +42,34 @@ It uses every core, with a Python process on each. `STET_CORES` sets how many. T
 | 100,000 | 0.4 s | 83 MB |
 | 500,000 | 1.3 s, or 3.8 s on one core | 175 MB |
 | 1,000,000 | 2.9 s | 310 MB |
+| 500,000, of which 200,000 have the same words, with 1,000 marks on those | 0.8 s | 155 MB |
 
-Over half of the time goes to Python's scorer. It slows down if the threshold is low, or if no words are rare. Listings that all match each other take time and memory by the square of their number: 20,000 with the same description take 19 s and 3.4 GB, and more if a mark divides them. Very long descriptions take a lot of memory: 800 that have 1,350 words each take 530 MB.
+Over half of the time goes to Python's scorer. It slows down if the threshold is low, or if no words are rare. Very long descriptions take a lot of memory: 800 that have 1,350 words each take 530 MB.
+
+Listings that have the same words, such as a placeholder, cost in proportion to their number when groups are printed. These still cost by the square:
+- Listings that all match each other but have different words. 10,000 take 18 s and 1 GB, and more if a mark divides them.
+- Listings that nearly match each other, such as a placeholder with a different code in each. That only costs time: 50,000 take 3.5 s.
+- `--pairs` on listings that have the same words, since it prints every pair. 5,000 take 2 s and 410 MB.
+- Any run with an edited scorer (see below).
 
 bench/make_load.py writes such a catalog, and bench/measure.py measures a run. src/main.counts guides the optimizer. After a large change, take it again with `stet build --profile -- tmp/main catalog.csv --different different.csv`.
 
 ## Editing the old module
 The shortcuts only suit the Python that they were written for. So the program compares the source of `normalize` and of `score`, each with all that it uses in legacy/dedupe.py, with the fingerprints in src/known_code.stet. Even a new comment inside one of them counts as an edit. New code that runs as the module is loaded, such as a decorator, counts as an edit to both, and so does a new or changed file that's added to requirements.txt.
 - **If the normalizer was edited,** every description is normalized whole, and 500,000 listings take about 5 s. Otherwise a catalog of more than 256 listings is cut at its spaces, and Python normalizes each different piece once, keeping a number together with a unit that may follow it. That relies on the normalizer ignoring ASCII case, and having no other rule that looks across a space.
-- **If the scorer was edited,** the program says so, and has Python score every pair, which is as slow as the old search. It exits with 4 if any score isn't the one that's described above, since a new way of scoring needs new bounds.
+- **If the scorer was edited,** the program says so, and has Python score every pair, which is as slow as the old search. No listing stands in for another, so every matching pair takes memory too. It exits with 4 if any score isn't the one that's described above, since a new way of scoring needs new bounds.
 
 After an edit, a test fails and shows the new fingerprint. Only copy that in once you know that the shortcut still holds. A fingerprint doesn't cover Python itself or installed packages. The program never calls `find_duplicates`, so a rule that's added there has no effect on it.
 
 ## What's proved
 These are proved of the code that the program runs. They hold for every run that finishes without an error, and the claim on `run` in src/main.stet carries them from the files that it read to the bytes that it printed.
-- Given the words that were found for each listing, the matches are exactly the pairs that score above the threshold, each once. `--pairs` prints one row for each, and no others.
+- Given the words that were found for each listing, the matches are exactly the pairs that score above the threshold, including those that are only known through a stand-in. `--pairs` prints one row for each, and no others.
 - Every listing that was read is printed in exactly one group, with its id and description, and its group's size. Text that a spreadsheet would run as a formula gets a ' before it.
 - No two listings have the same id, and each row that's read from the marks becomes a mark on the two listings that it names. Those two are never printed in one group, even through a third.
 - Listings share a group only if a chain of matches links them, and a match is split only if a mark stands between its two groups.
 - A survivor is a member of its group, and no member has more words.
 
-**Where the proofs stop.** They don't show that the scan finds every row of the catalog and its right columns, or that the words found for a listing are those that Python gives its whole description. They say nothing about the Python, about noticing that it was edited, or about whether valid input is accepted and a run finishes. Those are only tested. The proofs take the claims of Stet's own libraries as given, such as that a row which `csv` writes reads back as its cells.
+**Where the proofs stop.** They don't show that the scan finds every row of the catalog and its right columns, that a second header is refused, or that the words found for a listing are those that Python gives its whole description. They say nothing about the Python, about noticing that it was edited, or about whether valid input is accepted and a run finishes. Those are only tested. The proofs take the claims of Stet's own libraries as given, such as that a row which `csv` writes reads back as its cells.
 
 ## What's checked on every run
 - Each score that Python returns is worked out again, and the run stops if the two differ, or fall on different sides of the threshold. That's also what makes the printed scores right.
@@ -68,6 +77,6 @@ These are proved of the code that the program runs. They hold for every run that
 - The proofs rest on a few checks that would stop the run with a panic: there's one set of words for each listing, each word gets one rank, and lists that were sized in advance are filled exactly.
 
 ## What's only tested
-The program's reading, normalizing, search and grouping are each compared on generated input with a plain, slower version, in src/plain and src/groups.stet, which has proofs of its own. The program also uses that version to read an irregular catalog, and to divide the listings that matches link across a mark. A script checks that the output for 500,000 listings is the same as the plain version's was.
+The program's reading, normalizing, search and grouping are each compared on generated input with a plain, slower version, in src/plain and src/groups.stet, which has proofs of its own. The program also uses that version to read an irregular catalog, and to divide the listings that matches link across a mark. A script checks that the output for 500,000 listings is the same as the plain version's was, apart from the groups' count of comparisons.
 
-That the old search finds the same pairs, with the same scores, is tested by running both, on generated catalogs of up to 2,000 listings, and with several edits to the old module. The whole report is compared with a model that's built on the old search. Also only tested are that the best matches are joined first, how ties are broken, the order of the rows, the counts in the summary, the options and the exit codes.
+That the old search finds the same pairs, with the same scores, is tested by running both, on generated catalogs of up to 2,000 listings, and with several edits to the old module. The whole report is compared with a model that's built on the old search. Also only tested are that the best matches are joined first, how ties are broken, that stand-ins change neither of those, what repeated descriptions cost, the order of the rows, the counts in the summary, the options and the exit codes.
