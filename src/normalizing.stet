@@ -49,7 +49,7 @@ fn find_words(catalog: Catalog) -> RankedWords {
   if is_same { ranked } else { normalize_whole(catalog, bounds) }
 }
 
-fn ask_for_words(take texts: List<Text>) -> List<Words> {
+pub fn ask_for_words(take texts: List<Text>) -> List<Words> {
   count = texts.size
   :ok(words) = Python.normalize(texts) else panic("Python answers")
   if words.size != count { panic("Python normalizes each text") }
