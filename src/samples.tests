@@ -1,9 +1,23 @@
 // Catalogs for the tests of several modules.
 import ./catalog { Catalog, of_listings }
+import ./glossary
+import ./normalizing { normalize }
 import ./plain/catalog as plain { Listing }
+import ./python
+import ./rarity { RankedWords }
+import ./variants { Variants }
 
 pub fn catalog_of(descriptions: [Text]) -> Catalog {
   of_listings(List.filled_by(descriptions.size, at => {
     Listing { id: "{at}", description: descriptions[at] }
   })).0
+}
+
+// Returns the words of some descriptions, and their variants under the rows of a variants' file.
+pub fn variants_of(descriptions: [Text], rows: Str) -> (RankedWords, Variants) {
+  python.with_workers(0, () => {
+    words = normalize(catalog_of(descriptions))
+    variants = Variants.find(glossary.parse("attribute,word,means\n{rows}"), words)
+    (words, variants)
+  })
 }
