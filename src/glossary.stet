@@ -24,11 +24,11 @@ Problem is Shown {
   fn text(self) -> LogLine {
     match self {
       :missing_column(column) => "there's no column named {column}"
-      :blank_attribute => "attribute: can't be blank"
-      :not_one_word(column, count) => "{column}: must give one word, but gives {count}"
-      :bad_unit => "word: a unit must be # and then letters from a to z"
-      :unit_with_means => "means: must be empty for a unit"
-      :contradiction(word) => "{word} already has another attribute or value"
+      :blank_attribute => "the attribute is blank"
+      :not_one_word(column, count) => "the {column} cell must give one word, but gives {count}"
+      :bad_unit => "a unit must be # and then letters from a to z"
+      :unit_with_means => "the means cell must be empty for a unit"
+      :contradiction(word) => "an earlier row gives {word} another attribute or value"
     }
   }
 }

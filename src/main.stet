@@ -1,4 +1,4 @@
-// duplicates CATALOG [--different FILE] [--threshold SCORE] [--pairs]
+// duplicates CATALOG [--different FILE] [--variants FILE] [--threshold SCORE] [--pairs]
 //
 // Prints a catalog's groups of near-duplicate listings as CSV, and a summary on standard error.
 import cli
@@ -7,6 +7,7 @@ import csv
 import io
 import system
 import ./catalog { Catalog, Ids }
+import ./glossary { Glossary }
 import ./group_rules
 import ./grouping { group_listings }
 import ./partition { Mark }
@@ -16,18 +17,24 @@ import ./report
 import ./rows { Rows }
 import ./search { Search }
 import ./similarity { Threshold }
+import ./variants { Variants }
 
 // Groups the near-duplicate listings in a CSV file that has the columns id and description.
 data Options {
   catalog: cli.File,
   different: cli.File?,  // pairs of ids to keep apart, in CSV with the columns first and second
+  // words that tell variants apart, in CSV with the columns attribute, word and optionally means
+  variants: cli.File?,
   // two listings match if they share more than this part of their words
   threshold: Threshold = 0.6,
   pairs: Bool,  // print the matching pairs in place of the groups
 }
 
 Options is cli.Cli {
-  catalog as "CATALOG", different as "-d --different FILE", threshold as "-t --threshold SCORE"
+  catalog as "CATALOG",
+  different as "-d --different FILE",
+  variants as "--variants FILE",
+  threshold as "-t --threshold SCORE"
 }
 
 table Cause      | exit_code: u8 {
@@ -53,6 +60,11 @@ fn read_marks(file: cli.File, known: Catalog, ids: Ids) -> List<Mark> {
   known.parse_marks(ids, text) catch e {
     fail Failure { cause: :bad_input, message: "{file}: {e}" }
   }
+}
+
+fn read_glossary(file: cli.File) -> Glossary {
+  text = read_text(file)
+  glossary.parse(text) catch e { fail Failure { cause: :bad_input, message: "{file}: {e}" } }
 }
 
 // Whether this is the catalog that was named, with a mark for each row of the marks' file.
@@ -118,9 +130,11 @@ spec fn has_printed_answer(options: Options, known: Catalog, marks: [Mark]) -> B
         found.matches.stand_ins.are_all_own()
           and report.shows_pairs(output, known, found.matches.listed)
       } else {
-        any groups: Rows<u32> {
-          group_rules.all_hold(groups, known.count(), found.matches, marks)
-            and report.shows_groups(output, known, found.words.listings, groups)
+        any variants: Variants {
+          any groups: Rows<u32> {
+            group_rules.all_hold(groups, known.count(), found.matches, marks)
+              and report.shows_groups(output, known, found.words.listings, variants, groups)
+          }
         }
       }
   }
@@ -133,11 +147,18 @@ fn run(options: Options) {
     }
   }
 
-  (known, marks, found) = python.with_workers(workers_to_start(options.catalog), () => {
+  (known, marks, terms, found) = python.with_workers(workers_to_start(options.catalog), () => {
     (known, marks) = read_input(options)
+    terms = options.variants.map(file => read_glossary(file))
     found = find_matches(known, marks, options)
-    (known, marks, found)
+    (known, marks, terms, found)
   })
+
+  variants = if terms is some(given) {
+    Variants.find(given, found.words)
+  } else {
+    Variants.not_given()
+  }
 
   groups = group_listings(found.matches, marks)
   summary = report.summary(found, groups)
@@ -145,7 +166,7 @@ fn run(options: Options) {
     if options.pairs {
       report.print_pairs(known, found.matches.listed)
     } else {
-      report.print_groups(known, found.words.listings, groups)
+      report.print_groups(known, found.words.listings, variants, groups)
     }
   } catch e {
     fail Failure { cause: :output_lost, message: "the output is incomplete: {e}" }

@@ -280,3 +280,61 @@ test "lost output is reported" with scenarios {
     expect process.wait_for_exit(1m) == 3
   })
 }
+
+const variants_header = "group,size,survivor,id,description,variant\n"
+
+test "each row has its listing's values, even if the variants' file has no rows" with scenarios {
+  with_tool(() => {
+    write_file("catalog.csv", "id,description\nA1,Red mug 350 ml\nA2,Steel kettle\n")
+    write_file("variants.csv", "attribute,word\nsize,#ml\ncolor,red\n")
+    expect run_command("catalog.csv --variants variants.csv").stdout
+      == "{variants_header}1,1,A1,A1,Red mug 350 ml,size:350ml color:red\n2,1,A2,A2,Steel kettle,\n"
+
+    write_file("variants.csv", "attribute,word\n")
+    expect run_command("catalog.csv --variants variants.csv").stdout
+      == "{variants_header}1,1,A1,A1,Red mug 350 ml,\n2,1,A2,A2,Steel kettle,\n"
+  })
+}
+
+test "an attribute can't run as a formula" with scenarios {
+  with_tool(() => {
+    write_file("catalog.csv", "id,description\nA1,Red mug\n")
+    write_file("variants.csv", "attribute,word\n=A2,red\n")
+    expect run_command("catalog.csv --variants variants.csv").stdout
+      == variants_header + `"1","1","A1","A1","Red mug","'=A2:red"` + "\n"
+  })
+}
+
+test "a variants' file with a mistake is refused, with its name and the line" with scenarios {
+  (text, message) = each(
+    (
+      "attribute,word\ncolor,red\ncolor,navy blue\n",
+      "the word cell must give one word, but gives 2, on line 3",
+    ),
+    (
+      "attribute,word,means\ncolor,orange,\nsize,#ml,\nflavor,ORANGE,\n",
+      "an earlier row gives orange another attribute or value, on line 4",
+    ),
+    ("attribute,means\n", "there's no column named word, on line 1"),
+    (
+      "attribute,word\ncolor,red,\n",
+      "a row has a different number of cells than the header, on line 2",
+    ),
+  )
+
+  with_tool(() => {
+    write_file("variants.csv", text)
+    expect run_command("mugs.csv --variants variants.csv{each("", " --pairs")}")
+      == refusal(1, "variants.csv: {message}")
+  })
+}
+
+test "a variants' file has to be readable, and there can only be one" with scenarios {
+  with_tool(() => {
+    expect run_command("mugs.csv --variants variants.csv")
+      == refusal(2, "\"variants.csv\": no such file or folder")
+    write_file("variants.csv", "attribute,word\n")
+    expect run_command("mugs.csv --variants variants.csv --variants variants.csv")
+      == refusal(2, "--variants was given twice (see --help)")
+  })
+}

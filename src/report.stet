@@ -11,6 +11,7 @@ import ./search_rules { words_in }
 import ./sheet { Row, Sheet, is_csv_of, row_of, texts_join }
 import ./similarity { Match }
 import ./survivor
+import ./variants { Variants }
 
 // The rows are written a page at a time on all cores, and printed a few pages at a time.
 const rows_in_page = 1024
@@ -21,6 +22,7 @@ pub spec fn shows_groups(
   output: [u8],
   catalog: Catalog,
   words: Rows<u32>,
+  variants: Variants,
   groups: Rows<u32>,
 ) -> Bool {
   opaque
@@ -29,7 +31,8 @@ pub spec fn shows_groups(
     are_survivors(survivors, groups, words)
       and is_csv_of(
         output,
-        [row_of(groups_header)] + group_rows(catalog, groups, survivors, groups.count()),
+        [row_of(groups_header(variants))]
+          + group_rows(catalog, variants, groups, survivors, groups.count()),
       )
   }
 }
@@ -44,17 +47,24 @@ spec fn are_survivors(survivors: [u32], groups: Rows<u32>, words: Rows<u32>) -> 
 }
 
 // The rows of the first `count` groups.
-spec fn group_rows(catalog: Catalog, groups: Rows<u32>, survivors: [u32], count: Int) -> List<Row> {
+spec fn group_rows(
+  catalog: Catalog,
+  variants: Variants,
+  groups: Rows<u32>,
+  survivors: [u32],
+  count: Int,
+) -> List<Row> {
   opaque
 
   range_list(0, count).flat_map(
     group => words_in(groups, group)
-      .map(member => member_row(catalog, groups, survivors, group, member))
+      .map(member => member_row(catalog, variants, groups, survivors, group, member))
   )
 }
 
 spec fn member_row(
   catalog: Catalog,
+  variants: Variants,
   groups: Rows<u32>,
   survivors: [u32],
   group: Int,
@@ -69,7 +79,7 @@ spec fn member_row(
       catalog.id_value(survivors.get(group) else 0),
       catalog.id_value(member),
       catalog.description_value(member),
-    ],
+    ] + if variants.are_given { [variants.description(variants.stated_by(member))] } else { [] },
   }
 }
 
@@ -99,16 +109,21 @@ spec fn pair_row(catalog: Catalog, pair: Match) -> Row {
   }
 }
 
-const groups_header: List<Text> = ["group", "size", "survivor", "id", "description"]
+const group_columns: List<Text> = ["group", "size", "survivor", "id", "description"]
+const variant_columns: List<Text> = group_columns + ["variant"]
 const pairs_header: List<Text> = ["first", "second", "score"]
 
-pub fn print_groups(catalog: Catalog, words: Rows<u32>, groups: Rows<u32>) {
+fn groups_header(variants: Variants) -> [Text] {
+  if variants.are_given { variant_columns } else { group_columns }
+}
+
+pub fn print_groups(catalog: Catalog, words: Rows<u32>, variants: Variants, groups: Rows<u32>) {
   claim if succeeds {
-    io.printed() is some(output) and shows_groups(output, catalog, words, groups)
+    io.printed() is some(output) and shows_groups(output, catalog, words, variants, groups)
   }
 
   survivors = choose_survivors(groups, words)
-  print_table(groups_header, catalog, :groups(groups, survivors))
+  print_table(groups_header(variants), catalog, :groups(variants, groups, survivors))
 }
 
 fn choose_survivors(groups: Rows<u32>, words: Rows<u32>) -> List<u32> {
@@ -135,20 +150,21 @@ fn sort_matches(take matches: List<List<Match>>) -> List<Match> {
   in_order
 }
 
-type Body = groups(read Rows<u32>, survivors: [u32]) | pairs([Match])
+type Body = groups(read Variants, read Rows<u32>, survivors: [u32]) | pairs([Match])
 
 spec fn Body.rows(self, catalog: Catalog) -> List<Row> {
   opaque
 
   match self {
-    :groups(groups, survivors) => group_rows(catalog, groups, survivors, groups.count())
+    :groups(variants, groups, survivors) =>
+      group_rows(catalog, variants, groups, survivors, groups.count())
     :pairs(matches) => pair_rows(catalog, matches)
   }
 }
 
 fn Body.row_count(self) -> Size {
   match self {
-    :groups(groups, _) => groups.items.size
+    :groups(_, groups, _) => groups.items.size
     :pairs(matches) => matches.size
   }
 }
@@ -157,7 +173,8 @@ fn Body.page(self, catalog: Catalog, from: Size, to: Size) -> List<u8> {
   claim from <= to <= @rows(catalog).size and is_csv_of(result, @rows(catalog)[from..to])
 
   match self {
-    :groups(groups, survivors) => groups_page(catalog, groups, survivors, from, to)
+    :groups(variants, groups, survivors) =>
+      groups_page(catalog, variants, groups, survivors, from, to)
     :pairs(matches) => pairs_page(catalog, matches, from, to)
   }
 }
@@ -170,8 +187,8 @@ fn print_table(header: [Text], catalog: Catalog, body: Body) {
 
   row_count = body.row_count()
   prove row_count == rows.size by {
-    if body is :groups(groups, survivors) {
-      rows_follow_items(catalog, groups, survivors, groups.count())
+    if body is :groups(variants, groups, survivors) {
+      rows_follow_items(catalog, variants, groups, survivors, groups.count())
     }
   }
 
@@ -226,6 +243,7 @@ fn pairs_page(catalog: Catalog, matches: [Match], from: Size, to: Size) -> List<
 // Writes the rows of the listings in `groups.items[from..to]`.
 fn groups_page(
   catalog: Catalog,
+  variants: Variants,
   groups: Rows<u32>,
   survivors: [u32],
   from: Size,
@@ -233,14 +251,15 @@ fn groups_page(
 ) -> List<u8> {
   require from <= to <= groups.items.size
 
-  spec all_rows = group_rows(catalog, groups, survivors, groups.count())
+  spec all_rows = group_rows(catalog, variants, groups, survivors, groups.count())
   claim to <= all_rows.size and is_csv_of(result, all_rows[from..to])
 
-  proof rows_follow_items(catalog, groups, survivors, groups.count())
-  var sheet = Sheet.new(), cells = List<Text>.filled(5, "")
+  proof rows_follow_items(catalog, variants, groups, survivors, groups.count())
+  width = groups_header(variants).size
+  var sheet = Sheet.new(), cells = List<Text>.filled(width, "")
   var group = groups.starts.partition_point(start => start <= from) - 1, at = from
   while at < to {
-    invariant from <= at <= to and cells.size == 5 and sheet.rows == all_rows[from..at]
+    invariant from <= at <= to and cells.size == width and sheet.rows == all_rows[from..at]
     invariant at == to
       or 0 <= group < groups.count() and groups.starts[group] <= at <= groups.starts[group + 1]
 
@@ -251,12 +270,15 @@ fn groups_page(
     spec group_cells = cells
     end = min(groups.starts[group + 1], to)
     for row in at..end {
-      invariant cells.size == 5 and every column in 0..3 { cells[column] == group_cells[column] }
+      invariant cells.size == width
+        and every column in 0..3 { cells[column] == group_cells[column] }
 
       catalog.prefetch_in(groups.items, row)
       set_value(edit cells[3], catalog.id(groups.items[row]))
       set_value(edit cells[4], catalog.description(groups.items[row]))
-      prove row_of(cells) == member_row(catalog, groups, survivors, group, groups.items[row])
+      if variants.are_given { variants.describe(groups.items[row], edit cells[5]) }
+      prove row_of(cells)
+        == member_row(catalog, variants, groups, survivors, group, groups.items[row])
 
       sheet.write_row(cells)
     }

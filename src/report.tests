@@ -37,7 +37,7 @@ fn expect_same_as_plain(texts: [Text], page_break: Size) {
   expected = plain_rows(listings, groups)
   middle = page_break % (listings.size + 1)
   for (from, to) in [(0, middle), (middle, listings.size)] {
-    expect groups_page(catalog, Rows.of(groups), survivors, from, to)
+    expect groups_page(catalog, Variants.not_given(), Rows.of(groups), survivors, from, to)
       == expected[from..to].flatten()
   }
 }

@@ -15,20 +15,26 @@ proof fn page_is_added(output: [u8], header: Row, rows: [Row], from: Int, to: In
 }
 
 // The row at each position is that of the listing at the same position in `groups.items`.
-proof fn rows_follow_items(catalog: Catalog, groups: Rows<u32>, survivors: [u32], count: Int) {
+proof fn rows_follow_items(
+  catalog: Catalog,
+  variants: Variants,
+  groups: Rows<u32>,
+  survivors: [u32],
+  count: Int,
+) {
   require 0 <= count <= groups.count()
   decreases count
 
-  spec rows = group_rows(catalog, groups, survivors, count)
+  spec rows = group_rows(catalog, variants, groups, survivors, count)
   claim rows.size == groups.starts[count]
   claim every group in 0..count {
     every at in groups.starts[group]..groups.starts[group + 1] {
-      rows[at] == member_row(catalog, groups, survivors, group, groups.items[at])
+      rows[at] == member_row(catalog, variants, groups, survivors, group, groups.items[at])
     }
   }
 
   if count > 0 {
-    rows_follow_items(catalog, groups, survivors, count - 1)
+    rows_follow_items(catalog, variants, groups, survivors, count - 1)
     spec members = words_in(groups, count - 1)
     prove members == groups.items[groups.starts[count - 1]..groups.starts[count]]
   }
