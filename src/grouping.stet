@@ -13,6 +13,7 @@ import ./matches { Matches }
 import ./partition { Mark }
 import ./rows { Dealer, Rows, count_by_pieces, items_are_rows }
 import ./similarity { Match }
+import ./values { Value }
 
 // This only divides the work between cores.
 const part_count = 16
@@ -294,7 +295,7 @@ fn label_part(
   placed_marks = marks
     .filter(mark => layout.part_of[mark.first] == part)
     .map(mark => Mark { first: place[mark.first], second: place[mark.second] })
-  places = label_listings(members.size, in_order, placed_marks)
+  places = label_listings(members.size, in_order, placed_marks, members.map(_ => List<Value>()))
   labels = places.map(at => members[at])
   proof part_is_labeled(layout, part, matches, marks, in_order, placed_marks, places, labels)
   labels

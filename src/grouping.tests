@@ -1,12 +1,14 @@
 import random
 import ./groups { form_groups }
+import ./samples { no_values }
 import ./stand_ins { StandIns }
 
 fn expect_same_as_plain(size: Size, matches: [Match], marks: [Mark]) {
   in_order = matches.sorted_by(pair => (pair.first, pair.second))
   listed = matches.chunks(3).map(batch => copy batch)
   expect group_listings(Matches.of(StandIns.own(size), listed), marks).lists()
-    == form_groups(size, in_order, marks).map(group => group.map(listing => u32(listing)))
+    == form_groups(size, in_order, marks, no_values(size))
+      .map(group => group.map(listing => u32(listing)))
 }
 
 type Position = Int where 0 <= it < 9
@@ -76,7 +78,7 @@ test "the stand-ins' matches give the same groups and counts as all the matches"
   listed = all.filter(pair => [pair.first, pair.second].all(at => stand_ins.of[at] == at))
   matches = Matches.of(stand_ins, [listed])
 
-  expected = form_groups(sets.size, all, marks)
+  expected = form_groups(sets.size, all, marks, no_values(sets.size))
   expect group_listings(matches, marks).lists() == expected.map(group => group.map(at => u32(at)))
 
   group_of = List.filled_by(

@@ -1,6 +1,7 @@
-// Forms the groups from the matches and the staff's marks.
-import ./partition { Mark, Partition, has_mark_between }
+// Forms the groups from the matches, the staff's marks and the values that the listings state.
+import ./partition { Mark, Partition, must_stay_apart, separates_conflicts }
 import ./similarity { Match }
+import ./values { Value, are_in_order, conflict }
 
 pub spec fn are_together(groups: [List<Size>], a: Size, b: Size) -> Bool {
   any group in groups { group.has(a) and group.has(b) }
@@ -12,7 +13,13 @@ pub spec fn is_closed(listings: [Size], matches: [Match]) -> Bool {
 }
 
 // Returns the groups of the listings from 0 up to `size`. Groups and members are in catalog order.
-pub fn form_groups(size: Size, matches: [Match], marks: [Mark]) -> List<List<Size>> {
+pub fn form_groups(
+  size: Size,
+  matches: [Match],
+  marks: [Mark],
+  stated: [List<Value>],
+) -> List<List<Size>> {
+  proved require stated.size == size, every values in stated { are_in_order(values) }
   proved require every pair in matches { pair.first < size and pair.second < size }
   proved require every mark in marks { mark.first < size and mark.second < size }
 
@@ -25,14 +32,29 @@ pub fn form_groups(size: Size, matches: [Match], marks: [Mark]) -> List<List<Siz
   // Two listings that are marked as different never share a group.
   claim every mark in marks { not are_together(result, mark.first, mark.second) }
 
-  // Only a mark keeps a match apart.
-  claim every pair in matches {
-    are_together(result, pair.first, pair.second) or any mark in marks {
-      are_together(result, mark.first, pair.first)
-          and are_together(result, mark.second, pair.second)
-        or are_together(result, mark.first, pair.second)
-          and are_together(result, mark.second, pair.first)
+  // Nor do two that conflict.
+  claim every a in 0..size {
+    every b in 0..size {
+      not (conflict(stated[a], stated[b]) and are_together(result, a, b))
     }
+  }
+
+  // Only a mark or a conflict keeps a match apart.
+  claim every pair in matches {
+    are_together(result, pair.first, pair.second)
+      or (any mark in marks {
+        are_together(result, mark.first, pair.first)
+            and are_together(result, mark.second, pair.second)
+          or are_together(result, mark.first, pair.second)
+            and are_together(result, mark.second, pair.first)
+      })
+      or any a in 0..size {
+        any b in 0..size {
+          are_together(result, a, pair.first)
+            and are_together(result, b, pair.second)
+            and conflict(stated[a], stated[b])
+        }
+      }
   }
 
   // Only a chain of matches puts listings together: no group reaches out of a set that no match
@@ -47,14 +69,14 @@ pub fn form_groups(size: Size, matches: [Match], marks: [Mark]) -> List<List<Siz
     }
   }
 
-  gather(label_listings(size, matches, marks))
+  gather(label_listings(size, matches, marks, stated))
 }
 
-pub spec fn is_settled(pair: Match, marks: [Mark], labels: [Size]) -> Bool {
+pub spec fn is_settled(pair: Match, marks: [Mark], stated: [List<Value>], labels: [Size]) -> Bool {
   pair.first < labels.size
     and pair.second < labels.size
     and (labels[pair.first] == labels[pair.second]
-      or has_mark_between(marks, labels, labels[pair.first], labels[pair.second]))
+      or must_stay_apart(marks, stated, labels, labels[pair.first], labels[pair.second]))
 }
 
 pub spec fn follows_matches(labels: [Size], matches: [Match]) -> Bool {
@@ -66,21 +88,28 @@ pub spec fn follows_matches(labels: [Size], matches: [Match]) -> Bool {
 }
 
 // Gives each listing a label, which is the same for all the listings in a group.
-pub fn label_listings(size: Size, matches: [Match], marks: [Mark]) -> List<Size> {
+pub fn label_listings(
+  size: Size,
+  matches: [Match],
+  marks: [Mark],
+  stated: [List<Value>],
+) -> List<Size> {
+  proved require stated.size == size, every values in stated { are_in_order(values) }
   proved require every pair in matches { pair.first < size and pair.second < size }
   proved require every mark in marks { mark.first < size and mark.second < size }
   claim result.size == size and follows_matches(result, matches)
   claim every mark in marks { result[mark.first] != result[mark.second] }
-  claim every pair in matches { is_settled(pair, marks, result) }
+  claim separates_conflicts(result, stated)
+  claim every pair in matches { is_settled(pair, marks, stated, result) }
 
-  // A listing that matches both sides of a mark goes to the side that it's more like.
+  // A listing that matches both sides of a mark or a conflict goes to the side that it's more like.
   best_first = matches.sorted_by(pair => -pair.score)
-  var grouped = Partition.new(size, marks)
+  var grouped = Partition.new(size, marks, stated)
   for at, pair in best_first {
     // A label only spreads along a match, so each listing is linked to the one that names its
     // group.
     invariant follows_matches(grouped.labels, matches)
-    invariant every done in best_first[..at] { is_settled(done, marks, grouped.labels) }
+    invariant every done in best_first[..at] { is_settled(done, marks, stated, grouped.labels) }
 
     grouped.join_if_allowed(pair.first, pair.second)
   }

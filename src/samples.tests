@@ -5,6 +5,7 @@ import ./normalizing { normalize }
 import ./plain/catalog as plain { Listing }
 import ./python
 import ./rarity { RankedWords }
+import ./values { Value }
 import ./variants { Variants }
 
 pub fn catalog_of(descriptions: [Text]) -> Catalog {
@@ -21,3 +22,5 @@ pub fn variants_of(descriptions: [Text], rows: Str) -> (RankedWords, Variants) {
     (words, variants)
   })
 }
+
+pub fn no_values(size: Size) -> List<List<Value>> { List.filled(size, List<Value>()) }

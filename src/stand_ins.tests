@@ -1,4 +1,5 @@
 import ./groups { form_groups }
+import ./samples { no_values }
 import ./similarity { Match }
 
 const size = 9
@@ -36,7 +37,7 @@ test "the stand-ins are the first listings of the groups that the perfect matche
   marks = marks_on(different)
   listings = Rows.of<u32>(has_other_words.map(is_other => if is_other { [3] } else { [3, 5] }))
   stand_ins = StandIns.choose(listings, marks)
-  for group in form_groups(size, matches, marks) {
+  for group in form_groups(size, matches, marks, no_values(size)) {
     for member in group { expect stand_ins.of[member] == group[0] }
   }
 }

@@ -22,3 +22,29 @@ pub fn put_in_order(edit values: List<Value>) {
   values.sort()
   values.dedup()
 }
+
+pub spec fn states(values: [Value], attribute: u32) -> Bool {
+  any value in values { value.attribute == attribute }
+}
+
+// Whether both state some attribute, and their sets of values for it aren't equal.
+pub spec fn conflict(a: [Value], b: [Value]) -> Bool {
+  (any value in a { states(b, value.attribute) and not b.has(value) })
+    or any value in b { states(a, value.attribute) and not a.has(value) }
+}
+
+pub fn are_in_conflict(a: [Value], b: [Value]) -> Bool {
+  proved require are_in_order(a), are_in_order(b)
+  claim result == conflict(a, b)
+
+  a.any(value => rules_out(b, value)) or b.any(value => rules_out(a, value))
+}
+
+fn rules_out(values: [Value], value: Value) -> Bool {
+  proved require are_in_order(values)
+  claim result == (states(values, value.attribute) and not values.has(value))
+
+  at = values.partition_point(other => other < value)
+  if at < values.size and values[at].attribute == value.attribute { return values[at] != value }
+  at > 0 and values[at - 1].attribute == value.attribute
+}

@@ -226,7 +226,7 @@ proof fn part_is_labeled(
       and places[mark.first] != places[mark.second]
   }
 
-  require every pair in placed_matches { is_settled(pair, placed_marks, places) }
+  require every pair in placed_matches { is_settled(pair, placed_marks, [], places) }
 
   claim layout.separates(part, labels, marks)
   claim layout.settles(part, labels, matches, marks)
