@@ -2,13 +2,21 @@
 import ./matches { Matches }
 import ./partition { Mark }
 import ./rows { Rows }
+import ./variants { Variants }
 
-pub spec fn all_hold(groups: Rows<u32>, size: Size, matches: Matches, marks: [Mark]) -> Bool {
+pub spec fn all_hold(
+  groups: Rows<u32>,
+  size: Size,
+  matches: Matches,
+  marks: [Mark],
+  variants: Variants,
+) -> Bool {
   opaque
 
   has_each_once(groups, size)
     and keeps_marks_apart(groups, marks)
-    and splits_only_at_marks(groups, matches, marks)
+    and keeps_conflicts_apart(groups, size, variants)
+    and splits_only_with_cause(groups, matches, marks, variants)
     and joins_only_by_chains(groups, size, matches)
 }
 
@@ -30,14 +38,51 @@ pub spec fn keeps_marks_apart(groups: Rows<u32>, marks: [Mark]) -> Bool {
   every mark in marks { not are_together(groups, mark.first, mark.second) }
 }
 
-// Only a mark between their two groups keeps the listings of a match apart.
-pub spec fn splits_only_at_marks(groups: Rows<u32>, matches: Matches, marks: [Mark]) -> Bool {
+// Two listings that conflict never share a group.
+pub spec fn keeps_conflicts_apart(groups: Rows<u32>, size: Size, variants: Variants) -> Bool {
+  every a in 0..size {
+    every b in 0..size {
+      not (variants.have_conflict(a, b) and are_together(groups, a, b))
+    }
+  }
+}
+
+// Only a mark or a conflict between their two groups keeps the listings of a match apart.
+pub spec fn splits_only_with_cause(
+  groups: Rows<u32>,
+  matches: Matches,
+  marks: [Mark],
+  variants: Variants,
+) -> Bool {
   every a in 0..matches.listing_count() {
     every b in 0..matches.listing_count() {
-      not matches.has(a, b) or are_together(groups, a, b) or any mark in marks {
-        are_together(groups, mark.first, a) and are_together(groups, mark.second, b)
-          or are_together(groups, mark.first, b) and are_together(groups, mark.second, a)
-      }
+      not matches.has(a, b)
+        or are_together(groups, a, b)
+        or has_mark_between(groups, marks, a, b)
+        or has_conflict_between(groups, matches.listing_count(), variants, a, b)
+    }
+  }
+}
+
+spec fn has_mark_between(groups: Rows<u32>, marks: [Mark], a: Int, b: Int) -> Bool {
+  any mark in marks {
+    are_together(groups, mark.first, a) and are_together(groups, mark.second, b)
+      or are_together(groups, mark.first, b) and are_together(groups, mark.second, a)
+  }
+}
+
+spec fn has_conflict_between(
+  groups: Rows<u32>,
+  size: Size,
+  variants: Variants,
+  a: Int,
+  b: Int,
+) -> Bool {
+  any with_a in 0..size {
+    any with_b in 0..size {
+      are_together(groups, with_a, a)
+        and are_together(groups, with_b, b)
+        and variants.have_conflict(with_a, with_b)
     }
   }
 }

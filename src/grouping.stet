@@ -1,53 +1,57 @@
 // Forms the same groups as groups.stet, faster. The order of the joins only matters where a chain
-// of matches links the two sides of a mark. So this links every match, and then has groups.stet
-// divide just those sets of listings.
+// of matches links the two sides of a mark, or listings whose values differ. So this links every
+// match, and then has groups.stet divide just those sets of listings.
 part proofs/grouping
 
 import parallel
 import ./group_rules {
-  are_together, has_each_once, has_whole_chains, joins_only_by_chains, keeps_marks_apart,
-  splits_only_at_marks,
+  are_together, has_each_once, has_whole_chains, joins_only_by_chains, keeps_conflicts_apart,
+  keeps_marks_apart, splits_only_with_cause,
 }
 import ./groups { follows_matches, is_settled, label_listings }
 import ./matches { Matches }
-import ./partition { Mark }
+import ./partition { Mark, separates_conflicts }
 import ./rows { Dealer, Rows, count_by_pieces, items_are_rows }
 import ./similarity { Match }
 import ./values { Value }
+import ./variants { Variants }
 
 // This only divides the work between cores.
 const part_count = 16
 
 // Returns the groups of all the listings. Groups and members are in catalog order.
-pub fn group_listings(matches: Matches, marks: [Mark]) -> Rows<u32> {
-  proved require matches.stand_ins.keep_apart(marks)
+pub fn group_listings(matches: Matches, marks: [Mark], variants: Variants) -> Rows<u32> {
+  proved require matches.stand_ins.keep_apart(marks), variants.are_alike(matches.stand_ins.of)
   claim has_each_once(result, matches.listing_count())
   claim keeps_marks_apart(result, marks)
-  claim splits_only_at_marks(result, matches, marks)
+  claim keeps_conflicts_apart(result, matches.listing_count(), variants)
+  claim splits_only_with_cause(result, matches, marks, variants)
   claim joins_only_by_chains(result, matches.listing_count(), matches)
 
   // A repeat hands its marks to its stand-in, and goes wherever that does.
   stand_in_of = matches.stand_ins.of
   handed =
     marks.map(mark => Mark { first: stand_in_of[mark.first], second: stand_in_of[mark.second] })
-  labels = label(matches.listing_count(), matches.listed, handed)
+  labels = label(matches.listing_count(), matches.listed, handed, variants)
   followed = stand_in_of.map(stand_in => labels[stand_in])
   proof repeats_stay_in_chains(matches, labels, followed)
   collect(followed)
 }
 
 // Labels each listing with a member of its group, which is the same for the whole group.
-fn label(size: Size, matches: [List<Match>], marks: [Mark]) -> List<u32> {
+fn label(size: Size, matches: [List<Match>], marks: [Mark], variants: Variants) -> List<u32> {
   proved require are_within(matches, size), are_marks_within(marks, size)
   claim result.size == size and follows_chains(result, matches)
   claim separates(result, marks)
-  claim settles(result, matches, marks)
+  claim has_no_conflict(result, variants)
+  claim settles(result, matches, marks, variants)
 
   firsts = link(size, matches)
   contested = marks.filter(mark => firsts[mark.first] == firsts[mark.second])
-  if contested.is_empty() { return firsts }
+  unlike = variants.find_unlike(firsts)
+  if contested.is_empty() and unlike.is_empty() { return firsts }
 
-  labels = divide(firsts, matches, contested)
+  labels = divide(firsts, matches, contested, variants, unlike)
   prove every mark in marks { not agree(labels, mark.first, mark.second) } by {
     labels_stay_in_sets(labels, firsts, matches, mark.first, mark.second)
   }
@@ -181,20 +185,32 @@ inline fn root(edit parents: [u32], listing: u32, roots: ProofOnly<List<u32>>) -
   at
 }
 
-// Divides each linked set that has a mark inside it, and returns every listing's label.
-fn divide(firsts: [u32], matches: [List<Match>], marks: [Mark]) -> List<u32> {
+// Divides each linked set that has a mark inside it, or a listing that's `unlike` its first.
+// Returns every listing's label.
+fn divide(
+  firsts: [u32],
+  matches: [List<Match>],
+  marks: [Mark],
+  variants: Variants,
+  unlike: [Size],
+) -> List<u32> {
   proved require are_within(matches, firsts.size), are_marks_within(marks, firsts.size)
   proved require follows_chains(firsts, matches), every batch in matches { joins(firsts, batch) }
   proved require every mark in marks { firsts[mark.first] == firsts[mark.second] }
+  proved require every listing, first in firsts {
+    unlike.has(listing) or variants.stated_by(listing) == variants.stated_by(first)
+  }
+
   claim result.size == firsts.size and follows_chains(result, matches)
   claim separates(result, marks)
-  claim settles(result, matches, marks)
+  claim has_no_conflict(result, variants)
+  claim settles(result, matches, marks, variants)
 
-  layout = Layout.of(choose_parts(firsts, marks))
+  layout = Layout.of(choose_parts(firsts, marks.map(mark => mark.first) + unlike))
   matches_in = deal_matches(layout, matches)
   all_matches: ProofOnly<List<List<Match>>> = proof_only(matches)
   labels_in = parallel.filled_by(part_count, part => {
-    label_part(layout, part, matches_in[part], marks, all_matches)
+    label_part(layout, part, matches_in[part], marks, variants, all_matches)
   })
 
   labels = List.filled_by(firsts.size, listing => {
@@ -202,22 +218,22 @@ fn divide(firsts: [u32], matches: [List<Match>], marks: [Mark]) -> List<u32> {
     if part < part_count { labels_in[part][layout.place[listing]] } else { firsts[listing] }
   })
 
-  proof parts_are_combined(layout, firsts, matches, marks, labels_in, labels)
+  proof parts_are_combined(layout, firsts, matches, marks, variants, labels_in, labels)
   labels
 }
 
-// Gives each linked set that has a mark to one part. The rest are in `part_count`, which is no
-// part.
-fn choose_parts(firsts: [u32], marks: [Mark]) -> List<u8> {
+// Gives each linked set that has one of the `listings` to one part. The rest are in `part_count`,
+// which is no part.
+fn choose_parts(firsts: [u32], listings: [Size]) -> List<u8> {
   claim result.size == firsts.size
-  claim every mark in marks { mark.first < result.size and result[mark.first] < part_count }
+  claim every listing in listings { listing < result.size and result[listing] < part_count }
   claim every a in 0..firsts.size {
     every b in 0..firsts.size { firsts[a] != firsts[b] or result[a] == result[b] }
   }
 
   var part_of_set = List.filled(firsts.size, u8(part_count))
-  for mark in marks {
-    part_of_set[firsts[mark.first]] = u8(firsts[mark.first] % part_count)
+  for listing in listings {
+    part_of_set[firsts[listing]] = u8(firsts[listing] % part_count)
   }
 
   firsts.map(first => part_of_set[first])
@@ -279,12 +295,14 @@ fn label_part(
   part: Size,
   its_matches: [Match],
   marks: [Mark],
+  variants: Variants,
   matches: ProofOnly<List<List<Match>>>,
 ) -> List<u32> {
   proved require part < part_count, layout.cuts_nothing(matches, marks)
   proved require identical(its_matches, layout.matches_in(part, matches))
   claim layout.separates(part, result, marks)
-  claim layout.settles(part, result, matches, marks)
+  claim layout.has_no_conflict(part, result, variants)
+  claim layout.settles(part, result, matches, marks, variants)
   claim layout.follows_chains(part, result, matches)
 
   (members, place) = (layout.members[part], layout.place)
@@ -295,8 +313,11 @@ fn label_part(
   placed_marks = marks
     .filter(mark => layout.part_of[mark.first] == part)
     .map(mark => Mark { first: place[mark.first], second: place[mark.second] })
-  places = label_listings(members.size, in_order, placed_marks, members.map(_ => List<Value>()))
+  stated = members.map(member => variants.of(member).list())
+  places = label_listings(members.size, in_order, placed_marks, stated)
   labels = places.map(at => members[at])
-  proof part_is_labeled(layout, part, matches, marks, in_order, placed_marks, places, labels)
+  proof part_is_labeled(
+    layout, part, matches, marks, variants, in_order, placed_marks, stated, places, labels,
+  )
   labels
 }

@@ -1,14 +1,38 @@
 import random
 import ./groups { form_groups }
-import ./samples { no_values }
+import ./samples { variants_of }
 import ./stand_ins { StandIns }
 
-fn expect_same_as_plain(size: Size, matches: [Match], marks: [Mark]) {
+const variant_words: List<Text> = ["red", "blue", "small", "large"]
+
+// Each listing has the words that a number's lowest bits choose.
+fn variants_in(sets: [u8]) -> Variants {
+  descriptions = sets.map(bits => bits_in(bits).map(bit => variant_words[bit]).join(" "))
+  variants_of(descriptions, "color,red,\ncolor,blue,\nsize,small,\nsize,large,\n").1
+}
+
+fn bits_in(bits: u8) -> List<u32> {
+  List.filled_by(4, bit => u32(bit)).filter(bit => ((bits >> bit) & 1) == 1)
+}
+
+fn plain_groups(
+  size: Size,
+  matches: [Match],
+  marks: [Mark],
+  variants: Variants,
+) -> List<List<u32>> {
+  stated = List.filled_by(size, listing => variants.of(listing).list())
+  form_groups(size, matches, marks, stated).map(group => group.map(listing => u32(listing)))
+}
+
+// Tries it with and without variants. Each listing has the words that both halves of its byte do.
+fn expect_same_as_plain(bytes: [u8], matches: [Match], marks: [Mark]) {
   in_order = matches.sorted_by(pair => (pair.first, pair.second))
   listed = matches.chunks(3).map(batch => copy batch)
-  expect group_listings(Matches.of(StandIns.own(size), listed), marks).lists()
-    == form_groups(size, in_order, marks, no_values(size))
-      .map(group => group.map(listing => u32(listing)))
+  for variants in [Variants.not_given(), variants_in(bytes.map(byte => byte & (byte >> 4)))] {
+    expect group_listings(Matches.of(StandIns.own(bytes.size), listed), marks, variants).lists()
+      == plain_groups(bytes.size, in_order, marks, variants)
+  }
 }
 
 type Position = Int where 0 <= it < 9
@@ -17,13 +41,14 @@ type Tenths = Int where 7 <= it <= 10
 test "the groups are those of groups.stet" (
   links: List<(Position, Position, Tenths)>,
   different: List<(Position, Position)>,
+  bytes: [u8; 9],
 ) {
   matches = links.map(((a, b, tenths)) => {
     Match { first: u32(a), second: u32(b), score: F64(tenths) / 10.0 }
   })
 
   marks = different.filter(((a, b)) => a != b).map(((a, b)) => Mark { first: a, second: b })
-  expect_same_as_plain(9, matches, marks)
+  expect_same_as_plain(bytes, matches, marks)
 }
 
 test "they agree when there are many sets, with marks inside some and across others" (seed: u8) {
@@ -42,10 +67,10 @@ test "they agree when there are many sets, with marks inside some and across oth
     }
   }
 
-  expect_same_as_plain(200, matches, marks)
+  expect_same_as_plain(List.filled_by(200, _ => u8(rng.below(256))), matches, marks)
 }
 
-test "no listings make no groups" { expect_same_as_plain(0, [], []) }
+test "no listings make no groups" { expect_same_as_plain([], [], []) }
 
 // Returns every match of these sets of words, each of which is a number's bits.
 fn all_matches(sets: [u8]) -> List<Match> {
@@ -71,20 +96,20 @@ test "the stand-ins' matches give the same groups and counts as all the matches"
     if first != second { marks.push(Mark { first, second }) }
   }
 
-  words =
-    sets.map(bits => List.filled_by(4, bit => u32(bit)).filter(bit => ((bits >> bit) & 1) == 1))
-  stand_ins = StandIns.choose(Rows.of(words), marks)
+  stand_ins = StandIns.choose(Rows.of(sets.map(bits => bits_in(bits))), marks)
   all = all_matches(sets)
   listed = all.filter(pair => [pair.first, pair.second].all(at => stand_ins.of[at] == at))
   matches = Matches.of(stand_ins, [listed])
 
-  expected = form_groups(sets.size, all, marks, no_values(sets.size))
-  expect group_listings(matches, marks).lists() == expected.map(group => group.map(at => u32(at)))
+  for variants in [Variants.not_given(), variants_in(sets)] {
+    expected = plain_groups(sets.size, all, marks, variants)
+    expect group_listings(matches, marks, variants).lists() == expected
 
-  group_of = List.filled_by(
-    sets.size,
-    at => u32(expected.find_where(group => group.has(at)) else panic("it has a group")),
-  )
-  expect matches.count(group_of)
-    == (all.size, all.count(pair => group_of[pair.first] != group_of[pair.second]))
+    group_of = List.filled_by(
+      sets.size,
+      at => u32(expected.find_where(group => group.has(u32(at))) else panic("it has a group")),
+    )
+    expect matches.count(group_of)
+      == (all.size, all.count(pair => group_of[pair.first] != group_of[pair.second]))
+  }
 }

@@ -132,7 +132,7 @@ spec fn has_printed_answer(options: Options, known: Catalog, marks: [Mark]) -> B
       } else {
         any variants: Variants {
           any groups: Rows<u32> {
-            group_rules.all_hold(groups, known.count(), found.matches, marks)
+            group_rules.all_hold(groups, known.count(), found.matches, marks, variants)
               and report.shows_groups(output, known, found.words.listings, variants, groups)
           }
         }
@@ -160,7 +160,7 @@ fn run(options: Options) {
     Variants.not_given()
   }
 
-  groups = group_listings(found.matches, marks)
+  groups = group_listings(found.matches, marks, variants)
   summary = report.summary(found, groups)
   {
     if options.pairs {

@@ -5,6 +5,7 @@
 // and in catalog order: each goes to the first of their groups that no mark keeps it out of. The
 // first listing of each of those groups stands in for the rest. Every other match of the group ties
 // with one of that listing's, which comes earlier and decides whether the two groups are joined.
+// Listings with the same words state the same values, so a repeat adds no conflict to its group.
 import parallel
 import ./candidates { Pair }
 import ./hash_index { HashIndex, mix }

@@ -3,7 +3,7 @@ import parallel
 import ./glossary { Glossary, Meaning }
 import ./rarity { RankedWords }
 import ./rows { Rows, even_bounds }
-import ./values { Value, are_in_order, put_in_order }
+import ./values { Value, are_in_order, are_same, conflict, put_in_order }
 
 // This only divides the work between cores.
 const part_count = 16
@@ -65,6 +65,31 @@ pub inline fn Variants.of(self, listing: Size) -> [Value] {
   claim result == @stated_by(listing) and are_in_order(result)
 
   if @are_given { @listings.row(listing) } else { [] }
+}
+
+pub spec fn Variants.have_conflict(self, a: Int, b: Int) -> Bool {
+  conflict(@stated_by(a), @stated_by(b))
+}
+
+// Whether each listing states just what its entry in `others` does.
+pub spec fn Variants.are_alike(self, others: [u32]) -> Bool {
+  every listing, other in others { are_same(@stated_by(listing), @stated_by(other)) }
+}
+
+// Returns the listings that don't state just what their entry in `others` does.
+pub fn Variants.find_unlike(self, others: [u32]) -> List<Size> {
+  claim every listing in result { listing < others.size }
+  claim every listing, other in others {
+    result.has(listing) or @stated_by(listing) == @stated_by(other)
+  }
+
+  var unlike = List<Size>()
+  if not @are_given { return unlike }
+  for listing, other in others {
+    if @of(listing) != @of(other) { unlike.push(listing) }
+  }
+
+  unlike
 }
 
 // What's printed for some values, such as "color:black+white size:350ml".

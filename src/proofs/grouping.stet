@@ -1,4 +1,5 @@
-// Why linking every match, and then dividing the sets that have a mark, keeps the groups' rules.
+// Why linking every match, and then dividing the sets that have a mark or unlike values, keeps the
+// groups' rules.
 part of grouping
 
 spec fn are_within(matches: [List<Match>], size: Int) -> Bool {
@@ -19,18 +20,36 @@ spec fn joins(labels: [u32], matches: [Match]) -> Bool {
   every pair in matches { agree(labels, pair.first, pair.second) }
 }
 
-// These three say of labels what group_rules.stet says of groups.
+// These say of labels what group_rules.stet says of groups.
 spec fn separates(labels: [u32], marks: [Mark]) -> Bool {
   every mark in marks { not agree(labels, mark.first, mark.second) }
 }
 
-spec fn settles(labels: [u32], matches: [List<Match>], marks: [Mark]) -> Bool {
+spec fn has_no_conflict(labels: [u32], variants: Variants) -> Bool {
+  every a in 0..labels.size {
+    every b in 0..labels.size { not (agree(labels, a, b) and variants.have_conflict(a, b)) }
+  }
+}
+
+spec fn has_conflict(labels: [u32], variants: Variants, a: Int, b: Int) -> Bool {
+  any with_a in 0..labels.size {
+    any with_b in 0..labels.size {
+      agree(labels, with_a, a)
+        and agree(labels, with_b, b)
+        and variants.have_conflict(with_a, with_b)
+    }
+  }
+}
+
+spec fn settles(labels: [u32], matches: [List<Match>], marks: [Mark], variants: Variants) -> Bool {
   every batch in matches {
     every pair in batch {
-      agree(labels, pair.first, pair.second) or any mark in marks {
-        agree(labels, mark.first, pair.first) and agree(labels, mark.second, pair.second)
-          or agree(labels, mark.first, pair.second) and agree(labels, mark.second, pair.first)
-      }
+      agree(labels, pair.first, pair.second)
+        or has_conflict(labels, variants, pair.first, pair.second)
+        or any mark in marks {
+          agree(labels, mark.first, pair.first) and agree(labels, mark.second, pair.second)
+            or agree(labels, mark.first, pair.second) and agree(labels, mark.second, pair.first)
+        }
     }
   }
 }
@@ -165,12 +184,42 @@ spec fn Layout.has_marks(self, part: Int, placed: [Mark], marks: [Mark]) -> Bool
     }
 }
 
-// These four are about the labels of one part, which are in the order of its members.
+// These are about the labels of one part, which are in the order of its members.
 spec fn Layout.agree(self, labels: [u32], a: Int, b: Int) -> Bool { agree(labels, @at(a), @at(b)) }
 
 spec fn Layout.separates(self, part: Int, labels: [u32], marks: [Mark]) -> Bool {
   every mark in marks {
     not (@is_in(part, mark.first) and @agree(labels, mark.first, mark.second))
+  }
+}
+
+spec fn Layout.has_no_conflict(self, part: Int, labels: [u32], variants: Variants) -> Bool {
+  every a in 0..@part_of.size {
+    every b in 0..@part_of.size {
+      not (@is_in(part, a)
+        and @is_in(part, b)
+        and @agree(labels, a, b)
+        and variants.have_conflict(a, b))
+    }
+  }
+}
+
+spec fn Layout.has_conflict(
+  self,
+  part: Int,
+  labels: [u32],
+  variants: Variants,
+  a: Int,
+  b: Int,
+) -> Bool {
+  any with_a in 0..@part_of.size {
+    any with_b in 0..@part_of.size {
+      @is_in(part, with_a)
+        and @is_in(part, with_b)
+        and @agree(labels, with_a, a)
+        and @agree(labels, with_b, b)
+        and variants.have_conflict(with_a, with_b)
+    }
   }
 }
 
@@ -180,14 +229,19 @@ spec fn Layout.settles(
   labels: [u32],
   matches: [List<Match>],
   marks: [Mark],
+  variants: Variants,
 ) -> Bool {
   every batch in matches {
     every pair in batch {
-      not @is_in(part, pair.first) or @agree(labels, pair.first, pair.second) or any mark in marks {
-        @is_in(part, mark.first)
-          and (@agree(labels, mark.first, pair.first) and @agree(labels, mark.second, pair.second)
-            or @agree(labels, mark.first, pair.second) and @agree(labels, mark.second, pair.first))
-      }
+      not @is_in(part, pair.first)
+        or @agree(labels, pair.first, pair.second)
+        or @has_conflict(part, labels, variants, pair.first, pair.second)
+        or any mark in marks {
+          @is_in(part, mark.first)
+            and (@agree(labels, mark.first, pair.first) and @agree(labels, mark.second, pair.second)
+              or @agree(labels, mark.first, pair.second)
+                and @agree(labels, mark.second, pair.first))
+        }
     }
   }
 }
@@ -206,8 +260,10 @@ proof fn part_is_labeled(
   part: Size,
   matches: [List<Match>],
   marks: [Mark],
+  variants: Variants,
   placed_matches: [Match],
   placed_marks: [Mark],
+  stated: [List<Value>],
   places: [Size],
   labels: [u32],
 ) {
@@ -226,10 +282,13 @@ proof fn part_is_labeled(
       and places[mark.first] != places[mark.second]
   }
 
-  require every pair in placed_matches { is_settled(pair, placed_marks, [], places) }
+  require separates_conflicts(places, stated)
+  require every at, values in stated { values == variants.stated_by(members[at]) }
+  require every pair in placed_matches { is_settled(pair, placed_marks, stated, places) }
 
   claim layout.separates(part, labels, marks)
-  claim layout.settles(part, labels, matches, marks)
+  claim layout.has_no_conflict(part, labels, variants)
+  claim layout.settles(part, labels, matches, marks, variants)
   claim layout.follows_chains(part, labels, matches)
 
   prove every listings: List<Size> {
@@ -263,6 +322,7 @@ proof fn parts_are_combined(
   firsts: [u32],
   matches: [List<Match>],
   marks: [Mark],
+  variants: Variants,
   labels_in: [List<u32>],
   labels: [u32],
 ) {
@@ -274,14 +334,23 @@ proof fn parts_are_combined(
   require follows_chains(firsts, matches), every batch in matches { joins(firsts, batch) }
   require every part, its_labels in labels_in { layout.follows_chains(part, its_labels, matches) }
   require every part, its_labels in labels_in { layout.separates(part, its_labels, marks) }
-  require every part, its_labels in labels_in { layout.settles(part, its_labels, matches, marks) }
+  require every part, its_labels in labels_in {
+    layout.settles(part, its_labels, matches, marks, variants)
+  }
+
+  require every part, its_labels in labels_in { layout.has_no_conflict(part, its_labels, variants) }
+  require every listing, first in firsts {
+    layout.part_of[listing] < part_count or variants.stated_by(listing) == variants.stated_by(first)
+  }
+
   require every listing, part in layout.part_of {
     labels[listing]
       == if part < part_count { labels_in[part][layout.place[listing]] } else { firsts[listing] }
   }
 
   claim separates(labels, marks)
-  claim settles(labels, matches, marks)
+  claim has_no_conflict(labels, variants)
+  claim settles(labels, matches, marks, variants)
   claim follows_chains(labels, matches)
 }
 
