@@ -28,7 +28,7 @@ pub spec fn shows_groups(
   opaque
 
   any survivors: List<u32> {
-    are_survivors(survivors, groups, words)
+    are_survivors(survivors, groups, words, variants)
       and is_csv_of(
         output,
         [row_of(groups_header(variants))]
@@ -37,11 +37,16 @@ pub spec fn shows_groups(
   }
 }
 
-// Each group's survivor is one of its members, and none has more words.
-spec fn are_survivors(survivors: [u32], groups: Rows<u32>, words: Rows<u32>) -> Bool {
+// Each group's survivor is one of its members, and none says more.
+spec fn are_survivors(
+  survivors: [u32],
+  groups: Rows<u32>,
+  words: Rows<u32>,
+  variants: Variants,
+) -> Bool {
   survivors.size == groups.count() and every at, group in groups.all() {
     group.has(survivors[at]) and every member in group {
-      words_in(words, member).size <= words_in(words, survivors[at]).size
+      survivor.says_as_much(words, variants, survivors[at], member)
     }
   }
 }
@@ -122,14 +127,14 @@ pub fn print_groups(catalog: Catalog, words: Rows<u32>, variants: Variants, grou
     io.printed() is some(output) and shows_groups(output, catalog, words, variants, groups)
   }
 
-  survivors = choose_survivors(groups, words)
+  survivors = choose_survivors(groups, words, variants)
   print_table(groups_header(variants), catalog, :groups(variants, groups, survivors))
 }
 
-fn choose_survivors(groups: Rows<u32>, words: Rows<u32>) -> List<u32> {
-  claim are_survivors(result, groups, words)
+fn choose_survivors(groups: Rows<u32>, words: Rows<u32>, variants: Variants) -> List<u32> {
+  claim are_survivors(result, groups, words, variants)
 
-  parallel.filled_by(groups.count(), at => survivor.suggest(groups.row(at), words))
+  parallel.filled_by(groups.count(), at => survivor.suggest(groups.row(at), words, variants))
 }
 
 pub fn print_pairs(catalog: Catalog, take matches: List<List<Match>>) {

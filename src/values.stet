@@ -48,3 +48,24 @@ fn rules_out(values: [Value], value: Value) -> Bool {
   if at < values.size and values[at].attribute == value.attribute { return values[at] != value }
   at > 0 and values[at - 1].attribute == value.attribute
 }
+
+// How many different attributes the values have.
+pub spec fn attribute_count(values: [Value]) -> Int {
+  last = values.last() else return 0
+  earlier = values[..values.size - 1]
+  attribute_count(earlier) + Int(not states(earlier, last.attribute))
+}
+
+pub fn count_attributes(values: [Value]) -> Size {
+  proved require are_in_order(values)
+  claim result == attribute_count(values)
+
+  var count: Size = 0
+  for at, value in values {
+    invariant count == attribute_count(values[..at])
+
+    if at == 0 or values[at - 1].attribute != value.attribute { count += 1 }
+  }
+
+  count
+}

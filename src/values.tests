@@ -26,3 +26,7 @@ test "listings conflict if both have a set for an attribute, and the sets differ
 
   expect are_in_conflict(values_of(a), values_of(b)) == expected
 }
+
+test "an attribute counts once, however many values it has" (pairs: List<(Small, Small)>) {
+  expect count_attributes(values_of(pairs)) == Set.of(pairs.map(pair => pair.0)).size
+}
