@@ -111,5 +111,9 @@ test "the stand-ins' matches give the same groups and counts as all the matches"
     )
     expect matches.count(group_of)
       == (all.size, all.count(pair => group_of[pair.first] != group_of[pair.second]))
+    expect matches.count_across_marks(group_of, marks) == all.count(pair => {
+      sides = [group_of[pair.first], group_of[pair.second]].sorted()
+      marks.any(mark => [group_of[mark.first], group_of[mark.second]].sorted() == sides)
+    })
   }
 }

@@ -161,7 +161,7 @@ fn run(options: Options) {
   }
 
   groups = group_listings(found.matches, marks, variants)
-  summary = report.summary(found, groups)
+  summary = report.summary(found, marks, variants, groups)
   {
     if options.pairs {
       report.print_pairs(known, found.matches.listed)

@@ -338,3 +338,152 @@ test "a variants' file has to be readable, and there can only be one" with scena
       == refusal(2, "--variants was given twice (see --help)")
   })
 }
+
+const colors = "attribute,word\ncolor,red\ncolor,blue\ncolor,black\ncolor,white\n"
+
+fn run_with_variants(catalog: Str, variants: Str, options: Str = "") -> CommandResult {
+  write_file("catalog.csv", catalog)
+  write_file("variants.csv", variants)
+  run_command("catalog.csv --variants variants.csv{options}")
+}
+
+fn kept_apart(by_marks: Int, by_variants: Int) -> Text {
+  "\nMatching pairs kept apart by marks: {by_marks}\n"
+    + "Matching pairs kept apart by variants: {by_variants}\nGroups: "
+}
+
+test "colors and sizes of one product are kept apart, though they still match" with scenarios {
+  catalog = """
+    id,description
+    A1,Red ceramic tea mug 350 ml
+    A2,Blue ceramic tea mug 350 ml
+    B1,Ceramic tea mug 350ml
+    B2,MUG ceramic tea blue 350ML
+    C1,Red ceramic tea mug 500 ml
+    C2,Oak cutting board
+    """
+  rows = """
+    1,2,A1,A1,Red ceramic tea mug 350 ml,color:red size:350ml
+    1,2,A1,B1,Ceramic tea mug 350ml,size:350ml
+    2,2,A2,A2,Blue ceramic tea mug 350 ml,color:blue size:350ml
+    2,2,A2,B2,MUG ceramic tea blue 350ML,color:blue size:350ml
+    3,1,C1,C1,Red ceramic tea mug 500 ml,color:red size:500ml
+    4,1,C2,C2,Oak cutting board,
+    """
+  pairs = """
+    first,second,score
+    A1,A2,0.6667
+    A1,B1,0.8000
+    A1,B2,0.6667
+    A1,C1,0.6667
+    A2,B1,0.8000
+    A2,B2,1.0000
+    B1,B2,0.8000
+    """
+  with_tool(() => {
+    (options, expected) = each(("", variants_header + rows), (" --pairs", pairs))
+    done = run_with_variants(catalog, "{colors}size,#ml\n", options)
+    expect done.exit_code == 0 and done.stdout == "{expected}\n"
+    expect done.stderr.contains(kept_apart(0, 5))
+  })
+}
+
+test "words may mean the same value, but units aren't converted" with scenarios {
+  catalog = """
+    id,description
+    K1,Acme steel cordless kettle grey 1 L
+    K2,Acme steel cordless kettle gray 1000 ml
+    K3,Acme steel cordless kettle grey 1.0 L
+    K4,Acme steel cordless kettle grey gray 1L 1000ml
+    K5,Acme steel cordless kettle grey 1/2 L 2 lb
+    """
+  variants = """
+    attribute,word,means
+    size,#L,
+    color,Grey,
+    color,gray,grey
+    size,#ml,
+    size,1000 ml,1 L
+    color,GREY,grey
+    """
+  rows = """
+    1,3,K4,K1,Acme steel cordless kettle grey 1 L,size:1l color:grey
+    1,3,K4,K2,Acme steel cordless kettle gray 1000 ml,size:1l color:grey
+    1,3,K4,K4,Acme steel cordless kettle grey gray 1L 1000ml,size:1l color:grey
+    2,1,K3,K3,Acme steel cordless kettle grey 1.0 L,size:1.0l color:grey
+    3,1,K5,K5,Acme steel cordless kettle grey 1/2 L 2 lb,size:1/2l color:grey
+    """
+  with_tool(() => {
+    done = run_with_variants(catalog, variants, " --threshold 0.4")
+    expect done.exit_code == 0 and done.stdout == "{variants_header}{rows}\n"
+    expect done.stderr.contains(kept_apart(0, 7))
+  })
+}
+
+test "a listing in two colors only goes with others in just those two" with scenarios {
+  catalog = """
+    id,description
+    T1,Nordic cotton bath towel black/white
+    T2,Nordic cotton bath towel black
+    T3,White and black Nordic cotton bath towel
+    T4,Nordic cotton bath towel white
+    """
+  rows = """
+    1,2,T1,T1,Nordic cotton bath towel black/white,color:black+white
+    1,2,T1,T3,White and black Nordic cotton bath towel,color:black+white
+    2,1,T2,T2,Nordic cotton bath towel black,color:black
+    3,1,T4,T4,Nordic cotton bath towel white,color:white
+    """
+  with_tool(() => {
+    done = run_with_variants(catalog, colors)
+    expect done.exit_code == 0 and done.stdout == "{variants_header}{rows}\n"
+    expect done.stderr.contains(kept_apart(0, 5))
+  })
+}
+
+test "a group gathers its members' attributes, and the one with the most survives" with scenarios {
+  catalog = """
+    id,description
+    L1,Lumo brass desk lamp dimmable adjustable arm modern
+    L2,Lumo brass desk lamp dimmable adjustable red
+    L3,Lumo brass desk lamp dimmable adjustable arm 40 W
+    L4,Lumo brass desk lamp dimmable adjustable blue 60 W
+    L5,Lumo brass desk lamp dimmable red 40W
+    """
+  rows = """
+    1,4,L5,L1,Lumo brass desk lamp dimmable adjustable arm modern,
+    1,4,L5,L2,Lumo brass desk lamp dimmable adjustable red,color:red
+    1,4,L5,L3,Lumo brass desk lamp dimmable adjustable arm 40 W,power:40w
+    1,4,L5,L5,Lumo brass desk lamp dimmable red 40W,color:red power:40w
+    2,1,L4,L4,Lumo brass desk lamp dimmable adjustable blue 60 W,color:blue power:60w
+    """
+  with_tool(() => {
+    done = run_with_variants(catalog, "{colors}power,#w\n")
+    expect done.exit_code == 0 and done.stdout == "{variants_header}{rows}\n"
+    expect done.stderr.contains(kept_apart(0, 1))
+  })
+}
+
+test "a pair counts for the marks if both a mark and a conflict divide it" with scenarios {
+  catalog = """
+    id,description
+    S1,Trail running shoe mesh upper red
+    S2,Trail running shoe mesh upper blue
+    S3,Trail running shoe mesh upper red
+    S4,Trail running shoe mesh upper
+    S5,Trail running shoe mesh upper blue
+    """
+  rows = """
+    1,2,S1,S1,Trail running shoe mesh upper red,color:red
+    1,2,S1,S3,Trail running shoe mesh upper red,color:red
+    2,3,S2,S2,Trail running shoe mesh upper blue,color:blue
+    2,3,S2,S4,Trail running shoe mesh upper,
+    2,3,S2,S5,Trail running shoe mesh upper blue,color:blue
+    """
+  with_tool(() => {
+    write_file("marks.csv", "first,second\nS4,S1\n")
+    done = run_with_variants(catalog, colors, " --different marks.csv")
+    expect done.exit_code == 0 and done.stdout == "{variants_header}{rows}\n"
+    expect done.stderr.contains(kept_apart(6, 0))
+  })
+}

@@ -1,5 +1,6 @@
 // Which listings match. Only the matches between stand-ins are listed, and the others follow.
 import parallel
+import ./partition { Mark }
 import ./similarity { Match }
 import ./stand_ins { StandIns }
 
@@ -43,6 +44,25 @@ pub spec fn is_listed(listed: [List<Match>], first: Int, second: Int) -> Bool {
 // Returns how many pairs of listings match, and how many of those are in different groups. A repeat
 // has to be in its stand-in's group.
 pub fn Matches.count(self, group_of: [u32]) -> (Int, Int) {
+  @count_where((first, second) => group_of[first] != group_of[second])
+}
+
+// Returns how many matching pairs are in two groups that a mark stands between.
+pub fn Matches.count_across_marks(self, group_of: [u32], marks: [Mark]) -> Int {
+  var marked = Set<(u32, u32)>()
+  for Mark { first, second } in marks {
+    marked.add((group_of[first], group_of[second]))
+    marked.add((group_of[second], group_of[first]))
+  }
+
+  @count_where((first, second) => {
+    group_of[first] != group_of[second] and marked.has((group_of[first], group_of[second]))
+  }).1
+}
+
+// Returns how many pairs of listings match, and how many of those have two stand-ins that pass a
+// test.
+inline fn Matches.count_where(self, is_split: pure fn(u32, u32) -> Bool) -> (Int, Int) {
   var stands_for = List.filled(@listing_count(), u32(0)), with_same_stand_in = 0
   for stand_in in @stand_ins.of {
     with_same_stand_in += stands_for[stand_in]
@@ -54,7 +74,7 @@ pub fn Matches.count(self, group_of: [u32]) -> (Int, Int) {
     for pair in batch {
       pairs = Int(stands_for[pair.first]) * stands_for[pair.second]
       all += pairs
-      if group_of[pair.first] != group_of[pair.second] { split += pairs }
+      if is_split(pair.first, pair.second) { split += pairs }
     }
 
     (all, split)

@@ -5,6 +5,7 @@ import io
 import parallel
 import ./catalog { Catalog }
 import ./cells { set_value, value_of }
+import ./partition { Mark }
 import ./rows { Rows, even_bounds }
 import ./search { Search }
 import ./search_rules { words_in }
@@ -301,11 +302,18 @@ fn set_number(edit text: Text, number: Int) {
   text.add_int(number)
 }
 
-pub fn summary(found: Search, groups: Rows<u32>) -> Text {
+pub fn summary(found: Search, marks: [Mark], variants: Variants, groups: Rows<u32>) -> Text {
   count = found.words.listings.count()
   all_pairs = count * (count - 1) / 2
   saved = all_pairs - found.comparisons
-  (matching, split) = found.matches.count(group_numbers(groups))
+  group_of = group_numbers(groups)
+  (matching, split) = found.matches.count(group_of)
+  var by_marks = split, variants_line = ""
+  if variants.are_given {
+    by_marks = found.matches.count_across_marks(group_of, marks)
+    variants_line = "\nMatching pairs kept apart by variants: {(split - by_marks).with_commas()}"
+  }
+
   var with_duplicates = 0
   for at in 0..groups.count() { with_duplicates += Int(groups.size_of(at) > 1) }
   """
@@ -313,7 +321,7 @@ pub fn summary(found: Search, groups: Rows<u32>) -> Text {
     Comparisons: {found.comparisons.with_commas()} of {all_pairs.with_commas()}
     Comparisons saved: {saved.with_commas()}{percentage(saved, all_pairs)}
     Matching pairs: {matching.with_commas()}
-    Matching pairs kept apart by marks: {split.with_commas()}
+    Matching pairs kept apart by marks: {by_marks.with_commas()}{variants_line}
     Groups: {groups.count().with_commas()} ({with_duplicates.with_commas()} with duplicates)
     """
 }
