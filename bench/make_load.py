@@ -1,8 +1,9 @@
-"""Writes the load that the program is tuned on, catalog.csv and different.csv, in this folder.
+"""Writes the load that the program is tuned on, catalog.csv, different.csv and variants.csv, in this folder.
 
 Usage: python3 make_load.py [LISTINGS]
 """
 
+import collections
 import csv
 import itertools
 import random
@@ -66,6 +67,14 @@ def make_products(rng):
         yield variants
 
 
+def make_variants(descriptions):
+    """Returns 500 rows: the colors, the units, and the commonest words after the first hundred."""
+    rows = [["color", color] for color in COLORS] + [["size", f"#{unit}"] for unit in UNITS]
+    counts = collections.Counter(word for text in descriptions for word in text.lower().split())
+    words = [word for word, _ in counts.most_common() if word.isascii() and word.isalpha() and len(word) > 5]
+    return rows + [[f"trait{at % 20}", word] for at, word in enumerate(words[100:][: 500 - len(rows)])]
+
+
 def write_load(count):
     rng = random.Random(count)
     rows, look_alikes = [], []
@@ -87,6 +96,7 @@ def write_load(count):
     for name, header, body in [
         ("catalog.csv", ["id", "supplier", "description", "price"], rows),
         ("different.csv", ["first", "second"], marks),
+        ("variants.csv", ["attribute", "word"], make_variants(row[2] for row in rows[:20_000])),
     ]:
         with open(name, "w", newline="", encoding="utf-8") as file:
             csv.writer(file).writerows([header, *body])
