@@ -10,7 +10,7 @@ import ./group_rules {
 }
 import ./groups { follows_matches, is_settled, label_listings }
 import ./matches { Matches }
-import ./partition { Mark, separates_conflicts }
+import ./partition { Mark, has_conflict_between, separates_conflicts }
 import ./rows { Dealer, Rows, count_by_pieces, items_are_rows }
 import ./similarity { Match }
 import ./values { Value }
@@ -35,6 +35,7 @@ pub fn group_listings(matches: Matches, marks: [Mark], variants: Variants) -> Ro
   labels = label(matches.listing_count(), matches.listed, handed, variants)
   followed = stand_in_of.map(stand_in => labels[stand_in])
   proof repeats_stay_in_chains(matches, labels, followed)
+  proof repeats_add_no_conflict(matches, variants, labels, followed)
   collect(followed)
 }
 

@@ -13,6 +13,7 @@ import ./grouping { group_listings }
 import ./partition { Mark }
 import ./plain/catalog as plain { MarkRow }
 import ./python
+import ./rarity { RankedWords }
 import ./report
 import ./rows { Rows }
 import ./search { Search }
@@ -67,13 +68,19 @@ fn read_glossary(file: cli.File) -> Glossary {
   glossary.parse(text) catch e { fail Failure { cause: :bad_input, message: "{file}: {e}" } }
 }
 
-// Whether this is the catalog that was named, with a mark for each row of the marks' file.
-spec fn is_input(options: Options, known: Catalog, marks: [Mark]) -> Bool {
+// Whether this is the catalog that was named, with a mark for each row of the marks' file, and the
+// glossary in the variants' file.
+spec fn is_input(options: Options, known: Catalog, marks: [Mark], terms: Glossary?) -> Bool {
   is_catalog_in(options.catalog, known)
     and if options.different is some(file) {
       are_marks_in(file, known, marks)
     } else {
       marks.is_empty()
+    }
+    and if options.variants is some(file) {
+      terms is some(given) and is_glossary_in(file, given)
+    } else {
+      terms is none
     }
 }
 
@@ -93,13 +100,21 @@ spec fn are_marks_in(file: cli.File, known: Catalog, marks: [Mark]) -> Bool {
   }
 }
 
-// Returns the catalog and its marks.
-fn read_input(options: Options) -> (Catalog, List<Mark>) {
-  claim if succeeds { is_input(options, result.0, result.1) }
+spec fn is_glossary_in(file: cli.File, terms: Glossary) -> Bool {
+  any io.read_text(path, _) returned text {
+    path == file.path()
+      and any glossary.parse(given) returned parsed { given == text and identical(parsed, terms) }
+  }
+}
+
+// Returns the catalog, its marks and its glossary. Call this inside `python.with_workers`.
+fn read_input(options: Options) -> (Catalog, List<Mark>, Glossary?) {
+  claim if succeeds { is_input(options, result.0, result.1, result.2) }
 
   (known, ids) = read_catalog(options.catalog)
   marks = if options.different is some(file) { read_marks(file, known, ids) } else { List<Mark>() }
-  (known, marks)
+  terms: Glossary? = if options.variants is some(file) { read_glossary(file) } else { none }
+  (known, marks, terms)
 }
 
 fn find_matches(known: Catalog, marks: [Mark], options: Options) -> Search {
@@ -112,6 +127,16 @@ fn find_matches(known: Catalog, marks: [Mark], options: Options) -> Search {
   }
 }
 
+spec fn are_variants(variants: Variants, terms: Glossary?, words: RankedWords) -> Bool {
+  if terms is some(given) { variants.are_found_in(given, words) } else { not variants.are_given }
+}
+
+fn find_variants(terms: Glossary?, words: RankedWords) -> Variants {
+  claim are_variants(result, terms, words) and result.go_by_words(words.listings)
+
+  if terms is some(given) { Variants.find(given, words) } else { Variants.not_given() }
+}
+
 // Starting a Python process takes about as long as it takes over this much of a catalog.
 const bytes_for_worker = 1 << 19
 
@@ -122,7 +147,12 @@ fn workers_to_start(file: cli.File) -> Size {
 }
 
 // Whether all that's been printed is the groups, or the pairs, that the rules allow for this input.
-spec fn has_printed_answer(options: Options, known: Catalog, marks: [Mark]) -> Bool {
+spec fn has_printed_answer(
+  options: Options,
+  known: Catalog,
+  marks: [Mark],
+  terms: Glossary?,
+) -> Bool {
   io.printed() is some(output) and any search.find_matches(searched, _, _, _, _) returned found {
     identical(searched, known)
       and found.is_exact(known.count(), options.threshold)
@@ -130,8 +160,8 @@ spec fn has_printed_answer(options: Options, known: Catalog, marks: [Mark]) -> B
         found.matches.stand_ins.are_all_own()
           and report.shows_pairs(output, known, found.matches.listed)
       } else {
-        any variants: Variants {
-          any groups: Rows<u32> {
+        any find_variants(_, _) returned variants {
+          are_variants(variants, terms, found.words) and any groups: Rows<u32> {
             group_rules.all_hold(groups, known.count(), found.matches, marks, variants)
               and report.shows_groups(output, known, found.words.listings, variants, groups)
           }
@@ -143,24 +173,20 @@ spec fn has_printed_answer(options: Options, known: Catalog, marks: [Mark]) -> B
 fn run(options: Options) {
   claim if succeeds {
     any read_input(_) returned input {
-      is_input(options, input.0, input.1) and has_printed_answer(options, input.0, input.1)
+      is_input(options, input.0, input.1, input.2)
+        and has_printed_answer(options, input.0, input.1, input.2)
     }
   }
 
   (known, marks, terms, found) = python.with_workers(workers_to_start(options.catalog), () => {
-    (known, marks) = read_input(options)
-    terms = options.variants.map(file => read_glossary(file))
+    (known, marks, terms) = read_input(options)
     found = find_matches(known, marks, options)
     (known, marks, terms, found)
   })
 
-  variants = if terms is some(given) {
-    Variants.find(given, found.words)
-  } else {
-    Variants.not_given()
-  }
-
+  variants = find_variants(terms, found.words)
   groups = group_listings(found.matches, marks, variants)
+  prove group_rules.all_hold(groups, known.count(), found.matches, marks, variants)
   summary = report.summary(found, marks, variants, groups)
   {
     if options.pairs {

@@ -70,6 +70,10 @@ pub fn find_matches(
 
   claim if succeeds { result.is_exact(catalog.count(), threshold) }
   claim if succeeds { result.matches.stand_ins.keep_apart(marks) }
+  claim if succeeds {
+    result.matches.stand_ins.have_words_of(result.words.listings)
+  }
+
   claim if succeeds and lists_all { result.matches.stand_ins.are_all_own() }
 
   // The words are those that were found for this catalog.

@@ -1,8 +1,11 @@
 // Finds the values that each listing's words state.
+part proofs/variants
+
 import parallel
 import ./glossary { Glossary, Meaning }
 import ./rarity { RankedWords }
 import ./rows { Rows, even_bounds }
+import ./search_rules { words_in }
 import ./values { Value, are_in_order, are_same, conflict, put_in_order }
 
 // This only divides the work between cores.
@@ -19,36 +22,114 @@ pub type Variants {
 
 pub fn Variants.not_given() -> Variants { Variants {} }
 
-pub fn Variants.find(glossary: Glossary, words: RankedWords) -> Variants {
-  meanings = parallel.filled_by(words.spellings.count(), word => meaning_of(glossary, words, word))
-  var names = meanings.filter_map(meaning => meaning?.value)
-  names.sort()
-  names.dedup()
-  value_of = parallel.map(meanings, found => found.map(meaning => number(meaning, names)))
+// Whether each listing states just what the glossary says of its words.
+pub spec fn Variants.are_found_in(self, glossary: Glossary, words: RankedWords) -> Bool {
+  opaque
 
-  bounds = even_bounds(words.listings.count(), part_count)
-  parts = parallel.filled_by(
-    part_count,
-    part => find_values(words.listings, value_of, bounds[part], bounds[part + 1]),
-  )
-  Variants { are_given: true, attributes: glossary.attributes(), names, listings: Rows.join(parts) }
+  @are_given
+    and @attributes == glossary.attributes()
+    and are_names(@names)
+    and every listing in 0..words.listings.count() {
+      (every value in @stated_by(listing) {
+        any word in words_in(words.listings, listing) {
+          stands_for(value, meaning_of(glossary, words, word), @names)
+        }
+      })
+        and every word in words_in(words.listings, listing) {
+          meaning_of(glossary, words, word) is none or any value in @stated_by(listing) {
+            stands_for(value, meaning_of(glossary, words, word), @names)
+          }
+        }
+    }
+}
+
+// They ascend, so two values are equal just if their attributes and their texts are.
+spec fn are_names(names: [Text]) -> Bool {
+  every later in 0..names.size {
+    every earlier in 0..later { names[earlier] < names[later] }
+  }
+}
+
+spec fn stands_for(value: Value, found: Meaning?, names: [Text]) -> Bool {
+  found is some(meaning)
+    and value.attribute == meaning.attribute
+    and value.name < names.size
+    and names[value.name] == meaning.value
+}
+
+// Whether listings that have the same words state the same values.
+pub spec fn Variants.go_by_words(self, listings: Rows<u32>) -> Bool {
+  every a in 0..listings.count() {
+    every b in 0..listings.count() {
+      if words_in(listings, a) == words_in(listings, b) { @stated_by(a) == @stated_by(b) }
+    }
+  }
+}
+
+pub fn Variants.find(glossary: Glossary, words: RankedWords) -> Variants {
+  claim result.are_found_in(glossary, words)
+  claim result.go_by_words(words.listings)
+
+  meanings = parallel.filled_by(words.spellings.count(), word => meaning_of(glossary, words, word))
+  names = list_names(meanings)
+  value_of = parallel.map(meanings, meaning => number(meaning, names))
+  listings = find_values(words.listings, value_of)
+  variants = Variants { are_given: true, attributes: glossary.attributes(), names, listings }
+  proof values_are_found(variants, glossary, words, value_of)
+  proof values_go_by_words(variants, words.listings, value_of)
+  variants
 }
 
 fn meaning_of(glossary: Glossary, words: RankedWords, word: Size) -> Meaning? {
   glossary.look_up(words.spellings.row(word).utf8() else panic("a word is text"))
 }
 
-fn number(meaning: Meaning, names: [Text]) -> Value {
+fn list_names(meanings: [Meaning?]) -> List<Text> {
+  claim are_names(result)
+  claim every found in meanings {
+    if found is some(meaning) { result.has(meaning.value) }
+  }
+
+  var names = meanings.filter_map(meaning => meaning?.value)
+  names.sort()
+  names.dedup()
+  names
+}
+
+fn number(found: Meaning?, names: [Text]) -> Value? {
+  proved require are_names(names), if found is some(meaning) { names.has(meaning.value) }
+  claim is_numbered(result, found, names)
+
+  meaning = try found
   name = names.partition_point(other => other < meaning.value)
   Value { attribute: u32(meaning.attribute), name: u32(name) }
 }
 
-// Returns the values of the listings from `from` up to `to`.
-fn find_values(listings: Rows<u32>, value_of: [Value?], from: Size, to: Size) -> Rows<Value> {
+// Returns each listing's values. `value_of` has each word's.
+fn find_values(listings: Rows<u32>, value_of: [Value?]) -> Rows<Value> {
+  claim result.all().size == listings.count() and are_rows_from(0, result.all(), listings, value_of)
+
+  bounds = even_bounds(listings.count(), part_count)
+  parts = parallel.filled_by(
+    part_count,
+    part => find_part(listings, value_of, bounds[part], bounds[part + 1]),
+  )
+  proof parts_are_joined(parts, bounds, listings, value_of)
+  Rows.join(parts)
+}
+
+fn find_part(listings: Rows<u32>, value_of: [Value?], from: Size, to: Size) -> Rows<Value> {
+  proved require from <= to
+  claim result.all().size == to - from and are_rows_from(from, result.all(), listings, value_of)
+
   var rows = Rows.new<Value>()
   for listing in from..to {
+    invariant rows.all().size == listing - from
+      and are_rows_from(from, rows.all(), listings, value_of)
+
     var values = listings.row(listing).filter_map(word => value_of[word])
     put_in_order(edit values)
+    prove are_values_of(values, words_in(listings, listing), value_of)
     rows.add(values)
   }
 
@@ -68,12 +149,14 @@ pub inline fn Variants.of(self, listing: Size) -> [Value] {
 }
 
 pub spec fn Variants.have_conflict(self, a: Int, b: Int) -> Bool {
+  opaque
+
   conflict(@stated_by(a), @stated_by(b))
 }
 
 // Whether each listing states just what its entry in `others` does.
 pub spec fn Variants.are_alike(self, others: [u32]) -> Bool {
-  every listing, other in others { are_same(@stated_by(listing), @stated_by(other)) }
+  every listing, other in others { @stated_by(listing) == @stated_by(other) }
 }
 
 // Returns the listings that don't state just what their entry in `others` does.

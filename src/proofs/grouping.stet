@@ -291,6 +291,14 @@ proof fn part_is_labeled(
   claim layout.settles(part, labels, matches, marks, variants)
   claim layout.follows_chains(part, labels, matches)
 
+  prove every a in 0..members.size {
+    every b in 0..members.size {
+      if has_conflict_between(stated, places, places[a], places[b]) {
+        layout.has_conflict(part, labels, variants, members[a], members[b])
+      }
+    }
+  }
+
   prove every listings: List<Size> {
     if is_closed(listings, matches) {
       every at, its_label in labels { listings.has(members[at]) == listings.has(its_label) }
@@ -343,6 +351,10 @@ proof fn parts_are_combined(
     layout.part_of[listing] < part_count or variants.stated_by(listing) == variants.stated_by(first)
   }
 
+  require every a in 0..firsts.size {
+    every b in 0..firsts.size { firsts[a] != firsts[b] or layout.keeps_together(a, b) }
+  }
+
   require every listing, part in layout.part_of {
     labels[listing]
       == if part < part_count { labels_in[part][layout.place[listing]] } else { firsts[listing] }
@@ -352,6 +364,28 @@ proof fn parts_are_combined(
   claim has_no_conflict(labels, variants)
   claim settles(labels, matches, marks, variants)
   claim follows_chains(labels, matches)
+
+  prove follows_chains(labels, matches)
+  prove every a in 0..labels.size {
+    every b in 0..labels.size {
+      if agree(labels, a, b) { not variants.have_conflict(a, b) }
+    }
+  } by {
+    labels_stay_in_sets(labels, firsts, matches, a, b)
+    prove layout.keeps_together(a, b)
+    cases layout.part_of[a] < part_count
+  }
+
+  prove every a in 0..labels.size {
+    every b in 0..labels.size {
+      spec part = layout.part_of[a]
+      if part < part_count
+          and layout.keeps_together(a, b)
+          and layout.has_conflict(part, labels_in[part], variants, a, b) {
+        has_conflict(labels, variants, a, b)
+      }
+    }
+  }
 }
 
 // A repeat matches its stand-in, so taking that one's label keeps it within its chain of matches.
@@ -365,6 +399,45 @@ proof fn repeats_stay_in_chains(matches: Matches, labels: [u32], followed: [u32]
   claim every listings: List<Size> {
     if has_whole_chains(listings, matches) {
       every listing, its_label in followed { listings.has(listing) == listings.has(its_label) }
+    }
+  }
+}
+
+// A repeat states what its stand-in does, so it conflicts with just the same listings.
+proof fn repeats_add_no_conflict(
+  matches: Matches,
+  variants: Variants,
+  labels: [u32],
+  followed: [u32],
+) {
+  spec of = matches.stand_ins.of
+
+  require labels.size == of.size, followed.size == of.size, variants.are_alike(of)
+  require has_no_conflict(labels, variants), follows_chains(labels, matches.listed)
+  require every listing, stand_in in of { followed[listing] == labels[stand_in] }
+
+  claim has_no_conflict(followed, variants)
+  claim every a in 0..of.size {
+    every b in 0..of.size {
+      if has_conflict(labels, variants, of[a], of[b])
+          or has_conflict(labels, variants, of[b], of[a]) {
+        has_conflict(followed, variants, a, b)
+      }
+    }
+  }
+
+  // No listed match has a repeat, so only stand-ins have a stand-in's label.
+  spec own = those_where(of.size, listing => matches.stand_ins.is_own(listing))
+  prove is_closed(own, matches.listed)
+  prove every a in 0..of.size {
+    every b in 0..of.size {
+      if agree(labels, b, of[a]) { own.has(b) and agree(followed, b, a) }
+    }
+  }
+
+  prove every a in 0..of.size {
+    every b in 0..of.size {
+      if has_conflict(labels, variants, of[a], of[b]) { has_conflict(followed, variants, a, b) }
     }
   }
 }
