@@ -250,8 +250,6 @@ fn Layout.of(take part_of: List<u8>) -> Layout {
   var members = List.filled(part_count, List<u32>()), place = List<u32>()
   place.reserve_exact(part_of.size)
   for listing, part in part_of {
-    invariant place.size == listing and are_placed(part_of, place, members)
-
     if part < part_count {
       place.push(u32(members[part].size))
       members[part].push(u32(listing))

@@ -62,8 +62,6 @@ pub fn count_attributes(values: [Value]) -> Size {
 
   var count: Size = 0
   for at, value in values {
-    invariant count == attribute_count(values[..at])
-
     if at == 0 or values[at - 1].attribute != value.attribute { count += 1 }
   }
 

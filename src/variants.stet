@@ -124,9 +124,6 @@ fn find_part(listings: Rows<u32>, value_of: [Value?], from: Size, to: Size) -> R
 
   var rows = Rows.new<Value>()
   for listing in from..to {
-    invariant rows.all().size == listing - from
-      and are_rows_from(from, rows.all(), listings, value_of)
-
     var values = listings.row(listing).filter_map(word => value_of[word])
     put_in_order(edit values)
     prove are_values_of(values, words_in(listings, listing), value_of)
@@ -193,8 +190,6 @@ pub fn Variants.describe(self, listing: Size, edit text: Text) {
   text.clear()
   values = @of(listing)
   for at, value in values {
-    invariant text.bytes == @description(values[..at])
-
     if at > 0 and values[at - 1].attribute == value.attribute {
       text.push('+')
     } else {

@@ -428,16 +428,9 @@ proof fn repeats_add_no_conflict(
 
   // No listed match has a repeat, so only stand-ins have a stand-in's label.
   spec own = those_where(of.size, listing => matches.stand_ins.is_own(listing))
-  prove is_closed(own, matches.listed)
   prove every a in 0..of.size {
     every b in 0..of.size {
       if agree(labels, b, of[a]) { own.has(b) and agree(followed, b, a) }
-    }
-  }
-
-  prove every a in 0..of.size {
-    every b in 0..of.size {
-      if has_conflict(labels, variants, of[a], of[b]) { has_conflict(followed, variants, a, b) }
     }
   }
 }

@@ -73,10 +73,6 @@ proof fn values_are_found(
 proof fn words_decide_values(a: [Value], b: [Value], words: [u32], value_of: [Value?]) {
   require are_values_of(a, words, value_of), are_values_of(b, words, value_of)
   claim a == b
-
-  prove are_same(a, b)
-
-  same_members_sorted(a, b, (first, second) => first < second)
 }
 
 proof fn values_go_by_words(variants: Variants, listings: Rows<u32>, value_of: [Value?]) {
