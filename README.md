@@ -21,16 +21,53 @@ Finds the near-duplicate listings in a catalog, groups them, and suggests one of
 
 The rows go to standard output, and the summary to standard error. Staff marked the red and blue mugs as different, so they stay apart, though both match B2.
 
-"Comparisons" counts the pairs of listings that were given a score, and "saved" counts all the other pairs. When groups are printed, a listing that has the same words as an earlier one is compared with just that one, which stands in for it from then on. Marks can make several stand-ins for the same words, and each is searched. With `--pairs` every listing is searched, so there may be more comparisons. The two counts of matching pairs always include every pair, whether it was compared or not.
+"Comparisons" counts the pairs of listings that were given a score, and "saved" counts all the other pairs. When groups are printed, a listing that has the same words as an earlier one is compared with just that one, which stands in for it from then on. Marks can make several stand-ins for the same words, and each is searched. With `--pairs` every listing is searched, so there may be more comparisons. The counts of matching pairs always include every pair, whether it was compared or not.
 
 - The catalog is CSV in UTF-8, with the columns `id` and `description`. Other columns are ignored. A second header, as in files that were joined end to end, is refused.
 - `--different FILE` reads the pairs that staff have marked, from CSV with the columns `first` and `second`. They have to be in one file, since an option that's given twice is refused.
+- `--variants FILE` reads the words that tell the variants of a product apart (see below).
 - `--threshold SCORE` is 0.6 by default. It's at least 0 and less than 1, with up to four places. A pair's score is the number of words in both descriptions, divided by the number in either, and the pair matches if that's above the threshold.
 - `--pairs` prints the matching pairs and their scores in place of the groups.
 
 The old normalizer misreads some numbers, which can put different sizes in one group. It reads ".5 oz" as "5 oz", "1½" as "11/2", and "1,5 L" as "1" and "5l".
 
 It exits with 1 for a mistake in a file, 2 for a wrong option or a file that can't be read as text, 3 if output was lost, and 4 if the Python scorer gives a pair some other score (see below).
+
+## Colors, sizes and other variants
+A red and a blue mug share most of their words, so they match. `--variants` keeps them apart without a mark for each pair.
+
+    $ cat example/variants.csv
+    attribute,word,means
+    color,red,
+    color,blue,
+    color,grey,
+    color,gray,grey
+    size,#ml,
+    size,#l,
+    size,1000 ml,1 L
+    $ tmp/main example/catalog.csv --variants example/variants.csv
+    group,size,survivor,id,description,variant
+    1,2,B1,A1,Acme steel kettle 1.5 L,size:1.5l
+    1,2,B1,B1,"KETTLE, steel, cordless, 1.5L (Acme)",size:1.5l
+    2,2,A2,A2,Red ceramic tea mug 350 ml,color:red size:350ml
+    2,2,A2,B2,Ceramic tea mug 350ml,size:350ml
+    3,1,A3,A3,Oak cutting board,
+    4,1,C1,C1,Blue ceramic tea mug 350 ml,color:blue size:350ml
+    Listings: 6
+    Comparisons: 4 of 15
+    Comparisons saved: 11 (73.33%)
+    Matching pairs: 4
+    Matching pairs kept apart by marks: 0
+    Matching pairs kept apart by variants: 2
+    Groups: 4 (2 with duplicates)
+
+Each row gives a word a value for an attribute. The value is `means`, or the word itself if that's empty or there's no such column. A unit, such as `#ml`, covers every word that's a number and then those letters, unless the word has a row of its own.
+
+Two listings conflict if both state some attribute, and their sets of values for it differ. So "black/white" conflicts with "black", but not with "white and black", or with a listing that names no color. Listings that conflict never share a group, and a group's survivor is the member that states the most attributes. Scores and matches don't change, so `gray` and `grey` are still different words.
+
+- **Units aren't converted.** `1l`, `1.0l` and `1000ml` are three values, unless rows say that they mean the same.
+- **A value can't be a phrase.** `word` and `means` are normalized as descriptions are, and each has to give one word, so "navy blue" is refused.
+- The normalizer only joins a number to a unit across a space for mm, cm, m, ml, l, g, kg, oz, lb, v, w, gb and tb. So `#in` covers "12in", but not "12 in".
 
 ## Speed
 It uses every core, with a Python process on each. `STET_CORES` sets how many. These figures are for made-up catalogs on four cores, and the memory includes Python's.
@@ -41,13 +78,14 @@ It uses every core, with a Python process on each. `STET_CORES` sets how many. T
 | 5,000 | 0.1 s, where the old search takes 7 s | 43 MB |
 | 100,000 | 0.4 s | 83 MB |
 | 500,000 | 1.3 s, or 3.8 s on one core | 175 MB |
+| 500,000, with 10,000 marks and 500 rows of variants | 1.45 s, or 4.4 s on one core | 205 MB |
 | 1,000,000 | 2.9 s | 310 MB |
 | 500,000, of which 200,000 have the same words, with 1,000 marks on those | 0.8 s | 155 MB |
 
 Over half of the time goes to Python's scorer. It slows down if the threshold is low, or if no words are rare. Very long descriptions take a lot of memory: 800 that have 1,350 words each take 530 MB.
 
 Listings that have the same words, such as a placeholder, cost in proportion to their number when groups are printed. These still cost by the square:
-- Listings that all match each other but have different words. 10,000 take 18 s and 1 GB, and more if a mark divides them.
+- Listings that all match each other but have different words. 10,000 take 18 s and 1 GB, and more if a mark divides them or their variants differ.
 - Listings that nearly match each other, such as a placeholder with a different code in each. That only costs time: 50,000 take 3.5 s.
 - `--pairs` on listings that have the same words, since it prints every pair. 5,000 take 2 s and 410 MB.
 - Any run with an edited scorer (see below).
@@ -66,10 +104,11 @@ These are proved of the code that the program runs. They hold for every run that
 - Given the words that were found for each listing, the matches are exactly the pairs that score above the threshold, including those that are only known through a stand-in. `--pairs` prints one row for each, and no others.
 - Every listing that was read is printed in exactly one group, with its id and description, and its group's size. Text that a spreadsheet would run as a formula gets a ' before it.
 - No two listings have the same id, and each row that's read from the marks becomes a mark on the two listings that it names. Those two are never printed in one group, even through a third.
-- Listings share a group only if a chain of matches links them, and a match is split only if a mark stands between its two groups.
-- A survivor is a member of its group, and no member has more words.
+- Given what each word means in the variants' file, a listing states just the values of its own words, and its `variant` cell has those, in order and each once. Two listings that conflict are never printed in one group, even through a third.
+- Listings share a group only if a chain of matches links them, and a match is split only if a mark or a conflict stands between its two groups.
+- A survivor is a member of its group. No member states more attributes, and none that states as many has more words.
 
-**Where the proofs stop.** They don't show that the scan finds every row of the catalog and its right columns, that a second header is refused, or that the words found for a listing are those that Python gives its whole description. They say nothing about the Python, about noticing that it was edited, or about whether valid input is accepted and a run finishes. Those are only tested. The proofs take the claims of Stet's own libraries as given, such as that a row which `csv` writes reads back as its cells.
+**Where the proofs stop.** They don't show that the scan finds every row of the catalog and its right columns, that a second header is refused, or that the words found for a listing are those that Python gives its whole description. Nor do they show what a word means: reading the variants' file, refusing its mistakes, ordering its attributes and matching a word to its row or unit are outside them. They say nothing about the Python, about noticing that it was edited, or about whether valid input is accepted and a run finishes. Those are only tested. The proofs take the claims of Stet's own libraries as given, such as that a row which `csv` writes reads back as its cells.
 
 ## What's checked on every run
 - Each score that Python returns is worked out again, and the run stops if the two differ, or fall on different sides of the threshold. That's also what makes the printed scores right.
@@ -77,6 +116,6 @@ These are proved of the code that the program runs. They hold for every run that
 - The proofs rest on a few checks that would stop the run with a panic: there's one set of words for each listing, each word gets one rank, and lists that were sized in advance are filled exactly.
 
 ## What's only tested
-The program's reading, normalizing, search and grouping are each compared on generated input with a plain, slower version, in src/plain and src/groups.stet, which has proofs of its own. The program also uses that version to read an irregular catalog, and to divide the listings that matches link across a mark. A script checks that the output for 500,000 listings is the same as the plain version's was, apart from the groups' count of comparisons.
+The program's reading, normalizing, search and grouping are each compared on generated input with a plain, slower version, in src/plain and src/groups.stet, which has proofs of its own. The program also uses that version to read an irregular catalog, and to divide the listings that matches link across a mark or different variants. A script checks that the output for 500,000 listings is the same as the plain version's was, apart from the groups' count of comparisons.
 
-That the old search finds the same pairs, with the same scores, is tested by running both, on generated catalogs of up to 2,000 listings, and with several edits to the old module. The whole report is compared with a model that's built on the old search. Also only tested are that the best matches are joined first, how ties are broken, that stand-ins change neither of those, what repeated descriptions cost, the order of the rows, the counts in the summary, the options and the exit codes.
+That the old search finds the same pairs, with the same scores, is tested by running both, on generated catalogs of up to 2,000 listings, and with several edits to the old module. The whole report is compared with a model that's built on the old search, with and without variants. On 500,000 listings with variants, a script works out each listing's values again, and checks the rules on conflicts and marks, and the counts. That variants take less than twice as long was measured by hand. Also only tested are that the best matches are joined first, how ties are broken, that stand-ins change neither of those, what repeated descriptions cost, the order of the rows, the counts in the summary, the options and the exit codes.

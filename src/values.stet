@@ -5,7 +5,7 @@ pub data Value { attribute: u32, name: u32 }
 
 Value is Ordered
 
-// So none is repeated, and those of one attribute are together.
+// Whether they ascend, so that none is repeated and those of one attribute are together.
 pub spec fn are_in_order(values: [Value]) -> Bool {
   every later in 0..values.size {
     every earlier in 0..later { values[earlier] < values[later] }
