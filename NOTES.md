@@ -1,18 +1,20 @@
 # Notes
 
 ## Open questions
-None.
+- What should happen when a confirmed pair contradicts a mark or the variants, directly or through other confirmed pairs? The ticket for `--same` says that a confirmed pair goes in one group, but rules 2 and 9 say that those listings never do, and the ticket doesn't lift them. For now the rules win: that one pair isn't joined, a warning names it, and the run succeeds. The owner may prefer to refuse such a run, or to let a confirmation overrule the variants.
 
 ## Rules that must always hold
 1. The new search finds exactly the pairs that the old one does: none is lost, and none is added.
 2. Two listings that we marked as different never share a group, even through a third.
 3. Every listing belongs to exactly one group.
-4. Listings share a group only if a chain of matches links them.
+4. Listings share a group only if a chain of matches and confirmed pairs links them.
 5. Two listings that match are in different groups only if one of our marks, or a conflict, stands between those groups.
 6. A group's suggested survivor is one of its own listings.
 7. No catalog with a second header gives an answer, whatever its size.
 8. The groups, survivors and matching pairs are those that scoring every pair would give, however many listings have the same words.
 9. Two listings that conflict never share a group, even through a third. They conflict if both state some attribute of the variants' file, and their sets of values for it aren't equal.
+10. The two listings of a confirmed pair share a group, whatever their score, unless that pair and the confirmed pairs that were joined before it would break rule 2 or 9.
+11. The matching pairs are the same with `--same` as without it.
 
 ## Other rules
 - A score that equals the threshold doesn't match.
@@ -21,7 +23,7 @@ None.
 - Python scores every candidate, and may be asked just once about the same two sets of words. It may normalize by pieces, as long as the words are the same.
 - An edited scorer gives a warning, and has every pair scored. It isn't refused for being edited.
 - The normalizer stays as it is, even where it misreads a number.
-- Matches are joined from the best score to the worst, and in catalog order if scores tie. So a listing that matches both sides of a mark or a conflict goes with the one that it's more like.
+- Confirmed pairs are joined first, in their file's order. Then matches are joined from the best score to the worst, and in catalog order if scores tie. So a listing that matches both sides of a mark or a conflict goes with the one that it's more like.
 - Ids are compared exactly, including case and spaces. A blank or repeated id is refused, and so is a listing that's marked as different from itself.
 - A second header is a later row that has one cell that's exactly `id` and another that's exactly `description`, in any columns. A byte-order mark at the row's start is ignored, even inside the first cell's quotes. A row with only one of the two is a listing. The message names the file and the line of the first such row.
 - A mark works in both directions, and may be repeated. Marks don't change what `--pairs` prints.
@@ -33,9 +35,13 @@ None.
 - A cell that a spreadsheet would run as a formula is printed with a ' before it, even if it's an id. So is such a line inside a cell, as in a list whose lines begin with "- ". The output is UTF-8 with no byte-order mark.
 - In the variants' file, `word` and `means` are normalized as descriptions are, and each must give exactly one word. A `means` is only empty if it has no characters, so one that's just spaces is refused. A value isn't looked up again.
 - A unit is `#` and then letters a to z, in either case, with nothing around them. It covers a word that's a number and then exactly those letters. A number is digits 0 to 9, with single points or slashes between them. A row for the word itself outranks its unit's, even if it has another attribute.
-- Attributes are compared exactly, as ids are. The variants' rows may be repeated, and there may be none. A row whose cells are all empty is skipped, as it is in the catalog and the marks.
+- Attributes are compared exactly, as ids are. The variants' rows may be repeated, and there may be none. A row whose cells are all empty is skipped, as it is in the catalog, the marks and the confirmed pairs.
 - A variants' file is refused, with its name and a line, for a missing column, a blank attribute, a cell that doesn't give one word, a bad unit, a unit with a `means`, or a word or unit that's given again with another attribute or value. `--pairs` checks it too.
 - The `variant` column has the listing's own values. Attributes are in the order of their first rows in the file, and values in order of code point, each once.
 - A matching pair in two groups counts for the marks if a mark stands between those groups, and otherwise for variants. That count and the `variant` column are printed whenever `--variants` is given, even if its file has no rows.
 - Variants change no score and no match, and so no row of `--pairs`.
 - 500,000 listings with 10,000 marks and 500 rows of variants take less than twice as long as without the variants.
+- A confirmed pair works in both directions and may be repeated, and there may be none. It isn't a match, so it's in no count of matching pairs and no row of `--pairs`.
+- A file of confirmed pairs is refused, with its name, for a missing column, a blank or unknown id, or a listing that's paired with itself. `--pairs` checks it too, and its summary counts the same groups.
+- Each confirmed pair that's left in two groups gets one warning, before the summary and in the file's order, however often it's repeated.
+- 10,000 confirmed pairs add little to the time for 500,000 listings.
