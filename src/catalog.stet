@@ -1,4 +1,5 @@
-// Reads the catalog and the staff's marks. From here on, a listing is named by its position.
+// Reads the catalog, and the pairs that staff have marked or confirmed. From here on, a listing is
+// named by its position.
 //
 // The listings stay in the file's text, which is scanned on all cores. Anything irregular goes to
 // plain/catalog, which has the last word on what's valid and on how to describe a mistake.
@@ -8,9 +9,10 @@ import csv
 import parallel
 import csv/split
 import ./cells { Irregular, cell_at, cell_of, scan_row, unescaped, value_decides_cell, value_of }
+import ./confirmation { Confirmation }
 import ./hash_index { HashIndex, hash_bytes }
 import ./partition { Mark }
-import ./plain/catalog as plain { Listing, MarkRow, Problem }
+import ./plain/catalog as plain { Listing, PairRow, Problem }
 import ./similarity { ascends }
 
 // Where a listing's two cells start in the text.
@@ -95,7 +97,7 @@ pub proof fn id_names_one_listing(catalog: Catalog, a: Size, b: Size) {
 }
 
 // Whether each row has its mark, on the two listings that it names.
-pub spec fn Catalog.are_marks_of(self, marks: [Mark], rows: [MarkRow]) -> Bool {
+pub spec fn Catalog.are_marks_of(self, marks: [Mark], rows: [PairRow]) -> Bool {
   marks.size == rows.size and every at, mark in marks {
     @has_id(mark.first, rows[at].first) and @has_id(mark.second, rows[at].second)
   }
@@ -103,11 +105,29 @@ pub spec fn Catalog.are_marks_of(self, marks: [Mark], rows: [MarkRow]) -> Bool {
 
 pub fn Catalog.parse_marks(self, ids: Ids, text: Str) -> List<Mark> {
   // No mark is dropped.
-  claim if succeeds { @are_marks_of(result, csv.decode<MarkRow>(text, ',')) }
+  claim if succeeds { @are_marks_of(result, csv.decode<PairRow>(text, ',')) }
 
-  csv.decode<MarkRow>(text, ',').map(row => {
+  csv.decode<PairRow>(text, ',').map(row => {
     if row.first == row.second { fail Problem.marked_against_itself(row.first) }
     Mark { first: @position(ids, row.first), second: @position(ids, row.second) }
+  })
+}
+
+// Whether each row has its confirmation, in order, of the two listings that it names.
+pub spec fn Catalog.are_confirmations_of(self, confirmed: [Confirmation], rows: [PairRow]) -> Bool {
+  confirmed.size == rows.size and every at, pair in confirmed {
+    @has_id(pair.first, rows[at].first) and @has_id(pair.second, rows[at].second)
+  }
+}
+
+pub fn Catalog.parse_confirmations(self, ids: Ids, text: Str) -> List<Confirmation> {
+  claim if succeeds {
+    @are_confirmations_of(result, csv.decode<PairRow>(text, ','))
+  }
+
+  csv.decode<PairRow>(text, ',').map(row => {
+    if row.first == row.second { fail Problem.paired_with_itself(row.first) }
+    Confirmation { first: @position(ids, row.first), second: @position(ids, row.second) }
   })
 }
 

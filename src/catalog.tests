@@ -73,6 +73,28 @@ test "a mark finds an id however it's quoted" {
     == [Mark { first: 0, second: 1 }, Mark { first: 2, second: 0 }]
 }
 
+fn confirmed_in(text: Str) -> List<(Size, Size)> {
+  (catalog, ids) = parse("id,description\nA1,mug\nA2,pot\nA3,\n")
+  catalog.parse_confirmations(ids, text).map(pair => (pair.first, pair.second))
+}
+
+test "confirmed pairs are read in order, and may be repeated" {
+  expect confirmed_in("checked,second,first\nMay,A1,A3\n,,\n,A2,A1\nJune,A3,A1\n")
+    == [(2, 0), (0, 1), (0, 2)]
+  expect confirmed_in("first,second\n") == []
+}
+
+test "a confirmed pair has to name two of the catalog's listings" {
+  id = each("a2", "A2 ", "A4")
+  expect confirmed_in("first,second\nA1,{id}\n") fails Problem.unknown_id(id)
+  expect confirmed_in("first,second\nA1,A1\n") fails Problem.paired_with_itself("A1")
+  expect confirmed_in("first,second\nA1,\n") fails csv.RecordError { line: 2, .. }
+}
+
+test "a file of confirmed pairs needs both columns, even if it has no rows" {
+  expect confirmed_in(each("first,other\n", "second\n", "A1,A2\n", "")) fails csv.RecordError { .. }
+}
+
 test "what a spreadsheet saves needs no help from the plain reader" {
   text = "\u{feff}description,price,id\r\n\"Mug, 12\"\"\nred\",4,A1\r\n,,\r\n\r\n,5,A2"
   expect scan(text, each(1, 7, 99)).0.size == 2

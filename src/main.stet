@@ -11,7 +11,7 @@ import ./glossary { Glossary }
 import ./group_rules
 import ./grouping { group_listings }
 import ./partition { Mark }
-import ./plain/catalog as plain { MarkRow }
+import ./plain/catalog as plain { PairRow }
 import ./python
 import ./rarity { RankedWords }
 import ./report
@@ -94,7 +94,7 @@ spec fn is_catalog_in(file: cli.File, known: Catalog) -> Bool {
 
 spec fn are_marks_in(file: cli.File, known: Catalog, marks: [Mark]) -> Bool {
   any io.read_text(path, _) returned text {
-    path == file.path() and any csv.decode<MarkRow>(given, _) returned rows {
+    path == file.path() and any csv.decode<PairRow>(given, _) returned rows {
       given == text and known.are_marks_of(marks, rows)
     }
   }

@@ -8,9 +8,9 @@ pub data Listing { id: Id, description: Text }
 
 Listing is csv.Csv
 
-pub data MarkRow { first: Id, second: Id }
+pub data PairRow { first: Id, second: Id }
 
-MarkRow is csv.Csv
+PairRow is csv.Csv
 
 pub type Catalog { pub readonly listings: List<Listing>, position_of: Map<Text, Size> }
   // An id names exactly one listing.
@@ -22,6 +22,7 @@ pub type Problem =
   | repeated_id(Text)
   | unknown_id(Text)
   | marked_against_itself(Text)
+  | paired_with_itself(Text)
 
 Problem is Shown {
   fn text(self) -> LogLine {
@@ -30,6 +31,7 @@ Problem is Shown {
       :repeated_id(id) => "more than one listing has the id {id}"
       :unknown_id(id) => "no listing in the catalog has the id {id}"
       :marked_against_itself(id) => "{id} is marked as different from itself"
+      :paired_with_itself(id) => "{id} is paired with itself"
     }
   }
 }
@@ -76,13 +78,13 @@ pub fn Catalog.parse_marks(self, text: Str) -> List<Mark> {
 
   // No mark is dropped, and each is on the two listings that staff named.
   claim if succeeds {
-    if csv.decode<MarkRow>(text, ',') returns rows { are_marks_of(result, rows, @listings) }
+    if csv.decode<PairRow>(text, ',') returns rows { are_marks_of(result, rows, @listings) }
   }
 
-  @find_marks(csv.decode<MarkRow>(text, ','))
+  @find_marks(csv.decode<PairRow>(text, ','))
 }
 
-spec fn are_marks_of(marks: [Mark], rows: [MarkRow], listings: [Listing]) -> Bool {
+spec fn are_marks_of(marks: [Mark], rows: [PairRow], listings: [Listing]) -> Bool {
   marks.size == rows.size and every at, mark in marks {
     mark.first < listings.size
       and listings[mark.first].id == rows[at].first
@@ -91,7 +93,7 @@ spec fn are_marks_of(marks: [Mark], rows: [MarkRow], listings: [Listing]) -> Boo
   }
 }
 
-fn Catalog.find_marks(self, rows: [MarkRow]) -> List<Mark> {
+fn Catalog.find_marks(self, rows: [PairRow]) -> List<Mark> {
   claim if succeeds { are_marks_of(result, rows, @listings) }
 
   rows.map(row => {
