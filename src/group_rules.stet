@@ -1,4 +1,5 @@
 // The rules that the groups keep, for the claims of the code that forms and prints them.
+import ./confirmation { Confirmation }
 import ./matches { Matches }
 import ./partition { Mark }
 import ./rows { Rows }
@@ -8,6 +9,7 @@ pub spec fn all_hold(
   groups: Rows<u32>,
   size: Size,
   matches: Matches,
+  confirmed: [Confirmation],
   marks: [Mark],
   variants: Variants,
 ) -> Bool {
@@ -17,7 +19,8 @@ pub spec fn all_hold(
     and keeps_marks_apart(groups, marks)
     and keeps_conflicts_apart(groups, size, variants)
     and splits_only_with_cause(groups, matches, marks, variants)
-    and joins_only_by_chains(groups, size, matches)
+    and joins_confirmed(groups, size, confirmed, marks, variants)
+    and joins_only_by_chains(groups, size, matches, confirmed)
 }
 
 // Every listing is in exactly one group, once. The groups hold nothing else, and none is empty.
@@ -64,6 +67,21 @@ pub spec fn splits_only_with_cause(
   }
 }
 
+// The listings of a confirmed pair share a group, unless a mark or a conflict is between their two.
+pub spec fn joins_confirmed(
+  groups: Rows<u32>,
+  size: Size,
+  confirmed: [Confirmation],
+  marks: [Mark],
+  variants: Variants,
+) -> Bool {
+  every pair in confirmed {
+    are_together(groups, pair.first, pair.second)
+      or has_mark_between(groups, marks, pair.first, pair.second)
+      or has_conflict_between(groups, size, variants, pair.first, pair.second)
+  }
+}
+
 spec fn has_mark_between(groups: Rows<u32>, marks: [Mark], a: Int, b: Int) -> Bool {
   any mark in marks {
     are_together(groups, mark.first, a) and are_together(groups, mark.second, b)
@@ -87,19 +105,29 @@ spec fn has_conflict_between(
   }
 }
 
-// Whether no match leads from one of these listings to one that isn't among them.
-pub spec fn has_whole_chains(listings: [Size], matches: Matches) -> Bool {
-  every a in 0..matches.listing_count() {
+// Whether no match or confirmed pair leads from one of these listings to one that isn't among them.
+pub spec fn has_whole_chains(
+  listings: [Size],
+  matches: Matches,
+  confirmed: [Confirmation],
+) -> Bool {
+  (every a in 0..matches.listing_count() {
     every b in 0..matches.listing_count() {
       if matches.has(a, b) { listings.has(a) == listings.has(b) }
     }
-  }
+  }) and every pair in confirmed { listings.has(pair.first) == listings.has(pair.second) }
 }
 
-// Only a chain of matches puts listings together: no group reaches out of a set that no match does.
-pub spec fn joins_only_by_chains(groups: Rows<u32>, size: Size, matches: Matches) -> Bool {
+// Only a chain of matches and confirmed pairs puts listings together: no group reaches out of a set
+// that none of those does.
+pub spec fn joins_only_by_chains(
+  groups: Rows<u32>,
+  size: Size,
+  matches: Matches,
+  confirmed: [Confirmation],
+) -> Bool {
   every listings: List<Size> {
-    if has_whole_chains(listings, matches) {
+    if has_whole_chains(listings, matches, confirmed) {
       every a in 0..size {
         every b in 0..size {
           if are_together(groups, a, b) { listings.has(a) == listings.has(b) }

@@ -1,12 +1,14 @@
 // Forms the same groups as groups.stet, faster. The order of the joins only matters where a chain
 // of matches links the two sides of a mark, or listings whose values differ. So this links every
-// match, and then has groups.stet divide just those sets of listings.
+// match, and then has groups.stet divide just those sets of listings. A confirmed pair is
+// joined as if it were a match that's better than any other.
 part proofs/grouping
 
 import parallel
+import ./confirmation { Confirmation }
 import ./group_rules {
-  are_together, has_each_once, has_whole_chains, joins_only_by_chains, keeps_conflicts_apart,
-  keeps_marks_apart, splits_only_with_cause,
+  are_together, has_each_once, has_whole_chains, joins_confirmed, joins_only_by_chains,
+  keeps_conflicts_apart, keeps_marks_apart, splits_only_with_cause,
 }
 import ./groups { follows_matches, is_settled, label_listings }
 import ./matches { Matches }
@@ -20,21 +22,34 @@ import ./variants { Variants }
 const part_count = 16
 
 // Returns the groups of all the listings. Groups and members are in catalog order.
-pub fn group_listings(matches: Matches, marks: [Mark], variants: Variants) -> Rows<u32> {
+pub fn group_listings(
+  matches: Matches,
+  confirmed: [Confirmation],
+  marks: [Mark],
+  variants: Variants,
+) -> Rows<u32> {
   proved require matches.stand_ins.keep_apart(marks), variants.are_alike(matches.stand_ins.of)
+  proved require confirmation.are_within(confirmed, matches.listing_count())
   claim has_each_once(result, matches.listing_count())
   claim keeps_marks_apart(result, marks)
   claim keeps_conflicts_apart(result, matches.listing_count(), variants)
   claim splits_only_with_cause(result, matches, marks, variants)
-  claim joins_only_by_chains(result, matches.listing_count(), matches)
+  claim joins_confirmed(result, matches.listing_count(), confirmed, marks, variants)
+  claim joins_only_by_chains(result, matches.listing_count(), matches, confirmed)
 
-  // A repeat hands its marks to its stand-in, and goes wherever that does.
+  // A repeat hands its marks and confirmed pairs to its stand-in, and goes wherever that does.
   stand_in_of = matches.stand_ins.of
   handed =
     marks.map(mark => Mark { first: stand_in_of[mark.first], second: stand_in_of[mark.second] })
-  labels = label(matches.listing_count(), matches.listed, handed, variants)
+  labels = if confirmed.is_empty() {
+    label(matches.listing_count(), matches.listed, handed, variants)  // This saves copying them.
+  } else {
+    all_joins = matches.listed + [confirmation.as_joins(confirmed, stand_in_of)]
+    label(matches.listing_count(), all_joins, handed, variants)
+  }
+
   followed = stand_in_of.map(stand_in => labels[stand_in])
-  proof repeats_stay_in_chains(matches, labels, followed)
+  proof repeats_stay_in_chains(matches, confirmed, labels, followed)
   proof repeats_add_no_conflict(matches, variants, labels, followed)
   collect(followed)
 }

@@ -1,6 +1,6 @@
 import random
 import ./groups { form_groups }
-import ./samples { variants_of }
+import ./samples { model_labels, variants_of }
 import ./stand_ins { StandIns }
 
 const variant_words: List<Text> = ["red", "blue", "small", "large"]
@@ -25,13 +25,20 @@ fn plain_groups(
   form_groups(size, matches, marks, stated).map(group => group.map(listing => u32(listing)))
 }
 
-// Tries it with and without variants. Each listing has the words that both halves of its byte do.
-fn expect_same_as_plain(bytes: [u8], matches: [Match], marks: [Mark]) {
+fn groups_by(labels: [Size]) -> List<List<u32>> {
+  List.filled_by(labels.size, listing => u32(listing)).group_by(listing => labels[listing]).values()
+}
+
+// Tries it with and without the variants and the confirmed pairs. Each listing has the words that
+// both halves of its byte do.
+fn expect_same_as_plain(bytes: [u8], matches: [Match], confirmed: [Confirmation], marks: [Mark]) {
   in_order = matches.sorted_by(pair => (pair.first, pair.second))
-  listed = matches.chunks(3).map(batch => copy batch)
+  found = Matches.of(StandIns.own(bytes.size), matches.chunks(3).map(batch => copy batch))
   for variants in [Variants.not_given(), variants_in(bytes.map(byte => byte & (byte >> 4)))] {
-    expect group_listings(Matches.of(StandIns.own(bytes.size), listed), marks, variants).lists()
+    expect group_listings(found, [], marks, variants).lists()
       == plain_groups(bytes.size, in_order, marks, variants)
+    expect group_listings(found, confirmed, marks, variants).lists()
+      == groups_by(model_labels(bytes.size, matches, confirmed, marks, variants))
   }
 }
 
@@ -40,6 +47,7 @@ type Tenths = Int where 7 <= it <= 10
 
 test "the groups are those of groups.stet" (
   links: List<(Position, Position, Tenths)>,
+  same: List<(Position, Position)>,
   different: List<(Position, Position)>,
   bytes: [u8; 9],
 ) {
@@ -48,7 +56,8 @@ test "the groups are those of groups.stet" (
   })
 
   marks = different.filter(((a, b)) => a != b).map(((a, b)) => Mark { first: a, second: b })
-  expect_same_as_plain(bytes, matches, marks)
+  confirmed = same.map(((first, second)) => Confirmation { first, second })
+  expect_same_as_plain(bytes, matches, confirmed, marks)
 }
 
 test "they agree when there are many sets, with marks inside some and across others" (seed: u8) {
@@ -67,10 +76,20 @@ test "they agree when there are many sets, with marks inside some and across oth
     }
   }
 
-  expect_same_as_plain(List.filled_by(200, _ => u8(rng.below(256))), matches, marks)
+  confirmed =
+    List.filled_by(30, _ => Confirmation { first: rng.below(200), second: rng.below(200) })
+  expect_same_as_plain(List.filled_by(200, _ => u8(rng.below(256))), matches, confirmed, marks)
 }
 
-test "no listings make no groups" { expect_same_as_plain([], [], []) }
+test "no listings make no groups" { expect_same_as_plain([], [], [], []) }
+
+test "a confirmed pair comes before a perfect match, and before a later pair" {
+  matches = Matches.of(StandIns.own(4), [[Match { first: 0, second: 1, score: 1.0 }]])
+  confirmed = [Confirmation { first: 3, second: 1 }, Confirmation { first: 1, second: 2 }]
+  marks = [Mark { first: 0, second: 3 }, Mark { first: 2, second: 3 }]
+  expect group_listings(matches, confirmed, marks, Variants.not_given()).lists()
+    == [[0], [1, 3], [2]]
+}
 
 // Returns every match of these sets of words, each of which is a number's bits.
 fn all_matches(sets: [u8]) -> List<Match> {
@@ -103,7 +122,7 @@ test "the stand-ins' matches give the same groups and counts as all the matches"
 
   for variants in [Variants.not_given(), variants_in(sets)] {
     expected = plain_groups(sets.size, all, marks, variants)
-    expect group_listings(matches, marks, variants).lists() == expected
+    expect group_listings(matches, [], marks, variants).lists() == expected
 
     group_of = List.filled_by(
       sets.size,

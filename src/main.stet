@@ -162,7 +162,7 @@ spec fn has_printed_answer(
       } else {
         any find_variants(_, _) returned variants {
           are_variants(variants, terms, found.words) and any groups: Rows<u32> {
-            group_rules.all_hold(groups, known.count(), found.matches, marks, variants)
+            group_rules.all_hold(groups, known.count(), found.matches, [], marks, variants)
               and report.shows_groups(output, known, found.words.listings, variants, groups)
           }
         }
@@ -185,8 +185,8 @@ fn run(options: Options) {
   })
 
   variants = find_variants(terms, found.words)
-  groups = group_listings(found.matches, marks, variants)
-  prove group_rules.all_hold(groups, known.count(), found.matches, marks, variants)
+  groups = group_listings(found.matches, [], marks, variants)
+  prove group_rules.all_hold(groups, known.count(), found.matches, [], marks, variants)
   summary = report.summary(found, marks, variants, groups)
   {
     if options.pairs {

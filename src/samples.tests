@@ -1,10 +1,13 @@
 // Catalogs for the tests of several modules.
 import ./catalog { Catalog, of_listings }
+import ./confirmation { Confirmation }
 import ./glossary
 import ./normalizing { normalize }
+import ./partition { Mark, Partition }
 import ./plain/catalog as plain { Listing }
 import ./python
 import ./rarity { RankedWords }
+import ./similarity { Match }
 import ./values { Value }
 import ./variants { Variants }
 
@@ -24,3 +27,21 @@ pub fn variants_of(descriptions: [Text], rows: Str) -> (RankedWords, Variants) {
 }
 
 pub fn no_values(size: Size) -> List<List<Value>> { List.filled(size, List<Value>()) }
+
+// Returns each listing's label, after joining the confirmed pairs in order, and then the matches
+// from best to worst.
+pub fn model_labels(
+  size: Size,
+  matches: [Match],
+  confirmed: [Confirmation],
+  marks: [Mark],
+  variants: Variants,
+) -> List<Size> {
+  var grouped = Partition.new(size, marks, List.filled_by(size, at => variants.of(at).list()))
+  for pair in confirmed { grouped.join_if_allowed(pair.first, pair.second) }
+  for pair in matches.sorted_by(pair => (-pair.score, pair.first, pair.second)) {
+    grouped.join_if_allowed(pair.first, pair.second)
+  }
+
+  grouped.labels
+}

@@ -389,7 +389,12 @@ proof fn parts_are_combined(
 }
 
 // A repeat matches its stand-in, so taking that one's label keeps it within its chain of matches.
-proof fn repeats_stay_in_chains(matches: Matches, labels: [u32], followed: [u32]) {
+proof fn repeats_stay_in_chains(
+  matches: Matches,
+  confirmed: [Confirmation],
+  labels: [u32],
+  followed: [u32],
+) {
   spec of = matches.stand_ins.of
 
   require labels.size == of.size, followed.size == of.size, are_within(matches.listed, of.size)
@@ -397,7 +402,7 @@ proof fn repeats_stay_in_chains(matches: Matches, labels: [u32], followed: [u32]
   require every listing, stand_in in of { followed[listing] == labels[stand_in] }
 
   claim every listings: List<Size> {
-    if has_whole_chains(listings, matches) {
+    if has_whole_chains(listings, matches, confirmed) {
       every listing, its_label in followed { listings.has(listing) == listings.has(its_label) }
     }
   }
