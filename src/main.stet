@@ -13,12 +13,11 @@ import ./grouping { group_listings }
 import ./partition { Mark }
 import ./plain/catalog as plain { PairRow }
 import ./python
-import ./rarity { RankedWords }
 import ./report
 import ./rows { Rows }
 import ./search { Search }
 import ./similarity { Threshold }
-import ./variants { Variants }
+import ./variants { are_variants }
 
 // Groups the near-duplicate listings in a CSV file that has the columns id and description.
 data Options {
@@ -117,24 +116,14 @@ fn read_input(options: Options) -> (Catalog, List<Mark>, Glossary?) {
   (known, marks, terms)
 }
 
-fn find_matches(known: Catalog, marks: [Mark], options: Options) -> Search {
-  search.find_matches(known, marks, options.threshold, lists_all: options.pairs) catch e {
+fn find_matches(known: Catalog, marks: [Mark], terms: Glossary?, options: Options) -> Search {
+  search.find_matches(known, marks, terms, options.threshold, lists_all: options.pairs) catch e {
     pair = "{known.listing(e.first).id} and {known.listing(e.second).id}"
     fail Failure {
       cause: :scorer_changed,
       message: "the Python score of {pair} isn't their share of words, so matches could be lost",
     }
   }
-}
-
-spec fn are_variants(variants: Variants, terms: Glossary?, words: RankedWords) -> Bool {
-  if terms is some(given) { variants.are_found_in(given, words) } else { not variants.are_given }
-}
-
-fn find_variants(terms: Glossary?, words: RankedWords) -> Variants {
-  claim are_variants(result, terms, words) and result.go_by_words(words.listings)
-
-  if terms is some(given) { Variants.find(given, words) } else { Variants.not_given() }
 }
 
 // Starting a Python process takes about as long as it takes over this much of a catalog.
@@ -153,18 +142,16 @@ spec fn has_printed_answer(
   marks: [Mark],
   terms: Glossary?,
 ) -> Bool {
-  io.printed() is some(output) and any search.find_matches(searched, _, _, _, _) returned found {
+  io.printed() is some(output) and any search.find_matches(searched, _, _, _, _, _) returned found {
     identical(searched, known)
       and found.is_exact(known.count(), options.threshold)
       and if options.pairs {
         found.matches.stand_ins.are_all_own()
           and report.shows_pairs(output, known, found.matches.listed)
       } else {
-        any find_variants(_, _) returned variants {
-          are_variants(variants, terms, found.words) and any groups: Rows<u32> {
-            group_rules.all_hold(groups, known.count(), found.matches, [], marks, variants)
-              and report.shows_groups(output, known, found.words.listings, variants, groups)
-          }
+        are_variants(found.variants, terms, found.words) and any groups: Rows<u32> {
+          group_rules.all_hold(groups, known.count(), found.matches, [], marks, found.variants)
+            and report.shows_groups(output, known, found.words.listings, found.variants, groups)
         }
       }
   }
@@ -178,16 +165,16 @@ fn run(options: Options) {
     }
   }
 
-  (known, marks, terms, found) = python.with_workers(workers_to_start(options.catalog), () => {
+  (known, marks, found) = python.with_workers(workers_to_start(options.catalog), () => {
     (known, marks, terms) = read_input(options)
-    found = find_matches(known, marks, options)
-    (known, marks, terms, found)
+    found = find_matches(known, marks, terms, options)
+    (known, marks, found)
   })
 
-  variants = find_variants(terms, found.words)
+  variants = found.variants
   groups = group_listings(found.matches, [], marks, variants)
   prove group_rules.all_hold(groups, known.count(), found.matches, [], marks, variants)
-  summary = report.summary(found, marks, variants, groups)
+  summary = report.summary(found, marks, groups)
   {
     if options.pairs {
       report.print_pairs(known, found.matches.listed)

@@ -302,14 +302,14 @@ fn set_number(edit text: Text, number: Int) {
   text.add_int(number)
 }
 
-pub fn summary(found: Search, marks: [Mark], variants: Variants, groups: Rows<u32>) -> Text {
+pub fn summary(found: Search, marks: [Mark], groups: Rows<u32>) -> Text {
   count = found.words.listings.count()
   all_pairs = count * (count - 1) / 2
   saved = all_pairs - found.comparisons
   group_of = group_numbers(groups)
   (matching, split) = found.matches.count(group_of)
   var by_marks = split, variants_line = ""
-  if variants.are_given {
+  if found.variants.are_given {
     by_marks = found.matches.count_across_marks(group_of, marks)
     variants_line = "\nMatching pairs kept apart by variants: {(split - by_marks).with_commas()}"
   }

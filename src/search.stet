@@ -4,6 +4,7 @@ part proofs/search
 import io
 import ./candidates { Crowded, Pair, Scope, find_candidates }
 import ./catalog { Catalog }
+import ./glossary { Glossary }
 import ./known_code { is_scorer_known }
 import ./matches { Matches, is_listed }
 import ./memory
@@ -15,6 +16,7 @@ import ./scoring { check_every_pair, check_pairs, score_candidates, times_matche
 import ./search_rules { is_match, words_in }
 import ./similarity { Match, Threshold, are_similar, ascends }
 import ./stand_ins { StandIns }
+import ./variants { Variants, are_variants, find_variants }
 
 // A low threshold can leave far more candidates than matches. Past this many in one task, they're
 // found and scored for a part of the catalog at a time, to save memory.
@@ -22,6 +24,7 @@ const max_candidates_in_task = 1 << 20
 
 pub data Search {
   words: RankedWords,  // What the normalizer made of each description.
+  variants: Variants,
   matches: Matches,
   comparisons: Size,  // How many pairs were scored.
 }
@@ -60,6 +63,7 @@ spec fn are_exact(matches: Matches, words: RankedWords, threshold: Threshold) ->
 pub fn find_matches(
   catalog: Catalog,
   marks: [Mark],
+  terms: Glossary?,
   threshold: Threshold,
   lists_all: Bool,
   max_in_task: Size = max_candidates_in_task,
@@ -76,6 +80,11 @@ pub fn find_matches(
 
   claim if succeeds and lists_all { result.matches.stand_ins.are_all_own() }
 
+  claim if succeeds {
+    are_variants(result.variants, terms, result.words)
+      and result.variants.go_by_words(result.words.listings)
+  }
+
   // The words are those that were found for this catalog.
   claim if succeeds {
     any normalizing.normalize(given) returned words {
@@ -84,6 +93,7 @@ pub fn find_matches(
   }
 
   words = normalizing.normalize(catalog)
+  variants = find_variants(terms, words)
   memory.release_freed()
   is_edited = not is_scorer_known()
   stand_ins = if lists_all or is_edited {
@@ -100,13 +110,13 @@ pub fn find_matches(
   matches = Matches.of(stand_ins, listed)
   proof search_is_exact(matches, words, threshold)
   if not is_edited {
-    return Search { words, matches, comparisons: repeats.size + candidate_count }
+    return Search { words, variants, matches, comparisons: repeats.size + candidate_count }
   }
 
   // An edited scorer might match a pair that the bounds have skipped.
   io.print_error("duplicates: the Python scorer has been edited, so every pair has to be scored")
   check_every_pair(words.listings, words.spellings, threshold)
-  Search { words, matches, comparisons: catalog.count() * (catalog.count() - 1) / 2 }
+  Search { words, variants, matches, comparisons: catalog.count() * (catalog.count() - 1) / 2 }
 }
 
 // Finds and scores the candidates, in as few waves as fit in memory. Usually there's just one.

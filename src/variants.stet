@@ -80,6 +80,16 @@ pub fn Variants.find(glossary: Glossary, words: RankedWords) -> Variants {
   variants
 }
 
+pub spec fn are_variants(variants: Variants, terms: Glossary?, words: RankedWords) -> Bool {
+  if terms is some(given) { variants.are_found_in(given, words) } else { not variants.are_given }
+}
+
+pub fn find_variants(terms: Glossary?, words: RankedWords) -> Variants {
+  claim are_variants(result, terms, words) and result.go_by_words(words.listings)
+
+  if terms is some(given) { Variants.find(given, words) } else { Variants.not_given() }
+}
+
 fn meaning_of(glossary: Glossary, words: RankedWords, word: Size) -> Meaning? {
   glossary.look_up(words.spellings.row(word).utf8() else panic("a word is text"))
 }
