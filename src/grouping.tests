@@ -115,14 +115,22 @@ test "the stand-ins' matches give the same groups and counts as all the matches"
     if first != second { marks.push(Mark { first, second }) }
   }
 
-  stand_ins = StandIns.choose(Rows.of(sets.map(bits => bits_in(bits))), marks)
-  all = all_matches(sets)
-  listed = all.filter(pair => [pair.first, pair.second].all(at => stand_ins.of[at] == at))
-  matches = Matches.of(stand_ins, [listed])
+  confirmed = List.filled_by(each(0, 1 + rng.below(12)), _ => {
+    Confirmation { first: rng.below(sets.size), second: rng.below(sets.size) }
+  })
 
+  (words, all) = (Rows.of(sets.map(bits => bits_in(bits))), all_matches(sets))
   for variants in [Variants.not_given(), variants_in(sets)] {
-    expected = plain_groups(sets.size, all, marks, variants)
-    expect group_listings(matches, [], marks, variants).lists() == expected
+    stand_ins = StandIns.choose(words, confirmed, marks, variants)
+    listed = all.filter(pair => [pair.first, pair.second].all(at => stand_ins.of[at] == at))
+    matches = Matches.of(stand_ins, [listed])
+    expected = if confirmed.is_empty() {
+      plain_groups(sets.size, all, marks, variants)
+    } else {
+      groups_by(model_labels(sets.size, all, confirmed, marks, variants))
+    }
+
+    expect group_listings(matches, confirmed, marks, variants).lists() == expected
 
     group_of = List.filled_by(
       sets.size,

@@ -99,7 +99,7 @@ pub fn find_matches(
   stand_ins = if lists_all or is_edited {
     StandIns.own(catalog.count())
   } else {
-    StandIns.choose(words.listings, marks)
+    StandIns.choose(words.listings, [], marks, variants)
   }
 
   // Python has its say on each repeat, too. It can only agree that it matches, or stop the search.

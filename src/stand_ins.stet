@@ -6,12 +6,18 @@
 // first listing of each of those groups stands in for the rest. Every other match of the group ties
 // with one of that listing's, which comes earlier and decides whether the two groups are joined.
 // Listings with the same words state the same values, so a repeat adds no conflict to its group.
+//
+// Confirmed pairs are joined even earlier, and can bring a listing the marks and values of any
+// other. So if there are some, those first joins are made on trial, to see which listings end up
+// together.
 import parallel
 import ./candidates { Pair }
+import ./confirmation { Confirmation }
 import ./hash_index { HashIndex, mix }
-import ./partition { Mark }
+import ./partition { Mark, Partition }
 import ./rows { Rows }
 import ./search_rules { words_in }
+import ./variants { Variants }
 
 // `of` has each listing's stand-in. Most stand for themselves, and the others are repeats.
 pub type StandIns { pub readonly of: List<u32> }
@@ -57,7 +63,13 @@ pub fn StandIns.own(count: Size) -> StandIns {
 }
 
 // `listings` has each listing's words in ascending order.
-pub fn StandIns.choose(listings: Rows<u32>, marks: [Mark]) -> StandIns {
+pub fn StandIns.choose(
+  listings: Rows<u32>,
+  confirmed: [Confirmation],
+  marks: [Mark],
+  variants: Variants,
+) -> StandIns {
+  require confirmed.all(pair => pair.first < listings.count() and pair.second < listings.count())
   require every mark in marks {
     mark.first < listings.count() and mark.second < listings.count()
   }
@@ -65,7 +77,12 @@ pub fn StandIns.choose(listings: Rows<u32>, marks: [Mark]) -> StandIns {
   claim result.have_words_of(listings) and result.keep_apart(marks)
 
   var of = find_firsts(listings)
-  divide_at_marks(edit of, marks)
+  if confirmed.is_empty() {
+    divide_at_marks(edit of, marks)
+  } else {
+    of = divide_by_labels(of, join_on_trial(of, confirmed, marks, variants))
+  }
+
   StandIns { of }
 }
 
@@ -185,6 +202,59 @@ fn find_earlier_rivals(firsts: [u32], marks: [Mark]) -> Map<Size, List<Size>> {
   }
 
   rivals_of
+}
+
+// Joins the confirmed pairs, and then the pairs of listings that have the same first, in catalog
+// order. Returns the label of each listing's group.
+fn join_on_trial(
+  firsts: [u32],
+  confirmed: [Confirmation],
+  marks: [Mark],
+  variants: Variants,
+) -> List<Size> {
+  proved require confirmation.are_within(confirmed, firsts.size)
+  proved require every mark in marks { mark.first < firsts.size and mark.second < firsts.size }
+  claim result.size == firsts.size
+  claim every mark in marks { result[mark.first] != result[mark.second] }
+
+  stated = List.filled_by(firsts.size, listing => variants.of(listing).list())
+  var grouped = Partition.new(firsts.size, marks, stated)
+  for pair in confirmed { grouped.join_if_allowed(pair.first, pair.second) }
+
+  // By a first, the listings with its words that aren't yet with an earlier one. Only those take a
+  // turn, since a join that was refused once would be refused again.
+  var waiting_for = Map<u32, List<Size>>()
+  for listing, first in firsts {
+    if first != listing { waiting_for.get_or_insert(first, [first]).push(listing) }
+  }
+
+  for listing, first in firsts {
+    edit waiting = waiting_for.get(first) else continue
+    if waiting.first() != listing { continue }
+    for other in waiting { grouped.join_if_allowed(listing, other) }
+    waiting.retain(other => grouped.labels[other] != grouped.labels[listing])
+  }
+
+  grouped.labels
+}
+
+// Returns for each listing the earliest that has both its first and its label.
+fn divide_by_labels(firsts: [u32], labels: [Size]) -> List<u32> {
+  proved require are_stand_ins(firsts), labels.size == firsts.size
+  claim are_stand_ins(result) and divides(result, firsts)
+  claim every listing, stand_in in result { labels[stand_in] == labels[listing] }
+
+  var stand_ins = List<u32>(), others = Map<(u32, Size), u32>()
+  stand_ins.reserve_exact(firsts.size)
+  for listing, first in firsts {
+    if labels[listing] == labels[first] {
+      stand_ins.push(first)
+    } else {
+      stand_ins.push(others.get_or_insert((first, labels[listing]), u32(listing)))
+    }
+  }
+
+  stand_ins
 }
 
 // Whether each listing's stand-in has the same first as it does.
