@@ -1,4 +1,4 @@
-// duplicates CATALOG [--different FILE] [--variants FILE] [--threshold SCORE] [--pairs]
+// duplicates CATALOG [--same FILE] [--different FILE] [--variants FILE] [-t SCORE] [--pairs]
 //
 // Prints a catalog's groups of near-duplicate listings as CSV, and a summary on standard error.
 import cli
@@ -7,6 +7,7 @@ import csv
 import io
 import system
 import ./catalog { Catalog, Ids }
+import ./confirmation { Confirmation }
 import ./glossary { Glossary }
 import ./group_rules
 import ./grouping { group_listings }
@@ -22,6 +23,7 @@ import ./variants { are_variants }
 // Groups the near-duplicate listings in a CSV file that has the columns id and description.
 data Options {
   catalog: cli.File,
+  same: cli.File?,       // pairs of ids to put together, in CSV with the columns first and second
   different: cli.File?,  // pairs of ids to keep apart, in CSV with the columns first and second
   // words that tell variants apart, in CSV with the columns attribute, word and optionally means
   variants: cli.File?,
@@ -32,6 +34,7 @@ data Options {
 
 Options is cli.Cli {
   catalog as "CATALOG",
+  same as "--same FILE",
   different as "-d --different FILE",
   variants as "--variants FILE",
   threshold as "-t --threshold SCORE"
@@ -55,6 +58,13 @@ fn read_catalog(file: cli.File) -> (Catalog, Ids) {
   catalog.parse(text) catch e { fail Failure { cause: :bad_input, message: "{file}: {e}" } }
 }
 
+fn read_confirmations(file: cli.File, known: Catalog, ids: Ids) -> List<Confirmation> {
+  text = read_text(file)
+  known.parse_confirmations(ids, text) catch e {
+    fail Failure { cause: :bad_input, message: "{file}: {e}" }
+  }
+}
+
 fn read_marks(file: cli.File, known: Catalog, ids: Ids) -> List<Mark> {
   text = read_text(file)
   known.parse_marks(ids, text) catch e {
@@ -67,10 +77,21 @@ fn read_glossary(file: cli.File) -> Glossary {
   glossary.parse(text) catch e { fail Failure { cause: :bad_input, message: "{file}: {e}" } }
 }
 
-// Whether this is the catalog that was named, with a mark for each row of the marks' file, and the
-// glossary in the variants' file.
-spec fn is_input(options: Options, known: Catalog, marks: [Mark], terms: Glossary?) -> Bool {
+// Whether this is the catalog that was named, with a confirmation or a mark for each row of their
+// files, and the glossary in the variants' file.
+spec fn is_input(
+  options: Options,
+  known: Catalog,
+  confirmed: [Confirmation],
+  marks: [Mark],
+  terms: Glossary?,
+) -> Bool {
   is_catalog_in(options.catalog, known)
+    and if options.same is some(file) {
+      are_confirmations_in(file, known, confirmed)
+    } else {
+      confirmed.is_empty()
+    }
     and if options.different is some(file) {
       are_marks_in(file, known, marks)
     } else {
@@ -91,6 +112,14 @@ spec fn is_catalog_in(file: cli.File, known: Catalog) -> Bool {
   }
 }
 
+spec fn are_confirmations_in(file: cli.File, known: Catalog, confirmed: [Confirmation]) -> Bool {
+  any io.read_text(path, _) returned text {
+    path == file.path() and any csv.decode<PairRow>(given, _) returned rows {
+      given == text and known.are_confirmations_of(confirmed, rows)
+    }
+  }
+}
+
 spec fn are_marks_in(file: cli.File, known: Catalog, marks: [Mark]) -> Bool {
   any io.read_text(path, _) returned text {
     path == file.path() and any csv.decode<PairRow>(given, _) returned rows {
@@ -106,18 +135,37 @@ spec fn is_glossary_in(file: cli.File, terms: Glossary) -> Bool {
   }
 }
 
-// Returns the catalog, its marks and its glossary. Call this inside `python.with_workers`.
-fn read_input(options: Options) -> (Catalog, List<Mark>, Glossary?) {
-  claim if succeeds { is_input(options, result.0, result.1, result.2) }
+// Call this inside `python.with_workers`.
+fn read_input(options: Options) -> (Catalog, List<Confirmation>, List<Mark>, Glossary?) {
+  claim if succeeds { is_input(options, result.0, result.1, result.2, result.3) }
 
   (known, ids) = read_catalog(options.catalog)
+  confirmed = if options.same is some(file) {
+    read_confirmations(file, known, ids)
+  } else {
+    List<Confirmation>()
+  }
+
   marks = if options.different is some(file) { read_marks(file, known, ids) } else { List<Mark>() }
   terms: Glossary? = if options.variants is some(file) { read_glossary(file) } else { none }
-  (known, marks, terms)
+  (known, confirmed, marks, terms)
 }
 
-fn find_matches(known: Catalog, marks: [Mark], terms: Glossary?, options: Options) -> Search {
-  search.find_matches(known, marks, terms, options.threshold, lists_all: options.pairs) catch e {
+fn find_matches(
+  known: Catalog,
+  confirmed: [Confirmation],
+  marks: [Mark],
+  terms: Glossary?,
+  options: Options,
+) -> Search {
+  search.find_matches(
+    known,
+    confirmed,
+    marks,
+    terms,
+    options.threshold,
+    lists_all: options.pairs,
+  ) catch e {
     pair = "{known.listing(e.first).id} and {known.listing(e.second).id}"
     fail Failure {
       cause: :scorer_changed,
@@ -139,41 +187,49 @@ fn workers_to_start(file: cli.File) -> Size {
 spec fn has_printed_answer(
   options: Options,
   known: Catalog,
+  confirmed: [Confirmation],
   marks: [Mark],
   terms: Glossary?,
 ) -> Bool {
-  io.printed() is some(output) and any search.find_matches(searched, _, _, _, _, _) returned found {
-    identical(searched, known)
-      and found.is_exact(known.count(), options.threshold)
-      and if options.pairs {
-        found.matches.stand_ins.are_all_own()
-          and report.shows_pairs(output, known, found.matches.listed)
-      } else {
-        are_variants(found.variants, terms, found.words) and any groups: Rows<u32> {
-          group_rules.all_hold(groups, known.count(), found.matches, [], marks, found.variants)
-            and report.shows_groups(output, known, found.words.listings, found.variants, groups)
+  io.printed() is some(output)
+    and any search.find_matches(searched, _, _, _, _, _, _) returned found {
+      identical(searched, known)
+        and found.is_exact(known.count(), options.threshold)
+        and if options.pairs {
+          found.matches.stand_ins.are_all_own()
+            and report.shows_pairs(output, known, found.matches.listed)
+        } else {
+          are_variants(found.variants, terms, found.words) and any groups: Rows<u32> {
+            group_rules.all_hold(
+              groups,
+              known.count(),
+              found.matches,
+              confirmed,
+              marks,
+              found.variants,
+            ) and report.shows_groups(output, known, found.words.listings, found.variants, groups)
+          }
         }
-      }
-  }
+    }
 }
 
 fn run(options: Options) {
   claim if succeeds {
     any read_input(_) returned input {
-      is_input(options, input.0, input.1, input.2)
-        and has_printed_answer(options, input.0, input.1, input.2)
+      is_input(options, input.0, input.1, input.2, input.3)
+        and has_printed_answer(options, input.0, input.1, input.2, input.3)
     }
   }
 
-  (known, marks, found) = python.with_workers(workers_to_start(options.catalog), () => {
-    (known, marks, terms) = read_input(options)
-    found = find_matches(known, marks, terms, options)
-    (known, marks, found)
+  (known, confirmed, marks, found) = python.with_workers(workers_to_start(options.catalog), () => {
+    (known, confirmed, marks, terms) = read_input(options)
+    found = find_matches(known, confirmed, marks, terms, options)
+    (known, confirmed, marks, found)
   })
 
   variants = found.variants
-  groups = group_listings(found.matches, [], marks, variants)
-  prove group_rules.all_hold(groups, known.count(), found.matches, [], marks, variants)
+  groups = group_listings(found.matches, confirmed, marks, variants)
+  prove group_rules.all_hold(groups, known.count(), found.matches, confirmed, marks, variants)
   summary = report.summary(found, marks, groups)
   {
     if options.pairs {

@@ -487,3 +487,134 @@ test "a pair counts for the marks if both a mark and a conflict divide it" with 
     expect done.stderr.contains(kept_apart(6, 0))
   })
 }
+
+const kettles = """
+  id,description
+  A1,Acme steel kettle 1.5 L
+  A2,Oak cutting board
+  B1,Wasserkocher Edelstahl
+  B2,Acme cordless steel kettle 1.5L
+  C1,Acme Wasserkocher Edelstahl
+  C2,Linen tea towel
+  """
+
+fn run_with_same(catalog: Str, same: Str, options: Str = "") -> CommandResult {
+  write_file("catalog.csv", catalog)
+  write_file("same.csv", same)
+  run_command("catalog.csv --same same.csv{options}")
+}
+
+test "a confirmed pair brings its matches along, but isn't a match itself" with scenarios {
+  rows = """
+    1,4,B2,A1,Acme steel kettle 1.5 L
+    1,4,B2,B1,Wasserkocher Edelstahl
+    1,4,B2,B2,Acme cordless steel kettle 1.5L
+    1,4,B2,C1,Acme Wasserkocher Edelstahl
+    2,1,A2,A2,Oak cutting board
+    3,1,C2,C2,Linen tea towel
+    """
+  pairs = "first,second,score\nA1,B2,0.8000\nB1,C1,0.6667"
+  with_tool(() => {
+    (options, expected) = each(("", header + rows), (" --pairs", pairs))
+    done = run_with_same(kettles, "first,second\nA1,B1\n", options)
+    expect done.exit_code == 0 and done.stdout == "{expected}\n"
+    expect done.stderr.contains("Matching pairs: 2\n")
+    expect done.stderr.contains("Groups: 3 (1 with duplicates)")
+  })
+}
+
+test "confirmed pairs make a chain, even through a listing with no words" with scenarios {
+  catalog = """
+    id,description
+    T1,Desk lamp
+    T2,Oak cutting board
+    T3,
+    T4,Walnut chopping block
+    T5,Brass reading light
+    T6,Adjustable study luminaire
+    T7,
+    """
+  rows = """
+    1,4,T5,T1,Desk lamp
+    1,4,T5,T3,
+    1,4,T5,T5,Brass reading light
+    1,4,T5,T6,Adjustable study luminaire
+    2,1,T2,T2,Oak cutting board
+    3,1,T4,T4,Walnut chopping block
+    4,1,T7,T7,
+    """
+  same = "checked,second,first\nMay,T5,T6\nMay,T3,T5\nJune,T6,T5\nJune,T1,T3\n"
+  with_tool(() => {
+    done = run_with_same(catalog, same)
+    expect done.exit_code == 0 and done.stdout == "{header}{rows}\n"
+    expect done.stderr.contains("Matching pairs: 0\n")
+  })
+}
+
+test "a confirmed pair may name listings that repeat earlier ones" with scenarios {
+  catalog = """
+    id,description
+    R1,Linen tea towel
+    R2,Tea towel linen
+    R3,Cotton dish cloth
+    R4,LINEN TEA TOWEL
+    R5,Oak cutting board
+    R6,Dish cloth cotton
+    R7,Cutting board oak
+    """
+  rows = """
+    1,5,R1,R1,Linen tea towel
+    1,5,R1,R2,Tea towel linen
+    1,5,R1,R3,Cotton dish cloth
+    1,5,R1,R4,LINEN TEA TOWEL
+    1,5,R1,R6,Dish cloth cotton
+    2,2,R5,R5,Oak cutting board
+    2,2,R5,R7,Cutting board oak
+    """
+  with_tool(() => {
+    done = run_with_same(catalog, "first,second\nR6,R4\nR5,R7\n")
+    expect done.exit_code == 0 and done.stdout == "{header}{rows}\n"
+    expect done.stderr.contains("Matching pairs: 5\n")
+  })
+}
+
+test "there may be no confirmed pairs" with scenarios {
+  rows = """
+    1,2,B2,A1,Acme steel kettle 1.5 L
+    1,2,B2,B2,Acme cordless steel kettle 1.5L
+    2,1,A2,A2,Oak cutting board
+    3,2,C1,B1,Wasserkocher Edelstahl
+    3,2,C1,C1,Acme Wasserkocher Edelstahl
+    4,1,C2,C2,Linen tea towel
+    """
+  with_tool(() => {
+    done = run_with_same(kettles, "first,second\n")
+    expect done.exit_code == 0 and done.stdout == "{header}{rows}\n"
+    expect done.stderr.contains("Groups: 4 (2 with duplicates)")
+    expect done == run_command("catalog.csv")
+  })
+}
+
+test "a file of confirmed pairs with a mistake is refused, with its name" with scenarios {
+  (same, message) = each(
+    ("first,second\nA1,B1\nA2,c2\n", "no listing in the catalog has the id c2"),
+    ("first,second\nA1,B1\nB2,B2\n", "listing B2 is paired with itself"),
+    (
+      "first,other\nA1,B1\n",
+      "second: there's no column with this name (no field matches 'other'), on line 1",
+    ),
+  )
+
+  with_tool(() => {
+    expect run_with_same(kettles, same, each("", " --pairs")) == refusal(1, "same.csv: {message}")
+  })
+}
+
+test "a file of confirmed pairs has to be readable, and there can only be one" with scenarios {
+  with_tool(() => {
+    expect run_command("mugs.csv --same same.csv")
+      == refusal(2, "\"same.csv\": no such file or folder")
+    expect run_with_same(kettles, "first,second\n", " --same same.csv")
+      == refusal(2, "--same was given twice (see --help)")
+  })
+}

@@ -4,6 +4,7 @@ part proofs/search
 import io
 import ./candidates { Crowded, Pair, Scope, find_candidates }
 import ./catalog { Catalog }
+import ./confirmation { Confirmation }
 import ./glossary { Glossary }
 import ./known_code { is_scorer_known }
 import ./matches { Matches, is_listed }
@@ -59,15 +60,17 @@ spec fn are_exact(matches: Matches, words: RankedWords, threshold: Threshold) ->
 }
 
 // Call this inside `python.with_workers`. Unless it `lists_all` the matches, listings that have the
-// same words share stand-ins, as far as the marks allow.
+// same words share stand-ins, as long as they're sure to share a group.
 pub fn find_matches(
   catalog: Catalog,
+  confirmed: [Confirmation],
   marks: [Mark],
   terms: Glossary?,
   threshold: Threshold,
   lists_all: Bool,
   max_in_task: Size = max_candidates_in_task,
 ) -> Search {
+  require confirmed.all(pair => pair.first < catalog.count() and pair.second < catalog.count())
   require every mark in marks {
     mark.first < catalog.count() and mark.second < catalog.count()
   }
@@ -99,7 +102,7 @@ pub fn find_matches(
   stand_ins = if lists_all or is_edited {
     StandIns.own(catalog.count())
   } else {
-    StandIns.choose(words.listings, [], marks, variants)
+    StandIns.choose(words.listings, confirmed, marks, variants)
   }
 
   // Python has its say on each repeat, too. It can only agree that it matches, or stop the search.

@@ -20,7 +20,7 @@ fn expect_same_as_plain(descriptions: [Text], threshold: Threshold, max_in_task:
   catalog = catalog_of(descriptions)
   found = python.with_workers(
     0,
-    () => find_matches(catalog, [], none, threshold, lists_all: true, max_in_task: max_in_task),
+    () => find_matches(catalog, [], [], none, threshold, lists_all: true, max_in_task: max_in_task),
   )
   expected = plain.find_matches(descriptions, threshold)
   expect found.matches.listed.flatten().sorted_by(pair => (pair.first, pair.second))
@@ -32,7 +32,15 @@ fn expect_same_as_plain(descriptions: [Text], threshold: Threshold, max_in_task:
   marks = List.filled_by(descriptions.size / 2, at => Mark { first: at, second: 2 * at + 1 })
   Matches { stand_ins, listed } = python.with_workers(
     0,
-    () => find_matches(catalog, marks, none, threshold, lists_all: false, max_in_task: max_in_task),
+    () => find_matches(
+      catalog,
+      [],
+      marks,
+      none,
+      threshold,
+      lists_all: false,
+      max_in_task: max_in_task,
+    ),
   ).matches
   expect listed.flatten().sorted_by(pair => (pair.first, pair.second))
     == expected.matches.filter(pair => {

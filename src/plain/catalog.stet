@@ -31,7 +31,7 @@ Problem is Shown {
       :repeated_id(id) => "more than one listing has the id {id}"
       :unknown_id(id) => "no listing in the catalog has the id {id}"
       :marked_against_itself(id) => "{id} is marked as different from itself"
-      :paired_with_itself(id) => "{id} is paired with itself"
+      :paired_with_itself(id) => "listing {id} is paired with itself"
     }
   }
 }
