@@ -241,6 +241,7 @@ fn run(options: Options) {
     fail Failure { cause: :output_lost, message: "the output is incomplete: {e}" }
   }
 
+  for warning in report.warnings(known, confirmed, groups) { Log.line(warning) }
   io.print_error(summary)
 }
 

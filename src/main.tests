@@ -618,3 +618,61 @@ test "a file of confirmed pairs has to be readable, and there can only be one" w
       == refusal(2, "--same was given twice (see --help)")
   })
 }
+
+fn warning_of(pair: Str) -> Text {
+  "duplicates: a mark or a variant keeps the confirmed pair {pair} apart\n"
+}
+
+test "a mark outranks the confirmed pair that would break it, with one warning" with scenarios {
+  (same, pair, groups) = each(
+    ("A2,C2\nC2,A2\n", "A2 and C2", "1:A1 1:B2 2:A2 3:B1 3:C1 4:C2"),
+    ("A2,A1\nA1,C2\nA1,C2\n", "A1 and C2", "1:A1 1:A2 1:B2 2:B1 2:C1 3:C2"),
+    ("A1,C2\nA2,A1\nA2,B1\n", "A2 and A1", "1:A1 1:B2 1:C2 2:A2 2:B1 2:C1"),
+  )
+
+  with_tool(() => {
+    write_file("marks.csv", "first,second\nC2,A2\n")
+    done = run_with_same(kettles, "first,second\n{same}", " -d marks.csv")
+    rows = done.stdout.lines()[1..].map(row => row.split(',').list())
+    expect done.exit_code == 0 and rows.map(cells => "{cells[0]}:{cells[3]}").join(" ") == groups
+    expect done.stderr.starts_with("{warning_of(pair)}Listings: 6\n")
+  })
+}
+
+test "a conflict outranks a confirmed pair, which outranks a perfect match" with scenarios {
+  catalog = """
+    id,description
+    P1,No description
+    P2,No description
+    R1,Red mug
+    B1,Blue cup
+    P3,No description
+    """
+  rows = """
+    1,3,B1,P1,No description,
+    1,3,B1,B1,Blue cup,color:blue
+    1,3,B1,P3,No description,
+    2,2,R1,P2,No description,
+    2,2,R1,R1,Red mug,color:red
+    """
+  with_tool(() => {
+    write_file("variants.csv", colors)
+    same = "first,second\nR1,B1\nP2,R1\nP1,B1\n"
+    done = run_with_same(catalog, same, " --variants variants.csv")
+    expect done.exit_code == 0 and done.stdout == "{variants_header}{rows}\n"
+    with_pairs = run_with_same(catalog, same, " --variants variants.csv --pairs")
+    for messages in [done.stderr, with_pairs.stderr] {
+      expect messages.starts_with("{warning_of("R1 and B1")}Listings: 5\n")
+      expect messages.contains(kept_apart(0, 2))
+    }
+  })
+}
+
+test "an id can't add a line of its own to a warning" with scenarios {
+  with_tool(() => {
+    pair = "first,second\nA1,\"B\nGroups: 9\"\n"
+    write_file("marks.csv", pair)
+    done = run_with_same("id,description\nA1,mug\n\"B\nGroups: 9\",pot\n", pair, " -d marks.csv")
+    expect done.stderr.starts_with(warning_of(`A1 and "B\x0aGroups: 9"`))
+  })
+}

@@ -5,6 +5,7 @@ import io
 import parallel
 import ./catalog { Catalog }
 import ./cells { set_value, value_of }
+import ./confirmation { Confirmation }
 import ./partition { Mark }
 import ./rows { Rows, even_bounds }
 import ./search { Search }
@@ -324,6 +325,24 @@ pub fn summary(found: Search, marks: [Mark], groups: Rows<u32>) -> Text {
     Matching pairs kept apart by marks: {by_marks.with_commas()}{variants_line}
     Groups: {groups.count().with_commas()} ({with_duplicates.with_commas()} with duplicates)
     """
+}
+
+// Returns a line for each confirmed pair that's in two groups.
+pub fn warnings(catalog: Catalog, confirmed: [Confirmation], groups: Rows<u32>) -> List<LogLine> {
+  if confirmed.is_empty() { return [] }
+
+  group_of = group_numbers(groups)
+  var lines = List<LogLine>(), reported = Set<(Size, Size)>()
+  for Confirmation { first, second } in confirmed {
+    pair = (min(first, second), max(first, second))
+    if group_of[first] == group_of[second] or reported.has(pair) { continue }
+
+    reported.add(pair)
+    (a, b) = (catalog.listing(first).id, catalog.listing(second).id)
+    lines.push("duplicates: a mark or a variant keeps the confirmed pair {a} and {b} apart")
+  }
+
+  lines
 }
 
 // Returns each listing's group.
