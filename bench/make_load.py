@@ -1,4 +1,4 @@
-"""Writes the load that the program is tuned on, catalog.csv, different.csv and variants.csv, in this folder.
+"""Writes the load that the program is tuned on, catalog.csv, different.csv, variants.csv and same.csv, in this folder.
 
 Usage: python3 make_load.py [LISTINGS]
 """
@@ -77,7 +77,7 @@ def make_variants(descriptions):
 
 def write_load(count):
     rng = random.Random(count)
-    rows, look_alikes = [], []
+    rows, look_alikes, duplicates = [], [], []
     for variants in make_products(rng):
         firsts = []
         for descriptions in variants:
@@ -88,15 +88,18 @@ def write_load(count):
                 rows.append([f"{supplier[0]}-{len(rows):06}", supplier, description, price])
         if len(rows) >= count:
             break
+        duplicates += [(rows[at][0], rows[at + 1][0]) for at, variant in zip(firsts, variants) if len(variant) > 1]
         look_alikes += [(rows[a][0], rows[b][0]) for a, b in itertools.pairwise(firsts)]
 
     del rows[count:]
     rng.shuffle(rows)
     marks = rng.sample(look_alikes, min(count // 50, len(look_alikes)))
+    confirmed = rng.sample(duplicates, min(count // 50, len(duplicates)))
     for name, header, body in [
         ("catalog.csv", ["id", "supplier", "description", "price"], rows),
         ("different.csv", ["first", "second"], marks),
         ("variants.csv", ["attribute", "word"], make_variants(row[2] for row in rows[:20_000])),
+        ("same.csv", ["first", "second"], confirmed),
     ]:
         with open(name, "w", newline="", encoding="utf-8") as file:
             csv.writer(file).writerows([header, *body])

@@ -69,7 +69,7 @@ def conflict(a, b):
     return any(a[attribute] != b[attribute] for attribute in a.keys() & b.keys())
 
 
-def model(descriptions, marks, rows, threshold):
+def model(descriptions, marks, rows, threshold, confirmed=()):
     """Returns the rows of the report, and how many matches the marks and the variants keep apart."""
     stated = [stated_by(description, read_variants(rows)) for description in descriptions]
     pairs = dedupe.find_duplicates(descriptions, threshold)
@@ -78,7 +78,7 @@ def model(descriptions, marks, rows, threshold):
     def is_marked(a, b):
         return any({x, y} <= a | b for x, y in marks)
 
-    for first, second, _ in sorted(pairs, key=lambda pair: -pair[2]):
+    for first, second, *_ in [*confirmed, *sorted(pairs, key=lambda pair: -pair[2])]:
         a, b = group_of[first], group_of[second]
         if a != b and not is_marked(a, b) and not any(conflict(stated[x], stated[y]) for x in a for y in b):
             for listing in a | b:
