@@ -41,17 +41,26 @@ pub fn group_listings(
   stand_in_of = matches.stand_ins.of
   handed =
     marks.map(mark => Mark { first: stand_in_of[mark.first], second: stand_in_of[mark.second] })
-  labels = if confirmed.is_empty() {
-    label(matches.listing_count(), matches.listed, handed, variants)  // This saves copying them.
+  to_join: [List<Match>] = if confirmed.is_empty() {
+    matches.listed  // This saves copying them.
   } else {
-    all_joins = matches.listed + [confirmation.as_joins(confirmed, stand_in_of)]
-    label(matches.listing_count(), all_joins, handed, variants)
+    matches.listed + [confirmation.as_joins(confirmed, stand_in_of)]
   }
 
+  prove are_joins_of(to_join, matches, confirmed)
+  labels = label(matches.listing_count(), to_join, handed, variants)
   followed = stand_in_of.map(stand_in => labels[stand_in])
-  proof repeats_stay_in_chains(matches, confirmed, labels, followed)
-  proof repeats_add_no_conflict(matches, variants, labels, followed)
-  collect(followed)
+  proof repeats_stay_in_chains(matches, confirmed, to_join, labels, followed)
+  proof repeats_add_no_conflict(matches, confirmed, to_join, variants, labels, followed)
+  proof confirmed_are_settled(matches, confirmed, to_join, handed, variants, labels)
+  prove every pair in confirmed {
+    is_decided(followed, marks, variants, pair.first, pair.second)
+  }
+
+  spec final_labels = followed
+  collected = collect(followed)
+  proof confirmed_are_joined(collected, final_labels, confirmed, marks, variants)
+  collected
 }
 
 // Labels each listing with a member of its group, which is the same for the whole group.

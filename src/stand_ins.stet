@@ -212,7 +212,7 @@ fn join_on_trial(
   marks: [Mark],
   variants: Variants,
 ) -> List<Size> {
-  proved require confirmation.are_within(confirmed, firsts.size)
+  proved require are_stand_ins(firsts), confirmation.are_within(confirmed, firsts.size)
   proved require every mark in marks { mark.first < firsts.size and mark.second < firsts.size }
   claim result.size == firsts.size
   claim every mark in marks { result[mark.first] != result[mark.second] }
@@ -225,10 +225,14 @@ fn join_on_trial(
   // turn, since a join that was refused once would be refused again.
   var waiting_for = Map<u32, List<Size>>()
   for listing, first in firsts {
+    invariant are_below(waiting_for, firsts.size)
+
     if first != listing { waiting_for.get_or_insert(first, [first]).push(listing) }
   }
 
   for listing, first in firsts {
+    invariant are_below(waiting_for, firsts.size)
+
     edit waiting = waiting_for.get(first) else continue
     if waiting.first() != listing { continue }
     for other in waiting { grouped.join_if_allowed(listing, other) }
@@ -236,6 +240,12 @@ fn join_on_trial(
   }
 
   grouped.labels
+}
+
+spec fn are_below(lists: Map<u32, List<Size>>, size: Int) -> Bool {
+  every _, listings in lists {
+    every listing in listings { listing < size }
+  }
 }
 
 // Returns for each listing the earliest that has both its first and its label.
@@ -247,6 +257,19 @@ fn divide_by_labels(firsts: [u32], labels: [Size]) -> List<u32> {
   var stand_ins = List<u32>(), others = Map<(u32, Size), u32>()
   stand_ins.reserve_exact(firsts.size)
   for listing, first in firsts {
+    invariant stand_ins.size == listing and are_stand_ins(stand_ins)
+    invariant every done, stand_in in stand_ins {
+      firsts[stand_in] == firsts[done] and labels[stand_in] == labels[done]
+    }
+
+    invariant every done in 0..listing { firsts[done] != done or stand_ins[done] == done }
+    invariant every key, other in others {
+      other < listing
+        and stand_ins[other] == other
+        and firsts[other] == key.0
+        and labels[other] == key.1
+    }
+
     if labels[listing] == labels[first] {
       stand_ins.push(first)
     } else {

@@ -43,14 +43,15 @@ spec fn has_conflict(labels: [u32], variants: Variants, a: Int, b: Int) -> Bool 
 
 spec fn settles(labels: [u32], matches: [List<Match>], marks: [Mark], variants: Variants) -> Bool {
   every batch in matches {
-    every pair in batch {
-      agree(labels, pair.first, pair.second)
-        or has_conflict(labels, variants, pair.first, pair.second)
-        or any mark in marks {
-          agree(labels, mark.first, pair.first) and agree(labels, mark.second, pair.second)
-            or agree(labels, mark.first, pair.second) and agree(labels, mark.second, pair.first)
-        }
-    }
+    every pair in batch { is_decided(labels, marks, variants, pair.first, pair.second) }
+  }
+}
+
+// Whether two listings are together, or a conflict or a mark stands between their groups.
+spec fn is_decided(labels: [u32], marks: [Mark], variants: Variants, a: Int, b: Int) -> Bool {
+  agree(labels, a, b) or has_conflict(labels, variants, a, b) or any mark in marks {
+    agree(labels, mark.first, a) and agree(labels, mark.second, b)
+      or agree(labels, mark.first, b) and agree(labels, mark.second, a)
   }
 }
 
@@ -388,17 +389,63 @@ proof fn parts_are_combined(
   }
 }
 
+// The joins are the listed matches, and then one between the stand-ins of each confirmed pair.
+spec fn are_joins_of(to_join: [List<Match>], matches: Matches, confirmed: [Confirmation]) -> Bool {
+  (of, count) = (matches.stand_ins.of, matches.listed.size)
+  confirmation.are_within(confirmed, of.size)
+    and to_join.size == count + Int(confirmed.size > 0)
+    and (every at, batch in matches.listed { identical(to_join[at], batch) })
+    and (confirmed.size == 0 or confirmation.are_joined_by(confirmed, to_join[count], of))
+}
+
+proof fn confirmed_are_settled(
+  matches: Matches,
+  confirmed: [Confirmation],
+  to_join: [List<Match>],
+  marks: [Mark],
+  variants: Variants,
+  labels: [u32],
+) {
+  spec of = matches.stand_ins.of
+
+  require are_joins_of(to_join, matches, confirmed), settles(labels, to_join, marks, variants)
+
+  claim settles(labels, matches.listed, marks, variants)
+  claim every pair in confirmed {
+    is_decided(labels, marks, variants, of[pair.first], of[pair.second])
+  }
+}
+
+proof fn confirmed_are_joined(
+  collected: Rows<u32>,
+  labels: [u32],
+  confirmed: [Confirmation],
+  marks: [Mark],
+  variants: Variants,
+) {
+  require labels.size <= 1 << 48
+  require every a in 0..labels.size {
+    every b in 0..labels.size { are_together(collected, a, b) == (labels[a] == labels[b]) }
+  }
+
+  require every pair in confirmed { is_decided(labels, marks, variants, pair.first, pair.second) }
+  claim joins_confirmed(collected, labels.size, confirmed, marks, variants)
+}
+
 // A repeat matches its stand-in, so taking that one's label keeps it within its chain of matches.
 proof fn repeats_stay_in_chains(
   matches: Matches,
   confirmed: [Confirmation],
+  to_join: [List<Match>],
   labels: [u32],
   followed: [u32],
 ) {
   spec of = matches.stand_ins.of
 
-  require labels.size == of.size, followed.size == of.size, are_within(matches.listed, of.size)
-  require follows_chains(labels, matches.listed)
+  require labels.size == of.size,
+    followed.size == of.size,
+    are_joins_of(to_join, matches, confirmed)
+  require follows_chains(labels, to_join)
   require every listing, stand_in in of { followed[listing] == labels[stand_in] }
 
   claim every listings: List<Size> {
@@ -411,6 +458,8 @@ proof fn repeats_stay_in_chains(
 // A repeat states what its stand-in does, so it conflicts with just the same listings.
 proof fn repeats_add_no_conflict(
   matches: Matches,
+  confirmed: [Confirmation],
+  to_join: [List<Match>],
   variants: Variants,
   labels: [u32],
   followed: [u32],
@@ -418,7 +467,8 @@ proof fn repeats_add_no_conflict(
   spec of = matches.stand_ins.of
 
   require labels.size == of.size, followed.size == of.size, variants.are_alike(of)
-  require has_no_conflict(labels, variants), follows_chains(labels, matches.listed)
+  require are_joins_of(to_join, matches, confirmed)
+  require has_no_conflict(labels, variants), follows_chains(labels, to_join)
   require every listing, stand_in in of { followed[listing] == labels[stand_in] }
 
   claim has_no_conflict(followed, variants)
@@ -431,7 +481,7 @@ proof fn repeats_add_no_conflict(
     }
   }
 
-  // No listed match has a repeat, so only stand-ins have a stand-in's label.
+  // No join has a repeat, so only stand-ins have a stand-in's label.
   spec own = those_where(of.size, listing => matches.stand_ins.is_own(listing))
   prove every a in 0..of.size {
     every b in 0..of.size {
