@@ -262,7 +262,6 @@ fn divide_by_labels(firsts: [u32], labels: [Size]) -> List<u32> {
       firsts[stand_in] == firsts[done] and labels[stand_in] == labels[done]
     }
 
-    invariant every done in 0..listing { firsts[done] != done or stand_ins[done] == done }
     invariant every key, other in others {
       other < listing
         and stand_ins[other] == other
