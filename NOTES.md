@@ -27,7 +27,7 @@
 - Ids are compared exactly, including case and spaces. A blank or repeated id is refused, and so is a listing that's marked as different from itself.
 - A second header is a later row that has one cell that's exactly `id` and another that's exactly `description`, in any columns. A byte-order mark at the row's start is ignored, even inside the first cell's quotes. A row with only one of the two is a listing. The message names the file and the line of the first such row.
 - A mark works in both directions, and may be repeated. Marks don't change what `--pairs` prints.
-- When groups are printed, listings that have the same set of words cost time and memory in proportion to their number, even if other listings match them and up to 1,000 marks name them.
+- When groups are printed, listings that have the same set of words cost time and memory in proportion to their number, even if other listings match them and up to 1,000 marks name them. Confirmed pairs may name them too, though the variants that those divide them into cost by the square.
 - A description with no words matches nothing, not even another like it.
 - The normalizer drops "and", "for", "of", "the" and "with", and counts a repeated word once. It splits only at spaces and punctuation, so it doesn't find the words in Chinese or Japanese.
 - Groups are numbered in the order of their first listings, and their rows are in catalog order.
@@ -44,4 +44,4 @@
 - A confirmed pair works in both directions and may be repeated, and there may be none. It isn't a match, so it's in no count of matching pairs and no row of `--pairs`.
 - A file of confirmed pairs is refused, with its name, for a missing column, a blank or unknown id, or a listing that's paired with itself. `--pairs` checks it too, and its summary counts the same groups.
 - Each confirmed pair that's left in two groups gets one warning, before the summary and in the file's order, however often it's repeated.
-- 10,000 confirmed pairs add little to the time for 500,000 listings.
+- 10,000 confirmed pairs add little to the time for 500,000 listings, unless they divide listings that have the same words into thousands of variants.

@@ -21,10 +21,11 @@ Finds the near-duplicate listings in a catalog, groups them, and suggests one of
 
 The rows go to standard output, and the summary to standard error. Staff marked the red and blue mugs as different, so they stay apart, though both match B2.
 
-"Comparisons" counts the pairs of listings that were given a score, and "saved" counts all the other pairs. When groups are printed, a listing that has the same words as an earlier one is compared with just that one, which stands in for it from then on. Marks can make several stand-ins for the same words, and each is searched. With `--pairs` every listing is searched, so there may be more comparisons. The counts of matching pairs always include every pair, whether it was compared or not.
+"Comparisons" counts the pairs of listings that were given a score, and "saved" counts all the other pairs. When groups are printed, a listing that has the same words as an earlier one is compared with just that one, which stands in for it from then on. Marks and confirmed pairs can make several stand-ins for the same words, and each is searched. With `--pairs` every listing is searched, so there may be more comparisons. The counts of matching pairs always include every pair, whether it was compared or not.
 
 - The catalog is CSV in UTF-8, with the columns `id` and `description`. Other columns are ignored. A second header, as in files that were joined end to end, is refused.
 - `--different FILE` reads the pairs that staff have marked, from CSV with the columns `first` and `second`. They have to be in one file, since an option that's given twice is refused.
+- `--same FILE` reads the pairs that staff have confirmed as the same, from CSV with the same two columns (see below).
 - `--variants FILE` reads the words that tell the variants of a product apart (see below).
 - `--threshold SCORE` is 0.6 by default. It's at least 0 and less than 1, with up to four places. A pair's score is the number of words in both descriptions, divided by the number in either, and the pair matches if that's above the threshold.
 - `--pairs` prints the matching pairs and their scores in place of the groups.
@@ -69,6 +70,31 @@ Two listings conflict if both state some attribute, and their sets of values for
 - **A value can't be a phrase.** `word` and `means` are normalized as descriptions are, and each has to give one word, so "navy blue" is refused.
 - The normalizer only joins a number to a unit across a space for mm, cm, m, ml, l, g, kg, oz, lb, v, w, gb and tb. So `#in` covers "12in", but not "12 in".
 
+## Confirming that two listings are the same
+Some duplicates share too few words to match. `--same` puts the pairs that staff have confirmed in one group, whatever their score.
+
+    $ cat example/same.csv
+    first,second
+    A1,B1
+    $ tmp/main example/kettles.csv --same example/same.csv
+    group,size,survivor,id,description
+    1,3,A1,A1,Acme steel kettle 1.5 L
+    1,3,A1,B1,Wasserkocher Edelstahl
+    1,3,A1,C1,Acme Wasserkocher Edelstahl
+    2,1,A2,A2,Oak cutting board
+    Listings: 4
+    Comparisons: 1 of 6
+    Comparisons saved: 5 (83.33%)
+    Matching pairs: 1
+    Matching pairs kept apart by marks: 0
+    Groups: 2 (1 with duplicates)
+
+Confirmed pairs are joined first, in the file's order, and then the matches, so C1 comes along with B1. Confirming a pair doesn't make it a match, and doesn't change the rows of `--pairs`. An id that isn't in the catalog is refused, and so is a listing that's paired with itself.
+
+**Marks and variants outrank a confirmed pair.** If a pair would unite two listings that are marked as different or that conflict, even through earlier confirmed pairs, it isn't joined. The run still succeeds, and names the pair above the summary:
+
+    duplicates: a mark or a variant keeps the confirmed pair A2 and C1 apart
+
 ## Speed
 It uses every core, with a Python process on each. `STET_CORES` sets how many. These figures are for made-up catalogs on four cores, and the memory includes Python's.
 
@@ -78,7 +104,8 @@ It uses every core, with a Python process on each. `STET_CORES` sets how many. T
 | 5,000 | 0.1 s, where the old search takes 7 s | 43 MB |
 | 100,000 | 0.4 s | 83 MB |
 | 500,000 | 1.3 s, or 3.8 s on one core | 175 MB |
-| 500,000, with 10,000 marks and 500 rows of variants | 1.45 s, or 4.4 s on one core | 205 MB |
+| 500,000, with 10,000 marks and 500 rows of variants | 1.45 s, or 4.4 s on one core | 220 MB |
+| Either of those, with 10,000 confirmed pairs | 3% to 8% longer | 30 to 40 MB more |
 | 1,000,000 | 2.9 s | 310 MB |
 | 500,000, of which 200,000 have the same words, with 1,000 marks on those | 0.8 s | 155 MB |
 
@@ -87,6 +114,7 @@ Over half of the time goes to Python's scorer. It slows down if the threshold is
 Listings that have the same words, such as a placeholder, cost in proportion to their number when groups are printed. These still cost by the square:
 - Listings that all match each other but have different words. 10,000 take 18 s and 1 GB, and more if a mark divides them or their variants differ.
 - Listings that nearly match each other, such as a placeholder with a different code in each. That only costs time: 50,000 take 3.5 s.
+- Listings that have the same words, but are confirmed as products that conflict with each other. Each such variant needs a stand-in: 10,000 placeholders that are confirmed as some 3,500 variants add 3 s and 520 MB.
 - `--pairs` on listings that have the same words, since it prints every pair. 5,000 take 2 s and 410 MB.
 - Any run with an edited scorer (see below).
 
@@ -101,11 +129,12 @@ After an edit, a test fails and shows the new fingerprint. Only copy that in onc
 
 ## What's proved
 These are proved of the code that the program runs. They hold for every run that finishes without an error, and the claim on `run` in src/main.stet carries them from the files that it read to the bytes that it printed.
-- Given the words that were found for each listing, the matches are exactly the pairs that score above the threshold, including those that are only known through a stand-in. `--pairs` prints one row for each, and no others.
+- Given the words that were found for each listing, the matches are exactly the pairs that score above the threshold, including those that are only known through a stand-in. So confirmed pairs don't change them. `--pairs` prints one row for each, and no others.
 - Every listing that was read is printed in exactly one group, with its id and description, and its group's size. Text that a spreadsheet would run as a formula gets a ' before it.
 - No two listings have the same id, and each row that's read from the marks becomes a mark on the two listings that it names. Those two are never printed in one group, even through a third.
 - Given what each word means in the variants' file, a listing states just the values of its own words, and its `variant` cell has those, in order and each once. Two listings that conflict are never printed in one group, even through a third.
-- Listings share a group only if a chain of matches links them, and a match is split only if a mark or a conflict stands between its two groups.
+- Each row that's read from the confirmed pairs is about the two listings that it names. Those two are printed in one group, unless a mark or a conflict stands between their two groups.
+- Listings share a group only if a chain of matches and confirmed pairs links them, and a match is split only if a mark or a conflict stands between its two groups.
 - A survivor is a member of its group. No member states more attributes, and none that states as many has more words.
 
 **Where the proofs stop.** They don't show that the scan finds every row of the catalog and its right columns, that a second header is refused, or that the words found for a listing are those that Python gives its whole description. Nor do they show what a word means: reading the variants' file, refusing its mistakes, ordering its attributes and matching a word to its row or unit are outside them. They say nothing about the Python, about noticing that it was edited, or about whether valid input is accepted and a run finishes. Those are only tested. The proofs take the claims of Stet's own libraries as given, such as that a row which `csv` writes reads back as its cells.
@@ -118,4 +147,4 @@ These are proved of the code that the program runs. They hold for every run that
 ## What's only tested
 The program's reading, normalizing, search and grouping are each compared on generated input with a plain, slower version, in src/plain and src/groups.stet, which has proofs of its own. The program also uses that version to read an irregular catalog, and to divide the listings that matches link across a mark or different variants. A script checks that the output for 500,000 listings is the same as the plain version's was, apart from the groups' count of comparisons.
 
-That the old search finds the same pairs, with the same scores, is tested by running both, on generated catalogs of up to 2,000 listings, and with several edits to the old module. The whole report is compared with a model that's built on the old search, with and without variants. On 500,000 listings with variants, a script works out each listing's values again, and checks the rules on conflicts and marks, and the counts. That variants take less than twice as long was measured by hand. Also only tested are that the best matches are joined first, how ties are broken, that stand-ins change neither of those, what repeated descriptions cost, the order of the rows, the counts in the summary, the options and the exit codes.
+That the old search finds the same pairs, with the same scores, is tested by running both, on generated catalogs of up to 2,000 listings, and with several edits to the old module. The whole report is compared with a model that's built on the old search, with and without variants and confirmed pairs. On 500,000 listings with variants, a script works out each listing's values again, and checks the rules on conflicts and marks, and the counts. Another checks the groups and counts with 10,000 confirmed pairs. That variants take less than twice as long, and that confirmed pairs add little, was measured by hand. Also only tested are that confirmed pairs are joined first and in order, so that no match can keep one apart, that the best matches come next, how ties are broken, that stand-ins change none of those, the refusals and warnings for confirmed pairs, what repeated descriptions cost, the order of the rows, the counts in the summary, the options and the exit codes.

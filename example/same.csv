@@ -1,0 +1,2 @@
+first,second
+A1,B1
