@@ -128,16 +128,16 @@ The shortcuts only suit the Python that they were written for. So the program co
 After an edit, a test fails and shows the new fingerprint. Only copy that in once you know that the shortcut still holds. A fingerprint doesn't cover Python itself or installed packages. The program never calls `find_duplicates`, so a rule that's added there has no effect on it.
 
 ## What's proved
-These are proved of the code that the program runs. They hold for every run that finishes without an error, and the claim on `run` in src/main.stet carries them from the files that it read to the bytes that it printed.
-- Given the words that were found for each listing, the matches are exactly the pairs that score above the threshold, including those that are only known through a stand-in. So confirmed pairs don't change them. `--pairs` prints one row for each, and no others.
-- Every listing that was read is printed in exactly one group, with its id and description, and its group's size. Text that a spreadsheet would run as a formula gets a ' before it.
-- No two listings have the same id, and each row that's read from the marks becomes a mark on the two listings that it names. Those two are never printed in one group, even through a third.
-- Given what each word means in the variants' file, a listing states just the values of its own words, and its `variant` cell has those, in order and each once. Two listings that conflict are never printed in one group, even through a third.
-- Each row that's read from the confirmed pairs is about the two listings that it names. Those two are printed in one group, unless a mark or a conflict stands between their two groups.
-- Listings share a group only if a chain of matches and confirmed pairs links them, and a match is split only if a mark or a conflict stands between its two groups.
+These hold for every run that finishes without an error. They're proved of what the program prints, by the claim on `run` in src/main.stet. They start from the listings that were read, the words that were found for each, and what each word means in the variants' file. Getting those three right is only tested.
+- Two listings match exactly when they score above the threshold, with or without confirmed pairs. `--pairs` prints one row for each match, and no others.
+- No two listings have the same id. Each is printed in exactly one group, with its id, its description and its group's size. Text that a spreadsheet would run as a formula gets a ' before it.
+- Two listings that are marked as different never share a group, even through a third. Nor do two that conflict.
+- A listing's `variant` cell has the values of its own words and no others, in order and each once.
+- Listings share a group only if a chain of matches and confirmed pairs links them.
+- Two listings that match, or are confirmed as the same, share a group unless joining their groups would unite two listings that are marked as different or that conflict. Which join wins in that case is only tested, including that a confirmed pair outranks a match.
 - A survivor is a member of its group. No member states more attributes, and none that states as many has more words.
 
-**Where the proofs stop.** They don't show that the scan finds every row of the catalog and its right columns, that a second header is refused, or that the words found for a listing are those that Python gives its whole description. Nor do they show what a word means: reading the variants' file, refusing its mistakes, ordering its attributes and matching a word to its row or unit are outside them. They say nothing about the Python, about noticing that it was edited, or about whether valid input is accepted and a run finishes. Those are only tested. The proofs take the claims of Stet's own libraries as given, such as that a row which `csv` writes reads back as its cells.
+The proofs don't show that valid input is accepted, or that a run finishes. They don't cover the Python, and they take the claims of Stet's own libraries as given, such as that a row which `csv` writes reads back as its cells.
 
 ## What's checked on every run
 - Each score that Python returns is worked out again, and the run stops if the two differ, or fall on different sides of the threshold. That's also what makes the printed scores right.
@@ -145,6 +145,14 @@ These are proved of the code that the program runs. They hold for every run that
 - The proofs rest on a few checks that would stop the run with a panic: there's one set of words for each listing, each word gets one rank, and lists that were sized in advance are filled exactly.
 
 ## What's only tested
-The program's reading, normalizing, search and grouping are each compared on generated input with a plain, slower version, in src/plain and src/groups.stet, which has proofs of its own. The program also uses that version to read an irregular catalog, and to divide the listings that matches link across a mark or different variants. A script checks that the output for 500,000 listings is the same as the plain version's was, apart from the groups' count of comparisons.
+- **Reading the files:** that every row of the catalog is found, with its right columns, that the variants' file gives each word its meaning and the attributes their order, and that a second header or another mistake is refused.
+- **Finding the words:** that a listing gets the words that Python gives its whole description, and that an edit to the old module is noticed.
+- **The order of the joins:** confirmed pairs first, in their file's order, then the best matches, with ties in catalog order. Also that stand-ins change no group.
+- **The rest of the report:** the order of the rows, which of several equal survivors is suggested, the warnings, the summary's counts, the options and the exit codes.
+- **What repeated descriptions cost.** That variants take less than twice as long, and that confirmed pairs add little, was measured by hand.
 
-That the old search finds the same pairs, with the same scores, is tested by running both, on generated catalogs of up to 2,000 listings, and with several edits to the old module. The whole report is compared with a model that's built on the old search, with and without variants and confirmed pairs. On 500,000 listings with variants, a script works out each listing's values again, and checks the rules on conflicts and marks, and the counts. Another checks the groups and counts with 10,000 confirmed pairs. That variants take less than twice as long, and that confirmed pairs add little, was measured by hand. Also only tested are that confirmed pairs are joined first and in order, so that no match can keep one apart, that the best matches come next, how ties are broken, that stand-ins change none of those, the refusals and warnings for confirmed pairs, what repeated descriptions cost, the order of the rows, the counts in the summary, the options and the exit codes.
+The old search and the new one are both run on generated catalogs of up to 2,000 listings, and with several edits to the old module, to check that they find the same pairs and scores. The whole report is compared with a model that's built on the old search, with and without variants and confirmed pairs.
+
+The program's reading, normalizing, search and grouping are each compared on generated input with a plain, slower version, in src/plain and src/groups.stet, which has proofs of its own. The program also uses that version to read an irregular catalog, and to divide the listings that matches link across a mark or different variants.
+
+Three scripts try 500,000 listings. One checks that the output is the same as the plain version's was, apart from the count of comparisons when groups are printed. One works out each listing's variant again, and checks the conflicts, marks and counts. The third checks the groups and counts with 10,000 confirmed pairs.
