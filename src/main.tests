@@ -488,6 +488,89 @@ test "a pair counts for the marks if both a mark and a conflict divide it" with 
   })
 }
 
+test "a comma between digits is a point to the variants, but changes no score" with scenarios {
+  catalog = """
+    id,description
+    K1,"Acme steel cordless rapid boil kettle 1,5 L"
+    K2,"Acme steel cordless rapid boil kettle 2,5 L"
+    K3,Acme steel cordless rapid boil kettle 1.5 L
+    K4,Acme steel cordless rapid boil kettle 5 L
+    """
+  rows = """
+    1,2,K1,K1,"Acme steel cordless rapid boil kettle 1,5 L",size:1.5l
+    1,2,K1,K3,Acme steel cordless rapid boil kettle 1.5 L,size:1.5l
+    2,1,K2,K2,"Acme steel cordless rapid boil kettle 2,5 L",size:2.5l
+    3,1,K4,K4,Acme steel cordless rapid boil kettle 5 L,size:5l
+    """
+  pairs = """
+    first,second,score
+    K1,K2,0.7778
+    K1,K3,0.6667
+    K1,K4,0.8750
+    K2,K3,0.6667
+    K2,K4,0.8750
+    K3,K4,0.7500
+    """
+  with_tool(() => {
+    (options, expected) = each(("", variants_header + rows), (" --pairs", pairs))
+    done = run_with_variants(catalog, "attribute,word\nsize,#l\n", options)
+    expect done.exit_code == 0 and done.stdout == "{expected}\n"
+    expect done.stderr.contains(kept_apart(0, 5))
+  })
+}
+
+test "it's a point in `word` and `means` too" with scenarios {
+  catalog = """
+    id,description
+    O1,Sol extra virgin olive oil tin 1 L
+    O2,"Sol extra virgin olive oil tin 1,000 ml"
+    O3,"Sol extra virgin olive oil tin 2,000 ml"
+    O4,Sol extra virgin olive oil tin 1500 ml
+    O5,"Sol extra virgin olive oil tin 1,5 L"
+    """
+  variants = """
+    attribute,word,means
+    size,#ml,
+    size,#l,
+    size,"1,000 ml",1 L
+    size,1500 ml,"1,5 L"
+    """
+  rows = """
+    1,2,O2,O1,Sol extra virgin olive oil tin 1 L,size:1l
+    1,2,O2,O2,"Sol extra virgin olive oil tin 1,000 ml",size:1l
+    2,1,O3,O3,"Sol extra virgin olive oil tin 2,000 ml",size:2.000ml
+    3,2,O5,O4,Sol extra virgin olive oil tin 1500 ml,size:1.5l
+    3,2,O5,O5,"Sol extra virgin olive oil tin 1,5 L",size:1.5l
+    """
+  with_tool(() => {
+    done = run_with_variants(catalog, variants)
+    expect done.exit_code == 0 and done.stdout == "{variants_header}{rows}\n"
+  })
+}
+
+test "listings that conflict are kept apart, even if they score 1" with scenarios {
+  catalog = """
+    id,description
+    W1,"Spring water 1,5 L pack of 2"
+    W2,"Spring water 2,5 L pack of 1"
+    W3,"Pack of 2 spring water 1,5L"
+    W4,"Spring water 1 pack of 2, 5 L"
+    W5,"SPRING WATER 2,5 L PACK OF 1"
+    """
+  rows = """
+    1,2,W1,W1,"Spring water 1,5 L pack of 2",size:1.5l
+    1,2,W1,W3,"Pack of 2 spring water 1,5L",size:1.5l
+    2,2,W2,W2,"Spring water 2,5 L pack of 1",size:2.5l
+    2,2,W2,W5,"SPRING WATER 2,5 L PACK OF 1",size:2.5l
+    3,1,W4,W4,"Spring water 1 pack of 2, 5 L",size:5l
+    """
+  with_tool(() => {
+    done = run_with_variants(catalog, "attribute,word\nsize,#l\n")
+    expect done.exit_code == 0 and done.stdout == "{variants_header}{rows}\n"
+    expect done.stderr.contains(kept_apart(0, 8))
+  })
+}
+
 const kettles = """
   id,description
   A1,Acme steel kettle 1.5 L
