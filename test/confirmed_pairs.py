@@ -46,6 +46,7 @@ class ConfirmedPairs(unittest.TestCase):
                 count = rng.choice([10, 40, 120])
                 products = ["", PLACEHOLDER, *(f"brand{at} kind{at} model{at}" for at in range(count // 10))]
                 details = ["", "", "", "red", "blue", "1 L", "90ml", "new", "new red"]
+                details += ["2 1,5 L", "1 2,5 L", "1 2 5 L", "1,2 5 kg", "1 2,5 kg"]
                 descriptions = [f"{rng.choice(products)} {rng.choice(details)}" for _ in range(count)]
                 marks = [rng.sample(range(count), 2) for _ in range(rng.choice([0, count // 10, count]))]
                 confirmed = [rng.sample(range(count), 2) for _ in range(rng.choice([1, count // 4, count]))]

@@ -26,6 +26,8 @@ VARIANTS = [
     ("size", "#ML", ""),
     ("size", "#l", ""),
     ("size", "1000 ml", "1 L"),
+    ("size", "1,000 ml", "1 L"),
+    ("size", "1500 ml", "1,5 L"),
     ("size", "XL", ""),
     ("weight", "#g", ""),
     ("network", "5G", ""),
@@ -34,13 +36,19 @@ VARIANTS = [
 DETAILS = [
     *["red", "blue", "red/blue", "grey", "gray", "crimson", "синий", "tan", "xl", "large", "new"],
     *["1 L", "1.0l", "½ l", "1000ml", "90 ml", "٣ ml", "x5ml", "5mls", "5 g", "6g", "5 kg"],
+    *["1,5 L", "1.5l", "1,000 ml", "1500ml", "8,10,12 g", "٣,5 l", "1,٣ g", "1,,5 l"],
+    *["2 1,5 L", "1 2,5 L", "1 2, 5 L", "1,2 5 L", "1 2 ,5 L"],  # To the scorer, these are the same words.
 ]
+
+
+def variant_words(text):
+    return dedupe.normalize(re.sub("(?<=[0-9]),(?=[0-9])", ".", text))
 
 
 def stated_by(description, variants):
     """Returns the set of values for each attribute that a description states."""
     stated = collections.defaultdict(set)
-    for word in dedupe.normalize(description):
+    for word in variant_words(description):
         if word in variants:
             attribute, value = variants[word]
             stated[attribute].add(value)
@@ -56,7 +64,7 @@ def read_variants(rows):
         if word.startswith("#"):
             variants[word.lower()] = attribute
         else:
-            [key], [value] = dedupe.normalize(word), dedupe.normalize(means or word)
+            [key], [value] = variant_words(word), variant_words(means or word)
             variants[key] = attribute, value
     return variants
 
@@ -137,6 +145,24 @@ class Variants(unittest.TestCase):
                 self.assertEqual([row[:2] for row in pairs], [[str(a), str(b)] for a, b, _ in old_pairs])
                 self.assertEqual(kept_apart(summary), counts)
 
+    def test_no_group_has_two_sizes_however_their_numbers_are_written(self):
+        for seed in range(20):
+            with self.subTest(seed=seed):
+                rng = random.Random(seed)
+                sizes = [rng.choices(["1", "2", "5", "000"], k=rng.randint(1, 3)) for _ in range(rng.choice([9, 400]))]
+                descriptions = []
+                for parts in sizes:
+                    written = parts[0] + "".join(rng.choice(",,.") + part for part in parts[1:])
+                    words = ["Spring water", "pack of 1", "2", "5", "000", written + rng.choice(["l", " L"])]
+                    descriptions.append(rng.choice([" ", ", "]).join(rng.sample(words, len(words))))
+                write_files(descriptions, [], [("size", "#l", "")])
+
+                size_in = {}
+                for group, _, _, listing, _, variant in run()[0]:
+                    size = ".".join(sizes[int(listing)])
+                    self.assertEqual(variant, f"size:{size}l")
+                    self.assertEqual(size_in.setdefault(group, size), size)
+
     def test_listings_with_the_same_words_cost_in_proportion_to_their_number(self):
         rng = random.Random(0)
         descriptions = [respell(rng, f"{PLACEHOLDER} yet {['red', 'blue', ''][at % 3]}") for at in range(210_000)]
@@ -149,6 +175,17 @@ class Variants(unittest.TestCase):
             {("1", "0", "color:red"): 70_000, ("1", "0", ""): 70_000, ("2", "1", "color:blue"): 70_000},
         )
         self.assertEqual(kept_apart(summary), (0, 2 * 70_000**2))
+        self.assertLess(summary["Comparisons"], 2 * len(descriptions))
+
+    def test_so_do_those_whose_commas_give_them_different_sizes(self):
+        descriptions = ["Water 1,5 L pack of 2", "Water 2,5 L pack of 1", "Water 1 pack of 2, 5 L"] * 70_000
+        write_files(descriptions, [], VARIANTS)
+        report, summary = run()
+        self.assertEqual(
+            collections.Counter((row[0], row[5]) for row in report),
+            {("1", "size:1.5l"): 70_000, ("2", "size:2.5l"): 70_000, ("3", "size:5l"): 70_000},
+        )
+        self.assertEqual(kept_apart(summary), (0, 3 * 70_000**2))
         self.assertLess(summary["Comparisons"], 2 * len(descriptions))
 
 
