@@ -12,7 +12,7 @@
 6. A group's suggested survivor is one of its own listings.
 7. No catalog with a second header gives an answer, whatever its size.
 8. The groups, survivors and matching pairs are those that scoring every pair would give, however many listings have the same words.
-9. Two listings that conflict never share a group, even through a third. They conflict if both state some attribute of the variants' file, and their sets of values for it aren't equal.
+9. Two listings that conflict never share a group, even through a third. They conflict if both state some attribute of the variants' file, and their sets of values for it aren't equal. They may conflict even if they score 1.
 10. The two listings of a confirmed pair share a group, whatever their score, unless that pair and the confirmed pairs that were joined before it would break rule 2 or 9.
 11. The matching pairs are the same with `--same` as without it.
 
@@ -27,13 +27,14 @@
 - Ids are compared exactly, including case and spaces. A blank or repeated id is refused, and so is a listing that's marked as different from itself.
 - A second header is a later row that has one cell that's exactly `id` and another that's exactly `description`, in any columns. A byte-order mark at the row's start is ignored, even inside the first cell's quotes. A row with only one of the two is a listing. The message names the file and the line of the first such row.
 - A mark works in both directions, and may be repeated. Marks don't change what `--pairs` prints.
-- When groups are printed, listings that have the same set of words cost time and memory in proportion to their number, even if other listings match them and up to 1,000 marks name them. Confirmed pairs may name them too, though the variants that those divide them into cost by the square.
+- When groups are printed, listings that have the same set of words cost time and memory in proportion to their number, even if other listings match them and up to 1,000 marks name them. Confirmed pairs may name them too, though the variants that those or their commas divide them into cost by the square.
 - A description with no words matches nothing, not even another like it.
 - The normalizer drops "and", "for", "of", "the" and "with", and counts a repeated word once. It splits only at spaces and punctuation, so it doesn't find the words in Chinese or Japanese.
 - Groups are numbered in the order of their first listings, and their rows are in catalog order.
 - `--pairs` prints scores to four places, and rounds a half up.
 - A cell that a spreadsheet would run as a formula is printed with a ' before it, even if it's an id. So is such a line inside a cell, as in a list whose lines begin with "- ". The output is UTF-8 with no byte-order mark.
 - In the variants' file, `word` and `means` are normalized as descriptions are, and each must give exactly one word. A `means` is only empty if it has no characters, so one that's just spaces is refused. A value isn't looked up again.
+- For the variants, a comma is read as a point only if both its neighbors are digits 0 to 9, before normalizing. Each comma of "8,10,12" is, but not that of "2, 5" or of digits in other scripts.
 - A unit is `#` and then letters a to z, in either case, with nothing around them. It covers a word that's a number and then exactly those letters. A number is digits 0 to 9, with single points or slashes between them. A row for the word itself outranks its unit's, even if it has another attribute.
 - Attributes are compared exactly, as ids are. The variants' rows may be repeated, and there may be none. A row whose cells are all empty is skipped, as it is in the catalog, the marks and the confirmed pairs.
 - A variants' file is refused, with its name and a line, for a missing column, a blank attribute, a cell that doesn't give one word, a bad unit, a unit with a `means`, or a word or unit that's given again with another attribute or value. `--pairs` checks it too.

@@ -21,7 +21,7 @@ Finds the near-duplicate listings in a catalog, groups them, and suggests one of
 
 The rows go to standard output, and the summary to standard error. Staff marked the red and blue mugs as different, so they stay apart, though both match B2.
 
-"Comparisons" counts the pairs of listings that were given a score, and "saved" counts all the other pairs. When groups are printed, a listing that has the same words as an earlier one is compared with just that one, which stands in for it from then on. Marks and confirmed pairs can make several stand-ins for the same words, and each is searched. With `--pairs` every listing is searched, so there may be more comparisons. The counts of matching pairs always include every pair, whether it was compared or not.
+"Comparisons" counts the pairs of listings that were given a score, and "saved" counts all the other pairs. When groups are printed, a listing that has the same words as an earlier one is compared with just that one, which stands in for it from then on. Marks, confirmed pairs and commas in numbers can make several stand-ins for the same words, and each is searched. With `--pairs` every listing is searched, so there may be more comparisons. The counts of matching pairs always include every pair, whether it was compared or not.
 
 - The catalog is CSV in UTF-8, with the columns `id` and `description`. Other columns are ignored. A second header, as in files that were joined end to end, is refused.
 - `--different FILE` reads the pairs that staff have marked, from CSV with the columns `first` and `second`. They have to be in one file, since an option that's given twice is refused.
@@ -30,7 +30,7 @@ The rows go to standard output, and the summary to standard error. Staff marked 
 - `--threshold SCORE` is 0.6 by default. It's at least 0 and less than 1, with up to four places. A pair's score is the number of words in both descriptions, divided by the number in either, and the pair matches if that's above the threshold.
 - `--pairs` prints the matching pairs and their scores in place of the groups.
 
-The old normalizer misreads some numbers, which can put different sizes in one group. It reads ".5 oz" as "5 oz", "1½" as "11/2", and "1,5 L" as "1" and "5l".
+The old normalizer misreads some numbers, which can put different sizes in one group. It reads ".5 oz" as "5 oz", "1½" as "11/2", and "1,5 L" as "1" and "5l". `--variants` makes up for the last of those (see below).
 
 It exits with 1 for a mistake in a file, 2 for a wrong option or a file that can't be read as text, 3 if output was lost, and 4 if the Python scorer gives a pair some other score (see below).
 
@@ -67,6 +67,7 @@ Each row gives a word a value for an attribute. The value is `means`, or the wor
 Two listings conflict if both state some attribute, and their sets of values for it differ. So "black/white" conflicts with "black", but not with "white and black", or with a listing that names no color. Listings that conflict never share a group, and a group's survivor is the member that states the most attributes. Scores and matches don't change, so `gray` and `grey` are still different words.
 
 - **Units aren't converted.** `1l`, `1.0l` and `1000ml` are three values, unless rows say that they mean the same.
+- **A comma between two digits is read as a point,** in descriptions, `word` and `means`, so "1,5 L" states `1.5l`. That's for variants only: scores, printed descriptions and a survivor's count of words keep the comma. The rule can't tell a decimal comma from a thousands' comma or from a list. So "1,000 ml" states `1.000ml`, unless a row gives it another meaning, and "8,10,12 mm" is the one size `8.10.12mm`.
 - **A value can't be a phrase.** `word` and `means` are normalized as descriptions are, and each has to give one word, so "navy blue" is refused.
 - The normalizer only joins a number to a unit across a space for mm, cm, m, ml, l, g, kg, oz, lb, v, w, gb and tb. So `#in` covers "12in", but not "12 in".
 
@@ -114,7 +115,7 @@ Over half of the time goes to Python's scorer. It slows down if the threshold is
 Listings that have the same words, such as a placeholder, cost in proportion to their number when groups are printed. These still cost by the square:
 - Listings that all match each other but have different words. 10,000 take 18 s and 1 GB, and more if a mark divides them or their variants differ.
 - Listings that nearly match each other, such as a placeholder with a different code in each. That only costs time: 50,000 take 3.5 s.
-- Listings that have the same words, but are confirmed as products that conflict with each other. Each such variant needs a stand-in: 10,000 placeholders that are confirmed as some 3,500 variants add 3 s and 520 MB.
+- Listings that have the same words, but are confirmed as products that conflict with each other. Each such variant needs a stand-in: 10,000 placeholders that are confirmed as some 3,500 variants add 3 s and 520 MB. The same goes if their commas make them that many variants.
 - `--pairs` on listings that have the same words, since it prints every pair. 5,000 take 2 s and 410 MB.
 - Any run with an edited scorer (see below).
 
@@ -128,11 +129,11 @@ The shortcuts only suit the Python that they were written for. So the program co
 After an edit, a test fails and shows the new fingerprint. Only copy that in once you know that the shortcut still holds. A fingerprint doesn't cover Python itself or installed packages. The program never calls `find_duplicates`, so a rule that's added there has no effect on it.
 
 ## What's proved
-These hold for every run that finishes without an error. They're proved of what the program prints, by the claim on `run` in src/main.stet. They start from the listings that were read, the words that were found for each, and what each word means in the variants' file. Getting those three right is only tested.
+These hold for every run that finishes without an error. They're proved of what the program prints, by the claims on `read_and_search` and `run` in src/main.stet. They start from the listings that were read, the words that were found for each, and what each word means in the variants' file. Getting those three right is only tested.
 - Two listings match exactly when they score above the threshold, with or without confirmed pairs. `--pairs` prints one row for each match, and no others.
 - No two listings have the same id. Each is printed in exactly one group, with its id, its description and its group's size. Text that a spreadsheet would run as a formula gets a ' before it.
 - Two listings that are marked as different never share a group, even through a third. Nor do two that conflict.
-- A listing's `variant` cell has the values of its own words and no others, in order and each once.
+- A listing's `variant` cell has the values of its own words and no others, in order and each once. If it has a comma between two digits, those are the words that were found by reading it again.
 - Listings share a group only if a chain of matches and confirmed pairs links them.
 - Two listings that match, or are confirmed as the same, share a group unless joining their groups would unite two listings that are marked as different or that conflict. Which join wins in that case is only tested, including that a confirmed pair outranks a match.
 - A survivor is a member of its group. No member states more attributes, and none that states as many has more words.
@@ -146,7 +147,7 @@ The proofs don't show that valid input is accepted, or that a run finishes. They
 
 ## What's only tested
 - **Reading the files:** that every row of the catalog is found, with its right columns, that the variants' file gives each word its meaning and the attributes their order, and that a second header or another mistake is refused.
-- **Finding the words:** that a listing gets the words that Python gives its whole description, and that an edit to the old module is noticed.
+- **Finding the words:** that a listing gets the words that Python gives its whole description, or for the variants its description with points for commas, and that an edit to the old module is noticed.
 - **The order of the joins:** confirmed pairs first, in their file's order, then the best matches, with ties in catalog order. Also that stand-ins change no group.
 - **The rest of the report:** the order of the rows, which of several equal survivors is suggested, the warnings, the summary's counts, the options and the exit codes.
 - **What repeated descriptions cost.** That variants take less than twice as long, and that confirmed pairs add little, was measured by hand.

@@ -62,6 +62,10 @@ pub inline fn Catalog.description(self, listing: Size) -> [u8] {
   cell_at(@text, @rows[listing].description)
 }
 
+pub spec fn Catalog.description_cell(self, listing: Size) -> [u8] {
+  if listing < @rows.size { cell_of(@text, @rows[listing].description) } else { [] }
+}
+
 // A listing's id and description, for claims.
 pub spec fn Catalog.id_value(self, listing: Size) -> [u8] {
   if listing < @rows.size { unescaped(cell_of(@text, @rows[listing].id)) } else { [] }

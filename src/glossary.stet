@@ -1,5 +1,6 @@
 // Reads the variants' file, which says which words tell the variants of a product apart.
 import csv
+import ./commas { as_points }
 import ./normalizing { ask_for_words }
 import ./worker { Words }
 
@@ -44,8 +45,8 @@ data Row { line: Size, attribute: Text, word: Text, means: Text }
 // Call this inside `python.with_workers`.
 pub fn parse(text: Str) -> Glossary {
   rows = read_rows(text)
-  words = ask_for_words(rows.map(row => row.word))
-  means = ask_for_words(rows.map(row => row.means))
+  words = ask_for_words(rows.map(row => as_points(row.word)))
+  means = ask_for_words(rows.map(row => as_points(row.means)))
   var glossary = Glossary {}
   for at, row in rows {
     glossary.add(row, words[at], means[at]) catch problem {

@@ -183,50 +183,66 @@ fn workers_to_start(file: cli.File) -> Size {
   (stat?.size else 0) / bytes_for_worker
 }
 
-// Whether all that's been printed is the groups, or the pairs, that the rules allow for this input.
-spec fn has_printed_answer(
-  options: Options,
+// The input, and what the search found in it.
+data Findings {
   known: Catalog,
-  confirmed: [Confirmation],
-  marks: [Mark],
+  confirmed: List<Confirmation>,
+  marks: List<Mark>,
   terms: Glossary?,
-) -> Bool {
-  io.printed() is some(output)
-    and any search.find_matches(searched, _, _, _, _, _, _) returned found {
-      identical(searched, known)
-        and found.is_exact(known.count(), options.threshold)
-        and if options.pairs {
-          found.matches.stand_ins.are_all_own()
-            and report.shows_pairs(output, known, found.matches.listed)
-        } else {
-          are_variants(found.variants, terms, found.words) and any groups: Rows<u32> {
-            group_rules.all_hold(
-              groups,
-              known.count(),
-              found.matches,
-              confirmed,
-              marks,
-              found.variants,
-            ) and report.shows_groups(output, known, found.words.listings, found.variants, groups)
-          }
-        }
+  found: Search,
+}
+
+// Whether the files that were named have been read, and their catalog searched exactly.
+spec fn Findings.are_for(self, options: Options) -> Bool {
+  is_input(options, @known, @confirmed, @marks, @terms)
+    and (any search.find_matches(searched, _, _, _, _, _, _) returned found {
+      identical(searched, @known) and identical(found, @found)
+    })
+    and @found.is_exact(@known.count(), options.threshold)
+    and are_variants(@found.variants, @terms, @known, @found.words)
+}
+
+// Whether the output is just the groups, or the pairs, that the rules allow for them.
+spec fn Findings.are_shown_by(self, output: [u8], options: Options) -> Bool {
+  opaque
+
+  Search { words, variants, matches, .. } = @found
+  if options.pairs {
+    matches.stand_ins.are_all_own() and report.shows_pairs(output, @known, matches.listed)
+  } else {
+    any groups: Rows<u32> {
+      group_rules.all_hold(groups, @known.count(), matches, @confirmed, @marks, variants)
+        and report.shows_groups(output, @known, words.listings, variants, groups)
     }
+  }
+}
+
+fn read_and_search(options: Options) -> Findings {
+  claim if succeeds { result.are_for(options) }
+  claim if succeeds {
+    stand_ins = result.found.matches.stand_ins
+    confirmation.are_within(result.confirmed, result.known.count())
+      and stand_ins.keep_apart(result.marks)
+      and result.found.variants.are_alike(stand_ins.of)
+      and (stand_ins.are_all_own() or not options.pairs)
+  }
+
+  python.with_workers(workers_to_start(options.catalog), () => {
+    (known, confirmed, marks, terms) = read_input(options)
+    found = find_matches(known, confirmed, marks, terms, options)
+    Findings { known, confirmed, marks, terms, found }
+  })
 }
 
 fn run(options: Options) {
   claim if succeeds {
-    any read_input(_) returned input {
-      is_input(options, input.0, input.1, input.2, input.3)
-        and has_printed_answer(options, input.0, input.1, input.2, input.3)
+    io.printed() is some(output) and any read_and_search(given) returned findings {
+      identical(given, options) and findings.are_shown_by(output, options)
     }
   }
 
-  (known, confirmed, marks, found) = python.with_workers(workers_to_start(options.catalog), () => {
-    (known, confirmed, marks, terms) = read_input(options)
-    found = find_matches(known, confirmed, marks, terms, options)
-    (known, confirmed, marks, found)
-  })
-
+  findings = read_and_search(options)
+  Findings { known, confirmed, marks, found, .. } = findings
   variants = found.variants
   groups = group_listings(found.matches, confirmed, marks, variants)
   prove group_rules.all_hold(groups, known.count(), found.matches, confirmed, marks, variants)
@@ -241,6 +257,7 @@ fn run(options: Options) {
     fail Failure { cause: :output_lost, message: "the output is incomplete: {e}" }
   }
 
+  prove io.printed() is some(output) and findings.are_shown_by(output, options)
   for warning in report.warnings(known, confirmed, groups) { Log.line(warning) }
   io.print_error(summary)
 }

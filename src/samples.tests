@@ -9,7 +9,7 @@ import ./python
 import ./rarity { RankedWords }
 import ./similarity { Match }
 import ./values { Value }
-import ./variants { Variants }
+import ./variants { Variants, find_variants }
 
 pub fn catalog_of(descriptions: [Text]) -> Catalog {
   of_listings(List.filled_by(descriptions.size, at => {
@@ -20,8 +20,9 @@ pub fn catalog_of(descriptions: [Text]) -> Catalog {
 // Returns the words of some descriptions, and their variants under the rows of a variants' file.
 pub fn variants_of(descriptions: [Text], rows: Str) -> (RankedWords, Variants) {
   python.with_workers(0, () => {
-    words = normalize(catalog_of(descriptions))
-    variants = Variants.find(glossary.parse("attribute,word,means\n{rows}"), words)
+    catalog = catalog_of(descriptions)
+    words = normalize(catalog)
+    variants = find_variants(glossary.parse("attribute,word,means\n{rows}"), catalog, words)
     (words, variants)
   })
 }

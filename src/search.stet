@@ -60,7 +60,7 @@ spec fn are_exact(matches: Matches, words: RankedWords, threshold: Threshold) ->
 }
 
 // Call this inside `python.with_workers`. Unless it `lists_all` the matches, listings that have the
-// same words share stand-ins, as long as they're sure to share a group.
+// same words and values share stand-ins, as long as they're sure to share a group.
 pub fn find_matches(
   catalog: Catalog,
   confirmed: [Confirmation],
@@ -84,8 +84,8 @@ pub fn find_matches(
   claim if succeeds and lists_all { result.matches.stand_ins.are_all_own() }
 
   claim if succeeds {
-    are_variants(result.variants, terms, result.words)
-      and result.variants.go_by_words(result.words.listings)
+    are_variants(result.variants, terms, catalog, result.words)
+      and result.variants.are_alike(result.matches.stand_ins.of)
   }
 
   // The words are those that were found for this catalog.
@@ -96,7 +96,7 @@ pub fn find_matches(
   }
 
   words = normalizing.normalize(catalog)
-  variants = find_variants(terms, words)
+  variants = find_variants(terms, catalog, words)
   memory.release_freed()
   is_edited = not is_scorer_known()
   stand_ins = if lists_all or is_edited {

@@ -5,11 +5,11 @@
 // and in catalog order: each goes to the first of their groups that no mark keeps it out of. The
 // first listing of each of those groups stands in for the rest. Every other match of the group ties
 // with one of that listing's, which comes earlier and decides whether the two groups are joined.
-// Listings with the same words state the same values, so a repeat adds no conflict to its group.
+// A repeat states just the values that its stand-in does, so it adds no conflict to its group.
 //
 // Confirmed pairs are joined even earlier, and can bring a listing the marks and values of any
-// other. So if there are some, those first joins are made on trial, to see which listings end up
-// together.
+// other. And commas can give different values to listings that have the same words. In either case
+// those first joins are made on trial, to see which listings end up together.
 import parallel
 import ./candidates { Pair }
 import ./confirmation { Confirmation }
@@ -17,6 +17,7 @@ import ./hash_index { HashIndex, mix }
 import ./partition { Mark, Partition }
 import ./rows { Rows }
 import ./search_rules { words_in }
+import ./values { Value }
 import ./variants { Variants }
 
 // `of` has each listing's stand-in. Most stand for themselves, and the others are repeats.
@@ -75,12 +76,13 @@ pub fn StandIns.choose(
   }
 
   claim result.have_words_of(listings) and result.keep_apart(marks)
+  claim variants.are_alike(result.of)
 
   var of = find_firsts(listings)
-  if confirmed.is_empty() {
+  if confirmed.is_empty() and variants.find_unlike(of).is_empty() {
     divide_at_marks(edit of, marks)
   } else {
-    of = divide_by_labels(of, join_on_trial(of, confirmed, marks, variants))
+    of = divide_by_labels(of, join_on_trial(of, confirmed, marks, variants), variants)
   }
 
   StandIns { of }
@@ -248,16 +250,18 @@ spec fn are_below(lists: Map<u32, List<Size>>, size: Int) -> Bool {
   }
 }
 
-// Returns for each listing the earliest that has both its first and its label.
-fn divide_by_labels(firsts: [u32], labels: [Size]) -> List<u32> {
+// Returns for each listing the earliest that has its first, its label and its values.
+fn divide_by_labels(firsts: [u32], labels: [Size], variants: Variants) -> List<u32> {
   proved require are_stand_ins(firsts), labels.size == firsts.size
   claim are_stand_ins(result) and divides(result, firsts)
   claim every listing, stand_in in result { labels[stand_in] == labels[listing] }
+  claim variants.are_alike(result)
 
-  var stand_ins = List<u32>(), others = Map<(u32, Size), u32>()
+  var stand_ins = List<u32>(), others = Map<(u32, Size, List<Value>), u32>()
   stand_ins.reserve_exact(firsts.size)
   for listing, first in firsts {
     invariant stand_ins.size == listing and are_stand_ins(stand_ins)
+    invariant variants.are_alike(stand_ins)
     invariant every done, stand_in in stand_ins {
       firsts[stand_in] == firsts[done] and labels[stand_in] == labels[done]
     }
@@ -267,12 +271,14 @@ fn divide_by_labels(firsts: [u32], labels: [Size]) -> List<u32> {
         and stand_ins[other] == other
         and firsts[other] == key.0
         and labels[other] == key.1
+        and variants.stated_by(other) == key.2
     }
 
-    if labels[listing] == labels[first] {
+    values = variants.of(listing)
+    if labels[listing] == labels[first] and values == variants.of(first) {
       stand_ins.push(first)
     } else {
-      stand_ins.push(others.get_or_insert((first, labels[listing]), u32(listing)))
+      stand_ins.push(others.get_or_insert((first, labels[listing], values.list()), u32(listing)))
     }
   }
 

@@ -55,6 +55,16 @@ test "listings with the same words are divided by what they're confirmed to be" 
     == [0, 0, 0, 3, 4, 5, 6]
 }
 
+test "listings with the same words have different stand-ins if their commas change their values" {
+  descriptions: List<Text> = ["2 1,5 l", "1 2,5 l", "1,5 l 2", "1 2 5 l", "2,5 l 1", "2 1,5 l"]
+  (words, variants) = variants_of(descriptions, "size,#l,\n")
+  expect StandIns.choose(words.listings, [], [], variants).of == [0, 1, 0, 3, 1, 0]
+
+  // These don't conflict, so they all share a group.
+  (_, fewer) = variants_of(descriptions, "size,2.5l,\n")
+  expect StandIns.choose(words.listings, [], [], fewer).of == [0, 1, 0, 0, 1, 0]
+}
+
 type Kind = Int where 0 <= it < 4
 
 test "a stand-in is the first with its words in a group, after confirmed pairs and perfect matches" (

@@ -2,6 +2,8 @@
 part proofs/variants
 
 import parallel
+import ./catalog { Catalog }
+import ./commas { Rereading }
 import ./glossary { Glossary, Meaning }
 import ./rarity { RankedWords }
 import ./rows { Rows, even_bounds }
@@ -16,30 +18,54 @@ pub type Variants {
   attributes: List<Text> = [],
   names: List<Text> = [],              // In order of code point.
   listings: Rows<Value> = Rows.new(),  // Without a file there are no rows, to save the memory.
+  reread: ProofOnly<Rereading?> = proof_only(none),
 }
   claim @are_given or @listings.count() == 0
   claim every values in @listings.all() { are_in_order(values) }
 
 pub fn Variants.not_given() -> Variants { Variants {} }
 
-// Whether each listing states just what the glossary says of its words.
-pub spec fn Variants.are_found_in(self, glossary: Glossary, words: RankedWords) -> Bool {
+// Whether each listing states just what the glossary says of its words. If it was read again for
+// its commas, those are the words that count.
+pub spec fn Variants.are_found_in(
+  self,
+  glossary: Glossary,
+  words: RankedWords,
+  reread: Rereading,
+) -> Bool {
   opaque
 
   @are_given
     and @attributes == glossary.attributes()
     and are_names(@names)
     and every listing in 0..words.listings.count() {
-      (every value in @stated_by(listing) {
-        any word in words_in(words.listings, listing) {
-          stands_for(value, meaning_of(glossary, words, word), @names)
+      listing < reread.row_of.size
+        and if reread.row_of[listing] is some(row) {
+          are_stated(@stated_by(listing), @names, glossary, reread.words, row)
+        } else {
+          are_stated(@stated_by(listing), @names, glossary, words, listing)
         }
-      })
-        and every word in words_in(words.listings, listing) {
-          meaning_of(glossary, words, word) is none or any value in @stated_by(listing) {
-            stands_for(value, meaning_of(glossary, words, word), @names)
-          }
-        }
+    }
+}
+
+// Whether these values are just what the glossary says of one row of words.
+spec fn are_stated(
+  values: [Value],
+  names: [Text],
+  glossary: Glossary,
+  words: RankedWords,
+  row: Int,
+) -> Bool {
+  opaque
+
+  (every value in values {
+    any word in words_in(words.listings, row) {
+      stands_for(value, meaning_of(glossary, words, word), names)
+    }
+  })
+    and every word in words_in(words.listings, row) {
+      meaning_of(glossary, words, word) is none
+        or any value in values { stands_for(value, meaning_of(glossary, words, word), names) }
     }
 }
 
@@ -57,50 +83,68 @@ spec fn stands_for(value: Value, found: Meaning?, names: [Text]) -> Bool {
     and names[value.name] == meaning.value
 }
 
-// Whether listings that have the same words state the same values.
-pub spec fn Variants.go_by_words(self, listings: Rows<u32>) -> Bool {
-  every a in 0..listings.count() {
-    every b in 0..listings.count() {
-      if words_in(listings, a) == words_in(listings, b) { @stated_by(a) == @stated_by(b) }
-    }
+fn Variants.find(glossary: Glossary, words: RankedWords, reread: Rereading) -> Variants {
+  claim identical(result.reread, some(reread)) and result.are_found_in(glossary, words, reread)
+
+  meanings = find_meanings(glossary, words)
+  reread_meanings = find_meanings(glossary, reread.words)
+  names = list_names(meanings, reread_meanings)
+  value_of = ValueOf {
+    word: parallel.map(meanings, meaning => number(meaning, names)),
+    reread_word: parallel.map(reread_meanings, meaning => number(meaning, names)),
   }
-}
 
-pub fn Variants.find(glossary: Glossary, words: RankedWords) -> Variants {
-  claim result.are_found_in(glossary, words)
-  claim result.go_by_words(words.listings)
+  listings = find_values(words.listings, reread, value_of)
+  variants = Variants {
+    are_given: true,
+    attributes: glossary.attributes(),
+    names,
+    listings,
+    reread: proof_only(some(reread)),
+  }
 
-  meanings = parallel.filled_by(words.spellings.count(), word => meaning_of(glossary, words, word))
-  names = list_names(meanings)
-  value_of = parallel.map(meanings, meaning => number(meaning, names))
-  listings = find_values(words.listings, value_of)
-  variants = Variants { are_given: true, attributes: glossary.attributes(), names, listings }
-  proof values_are_found(variants, glossary, words, value_of)
-  proof values_go_by_words(variants, words.listings, value_of)
+  proof values_are_found(variants, glossary, words, reread, value_of)
   variants
 }
 
-pub spec fn are_variants(variants: Variants, terms: Glossary?, words: RankedWords) -> Bool {
-  if terms is some(given) { variants.are_found_in(given, words) } else { not variants.are_given }
+pub spec fn are_variants(
+  variants: Variants,
+  terms: Glossary?,
+  catalog: Catalog,
+  words: RankedWords,
+) -> Bool {
+  opaque
+
+  if terms is some(given) {
+    variants.reread is some(reread)
+      and reread.is_for(catalog)
+      and variants.are_found_in(given, words, reread)
+  } else {
+    not variants.are_given
+  }
 }
 
-pub fn find_variants(terms: Glossary?, words: RankedWords) -> Variants {
-  claim are_variants(result, terms, words) and result.go_by_words(words.listings)
+// Call this inside `python.with_workers`. `words` are those of the catalog.
+pub fn find_variants(terms: Glossary?, catalog: Catalog, words: RankedWords) -> Variants {
+  claim are_variants(result, terms, catalog, words)
 
-  if terms is some(given) { Variants.find(given, words) } else { Variants.not_given() }
+  given = terms else return Variants.not_given()
+  Variants.find(given, words, commas.reread(catalog))
+}
+
+fn find_meanings(glossary: Glossary, words: RankedWords) -> List<Meaning?> {
+  parallel.filled_by(words.spellings.count(), word => meaning_of(glossary, words, word))
 }
 
 fn meaning_of(glossary: Glossary, words: RankedWords, word: Size) -> Meaning? {
   glossary.look_up(words.spellings.row(word).utf8() else panic("a word is text"))
 }
 
-fn list_names(meanings: [Meaning?]) -> List<Text> {
-  claim are_names(result)
-  claim every found in meanings {
-    if found is some(meaning) { result.has(meaning.value) }
-  }
+fn list_names(meanings: [Meaning?], others: [Meaning?]) -> List<Text> {
+  claim are_names(result) and are_named(meanings, result) and are_named(others, result)
 
   var names = meanings.filter_map(meaning => meaning?.value)
+  names.append(others.filter_map(meaning => meaning?.value))
   names.sort()
   names.dedup()
   names
@@ -115,32 +159,55 @@ fn number(found: Meaning?, names: [Text]) -> Value? {
   Value { attribute: u32(meaning.attribute), name: u32(name) }
 }
 
-// Returns each listing's values. `value_of` has each word's.
-fn find_values(listings: Rows<u32>, value_of: [Value?]) -> Rows<Value> {
-  claim result.all().size == listings.count() and are_rows_from(0, result.all(), listings, value_of)
+// The value of each of the catalog's words, and of each that was found by reading again.
+data ValueOf { word: List<Value?>, reread_word: List<Value?> }
+
+// Returns each listing's values.
+fn find_values(listings: Rows<u32>, reread: Rereading, value_of: ValueOf) -> Rows<Value> {
+  claim result.all().size == listings.count()
+    and are_rows_from(0, result.all(), listings, reread, value_of)
 
   bounds = even_bounds(listings.count(), part_count)
   parts = parallel.filled_by(
     part_count,
-    part => find_part(listings, value_of, bounds[part], bounds[part + 1]),
+    part => find_part(listings, reread, value_of, bounds[part], bounds[part + 1]),
   )
-  proof parts_are_joined(parts, bounds, listings, value_of)
+  proof parts_are_joined(parts, bounds, listings, reread, value_of)
   Rows.join(parts)
 }
 
-fn find_part(listings: Rows<u32>, value_of: [Value?], from: Size, to: Size) -> Rows<Value> {
+fn find_part(
+  listings: Rows<u32>,
+  reread: Rereading,
+  value_of: ValueOf,
+  from: Size,
+  to: Size,
+) -> Rows<Value> {
   proved require from <= to
-  claim result.all().size == to - from and are_rows_from(from, result.all(), listings, value_of)
+  claim result.all().size == to - from
+    and are_rows_from(from, result.all(), listings, reread, value_of)
 
   var rows = Rows.new<Value>()
   for listing in from..to {
-    var values = listings.row(listing).filter_map(word => value_of[word])
-    put_in_order(edit values)
-    prove are_values_of(values, words_in(listings, listing), value_of)
+    values = if reread.row_of[listing] is some(row) {
+      values_in(reread.words.listings, row, value_of.reread_word)
+    } else {
+      values_in(listings, listing, value_of.word)
+    }
+
+    prove is_row_of(values, listing, listings, reread, value_of)
     rows.add(values)
   }
 
   rows
+}
+
+inline fn values_in(listings: Rows<u32>, listing: Size, value_of: [Value?]) -> List<Value> {
+  claim are_values_of(result, words_in(listings, listing), value_of)
+
+  var values = listings.row(listing).filter_map(word => value_of[word])
+  put_in_order(edit values)
+  values
 }
 
 pub spec fn Variants.stated_by(self, listing: Int) -> [Value] {
