@@ -1,7 +1,7 @@
 # Notes
 
 ## Open questions
-- What should happen when a confirmed pair contradicts a mark or the variants, directly or through other confirmed pairs? The ticket for `--same` says that a confirmed pair goes in one group, but rules 2 and 9 say that those listings never do, and the ticket doesn't lift them. For now the rules win: that one pair isn't joined, a warning names it, and the run succeeds. The owner may prefer to refuse such a run, or to let a confirmation overrule the variants.
+None.
 
 ## Rules that must always hold
 1. The new search finds exactly the pairs that the old one does: none is lost, and none is added.
@@ -44,5 +44,5 @@
 - 500,000 listings with 10,000 marks and 500 rows of variants take less than twice as long as without the variants.
 - A confirmed pair works in both directions and may be repeated, and there may be none. It isn't a match, so it's in no count of matching pairs and no row of `--pairs`.
 - A file of confirmed pairs is refused, with its name, for a missing column, a blank or unknown id, or a listing that's paired with itself. `--pairs` checks it too, and its summary counts the same groups.
-- Each confirmed pair that's left in two groups gets one warning, before the summary and in the file's order, however often it's repeated.
+- A confirmed pair that contradicts a mark or the variants is skipped, and the run exits with 0. Each pair that's left in two groups gets one warning, before the summary and in the file's order, however often it's repeated.
 - 10,000 confirmed pairs add little to the time for 500,000 listings, unless they divide listings that have the same words into thousands of variants.
