@@ -129,6 +129,27 @@ class EditedScorer(unittest.TestCase):
         self.assertIn(f"{self.notice}Listings: 512\nComparisons: 130,816 of 130,816\n", done.stderr)
 
 
+RETURN_WORDS = "return frozenset(text.split()) - FILLER_WORDS"
+COUNT_SHARED = "len(first & second)"
+
+
+class Refused(unittest.TestCase):
+    """The program says what it can't follow, and nothing else."""
+
+    descriptions = ["Shelf 30 x 30 x 30 oak", "Shelf 30 x 30 x 30 white pine", "Tile 10 x 20", "Tile 10 x 10 x 20 x 20"]
+    with_list = edited(RETURN_WORDS, "return [word for word in text.split() if word not in FILLER_WORDS]")
+
+    def check(self, source, reason):
+        done = run(source, self.descriptions)
+        self.assertEqual((done.returncode, done.stdout, done.stderr), (4, "", f"duplicates: {reason}\n"))
+
+    def test_counting_repeated_words(self):
+        source = self.with_list.replace(COUNT_SHARED, "sum((Counter(first) & Counter(second)).values())")
+        source = source.replace("import re\n", "import re\nfrom collections import Counter\n")
+        self.assertEqual(old_pairs(source, self.descriptions), ["0,1,0.6667"])
+        self.check(source, "the Python normalizer gave a value of type list, where a plain set of words is needed")
+
+
 class SavedAgain(unittest.TestCase):
     def test_another_encoding_or_line_ending_is_not_an_edit(self):
         for source, encoding in [
