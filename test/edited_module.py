@@ -149,6 +149,23 @@ class Refused(unittest.TestCase):
         self.assertEqual(old_pairs(source, self.descriptions), ["0,1,0.6667"])
         self.check(source, "the Python normalizer gave a value of type list, where a plain set of words is needed")
 
+    def test_counting_them_with_a_method_of_lists(self):
+        source = self.with_list.replace(COUNT_SHARED, "sum(min(first.count(w), second.count(w)) for w in set(first))")
+        self.check(source, "the Python normalizer gave a value of type list, where a plain set of words is needed")
+
+    def test_words_that_are_not_text(self):
+        for words, kind in [
+            ("[*text.split(), *itertools.pairwise(text.split())]", "tuple"),
+            ("int(word) if word.isdigit() else word for word in text.split()", "int"),
+        ]:
+            reason = f"the Python normalizer gave a word of type {kind}, where plain text is needed"
+            self.check(edited(RETURN_WORDS, f"return frozenset({words})"), reason)
+
+    def test_an_error_in_the_edited_code(self):
+        self.check(edited(RETURN_WORDS, "return {}[text[:4]]"), "the Python normalizer raised KeyError: 'shel'")
+        self.check(edited(COUNT_SHARED, "1 // 0"), "the Python scorer raised ZeroDivisionError: integer division or modulo by zero")
+        self.check(SOURCE + "import rules\n", "the old Python module raised ModuleNotFoundError: No module named 'rules'")
+
 
 class SavedAgain(unittest.TestCase):
     def test_another_encoding_or_line_ending_is_not_an_edit(self):
