@@ -44,7 +44,7 @@ def install(source, helper=None, encoding="utf-8"):
 OLD_SEARCH = """
 import dedupe, sys
 for first, second, score in dedupe.find_duplicates(sys.argv[1:], 0.6):
-    print(f"{first},{second},{score:.4f}")
+    print(f"{first},{second},{float(score):.4f}")
 """
 
 
