@@ -61,7 +61,7 @@ pub spec fn Rereading.is_for(self, catalog: Catalog) -> Bool {
 
 // Call this inside `python.with_workers`.
 pub fn reread(catalog: Catalog) -> Rereading {
-  claim result.is_for(catalog)
+  claim if succeeds { result.is_for(catalog) }
 
   have_comma = parallel.filled_by(catalog.count(), listing => has_comma_in_number(catalog, listing))
   var row_of = List<u32?>.filled(catalog.count(), none), listings = List<Listing>()

@@ -1,13 +1,18 @@
-"""What each Python process does. It only passes jobs on to the old module."""
+"""What each Python process does. It passes jobs on to the old module, and checks what comes back."""
 
+import contextlib
 import gc
+import itertools
 import marshal
 import os
 import tokenize
 
-import dedupe
 from definitions import code_behind, other_files
 from stet import Job, Reply
+
+
+class Refusal(Exception):
+    """The old module has been edited in a way that the program can't follow."""
 
 
 def serve(exchange):
@@ -15,18 +20,39 @@ def serve(exchange):
     gc.disable()
     reply = Reply.ready
     while (job := exchange(reply)) is not None:
-        match job:
-            case Job.normalize(texts):
-                reply = Reply.words([list(dedupe.normalize(text)) for text in texts])
-            case Job.find_changed(pieces):
-                reply = Reply.changed(find_changed(pieces.split(" ")))
-            case Job.score(batch):
-                reply = Reply.scores(score(batch))
-            case Job.code_behind(function):
-                reply = Reply.code(all_behind(function))
+        try:
+            reply = answer(job)
+        except Refusal as refusal:
+            reply = Reply.refusal(str(refusal).encode(errors="backslashreplace").decode())
 
 
-def all_behind(function):
+def answer(job):
+    with blaming("old Python module"):
+        import dedupe
+
+    match job:
+        case Job.normalize(texts):
+            return Reply.words(normalize(dedupe, texts))
+        case Job.find_changed(pieces):
+            return Reply.changed(find_changed(dedupe, pieces.split(" ")))
+        case Job.score(batch):
+            return Reply.scores(score(dedupe, batch))
+        case Job.code_behind(function):
+            return Reply.code(all_behind(dedupe, function))
+
+
+@contextlib.contextmanager
+def blaming(code):
+    """Turns whatever the old module raises into a refusal, even if it tries to exit."""
+    try:
+        yield
+    except Refusal:
+        raise
+    except BaseException as error:
+        raise Refusal(f"the {code} raised {type(error).__name__}: {error}".removesuffix(": ")) from None
+
+
+def all_behind(dedupe, function):
     with tokenize.open(dedupe.__file__) as file:
         code = code_behind(function, file.read())
 
@@ -34,14 +60,48 @@ def all_behind(function):
     return code + other_files(os.path.dirname(dedupe.__file__), known={"dedupe.py", "definitions.py", "jobs.py"})
 
 
-def find_changed(pieces):
+def normalize(dedupe, texts):
+    with blaming("Python normalizer"):
+        word_sets = [dedupe.normalize(text) for text in texts]
+
+    # The search takes each to be a set of text, so its type mustn't change what the scorer makes of it.
+    for kind in set(map(type, word_sets)):
+        if not acts_like(kind, [frozenset, set, type({}.keys())], ["__and__", "__rand__", "__len__", "__iter__"]):
+            raise Refusal(f"the Python normalizer gave a value of type {kind.__name__}, where a plain set of words is needed")
+
+    lists = list(map(list, word_sets))
+    words = list(itertools.chain.from_iterable(lists))
+    for kind in set(map(type, words)):
+        if not acts_like(kind, [str], ["__eq__", "__hash__"]):
+            raise Refusal(f"the Python normalizer gave a word of type {kind.__name__}, where plain text is needed")
+
+    try:
+        "".join(words).encode()
+    except UnicodeEncodeError:
+        raise Refusal("the Python normalizer gave a word that isn't valid Unicode") from None
+    return lists
+
+
+def acts_like(kind, bases, methods):
+    return any(
+        issubclass(kind, base) and all(getattr(kind, name) is getattr(base, name) for name in methods) for base in bases
+    )
+
+
+def find_changed(dedupe, pieces):
     # One call tries them all. Each follows a number, so that a unit doesn't come back as itself.
     simple = filter(str.isalnum, filter(str.isascii, pieces))
     unchanged = dedupe.normalize("0 " + " 0 ".join(simple))
     return [at for at, piece in enumerate(pieces) if piece not in unchanged]
 
 
-def score(batch):
+def score(dedupe, batch):
     _, firsts, seconds = marshal.loads(batch)
-    score_pair = dedupe.score
-    return [score_pair(first, second) for first, second in zip(firsts, seconds)]
+    with blaming("Python scorer"):
+        score_pair = dedupe.score
+        scores = [score_pair(first, second) for first, second in zip(firsts, seconds)]
+        kinds = set(map(type, scores)) - {float}
+        for kind in kinds:
+            if not hasattr(kind, "__float__"):
+                raise Refusal(f"the Python scorer gave a value of type {kind.__name__}, where a number is needed")
+        return list(map(float, scores)) if kinds else scores

@@ -15,7 +15,7 @@ pub fn is_normalizer_known() -> Bool { fingerprint("normalize") == known_normali
 pub fn is_scorer_known() -> Bool { fingerprint("score") == known_scorer }
 
 fn fingerprint(function: Str) -> Text {
-  :ok(code) = Python.code_behind(function) else panic("Python answers")
+  :ok(code) = Python.code_behind(function) else fail python.refusal()
   codec.hex(sha256.sha256(code))
 }
 

@@ -16,6 +16,7 @@ import ./plain/catalog as plain { PairRow }
 import ./python
 import ./report
 import ./rows { Rows }
+import ./scoring { ScorerChanged }
 import ./search { Search }
 import ./similarity { Threshold }
 import ./variants { are_variants }
@@ -40,11 +41,11 @@ Options is cli.Cli {
   threshold as "-t --threshold SCORE"
 }
 
-table Cause      | exit_code: u8 {
-  bad_input      | 1
-  unreadable     | 2
-  output_lost    | 3
-  scorer_changed | 4
+table Cause     | exit_code: u8 {
+  bad_input     | 1
+  unreadable    | 2
+  output_lost   | 3
+  module_edited | 4
 }
 
 type Failure { cause: Cause, message: Text }
@@ -74,7 +75,10 @@ fn read_marks(file: cli.File, known: Catalog, ids: Ids) -> List<Mark> {
 
 fn read_glossary(file: cli.File) -> Glossary {
   text = read_text(file)
-  glossary.parse(text) catch e { fail Failure { cause: :bad_input, message: "{file}: {e}" } }
+  glossary.parse(text) catch e {
+    if e is python.Refusal(refusal) { fail refusal }
+    fail Failure { cause: :bad_input, message: "{file}: {e}" }
+  }
 }
 
 // Whether this is the catalog that was named, with a confirmation or a mark for each row of their
@@ -165,10 +169,10 @@ fn find_matches(
     terms,
     options.threshold,
     lists_all: options.pairs,
-  ) catch e {
+  ) catch ScorerChanged(e) {
     pair = "{known.listing(e.first).id} and {known.listing(e.second).id}"
     fail Failure {
-      cause: :scorer_changed,
+      cause: :module_edited,
       message: "the Python score of {pair} isn't their share of words, so matches could be lost",
     }
   }
@@ -231,7 +235,9 @@ fn read_and_search(options: Options) -> Findings {
     (known, confirmed, marks, terms) = read_input(options)
     found = find_matches(known, confirmed, marks, terms, options)
     Findings { known, confirmed, marks, terms, found }
-  })
+  }) catch python.Refusal(e) {
+    fail Failure { cause: :module_edited, message: e.reason }
+  }
 }
 
 fn run(options: Options) {

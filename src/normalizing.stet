@@ -26,7 +26,7 @@ const texts_in_job = 2048
 const max_passages = 8
 
 pub fn normalize(catalog: Catalog) -> RankedWords {
-  claim result.listings.count() == catalog.count()
+  claim if succeeds { result.listings.count() == catalog.count() }
 
   words = find_words(catalog)
   if words.listings.count() != catalog.count() { panic("each listing has one set of words") }
@@ -51,7 +51,7 @@ fn find_words(catalog: Catalog) -> RankedWords {
 
 pub fn ask_for_words(take texts: List<Text>) -> List<Words> {
   count = texts.size
-  :ok(words) = Python.normalize(texts) else panic("Python answers")
+  :ok(words) = Python.normalize(texts) else fail python.refusal()
   if words.size != count { panic("Python normalizes each text") }
   words
 }
@@ -140,7 +140,7 @@ fn Lexicon.find_changed_among(self, from: Size, to: Size) -> List<u32> {
   }
 
   text = joined.into_text() else panic("a piece is text")
-  :ok(changed) = Python.find_changed(text) else panic("Python answers")
+  :ok(changed) = Python.find_changed(text) else fail python.refusal()
   changed.map(at => u32(from + at))
 }
 

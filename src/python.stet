@@ -4,6 +4,10 @@ import tasks
 import ./extra_worker { ExtraWorker }
 import ./worker { Job, Reply, Words, Worker }
 
+// The old module has been edited in a way that the program can't follow.
+pub data Refusal { reason: Text }
+
+// If a call isn't answered, fail with `refusal()`.
 pub port Python {
   // Returns the words of each text.
   normalize(take texts: List<Text>) within forever -> List<Words>
@@ -17,6 +21,12 @@ pub port Python {
 
   // Returns the source of one of the old module's functions, and of all that could affect it.
   code_behind(take function: Text) within forever -> Text
+}
+
+// Returns the first reason that Python gave for not doing a job. It does for every call that's left
+// unanswered, since one that fails cancels the others.
+pub fn refusal() -> Refusal {
+  Board.first_refusal() else panic("Python answers, or says why not")
 }
 
 // Runs `body`, whose tasks can call Python. `eager` processes start at once, and others as they're
@@ -58,13 +68,14 @@ const answered = tasks.Notify.new()
 
 type Ticket = Int
 
-shared port Board = JobBoard { post, next, answer, collect, unanswered }
+shared port Board = JobBoard { post, next, answer, collect, unanswered, first_refusal }
 
 type JobBoard {
   waiting: Deque<(Ticket, Job)> = Deque(),
   replies: Map<Ticket, Reply> = Map(),
   posted_count: Int = 0,
   answered_count: Int = 0,
+  refusal: Refusal? = none,
 }
 
 fn JobBoard.post(edit self, take job: Job) -> Ticket {
@@ -78,6 +89,7 @@ fn JobBoard.next(edit self) -> (Ticket, Job)? { @waiting.pop_front() }
 
 fn JobBoard.answer(edit self, ticket: Ticket, take reply: Reply) {
   @answered_count += 1
+  if reply is :refusal(reason) and @refusal is none { @refusal = Refusal { reason } }
   @replies[ticket] = reply
   answered.wake_all()
 }
@@ -85,6 +97,8 @@ fn JobBoard.answer(edit self, ticket: Ticket, take reply: Reply) {
 fn JobBoard.collect(edit self, ticket: Ticket) -> Reply? { @replies.swap_remove(ticket) }
 
 fn JobBoard.unanswered(self) -> Int { @posted_count - @answered_count }
+
+fn JobBoard.first_refusal(self) -> Refusal? { @refusal }
 
 // Returns none if the task is canceled.
 fn ask(take job: Job) -> Reply? {

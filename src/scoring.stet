@@ -177,13 +177,15 @@ fn score_batches(
 ) -> List<Verdict> {
   proved require are_ranked(listings)
   proved require parts.size > 0, every part in parts { part.count() == parts[0].count() }
-  claim every pair: Pair {
-    times_in_verdicts(result, pair)
-      == if is_match(listings, pair.first, pair.second, threshold) {
-        times_in_parts(parts, pair)
-      } else {
-        0
-      }
+  claim if succeeds {
+    every pair: Pair {
+      times_in_verdicts(result, pair)
+        == if is_match(listings, pair.first, pair.second, threshold) {
+          times_in_parts(parts, pair)
+        } else {
+          0
+        }
+    }
   }
 
   batches = cut_batches(parts, parts[0].count())
@@ -276,17 +278,19 @@ fn score_batch(
   threshold: Threshold,
 ) -> Verdict {
   proved require are_ranked(listings)
-  claim every pair: Pair {
-    times_among(result.matches, pair)
-      == if is_match(listings, pair.first, pair.second, threshold) {
-        pairs.count_of(pair)
-      } else {
-        0
-      }
+  claim if succeeds {
+    every pair: Pair {
+      times_among(result.matches, pair)
+        == if is_match(listings, pair.first, pair.second, threshold) {
+          pairs.count_of(pair)
+        } else {
+          0
+        }
+    }
   }
 
   Batch { message, question_of, overlaps } = take Batch.of(listings, spellings, pairs)
-  :ok(scores) = Python.score(message) else panic("Python answers")
+  :ok(scores) = Python.score(message) else fail python.refusal()
   if scores.size != overlaps.size { panic("Python scores each pair") }
 
   var verdict = Verdict {}

@@ -126,7 +126,7 @@ pub spec fn are_variants(
 
 // Call this inside `python.with_workers`. `words` are those of the catalog.
 pub fn find_variants(terms: Glossary?, catalog: Catalog, words: RankedWords) -> Variants {
-  claim are_variants(result, terms, catalog, words)
+  claim if succeeds { are_variants(result, terms, catalog, words) }
 
   given = terms else return Variants.not_given()
   Variants.find(given, words, commas.reread(catalog))

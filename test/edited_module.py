@@ -53,11 +53,11 @@ def old_pairs(source, descriptions, helper=None):
     return subprocess.check_output(command, cwd=install(source, helper), text=True).split()
 
 
-def run(source, descriptions, helper=None, encoding="utf-8"):
+def run(source, descriptions, helper=None, encoding="utf-8", options=("--pairs",)):
     install(source, helper, encoding)
     with open("catalog.csv", "w", newline="", encoding="utf-8") as file:
         csv.writer(file).writerows([["id", "description"], *enumerate(descriptions)])
-    return subprocess.run([f"./{PROGRAM.name}", "catalog.csv", "--pairs"], capture_output=True, text=True)
+    return subprocess.run([f"./{PROGRAM.name}", "catalog.csv", *options], capture_output=True, text=True)
 
 
 def hidden_in_catalog(a, b):
@@ -139,8 +139,8 @@ class Refused(unittest.TestCase):
     descriptions = ["Shelf 30 x 30 x 30 oak", "Shelf 30 x 30 x 30 white pine", "Tile 10 x 20", "Tile 10 x 10 x 20 x 20"]
     with_list = edited(RETURN_WORDS, "return [word for word in text.split() if word not in FILLER_WORDS]")
 
-    def check(self, source, reason):
-        done = run(source, self.descriptions)
+    def check(self, source, reason, descriptions=descriptions, options=()):
+        done = run(source, descriptions, options=options)
         self.assertEqual((done.returncode, done.stdout, done.stderr), (4, "", f"duplicates: {reason}\n"))
 
     def test_counting_repeated_words(self):
@@ -165,6 +165,19 @@ class Refused(unittest.TestCase):
         self.check(edited(RETURN_WORDS, "return {}[text[:4]]"), "the Python normalizer raised KeyError: 'shel'")
         self.check(edited(COUNT_SHARED, "1 // 0"), "the Python scorer raised ZeroDivisionError: integer division or modulo by zero")
         self.check(SOURCE + "import rules\n", "the old Python module raised ModuleNotFoundError: No module named 'rules'")
+
+    def test_an_error_while_other_processes_are_at_work(self):
+        descriptions = [f"item{at // 20} kind{at // 20} red tea mug {at}" for at in range(30_000)]
+        for word in ["7", "15007", "29999"]:
+            source = edited(RETURN_WORDS, f'assert "{word}" not in text.split()\n    {RETURN_WORDS}')
+            self.check(source, "the Python normalizer raised AssertionError", descriptions)
+            source = edited(COUNT_SHARED, f'{COUNT_SHARED}\n    assert "{word}" not in second')
+            self.check(source, "the Python scorer raised AssertionError", descriptions)
+
+    def test_the_variants_file_does_not_get_the_blame(self):
+        pathlib.Path("variants.csv").write_text("attribute,word\ncolor,red\n")
+        source = edited(RETURN_WORDS, 'raise ValueError("no")')
+        self.check(source, "the Python normalizer raised ValueError: no", options=["--variants", "variants.csv"])
 
 
 class SavedAgain(unittest.TestCase):
