@@ -1,2 +1,2 @@
 # The old module needs nothing beyond Python's standard library.
-# files: legacy/dedupe.py src/definitions.py src/jobs.py
+# files: legacy/dedupe.py src/definitions.py src/jobs.py src/loading.py

@@ -1,8 +1,8 @@
 // The same as worker.stet, but package.stet gives each call a new process. Stet runs one fewer of
 // these at once than there are cores, so it takes both modules to use them all.
 import glue
-import ./worker { Job, Reply }
+import ./worker { Job, Quirk, Reply }
 
 pub port ExtraWorker {
-  serve(exchange: fn(Reply) -> Job? fails glue.Stopped) readonly within forever
+  serve(exchange: fn(Reply, List<Quirk>) -> Job? fails glue.Stopped) readonly within forever
 }

@@ -4,11 +4,11 @@ import contextlib
 import gc
 import itertools
 import marshal
-import os
 import tokenize
 
+import loading
 from definitions import code_behind, other_files
-from stet import Job, Reply
+from stet import Job, Quirk, Reply
 
 
 class Refusal(Exception):
@@ -18,20 +18,22 @@ class Refusal(Exception):
 def serve(exchange):
     # The jobs make millions of sets and no cycles, so looking for cycles would only take time.
     gc.disable()
-    reply = Reply.ready
-    while (job := exchange(reply)) is not None:
+    reply, quirks = Reply.ready, set()
+    while (job := exchange(reply, list(quirks))) is not None:
         try:
             reply = answer(job)
+            if Quirk.remembers not in quirks and loading.has_remembered():
+                quirks.add(Quirk.remembers)
         except Refusal as refusal:
             reply = Reply.refusal(str(refusal).encode(errors="backslashreplace").decode())
 
 
 def answer(job):
     with blaming("old Python module"):
-        import dedupe
+        dedupe = loading.load_afresh() if isinstance(job, Job.normalize_afresh) else loading.load()
 
     match job:
-        case Job.normalize(texts):
+        case Job.normalize(texts) | Job.normalize_afresh(texts):
             return Reply.words(normalize(dedupe, texts))
         case Job.find_changed(pieces):
             return Reply.changed(find_changed(dedupe, pieces.split(" ")))
@@ -56,8 +58,8 @@ def all_behind(dedupe, function):
     with tokenize.open(dedupe.__file__) as file:
         code = code_behind(function, file.read())
 
-    # This folder has the files that requirements.txt lists. The old module could import or read any.
-    return code + other_files(os.path.dirname(dedupe.__file__), known={"dedupe.py", "definitions.py", "jobs.py"})
+    # The old module could import or read any of the other files.
+    return code + other_files(loading.FOLDER, known={f"{name}.py" for name in ["dedupe", *loading.OUR_MODULES]})
 
 
 def normalize(dedupe, texts):

@@ -14,7 +14,7 @@ import ./cells { value_of }
 import ./dictionary { Dictionary }
 import ./known_code { is_normalizer_known }
 import ./pieces { Edges, Pieces, end_of_listing }
-import ./python { Python }
+import ./python { Python, Refusal }
 import ./rarity { Passage, RankedWords, rank_words }
 import ./rows { Rows, even_bounds }
 import ./worker { Words }
@@ -37,16 +37,59 @@ fn find_words(catalog: Catalog) -> RankedWords {
   count = catalog.count()
   passage_count = min(min(cores.count(), max_passages), count / texts_in_job + 1)
   bounds = even_bounds(count, passage_count)
-  if count <= sample_size or not is_normalizer_known() { return normalize_whole(catalog, bounds) }
+  if count <= sample_size or not is_normalizer_known() {
+    ranked = normalize_whole(catalog, bounds)
+    check_sharing_out(catalog, ranked)
+    return ranked
+  }
 
-  sample: List<Size> = List.filled_by(sample_size, at => count * at / sample_size)
+  sample = sample_of(count)
   (ranked, expected) = tasks.all(
     () => normalize_by_pieces(catalog, bounds),
-    () => ask_for_words(sample.map(listing => value_of(catalog.description(listing)))),
+    () => ask_for_words(descriptions_of(catalog, sample)),
   )
 
-  is_same = sample_size.all_below(at => ranked.words_of(sample[at]) == expected[at].sorted())
+  is_same = find_other_words(ranked, sample, expected) is none
   if is_same { ranked } else { normalize_whole(catalog, bounds) }
+}
+
+// The old search normalizes the whole catalog in order, in one process. Fails if an edited
+// normalizer is found to give other words that way, as one that numbers the words it meets would.
+fn check_sharing_out(catalog: Catalog, ranked: RankedWords) {
+  count = catalog.count()
+  differs = if python.quirks().has(:remembers) {
+    all: List<Size> = List.filled_by(count, listing => listing)
+    :ok(words) = Python.normalize_afresh(descriptions_of(catalog, all)) else fail python.refusal()
+    find_other_words(ranked, all, words)
+  } else if count >= texts_in_job {
+    // Processes differ in more than what they remember, since each has its own hashes.
+    sample = sample_of(count)
+    find_other_words(ranked, sample, ask_for_words(descriptions_of(catalog, sample)))
+  } else {
+    none
+  }
+
+  if differs is some(listing) {
+    id = catalog.listing(listing).id
+    fail Refusal { reason: "the Python words for {id} depend on more than its description" }
+  }
+}
+
+fn sample_of(count: Size) -> List<Size> {
+  List.filled_by(sample_size, at => count * at / sample_size)
+}
+
+fn descriptions_of(catalog: Catalog, listings: [Size]) -> List<Text> {
+  listings.map(listing => value_of(catalog.description(listing)))
+}
+
+// Returns the first of these listings that doesn't have its expected words.
+fn find_other_words(ranked: RankedWords, listings: [Size], expected: [Words]) -> Size? {
+  for at, listing in listings {
+    if ranked.words_of(listing) != expected[at].sorted() { return listing }
+  }
+
+  none
 }
 
 pub fn ask_for_words(take texts: List<Text>) -> List<Words> {

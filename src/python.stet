@@ -2,7 +2,7 @@
 import cores
 import tasks
 import ./extra_worker { ExtraWorker }
-import ./worker { Job, Reply, Words, Worker }
+import ./worker { Job, Quirk, Reply, Words, Worker }
 
 // The old module has been edited in a way that the program can't follow.
 pub data Refusal { reason: Text }
@@ -11,6 +11,9 @@ pub data Refusal { reason: Text }
 pub port Python {
   // Returns the words of each text.
   normalize(take texts: List<Text>) within forever -> List<Words>
+
+  // Does the same in a module that has just been loaded, as the old search does.
+  normalize_afresh(take texts: List<Text>) within forever -> List<Words>
 
   // Takes pieces with a space between them, and returns the positions of all but those that are
   // ASCII and normalize to themselves, even after a number. It's much quicker than `normalize`.
@@ -29,6 +32,9 @@ pub fn refusal() -> Refusal {
   Board.first_refusal() else panic("Python answers, or says why not")
 }
 
+// Returns those that any process has seen in the jobs that are done.
+pub fn quirks() -> Set<Quirk> { Board.quirks_seen() }
+
 // Runs `body`, whose tasks can call Python. `eager` processes start at once, and others as they're
 // needed, up to one for each core.
 pub fn with_workers<R: Owned, E>(eager: Size, body: fn() -> R fails E) -> R {
@@ -45,6 +51,10 @@ pub type Workers {}
 pub Workers is Python {
   fn normalize(self, take texts: List<Text>) -> Python.normalize {
     if ask(:normalize(texts)) is :words(words) { :ok(words) } else { :malformed }
+  }
+
+  fn normalize_afresh(self, take texts: List<Text>) -> Python.normalize_afresh {
+    if ask(:normalize_afresh(texts)) is :words(words) { :ok(words) } else { :malformed }
   }
 
   fn find_changed(self, take pieces: Text) -> Python.find_changed {
@@ -68,7 +78,7 @@ const answered = tasks.Notify.new()
 
 type Ticket = Int
 
-shared port Board = JobBoard { post, next, answer, collect, unanswered, first_refusal }
+shared port Board = JobBoard { post, next, answer, collect, unanswered, first_refusal, quirks_seen }
 
 type JobBoard {
   waiting: Deque<(Ticket, Job)> = Deque(),
@@ -76,6 +86,7 @@ type JobBoard {
   posted_count: Int = 0,
   answered_count: Int = 0,
   refusal: Refusal? = none,
+  quirks: Set<Quirk> = Set(),
 }
 
 fn JobBoard.post(edit self, take job: Job) -> Ticket {
@@ -87,7 +98,8 @@ fn JobBoard.post(edit self, take job: Job) -> Ticket {
 
 fn JobBoard.next(edit self) -> (Ticket, Job)? { @waiting.pop_front() }
 
-fn JobBoard.answer(edit self, ticket: Ticket, take reply: Reply) {
+fn JobBoard.answer(edit self, ticket: Ticket, take reply: Reply, seen: [Quirk]) {
+  @quirks.extend(seen)
   @answered_count += 1
   if reply is :refusal(reason) and @refusal is none { @refusal = Refusal { reason } }
   @replies[ticket] = reply
@@ -100,6 +112,8 @@ fn JobBoard.unanswered(self) -> Int { @posted_count - @answered_count }
 
 fn JobBoard.first_refusal(self) -> Refusal? { @refusal }
 
+fn JobBoard.quirks_seen(self) -> Set<Quirk> { @quirks }
+
 // Returns none if the task is canceled.
 fn ask(take job: Job) -> Reply? {
   ticket = Board.post(job)
@@ -110,16 +124,16 @@ fn ask(take job: Job) -> Reply? {
 fn serve(number: Size) {
   var in_hand: Ticket? = none
   if number == 0 {
-    _ = Worker.serve(reply => exchange(edit in_hand, reply))
+    _ = Worker.serve((reply, seen) => exchange(edit in_hand, reply, seen))
   } else {
-    _ = ExtraWorker.serve(reply => exchange(edit in_hand, reply))
+    _ = ExtraWorker.serve((reply, seen) => exchange(edit in_hand, reply, seen))
   }
 
   if not tasks.is_canceled() { panic("a Python process only stops when it's told to") }
 }
 
-fn exchange(edit in_hand: Ticket?, take reply: Reply) -> Job? {
-  if in_hand is some(ticket) { Board.answer(ticket, reply) }
+fn exchange(edit in_hand: Ticket?, take reply: Reply, seen: [Quirk]) -> Job? {
+  if in_hand is some(ticket) { Board.answer(ticket, reply, seen) }
   :ok((ticket, job)) = posted.wait_for_item(() => Board.next()) else return none
   in_hand = ticket
   job

@@ -6,7 +6,12 @@ import glue
 pub type Words = List<Text>
 
 // The port in python.stet says what these mean.
-pub type Job = normalize(List<Text>) | find_changed(Text) | score(List<u8>) | code_behind(Text)
+pub type Job =
+  | normalize(List<Text>)
+  | normalize_afresh(List<Text>)
+  | find_changed(Text)
+  | score(List<u8>)
+  | code_behind(Text)
 
 pub type Reply =
   | ready
@@ -16,7 +21,11 @@ pub type Reply =
   | code(Text)
   | refusal(Text)
 
+// A sign that an edited module's answers might not be those that its own search would get.
+pub type Quirk =
+  | remembers  // Its variables have changed since it was loaded.
+
 pub port Worker {
-  // Trades each reply for the next job, until there's none.
-  serve(exchange: fn(Reply) -> Job? fails glue.Stopped) readonly within forever
+  // Trades each reply, and the quirks seen so far, for the next job, until there's none.
+  serve(exchange: fn(Reply, List<Quirk>) -> Job? fails glue.Stopped) readonly within forever
 }

@@ -255,5 +255,40 @@ class AnyEdit(unittest.TestCase):
         self.assertNotEqual(other_files("project", known=set()), before)
 
 
+class Remembering(unittest.TestCase):
+    """A module that remembers anything has its answers checked again, so one that doesn't mustn't seem to."""
+
+    def remembers(self, definitions, statement, helper=None):
+        source = edited(RETURN_WORDS, f"{statement}\n    {RETURN_WORDS}") + definitions + "\n"
+        script = "import loading; loading.load().normalize('Red café'); print(loading.has_remembered())"
+        return subprocess.check_output([sys.executable, "-B", "-c", script], cwd=install(source, helper)) == b"True\n"
+
+    def test_a_change_is_seen_wherever_it_is_kept(self):
+        for definitions, statement in [
+            ("SEEN = set()", "SEEN.add(text)"),
+            ("SEEN = ({'deep': []},)", "SEEN[0]['deep'].append(text)"),
+            ("NUMBERS = itertools.count()", "next(NUMBERS)"),
+            ("NUMBERS = (n for n in range(9))", "next(NUMBERS)"),
+            ("def keep(text, seen=[]): seen.append(text)", "keep(text)"),
+            ("keep = (lambda seen: lambda text: seen.append(text))([])", "keep(text)"),
+            ("class Rules: last = ''", "Rules.last = text"),
+            ("class Rules: pass\nRULES = Rules()", "RULES.last = text"),
+            ("import house_rules", "house_rules.SEEN.append(text)"),
+        ]:
+            with self.subTest(definitions=definitions):
+                self.assertTrue(self.remembers(definitions, statement, helper="SEEN = []"))
+
+    def test_tables_caches_and_libraries_do_not_count(self):
+        for definitions, statement in [
+            ("", "pass"),
+            ("SYNONYMS = {'red': 'crimson'}", "text = SYNONYMS.get(text, text)"),
+            ("@functools.lru_cache(9)\ndef stem(word): return word", "stem(text)"),
+            ("import logging\nLOG = logging.getLogger()", "LOG.debug(re.sub('e+', 'e', text))"),
+            ("class Rules:\n    @property\n    def units(self): return []\nRULES = Rules()", "RULES.units"),
+        ]:
+            with self.subTest(definitions=definitions):
+                self.assertFalse(self.remembers(definitions, statement))
+
+
 if __name__ == "__main__":
     unittest.main()
