@@ -1,10 +1,10 @@
 # Notes
 
 ## Open questions
-None.
+- May an edited normalizer that keeps a cache in a variable of its own be slower than it was? The program can't tell such a cache from a memory that changes the words, so rule 1 has it normalize the catalog again in one process, which takes over four times as long. Trusting it would be as quick as before, but could give wrong pairs with exit 0. For now rule 1 wins.
 
 ## Rules that must always hold
-1. The new search finds exactly the pairs that the old one does: none is lost, and none is added.
+1. The new search finds exactly the pairs that the old one does: none is lost, and none is added. After an edit to the normalizer or the scorer, a run either does that or prints no rows and exits with 4.
 2. Two listings that we marked as different never share a group, even through a third.
 3. Every listing belongs to exactly one group.
 4. Listings share a group only if a chain of matches and confirmed pairs links them.
@@ -22,6 +22,7 @@ None.
 - A mark with an unknown id refuses the run.
 - Python scores every candidate, and may be asked just once about the same two sets of words. It may normalize by pieces, as long as the words are the same.
 - An edited scorer gives a warning, and has every pair scored. It isn't refused for being edited.
+- A refusal of an edited module is one line, with no stack trace. If several listings would cause one, it may be about any of them.
 - The normalizer stays as it is, even where it misreads a number.
 - Confirmed pairs are joined first, in their file's order. Then matches are joined from the best score to the worst, and in catalog order if scores tie. So a listing that matches both sides of a mark or a conflict goes with the one that it's more like.
 - Ids are compared exactly, including case and spaces. A blank or repeated id is refused, and so is a listing that's marked as different from itself.

@@ -32,7 +32,7 @@ The rows go to standard output, and the summary to standard error. Staff marked 
 
 The old normalizer misreads some numbers, which can put different sizes in one group. It reads ".5 oz" as "5 oz", "1½" as "11/2", and "1,5 L" as "1" and "5l". `--variants` makes up for the last of those (see below).
 
-It exits with 1 for a mistake in a file, 2 for a wrong option or a file that can't be read as text, 3 if output was lost, and 4 if the Python scorer gives a pair some other score (see below).
+It exits with 1 for a mistake in a file, 2 for a wrong option or a file that can't be read as text, 3 if output was lost, and 4 if the old Python module has been edited in a way that it can't follow (see below).
 
 ## Colors, sizes and other variants
 A red and a blue mug share most of their words, so they match. `--variants` keeps them apart without a mark for each pair.
@@ -122,9 +122,20 @@ Listings that have the same words, such as a placeholder, cost in proportion to 
 bench/make_load.py writes such a catalog, and bench/measure.py measures a run. src/main.counts guides the optimizer. After a large change, take it again with `stet build --profile -- tmp/main catalog.csv --different different.csv`.
 
 ## Editing the old module
+After an edit to the normalizer or the scorer, a run either gives the pairs that the old search would, or prints no rows, says what it can't follow and exits with 4.
+
+    duplicates: the Python normalizer gave a value of type list, where a plain set of words is needed
+
+- **The normalizer has to give a set of text words:** a `set` or `frozenset` of `str`. A list is refused, so repeated words can't be counted, and so are tuples or numbers as words, and a subclass that changes how the sets or words compare.
+- **The words have to depend on the description alone,** since several processes share the catalog. A cache is fine. A normalizer that numbers the words it meets, or uses Python's `hash`, may be refused.
+- **The scorer has to give the share of words** that's described above, since a new way of scoring needs new bounds.
+- **An error that the module raises** is reported in one line, even as it's loaded. If it ends its own process, as `os._exit` does, the program panics.
+
 The shortcuts only suit the Python that they were written for. So the program compares the source of `normalize` and of `score`, each with all that it uses in legacy/dedupe.py, with the fingerprints in src/known_code.stet. Even a new comment inside one of them counts as an edit. New code that runs as the module is loaded, such as a decorator, counts as an edit to both, and so does a new or changed file that's added to requirements.txt.
 - **If the normalizer was edited,** every description is normalized whole, and 500,000 listings take about 5 s. Otherwise a catalog of more than 256 listings is cut at its spaces, and Python normalizes each different piece once, keeping a number together with a unit that may follow it. That relies on the normalizer ignoring ASCII case, and having no other rule that looks across a space.
-- **If the scorer was edited,** the program says so, and has Python score every pair, which is as slow as the old search. No listing stands in for another, so every matching pair takes memory too. It exits with 4 if any score isn't the one that's described above, since a new way of scoring needs new bounds.
+- **If the scorer was edited,** the program says so, and has Python score every pair, which is as slow as the old search. No listing stands in for another, so every matching pair takes memory too.
+- **If the module's variables change as it runs,** as a hand-made cache's do, one process normalizes the whole catalog again, in order, and the words have to be the same. 500,000 listings then take over 20 s and 1.2 GB. `functools.cache` and `lru_cache` avoid that.
+- **If the scorer was edited, and the module also does that,** or gives anything but frozensets and plain numbers, one process scores every pair just as the old search does, and the matches have to be the same.
 
 After an edit, a test fails and shows the new fingerprint. Only copy that in once you know that the shortcut still holds. A fingerprint doesn't cover Python itself or installed packages. The program never calls `find_duplicates`, so a rule that's added there has no effect on it.
 
@@ -143,6 +154,7 @@ The proofs don't show that valid input is accepted, or that a run finishes. They
 ## What's checked on every run
 - Each score that Python returns is worked out again, and the run stops if the two differ, or fall on different sides of the threshold. That's also what makes the printed scores right.
 - If the catalog is normalized by pieces, 256 descriptions are also normalized whole, and if any comes out differently, they all are.
+- What the normalizer gives is a set of text. If it was edited, and the catalog is shared between processes, 256 descriptions are normalized again, or all of them if the module's variables have changed. So words that depend on something outside the module, such as `hash` or the clock, are only noticed if they're in that sample.
 - The proofs rest on a few checks that would stop the run with a panic: there's one set of words for each listing, each word gets one rank, and lists that were sized in advance are filled exactly.
 
 ## What's only tested
@@ -152,7 +164,7 @@ The proofs don't show that valid input is accepted, or that a run finishes. They
 - **The rest of the report:** the order of the rows, which of several equal survivors is suggested, the warnings, the summary's counts, the options and the exit codes.
 - **What repeated descriptions cost.** That variants take less than twice as long, and that confirmed pairs add little, was measured by hand.
 
-The old search and the new one are both run on generated catalogs of up to 2,000 listings, and with several edits to the old module, to check that they find the same pairs and scores. The whole report is compared with a model that's built on the old search, with and without variants and confirmed pairs.
+The old search and the new one are both run on generated catalogs of up to 2,000 listings, and with many edits to the old module, to check that they find the same pairs and scores, or that the edit is refused. The whole report is compared with a model that's built on the old search, with and without variants and confirmed pairs.
 
 The program's reading, normalizing, search and grouping are each compared on generated input with a plain, slower version, in src/plain and src/groups.stet, which has proofs of its own. The program also uses that version to read an irregular catalog, and to divide the listings that matches link across a mark or different variants.
 

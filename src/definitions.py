@@ -40,7 +40,10 @@ def _may_affect(statement, names):
             return False
         case ast.FunctionDef(name=name, decorator_list=decorators, args=parameters, returns=result):
             signature = [parameters, result] if result else [parameters]
-            return name in names or not all(map(_is_harmless, decorators)) or any(map(_has_effects, signature))
+            rebound = {other for node in ast.walk(statement) if isinstance(node, ast.Global) for other in node.names}
+            if names & {name, *rebound}:
+                return True
+            return not all(map(_is_harmless, decorators)) or any(map(_has_effects, signature))
         case ast.Assign(targets=[ast.Name(id=name)], value=value):
             return name in names or _has_effects(value)
         case ast.Import(names=aliases) | ast.ImportFrom(names=aliases):

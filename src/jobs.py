@@ -8,7 +8,7 @@ import tokenize
 
 import loading
 from definitions import code_behind, other_files
-from stet import Job, Quirk, Reply
+from stet import Job, Match, Quirk, Reply
 
 
 class Refusal(Exception):
@@ -21,24 +21,26 @@ def serve(exchange):
     reply, quirks = Reply.ready, set()
     while (job := exchange(reply, list(quirks))) is not None:
         try:
-            reply = answer(job)
+            reply = answer(job, quirks)
             if Quirk.remembers not in quirks and loading.has_remembered():
                 quirks.add(Quirk.remembers)
         except Refusal as refusal:
             reply = Reply.refusal(str(refusal).encode(errors="backslashreplace").decode())
 
 
-def answer(job):
+def answer(job, quirks):
     with blaming("old Python module"):
-        dedupe = loading.load_afresh() if isinstance(job, Job.normalize_afresh) else loading.load()
+        dedupe = loading.load_afresh() if isinstance(job, (Job.normalize_afresh, Job.search_afresh)) else loading.load()
 
     match job:
         case Job.normalize(texts) | Job.normalize_afresh(texts):
-            return Reply.words(normalize(dedupe, texts))
+            return Reply.words(normalize(dedupe, texts, quirks))
         case Job.find_changed(pieces):
             return Reply.changed(find_changed(dedupe, pieces.split(" ")))
         case Job.score(batch):
-            return Reply.scores(score(dedupe, batch))
+            return Reply.scores(score(dedupe, batch, quirks))
+        case Job.search_afresh(texts, threshold):
+            return Reply.matches(search(dedupe, texts, threshold))
         case Job.code_behind(function):
             return Reply.code(all_behind(dedupe, function))
 
@@ -62,20 +64,22 @@ def all_behind(dedupe, function):
     return code + other_files(loading.FOLDER, known={f"{name}.py" for name in ["dedupe", *loading.OUR_MODULES]})
 
 
-def normalize(dedupe, texts):
+def normalize(dedupe, texts, quirks):
     with blaming("Python normalizer"):
         word_sets = [dedupe.normalize(text) for text in texts]
 
     # The search takes each to be a set of text, so its type mustn't change what the scorer makes of it.
-    for kind in set(map(type, word_sets)):
+    for kind in set(map(type, word_sets)) - {frozenset}:
         if not acts_like(kind, [frozenset, set, type({}.keys())], ["__and__", "__rand__", "__len__", "__iter__"]):
             raise Refusal(f"the Python normalizer gave a value of type {kind.__name__}, where a plain set of words is needed")
+        quirks.add(Quirk.other_types)
 
     lists = list(map(list, word_sets))
     words = list(itertools.chain.from_iterable(lists))
-    for kind in set(map(type, words)):
+    for kind in set(map(type, words)) - {str}:
         if not acts_like(kind, [str], ["__eq__", "__hash__"]):
             raise Refusal(f"the Python normalizer gave a word of type {kind.__name__}, where plain text is needed")
+        quirks.add(Quirk.other_types)
 
     try:
         "".join(words).encode()
@@ -97,7 +101,7 @@ def find_changed(dedupe, pieces):
     return [at for at, piece in enumerate(pieces) if piece not in unchanged]
 
 
-def score(dedupe, batch):
+def score(dedupe, batch, quirks):
     _, firsts, seconds = marshal.loads(batch)
     with blaming("Python scorer"):
         score_pair = dedupe.score
@@ -106,4 +110,18 @@ def score(dedupe, batch):
         for kind in kinds:
             if not hasattr(kind, "__float__"):
                 raise Refusal(f"the Python scorer gave a value of type {kind.__name__}, where a number is needed")
+            if kind is not int:
+                quirks.add(Quirk.other_types)
         return list(map(float, scores)) if kinds else scores
+
+
+def search(dedupe, texts, threshold):
+    with blaming("Python normalizer"):
+        word_sets = [dedupe.normalize(text) for text in texts]
+
+    with blaming("Python scorer"):
+        return [
+            Match(first, second, float(pair_score))
+            for (first, first_words), (second, second_words) in itertools.combinations(enumerate(word_sets), 2)
+            if (pair_score := dedupe.score(first_words, second_words)) > threshold
+        ]

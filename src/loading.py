@@ -45,7 +45,7 @@ def _snapshot():
     written = io.BytesIO()
     try:
         _Recorder(written).dump([_variables(module) for module in _its_modules().values()])
-    except RecursionError:
+    except Exception:
         return object()  # There's no telling, so it counts as changed.
     return written.getvalue()
 

@@ -2,6 +2,7 @@
 import cores
 import tasks
 import ./extra_worker { ExtraWorker }
+import ./similarity { Match }
 import ./worker { Job, Quirk, Reply, Words, Worker }
 
 // The old module has been edited in a way that the program can't follow.
@@ -21,6 +22,10 @@ pub port Python {
 
   // Returns the score of each pair of word sets in a message that batch.stet has written.
   score(take batch: List<u8>) within forever -> List<F64>
+
+  // Scores every pair as the old search does, in one process and a module that has just been
+  // loaded. Returns the matches in catalog order.
+  search_afresh(take descriptions: List<Text>, threshold: F64) within forever -> List<Match>
 
   // Returns the source of one of the old module's functions, and of all that could affect it.
   code_behind(take function: Text) within forever -> Text
@@ -63,6 +68,11 @@ pub Workers is Python {
 
   fn score(self, take batch: List<u8>) -> Python.score {
     if ask(:score(batch)) is :scores(scores) { :ok(scores) } else { :malformed }
+  }
+
+  fn search_afresh(self, take descriptions: List<Text>, threshold: F64) -> Python.search_afresh {
+    reply = ask(:search_afresh(descriptions, threshold))
+    if reply is :matches(matches) { :ok(matches) } else { :malformed }
   }
 
   fn code_behind(self, take function: Text) -> Python.code_behind {

@@ -6,6 +6,8 @@ import parallel
 import tasks
 import ./batch { Batch, Overlap }
 import ./candidates { Pair, times_in }
+import ./catalog { Catalog }
+import ./cells { value_of }
 import ./memory
 import ./python { Python }
 import ./rows { Dealer, Rows }
@@ -95,6 +97,23 @@ pub fn check_every_pair(listings: Rows<u32>, spellings: Rows<u8>, threshold: Thr
     if pairs.size >= pairs_in_batch * python.calls_at_once() or second == listings.count() - 1 {
       _ = score_candidates(listings, spellings, [pairs.take()], threshold)
     }
+  }
+}
+
+// Fails unless these are just the matches that the old search finds. Unlike a batch, that gives the
+// scorer the very sets that the normalizer made, after all the calls that it would have seen.
+pub fn check_by_old_search(catalog: Catalog, listed: [List<Match>], threshold: Threshold) {
+  descriptions = List.filled_by(catalog.count(), listing => value_of(catalog.description(listing)))
+  :ok(expected) =
+    Python.search_afresh(descriptions, similarity.as_float(threshold)) else fail python.refusal()
+
+  found = listed.flatten().sorted_by(pair => (pair.first, pair.second))
+  for at in 0..max(found.size, expected.size) {
+    if found.get(at) == expected.get(at) { continue }
+    pairs = found[at..].first_items(1) + expected[at..].first_items(1)
+    Match { first, second, .. } =
+      pairs.min_by(pair => (pair.first, pair.second)) else panic("one of them has more")
+    fail ScorerChanged { first, second }
   }
 }
 

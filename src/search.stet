@@ -12,8 +12,11 @@ import ./memory
 import ./normalizing
 import ./overlap { merge_steps, shared_from }
 import ./partition { Mark }
+import ./python
 import ./rarity { RankedWords, ranks_match_as_words_do }
-import ./scoring { check_every_pair, check_pairs, score_candidates, times_matched }
+import ./scoring {
+  check_by_old_search, check_every_pair, check_pairs, score_candidates, times_matched,
+}
 import ./search_rules { is_match, words_in }
 import ./similarity { Match, Threshold, are_similar, ascends }
 import ./stand_ins { StandIns }
@@ -118,7 +121,10 @@ pub fn find_matches(
 
   // An edited scorer might match a pair that the bounds have skipped.
   io.print_error("duplicates: the Python scorer has been edited, so every pair has to be scored")
-  check_every_pair(words.listings, words.spellings, threshold)
+  if python.quirks().is_empty() { check_every_pair(words.listings, words.spellings, threshold) }
+
+  // Batches prove nothing about a module that has a quirk, which those just now may have shown.
+  if not python.quirks().is_empty() { check_by_old_search(catalog, matches.listed, threshold) }
   Search { words, variants, matches, comparisons: catalog.count() * (catalog.count() - 1) / 2 }
 }
 

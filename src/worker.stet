@@ -1,6 +1,7 @@
 // A Python process that does jobs with the old module, legacy/dedupe.py. worker.py answers the
 // port.
 import glue
+import ./similarity { Match }
 
 // The words of one text, in no order.
 pub type Words = List<Text>
@@ -11,6 +12,7 @@ pub type Job =
   | normalize_afresh(List<Text>)
   | find_changed(Text)
   | score(List<u8>)
+  | search_afresh(List<Text>, F64)
   | code_behind(Text)
 
 pub type Reply =
@@ -18,12 +20,14 @@ pub type Reply =
   | words(List<Words>)
   | changed(List<u32>)
   | scores(List<F64>)
+  | matches(List<Match>)
   | code(Text)
   | refusal(Text)
 
 // A sign that an edited module's answers might not be those that its own search would get.
 pub type Quirk =
-  | remembers  // Its variables have changed since it was loaded.
+  | remembers    // Its variables have changed since it was loaded.
+  | other_types  // It gave words that aren't a frozenset of str, or a score that's no float or int.
 
 pub port Worker {
   // Trades each reply, and the quirks seen so far, for the next job, until there's none.
