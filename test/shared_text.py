@@ -1,0 +1,46 @@
+#!/usr/bin/env python3
+"""Runs the built program, $PROGRAM, on listings that share a long text. It starts in an empty folder."""
+
+import os
+import sys
+import time
+import unittest
+
+sys.dont_write_bytecode = True
+
+from merged_catalogs import dedupe, find_pairs, write_csv
+
+
+def text(name, size):
+    return [f"{name}x{at}" for at in range(size)]
+
+
+def processor_seconds_of_runs():
+    """Unlike the clock, this doesn't depend on the number of cores, or on the scripts that share them."""
+    return os.times().children_user + os.times().children_system
+
+
+class SharedText(unittest.TestCase):
+    def check(self, listings):
+        descriptions = [" ".join(words) for words in listings]
+        write_csv("catalog.csv", ["id", "description"], enumerate(descriptions))
+        before = processor_seconds_of_runs()
+        pairs = find_pairs()
+        seconds = processor_seconds_of_runs() - before
+
+        before = time.process_time()
+        old_pairs = dedupe.find_duplicates(descriptions, 0.6)
+        old_seconds = time.process_time() - before
+        self.assertTrue([pair[:2] for pair in pairs] == [pair[:2] for pair in old_pairs])
+
+        # That leaves out the Python processes, which share no more pairs than the old search scores.
+        self.assertLess(seconds, old_seconds / 2)
+
+    def test_listings_with_one_word_of_their_own(self):
+        for count, size in [(700, 300), (300, 1000)]:
+            with self.subTest(size=size):
+                self.check([f"item{at}", *text("care", size)] for at in range(count))
+
+
+if __name__ == "__main__":
+    unittest.main()
