@@ -85,3 +85,17 @@ test "a task gives up when it holds too many pairs" {
 test "they agree on a few very long descriptions, which are merged and not looked up" {
   expect_same_as_plain(edited_listings(3, 3000, 5000), each(0.2, 0.6, 0.8))
 }
+
+test "they agree on listings that share a text, in any scope" {
+  var rng = random.new(each(1, 2, 3))
+  listings = List.filled_by(60, _ => {
+    odds = [3, 20, 1000][rng.below(3)]
+    List.filled_by(110, word => u32(word)).filter(word => (rng.below(odds) > 0) == (word >= 10))
+  })
+
+  threshold: Threshold = each(0.3, 0.6, 0.8)
+  from = rng.below(60)
+  expect_same_as_plain(listings, threshold)
+  expect fast_candidates(listings, threshold, from, 60)
+    == plain_candidates(listings, threshold).filter(((_, second)) => second >= from)
+}

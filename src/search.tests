@@ -1,7 +1,7 @@
 // These tests call the real Python, and hold the search to the plain one.
 import random
 import ./plain/search as plain
-import ./python
+import ./python { Python }
 import ./samples { catalog_of }
 
 // With so few words, descriptions often overlap, and are often equally rare.
@@ -61,4 +61,15 @@ test "they agree on a catalog that's large enough to be normalized by pieces" {
 
   rng.shuffle(edit descriptions)
   expect_same_as_plain(descriptions, each(0.3, 0.6), max_candidates_in_task)
+}
+
+test "a batch of listings that share a text has far more pairs than sets of words" {
+  set_time_limit(120s)
+  text = List.filled_by(50, at => "care{at}").join(" ")
+  catalog = catalog_of(List.filled_by(600, at => "item{at} {text}"))
+  found = python.with_workers(0, () => find_matches(catalog, [], [], none, 0.6, lists_all: true))
+  expect found.comparisons == 600 * 599 / 2
+
+  // A pair takes 10 bytes of a message, and a set 260. Python's time to build one goes by its size.
+  expect Python.score.calls.sum(call => call.args.batch.size) < 20 * found.comparisons
 }

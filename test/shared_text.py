@@ -2,6 +2,7 @@
 """Runs the built program, $PROGRAM, on listings that share a long text. It starts in an empty folder."""
 
 import os
+import random
 import sys
 import time
 import unittest
@@ -40,6 +41,20 @@ class SharedText(unittest.TestCase):
         for count, size in [(700, 300), (300, 1000)]:
             with self.subTest(size=size):
                 self.check([f"item{at}", *text("care", size)] for at in range(count))
+
+    def test_however_the_text_is_shared(self):
+        rng = random.Random(0)
+        care, warranty = text("care", 1000), text("warranty", 1000)
+        shapes = {
+            "with words left out": lambda at: rng.sample(care, rng.randint(850, 950)),
+            "too little to match": lambda at: text(at, 300) + care[:800],
+            "cut short": lambda at: [f"item{at}", *care[: rng.randint(700, 1000)]],
+            "two that overlap": lambda at: [f"item{at}", *[care, care[:600] + warranty[:400]][at % 2]],
+            "among others": lambda at: [f"item{at}", *(care if at % 5 else rng.sample(care + warranty, 1000))],
+        }
+        for name, shape in shapes.items():
+            with self.subTest(name):
+                self.check(map(shape, range(250)))
 
 
 if __name__ == "__main__":
