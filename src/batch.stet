@@ -4,7 +4,7 @@ part proofs/batch
 
 import ./candidates { Pair }
 import ./hash_index { HashIndex, hash_number, hash_u32 }
-import ./overlap { merge_steps, shared_from }
+import ./overlap { count_by_merging }
 import ./rows { Rows }
 import ./search_rules { are_ranked, words_ascend, words_in }
 import ./similarity { ascends, shared }
@@ -205,26 +205,6 @@ inline fn count_in_heads(a: WordSet, b: WordSet) -> Size {
     invariant count <= lane and count == shared(a.head[..min(lane, a.size)], b_words)
 
     count += if u32(lane) < used { found[lane] & 1 } else { 0 }
-  }
-
-  count
-}
-
-fn count_by_merging(a: [u32], b: [u32]) -> Size {
-  proved require ascends(a), ascends(b)
-  claim result == shared(a, b)
-
-  var count: Size = 0, a_at: Size = 0, b_at: Size = 0
-  while a_at < a.size and b_at < b.size {
-    invariant a_at <= a.size
-      and b_at <= b.size
-      and count + shared_from(a, b, a_at, b_at) == shared(a, b)
-
-    proof merge_steps(a, b, a_at, b_at)
-    (a_word, b_word) = (a[a_at], b[b_at])
-    count += Int(a_word == b_word)
-    a_at += Int(a_word <= b_word)
-    b_at += Int(b_word <= a_word)
   }
 
   count

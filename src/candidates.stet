@@ -7,8 +7,10 @@
 part proofs/candidates
 
 import parallel
+import ./hash_index { hash_u32 }
 import ./overlap {
-  merge_steps, next_shared, next_shared_skips_none, shared_from, shared_is_bounded,
+  count_by_merging, merge_steps, next_shared, next_shared_is_first, next_shared_skips_none,
+  shared_from, shared_is_bounded,
 }
 import ./rows { Dealer, Rows, are_starts, even_bounds }
 import ./search_rules { are_ranked, is_match, words_in }
@@ -219,8 +221,9 @@ fn divide_words(parts: [Rows<u32>], word_count: Size) -> List<Size> {
   bounds
 }
 
-// A listing that has the word in hand, at position `at`. Its words begin at `start`.
-data Member { listing: u32, start: Size, size: Size, at: Size }
+// A listing that has the word in hand, at position `at`. Its words begin at `start`, and `rarer` is
+// the one before `at`, if there is one.
+data Member { listing: u32, rarer: u32, start: Size, size: Size, at: Size }
 
 // The word in hand, and the listings that are posted under it.
 data Round {
@@ -285,7 +288,8 @@ inline fn Member.of(listings: Rows<u32>, listing: u32, word: Size) -> Member {
 
   ranks = listings.row(listing)
   at = ranks.find(u32(word)) else panic("a listing has the words that it's posted under")
-  Member { listing, start: listings.starts[listing], size: ranks.size, at }
+  rarer = if at > 0 { ranks[at - 1] } else { no_word }
+  Member { listing, rarer, start: listings.starts[listing], size: ranks.size, at }
 }
 
 // Finds the candidates whose rarest shared word is the one in hand.
@@ -296,7 +300,9 @@ fn Round.pair_members(self, listings: Rows<u32>, edit scratch: Scratch, edit fou
   if @members.size < 2 { return }
 
   use_count = @members.sum(member => last_second(member.size, @threshold) - member.at)
-  if @members.size <= 3 or use_count > 8 * @members.size * @members.size {
+  if @members.size <= 3
+      or use_count > 8 * @members.size * @members.size
+      or use_count > 4 * @members.size and @are_alike(listings) {
     @pair_by_merging(listings, edit found)
   } else {
     scratch.table.reset(use_count)
@@ -304,28 +310,53 @@ fn Round.pair_members(self, listings: Rows<u32>, edit scratch: Scratch, edit fou
   }
 }
 
-// This suits a few members, or very long ones, whose pairs of words are too many to look up.
+// Whether a sample of the members' pairs share so many rare words that merging is the quicker way.
+// Over all its rounds, a pair is met in the table once for each two of those words, but merging
+// only goes through its words once. That only matters for speed.
+fn Round.are_alike(self, listings: Rows<u32>) -> Bool {
+  proved require are_ranked(listings)
+
+  var table_steps = 0, merging_steps = 0
+  count = @members.size
+  samples = min(count / 8, 16)
+  for sample in 0..samples {
+    at = count * sample / samples
+    other = (at + 1 + hash_u32(u32.wrap(@word + sample)) % (count - 1)) % count
+    a = rare_words(listings, @members[at].listing, @threshold)
+    b = rare_words(listings, @members[other].listing, @threshold)
+    rounds = count_by_merging(a, b)
+    table_steps += rounds / 2
+    merging_steps += (a.size + b.size) / rounds
+  }
+
+  merging_steps < table_steps
+}
+
+// This suits a few members, or ones that are very long or alike, whose pairs of words are too many
+// to look up.
 fn Round.pair_by_merging(self, listings: Rows<u32>, edit found: List<Pair>) {
   proved require @is_valid(listings)
   claim if succeeds { @has_paired(found, old found, listings, @members.size) }
 
+  // The pairs come by their first listings, which scoring.stet's batches gain from.
+  in_scope = @members.partition_point(member => member.listing < @from)
   for number, member in @members {
-    if member.listing < @from { continue }
-    spec before = found
-    for earlier in 0..number {
-      invariant @has_met(found, before, listings, number, met => met < earlier)
+    invariant @has_paired_up_to(found, old found, listings, number, 0)
 
-      other = @members[earlier]
-      proof members_are_placed(self, listings, earlier, number)
-      if not share_rarer_word(listings, other, member, proof_only(@word))
+    for later in max(number + 1, in_scope)..@members.size {
+      invariant @has_paired_up_to(found, old found, listings, number, later)
+
+      other = @members[later]
+      proof members_are_placed(self, listings, number, later)
+      if not share_rarer_word(listings, member, other, proof_only(@word))
           and may_match(
-            second_reach(listings, other, member, proof_only(@word)),
+            second_reach(listings, member, other, proof_only(@word)),
             listings,
-            other,
             member,
+            other,
             @threshold,
           ) {
-        found.push(Pair { first: other.listing, second: member.listing })
+        found.push(Pair { first: member.listing, second: other.listing })
       }
     }
 
@@ -516,15 +547,33 @@ inline fn share_rarer_word(
   spec a_words = words_in(listings, a.listing)
   spec b_words = words_in(listings, b.listing)
 
-  // Both have the word in hand, so this ends there at the latest.
-  var a_at: Size = 0, b_at: Size = 0
-  loop {
-    invariant a_at <= a.at and b_at <= b.at
-    invariant next_shared(a_words, b_words, a_at, b_at) == next_shared(a_words, b_words, 0, 0)
+  proof next_shared_is_first(a_words, b_words, 0, 0, a.at, b.at)
 
-    (a_word, b_word) = (a.word(listings, a_at, word), b.word(listings, b_at, word))
-    if a_word == b_word { return a_at < a.at }
-    a_at += Int(a_word < b_word)
-    b_at += Int(a_word >= b_word)
+  // Going back from the word in hand, this stops at the pair's previous round. In a shared text,
+  // that's usually the very next word, which is quicker to get from the members.
+  if a.rarer == b.rarer and a.rarer != no_word {
+    proof next_shared_is_first(a_words, b_words, 0, 0, a.at - 1, b.at - 1)
+    return true
   }
+
+  var a_end = a.at, b_end = b.at
+  while a_end > 0 and b_end > 0 {
+    invariant a_end <= a.at and b_end <= b.at
+    invariant every in_a in 0..a.at {
+      every in_b in 0..b.at {
+        a_words[in_a] != b_words[in_b] or in_a < a_end and in_b < b_end
+      }
+    }
+
+    (a_word, b_word) = (a.word(listings, a_end - 1, word), b.word(listings, b_end - 1, word))
+    if a_word == b_word {
+      proof next_shared_is_first(a_words, b_words, 0, 0, a_end - 1, b_end - 1)
+      return true
+    }
+
+    a_end -= Int(a_word > b_word)
+    b_end -= Int(a_word <= b_word)
+  }
+
+  false
 }

@@ -20,6 +20,10 @@ pub data ScorerChanged { first: Size, second: Size }
 // A batch of about this size stays in the processor's cache.
 const pairs_in_batch = 4096
 
+// Python has to build each set that's in a batch. So where many listings are all paired with each
+// other, a batch has this many of them with a few others, and not a few with all the others.
+const followers_in_row = 64
+
 // This only divides the work between cores.
 const part_count = 4
 
@@ -145,10 +149,16 @@ fn choose_rows(listing_count: Size, candidates: [List<Pair>], row_count: Size) -
     for pair in pairs { leaders[pair.second] = min(leaders[pair.second], pair.first) }
   }
 
-  var row_of = leaders, next_row: u32 = 0
+  var row_of = leaders, followers = List.filled(listing_count, u32(0)), next_row: u32 = 0
   for listing in 0..listing_count {
     leader = row_of[listing]
-    row_of[listing] = if leader == listing { next_row } else { row_of[leader] }
+    if leader == listing {
+      row_of[listing] = next_row
+    } else {
+      row_of[listing] = u32((row_of[leader] + followers[leader] / followers_in_row) % row_count)
+      followers[leader] += 1
+    }
+
     next_row = if next_row + 1 == row_count { 0 } else { next_row + 1 }
   }
 

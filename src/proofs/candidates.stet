@@ -239,6 +239,7 @@ spec fn Member.is_for(self, listings: Rows<u32>, word: Int) -> Bool {
   opaque
 
   @has_word(listings, word)
+    and @rarer == word_at(listings, @listing, @at - 1)
     and @start + @size <= listings.items.size
     and words_in(listings, @listing) == listings.items[@start..@start + @size]
 }
@@ -294,6 +295,29 @@ spec fn Round.has_paired(
     is_fair_count(
       found.count_of(pair) - before.count_of(pair),
       @owns(listings, pair) and @place(pair.second) < count and pair.second >= @from,
+      listings,
+      pair,
+      @threshold,
+    )
+  }
+}
+
+// Whether it has gained them as far as the pair of members `first` and `second`, in that order.
+spec fn Round.has_paired_up_to(
+  self,
+  found: [Pair],
+  before: [Pair],
+  listings: Rows<u32>,
+  first: Int,
+  second: Int,
+) -> Bool {
+  every pair: Pair {
+    is_fair_count(
+      found.count_of(pair) - before.count_of(pair),
+      @owns(listings, pair)
+        and pair.second >= @from
+        and (@place(pair.first) < first
+          or @place(pair.first) == first and @place(pair.second) < second),
       listings,
       pair,
       @threshold,
