@@ -759,3 +759,61 @@ test "an id can't add a line of its own to a warning" with scenarios {
     expect done.stderr.starts_with(warning_of(`A1 and "B\x0aGroups: 9"`))
   })
 }
+
+test "columns that aren't read may share a name, in the files of pairs" with scenarios {
+  catalog = """
+    id,description
+    A1,Acme steel kettle
+    B1,Wasserkocher Edelstahl
+    A2,Red ceramic tea mug big
+    B2,Blue ceramic tea mug big
+    """
+  rows = """
+    1,2,A1,A1,Acme steel kettle
+    1,2,A1,B1,Wasserkocher Edelstahl
+    2,1,A2,A2,Red ceramic tea mug big
+    3,1,B2,B2,Blue ceramic tea mug big
+    """
+  with_tool(() => {
+    write_file("different.csv", "why,first,why,second\ncolor,A2,glaze,B2\n")
+    same = "first,description,second,description\nA1,Kettle,B1,Wasserkocher\n"
+    done = run_with_same(catalog, same, " --different different.csv")
+    expect done.exit_code == 0 and done.stdout == "{header}{rows}\n"
+  })
+}
+
+test "so may those of the catalog and the variants" with scenarios {
+  catalog = """
+    tag,id,tag,description,tag
+    new,A1,sale,Red ceramic tea mug big,gift
+    new,A2,,Blue ceramic tea mug big,
+    ,B1,sale,Big red ceramic tea mug,gift
+    """
+  rows = """
+    1,2,A1,A1,Red ceramic tea mug big,color:red
+    1,2,A1,B1,Big red ceramic tea mug,color:red
+    2,1,A2,A2,Blue ceramic tea mug big,color:blue
+    """
+  variants = "attribute,note,word,note\ncolor,warm,red,common\ncolor,,blue,\n"
+  with_tool(() => {
+    done = run_with_variants(catalog, variants)
+    expect done.exit_code == 0 and done.stdout == "{variants_header}{rows}\n"
+  })
+}
+
+test "a column that's read can't be repeated" with scenarios {
+  with_tool(() => {
+    write_file(
+      "catalog.csv",
+      "id,description,description\nA1,Red tea mug,Oak board\nA2,Red tea mug,Desk lamp\n",
+    )
+    expect run_command("catalog.csv")
+      == refusal(1, "catalog.csv: two columns have the same name, on line 1")
+
+    catalog = "id,description\nA1,Grey ceramic tea mug big\nA2,Gray ceramic tea mug big\n"
+    expect run_with_variants(
+      catalog,
+      "attribute,word,means,means\ncolor,grey,,\ncolor,gray,,grey\n",
+    ) == refusal(1, "variants.csv: two columns have the same name, on line 1")
+  })
+}
