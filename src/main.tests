@@ -817,3 +817,51 @@ test "a column that's read can't be repeated" with scenarios {
     ) == refusal(1, "variants.csv: two columns have the same name, on line 1")
   })
 }
+
+// Each file's header and rows. Leaving any of them out would change the groups.
+const all_files: List<(Text, List<Text>)> = [
+  ("catalog.csv", ["id,description", "A,red mug", "B,mug", "C,blue mug", "D,pot", "E,mug"]),
+  ("same.csv", ["first,second", "C,D"]),
+  ("different.csv", ["first,second", "B,E"]),
+  ("variants.csv", ["attribute,word,means", "color,red,", "color,blue,navy"]),
+]
+
+// Runs the tool with more columns in one of the files. Each has a position and a name.
+fn run_with_columns(file: Str, columns: [(u8, Text)]) -> CommandResult {
+  for (name, lines) in all_files {
+    var rows = lines.map(line => line.split(',').map(cell => copy cell))
+    for (position, column) in columns {
+      if name != file { continue }
+      at = position % (rows[0].size + 1)
+      for number, edit row in rows {
+        row.insert(at, if number == 0 { column } else { "A" })
+      }
+    }
+
+    write_file(name, rows.map(row => row.join(",")).join("\n"))
+  }
+
+  run_command("catalog.csv -t 0.4 --same same.csv -d different.csv --variants variants.csv")
+}
+
+test "more columns change nothing, unless one has the name of a column that's read" (
+  drawn: [(u8, u8); 4],
+) with scenarios {
+  names: List<Text> = [
+    "", "note", "note", "note", "Word", "\"a\nb\"", "description", "second", "means",
+  ]
+  columns = drawn.map(((position, name)) => (position, names[name % names.size]))
+  with_tool(() => {
+    as_given = run_with_columns("", [])
+    expect as_given.exit_code == 0
+    for (file, lines) in all_files {
+      is_repeated = columns.any(((_, name)) => lines[0].split(',').has(name))
+      expect run_with_columns(file, columns)
+        == if is_repeated {
+          refusal(1, "{file}: two columns have the same name, on line 1")
+        } else {
+          as_given
+        }
+    }
+  })
+}
