@@ -38,12 +38,12 @@
 - For the variants, a comma is read as a point only if both its neighbors are digits 0 to 9, before normalizing. Each comma of "8,10,12" is, but not that of "2, 5" or of digits in other scripts.
 - A unit is `#` and then letters a to z, in either case, with nothing around them. It covers a word that's a number and then exactly those letters. A number is digits 0 to 9, with single points or slashes between them. A row for the word itself outranks its unit's, even if it has another attribute.
 - Attributes are compared exactly, as ids are. The variants' rows may be repeated, and there may be none. A row whose cells are all empty is skipped, as it is in the catalog, the marks and the confirmed pairs.
-- A variants' file is refused, with its name and a line, for a missing column, a blank attribute, a cell that doesn't give one word, a bad unit, a unit with a `means`, or a word or unit that's given again with another attribute or value. `--pairs` checks it too.
+- A variants' file is refused, with its name and a line, for a missing or repeated column, a blank attribute, a cell that doesn't give one word, a bad unit, a unit with a `means`, or a word or unit that's given again with another attribute or value. `--pairs` checks it too.
 - The `variant` column has the listing's own values. Attributes are in the order of their first rows in the file, and values in order of code point, each once.
 - A matching pair in two groups counts for the marks if a mark stands between those groups, and otherwise for variants. That count and the `variant` column are printed whenever `--variants` is given, even if its file has no rows.
 - Variants change no score and no match, and so no row of `--pairs`.
 - 500,000 listings with 10,000 marks and 500 rows of variants take less than twice as long as without the variants.
 - A confirmed pair works in both directions and may be repeated, and there may be none. It isn't a match, so it's in no count of matching pairs and no row of `--pairs`.
-- A file of confirmed pairs is refused, with its name, for a missing column, a blank or unknown id, or a listing that's paired with itself. `--pairs` checks it too, and its summary counts the same groups.
+- A file of confirmed pairs is refused, with its name, for a missing or repeated column, a blank or unknown id, or a listing that's paired with itself. `--pairs` checks it too, and its summary counts the same groups.
 - A confirmed pair that contradicts a mark or the variants is skipped, and the run exits with 0. Each pair that's left in two groups gets one warning, before the summary and in the file's order, however often it's repeated.
 - 10,000 confirmed pairs add little to the time for 500,000 listings, unless they divide listings that have the same words into thousands of variants.

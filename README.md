@@ -23,7 +23,7 @@ The rows go to standard output, and the summary to standard error. Staff marked 
 
 "Comparisons" counts the pairs of listings that were given a score, and "saved" counts all the other pairs. When groups are printed, a listing that has the same words as an earlier one is compared with just that one, which stands in for it from then on. Marks, confirmed pairs and commas in numbers can make several stand-ins for the same words, and each is searched. With `--pairs` every listing is searched, so there may be more comparisons. The counts of matching pairs always include every pair, whether it was compared or not.
 
-- The catalog is CSV in UTF-8, with the columns `id` and `description`. Other columns are ignored. A second header, as in files that were joined end to end, is refused.
+- The catalog is CSV in UTF-8, with the columns `id` and `description`. Other columns are ignored, and may share a name, here and in the other three files. A column that's read can't be repeated. A second header, as in files that were joined end to end, is refused.
 - `--different FILE` reads the pairs that staff have marked, from CSV with the columns `first` and `second`. They have to be in one file, since an option that's given twice is refused.
 - `--same FILE` reads the pairs that staff have confirmed as the same, from CSV with the same two columns (see below).
 - `--variants FILE` reads the words that tell the variants of a product apart (see below).

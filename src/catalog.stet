@@ -9,6 +9,7 @@ import csv
 import parallel
 import csv/split
 import ./cells { Irregular, cell_at, cell_of, scan_row, unescaped, value_decides_cell, value_of }
+import ./columns { decode }
 import ./confirmation { Confirmation }
 import ./hash_index { HashIndex, hash_bytes }
 import ./partition { Mark }
@@ -109,9 +110,9 @@ pub spec fn Catalog.are_marks_of(self, marks: [Mark], rows: [PairRow]) -> Bool {
 
 pub fn Catalog.parse_marks(self, ids: Ids, text: Str) -> List<Mark> {
   // No mark is dropped.
-  claim if succeeds { @are_marks_of(result, csv.decode<PairRow>(text, ',')) }
+  claim if succeeds { @are_marks_of(result, decode<PairRow>(text)) }
 
-  csv.decode<PairRow>(text, ',').map(row => {
+  decode<PairRow>(text).map(row => {
     if row.first == row.second { fail Problem.marked_against_itself(row.first) }
     Mark { first: @position(ids, row.first), second: @position(ids, row.second) }
   })
@@ -125,11 +126,9 @@ pub spec fn Catalog.are_confirmations_of(self, confirmed: [Confirmation], rows: 
 }
 
 pub fn Catalog.parse_confirmations(self, ids: Ids, text: Str) -> List<Confirmation> {
-  claim if succeeds {
-    @are_confirmations_of(result, csv.decode<PairRow>(text, ','))
-  }
+  claim if succeeds { @are_confirmations_of(result, decode<PairRow>(text)) }
 
-  csv.decode<PairRow>(text, ',').map(row => {
+  decode<PairRow>(text).map(row => {
     if row.first == row.second { fail Problem.paired_with_itself(row.first) }
     Confirmation { first: @position(ids, row.first), second: @position(ids, row.second) }
   })
@@ -184,12 +183,12 @@ fn scan_parts(text: [u8], bounds: [Int], columns: Columns) -> Part {
 fn scan_header(text: [u8], edit at: Size) -> Columns {
   var names = List<Text>()
   count = scan_row(text, edit at, (_, _, cell) => names.push(value_of(cell)))
-  named = names.filter(name => not name.is_empty())
-  if Set.of(named).size < named.size { fail Irregular {} }
+  Columns { count, id: only_column(names, "id"), description: only_column(names, "description") }
+}
 
-  id = names.find("id") else fail Irregular {}
-  description = names.find("description") else fail Irregular {}
-  Columns { count, id, description }
+fn only_column(names: [Text], name: Str) -> Size {
+  if names.count(other => other == name) > 1 { fail Irregular {} }
+  names.find(name) else fail Irregular {}
 }
 
 fn scan_part(text: [u8], start: Size, end: Size, columns: Columns) -> Part {

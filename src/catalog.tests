@@ -100,6 +100,15 @@ test "what a spreadsheet saves needs no help from the plain reader" {
   expect scan(text, each(1, 7, 99)).0.size == 2
 }
 
+test "nor do ignored columns that share a name" {
+  expect scan("tag,id,tag,description\nnew,A1,sale,Mug\n", 99).0.size == 1
+}
+
+test "the plain reader has no limit on a row that has such columns" {
+  long = "mug ".repeat(1 << 19)
+  expect parse("\ntag,id,tag,description\nnew,A1,sale,{long}\n").0.listing(0).description == long
+}
+
 fn written_row(cells: [Text]) -> Text {
   written = cells.map(cell => {
     if cell.has('\n') or Sim.below(3) == 0 { "\"{cell}\"" } else { cell }

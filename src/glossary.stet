@@ -1,5 +1,6 @@
 // Reads the variants' file, which says which words tell the variants of a product apart.
 import csv
+import ./columns
 import ./commas { as_points }
 import ./normalizing { ask_for_words }
 import ./worker { Words }
@@ -58,21 +59,28 @@ pub fn parse(text: Str) -> Glossary {
 }
 
 fn read_rows(text: Str) -> List<Row> {
-  var reader = csv.named_reader(text, ','), rows = List<Row>()
-  header_line = reader.line
-  attribute = reader.names.find("attribute")
+  var reader = csv.reader(text, ','), rows = List<Row>()
+  _ = reader.next()
+  columns.check_header(reader, ["attribute", "word", "means"])
+  (names, header_line) = (reader.row, reader.line)
+  attribute = names.find("attribute")
     else fail Mistake { line: header_line, problem: :missing_column("attribute") }
-  word = reader.names.find("word")
+  word = names.find("word")
     else fail Mistake { line: header_line, problem: :missing_column("word") }
+  means = names.find("means")
 
   while reader.next() {
+    if reader.row.size != names.size {
+      fail csv.ParseError { line: reader.line, kind: :wrong_cell_count }
+    }
+
     // A spreadsheet saves a blank row as its commas.
     if reader.row.all(cell => cell.is_empty()) { continue }
     rows.push(Row {
       line: reader.line,
       attribute: reader.row[attribute],
       word: reader.row[word],
-      means: reader.get("means") else "",
+      means: if means is some(column) { reader.row[column] } else { "" },
     })
   }
 

@@ -3,10 +3,10 @@
 // Prints a catalog's groups of near-duplicate listings as CSV, and a summary on standard error.
 import cli
 import cores
-import csv
 import io
 import system
 import ./catalog { Catalog, Ids }
+import ./columns
 import ./confirmation { Confirmation }
 import ./glossary { Glossary }
 import ./group_rules
@@ -118,7 +118,7 @@ spec fn is_catalog_in(file: cli.File, known: Catalog) -> Bool {
 
 spec fn are_confirmations_in(file: cli.File, known: Catalog, confirmed: [Confirmation]) -> Bool {
   any io.read_text(path, _) returned text {
-    path == file.path() and any csv.decode<PairRow>(given, _) returned rows {
+    path == file.path() and any columns.decode<PairRow>(given) returned rows {
       given == text and known.are_confirmations_of(confirmed, rows)
     }
   }
@@ -126,7 +126,7 @@ spec fn are_confirmations_in(file: cli.File, known: Catalog, confirmed: [Confirm
 
 spec fn are_marks_in(file: cli.File, known: Catalog, marks: [Mark]) -> Bool {
   any io.read_text(path, _) returned text {
-    path == file.path() and any csv.decode<PairRow>(given, _) returned rows {
+    path == file.path() and any columns.decode<PairRow>(given) returned rows {
       given == text and known.are_marks_of(marks, rows)
     }
   }

@@ -1,5 +1,6 @@
 // Reads the catalog and the staff's marks. From here on, a listing is named by its position.
 import csv
+import ../columns
 import ../partition { Mark }
 
 type Id = Text where not it.is_blank(), "can't be blank"
@@ -41,7 +42,7 @@ pub fn Catalog.parse(text: Str) -> Catalog {
   if find_second_header(text) is some(line) { fail Problem.second_header(line) }
 
   var catalog = Catalog { listings: [], position_of: Map() }
-  for listing in csv.decode<Listing>(text, ',') { catalog.add(listing) }
+  for listing in columns.decode<Listing>(text) { catalog.add(listing) }
   catalog
 }
 
@@ -78,10 +79,10 @@ pub fn Catalog.parse_marks(self, text: Str) -> List<Mark> {
 
   // No mark is dropped, and each is on the two listings that staff named.
   claim if succeeds {
-    if csv.decode<PairRow>(text, ',') returns rows { are_marks_of(result, rows, @listings) }
+    if columns.decode<PairRow>(text) returns rows { are_marks_of(result, rows, @listings) }
   }
 
-  @find_marks(csv.decode<PairRow>(text, ','))
+  @find_marks(columns.decode<PairRow>(text))
 }
 
 spec fn are_marks_of(marks: [Mark], rows: [PairRow], listings: [Listing]) -> Bool {
