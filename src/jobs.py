@@ -22,8 +22,6 @@ def serve(exchange):
     while (job := exchange(reply, list(quirks))) is not None:
         try:
             reply = answer(job, quirks)
-            if Quirk.remembers not in quirks and loading.has_remembered():
-                quirks.add(Quirk.remembers)
         except Refusal as refusal:
             reply = Reply.refusal(str(refusal).encode(errors="backslashreplace").decode())
 
@@ -38,7 +36,9 @@ def answer(job, quirks):
         case Job.find_changed(pieces):
             return Reply.changed(find_changed(dedupe, pieces.split(" ")))
         case Job.score(batch):
-            return Reply.scores(score(dedupe, batch, quirks))
+            return Reply.scores(score(dedupe, batch))
+        case Job.score_watched(batch):
+            return Reply.scores(score_watched(dedupe, batch, quirks))
         case Job.search_afresh(texts, threshold):
             return Reply.matches(search(dedupe, texts, threshold))
         case Job.code_behind(function):
@@ -56,6 +56,11 @@ def blaming(code):
         raise Refusal(f"the {code} raised {type(error).__name__}: {error}".removesuffix(": ")) from None
 
 
+def look_for_memory(quirks):
+    if Quirk.remembers not in quirks and loading.has_remembered():
+        quirks.add(Quirk.remembers)
+
+
 def all_behind(dedupe, function):
     with tokenize.open(dedupe.__file__) as file:
         code = code_behind(function, file.read())
@@ -67,6 +72,7 @@ def all_behind(dedupe, function):
 def normalize(dedupe, texts, quirks):
     with blaming("Python normalizer"):
         word_sets = [dedupe.normalize(text) for text in texts]
+    look_for_memory(quirks)
 
     # The search takes each to be a set of text, so its type mustn't change what the scorer makes of it.
     for kind in set(map(type, word_sets)) - {frozenset}:
@@ -101,11 +107,16 @@ def find_changed(dedupe, pieces):
     return [at for at, piece in enumerate(pieces) if piece not in unchanged]
 
 
-def score(dedupe, batch, quirks):
+def score(dedupe, batch):
     _, firsts, seconds = marshal.loads(batch)
+    score_pair = dedupe.score
+    return [score_pair(first, second) for first, second in zip(firsts, seconds)]
+
+
+def score_watched(dedupe, batch, quirks):
     with blaming("Python scorer"):
-        score_pair = dedupe.score
-        scores = [score_pair(first, second) for first, second in zip(firsts, seconds)]
+        scores = score(dedupe, batch)
+        look_for_memory(quirks)
         kinds = set(map(type, scores)) - {float}
         for kind in kinds:
             if not hasattr(kind, "__float__"):

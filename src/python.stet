@@ -37,6 +37,9 @@ pub fn refusal() -> Refusal {
   Board.first_refusal() else panic("Python answers, or says why not")
 }
 
+// Call this before an edited scorer is used. Watching the usual one would only take time.
+pub fn watch_scorer() { Board.watch_scorer() }
+
 // Returns those that any process has seen in the jobs that are done.
 pub fn quirks() -> Set<Quirk> { Board.quirks_seen() }
 
@@ -67,7 +70,8 @@ pub Workers is Python {
   }
 
   fn score(self, take batch: List<u8>) -> Python.score {
-    if ask(:score(batch)) is :scores(scores) { :ok(scores) } else { :malformed }
+    job: Job = if Board.is_scorer_watched() { :score_watched(batch) } else { :score(batch) }
+    if ask(job) is :scores(scores) { :ok(scores) } else { :malformed }
   }
 
   fn search_afresh(self, take descriptions: List<Text>, threshold: F64) -> Python.search_afresh {
@@ -88,7 +92,17 @@ const answered = tasks.Notify.new()
 
 type Ticket = Int
 
-shared port Board = JobBoard { post, next, answer, collect, unanswered, first_refusal, quirks_seen }
+shared port Board = JobBoard {
+  post,
+  next,
+  answer,
+  collect,
+  unanswered,
+  first_refusal,
+  quirks_seen,
+  watch_scorer,
+  is_scorer_watched,
+}
 
 type JobBoard {
   waiting: Deque<(Ticket, Job)> = Deque(),
@@ -97,6 +111,7 @@ type JobBoard {
   answered_count: Int = 0,
   refusal: Refusal? = none,
   quirks: Set<Quirk> = Set(),
+  watches_scorer: Bool = false,
 }
 
 fn JobBoard.post(edit self, take job: Job) -> Ticket {
@@ -123,6 +138,10 @@ fn JobBoard.unanswered(self) -> Int { @posted_count - @answered_count }
 fn JobBoard.first_refusal(self) -> Refusal? { @refusal }
 
 fn JobBoard.quirks_seen(self) -> Set<Quirk> { @quirks }
+
+fn JobBoard.watch_scorer(edit self) { @watches_scorer = true }
+
+fn JobBoard.is_scorer_watched(self) -> Bool { @watches_scorer }
 
 // Returns none if the task is canceled.
 fn ask(take job: Job) -> Reply? {

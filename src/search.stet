@@ -102,6 +102,7 @@ pub fn find_matches(
   variants = find_variants(terms, catalog, words)
   memory.release_freed()
   is_edited = not is_scorer_known()
+  if is_edited { python.watch_scorer() }
   stand_ins = if lists_all or is_edited {
     StandIns.own(catalog.count())
   } else {

@@ -243,7 +243,7 @@ pub fn Variants.find_unlike(self, others: [u32]) -> List<Size> {
   var unlike = List<Size>()
   if not @are_given { return unlike }
   for listing, other in others {
-    if @of(listing) != @of(other) { unlike.push(listing) }
+    if other != listing and @of(listing) != @of(other) { unlike.push(listing) }
   }
 
   unlike

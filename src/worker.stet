@@ -12,6 +12,7 @@ pub type Job =
   | normalize_afresh(List<Text>)
   | find_changed(Text)
   | score(List<u8>)
+  | score_watched(List<u8>)  // The same, but it looks for errors and quirks.
   | search_afresh(List<Text>, F64)
   | code_behind(Text)
 
