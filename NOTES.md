@@ -29,6 +29,7 @@
 - A second header is a later row that has one cell that's exactly `id` and another that's exactly `description`, in any columns. A byte-order mark at the row's start is ignored, even inside the first cell's quotes. A row with only one of the two is a listing. The message names the file and the line of the first such row.
 - A mark works in both directions, and may be repeated. Marks don't change what `--pairs` prints.
 - When groups are printed, listings that have the same set of words cost time and memory in proportion to their number, even if other listings match them and up to 1,000 marks name them. Confirmed pairs may name them too, though the variants that those or their commas divide them into cost by the square.
+- On four cores, listings that share a long text take less time than the old search, even with 1,000 shared words, and twice as many take at most about four times as long.
 - A description with no words matches nothing, not even another like it.
 - The normalizer drops "and", "for", "of", "the" and "with", and counts a repeated word once. It splits only at spaces and punctuation, so it doesn't find the words in Chinese or Japanese.
 - Groups are numbered in the order of their first listings, and their rows are in catalog order.

@@ -109,17 +109,19 @@ It uses every core, with a Python process on each. `STET_CORES` sets how many. T
 | Either of those, with 10,000 confirmed pairs | 3% to 8% longer | 30 to 40 MB more |
 | 1,000,000 | 2.9 s | 310 MB |
 | 500,000, of which 200,000 have the same words, with 1,000 marks on those | 0.8 s | 155 MB |
+| 2,000 that share 300 words, and all match | 7 s, where the old search takes 25 s | 135 MB |
+| 1,000 that share 1,000 words | 5 s, where the old search takes 22 s | 160 MB |
 
-Over half of the time goes to Python's scorer. It slows down if the threshold is low, or if no words are rare. Very long descriptions take a lot of memory: 800 that have 1,350 words each take 530 MB.
+Over half of the time goes to Python's scorer. It slows down if the threshold is low, or if no words are rare. Very long descriptions take a lot of memory: 800 that have 1,350 words each take 530 MB. With `--variants`, listings that have a comma in a number are normalized twice, and if nearly all do, a run takes half as long again as without variants.
 
 Listings that have the same words, such as a placeholder, cost in proportion to their number when groups are printed. These still cost by the square:
-- Listings that all match each other but have different words. 10,000 take 18 s and 1 GB, and more if a mark divides them or their variants differ.
+- Listings that all match each other but have different words. 10,000 take 18 s and 1 GB, and more if a mark divides them or their variants differ. A long shared text costs in proportion to its length, too.
 - Listings that nearly match each other, such as a placeholder with a different code in each. That only costs time: 50,000 take 3.5 s.
 - Listings that have the same words, but are confirmed as products that conflict with each other. Each such variant needs a stand-in: 10,000 placeholders that are confirmed as some 3,500 variants add 3 s and 520 MB. The same goes if their commas make them that many variants.
 - `--pairs` on listings that have the same words, since it prints every pair. 5,000 take 2 s and 410 MB.
 - Any run with an edited scorer (see below).
 
-bench/make_load.py writes such a catalog, and bench/measure.py measures a run. src/main.counts guides the optimizer. After a large change, take it again with `stet build --profile -- tmp/main catalog.csv --different different.csv`.
+bench/make_load.py writes such a catalog, and bench/measure.py measures a run. src/main.counts guides the optimizer. After a large change, take it again with `stet build --profile -- sh SCRIPT`, where the script runs tmp/main on that catalog twice: with `--different`, and with all three files.
 
 ## Editing the old module
 After an edit to the normalizer or the scorer, a run either gives the pairs that the old search would, or prints no rows, says what it can't follow and exits with 4.
@@ -162,7 +164,7 @@ The proofs don't show that valid input is accepted, or that a run finishes. They
 - **Finding the words:** that a listing gets the words that Python gives its whole description, or for the variants its description with points for commas, and that an edit to the old module is noticed.
 - **The order of the joins:** confirmed pairs first, in their file's order, then the best matches, with ties in catalog order. Also that stand-ins change no group.
 - **The rest of the report:** the order of the rows, which of several equal survivors is suggested, the warnings, the summary's counts, the options and the exit codes.
-- **What repeated descriptions cost.** That variants take less than twice as long, and that confirmed pairs add little, was measured by hand.
+- **What repeated descriptions and shared texts cost.** That variants take less than twice as long, that confirmed pairs add little, and that a shared text takes less time than the old search and four times as long for twice the listings, was measured by hand.
 
 The old search and the new one are both run on generated catalogs of up to 2,000 listings, and with many edits to the old module, to check that they find the same pairs and scores, or that the edit is refused. The whole report is compared with a model that's built on the old search, with and without variants and confirmed pairs.
 
