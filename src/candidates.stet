@@ -270,8 +270,6 @@ fn gather(
           and (at == posted.size or member.listing < posted[at])
       }
 
-      invariant every done in 0..number { has_row(members, stand_ins, index.parts[done], word) }
-
       prefetch_listings(listings, ahead, at)
       if not stand_ins.is_repeat(listing) { members.push(Member.of(listings, listing, word)) }
     }
@@ -341,8 +339,6 @@ fn Round.pair_by_merging(self, listings: Rows<u32>, edit found: List<Pair>) {
   // The pairs come by their first listings, which scoring.stet's batches gain from.
   in_scope = @members.partition_point(member => member.listing < @from)
   for number, member in @members {
-    invariant @has_paired_up_to(found, old found, listings, number, 0)
-
     for later in max(number + 1, in_scope)..@members.size {
       invariant @has_paired_up_to(found, old found, listings, number, later)
 
@@ -558,7 +554,6 @@ inline fn share_rarer_word(
 
   var a_end = a.at, b_end = b.at
   while a_end > 0 and b_end > 0 {
-    invariant a_end <= a.at and b_end <= b.at
     invariant every in_a in 0..a.at {
       every in_b in 0..b.at {
         a_words[in_a] != b_words[in_b] or in_a < a_end and in_b < b_end

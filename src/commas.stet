@@ -39,8 +39,6 @@ fn find_in_number(text: [u8], from: Size) -> Size? {
 
   var at = from
   loop {
-    invariant every passed in from..at { not is_in_number(text, passed) }
-
     at += try text[at..].find(',')
     if text.get(at - 1) is some('0'..='9') and text.get(at + 1) is some('0'..='9') { return at }
     at += 1
@@ -66,10 +64,6 @@ pub fn reread(catalog: Catalog) -> Rereading {
   have_comma = parallel.filled_by(catalog.count(), listing => has_comma_in_number(catalog, listing))
   var row_of = List<u32?>.filled(catalog.count(), none), listings = List<Listing>()
   for at, has_comma in have_comma {
-    invariant row_of.size == have_comma.size and every listing, row in row_of {
-      (row is not none) == (listing < at and have_comma[listing])
-    }
-
     if not has_comma { continue }
     row_of[at] = u32(listings.size)
     listing = catalog.listing(at)

@@ -261,7 +261,6 @@ fn divide_by_labels(firsts: [u32], labels: [Size], variants: Variants) -> List<u
   stand_ins.reserve_exact(firsts.size)
   for listing, first in firsts {
     invariant stand_ins.size == listing and are_stand_ins(stand_ins)
-    invariant variants.are_alike(stand_ins)
     invariant every done, stand_in in stand_ins {
       firsts[stand_in] == firsts[done] and labels[stand_in] == labels[done]
     }

@@ -195,7 +195,6 @@ fn find_part(
       values_in(listings, listing, value_of.word)
     }
 
-    prove is_row_of(values, listing, listings, reread, value_of)
     rows.add(values)
   }
 

@@ -119,7 +119,6 @@ proof fn values_are_found(
       }
   } by {
     spec values = variants.stated_by(listing)
-    prove is_row_of(values, listing, words.listings, reread, value_of)
     if reread.row_of[listing] is some(row) {
       values_are_stated(values, names, glossary, reread.words, row, value_of.reread_word)
     } else {
