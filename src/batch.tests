@@ -1,11 +1,9 @@
-fn words_of(bits: u32) -> List<u32> {
-  List.filled_by(32, word => u32(word)).filter(word => ((bits >> word) & 1) == 1)
-}
+import ./samples { bits_in }
 
 test "each pair gets a question with its own overlap" (sets: List<u32>, picks: List<(u8, u8)>) {
   // Some sets are repeated, and some differ only in their last word.
   all_sets = [u32(1)] + sets + sets + sets.map(bits => bits ^ (1 << 31))
-  listings = Rows.of(all_sets.map(bits => words_of(bits)))
+  listings = Rows.of(all_sets.map(bits => bits_in(bits)))
   spellings = Rows.of(List.filled_by(32, word => copy "w{word}".bytes))
   pairs =
     picks.map(((a, b)) => Pair { first: u32(a % all_sets.size), second: u32(b % all_sets.size) })

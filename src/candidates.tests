@@ -1,5 +1,6 @@
 import random
 import ./plain/word_index { WordIndex }
+import ./samples { bits_in }
 
 fn plain_candidates(listings: [List<u32>], threshold: Threshold) -> List<(Size, Size)> {
   var index = WordIndex.new(threshold), pairs = List<(Size, Size)>()
@@ -31,17 +32,13 @@ fn expect_same_as_plain(listings: [List<u32>], threshold: Threshold) {
     == plain_candidates(listings, threshold)
 }
 
-fn words_of(bits: u16) -> List<u32> {
-  List.filled_by(16, word => u32(word)).filter(word => ((bits >> word) & 1) == 1)
-}
-
 test "the candidates are the plain index's" (sets: List<u16>, threshold: Threshold) {
-  expect_same_as_plain(sets.map(bits => words_of(bits)), threshold)
+  expect_same_as_plain(sets.map(bits => bits_in(bits)), threshold)
 }
 
-test "they agree on every set of seven words" {
+test "the candidates are the plain index's for every set of seven words" {
   expect_same_as_plain(
-    List.filled_by(128, bits => words_of(u16(bits))),
+    List.filled_by(128, bits => bits_in(bits)),
     each(0, 0.1, 0.2, 0.25, 0.3333, 0.3334, 0.4, 0.5, 0.5999, 0.6, 0.75, 0.8, 0.9999),
   )
 }
@@ -60,16 +57,16 @@ fn edited_listings(products: Size, max_words: Size, vocabulary_size: Size) -> Li
   listings
 }
 
-test "they agree on long descriptions" {
+test "the candidates are the plain index's for long descriptions" {
   expect_same_as_plain(edited_listings(20, 200, 2000), each(0.1, 0.6, 0.9))
 }
 
-test "they agree on a catalog that takes several tasks" {
+test "the candidates are the plain index's for a catalog that takes several tasks" {
   expect_same_as_plain(edited_listings(5000, 18, 20_000), 0.6)
 }
 
 test "a scope has just the pairs that end in it" (sets: List<u16>, a: u8, b: u8) {
-  listings = sets.map(bits => words_of(bits))
+  listings = sets.map(bits => bits_in(bits))
   to = a % (listings.size + 1)
   from = b % (to + 1)
   expect fast_candidates(listings, 0.3, from, to)
@@ -77,16 +74,16 @@ test "a scope has just the pairs that end in it" (sets: List<u16>, a: u8, b: u8)
 }
 
 test "a task gives up when it holds too many pairs" {
-  listings = List.filled(5, words_of(0b111))
+  listings = List.filled(5, bits_in(0b111))
   expect fast_candidates(listings, 0.6, 0, 5, 10).size == 10
   expect fast_candidates(listings, 0.6, 0, 5, 9) fails Crowded {}
 }
 
-test "they agree on a few very long descriptions, which are merged and not looked up" {
+test "merging finds the plain index's candidates for a few very long descriptions" {
   expect_same_as_plain(edited_listings(3, 3000, 5000), each(0.2, 0.6, 0.8))
 }
 
-test "they agree on listings that share a text, in any scope" {
+test "the candidates are the plain index's for listings that share a text, in any scope" {
   var rng = random.new(each(1, 2, 3))
   listings = List.filled_by(60, _ => {
     odds = [3, 20, 1000][rng.below(3)]

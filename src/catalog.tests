@@ -59,11 +59,11 @@ test "a catalog and its marks are read as the plain reader does" (row_count: u8,
   }
 }
 
-test "they agree on any text" (body: Text, marks: Text) {
+test "any text is read as the plain reader does" (body: Text, marks: Text) {
   expect_same_as_plain("id,description\n{body}", "first,second\n{marks}", 3)
 }
 
-test "they agree on an id that's only a space of some kind" {
+test "an id that's only a space of some kind is read as the plain reader does" {
   expect_same_as_plain("id,description\n\"{Char(u8(each(0..=255)))}\",mug\n", "", 99)
 }
 
@@ -100,11 +100,11 @@ test "what a spreadsheet saves needs no help from the plain reader" {
   expect scan(text, each(1, 7, 99)).0.size == 2
 }
 
-test "nor do ignored columns that share a name" {
+test "ignored columns that share a name need no help from the plain reader" {
   expect scan("tag,id,tag,description\nnew,A1,sale,Mug\n", 99).0.size == 1
 }
 
-test "the plain reader has no limit on a row that has such columns" {
+test "the plain reader has no limit on a row if ignored columns share a name" {
   long = "mug ".repeat(1 << 19)
   expect parse("\ntag,id,tag,description\nnew,A1,sale,{long}\n").0.listing(0).description == long
 }

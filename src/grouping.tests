@@ -1,6 +1,6 @@
 import random
 import ./groups { form_groups }
-import ./samples { model_labels, variants_of }
+import ./samples { bits_in, model_labels, variants_of }
 import ./stand_ins { StandIns }
 
 const variant_words: List<Text> = ["red", "blue", "small", "large"]
@@ -9,10 +9,6 @@ const variant_words: List<Text> = ["red", "blue", "small", "large"]
 fn variants_in(sets: [u8]) -> Variants {
   descriptions = sets.map(bits => bits_in(bits).map(bit => variant_words[bit]).join(" "))
   variants_of(descriptions, "color,red,\ncolor,blue,\nsize,small,\nsize,large,\n").1
-}
-
-fn bits_in(bits: u8) -> List<u32> {
-  List.filled_by(4, bit => u32(bit)).filter(bit => ((bits >> bit) & 1) == 1)
 }
 
 fn plain_groups(
@@ -60,7 +56,7 @@ test "the groups are those of groups.stet" (
   expect_same_as_plain(bytes, matches, confirmed, marks)
 }
 
-test "they agree when there are many sets, with marks inside some and across others" (seed: u8) {
+test "many linked sets give the plain groups, with marks inside some and across others" (seed: u8) {
   var rng = random.new(seed), matches = List<Match>(), marks = List<Mark>()
   for _ in 0..150 {
     first = rng.below(120)

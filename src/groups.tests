@@ -1,4 +1,4 @@
-import ./samples { no_values }
+import ./samples { bits_in, no_values }
 import ./values { are_in_conflict }
 
 fn pair(first: Size, second: Size, score: F64) -> Match {
@@ -24,10 +24,7 @@ test "a listing between two that are different joins the better match, or else t
 
 // The two lowest bits are the colors that a listing states, and the next two are its sizes.
 fn values_in(bits: Int) -> List<Value> {
-  List
-    .filled_by(4, bit => bit)
-    .filter(bit => ((bits >> bit) & 1) == 1)
-    .map(bit => Value { attribute: u32(bit / 2), name: u32(bit % 2) })
+  bits_in(bits & 0b1111).map(bit => Value { attribute: bit / 2, name: bit % 2 })
 }
 
 test "a conflict holds through listings that state nothing, or something else" {

@@ -64,7 +64,7 @@ test "any three scraps have the same words by pieces" {
   }))
 }
 
-test "so do longer descriptions, whose scraps may touch" {
+test "longer descriptions, whose scraps may touch, have the same words by pieces" {
   var rng = random.new(each(1, 2))
   expect_same_as_whole(List.filled_by(4000, _ => {
     List
@@ -73,7 +73,7 @@ test "so do longer descriptions, whose scraps may touch" {
   }))
 }
 
-test "so does any text" (descriptions: List<Text>) {
+test "any text has the same words by pieces" (descriptions: List<Text>) {
   expect_same_as_whole(descriptions.map(text => "5 {text} ml"))
 }
 

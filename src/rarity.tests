@@ -1,12 +1,10 @@
 import ./dictionary { Dictionary }
 import ./plain/rarity as plain
+import ./samples { bits_in }
 
 // A piece has a word for each of its bits, so it may have none or several, and repeat another's.
 fn words_of(piece: u32) -> List<Text> {
-  List
-    .filled_by(8, bit => bit)
-    .filter(bit => ((piece >> bit) & 1) == 1)
-    .map(bit => { "{(bit * 7 + Int(piece % 3) * 11) % 30}" })
+  bits_in(piece & 0xff).map(bit => "{(bit * 7 + piece % 3 * 11) % 30}")
 }
 
 test "words are ranked as the plain version does" (passages: List<List<List<u8>>>) {

@@ -46,7 +46,7 @@ test "pages have the rows that the plain version writes" (texts: List<Text>, pag
   expect_same_as_plain(texts + texts.map(text => "a{text}"), page_break)
 }
 
-test "so do pages with cells that need quotes, or that a spreadsheet would misread" {
+test "pages have the plain rows if cells need quotes, or a spreadsheet would misread them" {
   expect_same_as_plain(
     ["12\"", "\"\"", "a,b", "a\r\nb", "=1", "a,-b", "ID7", "id2", "mug ", "", "é"],
     each(0..20),

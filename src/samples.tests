@@ -1,4 +1,4 @@
-// Catalogs for the tests of several modules.
+// Helpers for the tests of several modules.
 import ./catalog { Catalog, of_listings }
 import ./confirmation { Confirmation }
 import ./glossary
@@ -10,6 +10,12 @@ import ./rarity { RankedWords }
 import ./similarity { Match }
 import ./values { Value }
 import ./variants { Variants, find_variants }
+
+// Returns the positions of the bits that are set, in ascending order. That turns any number into a
+// set of words.
+pub fn bits_in(number: Int) -> List<u32> {
+  List.filled_by(32, bit => u32(bit)).filter(bit => ((number >> bit) & 1) == 1)
+}
 
 pub fn catalog_of(descriptions: [Text]) -> Catalog {
   of_listings(List.filled_by(descriptions.size, at => {

@@ -1,5 +1,5 @@
 // These tests call the real Python.
-import ./samples { catalog_of }
+import ./samples { bits_in, catalog_of }
 
 const spellings = Rows.of<u8>(["a", "b", "c", "d", "é"].map(word => copy word.bytes))
 const listings = Rows.of<u32>([[0, 1, 2, 3], [0, 1, 2, 4], [3, 4], [3, 4]])
@@ -37,9 +37,7 @@ test "a pair that doesn't match is checked too, and the earliest wrong one is re
 test "many batches at once each get their own scores" {
   count = 200
   words = Rows.of<u8>(List.filled_by(8, word => copy "w{word}".bytes))
-  sets = List.filled_by(count, at => {
-    List.filled_by(8, word => u32(word)).filter(word => (((at + 1) >> word) & 1) == 1)
-  })
+  sets = List.filled_by(count, at => bits_in(at + 1))
 
   var pairs = List<Pair>(), expected = List<Match>()
   for first in 0..count {

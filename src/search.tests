@@ -48,7 +48,7 @@ fn expect_same_as_plain(descriptions: [Text], threshold: Threshold, max_in_task:
     })
 }
 
-test "they agree on a catalog that's large enough to be normalized by pieces" {
+test "the search finds what the plain one does in a catalog that's normalized by pieces" {
   var rng = random.new(each(1, 2)), descriptions = List<Text>()
   for _ in 0..70 {
     words =

@@ -25,11 +25,11 @@ test "the new search finds what the old one does" (
   expect_same_as_old_search(descriptions, threshold)
 }
 
-test "they agree on any text" (descriptions: List<Text>, threshold: Threshold) {
+test "any text has the old search's pairs" (descriptions: List<Text>, threshold: Threshold) {
   expect_same_as_old_search(descriptions + descriptions, threshold)
 }
 
-test "they agree on every set of six words, where scores often equal the threshold" {
+test "the old search's pairs are found among all sets of six words, even at the threshold" {
   descriptions = List.filled_by(64, bits => {
     List.filled_by(6, bit => if ((bits >> bit) & 1) == 1 { "w{bit} " } else { "" }).join("")
   })
@@ -40,7 +40,7 @@ test "they agree on every set of six words, where scores often equal the thresho
   )
 }
 
-test "they agree on long descriptions that are edits of each other" {
+test "the old search's pairs are found in long descriptions that are edits of each other" {
   var rng = random.new(each(1, 2, 3)), descriptions = List<Text>()
   for _ in 0..25 {
     words = List.filled_by(1 + rng.below(40), _ => "w{rng.below(1 + rng.below(200))}")
