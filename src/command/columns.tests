@@ -28,6 +28,25 @@ fn run_with_columns(file: Str, columns: [(u8, Text)]) -> CommandResult {
   run_command("catalog.csv -t 0.4 --same same.csv -d different.csv --variants variants.csv")
 }
 
+test "a catalog is read as a spreadsheet saves it, and its descriptions are printed as they are"
+    with scenarios {
+  catalog = "\u{feff}description,price,id\r\nRed ceramic tea mug,4,A1\r\n"
+    + "Blue ceramic tea mug,4,A2\r\n,,\r\nMen's café apron with pocket,9,B1\r\n"
+    + "\"APRON for the Cafe, mens, pocket pocket\",9,B2\r\n"
+  rows = """
+    1,1,A1,A1,Red ceramic tea mug
+    2,1,A2,A2,Blue ceramic tea mug
+    3,2,B1,B1,Men's café apron with pocket
+    3,2,B1,B2,"APRON for the Cafe, mens, pocket pocket"
+    """
+  with_tool(() => {
+    write_file("catalog.csv", catalog)
+    done = run_command("catalog.csv")
+    expect done.exit_code == 0 and done.stdout == "{header}{rows}\n"
+    expect done.stderr.contains("Matching pairs: 1\n")
+  })
+}
+
 test "a row with just one of the header's names is a listing" with scenarios {
   catalog = """
     id,description

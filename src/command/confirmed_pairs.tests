@@ -113,6 +113,21 @@ test "a mark outranks the confirmed pair that would break it, with one warning" 
   })
 }
 
+test "a mark holds through an earlier confirmed pair" with scenarios {
+  catalog = "id,description\nA1,Desk lamp\nB1,Brass reading light\nC1,Walnut floor lantern\n"
+  rows = """
+    1,1,A1,A1,Desk lamp
+    2,2,B1,B1,Brass reading light
+    2,2,B1,C1,Walnut floor lantern
+    """
+  with_tool(() => {
+    write_file("different.csv", "first,second\nA1,C1\n")
+    done = run_with_same(catalog, "first,second\nC1,B1\nA1,B1\nB1,A1\n", " -d different.csv")
+    expect done.exit_code == 0 and done.stdout == "{header}{rows}\n"
+    expect done.stderr.starts_with("{warning_of("A1 and B1")}Listings: 3\n")
+  })
+}
+
 test "a conflict outranks a confirmed pair, which outranks a perfect match" with scenarios {
   catalog = """
     id,description
@@ -139,6 +154,23 @@ test "a conflict outranks a confirmed pair, which outranks a perfect match" with
       expect messages.starts_with("{warning_of("R1 and B1")}Listings: 5\n")
       expect messages.contains(kept_apart(0, 2))
     }
+  })
+}
+
+test "listings with the same words are divided if they're confirmed as two variants"
+    with scenarios {
+  catalog = "id,description\nM1,Ceramic tea mug\nM2,Ceramic tea mug\nR1,Tasse red\nB1,Becher blue\n"
+  rows = """
+    1,2,R1,M1,Ceramic tea mug,
+    1,2,R1,R1,Tasse red,color:red
+    2,2,B1,M2,Ceramic tea mug,
+    2,2,B1,B1,Becher blue,color:blue
+    """
+  with_tool(() => {
+    write_file("variants.csv", "attribute,word\ncolor,red\ncolor,blue\n")
+    done = run_with_same(catalog, "first,second\nM1,R1\nM2,B1\nR1,B1\n", " --variants variants.csv")
+    expect done.exit_code == 0 and done.stdout == "{variants_header}{rows}\n"
+    expect done.stderr.starts_with("{warning_of("R1 and B1")}Listings: 4\n")
   })
 }
 

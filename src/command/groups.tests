@@ -37,6 +37,11 @@ test "a supplier's description can't run as a formula" with scenarios {
   with_tool(() => {
     write_file("formula.csv", "id,description\nA1,=A2*2\n")
     expect run_command("formula.csv").stdout == header + `"1","1","A1","A1","'=A2*2"` + "\n"
+
+    write_file("formula.csv", "id,description\nA1,=SUM(A2:A9)\nA2,Oak cutting board\n")
+    done = run_command("formula.csv")
+    rows = `"1","1","A1","A1","'=SUM(A2:A9)"` + "\n2,1,A2,A2,Oak cutting board\n"
+    expect done.exit_code == 0 and done.stdout == header + rows
   })
 }
 
@@ -120,6 +125,25 @@ test "--pairs prints the matching pairs and their scores" with scenarios {
     expect run_command("mugs.csv --pairs").stdout == "first,second,score\nA1,B1,0.7500\n"
     expect run_command("mugs.csv --pairs --threshold 0.5").stdout
       == "first,second,score\nA1,B1,0.7500\nB1,B2,0.6000\n"
+  })
+}
+
+test "at a threshold of 0 one shared word is a match, and a score's half is rounded up"
+    with scenarios {
+  catalog = """
+    id,description
+    A1,kit a0 a1 a2 a3 a4 a5 a6 a7 a8 a9 a10 a11 a12 a13 a14
+    A2,kit b0 b1 b2 b3 b4 b5 b6 b7 b8 b9 b10 b11 b12 b13 b14 b15
+    B1,Oak board
+    B2,Oak cutting board
+    E1,
+    E2,
+    """
+  with_tool(() => {
+    write_file("catalog.csv", catalog)
+    done = run_command("catalog.csv --pairs -t 0")
+    expect done.exit_code == 0 and done.stdout == "first,second,score\nA1,A2,0.0313\nB1,B2,0.6667\n"
+    expect done.stderr.contains("Groups: 4 (2 with duplicates)")
   })
 }
 

@@ -13,6 +13,16 @@ test "a catalog that can't be used is refused" with scenarios {
   })
 }
 
+test "a repeated id is refused however it's quoted" with scenarios {
+  with_tool(() => {
+    write_file(
+      "bad.csv",
+      "id,description\nA1,Red tea mug\na1,Steel kettle\n\"A1\",Oak cutting board\n",
+    )
+    expect run_command("bad.csv") == refusal(1, "bad.csv: more than one listing has the id A1")
+  })
+}
+
 test "catalogs that were joined end to end are refused" with scenarios {
   (text, line) = each(
     (
@@ -102,7 +112,7 @@ test "a variants' file with a mistake is refused, with its name and the line" wi
 
 test "a threshold has to be one that a score could pass" with scenarios {
   with_tool(() => {
-    expect run_command("mugs.csv -t 1")
+    expect run_command("mugs.csv {each("-t", "--threshold")} 1")
       == refusal(2, "--threshold: must be at least 0 and less than 1 (see --help)")
     expect run_command("mugs.csv -t {each("-0.1", "60", "nan", "0.12345")}").exit_code == 2
   })
