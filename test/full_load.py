@@ -9,8 +9,8 @@ import sys
 import unittest
 
 sys.dont_write_bytecode = True
-sys.path.insert(0, str(pathlib.Path(__file__).resolve().parent.parent / "bench"))
 
+import support  # This puts legacy/, bench/ and src/ on Python's path.
 from make_load import write_load
 
 # These are from the program as it was before it was tuned, when it ran the code in src/plain.

@@ -1,13 +1,12 @@
 #!/usr/bin/env python3
 """Tests the old Python module by itself."""
 
-import pathlib
 import sys
 import unittest
 
 sys.dont_write_bytecode = True
-sys.path.insert(0, str(pathlib.Path(__file__).resolve().parent.parent / "legacy"))
 
+import support  # This puts legacy/, bench/ and src/ on Python's path.
 from dedupe import find_duplicates, normalize, score
 
 

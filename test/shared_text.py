@@ -9,7 +9,9 @@ import unittest
 
 sys.dont_write_bytecode = True
 
-from merged_catalogs import dedupe, find_pairs, write_csv
+import support  # This puts legacy/, bench/ and src/ on Python's path.
+import dedupe
+from support.program import find_pairs, write_catalog
 
 
 def text(name, size):
@@ -24,7 +26,7 @@ def processor_seconds_of_runs():
 class SharedText(unittest.TestCase):
     def check(self, listings):
         descriptions = [" ".join(words) for words in listings]
-        write_csv("catalog.csv", ["id", "description"], enumerate(descriptions))
+        write_catalog(descriptions)
         before = processor_seconds_of_runs()
         pairs = find_pairs()
         seconds = processor_seconds_of_runs() - before
