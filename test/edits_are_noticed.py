@@ -1,63 +1,24 @@
 #!/usr/bin/env python3
-"""Edits the old module in a copy of the built program, $PROGRAM. It starts in an empty folder."""
+"""Checks that the built program, $PROGRAM, notices an edit to the old module, and drops the shortcuts that it spoils.
 
-import csv
+The edits are hidden where no sample of the module's answers would show them. It starts in an empty folder.
+"""
+
 import itertools
-import os
 import pathlib
-import shutil
 import subprocess
 import sys
 import unittest
 
 sys.dont_write_bytecode = True
-sys.path.insert(0, str(pathlib.Path(__file__).resolve().parent.parent / "src"))
 
+import support  # This puts legacy/, bench/ and src/ on Python's path.
 from definitions import other_files
-
-PROGRAM = pathlib.Path(os.environ["PROGRAM"])
-SOURCE = (pathlib.Path(__file__).resolve().parent.parent / "legacy" / "dedupe.py").read_text("utf-8")
+from support.editing import RETURN_WORDS, SOURCE, copy_program, edited, install, old_pairs, run_edited
 
 
 def setUpModule():
-    shutil.copy(PROGRAM, PROGRAM.name)
-    shutil.copytree(f"{PROGRAM}.foreign", f"{PROGRAM.name}.foreign", symlinks=True)
-
-
-def edited(old, new):
-    assert SOURCE.count(old) == 1, old
-    return SOURCE.replace(old, new)
-
-
-def install(source, helper=None, encoding="utf-8"):
-    """Replaces the old module. `helper` is the source of house_rules.py, which it may import."""
-    folders = list(pathlib.Path(f"{PROGRAM.name}.foreign").glob("*/project"))
-    for folder in folders:
-        (folder / "dedupe.py").write_text(source, encoding)
-        (folder / "house_rules.py").unlink(missing_ok=True)
-        if helper:
-            (folder / "house_rules.py").write_text(helper, "utf-8")
-        shutil.rmtree(folder / "__pycache__", ignore_errors=True)
-    return folders[0]
-
-
-OLD_SEARCH = """
-import dedupe, sys
-for first, second, score in dedupe.find_duplicates(sys.argv[1:], 0.6):
-    print(f"{first},{second},{float(score):.4f}")
-"""
-
-
-def old_pairs(source, descriptions, helper=None):
-    command = [sys.executable, "-B", "-c", OLD_SEARCH, *descriptions]
-    return subprocess.check_output(command, cwd=install(source, helper), text=True).split()
-
-
-def run(source, descriptions, helper=None, encoding="utf-8", options=("--pairs",)):
-    install(source, helper, encoding)
-    with open("catalog.csv", "w", newline="", encoding="utf-8") as file:
-        csv.writer(file).writerows([["id", "description"], *enumerate(descriptions)])
-    return subprocess.run([f"./{PROGRAM.name}", "catalog.csv", *options], capture_output=True, text=True)
+    copy_program()
 
 
 def hidden_in_catalog(a, b):
@@ -71,29 +32,29 @@ class EditedNormalizer(unittest.TestCase):
     def check(self, source, a, b, comparisons="1"):
         descriptions = hidden_in_catalog(a, b)
         self.assertEqual(old_pairs(source, descriptions), ["1,3,1.0000"])
-        done = run(source, descriptions)
+        done = run_edited(source, descriptions)
         self.assertEqual((done.returncode, done.stdout), (0, "first,second,score\n1,3,1.0000\n"))
         self.assertIn(f"Comparisons: {comparisons} of 130,816\n", done.stderr)
 
     def test_a_rule_that_looks_across_a_space_loses_no_match(self):
         self.check(edited("text.split()", 'text.replace("t shirt", "tshirt").split()'), "navy t shirt", "navy tshirt")
 
-    def test_nor_does_one_in_a_constant(self):
+    def test_a_rule_in_a_constant_loses_no_match(self):
         self.check(edited(r'r"(?<=\d) +', r'r"(?<=t) (?=shirt)|(?<=\d) +'), "navy t shirt", "navy tshirt")
 
-    def test_nor_does_a_helper_that_minds_case(self):
+    def test_a_helper_that_minds_case_loses_no_match(self):
         self.check(edited("in _APOSTROPHES:", 'in _APOSTROPHES + "X":'), "navy Xshirt", "navy shirt")
 
     # These three run code as the module is loaded, which could change the scorer too.
-    def test_nor_does_a_decorator(self):
+    def test_a_decorator_loses_no_match(self):
         decorator = '@lambda plain: lambda text: plain(text.replace("t shirt", "tshirt"))\n'
         source = edited("def normalize", decorator + "def normalize")
         self.check(source, "navy t shirt", "navy tshirt", comparisons="130,816")
 
-    def test_nor_does_a_later_statement(self):
+    def test_a_later_statement_loses_no_match(self):
         self.check(SOURCE + '_APOSTROPHES += "X"\n', "navy Xshirt", "navy shirt", comparisons="130,816")
 
-    def test_nor_does_a_rule_that_a_decorator_installs(self):
+    def test_a_rule_that_a_decorator_installs_loses_no_match(self):
         rule = """
 def before_normalizing(rule):
     global normalize
@@ -117,67 +78,16 @@ class EditedScorer(unittest.TestCase):
             descriptions = [f"word{at}" for at in range(512)]
             descriptions[first], descriptions[second] = "sofa", "couch"
             self.assertEqual(old_pairs(source, descriptions), [f"{first},{second},1.0000"])
-            done = run(source, descriptions)
+            done = run_edited(source, descriptions)
             refusal = f"the Python score of {first} and {second} isn't their share of words, so matches could be lost"
             self.assertEqual((done.returncode, done.stdout), (4, ""))
             self.assertEqual(done.stderr, f"{self.notice}duplicates: {refusal}\n")
 
     def test_an_edit_that_keeps_the_scores_only_costs_time(self):
         source = edited("len(first & second)", "len(second & first)")
-        done = run(source, hidden_in_catalog("red mug", "Mug (red)")[:-2] + ["", "the"])
+        done = run_edited(source, hidden_in_catalog("red mug", "Mug (red)")[:-2] + ["", "the"])
         self.assertEqual((done.returncode, done.stdout), (0, "first,second,score\n1,3,1.0000\n"))
         self.assertIn(f"{self.notice}Listings: 512\nComparisons: 130,816 of 130,816\n", done.stderr)
-
-
-RETURN_WORDS = "return frozenset(text.split()) - FILLER_WORDS"
-COUNT_SHARED = "len(first & second)"
-
-
-class Refused(unittest.TestCase):
-    """The program says what it can't follow, and nothing else."""
-
-    descriptions = ["Shelf 30 x 30 x 30 oak", "Shelf 30 x 30 x 30 white pine", "Tile 10 x 20", "Tile 10 x 10 x 20 x 20"]
-    with_list = edited(RETURN_WORDS, "return [word for word in text.split() if word not in FILLER_WORDS]")
-
-    def check(self, source, reason, descriptions=descriptions, options=()):
-        done = run(source, descriptions, options=options)
-        self.assertEqual((done.returncode, done.stdout, done.stderr), (4, "", f"duplicates: {reason}\n"))
-
-    def test_counting_repeated_words(self):
-        source = self.with_list.replace(COUNT_SHARED, "sum((Counter(first) & Counter(second)).values())")
-        source = source.replace("import re\n", "import re\nfrom collections import Counter\n")
-        self.assertEqual(old_pairs(source, self.descriptions), ["0,1,0.6667"])
-        self.check(source, "the Python normalizer gave a value of type list, where a plain set of words is needed")
-
-    def test_counting_them_with_a_method_of_lists(self):
-        source = self.with_list.replace(COUNT_SHARED, "sum(min(first.count(w), second.count(w)) for w in set(first))")
-        self.check(source, "the Python normalizer gave a value of type list, where a plain set of words is needed")
-
-    def test_words_that_are_not_text(self):
-        for words, kind in [
-            ("[*text.split(), *itertools.pairwise(text.split())]", "tuple"),
-            ("int(word) if word.isdigit() else word for word in text.split()", "int"),
-        ]:
-            reason = f"the Python normalizer gave a word of type {kind}, where plain text is needed"
-            self.check(edited(RETURN_WORDS, f"return frozenset({words})"), reason)
-
-    def test_an_error_in_the_edited_code(self):
-        self.check(edited(RETURN_WORDS, "return {}[text[:4]]"), "the Python normalizer raised KeyError: 'shel'")
-        self.check(edited(COUNT_SHARED, "1 // 0"), "the Python scorer raised ZeroDivisionError: integer division or modulo by zero")
-        self.check(SOURCE + "import rules\n", "the old Python module raised ModuleNotFoundError: No module named 'rules'")
-
-    def test_an_error_while_other_processes_are_at_work(self):
-        descriptions = [f"item{at // 20} kind{at // 20} red tea mug {at}" for at in range(30_000)]
-        for word in ["7", "15007", "29999"]:
-            source = edited(RETURN_WORDS, f'assert "{word}" not in text.split()\n    {RETURN_WORDS}')
-            self.check(source, "the Python normalizer raised AssertionError", descriptions)
-            source = edited(COUNT_SHARED, f'{COUNT_SHARED}\n    assert "{word}" not in second')
-            self.check(source, "the Python scorer raised AssertionError", descriptions)
-
-    def test_the_variants_file_does_not_get_the_blame(self):
-        pathlib.Path("variants.csv").write_text("attribute,word\ncolor,red\n")
-        source = edited(RETURN_WORDS, 'raise ValueError("no")')
-        self.check(source, "the Python normalizer raised ValueError: no", options=["--variants", "variants.csv"])
 
 
 class SavedAgain(unittest.TestCase):
@@ -188,7 +98,7 @@ class SavedAgain(unittest.TestCase):
             (f"# coding: cp1252\n{SOURCE}", "cp1252"),
         ]:
             with self.subTest(encoding=encoding):
-                done = run(source, hidden_in_catalog("red mug", "Mug (red)"), encoding=encoding)
+                done = run_edited(source, hidden_in_catalog("red mug", "Mug (red)"), encoding=encoding)
                 self.assertEqual((done.returncode, done.stdout), (0, "first,second,score\n1,3,1.0000\n"))
                 self.assertIn("Comparisons: 1 of 130,816\n", done.stderr)
 
@@ -231,7 +141,7 @@ class AnyEdit(unittest.TestCase):
     def check(self, source, pair, helper=None):
         descriptions = hidden_in_catalog(*pair)
         self.assertEqual(old_pairs(source, descriptions, helper), ["1,3,1.0000"])
-        done = run(source, descriptions, helper)
+        done = run_edited(source, descriptions, helper)
         expected = (4, "") if "sofa" in pair else (0, "first,second,score\n1,3,1.0000\n")
         self.assertEqual((done.returncode, done.stdout), expected)
 

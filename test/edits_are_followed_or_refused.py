@@ -1,10 +1,12 @@
 #!/usr/bin/env python3
-"""Edits what the old module's functions give, in a copy of the built program, $PROGRAM. It starts in an empty folder.
+"""Checks what the built program, $PROGRAM, does if the old module's functions are edited to give other things.
 
-Whatever the edit, a run prints the pairs of the edited module's own search, or says why not and exits with 4.
+Whatever the edit, a run prints the pairs of the edited module's own search, or says why not and exits with 4. It starts
+in an empty folder.
 """
 
 import itertools
+import pathlib
 import random
 import sys
 import textwrap
@@ -12,7 +14,9 @@ import unittest
 
 sys.dont_write_bytecode = True
 
-from edited_module import RETURN_WORDS, SOURCE, old_pairs, run, setUpModule
+from support.editing import RETURN_WORDS, SOURCE, copy_program, edited, old_pairs, run_edited
+
+COUNT_SHARED = "len(first & second)"
 
 # Each of these ends the normalizer. It has the list `words`, and the module has `KEPT` and `NUMBER`.
 PLAIN_WORDS = "return frozenset(words)"
@@ -72,6 +76,10 @@ OTHER_SCORERS = [
 ]
 
 
+def setUpModule():
+    copy_program()
+
+
 def module_with(normalizer, scorer):
     source = SOURCE.replace("FILLER_WORDS =", "KEPT = {}\nNUMBER = 0\nFILLER_WORDS =")
     ending = f"words = [word for word in text.split() if word not in FILLER_WORDS]\n{normalizer}"
@@ -88,11 +96,58 @@ def draw_descriptions(rng, count):
     return rng.sample([*drawn, drawn[0], drawn[0], "", "the", "a b c d", "a b c e"], count + 6)
 
 
+class Refused(unittest.TestCase):
+    """The program says what it can't follow, and nothing else."""
+
+    descriptions = ["Shelf 30 x 30 x 30 oak", "Shelf 30 x 30 x 30 white pine", "Tile 10 x 20", "Tile 10 x 10 x 20 x 20"]
+    with_list = edited(RETURN_WORDS, "return [word for word in text.split() if word not in FILLER_WORDS]")
+
+    def check(self, source, reason, descriptions=descriptions, options=()):
+        done = run_edited(source, descriptions, options=options)
+        self.assertEqual((done.returncode, done.stdout, done.stderr), (4, "", f"duplicates: {reason}\n"))
+
+    def test_counting_repeated_words(self):
+        source = self.with_list.replace(COUNT_SHARED, "sum((Counter(first) & Counter(second)).values())")
+        source = source.replace("import re\n", "import re\nfrom collections import Counter\n")
+        self.assertEqual(old_pairs(source, self.descriptions), ["0,1,0.6667"])
+        self.check(source, "the Python normalizer gave a value of type list, where a plain set of words is needed")
+
+    def test_counting_repeated_words_with_a_method_of_lists(self):
+        source = self.with_list.replace(COUNT_SHARED, "sum(min(first.count(w), second.count(w)) for w in set(first))")
+        self.check(source, "the Python normalizer gave a value of type list, where a plain set of words is needed")
+
+    def test_words_that_are_not_text(self):
+        for words, kind in [
+            ("[*text.split(), *itertools.pairwise(text.split())]", "tuple"),
+            ("int(word) if word.isdigit() else word for word in text.split()", "int"),
+        ]:
+            reason = f"the Python normalizer gave a word of type {kind}, where plain text is needed"
+            self.check(edited(RETURN_WORDS, f"return frozenset({words})"), reason)
+
+    def test_an_error_in_the_edited_code(self):
+        self.check(edited(RETURN_WORDS, "return {}[text[:4]]"), "the Python normalizer raised KeyError: 'shel'")
+        self.check(edited(COUNT_SHARED, "1 // 0"), "the Python scorer raised ZeroDivisionError: integer division or modulo by zero")
+        self.check(SOURCE + "import rules\n", "the old Python module raised ModuleNotFoundError: No module named 'rules'")
+
+    def test_an_error_while_other_processes_are_at_work(self):
+        descriptions = [f"item{at // 20} kind{at // 20} red tea mug {at}" for at in range(30_000)]
+        for word in ["7", "15007", "29999"]:
+            source = edited(RETURN_WORDS, f'assert "{word}" not in text.split()\n    {RETURN_WORDS}')
+            self.check(source, "the Python normalizer raised AssertionError", descriptions)
+            source = edited(COUNT_SHARED, f'{COUNT_SHARED}\n    assert "{word}" not in second')
+            self.check(source, "the Python scorer raised AssertionError", descriptions)
+
+    def test_the_variants_file_does_not_get_the_blame(self):
+        pathlib.Path("variants.csv").write_text("attribute,word\ncolor,red\n")
+        source = edited(RETURN_WORDS, 'raise ValueError("no")')
+        self.check(source, "the Python normalizer raised ValueError: no", options=["--variants", "variants.csv"])
+
+
 class AnyAnswers(unittest.TestCase):
     def check(self, normalizer, scorer, descriptions, may_refuse):
         with self.subTest(normalizer=normalizer, scorer=scorer):
             source = module_with(normalizer, scorer)
-            done = run(source, descriptions)
+            done = run_edited(source, descriptions)
             if may_refuse and done.returncode == 4:
                 self.assertEqual(done.stdout, "")
                 self.assertRegex(done.stderr, r"\A(duplicates: the (old )?Python .*\n){1,2}\Z")
@@ -107,7 +162,7 @@ class AnyAnswers(unittest.TestCase):
         for normalizer in NORMALIZERS_WITH_A_PAST:
             self.check(normalizer, PLAIN_SCORE, draw_descriptions(rng, 12), may_refuse=False)
 
-    def test_any_other_is_followed_or_refused(self):
+    def test_any_other_edit_is_followed_or_refused(self):
         rng = random.Random(0)
         for normalizer, scorer in [
             *itertools.product(OTHER_NORMALIZERS, [PLAIN_SCORE, "return share or 0"]),
