@@ -89,6 +89,10 @@ pub fn Catalog.listing(self, at: Size) -> Listing {
   Listing { id: value_of(@id(at)), description: value_of(@description(at)) }
 }
 
+pub fn Catalog.descriptions(self, listings: [Size]) -> List<Text> {
+  listings.map(listing => value_of(@description(listing)))
+}
+
 pub spec fn Catalog.has_id(self, listing: Size, id: Str) -> Bool {
   listing < @rows.size and @id_value(listing) == id.bytes
 }

@@ -2,7 +2,7 @@
 import csv
 import ./columns
 import ./commas { as_points }
-import ./normalizing { ask_for_words }
+import ./python
 import ./worker { Words }
 
 // What a word states. An attribute is named by its position in the glossary.
@@ -46,8 +46,8 @@ data Row { line: Size, attribute: Text, word: Text, means: Text }
 // Call this inside `python.with_workers`.
 pub fn parse(text: Str) -> Glossary {
   rows = read_rows(text)
-  words = ask_for_words(rows.map(row => as_points(row.word)))
-  means = ask_for_words(rows.map(row => as_points(row.means)))
+  words = python.normalize(rows.map(row => as_points(row.word)))
+  means = python.normalize(rows.map(row => as_points(row.means)))
   var glossary = Glossary {}
   for at, row in rows {
     glossary.add(row, words[at], means[at]) catch problem {

@@ -2,7 +2,7 @@
 // written for, and no sample of its answers can show that it hasn't changed.
 import codec
 import sha256
-import ./python { Python }
+import ./python
 
 // Only update this once you know that normalizing.stet gives the edited normalizer's words.
 const known_normalizer = "9e383461c248c1f02ee40806903b841da88b9f5076dae16ac82bb39027937e31"
@@ -14,10 +14,7 @@ pub fn is_normalizer_known() -> Bool { fingerprint("normalize") == known_normali
 
 pub fn is_scorer_known() -> Bool { fingerprint("score") == known_scorer }
 
-fn fingerprint(function: Str) -> Text {
-  :ok(code) = Python.code_behind(function) else fail python.refusal()
-  codec.hex(sha256.sha256(code))
-}
+fn fingerprint(function: Str) -> Text { codec.hex(sha256.sha256(python.code_behind(function))) }
 
 test "the old module is the one that the shortcuts were written for" {
   expect python.with_workers(0, () => fingerprint("normalize")) == known_normalizer

@@ -1,6 +1,8 @@
 // Runs the real main, with the real Python, on a simulated machine. The tests that use these
 // helpers are in src/command, by topic.
 import server/scenarios { CommandResult, run_command, write_file }
+import ./job_board { Board, JobBoard }
+import ./python { Forging, Python, Workers }
 
 pub const mugs = """
   id,description
@@ -28,6 +30,19 @@ pub const variants_header = "group,size,survivor,id,description,variant\n"
 
 pub fn with_tool(scene: fn()) {
   scenarios.run(main, autostart: false, files: [("mugs.csv", mugs)], scene)
+}
+
+// Does the same, but Python gives these scores for every batch of pairs. The board is made here
+// so that main's processes see the jobs that `Forging` passes on.
+pub fn with_forged_scores(scores: List<F64>, scene: fn()) {
+  scenarios.run(
+    () => with Board = JobBoard.new(), Python = Workers {} {
+      with Python = Forging { reply: :scores(scores) } { main() }
+    },
+    autostart: false,
+    files: [("mugs.csv", mugs)],
+    scene,
+  )
 }
 
 pub fn run_with_variants(catalog: Str, variants: Str, options: Str = "") -> CommandResult {

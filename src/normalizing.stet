@@ -12,14 +12,13 @@ import unicode
 import ./catalog { Catalog }
 import ./cells { value_of }
 import ./dictionary { Dictionary }
+import ./edits
 import ./known_code { is_normalizer_known }
 import ./pieces { Edges, Pieces, end_of_listing }
-import ./python { Python, Refusal }
+import ./python
 import ./rarity { Passage, RankedWords, rank_words }
 import ./rows { Rows, even_bounds }
-import ./worker { Words }
-
-const sample_size = 256
+import ./spot_check { find_other_words, sample_of, sample_size }
 
 // These only divide the work.
 const texts_in_job = 2048
@@ -39,64 +38,18 @@ fn find_words(catalog: Catalog) -> RankedWords {
   bounds = even_bounds(count, passage_count)
   if count <= sample_size or not is_normalizer_known() {
     ranked = normalize_whole(catalog, bounds)
-    check_sharing_out(catalog, ranked)
+    edits.check_words(catalog, ranked, is_shared: count >= texts_in_job)
     return ranked
   }
 
   sample = sample_of(count)
   (ranked, expected) = tasks.all(
     () => normalize_by_pieces(catalog, bounds),
-    () => ask_for_words(descriptions_of(catalog, sample)),
+    () => python.normalize(catalog.descriptions(sample)),
   )
 
   is_same = find_other_words(ranked, sample, expected) is none
   if is_same { ranked } else { normalize_whole(catalog, bounds) }
-}
-
-// The old search normalizes the whole catalog in order, in one process. Fails if an edited
-// normalizer is found to give other words that way, as one that numbers the words it meets would.
-fn check_sharing_out(catalog: Catalog, ranked: RankedWords) {
-  count = catalog.count()
-  differs = if python.quirks().has(:remembers) {
-    all: List<Size> = List.filled_by(count, listing => listing)
-    :ok(words) = Python.normalize_afresh(descriptions_of(catalog, all)) else fail python.refusal()
-    find_other_words(ranked, all, words)
-  } else if count >= texts_in_job {
-    // Processes differ in more than what they remember, since each has its own hashes.
-    sample = sample_of(count)
-    find_other_words(ranked, sample, ask_for_words(descriptions_of(catalog, sample)))
-  } else {
-    none
-  }
-
-  if differs is some(listing) {
-    id = catalog.listing(listing).id
-    fail Refusal { reason: "the Python words for {id} depend on more than its description" }
-  }
-}
-
-fn sample_of(count: Size) -> List<Size> {
-  List.filled_by(sample_size, at => count * at / sample_size)
-}
-
-fn descriptions_of(catalog: Catalog, listings: [Size]) -> List<Text> {
-  listings.map(listing => value_of(catalog.description(listing)))
-}
-
-// Returns the first of these listings that doesn't have its expected words.
-fn find_other_words(ranked: RankedWords, listings: [Size], expected: [Words]) -> Size? {
-  for at, listing in listings {
-    if ranked.words_of(listing) != expected[at].sorted() { return listing }
-  }
-
-  none
-}
-
-pub fn ask_for_words(take texts: List<Text>) -> List<Words> {
-  count = texts.size
-  :ok(words) = Python.normalize(texts) else fail python.refusal()
-  if words.size != count { panic("Python normalizes each text") }
-  words
 }
 
 // `bounds` divides the listings into passages. Here, each word is a piece.
@@ -106,7 +59,7 @@ fn normalize_whole(catalog: Catalog, bounds: [Size]) -> RankedWords {
     for from in bounds[passage]..bounds[passage + 1] by texts_in_job {
       count = min(texts_in_job, bounds[passage + 1] - from)
       texts = List.filled_by(count, at => value_of(catalog.description(from + at)))
-      for words in ask_for_words(texts) {
+      for words in python.normalize(texts) {
         for word in words { cut.numbers.push(cut.dictionary.number(word)) }
         cut.numbers.push(end_of_listing)
       }
@@ -183,15 +136,14 @@ fn Lexicon.find_changed_among(self, from: Size, to: Size) -> List<u32> {
   }
 
   text = joined.into_text() else panic("a piece is text")
-  :ok(changed) = Python.find_changed(text) else fail python.refusal()
-  changed.map(at => u32(from + at))
+  python.find_changed(text).map(at => u32(from + at))
 }
 
 // Asks Python for the words of these pieces.
 fn Lexicon.learn(edit self, asked: [u32]) {
   jobs = asked.chunks(texts_in_job / 4).list()
   answers = tasks.map(jobs, max_tasks: python.calls_at_once(), job => {
-    ask_for_words(job.map(piece => value_of(@dictionary.spellings.row(piece))))
+    python.normalize(job.map(piece => value_of(@dictionary.spellings.row(piece))))
   })
 
   for job, answer in answers {

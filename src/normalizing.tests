@@ -1,6 +1,7 @@
 // These tests call the real Python, and hold the pieces' words to those of whole descriptions.
 import random
 import ./plain/old_module { Normalized }
+import ./python { Forging, Python }
 import ./samples { catalog_of }
 
 fn RankedWords.all_words(self) -> List<List<Text>> {
@@ -79,19 +80,23 @@ test "any text has the same words by pieces" (descriptions: List<Text>) {
 
 const mugs: List<Text> = List.filled_by(sample_size + 1, at => "Mug, {at} ML")
 
-test "a catalog that's larger than the sample isn't normalized whole" {
-  expect python.with_workers(0, () => normalize(catalog_of(mugs))).all_words() == whole_words(mugs)
-  expect not Python.normalize.calls.any(call => call.args.texts.has(mugs[sample_size]))
+fn texts_normalized() -> List<Text> {
+  Python.ask.calls.flat_map(call => if call.args.job is :normalize(texts) { texts } else { [] })
 }
 
-test "if the pieces' words aren't those of the sample, every description is normalized whole" {
-  Python.find_changed.answer_next(:ok([]))
+test "a catalog that's larger than the sample isn't normalized whole" {
+  expect python.with_workers(0, () => normalize(catalog_of(mugs))).all_words() == whole_words(mugs)
+  expect not texts_normalized().has(mugs[sample_size])
+}
+
+test "if the pieces' words aren't those of the sample, every description is normalized whole"
+    with Python = Forging { reply: :changed([]) } {
   expect python.with_workers(0, () => normalize(catalog_of(mugs))).all_words() == whole_words(mugs)
 }
 
 test "an edited normalizer is given no pieces" {
-  Python.code_behind.answer_next(:ok("def normalize(description): ..."))
+  Python.ask.answer_next(:ok(:code("def normalize(description): ...")))
   expect python.with_workers(0, () => normalize(catalog_of(mugs))).all_words() == whole_words(mugs)
-  expect Python.find_changed never called
-  expect Python.normalize.calls.flat_map(call => call.args.texts) == mugs
+  expect not Python.ask.calls.any(call => call.args.job is :find_changed(_))
+  expect texts_normalized() == mugs
 }

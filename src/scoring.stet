@@ -6,10 +6,8 @@ import parallel
 import tasks
 import ./batch { Batch, Overlap }
 import ./candidates { Pair, times_in }
-import ./catalog { Catalog }
-import ./cells { value_of }
 import ./memory
-import ./python { Python }
+import ./python
 import ./rows { Dealer, Rows }
 import ./search_rules { are_ranked, is_match }
 import ./similarity { Match, Threshold }
@@ -18,7 +16,7 @@ import ./similarity { Match, Threshold }
 pub data ScorerChanged { first: Size, second: Size }
 
 // A batch of about this size stays in the processor's cache.
-const pairs_in_batch = 4096
+pub const pairs_in_batch = 4096
 
 // Python has to build each set that's in a batch. So where many listings are all paired with each
 // other, a batch has this many of them with a few others, and not a few with all the others.
@@ -89,36 +87,6 @@ pub fn check_pairs(listings: Rows<u32>, spellings: Rows<u8>, pairs: [Pair], thre
       score_batch(listings, spellings, batch, threshold)
     })
   )
-}
-
-// Fails unless Python gives every pair in the catalog the score that the bounds rest on.
-pub fn check_every_pair(listings: Rows<u32>, spellings: Rows<u8>, threshold: Threshold) {
-  proved require are_ranked(listings)
-
-  var pairs = List<Pair>()
-  for second in 0..listings.count() {
-    for first in 0..second { pairs.push(Pair { first: u32(first), second: u32(second) }) }
-    if pairs.size >= pairs_in_batch * python.calls_at_once() or second == listings.count() - 1 {
-      _ = score_candidates(listings, spellings, [pairs.take()], threshold)
-    }
-  }
-}
-
-// Fails unless these are just the matches that the old search finds. Unlike a batch, that gives the
-// scorer the very sets that the normalizer made, after all the calls that it would have seen.
-pub fn check_by_old_search(catalog: Catalog, listed: [List<Match>], threshold: Threshold) {
-  descriptions = List.filled_by(catalog.count(), listing => value_of(catalog.description(listing)))
-  :ok(expected) =
-    Python.search_afresh(descriptions, similarity.as_float(threshold)) else fail python.refusal()
-
-  found = listed.flatten().sorted_by(pair => (pair.first, pair.second))
-  for at in 0..max(found.size, expected.size) {
-    if found.get(at) == expected.get(at) { continue }
-    pairs = found[at..].first_items(1) + expected[at..].first_items(1)
-    Match { first, second, .. } =
-      pairs.min_by(pair => (pair.first, pair.second)) else panic("one of them has more")
-    fail ScorerChanged { first, second }
-  }
 }
 
 // Deals out the pairs to rows of about a batch, so that those of one product mostly stay together.
@@ -319,7 +287,7 @@ fn score_batch(
   }
 
   Batch { message, question_of, overlaps } = take Batch.of(listings, spellings, pairs)
-  :ok(scores) = Python.score(message) else fail python.refusal()
+  scores = python.score(message)
   if scores.size != overlaps.size { panic("Python scores each pair") }
 
   var verdict = Verdict {}

@@ -1,5 +1,6 @@
 // These tests call the real Python.
-import ./samples { bits_in, catalog_of }
+import ./python { Python }
+import ./samples { bits_in }
 
 const spellings = Rows.of<u8>(["a", "b", "c", "d", "é"].map(word => copy word.bytes))
 const listings = Rows.of<u32>([[0, 1, 2, 3], [0, 1, 2, 4], [3, 4], [3, 4]])
@@ -17,17 +18,17 @@ test "the candidates above the threshold are matches" {
 }
 
 test "Python is asked once about the same two sets of words" {
-  Python.score.answer_next(:ok([0.2]))
+  Python.ask.answer_next(:ok(:scores([0.2])))
   expect matches_among([[pair(0, 2), pair(0, 3)]]) == []
 }
 
 test "a scorer that the bounds don't fit stops the search" {
-  Python.score.answer_next(:ok([each(0.0, 0.75, 1.0)]))  // The real score is 0.6.
+  Python.ask.answer_next(:ok(:scores([each(0.0, 0.75, 1.0)])))  // The real score is 0.6.
   expect matches_among([[pair(0, 1)]]) fails ScorerChanged { first: 0, second: 1 }
 }
 
 test "a pair that doesn't match is checked too, and the earliest wrong one is reported" {
-  Python.score.answer_next(:ok([0.1, 0.1, 0.6]))  // The first two are really 0.2.
+  Python.ask.answer_next(:ok(:scores([0.1, 0.1, 0.6])))  // The first two are really 0.2.
   expect matches_among([[pair(0, 3), pair(1, 2), pair(0, 1)]]) fails ScorerChanged {
     first: 1,
     second: 2,
@@ -53,35 +54,4 @@ test "many batches at once each get their own scores" {
 
   found = python.with_workers(2, () => score_candidates(Rows.of(sets), words, [pairs], 0.5))
   expect found.flatten().sorted_by(pair => (pair.first, pair.second)) == expected
-}
-
-test "checking every pair finds a wrong score among those that share nothing" {
-  Python.score.answer_next(:ok([0.0, 0.0, 0.1]))
-  apart = Rows.of<u32>([[0], [1], []])
-  expect python.with_workers(0, () => check_every_pair(apart, spellings, 0.3)) fails ScorerChanged {
-    first: 1,
-    second: 2,
-  }
-}
-
-fn found(first: u32, second: u32, score: F64) -> Match { Match { first, second, score } }
-
-test "the old search has to find the same matches and scores, and the earliest other is reported" {
-  catalog = catalog_of(["red mug", "pot", "mug (red)", "red tea mug"])
-  (a, b, c) = (found(0, 2, 1.0), found(0, 3, 2.0 / 3.0), found(2, 3, 2.0 / 3.0))
-  python.with_workers(0, () => check_by_old_search(catalog, [[c], [a, b]], 0.6))
-
-  cases: List<(List<Match>, Size, Size)> = [
-    ([a, b], 2, 3),
-    ([b, c], 0, 2),
-    ([a, b, c, found(1, 2, 0.7)], 1, 2),
-    ([a, found(0, 3, 0.7), c], 0, 3),
-  ]
-
-  for (listed, first, second) in cases {
-    expect python.with_workers(
-      0,
-      () => check_by_old_search(catalog, [listed], 0.6),
-    ) fails ScorerChanged { first: first, second: second }
-  }
 }

@@ -1,10 +1,11 @@
-// The new search. Python normalizes and scores as before, but only the candidates.
+// The new search. Python normalizes and scores as before, but only the candidates. What more is
+// done after an edit to the old module is in edits.stet.
 part proofs/search
 
-import io
 import ./candidates { Crowded, Pair, Scope, find_candidates }
 import ./catalog { Catalog }
 import ./confirmation { Confirmation }
+import ./edits
 import ./glossary { Glossary }
 import ./known_code { is_scorer_known }
 import ./matches { Matches, is_listed }
@@ -12,11 +13,8 @@ import ./memory
 import ./normalizing
 import ./overlap { merge_steps, shared_from }
 import ./partition { Mark }
-import ./python
 import ./rarity { RankedWords, ranks_match_as_words_do }
-import ./scoring {
-  check_by_old_search, check_every_pair, check_pairs, score_candidates, times_matched,
-}
+import ./scoring { check_pairs, score_candidates, times_matched }
 import ./search_rules { is_match, words_in }
 import ./similarity { Match, Threshold, are_similar, ascends }
 import ./stand_ins { StandIns }
@@ -42,7 +40,7 @@ pub spec fn Search.is_exact(self, size: Int, threshold: Threshold) -> Bool {
 
 // The matches are just the pairs above the threshold, and those between stand-ins are listed, each
 // once.
-spec fn are_exact(matches: Matches, words: RankedWords, threshold: Threshold) -> Bool {
+pub spec fn are_exact(matches: Matches, words: RankedWords, threshold: Threshold) -> Bool {
   opaque
 
   (every a in 0..matches.listing_count() {
@@ -101,12 +99,28 @@ pub fn find_matches(
   words = normalizing.normalize(catalog)
   variants = find_variants(terms, catalog, words)
   memory.release_freed()
-  is_edited = not is_scorer_known()
-  if is_edited { python.watch_scorer() }
-  stand_ins = if lists_all or is_edited {
-    StandIns.own(catalog.count())
+  (matches, comparisons) = if not is_scorer_known() {
+    edits.match_with_edited_scorer(catalog, words, threshold, max_in_task)
+  } else if lists_all {
+    match_stand_ins(words, StandIns.own(catalog.count()), threshold, max_in_task)
   } else {
-    StandIns.choose(words.listings, confirmed, marks, variants)
+    stand_ins = StandIns.choose(words.listings, confirmed, marks, variants)
+    match_stand_ins(words, stand_ins, threshold, max_in_task)
+  }
+
+  Search { words, variants, matches, comparisons }
+}
+
+// Returns the matches, and how many pairs were scored to find them.
+pub fn match_stand_ins(
+  words: RankedWords,
+  take stand_ins: StandIns,
+  threshold: Threshold,
+  max_in_task: Size,
+) -> (Matches, Size) {
+  proved require stand_ins.have_words_of(words.listings)
+  claim if succeeds {
+    identical(result.0.stand_ins, stand_ins) and are_exact(result.0, words, threshold)
   }
 
   // Python has its say on each repeat, too. It can only agree that it matches, or stop the search.
@@ -116,17 +130,7 @@ pub fn find_matches(
   proof only_stand_ins_are_listed(listed, words, stand_ins, threshold)
   matches = Matches.of(stand_ins, listed)
   proof search_is_exact(matches, words, threshold)
-  if not is_edited {
-    return Search { words, variants, matches, comparisons: repeats.size + candidate_count }
-  }
-
-  // An edited scorer might match a pair that the bounds have skipped.
-  io.print_error("duplicates: the Python scorer has been edited, so every pair has to be scored")
-  if python.quirks().is_empty() { check_every_pair(words.listings, words.spellings, threshold) }
-
-  // Batches prove nothing about a module that has a quirk, which those just now may have shown.
-  if not python.quirks().is_empty() { check_by_old_search(catalog, matches.listed, threshold) }
-  Search { words, variants, matches, comparisons: catalog.count() * (catalog.count() - 1) / 2 }
+  (matches, repeats.size + candidate_count)
 }
 
 // Finds and scores the candidates, in as few waves as fit in memory. Usually there's just one.

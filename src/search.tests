@@ -71,5 +71,6 @@ test "a batch of listings that share a text has far more pairs than sets of word
   expect found.comparisons == 600 * 599 / 2
 
   // A pair takes 10 bytes of a message, and a set 260. Python's time to build one goes by its size.
-  expect Python.score.calls.sum(call => call.args.batch.size) < 20 * found.comparisons
+  sent = Python.ask.calls.sum(call => if call.args.job is :score(batch) { batch.size } else { 0 })
+  expect 0 < sent < 20 * found.comparisons
 }

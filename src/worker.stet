@@ -1,12 +1,13 @@
 // A Python process that does jobs with the old module, legacy/dedupe.py. worker.py answers the
 // port.
 import glue
+import ./quirks { Quirk }
 import ./similarity { Match }
 
 // The words of one text, in no order.
 pub type Words = List<Text>
 
-// The port in python.stet says what these mean.
+// The functions in python.stet say what these mean.
 pub type Job =
   | normalize(List<Text>)
   | normalize_afresh(List<Text>)
@@ -24,11 +25,6 @@ pub type Reply =
   | matches(List<Match>)
   | code(Text)
   | refusal(Text)
-
-// A sign that an edited module's answers might not be those that its own search would get.
-pub type Quirk =
-  | remembers    // Its variables have changed since it was loaded.
-  | other_types  // It gave words that aren't a frozenset of str, or a score that's no float or int.
 
 pub port Worker {
   // Trades each reply, and the quirks seen so far, for the next job, until there's none.

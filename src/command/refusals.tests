@@ -1,7 +1,6 @@
 // The runs that end with an error, in the order of their exit codes.
 import server/scenarios { run_command, start_command, write_file }
-import ../main { kettles, refusal, run_with_same, run_with_variants, with_tool }
-import ../python { Python }
+import ../main { kettles, refusal, run_with_same, run_with_variants, with_forged_scores, with_tool }
 
 test "a catalog that can't be used is refused" with scenarios {
   with_tool(() => {
@@ -156,8 +155,7 @@ test "lost output is reported" with scenarios {
 }
 
 test "nothing is printed if the Python scores in another way" with scenarios {
-  with_tool(() => {
-    Python.score.answer_next(:ok([0.9]))
+  with_forged_scores([0.9], () => {
     expect run_command("mugs.csv") == refusal(
       4,
       "the Python score of A1 and B1 isn't their share of words, so matches could be lost",
@@ -166,9 +164,8 @@ test "nothing is printed if the Python scores in another way" with scenarios {
 }
 
 test "a wrong Python score stops the run, even for listings with the same words" with scenarios {
-  with_tool(() => {
+  with_forged_scores([0.9], () => {
     write_file("same.csv", "id,description\nA1,Red mug\nB1,mug (red)\n")
-    Python.score.answer_next(:ok([0.9]))
     expect run_command("same.csv") == refusal(
       4,
       "the Python score of A1 and B1 isn't their share of words, so matches could be lost",
