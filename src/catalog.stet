@@ -10,11 +10,10 @@ import parallel
 import csv/split
 import ./cells { Irregular, cell_at, cell_of, scan_row, unescaped, value_decides_cell, value_of }
 import ./columns { decode }
-import ./confirmation { Confirmation }
 import ./hash_index { HashIndex, hash_bytes }
-import ./partition { Mark }
 import ./plain/catalog as plain { Listing, PairRow, Problem }
 import ./similarity { ascends }
+import ./staff_pairs { StaffPair }
 
 // Where a listing's two cells start in the text.
 data Row { id: Size, description: Size }
@@ -105,36 +104,21 @@ pub proof fn id_names_one_listing(catalog: Catalog, a: Size, b: Size) {
   value_decides_cell(catalog.text, catalog.rows[a].id)
 }
 
-// Whether each row has its mark, on the two listings that it names.
-pub spec fn Catalog.are_marks_of(self, marks: [Mark], rows: [PairRow]) -> Bool {
-  marks.size == rows.size and every at, mark in marks {
-    @has_id(mark.first, rows[at].first) and @has_id(mark.second, rows[at].second)
+// Whether each row has its pair, in order, of the two listings that it names.
+pub spec fn Catalog.are_pairs_of<T: StaffPair>(self, pairs: [T], rows: [PairRow]) -> Bool {
+  pairs.size == rows.size and every at, pair in pairs {
+    @has_id(pair.listings().0, rows[at].first) and @has_id(pair.listings().1, rows[at].second)
   }
 }
 
-pub fn Catalog.parse_marks(self, ids: Ids, text: Str) -> List<Mark> {
-  // No mark is dropped.
-  claim if succeeds { @are_marks_of(result, decode<PairRow>(text)) }
+// Reads a file of marks, or of confirmed pairs.
+pub fn Catalog.parse_pairs<T: StaffPair>(self, ids: Ids, text: Str) -> List<T> {
+  // No pair is dropped.
+  claim if succeeds { @are_pairs_of(result, decode<PairRow>(text)) }
 
   decode<PairRow>(text).map(row => {
-    if row.first == row.second { fail Problem.marked_against_itself(row.first) }
-    Mark { first: @position(ids, row.first), second: @position(ids, row.second) }
-  })
-}
-
-// Whether each row has its confirmation, in order, of the two listings that it names.
-pub spec fn Catalog.are_confirmations_of(self, confirmed: [Confirmation], rows: [PairRow]) -> Bool {
-  confirmed.size == rows.size and every at, pair in confirmed {
-    @has_id(pair.first, rows[at].first) and @has_id(pair.second, rows[at].second)
-  }
-}
-
-pub fn Catalog.parse_confirmations(self, ids: Ids, text: Str) -> List<Confirmation> {
-  claim if succeeds { @are_confirmations_of(result, decode<PairRow>(text)) }
-
-  decode<PairRow>(text).map(row => {
-    if row.first == row.second { fail Problem.paired_with_itself(row.first) }
-    Confirmation { first: @position(ids, row.first), second: @position(ids, row.second) }
+    if row.first == row.second { fail T.problem_with(row.first) }
+    T.of(@position(ids, row.first), @position(ids, row.second))
   })
 }
 

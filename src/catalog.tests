@@ -1,10 +1,11 @@
 import sim
+import ./staff_pairs { Confirmation, Mark }
 
 // Returns what was read, or the message for the mistake.
 fn fast_reading(text: Str, marks: Str, part_size: Size) -> Text {
   (catalog, ids) = parse(text, part_size) catch e { return "{e}" }
   listings = List.filled_by(catalog.count(), at => catalog.listing(at))
-  "{listings} {catalog.parse_marks(ids, marks)}" catch e { "{listings} {e}" }
+  "{listings} {catalog.parse_pairs<Mark>(ids, marks)}" catch e { "{listings} {e}" }
 }
 
 fn plain_reading(text: Str, marks: Str) -> Text {
@@ -69,13 +70,13 @@ test "an id that's only a space of some kind is read as the plain reader does" {
 
 test "a mark finds an id however it's quoted" {
   (catalog, ids) = parse("id,description\n\"A\",mug\nB,pot\n\"12\"\"\",lid\n")
-  expect catalog.parse_marks(ids, "first,second\nA,\"B\"\n\"12\"\"\",A\n")
+  expect catalog.parse_pairs<Mark>(ids, "first,second\nA,\"B\"\n\"12\"\"\",A\n")
     == [Mark { first: 0, second: 1 }, Mark { first: 2, second: 0 }]
 }
 
 fn confirmed_in(text: Str) -> List<(Size, Size)> {
   (catalog, ids) = parse("id,description\nA1,mug\nA2,pot\nA3,\n")
-  catalog.parse_confirmations(ids, text).map(pair => (pair.first, pair.second))
+  catalog.parse_pairs<Confirmation>(ids, text).map(pair => (pair.first, pair.second))
 }
 
 test "confirmed pairs are read in order, and may be repeated" {

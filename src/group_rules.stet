@@ -1,8 +1,7 @@
 // The rules that the groups keep, for the claims of the code that forms and prints them.
-import ./confirmation { Confirmation }
 import ./matches { Matches }
-import ./partition { Mark }
 import ./rows { Rows }
+import ./staff_pairs { Confirmation, Mark }
 import ./variants { Variants }
 
 pub spec fn all_hold(

@@ -5,16 +5,16 @@
 part proofs/grouping
 
 import parallel
-import ./confirmation { Confirmation }
 import ./group_rules {
   are_together, has_each_once, has_whole_chains, joins_confirmed, joins_only_by_chains,
   keeps_conflicts_apart, keeps_marks_apart, splits_only_with_cause,
 }
 import ./groups { follows_matches, is_settled, label_listings }
 import ./matches { Matches }
-import ./partition { Mark, has_conflict_between, separates_conflicts }
+import ./partition { has_conflict_between, separates_conflicts }
 import ./rows { Dealer, Rows, count_by_pieces, items_are_rows }
 import ./similarity { Match }
+import ./staff_pairs { Confirmation, Mark }
 import ./values { Value }
 import ./variants { Variants }
 
@@ -29,7 +29,7 @@ pub fn group_listings(
   variants: Variants,
 ) -> Rows<u32> {
   proved require matches.stand_ins.keep_apart(marks), variants.are_alike(matches.stand_ins.of)
-  proved require confirmation.are_within(confirmed, matches.listing_count())
+  proved require staff_pairs.are_within(confirmed, matches.listing_count())
   claim has_each_once(result, matches.listing_count())
   claim keeps_marks_apart(result, marks)
   claim keeps_conflicts_apart(result, matches.listing_count(), variants)
@@ -44,7 +44,7 @@ pub fn group_listings(
   to_join: [List<Match>] = if confirmed.is_empty() {
     matches.listed  // This saves copying them.
   } else {
-    matches.listed + [confirmation.as_joins(confirmed, stand_in_of)]
+    matches.listed + [staff_pairs.as_joins(confirmed, stand_in_of)]
   }
 
   prove are_joins_of(to_join, matches, confirmed)

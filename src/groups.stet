@@ -1,6 +1,7 @@
 // Forms the groups from the matches, the staff's marks and the values that the listings state.
-import ./partition { Mark, Partition, must_stay_apart, separates_conflicts }
+import ./partition { Partition, must_stay_apart, separates_conflicts }
 import ./similarity { Match }
+import ./staff_pairs { Mark }
 import ./values { Value, are_in_order, conflict }
 
 pub spec fn are_together(groups: [List<Size>], a: Size, b: Size) -> Bool {

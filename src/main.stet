@@ -7,11 +7,9 @@ import io
 import system
 import ./catalog { Catalog, Ids }
 import ./columns
-import ./confirmation { Confirmation }
 import ./glossary { Glossary }
 import ./group_rules
 import ./grouping { group_listings }
-import ./partition { Mark }
 import ./plain/catalog as plain { PairRow }
 import ./python
 import ./report
@@ -19,6 +17,7 @@ import ./rows { Rows }
 import ./scoring { ScorerChanged }
 import ./search { Search }
 import ./similarity { Threshold }
+import ./staff_pairs { Confirmation, Mark, StaffPair }
 import ./variants { are_variants }
 
 // Groups the near-duplicate listings in a CSV file that has the columns id and description.
@@ -59,16 +58,11 @@ fn read_catalog(file: cli.File) -> (Catalog, Ids) {
   catalog.parse(text) catch e { fail Failure { cause: :bad_input, message: "{file}: {e}" } }
 }
 
-fn read_confirmations(file: cli.File, known: Catalog, ids: Ids) -> List<Confirmation> {
+// There are none if no file was named.
+fn read_pairs<T: StaffPair>(named: cli.File?, known: Catalog, ids: Ids) -> List<T> {
+  file = named else return []
   text = read_text(file)
-  known.parse_confirmations(ids, text) catch e {
-    fail Failure { cause: :bad_input, message: "{file}: {e}" }
-  }
-}
-
-fn read_marks(file: cli.File, known: Catalog, ids: Ids) -> List<Mark> {
-  text = read_text(file)
-  known.parse_marks(ids, text) catch e {
+  known.parse_pairs<T>(ids, text) catch e {
     fail Failure { cause: :bad_input, message: "{file}: {e}" }
   }
 }
@@ -91,16 +85,8 @@ spec fn is_input(
   terms: Glossary?,
 ) -> Bool {
   is_catalog_in(options.catalog, known)
-    and if options.same is some(file) {
-      are_confirmations_in(file, known, confirmed)
-    } else {
-      confirmed.is_empty()
-    }
-    and if options.different is some(file) {
-      are_marks_in(file, known, marks)
-    } else {
-      marks.is_empty()
-    }
+    and are_pairs_in(options.same, known, confirmed)
+    and are_pairs_in(options.different, known, marks)
     and if options.variants is some(file) {
       terms is some(given) and is_glossary_in(file, given)
     } else {
@@ -116,19 +102,15 @@ spec fn is_catalog_in(file: cli.File, known: Catalog) -> Bool {
   }
 }
 
-spec fn are_confirmations_in(file: cli.File, known: Catalog, confirmed: [Confirmation]) -> Bool {
-  any io.read_text(path, _) returned text {
-    path == file.path() and any columns.decode<PairRow>(given) returned rows {
-      given == text and known.are_confirmations_of(confirmed, rows)
+spec fn are_pairs_in<T: StaffPair>(named: cli.File?, known: Catalog, pairs: [T]) -> Bool {
+  if named is some(file) {
+    any io.read_text(path, _) returned text {
+      path == file.path() and any columns.decode<PairRow>(given) returned rows {
+        given == text and known.are_pairs_of(pairs, rows)
+      }
     }
-  }
-}
-
-spec fn are_marks_in(file: cli.File, known: Catalog, marks: [Mark]) -> Bool {
-  any io.read_text(path, _) returned text {
-    path == file.path() and any columns.decode<PairRow>(given) returned rows {
-      given == text and known.are_marks_of(marks, rows)
-    }
+  } else {
+    pairs.is_empty()
   }
 }
 
@@ -144,13 +126,8 @@ fn read_input(options: Options) -> (Catalog, List<Confirmation>, List<Mark>, Glo
   claim if succeeds { is_input(options, result.0, result.1, result.2, result.3) }
 
   (known, ids) = read_catalog(options.catalog)
-  confirmed = if options.same is some(file) {
-    read_confirmations(file, known, ids)
-  } else {
-    List<Confirmation>()
-  }
-
-  marks = if options.different is some(file) { read_marks(file, known, ids) } else { List<Mark>() }
+  confirmed = read_pairs<Confirmation>(options.same, known, ids)
+  marks = read_pairs<Mark>(options.different, known, ids)
   terms: Glossary? = if options.variants is some(file) { read_glossary(file) } else { none }
   (known, confirmed, marks, terms)
 }
@@ -225,7 +202,7 @@ fn read_and_search(options: Options) -> Findings {
   claim if succeeds { result.are_for(options) }
   claim if succeeds {
     stand_ins = result.found.matches.stand_ins
-    confirmation.are_within(result.confirmed, result.known.count())
+    staff_pairs.are_within(result.confirmed, result.known.count())
       and stand_ins.keep_apart(result.marks)
       and result.found.variants.are_alike(stand_ins.of)
       and (stand_ins.are_all_own() or not options.pairs)

@@ -1,7 +1,7 @@
 // Which listings match. Only the matches between stand-ins are listed, and the others follow.
 import parallel
-import ./partition { Mark }
 import ./similarity { Match }
+import ./staff_pairs { Mark }
 import ./stand_ins { StandIns }
 
 pub type Matches {

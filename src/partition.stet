@@ -1,9 +1,7 @@
 // Listings in groups that can be joined, unless that would unite two that are marked as different,
 // or that conflict.
+import ./staff_pairs { Mark }
 import ./values { Value, are_in_conflict, are_in_order, conflict, put_in_order }
-
-// Staff have said that these two listings are different products.
-pub data Mark { first: Size, second: Size } where first != second
 
 // A group is named by a label, which is the position of a listing that started in it.
 pub type Partition {

@@ -5,13 +5,12 @@ import io
 import parallel
 import ./catalog { Catalog }
 import ./cells { set_value, value_of }
-import ./confirmation { Confirmation }
-import ./partition { Mark }
 import ./rows { Rows, even_bounds }
 import ./search { Search }
 import ./search_rules { words_in }
 import ./sheet { Row, Sheet, is_csv_of, row_of, texts_join }
 import ./similarity { Match }
+import ./staff_pairs { Confirmation, Mark }
 import ./survivor
 import ./variants { Variants }
 

@@ -1,13 +1,13 @@
 // Helpers for the tests of several modules.
 import ./catalog { Catalog, of_listings }
-import ./confirmation { Confirmation }
 import ./glossary
 import ./normalizing { normalize }
-import ./partition { Mark, Partition }
+import ./partition { Partition }
 import ./plain/catalog as plain { Listing }
 import ./python
 import ./rarity { RankedWords }
 import ./similarity { Match }
+import ./staff_pairs { Confirmation, Mark }
 import ./values { Value }
 import ./variants { Variants, find_variants }
 

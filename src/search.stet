@@ -4,7 +4,6 @@ part proofs/search
 
 import ./candidates { Crowded, Pair, Scope, find_candidates }
 import ./catalog { Catalog }
-import ./confirmation { Confirmation }
 import ./edits
 import ./glossary { Glossary }
 import ./known_code { is_scorer_known }
@@ -12,11 +11,11 @@ import ./matches { Matches, is_listed }
 import ./memory
 import ./normalizing
 import ./overlap { merge_steps, shared_from }
-import ./partition { Mark }
 import ./rarity { RankedWords, ranks_match_as_words_do }
 import ./scoring { check_pairs, score_candidates, times_matched }
 import ./search_rules { is_match, words_in }
 import ./similarity { Match, Threshold, are_similar, ascends }
+import ./staff_pairs { Confirmation, Mark }
 import ./stand_ins { StandIns }
 import ./variants { Variants, are_variants, find_variants }
 

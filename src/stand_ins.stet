@@ -12,11 +12,11 @@
 // those first joins are made on trial, to see which listings end up together.
 import parallel
 import ./candidates { Pair }
-import ./confirmation { Confirmation }
 import ./hash_index { HashIndex, mix }
-import ./partition { Mark, Partition }
+import ./partition { Partition }
 import ./rows { Rows }
 import ./search_rules { words_in }
+import ./staff_pairs { Confirmation, Mark }
 import ./values { Value }
 import ./variants { Variants }
 
@@ -214,7 +214,7 @@ fn join_on_trial(
   marks: [Mark],
   variants: Variants,
 ) -> List<Size> {
-  proved require are_stand_ins(firsts), confirmation.are_within(confirmed, firsts.size)
+  proved require are_stand_ins(firsts), staff_pairs.are_within(confirmed, firsts.size)
   proved require every mark in marks { mark.first < firsts.size and mark.second < firsts.size }
   claim result.size == firsts.size
   claim every mark in marks { result[mark.first] != result[mark.second] }

@@ -1,7 +1,7 @@
 // Reads the catalog and the staff's marks. From here on, a listing is named by its position.
 import csv
 import ../columns
-import ../partition { Mark }
+import ../staff_pairs { Mark }
 
 type Id = Text where not it.is_blank(), "can't be blank"
 

@@ -392,10 +392,10 @@ proof fn parts_are_combined(
 // The joins are the listed matches, and then one between the stand-ins of each confirmed pair.
 spec fn are_joins_of(to_join: [List<Match>], matches: Matches, confirmed: [Confirmation]) -> Bool {
   (of, count) = (matches.stand_ins.of, matches.listed.size)
-  confirmation.are_within(confirmed, of.size)
+  staff_pairs.are_within(confirmed, of.size)
     and to_join.size == count + Int(confirmed.size > 0)
     and (every at, batch in matches.listed { identical(to_join[at], batch) })
-    and (confirmed.size == 0 or confirmation.are_joined_by(confirmed, to_join[count], of))
+    and (confirmed.size == 0 or staff_pairs.are_joined_by(confirmed, to_join[count], of))
 }
 
 proof fn confirmed_are_settled(
