@@ -33,7 +33,7 @@ pub type Ids { shards: List<HashIndex> }
 const bytes_in_part = 1 << 20
 const shard_count = 4
 
-pub fn parse(take text: Text, part_size: Size = bytes_in_part) -> (Catalog, Ids) {
+pub fn Catalog.parse(take text: Text, part_size: Size = bytes_in_part) -> (Catalog, Ids) {
   (rows, ids) = scan(text, part_size) catch Irregular {} {
     return of_listings(plain.Catalog.parse(text).listings)
   }

@@ -3,7 +3,7 @@ import ./staff_pairs { Confirmation, Mark }
 
 // Returns what was read, or the message for the mistake.
 fn fast_reading(text: Str, marks: Str, part_size: Size) -> Text {
-  (catalog, ids) = parse(text, part_size) catch e { return "{e}" }
+  (catalog, ids) = Catalog.parse(text, part_size) catch e { return "{e}" }
   listings = List.filled_by(catalog.count(), at => catalog.listing(at))
   "{listings} {catalog.parse_pairs<Mark>(ids, marks)}" catch e { "{listings} {e}" }
 }
@@ -69,13 +69,13 @@ test "an id that's only a space of some kind is read as the plain reader does" {
 }
 
 test "a mark finds an id however it's quoted" {
-  (catalog, ids) = parse("id,description\n\"A\",mug\nB,pot\n\"12\"\"\",lid\n")
+  (catalog, ids) = Catalog.parse("id,description\n\"A\",mug\nB,pot\n\"12\"\"\",lid\n")
   expect catalog.parse_pairs<Mark>(ids, "first,second\nA,\"B\"\n\"12\"\"\",A\n")
     == [Mark { first: 0, second: 1 }, Mark { first: 2, second: 0 }]
 }
 
 fn confirmed_in(text: Str) -> List<(Size, Size)> {
-  (catalog, ids) = parse("id,description\nA1,mug\nA2,pot\nA3,\n")
+  (catalog, ids) = Catalog.parse("id,description\nA1,mug\nA2,pot\nA3,\n")
   catalog.parse_pairs<Confirmation>(ids, text).map(pair => (pair.first, pair.second))
 }
 
@@ -107,7 +107,8 @@ test "ignored columns that share a name need no help from the plain reader" {
 
 test "the plain reader has no limit on a row if ignored columns share a name" {
   long = "mug ".repeat(1 << 19)
-  expect parse("\ntag,id,tag,description\nnew,A1,sale,{long}\n").0.listing(0).description == long
+  expect Catalog.parse("\ntag,id,tag,description\nnew,A1,sale,{long}\n").0.listing(0).description
+    == long
 }
 
 fn written_row(cells: [Text]) -> Text {
@@ -137,7 +138,7 @@ test "a file is read whole, and refused at the header of any that follows it" (p
   first_file = sim.one_of(["", "\u{feff}", "\n"])
     + written_row(header)
     + listings.map(cells => written_row(cells)).join("")
-  expect parse(first_file, Int(part_size) + 1).0.count() == listings.size
+  expect Catalog.parse(first_file, Int(part_size) + 1).0.count() == listings.size
 
   var joined = copy first_file
   for _ in 0..=Sim.below(2) {
@@ -157,5 +158,5 @@ test "a byte-order mark is ignored at a row's start, and nowhere else" {
   top = each("", "\n") + "x,id,description\n"
   expect fast_reading("{top}\"\u{feff}id\",A1,description\n", "first,second\n", 99)
     == "there's a second header on line {top.count("\n") + 1}"
-  expect parse("{top},\u{feff}id,description\n,\u{feff}description,id\n").0.count() == 2
+  expect Catalog.parse("{top},\u{feff}id,description\n,\u{feff}description,id\n").0.count() == 2
 }

@@ -44,7 +44,7 @@ Mistake is Shown {
 data Row { line: Size, attribute: Text, word: Text, means: Text }
 
 // Call this inside `python.with_workers`.
-pub fn parse(text: Str) -> Glossary {
+pub fn Glossary.parse(text: Str) -> Glossary {
   rows = read_rows(text)
   words = python.normalize(rows.map(row => as_points(row.word)))
   means = python.normalize(rows.map(row => as_points(row.means)))

@@ -1,7 +1,7 @@
 // These tests call the real Python.
 import ./python
 
-fn parsed(text: Str) -> Glossary { python.with_workers(0, () => parse(text)) }
+fn parsed(text: Str) -> Glossary { python.with_workers(0, () => Glossary.parse(text)) }
 
 fn with_rows(rows: Str) -> Glossary { parsed("attribute,word,means\n{rows}") }
 

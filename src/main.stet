@@ -10,6 +10,7 @@ import ./columns
 import ./glossary { Glossary }
 import ./group_rules
 import ./grouping { group_listings }
+import ./input { Input }
 import ./plain/catalog as plain { PairRow }
 import ./python
 import ./report
@@ -55,58 +56,54 @@ fn read_text(file: cli.File) -> Text {
 
 fn read_catalog(file: cli.File) -> (Catalog, Ids) {
   text = read_text(file)
-  catalog.parse(text) catch e { fail Failure { cause: :bad_input, message: "{file}: {e}" } }
+  Catalog.parse(text) catch e { fail Failure { cause: :bad_input, message: "{file}: {e}" } }
 }
 
 // There are none if no file was named.
-fn read_pairs<T: StaffPair>(named: cli.File?, known: Catalog, ids: Ids) -> List<T> {
+fn read_pairs<T: StaffPair>(named: cli.File?, catalog: Catalog, ids: Ids) -> List<T> {
   file = named else return []
   text = read_text(file)
-  known.parse_pairs<T>(ids, text) catch e {
+  catalog.parse_pairs<T>(ids, text) catch e {
     fail Failure { cause: :bad_input, message: "{file}: {e}" }
   }
 }
 
-fn read_glossary(file: cli.File) -> Glossary {
+fn read_glossary(named: cli.File?) -> Glossary? {
+  file = try named
   text = read_text(file)
-  glossary.parse(text) catch e {
+  Glossary.parse(text) catch e {
     if e is python.Refusal(refusal) { fail refusal }
     fail Failure { cause: :bad_input, message: "{file}: {e}" }
   }
 }
 
-// Whether this is the catalog that was named, with a confirmation or a mark for each row of their
+// Whether this has the catalog that was named, with a confirmation or a mark for each row of their
 // files, and the glossary in the variants' file.
-spec fn is_input(
-  options: Options,
-  known: Catalog,
-  confirmed: [Confirmation],
-  marks: [Mark],
-  terms: Glossary?,
-) -> Bool {
-  is_catalog_in(options.catalog, known)
-    and are_pairs_in(options.same, known, confirmed)
-    and are_pairs_in(options.different, known, marks)
+spec fn is_input(options: Options, input: Input) -> Bool {
+  is_catalog_in(options.catalog, input.catalog)
+    and are_pairs_in(options.same, input.catalog, input.confirmed)
+    and are_pairs_in(options.different, input.catalog, input.marks)
     and if options.variants is some(file) {
-      terms is some(given) and is_glossary_in(file, given)
+      input.glossary is some(glossary) and is_glossary_in(file, glossary)
     } else {
-      terms is none
+      input.glossary is none
     }
 }
 
-spec fn is_catalog_in(file: cli.File, known: Catalog) -> Bool {
+spec fn is_catalog_in(file: cli.File, catalog: Catalog) -> Bool {
   any io.read_text(path, _) returned text {
-    path == file.path() and any catalog.parse(given, _) returned parsed {
-      given == text and identical(parsed.0, known)
-    }
+    path == file.path()
+      and any Catalog.parse(given, _) returned parsed {
+        given == text and identical(parsed.0, catalog)
+      }
   }
 }
 
-spec fn are_pairs_in<T: StaffPair>(named: cli.File?, known: Catalog, pairs: [T]) -> Bool {
+spec fn are_pairs_in<T: StaffPair>(named: cli.File?, catalog: Catalog, pairs: [T]) -> Bool {
   if named is some(file) {
     any io.read_text(path, _) returned text {
       path == file.path() and any columns.decode<PairRow>(given) returned rows {
-        given == text and known.are_pairs_of(pairs, rows)
+        given == text and catalog.are_pairs_of(pairs, rows)
       }
     }
   } else {
@@ -114,40 +111,28 @@ spec fn are_pairs_in<T: StaffPair>(named: cli.File?, known: Catalog, pairs: [T])
   }
 }
 
-spec fn is_glossary_in(file: cli.File, terms: Glossary) -> Bool {
+spec fn is_glossary_in(file: cli.File, glossary: Glossary) -> Bool {
   any io.read_text(path, _) returned text {
     path == file.path()
-      and any glossary.parse(given) returned parsed { given == text and identical(parsed, terms) }
+      and any Glossary.parse(given) returned parsed {
+        given == text and identical(parsed, glossary)
+      }
   }
 }
 
 // Call this inside `python.with_workers`.
-fn read_input(options: Options) -> (Catalog, List<Confirmation>, List<Mark>, Glossary?) {
-  claim if succeeds { is_input(options, result.0, result.1, result.2, result.3) }
+fn read_input(options: Options) -> Input {
+  claim if succeeds { is_input(options, result) }
 
-  (known, ids) = read_catalog(options.catalog)
-  confirmed = read_pairs<Confirmation>(options.same, known, ids)
-  marks = read_pairs<Mark>(options.different, known, ids)
-  terms: Glossary? = if options.variants is some(file) { read_glossary(file) } else { none }
-  (known, confirmed, marks, terms)
+  (catalog, ids) = read_catalog(options.catalog)
+  confirmed = read_pairs<Confirmation>(options.same, catalog, ids)
+  marks = read_pairs<Mark>(options.different, catalog, ids)
+  Input { catalog, confirmed, marks, glossary: read_glossary(options.variants) }
 }
 
-fn find_matches(
-  known: Catalog,
-  confirmed: [Confirmation],
-  marks: [Mark],
-  terms: Glossary?,
-  options: Options,
-) -> Search {
-  search.find_matches(
-    known,
-    confirmed,
-    marks,
-    terms,
-    options.threshold,
-    lists_all: options.pairs,
-  ) catch ScorerChanged(e) {
-    pair = "{known.listing(e.first).id} and {known.listing(e.second).id}"
+fn find_matches(input: Input, options: Options) -> Search {
+  search.find_matches(input, options.threshold, lists_all: options.pairs) catch ScorerChanged(e) {
+    pair = "{input.catalog.listing(e.first).id} and {input.catalog.listing(e.second).id}"
     fail Failure {
       cause: :module_edited,
       message: "the Python score of {pair} isn't their share of words, so matches could be lost",
@@ -165,35 +150,30 @@ fn workers_to_start(file: cli.File) -> Size {
 }
 
 // The input, and what the search found in it.
-data Findings {
-  known: Catalog,
-  confirmed: List<Confirmation>,
-  marks: List<Mark>,
-  terms: Glossary?,
-  found: Search,
-}
+data Findings { input: Input, found: Search }
 
 // Whether the files that were named have been read, and their catalog searched exactly.
 spec fn Findings.are_for(self, options: Options) -> Bool {
-  is_input(options, @known, @confirmed, @marks, @terms)
-    and (any search.find_matches(searched, _, _, _, _, _, _) returned found {
-      identical(searched, @known) and identical(found, @found)
+  is_input(options, @input)
+    and (any search.find_matches(searched, _, _, _) returned found {
+      identical(searched, @input) and identical(found, @found)
     })
-    and @found.is_exact(@known.count(), options.threshold)
-    and are_variants(@found.variants, @terms, @known, @found.words)
+    and @found.is_exact(@input.catalog.count(), options.threshold)
+    and are_variants(@found.variants, @input.glossary, @input.catalog, @found.words)
 }
 
 // Whether the output is just the groups, or the pairs, that the rules allow for them.
 spec fn Findings.are_shown_by(self, output: [u8], options: Options) -> Bool {
   opaque
 
+  Input { catalog, confirmed, marks, .. } = @input
   Search { words, variants, matches, .. } = @found
   if options.pairs {
-    matches.stand_ins.are_all_own() and report.shows_pairs(output, @known, matches.listed)
+    matches.stand_ins.are_all_own() and report.shows_pairs(output, catalog, matches.listed)
   } else {
     any groups: Rows<u32> {
-      group_rules.all_hold(groups, @known.count(), matches, @confirmed, @marks, variants)
-        and report.shows_groups(output, @known, words.listings, variants, groups)
+      group_rules.all_hold(groups, catalog.count(), matches, confirmed, marks, variants)
+        and report.shows_groups(output, catalog, words.listings, variants, groups)
     }
   }
 }
@@ -202,16 +182,16 @@ fn read_and_search(options: Options) -> Findings {
   claim if succeeds { result.are_for(options) }
   claim if succeeds {
     stand_ins = result.found.matches.stand_ins
-    staff_pairs.are_within(result.confirmed, result.known.count())
-      and stand_ins.keep_apart(result.marks)
+    staff_pairs.are_within(result.input.confirmed, result.input.catalog.count())
+      and stand_ins.keep_apart(result.input.marks)
       and result.found.variants.are_alike(stand_ins.of)
       and (stand_ins.are_all_own() or not options.pairs)
   }
 
   python.with_workers(workers_to_start(options.catalog), () => {
-    (known, confirmed, marks, terms) = read_input(options)
-    found = find_matches(known, confirmed, marks, terms, options)
-    Findings { known, confirmed, marks, terms, found }
+    input = read_input(options)
+    found = find_matches(input, options)
+    Findings { input, found }
   }) catch python.Refusal(e) {
     fail Failure { cause: :module_edited, message: e.reason }
   }
@@ -225,23 +205,24 @@ fn run(options: Options) {
   }
 
   findings = read_and_search(options)
-  Findings { known, confirmed, marks, found, .. } = findings
+  Input { catalog, confirmed, marks, .. } = findings.input
+  found = findings.found
   variants = found.variants
   groups = group_listings(found.matches, confirmed, marks, variants)
-  prove group_rules.all_hold(groups, known.count(), found.matches, confirmed, marks, variants)
+  prove group_rules.all_hold(groups, catalog.count(), found.matches, confirmed, marks, variants)
   summary = report.summary(found, marks, groups)
   {
     if options.pairs {
-      report.print_pairs(known, found.matches.listed)
+      report.print_pairs(catalog, found.matches.listed)
     } else {
-      report.print_groups(known, found.words.listings, variants, groups)
+      report.print_groups(catalog, found.words.listings, variants, groups)
     }
   } catch e {
     fail Failure { cause: :output_lost, message: "the output is incomplete: {e}" }
   }
 
   prove io.printed() is some(output) and findings.are_shown_by(output, options)
-  for warning in report.warnings(known, confirmed, groups) { Log.line(warning) }
+  for warning in report.warnings(catalog, confirmed, groups) { Log.line(warning) }
   io.print_error(summary)
 }
 

@@ -1,6 +1,6 @@
 // Helpers for the tests of several modules.
 import ./catalog { Catalog, of_listings }
-import ./glossary
+import ./glossary { Glossary }
 import ./normalizing { normalize }
 import ./partition { Partition }
 import ./plain/catalog as plain { Listing }
@@ -28,7 +28,7 @@ pub fn variants_of(descriptions: [Text], rows: Str) -> (RankedWords, Variants) {
   python.with_workers(0, () => {
     catalog = catalog_of(descriptions)
     words = normalize(catalog)
-    variants = find_variants(glossary.parse("attribute,word,means\n{rows}"), catalog, words)
+    variants = find_variants(Glossary.parse("attribute,word,means\n{rows}"), catalog, words)
     (words, variants)
   })
 }

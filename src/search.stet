@@ -3,9 +3,8 @@
 part proofs/search
 
 import ./candidates { Crowded, Pair, Scope, find_candidates }
-import ./catalog { Catalog }
 import ./edits
-import ./glossary { Glossary }
+import ./input { Input }
 import ./known_code { is_scorer_known }
 import ./matches { Matches, is_listed }
 import ./memory
@@ -15,7 +14,6 @@ import ./rarity { RankedWords, ranks_match_as_words_do }
 import ./scoring { check_pairs, score_candidates, times_matched }
 import ./search_rules { is_match, words_in }
 import ./similarity { Match, Threshold, are_similar, ascends }
-import ./staff_pairs { Confirmation, Mark }
 import ./stand_ins { StandIns }
 import ./variants { Variants, are_variants, find_variants }
 
@@ -62,21 +60,15 @@ pub spec fn are_exact(matches: Matches, words: RankedWords, threshold: Threshold
 // Call this inside `python.with_workers`. Unless it `lists_all` the matches, listings that have the
 // same words and values share stand-ins, as long as they're sure to share a group.
 pub fn find_matches(
-  catalog: Catalog,
-  confirmed: [Confirmation],
-  marks: [Mark],
-  terms: Glossary?,
+  input: Input,
   threshold: Threshold,
   lists_all: Bool,
   max_in_task: Size = max_candidates_in_task,
 ) -> Search {
-  require confirmed.all(pair => pair.first < catalog.count() and pair.second < catalog.count())
-  require every mark in marks {
-    mark.first < catalog.count() and mark.second < catalog.count()
-  }
+  require input.names_only_listings()
 
-  claim if succeeds { result.is_exact(catalog.count(), threshold) }
-  claim if succeeds { result.matches.stand_ins.keep_apart(marks) }
+  claim if succeeds { result.is_exact(input.catalog.count(), threshold) }
+  claim if succeeds { result.matches.stand_ins.keep_apart(input.marks) }
   claim if succeeds {
     result.matches.stand_ins.have_words_of(result.words.listings)
   }
@@ -84,19 +76,20 @@ pub fn find_matches(
   claim if succeeds and lists_all { result.matches.stand_ins.are_all_own() }
 
   claim if succeeds {
-    are_variants(result.variants, terms, catalog, result.words)
+    are_variants(result.variants, input.glossary, input.catalog, result.words)
       and result.variants.are_alike(result.matches.stand_ins.of)
   }
 
   // The words are those that were found for this catalog.
   claim if succeeds {
     any normalizing.normalize(given) returned words {
-      identical(given, catalog) and identical(words, result.words)
+      identical(given, input.catalog) and identical(words, result.words)
     }
   }
 
+  Input { catalog, confirmed, marks, glossary } = input
   words = normalizing.normalize(catalog)
-  variants = find_variants(terms, catalog, words)
+  variants = find_variants(glossary, catalog, words)
   memory.release_freed()
   (matches, comparisons) = if not is_scorer_known() {
     edits.match_with_edited_scorer(catalog, words, threshold, max_in_task)

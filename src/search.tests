@@ -3,6 +3,7 @@ import random
 import ./plain/search as plain
 import ./python { Python }
 import ./samples { catalog_of }
+import ./staff_pairs { Mark }
 
 // With so few words, descriptions often overlap, and are often equally rare.
 type Word = red | blue | tea | mug | pot | lid | large | the
@@ -16,12 +17,13 @@ test "the search finds what the plain one does, in any number of waves" (
   expect_same_as_plain(descriptions, threshold, max_in_task)
 }
 
+fn search(input: Input, threshold: Threshold, lists_all: Bool, max_in_task: Size) -> Search {
+  python.with_workers(0, () => find_matches(input, threshold, lists_all, max_in_task))
+}
+
 fn expect_same_as_plain(descriptions: [Text], threshold: Threshold, max_in_task: Size) {
   catalog = catalog_of(descriptions)
-  found = python.with_workers(
-    0,
-    () => find_matches(catalog, [], [], none, threshold, lists_all: true, max_in_task: max_in_task),
-  )
+  found = search(Input { catalog }, threshold, lists_all: true, max_in_task: max_in_task)
   expected = plain.find_matches(descriptions, threshold)
   expect found.matches.listed.flatten().sorted_by(pair => (pair.first, pair.second))
     == expected.matches
@@ -30,18 +32,8 @@ fn expect_same_as_plain(descriptions: [Text], threshold: Threshold, max_in_task:
 
   // With stand-ins, it finds just the matches between those.
   marks = List.filled_by(descriptions.size / 2, at => Mark { first: at, second: 2 * at + 1 })
-  Matches { stand_ins, listed } = python.with_workers(
-    0,
-    () => find_matches(
-      catalog,
-      [],
-      marks,
-      none,
-      threshold,
-      lists_all: false,
-      max_in_task: max_in_task,
-    ),
-  ).matches
+  Matches { stand_ins, listed } =
+    search(Input { catalog, marks }, threshold, lists_all: false, max_in_task: max_in_task).matches
   expect listed.flatten().sorted_by(pair => (pair.first, pair.second))
     == expected.matches.filter(pair => {
       not stand_ins.is_repeat(pair.first) and not stand_ins.is_repeat(pair.second)
@@ -67,7 +59,7 @@ test "a batch of listings that share a text has far more pairs than sets of word
   set_time_limit(120s)
   text = List.filled_by(50, at => "care{at}").join(" ")
   catalog = catalog_of(List.filled_by(600, at => "item{at} {text}"))
-  found = python.with_workers(0, () => find_matches(catalog, [], [], none, 0.6, lists_all: true))
+  found = python.with_workers(0, () => find_matches(Input { catalog }, 0.6, lists_all: true))
   expect found.comparisons == 600 * 599 / 2
 
   // A pair takes 10 bytes of a message, and a set 260. Python's time to build one goes by its size.

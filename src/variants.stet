@@ -109,13 +109,13 @@ fn Variants.find(glossary: Glossary, words: RankedWords, reread: Rereading) -> V
 
 pub spec fn are_variants(
   variants: Variants,
-  terms: Glossary?,
+  glossary: Glossary?,
   catalog: Catalog,
   words: RankedWords,
 ) -> Bool {
   opaque
 
-  if terms is some(given) {
+  if glossary is some(given) {
     variants.reread is some(reread)
       and reread.is_for(catalog)
       and variants.are_found_in(given, words, reread)
@@ -125,10 +125,10 @@ pub spec fn are_variants(
 }
 
 // Call this inside `python.with_workers`. `words` are those of the catalog.
-pub fn find_variants(terms: Glossary?, catalog: Catalog, words: RankedWords) -> Variants {
-  claim if succeeds { are_variants(result, terms, catalog, words) }
+pub fn find_variants(glossary: Glossary?, catalog: Catalog, words: RankedWords) -> Variants {
+  claim if succeeds { are_variants(result, glossary, catalog, words) }
 
-  given = terms else return Variants.not_given()
+  given = glossary else return Variants.not_given()
   Variants.find(given, words, commas.reread(catalog))
 }
 
