@@ -3,11 +3,10 @@ part proofs/variants
 
 import parallel
 import ./catalog { Catalog }
-import ./commas { Rereading }
+import ./commas { Wording }
 import ./glossary { Glossary, Meaning }
 import ./rarity { RankedWords }
 import ./rows { Rows, even_bounds }
-import ./search_rules { words_in }
 import ./values { Value, are_in_order, are_same, conflict, put_in_order }
 
 // This only divides the work between cores.
@@ -16,56 +15,37 @@ const part_count = 16
 pub type Variants {
   pub readonly are_given: Bool = false,  // Whether there's a variants' file.
   attributes: List<Text> = [],
-  names: List<Text> = [],              // In order of code point.
+  names: List<Text> = [],  // In order of code point.
   listings: Rows<Value> = Rows.new(),  // Without a file there are no rows, to save the memory.
-  reread: ProofOnly<Rereading?> = proof_only(none),
+  wording: ProofOnly<Wording?> = proof_only(none),  // The words that the values were found in.
 }
   claim @are_given or @listings.count() == 0
   claim every values in @listings.all() { are_in_order(values) }
 
 pub fn Variants.not_given() -> Variants { Variants {} }
 
-// Whether each listing states just what the glossary says of its words. If it was read again for
-// its commas, those are the words that count.
-pub spec fn Variants.are_found_in(
-  self,
-  glossary: Glossary,
-  words: RankedWords,
-  reread: Rereading,
-) -> Bool {
+// Whether each listing states just what the glossary says of its words.
+spec fn Variants.are_found_in(self, glossary: Glossary, wording: Wording) -> Bool {
   opaque
 
   @are_given
     and @attributes == glossary.attributes()
     and are_names(@names)
-    and every listing in 0..words.listings.count() {
-      listing < reread.row_of.size
-        and if reread.row_of[listing] is some(row) {
-          are_stated(@stated_by(listing), @names, glossary, reread.words, row)
-        } else {
-          are_stated(@stated_by(listing), @names, glossary, words, listing)
-        }
+    and every listing in 0..wording.listing_count() {
+      are_stated(@stated_by(listing), @names, glossary, wording.spelled(listing))
     }
 }
 
-// Whether these values are just what the glossary says of one row of words.
-spec fn are_stated(
-  values: [Value],
-  names: [Text],
-  glossary: Glossary,
-  words: RankedWords,
-  row: Int,
-) -> Bool {
+// Whether these values are just what the glossary says of some words.
+spec fn are_stated(values: [Value], names: [Text], glossary: Glossary, words: [List<u8>]) -> Bool {
   opaque
 
   (every value in values {
-    any word in words_in(words.listings, row) {
-      stands_for(value, meaning_of(glossary, words, word), names)
-    }
+    any word in words { stands_for(value, meaning_of(glossary, word), names) }
   })
-    and every word in words_in(words.listings, row) {
-      meaning_of(glossary, words, word) is none
-        or any value in values { stands_for(value, meaning_of(glossary, words, word), names) }
+    and every word in words {
+      meaning_of(glossary, word) is none
+        or any value in values { stands_for(value, meaning_of(glossary, word), names) }
     }
 }
 
@@ -83,27 +63,22 @@ spec fn stands_for(value: Value, found: Meaning?, names: [Text]) -> Bool {
     and names[value.name] == meaning.value
 }
 
-fn Variants.find(glossary: Glossary, words: RankedWords, reread: Rereading) -> Variants {
-  claim identical(result.reread, some(reread)) and result.are_found_in(glossary, words, reread)
+fn Variants.find(glossary: Glossary, wording: Wording) -> Variants {
+  claim identical(result.wording, some(wording)) and result.are_found_in(glossary, wording)
 
-  meanings = find_meanings(glossary, words)
-  reread_meanings = find_meanings(glossary, reread.words)
-  names = list_names(meanings, reread_meanings)
-  value_of = ValueOf {
-    word: parallel.map(meanings, meaning => number(meaning, names)),
-    reread_word: parallel.map(reread_meanings, meaning => number(meaning, names)),
-  }
-
-  listings = find_values(words.listings, reread, value_of)
+  meanings =
+    parallel.filled_by(wording.word_count(), word => meaning_of(glossary, wording.spelling(word)))
+  names = list_names(meanings)
+  value_of = parallel.map(meanings, meaning => number(meaning, names))
   variants = Variants {
     are_given: true,
     attributes: glossary.attributes(),
     names,
-    listings,
-    reread: proof_only(some(reread)),
+    listings: find_values(wording, value_of),
+    wording: proof_only(some(wording)),
   }
 
-  proof values_are_found(variants, glossary, words, reread, value_of)
+  proof values_are_found(variants, glossary, wording, value_of)
   variants
 }
 
@@ -116,9 +91,9 @@ pub spec fn are_variants(
   opaque
 
   if glossary is some(given) {
-    variants.reread is some(reread)
-      and reread.is_for(catalog)
-      and variants.are_found_in(given, words, reread)
+    variants.wording is some(wording)
+      and wording.is_for(catalog, words)
+      and variants.are_found_in(given, wording)
   } else {
     not variants.are_given
   }
@@ -129,22 +104,17 @@ pub fn find_variants(glossary: Glossary?, catalog: Catalog, words: RankedWords) 
   claim if succeeds { are_variants(result, glossary, catalog, words) }
 
   given = glossary else return Variants.not_given()
-  Variants.find(given, words, commas.reread(catalog))
+  Variants.find(given, Wording.of(catalog, words))
 }
 
-fn find_meanings(glossary: Glossary, words: RankedWords) -> List<Meaning?> {
-  parallel.filled_by(words.spellings.count(), word => meaning_of(glossary, words, word))
+fn meaning_of(glossary: Glossary, word: [u8]) -> Meaning? {
+  glossary.look_up(word.utf8() else panic("a word is text"))
 }
 
-fn meaning_of(glossary: Glossary, words: RankedWords, word: Size) -> Meaning? {
-  glossary.look_up(words.spellings.row(word).utf8() else panic("a word is text"))
-}
-
-fn list_names(meanings: [Meaning?], others: [Meaning?]) -> List<Text> {
-  claim are_names(result) and are_named(meanings, result) and are_named(others, result)
+fn list_names(meanings: [Meaning?]) -> List<Text> {
+  claim are_names(result) and are_named(meanings, result)
 
   var names = meanings.filter_map(meaning => meaning?.value)
-  names.append(others.filter_map(meaning => meaning?.value))
   names.sort()
   names.dedup()
   names
@@ -159,52 +129,34 @@ fn number(found: Meaning?, names: [Text]) -> Value? {
   Value { attribute: u32(meaning.attribute), name: u32(name) }
 }
 
-// The value of each of the catalog's words, and of each that was found by reading again.
-data ValueOf { word: List<Value?>, reread_word: List<Value?> }
+// Takes each word's value, and returns each listing's.
+fn find_values(wording: Wording, value_of: [Value?]) -> Rows<Value> {
+  claim result.all().size == wording.listing_count()
+    and are_rows_from(0, result.all(), wording, value_of)
 
-// Returns each listing's values.
-fn find_values(listings: Rows<u32>, reread: Rereading, value_of: ValueOf) -> Rows<Value> {
-  claim result.all().size == listings.count()
-    and are_rows_from(0, result.all(), listings, reread, value_of)
-
-  bounds = even_bounds(listings.count(), part_count)
+  bounds = even_bounds(wording.listing_count(), part_count)
   parts = parallel.filled_by(
     part_count,
-    part => find_part(listings, reread, value_of, bounds[part], bounds[part + 1]),
+    part => find_part(wording, value_of, bounds[part], bounds[part + 1]),
   )
-  proof parts_are_joined(parts, bounds, listings, reread, value_of)
+  proof parts_are_joined(parts, bounds, wording, value_of)
   Rows.join(parts)
 }
 
-fn find_part(
-  listings: Rows<u32>,
-  reread: Rereading,
-  value_of: ValueOf,
-  from: Size,
-  to: Size,
-) -> Rows<Value> {
+fn find_part(wording: Wording, value_of: [Value?], from: Size, to: Size) -> Rows<Value> {
   proved require from <= to
-  claim result.all().size == to - from
-    and are_rows_from(from, result.all(), listings, reread, value_of)
+  claim result.all().size == to - from and are_rows_from(from, result.all(), wording, value_of)
 
   var rows = Rows.new<Value>()
-  for listing in from..to {
-    values = if reread.row_of[listing] is some(row) {
-      values_in(reread.words.listings, row, value_of.reread_word)
-    } else {
-      values_in(listings, listing, value_of.word)
-    }
-
-    rows.add(values)
-  }
-
+  for listing in from..to { rows.add(values_in(wording, listing, value_of)) }
   rows
 }
 
-inline fn values_in(listings: Rows<u32>, listing: Size, value_of: [Value?]) -> List<Value> {
-  claim are_values_of(result, words_in(listings, listing), value_of)
+inline fn values_in(wording: Wording, listing: Size, value_of: [Value?]) -> List<Value> {
+  claim are_values_of(result, wording.words_of(listing), value_of)
 
-  var values = listings.row(listing).filter_map(word => value_of[word])
+  (base, words) = wording.row(listing)
+  var values = words.filter_map(word => value_of[base + word])
   put_in_order(edit values)
   values
 }

@@ -11,63 +11,46 @@ spec fn is_numbered(number: Value?, found: Meaning?, names: [Text]) -> Bool {
   if number is some(value) { stands_for(value, found, names) } else { found is none }
 }
 
-spec fn are_values_of(values: [Value], words: [u32], value_of: [Value?]) -> Bool {
+spec fn are_values_of(values: [Value], words: [Int], value_of: [Value?]) -> Bool {
   opaque
 
   are_in_order(values)
     and (every value in values {
-      any word in words { word < value_of.size and value_of[word] == value }
+      any word in words { 0 <= word < value_of.size and value_of[word] == value }
     })
     and every word in words {
-      word < value_of.size and if value_of[word] is some(value) { values.has(value) }
-    }
-}
-
-spec fn is_row_of(
-  values: [Value],
-  listing: Int,
-  listings: Rows<u32>,
-  reread: Rereading,
-  value_of: ValueOf,
-) -> Bool {
-  opaque
-
-  0 <= listing < reread.row_of.size
-    and if reread.row_of[listing] is some(row) {
-      are_values_of(values, words_in(reread.words.listings, row), value_of.reread_word)
-    } else {
-      are_values_of(values, words_in(listings, listing), value_of.word)
+      0 <= word < value_of.size and if value_of[word] is some(value) { values.has(value) }
     }
 }
 
 spec fn are_rows_from(
   first: Int,
   rows: [List<Value>],
-  listings: Rows<u32>,
-  reread: Rereading,
-  value_of: ValueOf,
+  wording: Wording,
+  value_of: [Value?],
 ) -> Bool {
-  every at, values in rows { is_row_of(values, first + at, listings, reread, value_of) }
+  every at, values in rows {
+    are_values_of(values, wording.words_of(first + at), value_of)
+  }
 }
 
 proof fn parts_are_joined(
   parts: [Rows<Value>],
   bounds: [Size],
-  listings: Rows<u32>,
-  reread: Rereading,
-  value_of: ValueOf,
+  wording: Wording,
+  value_of: [Value?],
 ) {
   require parts.size < bounds.size, bounds[0] == 0
   require every at, part in parts {
     part.all().size == bounds[at + 1] - bounds[at]
-      and are_rows_from(bounds[at], part.all(), listings, reread, value_of)
+      and are_rows_from(bounds[at], part.all(), wording, value_of)
   }
 
   spec joined = parts.flat_map(part => part.all())
-  claim joined.size == bounds[parts.size] and are_rows_from(0, joined, listings, reread, value_of)
+  claim joined.size == bounds[parts.size] and are_rows_from(0, joined, wording, value_of)
 
   if parts.size > 0 {
-    parts_are_joined(parts[..parts.size - 1], bounds, listings, reread, value_of)
+    parts_are_joined(parts[..parts.size - 1], bounds, wording, value_of)
   }
 }
 
@@ -75,54 +58,46 @@ spec fn are_numbered(
   value_of: [Value?],
   names: [Text],
   glossary: Glossary,
-  words: RankedWords,
+  wording: Wording,
 ) -> Bool {
-  every word, value in value_of { is_numbered(value, meaning_of(glossary, words, word), names) }
+  every word, value in value_of {
+    is_numbered(value, meaning_of(glossary, wording.spelling(word)), names)
+  }
 }
 
 proof fn values_are_stated(
   values: [Value],
   names: [Text],
   glossary: Glossary,
-  words: RankedWords,
-  row: Int,
+  wording: Wording,
+  listing: Int,
   value_of: [Value?],
 ) {
-  require are_numbered(value_of, names, glossary, words)
-  require are_values_of(values, words_in(words.listings, row), value_of)
-  claim are_stated(values, names, glossary, words, row)
+  require are_numbered(value_of, names, glossary, wording)
+  require are_values_of(values, wording.words_of(listing), value_of)
+  claim are_stated(values, names, glossary, wording.spelled(listing))
+
+  commas.numbers_keep_spellings(wording, listing)
 }
 
 proof fn values_are_found(
   variants: Variants,
   glossary: Glossary,
-  words: RankedWords,
-  reread: Rereading,
-  value_of: ValueOf,
+  wording: Wording,
+  value_of: [Value?],
 ) {
   spec names = variants.names
 
   require variants.are_given, variants.attributes == glossary.attributes(), are_names(names)
-  require variants.listings.all().size == words.listings.count()
-  require are_rows_from(0, variants.listings.all(), words.listings, reread, value_of)
-  require are_numbered(value_of.word, names, glossary, words)
-  require are_numbered(value_of.reread_word, names, glossary, reread.words)
+  require variants.listings.all().size == wording.listing_count()
+  require are_rows_from(0, variants.listings.all(), wording, value_of)
+  require are_numbered(value_of, names, glossary, wording)
 
-  claim variants.are_found_in(glossary, words, reread)
+  claim variants.are_found_in(glossary, wording)
 
-  prove every listing in 0..words.listings.count() {
-    listing < reread.row_of.size
-      and if reread.row_of[listing] is some(row) {
-        are_stated(variants.stated_by(listing), names, glossary, reread.words, row)
-      } else {
-        are_stated(variants.stated_by(listing), names, glossary, words, listing)
-      }
+  prove every listing in 0..wording.listing_count() {
+    are_stated(variants.stated_by(listing), names, glossary, wording.spelled(listing))
   } by {
-    spec values = variants.stated_by(listing)
-    if reread.row_of[listing] is some(row) {
-      values_are_stated(values, names, glossary, reread.words, row, value_of.reread_word)
-    } else {
-      values_are_stated(values, names, glossary, words, listing, value_of.word)
-    }
+    values_are_stated(variants.stated_by(listing), names, glossary, wording, listing, value_of)
   }
 }
