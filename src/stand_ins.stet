@@ -78,8 +78,12 @@ pub fn StandIns.choose(
   claim result.have_words_of(listings) and result.keep_apart(marks)
   claim variants.are_alike(result.of)
 
+  // The trial would give the same stand-ins where only marks can divide the listings. But it makes
+  // a group for every listing, which takes 30 MB and 4% of the time for 500,000 of them, while
+  // `divide_at_marks` only looks at those that are marked.
   var of = find_firsts(listings)
-  if confirmed.is_empty() and variants.find_unlike(of).is_empty() {
+  only_marks_divide = confirmed.is_empty() and variants.find_unlike(of).is_empty()
+  if only_marks_divide {
     divide_at_marks(edit of, marks)
   } else {
     of = divide_by_labels(of, join_on_trial(of, confirmed, marks, variants), variants)

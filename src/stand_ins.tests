@@ -5,9 +5,14 @@ import ./similarity { Match }
 const size = 9
 
 type Position = Int where 0 <= it < size
+type Kind = Int where 0 <= it < 4
 
 fn marks_on(pairs: [(Position, Position)]) -> List<Mark> {
   pairs.filter(((a, b)) => a != b).map(((a, b)) => Mark { first: a, second: b })
+}
+
+fn confirmations_of(pairs: [(Position, Position)]) -> List<Confirmation> {
+  pairs.map(((first, second)) => Confirmation { first, second })
 }
 
 test "the first listing with some words stands in for the rest" {
@@ -42,8 +47,15 @@ test "the stand-ins are the first listings of the groups that the perfect matche
   }
 }
 
-fn confirmations_of(pairs: [(Position, Position)]) -> List<Confirmation> {
-  pairs.map(((first, second)) => Confirmation { first, second })
+test "dividing at the marks gives the stand-ins that a trial would" (
+  kinds: [Kind; size],
+  different: List<(Position, Position)>,
+) {
+  firsts = find_firsts(Rows.of<u32>(kinds.map(kind => [u32(kind)])))
+  (marks, variants) = (marks_on(different), Variants.not_given())
+  var divided = copy firsts
+  divide_at_marks(edit divided, marks)
+  expect divided == divide_by_labels(firsts, join_on_trial(firsts, [], marks, variants), variants)
 }
 
 test "listings with the same words are divided by what they're confirmed to be" {
@@ -64,8 +76,6 @@ test "listings with the same words have different stand-ins if their commas chan
   (_, fewer) = variants_of(descriptions, "size,2.5l,\n")
   expect StandIns.choose(words.listings, [], [], fewer).of == [0, 1, 0, 0, 1, 0]
 }
-
-type Kind = Int where 0 <= it < 4
 
 test "a stand-in is the first with its words in a group, after confirmed pairs and perfect matches" (
   kinds: [Kind; size],
