@@ -1,7 +1,6 @@
-// Forms the same groups as groups.stet, faster. The order of the joins only matters where a chain
-// of matches links the two sides of a mark, or listings whose values differ. So this links every
-// match, and then has groups.stet divide just those sets of listings. A confirmed pair is
-// joined as if it were a match that's better than any other.
+// Forms the same groups as plain/grouping, faster. The order of the joins only matters where a
+// chain of them links the two sides of a mark, or listings whose values differ. So this makes every
+// join, and then has plain/grouping divide just those sets of listings.
 part proofs/grouping
 
 import parallel
@@ -9,11 +8,11 @@ import ./group_rules {
   are_together, has_each_once, has_whole_chains, joins_confirmed, joins_only_by_chains,
   keeps_conflicts_apart, keeps_marks_apart, splits_only_with_cause,
 }
-import ./groups { follows_matches, is_settled, label_listings }
+import ./joining { Join }
 import ./matches { Matches }
 import ./partition { has_conflict_between, separates_conflicts }
+import ./plain/grouping as plain { follows_matches, is_settled, label_listings }
 import ./rows { Dealer, Rows, count_by_pieces, items_are_rows }
-import ./similarity { Match }
 import ./staff_pairs { Confirmation, Mark }
 import ./values { Value }
 import ./variants { Variants }
@@ -41,18 +40,18 @@ pub fn group_listings(
   stand_in_of = matches.stand_ins.of
   handed =
     marks.map(mark => Mark { first: stand_in_of[mark.first], second: stand_in_of[mark.second] })
-  to_join: [List<Match>] = if confirmed.is_empty() {
+  joins: [List<Join>] = if confirmed.is_empty() {
     matches.listed  // This saves copying them.
   } else {
-    matches.listed + [staff_pairs.as_joins(confirmed, stand_in_of)]
+    matches.listed + [joining.as_joins(confirmed, stand_in_of)]
   }
 
-  prove are_joins_of(to_join, matches, confirmed)
-  labels = label(matches.listing_count(), to_join, handed, variants)
+  prove are_joins_of(joins, matches, confirmed)
+  labels = label(matches.listing_count(), joins, handed, variants)
   followed = stand_in_of.map(stand_in => labels[stand_in])
-  proof repeats_stay_in_chains(matches, confirmed, to_join, labels, followed)
-  proof repeats_add_no_conflict(matches, confirmed, to_join, variants, labels, followed)
-  proof confirmed_are_settled(matches, confirmed, to_join, handed, variants, labels)
+  proof repeats_stay_in_chains(matches, confirmed, joins, labels, followed)
+  proof repeats_add_no_conflict(matches, confirmed, joins, variants, labels, followed)
+  proof confirmed_are_settled(matches, confirmed, joins, handed, variants, labels)
   prove every pair in confirmed {
     is_decided(followed, marks, variants, pair.first, pair.second)
   }
@@ -64,21 +63,21 @@ pub fn group_listings(
 }
 
 // Labels each listing with a member of its group, which is the same for the whole group.
-fn label(size: Size, matches: [List<Match>], marks: [Mark], variants: Variants) -> List<u32> {
-  proved require are_within(matches, size), are_marks_within(marks, size)
-  claim result.size == size and follows_chains(result, matches)
+fn label(size: Size, joins: [List<Join>], marks: [Mark], variants: Variants) -> List<u32> {
+  proved require are_within(joins, size), are_marks_within(marks, size)
+  claim result.size == size and follows_chains(result, joins)
   claim separates(result, marks)
   claim has_no_conflict(result, variants)
-  claim settles(result, matches, marks, variants)
+  claim settles(result, joins, marks, variants)
 
-  firsts = link(size, matches)
+  firsts = link(size, joins)
   contested = marks.filter(mark => firsts[mark.first] == firsts[mark.second])
   unlike = variants.find_unlike(firsts)
   if contested.is_empty() and unlike.is_empty() { return firsts }
 
-  labels = divide(firsts, matches, contested, variants, unlike)
+  labels = divide(firsts, joins, contested, variants, unlike)
   prove every mark in marks { not agree(labels, mark.first, mark.second) } by {
-    labels_stay_in_sets(labels, firsts, matches, mark.first, mark.second)
+    labels_stay_in_sets(labels, firsts, joins, mark.first, mark.second)
   }
 
   labels
@@ -161,23 +160,21 @@ fn number_groups(labels: [u32]) -> (List<u32>, List<Size>) {
   (group_of, sizes)
 }
 
-// Returns for each listing the first one that a chain of matches links it to.
-fn link(size: Size, matches: [List<Match>]) -> List<u32> {
-  proved require are_within(matches, size)
-  claim result.size == size and follows_chains(result, matches)
-  claim every batch in matches { joins(result, batch) }
+// Returns for each listing the first one that a chain of joins links it to.
+fn link(size: Size, joins: [List<Join>]) -> List<u32> {
+  proved require are_within(joins, size)
+  claim result.size == size and follows_chains(result, joins)
+  claim every batch in joins { unites(result, batch) }
 
   var parents = List.filled_by(size, listing => u32(listing))
   spec var roots = parents
-  for number, batch in matches {
-    invariant parents.size == size and is_forest(parents, roots) and follows_chains(roots, matches)
-    invariant every done in 0..number { joins(roots, matches[done]) }
+  for number, batch in joins {
+    invariant parents.size == size and is_forest(parents, roots) and follows_chains(roots, joins)
+    invariant every done in 0..number { unites(roots, joins[done]) }
 
     for at, pair in batch {
-      invariant parents.size == size
-        and is_forest(parents, roots)
-        and follows_chains(roots, matches)
-      invariant joins(roots, batch[..at])
+      invariant parents.size == size and is_forest(parents, roots) and follows_chains(roots, joins)
+      invariant unites(roots, batch[..at])
 
       a = root(edit parents, pair.first, proof_only(roots))
       b = root(edit parents, pair.second, proof_only(roots))
@@ -214,28 +211,28 @@ inline fn root(edit parents: [u32], listing: u32, roots: ProofOnly<List<u32>>) -
 // Returns every listing's label.
 fn divide(
   firsts: [u32],
-  matches: [List<Match>],
+  joins: [List<Join>],
   marks: [Mark],
   variants: Variants,
   unlike: [Size],
 ) -> List<u32> {
-  proved require are_within(matches, firsts.size), are_marks_within(marks, firsts.size)
-  proved require follows_chains(firsts, matches), every batch in matches { joins(firsts, batch) }
+  proved require are_within(joins, firsts.size), are_marks_within(marks, firsts.size)
+  proved require follows_chains(firsts, joins), every batch in joins { unites(firsts, batch) }
   proved require every mark in marks { firsts[mark.first] == firsts[mark.second] }
   proved require every listing, first in firsts {
     unlike.has(listing) or variants.stated_by(listing) == variants.stated_by(first)
   }
 
-  claim result.size == firsts.size and follows_chains(result, matches)
+  claim result.size == firsts.size and follows_chains(result, joins)
   claim separates(result, marks)
   claim has_no_conflict(result, variants)
-  claim settles(result, matches, marks, variants)
+  claim settles(result, joins, marks, variants)
 
   layout = Layout.of(choose_parts(firsts, marks.map(mark => mark.first) + unlike))
-  matches_in = deal_matches(layout, matches)
-  all_matches: ProofOnly<List<List<Match>>> = proof_only(matches)
+  joins_in = deal_joins(layout, joins)
+  all_joins: ProofOnly<List<List<Join>>> = proof_only(joins)
   labels_in = parallel.filled_by(part_count, part => {
-    label_part(layout, part, matches_in[part], marks, variants, all_matches)
+    label_part(layout, part, joins_in[part], marks, variants, all_joins)
   })
 
   labels = List.filled_by(firsts.size, listing => {
@@ -243,7 +240,7 @@ fn divide(
     if part < part_count { labels_in[part][layout.place[listing]] } else { firsts[listing] }
   })
 
-  proof parts_are_combined(layout, firsts, matches, marks, variants, labels_in, labels)
+  proof parts_are_combined(layout, firsts, joins, marks, variants, labels_in, labels)
   labels
 }
 
@@ -285,27 +282,27 @@ fn Layout.of(take part_of: List<u8>) -> Layout {
   Layout { part_of, place, members }
 }
 
-// Returns each part's matches.
-fn deal_matches(layout: Layout, matches: [List<Match>]) -> List<List<Match>> {
+// Returns each part's joins.
+fn deal_joins(layout: Layout, joins: [List<Join>]) -> List<List<Join>> {
   claim result.size == part_count
-  claim every part in 0..part_count { identical(result[part], layout.matches_in(part, matches)) }
+  claim every part in 0..part_count { identical(result[part], layout.joins_in(part, joins)) }
 
-  var dealt = List.filled(part_count, List<Match>())
-  for number, batch in matches {
+  var dealt = List.filled(part_count, List<Join>())
+  for number, batch in joins {
     invariant every part in 0..part_count {
-      identical(dealt[part], layout.matches_in(part, matches[..number]))
+      identical(dealt[part], layout.joins_in(part, joins[..number]))
     }
 
     for at, pair in batch {
       invariant every part in 0..part_count {
         identical(
           dealt[part],
-          layout.matches_in(part, matches[..number])
+          layout.joins_in(part, joins[..number])
             + batch[..at].filter(done => layout.is_in(part, done.first)),
         )
       }
 
-      if edit dealt.get(layout.part_of[pair.first]) is some(its_matches) { its_matches.push(pair) }
+      if edit dealt.get(layout.part_of[pair.first]) is some(its_joins) { its_joins.push(pair) }
     }
   }
 
@@ -316,23 +313,23 @@ fn deal_matches(layout: Layout, matches: [List<Match>]) -> List<List<Match>> {
 fn label_part(
   layout: Layout,
   part: Size,
-  its_matches: [Match],
+  its_joins: [Join],
   marks: [Mark],
   variants: Variants,
-  matches: ProofOnly<List<List<Match>>>,
+  joins: ProofOnly<List<List<Join>>>,
 ) -> List<u32> {
-  proved require part < part_count, layout.cuts_nothing(matches, marks)
-  proved require identical(its_matches, layout.matches_in(part, matches))
+  proved require part < part_count, layout.cuts_nothing(joins, marks)
+  proved require identical(its_joins, layout.joins_in(part, joins))
   claim layout.separates(part, result, marks)
   claim layout.has_no_conflict(part, result, variants)
-  claim layout.settles(part, result, matches, marks, variants)
-  claim layout.follows_chains(part, result, matches)
+  claim layout.settles(part, result, joins, marks, variants)
+  claim layout.follows_chains(part, result, joins)
 
   (members, place) = (layout.members[part], layout.place)
-  placed_matches =
-    its_matches.map(pair => Match { ..pair, first: place[pair.first], second: place[pair.second] })
-  prove layout.has_matches(part, placed_matches, matches)
-  in_order = placed_matches.sorted_by(pair => (pair.first, pair.second))
+  placed_joins =
+    its_joins.map(pair => Join { ..pair, first: place[pair.first], second: place[pair.second] })
+  prove layout.has_joins(part, placed_joins, joins)
+  in_order = placed_joins.sorted_by(pair => (pair.first, pair.second))
   placed_marks = marks
     .filter(mark => layout.part_of[mark.first] == part)
     .map(mark => Mark { first: place[mark.first], second: place[mark.second] })
@@ -340,7 +337,7 @@ fn label_part(
   places = label_listings(members.size, in_order, placed_marks, stated)
   labels = places.map(at => members[at])
   proof part_is_labeled(
-    layout, part, matches, marks, variants, in_order, placed_marks, stated, places, labels,
+    layout, part, joins, marks, variants, in_order, placed_marks, stated, places, labels,
   )
   labels
 }

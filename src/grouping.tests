@@ -1,6 +1,7 @@
 import random
-import ./groups { form_groups }
+import ./plain/grouping { form_groups }
 import ./samples { bits_in, model_labels, variants_of }
+import ./similarity { Match }
 import ./stand_ins { StandIns }
 
 const variant_words: List<Text> = ["red", "blue", "small", "large"]
@@ -41,7 +42,7 @@ fn expect_same_as_plain(bytes: [u8], matches: [Match], confirmed: [Confirmation]
 type Position = Int where 0 <= it < 9
 type Tenths = Int where 7 <= it <= 10
 
-test "the groups are those of groups.stet" (
+test "the groups are those of the plain version" (
   links: List<(Position, Position, Tenths)>,
   same: List<(Position, Position)>,
   different: List<(Position, Position)>,

@@ -1,4 +1,4 @@
-import ./groups { form_groups }
+import ./plain/grouping { form_groups }
 import ./samples { model_labels, no_values, variants_of }
 import ./similarity { Match }
 

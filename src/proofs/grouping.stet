@@ -1,9 +1,9 @@
-// Why linking every match, and then dividing the sets that have a mark or unlike values, keeps the
+// Why making every join, and then dividing the sets that have a mark or unlike values, keeps the
 // groups' rules.
 part of grouping
 
-spec fn are_within(matches: [List<Match>], size: Int) -> Bool {
-  every batch in matches {
+spec fn are_within(joins: [List<Join>], size: Int) -> Bool {
+  every batch in joins {
     every pair in batch { pair.first < size and pair.second < size }
   }
 }
@@ -16,8 +16,8 @@ spec fn agree(labels: [u32], a: Int, b: Int) -> Bool {
   0 <= a < labels.size and 0 <= b < labels.size and labels[a] == labels[b]
 }
 
-spec fn joins(labels: [u32], matches: [Match]) -> Bool {
-  every pair in matches { agree(labels, pair.first, pair.second) }
+spec fn unites(labels: [u32], joins: [Join]) -> Bool {
+  every pair in joins { agree(labels, pair.first, pair.second) }
 }
 
 // These say of labels what group_rules.stet says of groups.
@@ -41,8 +41,8 @@ spec fn has_conflict(labels: [u32], variants: Variants, a: Int, b: Int) -> Bool 
   }
 }
 
-spec fn settles(labels: [u32], matches: [List<Match>], marks: [Mark], variants: Variants) -> Bool {
-  every batch in matches {
+spec fn settles(labels: [u32], joins: [List<Join>], marks: [Mark], variants: Variants) -> Bool {
+  every batch in joins {
     every pair in batch { is_decided(labels, marks, variants, pair.first, pair.second) }
   }
 }
@@ -55,15 +55,15 @@ spec fn is_decided(labels: [u32], marks: [Mark], variants: Variants, a: Int, b: 
   }
 }
 
-spec fn is_closed(listings: [Size], matches: [List<Match>]) -> Bool {
-  every batch in matches {
+spec fn is_closed(listings: [Size], joins: [List<Join>]) -> Bool {
+  every batch in joins {
     every pair in batch { listings.has(pair.first) == listings.has(pair.second) }
   }
 }
 
-spec fn follows_chains(labels: [u32], matches: [List<Match>]) -> Bool {
+spec fn follows_chains(labels: [u32], joins: [List<Join>]) -> Bool {
   every listings: List<Size> {
-    if is_closed(listings, matches) {
+    if is_closed(listings, joins) {
       every listing, its_label in labels { listings.has(listing) == listings.has(its_label) }
     }
   }
@@ -96,19 +96,13 @@ spec fn those_where(size: Size, is_inside: fn(Int) -> Bool) -> List<Size> {
 }
 
 // Labels that follow chains never unite two linked sets.
-proof fn labels_stay_in_sets(
-  labels: [u32],
-  firsts: [u32],
-  matches: [List<Match>],
-  a: Size,
-  b: Size,
-) {
-  require follows_chains(labels, matches), every batch in matches { joins(firsts, batch) }
+proof fn labels_stay_in_sets(labels: [u32], firsts: [u32], joins: [List<Join>], a: Size, b: Size) {
+  require follows_chains(labels, joins), every batch in joins { unites(firsts, batch) }
   require labels.size == firsts.size <= 1 << 48, agree(labels, a, b)
   claim agree(firsts, a, b)
 
   spec linked = those_where(firsts.size, listing => agree(firsts, a, listing))
-  prove is_closed(linked, matches)
+  prove is_closed(linked, joins)
   prove linked.has(a) and linked.has(labels[a])
   prove linked.has(b)
 }
@@ -135,13 +129,13 @@ spec fn Layout.at(self, listing: Int) -> Int {
   if 0 <= listing < @place.size { @place[listing] } else { 0 }
 }
 
-spec fn Layout.matches_in(self, part: Int, matches: [List<Match>]) -> List<Match> {
-  matches.flat_map(batch => batch.filter(pair => @is_in(part, pair.first)))
+spec fn Layout.joins_in(self, part: Int, joins: [List<Join>]) -> List<Join> {
+  joins.flat_map(batch => batch.filter(pair => @is_in(part, pair.first)))
 }
 
-// No match or mark leads from one part to another.
-spec fn Layout.cuts_nothing(self, matches: [List<Match>], marks: [Mark]) -> Bool {
-  (every batch in matches {
+// No join or mark leads from one part to another.
+spec fn Layout.cuts_nothing(self, joins: [List<Join>], marks: [Mark]) -> Bool {
+  (every batch in joins {
     every pair in batch { @keeps_together(pair.first, pair.second) }
   }) and every mark in marks { @keeps_together(mark.first, mark.second) }
 }
@@ -150,9 +144,9 @@ spec fn Layout.keeps_together(self, a: Size, b: Size) -> Bool {
   a < @part_of.size and b < @part_of.size and @part_of[a] == @part_of[b]
 }
 
-// `placed` has just the part's matches, with places for listings.
-spec fn Layout.has_matches(self, part: Int, placed: [Match], matches: [List<Match>]) -> Bool {
-  (every batch in matches {
+// `placed` has just the part's joins, with places for listings.
+spec fn Layout.has_joins(self, part: Int, placed: [Join], joins: [List<Join>]) -> Bool {
+  (every batch in joins {
     every pair in batch {
       not @is_in(part, pair.first) or any other in placed {
         other.first == @at(pair.first) and other.second == @at(pair.second)
@@ -160,7 +154,7 @@ spec fn Layout.has_matches(self, part: Int, placed: [Match], matches: [List<Matc
     }
   })
     and every other in placed {
-      any batch in matches {
+      any batch in joins {
         any pair in batch {
           @is_in(part, pair.first)
             and other.first == @at(pair.first)
@@ -228,11 +222,11 @@ spec fn Layout.settles(
   self,
   part: Int,
   labels: [u32],
-  matches: [List<Match>],
+  joins: [List<Join>],
   marks: [Mark],
   variants: Variants,
 ) -> Bool {
-  every batch in matches {
+  every batch in joins {
     every pair in batch {
       not @is_in(part, pair.first)
         or @agree(labels, pair.first, pair.second)
@@ -247,36 +241,35 @@ spec fn Layout.settles(
   }
 }
 
-spec fn Layout.follows_chains(self, part: Int, labels: [u32], matches: [List<Match>]) -> Bool {
+spec fn Layout.follows_chains(self, part: Int, labels: [u32], joins: [List<Join>]) -> Bool {
   0 <= part < @members.size and labels.size == @members[part].size and every listings: List<Size> {
-    if is_closed(listings, matches) {
+    if is_closed(listings, joins) {
       every at, its_label in labels { listings.has(@members[part][at]) == listings.has(its_label) }
     }
   }
 }
 
-// What groups.stet proves of the places holds of the listings that are in them.
+// What plain/grouping proves of the places holds of the listings that are in them.
 proof fn part_is_labeled(
   layout: Layout,
   part: Size,
-  matches: [List<Match>],
+  joins: [List<Join>],
   marks: [Mark],
   variants: Variants,
-  placed_matches: [Match],
+  placed_joins: [Join],
   placed_marks: [Mark],
   stated: [List<Value>],
   places: [Size],
   labels: [u32],
 ) {
-  require part < part_count, layout.cuts_nothing(matches, marks)
-  require layout.has_matches(part, placed_matches, matches),
-    layout.has_marks(part, placed_marks, marks)
+  require part < part_count, layout.cuts_nothing(joins, marks)
+  require layout.has_joins(part, placed_joins, joins), layout.has_marks(part, placed_marks, marks)
 
   spec members = layout.members[part]
 
   require places.size == members.size, labels.size == members.size
   require every at, place in places { place < members.size and labels[at] == members[place] }
-  require follows_matches(places, placed_matches)
+  require follows_matches(places, placed_joins)
   require every mark in placed_marks {
     mark.first < places.size
       and mark.second < places.size
@@ -285,12 +278,12 @@ proof fn part_is_labeled(
 
   require separates_conflicts(places, stated)
   require every at, values in stated { values == variants.stated_by(members[at]) }
-  require every pair in placed_matches { is_settled(pair, placed_marks, stated, places) }
+  require every pair in placed_joins { is_settled(pair, placed_marks, stated, places) }
 
   claim layout.separates(part, labels, marks)
   claim layout.has_no_conflict(part, labels, variants)
-  claim layout.settles(part, labels, matches, marks, variants)
-  claim layout.follows_chains(part, labels, matches)
+  claim layout.settles(part, labels, joins, marks, variants)
+  claim layout.follows_chains(part, labels, joins)
 
   prove every a in 0..members.size {
     every b in 0..members.size {
@@ -301,18 +294,18 @@ proof fn part_is_labeled(
   }
 
   prove every listings: List<Size> {
-    if is_closed(listings, matches) {
+    if is_closed(listings, joins) {
       every at, its_label in labels { listings.has(members[at]) == listings.has(its_label) }
     }
   } by {
-    places_stay_inside(listings, members, placed_matches, places)
+    places_stay_inside(listings, members, placed_joins, places)
   }
 }
 
-proof fn places_stay_inside(listings: [Size], members: [u32], matches: [Match], places: [Size]) {
+proof fn places_stay_inside(listings: [Size], members: [u32], joins: [Join], places: [Size]) {
   require places.size == members.size <= 1 << 48, every place in places { place < members.size }
-  require follows_matches(places, matches)
-  require every pair in matches {
+  require follows_matches(places, joins)
+  require every pair in joins {
     pair.first < members.size
       and pair.second < members.size
       and listings.has(members[pair.first]) == listings.has(members[pair.second])
@@ -322,14 +315,14 @@ proof fn places_stay_inside(listings: [Size], members: [u32], matches: [Match], 
 
   spec inside =
     those_where(members.size, at => 0 <= at < members.size and listings.has(members[at]))
-  prove groups.is_closed(inside, matches)
+  prove plain.is_closed(inside, joins)
   prove every at, place in places { inside.has(at) == inside.has(place) }
 }
 
 proof fn parts_are_combined(
   layout: Layout,
   firsts: [u32],
-  matches: [List<Match>],
+  joins: [List<Join>],
   marks: [Mark],
   variants: Variants,
   labels_in: [List<u32>],
@@ -338,13 +331,13 @@ proof fn parts_are_combined(
   require labels.size == firsts.size,
     layout.part_of.size == firsts.size,
     labels_in.size == part_count
-  require layout.cuts_nothing(matches, marks)
+  require layout.cuts_nothing(joins, marks)
   require every mark in marks { layout.part_of[mark.first] < part_count }
-  require follows_chains(firsts, matches), every batch in matches { joins(firsts, batch) }
-  require every part, its_labels in labels_in { layout.follows_chains(part, its_labels, matches) }
+  require follows_chains(firsts, joins), every batch in joins { unites(firsts, batch) }
+  require every part, its_labels in labels_in { layout.follows_chains(part, its_labels, joins) }
   require every part, its_labels in labels_in { layout.separates(part, its_labels, marks) }
   require every part, its_labels in labels_in {
-    layout.settles(part, its_labels, matches, marks, variants)
+    layout.settles(part, its_labels, joins, marks, variants)
   }
 
   require every part, its_labels in labels_in { layout.has_no_conflict(part, its_labels, variants) }
@@ -363,16 +356,16 @@ proof fn parts_are_combined(
 
   claim separates(labels, marks)
   claim has_no_conflict(labels, variants)
-  claim settles(labels, matches, marks, variants)
-  claim follows_chains(labels, matches)
+  claim settles(labels, joins, marks, variants)
+  claim follows_chains(labels, joins)
 
-  prove follows_chains(labels, matches)
+  prove follows_chains(labels, joins)
   prove every a in 0..labels.size {
     every b in 0..labels.size {
       if agree(labels, a, b) { not variants.have_conflict(a, b) }
     }
   } by {
-    labels_stay_in_sets(labels, firsts, matches, a, b)
+    labels_stay_in_sets(labels, firsts, joins, a, b)
     prove layout.keeps_together(a, b)
     cases layout.part_of[a] < part_count
   }
@@ -390,25 +383,25 @@ proof fn parts_are_combined(
 }
 
 // The joins are the listed matches, and then one between the stand-ins of each confirmed pair.
-spec fn are_joins_of(to_join: [List<Match>], matches: Matches, confirmed: [Confirmation]) -> Bool {
+spec fn are_joins_of(joins: [List<Join>], matches: Matches, confirmed: [Confirmation]) -> Bool {
   (of, count) = (matches.stand_ins.of, matches.listed.size)
   staff_pairs.are_within(confirmed, of.size)
-    and to_join.size == count + Int(confirmed.size > 0)
-    and (every at, batch in matches.listed { identical(to_join[at], batch) })
-    and (confirmed.size == 0 or staff_pairs.are_joined_by(confirmed, to_join[count], of))
+    and joins.size == count + Int(confirmed.size > 0)
+    and (every at, batch in matches.listed { identical(joins[at], batch) })
+    and (confirmed.size == 0 or joining.are_joined_by(confirmed, joins[count], of))
 }
 
 proof fn confirmed_are_settled(
   matches: Matches,
   confirmed: [Confirmation],
-  to_join: [List<Match>],
+  joins: [List<Join>],
   marks: [Mark],
   variants: Variants,
   labels: [u32],
 ) {
   spec of = matches.stand_ins.of
 
-  require are_joins_of(to_join, matches, confirmed), settles(labels, to_join, marks, variants)
+  require are_joins_of(joins, matches, confirmed), settles(labels, joins, marks, variants)
 
   claim settles(labels, matches.listed, marks, variants)
   claim every pair in confirmed {
@@ -436,16 +429,14 @@ proof fn confirmed_are_joined(
 proof fn repeats_stay_in_chains(
   matches: Matches,
   confirmed: [Confirmation],
-  to_join: [List<Match>],
+  joins: [List<Join>],
   labels: [u32],
   followed: [u32],
 ) {
   spec of = matches.stand_ins.of
 
-  require labels.size == of.size,
-    followed.size == of.size,
-    are_joins_of(to_join, matches, confirmed)
-  require follows_chains(labels, to_join)
+  require labels.size == of.size, followed.size == of.size, are_joins_of(joins, matches, confirmed)
+  require follows_chains(labels, joins)
   require every listing, stand_in in of { followed[listing] == labels[stand_in] }
 
   claim every listings: List<Size> {
@@ -459,7 +450,7 @@ proof fn repeats_stay_in_chains(
 proof fn repeats_add_no_conflict(
   matches: Matches,
   confirmed: [Confirmation],
-  to_join: [List<Match>],
+  joins: [List<Join>],
   variants: Variants,
   labels: [u32],
   followed: [u32],
@@ -467,8 +458,8 @@ proof fn repeats_add_no_conflict(
   spec of = matches.stand_ins.of
 
   require labels.size == of.size, followed.size == of.size, variants.are_alike(of)
-  require are_joins_of(to_join, matches, confirmed)
-  require has_no_conflict(labels, variants), follows_chains(labels, to_join)
+  require are_joins_of(joins, matches, confirmed)
+  require has_no_conflict(labels, variants), follows_chains(labels, joins)
   require every listing, stand_in in of { followed[listing] == labels[stand_in] }
 
   claim has_no_conflict(followed, variants)

@@ -1,5 +1,5 @@
-import ./samples { bits_in, no_values }
-import ./values { are_in_conflict }
+import ../samples { bits_in, no_values }
+import ../values { are_in_conflict }
 
 fn pair(first: Size, second: Size, score: F64) -> Match {
   Match { first: u32(first), second: u32(second), score }

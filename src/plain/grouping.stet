@@ -1,8 +1,10 @@
 // Forms the groups from the matches, the staff's marks and the values that the listings state.
-import ./partition { Partition, must_stay_apart, separates_conflicts }
-import ./similarity { Match }
-import ./staff_pairs { Mark }
-import ./values { Value, are_in_order, conflict }
+// This is the plain version. ../grouping is tested against it, and calls it where the order of the
+// joins matters.
+import ../partition { Partition, must_stay_apart, separates_conflicts }
+import ../similarity { Match }
+import ../staff_pairs { Mark }
+import ../values { Value, are_in_order, conflict }
 
 pub spec fn are_together(groups: [List<Size>], a: Size, b: Size) -> Bool {
   any group in groups { group.has(a) and group.has(b) }
@@ -88,7 +90,8 @@ pub spec fn follows_matches(labels: [Size], matches: [Match]) -> Bool {
   }
 }
 
-// Gives each listing a label, which is the same for all the listings in a group.
+// Gives each listing a label, which is the same for all the listings in a group. Only the order of
+// the scores matters, so ../grouping passes the joins of confirmed pairs among the matches.
 pub fn label_listings(
   size: Size,
   matches: [Match],
