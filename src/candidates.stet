@@ -31,6 +31,16 @@ pub data Crowded {}
 const index_parts = 4
 const postings_in_task = 32_768
 
+// A word's members are paired by merging or by a table, which holds a use for each of their later
+// rare words. Both find the same pairs, so these only matter for speed.
+const few_members = 3          // So few pairs aren't worth setting up the table.
+const many_uses_for_pair = 8   // Past this, filling the table takes longer than merging each pair.
+const few_uses_for_member = 4  // Up to this, the table is too quick for a sample to pay for itself.
+
+// These keep that sample small beside the work that it may save.
+const max_samples = 16
+const members_for_sample = 8
+
 const no_word = u32.max_value()
 
 pub spec fn Scope.has(self, pair: Pair) -> Bool {
@@ -297,10 +307,11 @@ fn Round.pair_members(self, listings: Rows<u32>, edit scratch: Scratch, edit fou
 
   if @members.size < 2 { return }
 
+  count = @members.size
   use_count = @members.sum(member => last_second(member.size, @threshold) - member.at)
-  if @members.size <= 3
-      or use_count > 8 * @members.size * @members.size
-      or use_count > 4 * @members.size and @are_alike(listings) {
+  if count <= few_members
+      or use_count > many_uses_for_pair * count * count
+      or use_count > few_uses_for_member * count and @is_merging_quicker(listings) {
     @pair_by_merging(listings, edit found)
   } else {
     scratch.table.reset(use_count)
@@ -311,12 +322,12 @@ fn Round.pair_members(self, listings: Rows<u32>, edit scratch: Scratch, edit fou
 // Whether a sample of the members' pairs share so many rare words that merging is the quicker way.
 // Over all its rounds, a pair is met in the table once for each two of those words, but merging
 // only goes through its words once. That only matters for speed.
-fn Round.are_alike(self, listings: Rows<u32>) -> Bool {
+fn Round.is_merging_quicker(self, listings: Rows<u32>) -> Bool {
   proved require are_ranked(listings)
 
   var table_steps = 0, merging_steps = 0
   count = @members.size
-  samples = min(count / 8, 16)
+  samples = min(count / members_for_sample, max_samples)
   for sample in 0..samples {
     at = count * sample / samples
     other = (at + 1 + hash_u32(u32.wrap(@word + sample)) % (count - 1)) % count

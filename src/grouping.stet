@@ -27,7 +27,7 @@ pub fn group_listings(
   marks: [Mark],
   variants: Variants,
 ) -> Rows<u32> {
-  proved require matches.stand_ins.keep_apart(marks), variants.are_alike(matches.stand_ins.of)
+  proved require matches.stand_ins.keep_apart(marks), variants.state_same_as(matches.stand_ins.of)
   proved require staff_pairs.are_within(confirmed, matches.listing_count())
   claim has_each_once(result, matches.listing_count())
   claim keeps_marks_apart(result, marks)

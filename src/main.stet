@@ -184,7 +184,7 @@ fn read_and_search(options: Options) -> Findings {
     stand_ins = result.found.matches.stand_ins
     staff_pairs.are_within(result.input.confirmed, result.input.catalog.count())
       and stand_ins.keep_apart(result.input.marks)
-      and result.found.variants.are_alike(stand_ins.of)
+      and result.found.variants.state_same_as(stand_ins.of)
       and (stand_ins.are_all_own() or not options.pairs)
   }
 

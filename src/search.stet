@@ -77,7 +77,7 @@ pub fn find_matches(
 
   claim if succeeds {
     are_variants(result.variants, input.glossary, input.catalog, result.words)
-      and result.variants.are_alike(result.matches.stand_ins.of)
+      and result.variants.state_same_as(result.matches.stand_ins.of)
   }
 
   // The words are those that were found for this catalog.

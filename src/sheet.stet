@@ -1,4 +1,4 @@
-// Writes and prints CSV, and lets claims say which rows it has. Descriptions come from suppliers
+// Writes CSV in memory, and lets claims say which rows it has. Descriptions come from suppliers
 // and staff open the result in a spreadsheet, so it's written in a way that keeps a cell from
 // running as a formula.
 import csv

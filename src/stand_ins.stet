@@ -76,7 +76,7 @@ pub fn StandIns.choose(
   }
 
   claim result.have_words_of(listings) and result.keep_apart(marks)
-  claim variants.are_alike(result.of)
+  claim variants.state_same_as(result.of)
 
   // The trial would give the same stand-ins where only marks can divide the listings. But it makes
   // a group for every listing, which takes 30 MB and 4% of the time for 500,000 of them, while
@@ -259,7 +259,7 @@ fn divide_by_labels(firsts: [u32], labels: [Size], variants: Variants) -> List<u
   proved require are_stand_ins(firsts), labels.size == firsts.size
   claim are_stand_ins(result) and divides(result, firsts)
   claim every listing, stand_in in result { labels[stand_in] == labels[listing] }
-  claim variants.are_alike(result)
+  claim variants.state_same_as(result)
 
   var stand_ins = List<u32>(), others = Map<(u32, Size, List<Value>), u32>()
   stand_ins.reserve_exact(firsts.size)

@@ -180,7 +180,7 @@ pub spec fn Variants.have_conflict(self, a: Int, b: Int) -> Bool {
 }
 
 // Whether each listing states just what its entry in `others` does.
-pub spec fn Variants.are_alike(self, others: [u32]) -> Bool {
+pub spec fn Variants.state_same_as(self, others: [u32]) -> Bool {
   every listing, other in others { @stated_by(listing) == @stated_by(other) }
 }
 

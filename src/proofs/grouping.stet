@@ -457,7 +457,7 @@ proof fn repeats_add_no_conflict(
 ) {
   spec of = matches.stand_ins.of
 
-  require labels.size == of.size, followed.size == of.size, variants.are_alike(of)
+  require labels.size == of.size, followed.size == of.size, variants.state_same_as(of)
   require are_joins_of(joins, matches, confirmed)
   require has_no_conflict(labels, variants), follows_chains(labels, joins)
   require every listing, stand_in in of { followed[listing] == labels[stand_in] }
